@@ -1,0 +1,84 @@
+// Points and segments on the grid. Every test here is done in whole numbers, so none is ever a
+// near miss. As on the screen, y grows downward.
+
+pub const size = 16
+
+pub type Coordinate = Int where 0 <= it <= size
+pub data Point { x: Coordinate, y: Coordinate }
+pub data Segment { from: Point, to: Point }
+
+pub fn Point.new(x: Coordinate, y: Coordinate) -> Point { Point { x, y } }
+
+// Returns none for a point that's off the grid.
+pub fn point_at(x: Int, y: Int) -> Point? { Point(try Coordinate.of(x), try Coordinate.of(y)) }
+
+pub fn nearest_point(x: F64, y: F64) -> Point {
+  Point(x.round().to_int_clamped(0, size), y.round().to_int_clamped(0, size))
+}
+
+pub fn Segment.new(from: Point, to: Point) -> Segment { Segment { from, to } }
+
+pub fn Segment.dx(self) -> Int { @to.x - @from.x }
+pub fn Segment.dy(self) -> Int { @to.y - @from.y }
+pub fn Segment.length_squared(self) -> Int { @dx() * @dx() + @dy() * @dy() }
+pub fn Segment.reversed(self) -> Segment { Segment(@to, @from) }
+
+// This is positive for a point on the right of someone who walks along the segment, negative for
+// one on their left, and zero for one on their line.
+pub fn Segment.side_of(self, point: Point) -> Int {
+  @dx() * (point.y - @from.y) - @dy() * (point.x - @from.x)
+}
+
+pub fn Segment.has(self, point: Point) -> Bool {
+  @side_of(point) == 0
+    and min(@from.x, @to.x) <= point.x <= max(@from.x, @to.x)
+    and min(@from.y, @to.y) <= point.y <= max(@from.y, @to.y)
+}
+
+// Whether the other's ends are on opposite sides of this one's line.
+pub fn Segment.separates(self, other: Segment) -> Bool {
+  (start, end) = (@side_of(other.from), @side_of(other.to))
+  start < 0 < end or end < 0 < start
+}
+
+// Whether the two pass through each other, at a point that isn't an end of either.
+pub fn Segment.crosses(self, other: Segment) -> Bool { @separates(other) and other.separates(self) }
+
+// Whether the two have any point in common.
+pub fn Segment.meets(self, other: Segment) -> Bool {
+  @crosses(other) or @has(other.from) or @has(other.to) or other.has(@from) or other.has(@to)
+}
+
+// Cuts the segment at each grid point that it passes through. The pieces are called steps. Two
+// steps that overlap at all are the same step, which is what lets clues be judged exactly.
+pub fn Segment.steps(self) -> List<Segment> {
+  count = greatest_common_divisor(@dx().abs(), @dy().abs())
+  List.filled_by(count, i => Segment(@part_way(i, count), @part_way(i + 1, count)))
+}
+
+fn Segment.part_way(self, part: Int, whole: Int) -> Point {
+  Point(@from.x + @dx() * part / whole, @from.y + @dy() * part / whole)
+}
+
+fn greatest_common_divisor(a: Int, b: Int) -> Int {
+  if b == 0 { a } else { greatest_common_divisor(b, a % b) }
+}
+
+// The square of the distance to a point, as a numerator and a denominator.
+fn Segment.distance_squared(self, point: Point) -> (Int, Int) {
+  along = @dx() * (point.x - @from.x) + @dy() * (point.y - @from.y)
+  if along <= 0 { return (Segment(@from, point).length_squared(), 1) }
+  if along >= @length_squared() { return (Segment(@to, point).length_squared(), 1) }
+  (@side_of(point) * @side_of(point), @length_squared())
+}
+
+// Whether any of the segment is nearer to the point than this many tenths of a square.
+pub fn Segment.comes_within(self, tenths: Int, point: Point) -> Bool {
+  (numerator, denominator) = @distance_squared(point)
+  100 * numerator < tenths * tenths * denominator
+}
+
+pub fn Segment.distance_to(self, point: Point) -> F64 {
+  (numerator, denominator) = @distance_squared(point)
+  (F64(numerator) / F64(denominator)).sqrt()
+}
