@@ -1,0 +1,91 @@
+// outline.stet proves that an Outline passes its tests for clashing edges. This file proves that
+// those tests are good enough: someone who walks along an Outline never stands on the same spot
+// twice, even between grid points. None of this is compiled into the page.
+import ./grid { Point, Segment }
+import ./outline { Outline, doubles_back }
+
+// Whether the spot that's s/n of the way along `a` is also t/n of the way along `b`.
+spec fn same_spot(a: Segment, s: Int, b: Segment, t: Int, n: Int) -> Bool {
+  (n - s) * a.from.x + s * a.to.x == (n - t) * b.from.x + t * b.to.x
+    and (n - s) * a.from.y + s * a.to.y == (n - t) * b.from.y + t * b.to.y
+}
+
+// An edge's last spot is left out, since that's the first spot of the next edge.
+pub proof fn never_touches_itself(outline: Outline, i: Int, s: Int, j: Int, t: Int, n: Int) {
+  require 0 <= i < j < outline.band.edge_count() and 0 <= s < n and 0 <= t < n
+  claim not same_spot(outline.band.edge(i), s, outline.band.edge(j), t, n)
+
+  (a, b) = (outline.band.edge(i), outline.band.edge(j))
+  if same_spot(a, s, b, t, n) {
+    prove not outline.band.edges_clash(i, j)
+    sharing_is_meeting(a, s, b, t, n)
+    if a.to == b.from { sharing_is_doubling_back(a, s, b, t, n) }
+    if b.to == a.from { sharing_is_doubling_back(b, t, a, s, n) }
+  }
+}
+
+proof fn sharing_is_meeting(a: Segment, s: Int, b: Segment, t: Int, n: Int) {
+  require 0 <= s < n and 0 <= t < n and same_spot(a, s, b, t, n)
+  claim a.meets(b)
+
+  ends_straddle(a, s, b, t, n)
+  ends_straddle(b, t, a, s, n)
+  ranges_overlap(a.from.x, a.to.x, s, b.from.x, b.to.x, t, n)
+  ranges_overlap(a.from.y, a.to.y, s, b.from.y, b.to.y, t, n)
+
+  // What's left is two segments on one line.
+  prove a.side_of(b.from) - a.side_of(b.to) == b.side_of(a.to) - b.side_of(a.from)
+  x_is_enough(a, b.from)
+  x_is_enough(a, b.to)
+  x_is_enough(b, a.from)
+  x_is_enough(b, a.to)
+}
+
+proof fn sharing_is_doubling_back(a: Segment, s: Int, b: Segment, t: Int, n: Int) {
+  require 0 <= s < n and 0 <= t < n and a.to == b.from and same_spot(a, s, b, t, n)
+  claim doubles_back(a, b)
+
+  ends_straddle(a, s, b, t, n)
+  ends_straddle(b, t, a, s, n)
+  one_is_shorter(a.from.x - a.to.x, n - s, b.to.x - a.to.x, t)
+  one_is_shorter(a.from.y - a.to.y, n - s, b.to.y - a.to.y, t)
+}
+
+// The shared spot is on a's line, so b's ends can't both be to one side of that.
+proof fn ends_straddle(a: Segment, s: Int, b: Segment, t: Int, n: Int) {
+  require 0 <= t < n and same_spot(a, s, b, t, n)
+  claim a.separates(b) or (a.side_of(b.from) == 0 and (t == 0 or a.side_of(b.to) == 0))
+
+  prove (n - t) * a.side_of(b.from) + t * a.side_of(b.to) == 0
+
+  signs_balance(a.side_of(b.from), n - t, a.side_of(b.to), t)
+}
+
+proof fn signs_balance(p: Int, p_weight: Int, q: Int, q_weight: Int) {
+  require p_weight > 0 and q_weight >= 0 and p_weight * p + q_weight * q == 0
+  claim p < 0 < q or q < 0 < p or (p == 0 and (q_weight == 0 or q == 0))
+}
+
+spec fn is_between(value: Int, a: Int, b: Int) -> Bool { min(a, b) <= value <= max(a, b) }
+
+proof fn ranges_overlap(a1: Int, a2: Int, s: Int, b1: Int, b2: Int, t: Int, n: Int) {
+  require 0 <= s < n and 0 <= t < n and (n - s) * a1 + s * a2 == (n - t) * b1 + t * b2
+  claim min(a1, a2) <= max(b1, b2) and min(b1, b2) <= max(a1, a2)
+  claim if s == 0 { is_between(a1, b1, b2) }
+  claim if t == 0 { is_between(b1, a1, a2) }
+
+  prove n * min(a1, a2) <= (n - s) * a1 + s * a2 <= n * max(a1, a2)
+  prove n * min(b1, b2) <= (n - t) * b1 + t * b2 <= n * max(b1, b2)
+}
+
+// On the line of a segment that isn't upright, x alone says whether a point is in the segment.
+proof fn x_is_enough(a: Segment, point: Point) {
+  claim if a.side_of(point) == 0 and a.dx() != 0 and is_between(point.x, a.from.x, a.to.x) {
+    a.has(point)
+  }
+}
+
+proof fn one_is_shorter(p: Int, p_times: Int, q: Int, q_times: Int) {
+  require p_times > 0 and q_times >= 0 and p * p_times == q * q_times
+  claim if p_times <= q_times { is_between(q, 0, p) } else { is_between(p, 0, q) }
+}
