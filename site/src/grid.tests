@@ -1,6 +1,4 @@
-fn line(x1: Coordinate, y1: Coordinate, x2: Coordinate, y2: Coordinate) -> Segment {
-  Segment(Point(x1, y1), Point(x2, y2))
-}
+import ./helpers { line }
 
 test "segments meet when they cross, touch or overlap" {
   slope = line(0, 0, 4, 2)

@@ -87,3 +87,5 @@ pub fn Outline.corners(self) -> List<Point> {
 
   corners
 }
+
+pub fn Outline.steps(self) -> List<Segment> { @band.edges().flat_map(edge => edge.steps()) }

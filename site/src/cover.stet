@@ -1,0 +1,32 @@
+// The part of the paper that a closed outline covers.
+import ./grid { Point, Segment }
+import ./outline { Outline }
+
+// The border runs clockwise, one step at a time, so the covered part is always on its right. Two
+// outlines of one shape have the same steps, whichever way they were drawn and wherever their spare
+// pins are.
+pub type Cover { pub readonly border: List<Segment> }
+
+pub fn Cover.new(outline: Outline) -> Cover {
+  require outline.band.is_closed
+
+  steps = outline.steps()
+  is_clockwise = steps.sum(step => step.from.x * step.to.y - step.to.x * step.from.y) > 0
+  Cover { border: if is_clockwise { steps } else { steps.reversed().map(step => step.reversed()) } }
+}
+
+// The answer may be either for a point on the border.
+pub fn Cover.contains(self, point: Point) -> Bool { @contains_middle(Segment(point, point)) }
+
+// Counts the crossings of a ray that goes right from the segment's middle. Coordinates are doubled,
+// to keep that middle in whole numbers.
+pub fn Cover.contains_middle(self, segment: Segment) -> Bool {
+  y = segment.from.y + segment.to.y
+  crossings = @border.count(step => {
+    side = step.side_of(segment.from) + step.side_of(segment.to)
+    (2 * step.from.y <= y < 2 * step.to.y and side > 0)
+      or (2 * step.to.y <= y < 2 * step.from.y and side < 0)
+  })
+
+  crossings % 2 == 1
+}

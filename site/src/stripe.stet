@@ -1,0 +1,49 @@
+// A thin line, with gaps where a shape lies over it.
+import ./cover { Cover }
+import ./grid { Point, Segment }
+
+// Each step of `line` is either inked or missing.
+pub type Stripe {
+  pub readonly line: Segment,
+  pub readonly inked: List<Segment>,
+  pub readonly missing: List<Segment>,
+}
+
+// What's left of a line that passes under a shape. A player has to be able to see exactly what's
+// missing, so this is none unless there's a gap, and each gap has ink at both ends and stops on
+// grid points.
+pub fn Stripe.under(cover: Cover, line: Segment) -> Stripe? {
+  steps = line.steps()
+  stripe = Stripe {
+    line,
+    inked: steps.filter(step => not cover.contains_middle(step)),
+    missing: steps.filter(step => cover.contains_middle(step)),
+  }
+
+  if stripe.missing.is_empty() { return none }
+  if stripe.missing.any(step => step.from == line.from or step.to == line.to) { return none }
+  if cover.border.any(step => stripe.is_cut_by(step)) { return none }
+  stripe
+}
+
+// The points where the ink stops or starts again.
+pub fn Stripe.breaks(self) -> List<Point> {
+  @missing.flat_map(step => [step.from, step.to]).filter(end => @inked.any(step => step.has(end)))
+}
+
+// Whether a step runs along the stripe, or crosses it between grid points.
+pub fn Stripe.is_cut_by(self, step: Segment) -> Bool {
+  @inked.any(piece => spoils(step, piece)) or @missing.any(piece => spoils(step, piece))
+}
+
+fn spoils(step: Segment, piece: Segment) -> Bool {
+  step.crosses(piece) or step == piece or step.reversed() == piece
+}
+
+// Whether a shape would cover all the stripe's gaps, and none of its ink. It may cross at any
+// angle.
+pub fn Stripe.is_explained_by(self, cover: Cover) -> Bool {
+  not cover.border.any(step => @is_cut_by(step))
+    and @missing.all(piece => cover.contains_middle(piece))
+    and not @inked.any(piece => cover.contains_middle(piece))
+}
