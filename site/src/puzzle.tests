@@ -1,0 +1,51 @@
+import ./grid { Point }
+import ./helpers { closed, covering, points }
+import ./outline { Band }
+
+const square = [(4, 4), (12, 4), (12, 12), (4, 12)]
+
+fn disc_under(shape: [(Int, Int)], x: Int, y: Int) -> Ink {
+  :disc(Disc.under(covering(shape), Point(x, y), 15) else panic("no disc fits there"))
+}
+
+// Discs on the square's top corners, and a decoy.
+fn clues() -> List<Clue> {
+  [
+    Clue { ink: disc_under(square, 4, 4) },
+    Clue { ink: disc_under(square, 12, 4) },
+    Clue { ink: disc_under([(14, 14), (0, 14), (14, 0)], 14, 14), is_decoy: true },
+  ]
+}
+
+fn outcome(pins: [(Int, Int)]) -> Outcome { judge(closed(pins), clues(), 5).outcome }
+
+test "the hidden shape wins, though it contradicts the decoy" {
+  expect judge(closed(square), clues(), 5)
+    == Judgment { verdicts: [:explained, :explained, :contradicted], corners: 4, outcome: :won }
+}
+
+test "a different shape wins with the whole allowance, but not with one corner more" {
+  expect outcome([(4, 4), (12, 4), (12, 8), (8, 10), (4, 8)]) == :won
+  expect outcome([(4, 4), (12, 4), (12, 8), (9, 10), (7, 10), (4, 8)]) == :too_many_corners
+}
+
+test "pins on straight edges don't use the allowance" {
+  expect outcome([(4, 4), (6, 4), (8, 4), (12, 4), (12, 12), (8, 12), (4, 12)]) == :won
+}
+
+test "one contradicted clue is enough to lose" {
+  expect outcome([(4, 4), (12, 4), (4, 12)]) == :clues_left
+}
+
+test "an open outline explains nothing, but contradicts what it cuts into" {
+  open = Outline.of(Band { pins: points([(4, 12), (4, 4), (15, 4)]) }) else panic("it's tangled")
+  judgment = judge(open, clues(), 5)
+  expect judgment.verdicts == [:undecided, :contradicted, :undecided]
+  expect judgment.outcome == :still_open
+}
+
+test "a puzzle can't be made from clues that its shape doesn't explain" {
+  expect Puzzle.of(closed([(4, 4), (12, 4), (4, 12)]), clues()) is none
+  made = Puzzle.of(closed(square), clues()) else panic("the square should do")
+  expect (made.par(), made.allowance, made.decoy_count()) == (4, 5, 1)
+}
