@@ -1,0 +1,115 @@
+import ./helpers { closed, points }
+
+const square: List<(Int, Int)> = [(4, 4), (12, 4), (12, 12), (4, 12)]
+
+fn drag(edit editor: Editor, from: (Int, Int), to: (Int, Int)) {
+  editor.point_to(Point(from.0, from.1))
+  editor.press()
+  editor.point_to(Point(to.0, to.1))
+  editor.release()
+}
+
+fn tapped(pairs: [(Int, Int)]) -> Editor {
+  var editor = Editor(Outline())
+  for pair in pairs { drag(edit editor, pair, pair) }
+
+  editor
+}
+
+fn square_after(from: (Int, Int), to: (Int, Int)) -> Outline {
+  var editor = Editor(closed(square))
+  drag(edit editor, from, to)
+  editor.outline
+}
+
+test "tapping the first pin again closes the outline" {
+  expect not tapped(square).outline.band.is_closed
+  expect tapped(square + [(4, 4)]).outline == closed(square)
+}
+
+test "tapping twice does no more than tapping once" {
+  var editor = tapped((square + [(4, 4)]).flat_map(pair => [pair, pair]))
+  expect editor.outline == closed(square)
+  editor.undo()
+  expect editor.outline.band == Band { pins: points(square) }
+}
+
+test "an outline can be drawn in strokes" {
+  var editor = Editor(Outline())
+  drag(edit editor, (1, 1), (9, 1))
+  drag(edit editor, (9, 1), (5, 5))
+  drag(edit editor, (5, 5), (1, 1))
+  expect editor.outline == closed([(1, 1), (9, 1), (5, 5)])
+}
+
+test "a pin moves, or merges with the neighbor that it's dropped on" {
+  expect square_after((12, 4), (14, 1)) == closed([(4, 4), (14, 1), (12, 12), (4, 12)])
+  expect square_after((4, 4), (4, 12)) == closed([(12, 4), (12, 12), (4, 12)])
+}
+
+test "a new pin is pulled from the nearest edge" {
+  expect square_after((4, 8), (1, 8)) == closed(square + [(1, 8)])
+  expect square_after((16, 3), (16, 3)) == closed([(4, 4), (12, 4), (16, 3), (12, 12), (4, 12)])
+}
+
+test "a move that would touch or cross is refused" {
+  expect square_after((4, 8), (12, 8)) == closed(square)
+  expect square_after((4, 4), (15, 8)) == closed(square)
+  expect square_after((4, 4), (12, 12)) == closed(square)
+}
+
+test "taking out a pin is refused if the shortcut would cross" {
+  notched = [(0, 0), (8, 0), (8, 8), (6, 2), (0, 8)]
+  var editor = Editor(closed(notched))
+  drag(edit editor, (8, 0), (8, 0))
+  editor.remove_selected()
+  expect editor.outline == closed(notched) and editor.refused is not none
+}
+
+test "a triangle that loses a pin falls open" {
+  var editor = tapped([(1, 1), (9, 1), (5, 5), (1, 1)])
+  editor.remove_selected()
+  expect editor.outline.band == Band { pins: points([(9, 1), (5, 5)]) }
+}
+
+type Small = Int where 0 <= it <= 3
+
+type Step =
+  | tap(Small, Small)
+  | point(Small, Small)
+  | press
+  | release
+  | toggle
+  | remove
+  | clear
+  | undo
+  | redo
+
+fn take_step(edit editor: Editor, step: Step) {
+  match step {
+    :tap(x, y) => drag(edit editor, (x, y), (x, y))
+    :point(x, y) => editor.point_to(Point(x, y))
+    :press => editor.press()
+    :release => editor.release()
+    :toggle => editor.toggle()
+    :remove => editor.remove_selected()
+    :clear => editor.clear()
+    :undo => editor.undo()
+    :redo => editor.redo()
+  }
+}
+
+test "in any order of steps, each change can be undone" (steps: List<Step>) {
+  var editor = Editor(closed([(0, 0), (3, 0), (3, 3), (0, 3)]))
+  for step in steps {
+    before = editor.outline
+    take_step(edit editor, step)
+    expect (editor.preview().pins.size - editor.outline.band.pins.size).abs() <= 2
+    if editor.selected is some(pin) { expect editor.outline.band.pins.has(pin) }
+    if step != :undo and editor.outline != before {
+      var undone = copy editor
+      undone.undo()
+      expect undone.outline == before
+    }
+  }
+}

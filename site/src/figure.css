@@ -1,0 +1,15 @@
+.dots {
+  stroke: var(--dot);
+  stroke-width: 0.13;
+  stroke-linecap: round;
+}
+
+.disc {
+  fill: currentColor;
+}
+
+.stripe {
+  fill: none;
+  stroke: currentColor;
+  stroke-width: 0.17;
+}

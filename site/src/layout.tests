@@ -1,0 +1,31 @@
+import ./helpers { closed, line }
+
+fn square() -> Layout { Layout(closed([(4, 4), (12, 4), (12, 12), (4, 12)])) }
+
+test "clues are kept apart, and on the paper" {
+  var layout = square()
+  expect layout.add_disc(Point(4, 4), 15) and layout.add_stripe(line(2, 8, 14, 8))
+  expect not layout.add_disc(Point(7, 4), 15)
+  expect not layout.add_disc(Point(12, 9), 15)
+  expect not layout.add_disc(Point(16, 14), 15)
+  expect not layout.add_stripe(line(2, 5, 14, 5))
+  expect not layout.add_stripe(line(1, 8, 15, 8))
+  expect layout.clues.size == 2
+}
+
+test "a decoy stays clear of the hidden shape" {
+  var layout = square()
+  facing = (Point(4, 12), Point(12, 4))
+  expect not layout.add_decoy(Point(13, 13), 15, facing)
+  expect not layout.add_decoy(Point(6, 6), 15, facing)
+  expect layout.add_decoy(Point(15, 15), 15, facing)
+}
+
+test "an edge is shown by a bite, or by two stripes" {
+  var layout = square()
+  expect layout.add_disc(Point(4, 4), 15) and layout.add_disc(Point(12, 4), 15)
+  expect layout.add_stripe(line(7, 2, 7, 14))
+  expect not layout.shows_every_edge()
+  expect layout.add_stripe(line(9, 2, 9, 14))
+  expect layout.shows_every_edge()
+}

@@ -1,0 +1,66 @@
+// SVG path data for clues and outlines. One unit is one square of the grid.
+//
+// A disc's path is really bitten. Painting the hidden shape over whole discs would look the same,
+// but then the shape would be there.
+import ./disc { Disc }
+import ./grid { Point, Segment }
+import ./outline { Band }
+
+data Spot { x: F64, y: F64 }
+
+fn Spot.text(self) -> Text { "{@x.round_to(3)} {@y.round_to(3)}" }
+
+pub fn radius_of(disc: Disc) -> F64 { F64(disc.radius) / 10.0 }
+
+pub fn of_band(band: Band) -> Text {
+  if band.pins.is_empty() { return "" }
+  "M" + band.pins.map(pin => "{pin.x} {pin.y}").join("L") + if band.is_closed { "Z" } else { "" }
+}
+
+// Segments that follow on from each other are drawn in one stroke.
+pub fn of_segments(segments: [Segment]) -> Text {
+  var path = ""
+  for index, segment in segments {
+    if index == 0 or segments[index - 1].to != segment.from {
+      path.add("M{segment.from.x} {segment.from.y}")
+    }
+
+    path.add("L{segment.to.x} {segment.to.y}")
+  }
+
+  path
+}
+
+// Goes in at the rim, along the bite, out again, and back round the rim on the side of the ink.
+pub fn of_disc(disc: Disc) -> Text {
+  radius = radius_of(disc)
+  first = disc.bite.first() else return of_circle(disc.center, radius)
+  entry = rim_crossing(first, disc)
+  exit = rim_crossing(disc.bite[disc.bite.size - 1].reversed(), disc)
+  inside = disc.bite[1..].map(step => "L{step.from.x} {step.from.y}").join("")
+  long_way = if is_on_left(disc.center, entry, exit) { 1 } else { 0 }
+  "M{entry.text()}{inside}L{exit.text()}A{radius} {radius} 0 {long_way} 0 {entry.text()}Z"
+}
+
+fn of_circle(center: Point, radius: F64) -> Text {
+  left = Spot { x: F64(center.x) - radius, y: F64(center.y) }
+  right = Spot { x: F64(center.x) + radius, y: F64(center.y) }
+  arc = "A{radius} {radius} 0 0 0"
+  "M{left.text()}{arc} {right.text()}{arc} {left.text()}Z"
+}
+
+// Where a step's line goes into the disc.
+fn rim_crossing(step: Segment, disc: Disc) -> Spot {
+  length = F64(step.length_squared()).sqrt()
+  (toward_x, toward_y) = (F64(step.dx()) / length, F64(step.dy()) / length)
+  offset = F64(step.side_of(disc.center)) / length
+  half_chord = (radius_of(disc).powi(2) - offset.powi(2)).sqrt()
+  Spot {
+    x: F64(disc.center.x) + offset * toward_y - half_chord * toward_x,
+    y: F64(disc.center.y) - offset * toward_x - half_chord * toward_y,
+  }
+}
+
+fn is_on_left(point: Point, from: Spot, to: Spot) -> Bool {
+  (to.x - from.x) * (F64(point.y) - from.y) < (to.y - from.y) * (F64(point.x) - from.x)
+}

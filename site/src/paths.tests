@@ -1,0 +1,26 @@
+import ./helpers { covering, line, points }
+
+fn drawn(shape: [(Int, Int)], x: Int, y: Int) -> Text {
+  of_disc(Disc.under(covering(shape), Point(x, y), 15) else panic("no disc fits there"))
+}
+
+test "discs are drawn with just their bites missing" {
+  ell = [(4, 4), (12, 4), (12, 8), (8, 8), (8, 14), (4, 14)]
+  expect drawn(ell, 4, 4) == "M4 5.5L4 5L4 4L5 4L5.5 4A1.5 1.5 0 1 0 4 5.5Z"
+  expect drawn(ell, 8, 8) == "M9.5 8L9 8L8 8L8 9L8 9.5A1.5 1.5 0 0 0 9.5 8Z"
+  expect drawn(ell, 8, 3) == "M6.882 4L7 4L8 4L9 4L9.118 4A1.5 1.5 0 1 0 6.882 4Z"
+  expect drawn(ell, 8, 5) == "M6.882 4L7 4L8 4L9 4L9.118 4A1.5 1.5 0 0 0 6.882 4Z"
+  expect drawn(ell, 2, 2) == "M0.5 2A1.5 1.5 0 0 0 3.5 2A1.5 1.5 0 0 0 0.5 2Z"
+}
+
+test "the pen lifts only at a gap" {
+  expect of_segments([line(0, 1, 1, 1), line(1, 1, 2, 1), line(5, 1, 6, 1)])
+    == "M0 1L1 1L2 1M5 1L6 1"
+}
+
+test "only a closed band is drawn closed" {
+  pins = points([(1, 2), (3, 4), (5, 0)])
+  expect of_band(Band { pins }) == "M1 2L3 4L5 0"
+  expect of_band(Band { pins, is_closed: true }) == "M1 2L3 4L5 0Z"
+  expect of_band(Band {}) == ""
+}

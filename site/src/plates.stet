@@ -1,0 +1,161 @@
+// The puzzles that were laid out by hand. Each brings in one new idea.
+import ./grid { Point, Segment }
+import ./layout { Layout }
+import ./outline { Outline }
+import ./puzzle { Puzzle }
+
+type Pair = (Int, Int)
+
+// `phantom` is the shape's name, which is kept back until it has been found. A decoy is its center,
+// and then the two points that its bite faces.
+pub type Plate {
+  pub readonly title: Text,
+  pub readonly phantom: Text,
+  pub readonly lesson: Text,
+  corners: List<Pair>,
+  radius: Int = 15,
+  discs: List<Pair> = [],
+  stripes: List<(Pair, Pair)> = [],
+  decoys: List<(Pair, Pair, Pair)> = [],
+}
+
+pub fn Plate.puzzle(self) -> Puzzle { @lay_out().finish() }
+
+fn Plate.lay_out(self) -> Layout {
+  var layout = Layout(Outline.around(@corners.map(point)) else panic("{@title} is tangled"))
+  for center in @discs {
+    if not layout.add_disc(point(center), @radius) { panic("a disc doesn't fit in {@title}") }
+  }
+
+  for (from, to) in @stripes {
+    line = Segment(point(from), point(to))
+    if not layout.add_stripe(line) { panic("a stripe doesn't fit in {@title}") }
+  }
+
+  for (center, first, second) in @decoys {
+    facing = (point(first), point(second))
+    if not layout.add_decoy(point(center), @radius, facing) {
+      panic("a decoy doesn't fit in {@title}")
+    }
+  }
+
+  layout
+}
+
+fn point(pair: Pair) -> Point { Point(pair.0, pair.1) }
+
+pub const all: List<Plate> = [
+  Plate {
+    title: "Three bites",
+    phantom: "Kanizsa’s triangle",
+    lesson: "You can already see it, though nobody drew it. Stretch an outline that covers everything that’s missing, and none of the ink.",
+    corners: [(8, 2), (14, 11), (2, 11)],
+    radius: 20,
+    discs: [(8, 2), (14, 11), (2, 11)],
+    stripes: [((2, 5), (14, 5)), ((14, 5), (8, 14)), ((8, 14), (2, 5))],
+  },
+  Plate {
+    title: "The bare corner",
+    phantom: "A tilted square",
+    lesson: "Not every corner has a disc. Follow the edges of the bites, and see where they would meet.",
+    corners: [(6, 2), (14, 6), (10, 14), (2, 10)],
+    radius: 23,
+    discs: [(6, 2), (14, 6), (2, 10)],
+    stripes: [((4, 12), (14, 12))],
+  },
+  Plate {
+    title: "Where the lines stop",
+    phantom: "A house",
+    lesson: "A stripe stops on the very dot where the shape begins. Two such dots give you an edge.",
+    corners: [(8, 2), (13, 7), (13, 14), (3, 14), (3, 7)],
+    radius: 21,
+    discs: [(8, 2), (3, 14)],
+    stripes: [((1, 6), (15, 6)), ((1, 8), (15, 8)), ((1, 10), (15, 10)), ((11, 16), (11, 2))],
+  },
+  Plate {
+    title: "Two liars",
+    phantom: "A kite",
+    lesson: "Two of these discs are decoys, and needn’t be explained. A real bite’s edges lead to other bites that point back.",
+    corners: [(6, 2), (14, 2), (14, 10), (2, 14)],
+    radius: 17,
+    discs: [(6, 2), (14, 2), (14, 10), (2, 14)],
+    stripes: [((2, 6), (10, 14))],
+    decoys: [((2, 2), (6, 2), (2, 14)), ((13, 14), (2, 14), (14, 10))],
+  },
+  Plate {
+    title: "Turning inward",
+    phantom: "An arrow",
+    lesson: "When more than half of a disc is gone, the outline turns inward there.",
+    corners: [(2, 6), (9, 6), (9, 2), (15, 8), (9, 14), (9, 10), (2, 10)],
+    radius: 16,
+    discs: [(2, 6), (9, 2), (15, 8), (9, 10), (9, 14)],
+    stripes: [((5, 4), (5, 12)), ((7, 4), (7, 12)), ((12, 3), (12, 13))],
+    decoys: [((2, 14), (2, 6), (9, 14))],
+  },
+  Plate {
+    title: "Only slices",
+    phantom: "A cut gem",
+    lesson: "No disc sits on a corner here. Each slice is a piece of a longer line.",
+    corners: [(5, 3), (11, 3), (15, 7), (8, 14), (1, 7)],
+    radius: 20,
+    discs: [(8, 3), (14, 5), (2, 5), (12, 11), (4, 11)],
+  },
+  Plate {
+    title: "Rain",
+    phantom: "A heart",
+    lesson: "There are no discs at all. Any outline through the ends of the stripes will do, so find the one that turns least often.",
+    corners: [(8, 6), (11, 3), (15, 7), (8, 14), (1, 7), (5, 3)],
+    stripes: List.filled_by(13, i => ((i + 2, 1), (i + 2, 16))),
+  },
+  Plate {
+    title: "Untouched",
+    phantom: "A volcano",
+    lesson: "A whole disc is a clue too: nothing lies over it. There’s more than one way round.",
+    corners: [(1, 13), (4, 4), (6, 4), (8, 8), (10, 4), (12, 4), (15, 13)],
+    discs: [(1, 13), (4, 4), (8, 3), (12, 4), (15, 13), (8, 13)],
+    stripes: [((0, 10), (16, 10))],
+  },
+  Plate {
+    title: "Switchback",
+    phantom: "A lightning bolt",
+    lesson: "Three corners are bare, and two discs are lying.",
+    corners: [(7, 1), (12, 1), (9, 7), (13, 7), (5, 15), (7, 9), (3, 9)],
+    radius: 16,
+    discs: [(7, 1), (13, 7), (5, 15), (3, 9)],
+    stripes: [((14, 3), (4, 3)), ((3, 5), (13, 5)), ((3, 12), (10, 12))],
+    decoys: [((2, 2), (7, 1), (3, 9)), ((13, 13), (13, 7), (5, 15))],
+  },
+  Plate {
+    title: "In the undergrowth",
+    phantom: "A fox",
+    lesson: "Notches, slices and stripes, all at once. Start from whatever you’re sure of.",
+    corners: [(3, 2), (6, 5), (10, 5), (13, 2), (15, 8), (8, 15), (1, 8)],
+    radius: 16,
+    discs: [(3, 2), (8, 5), (13, 2), (1, 8), (8, 15)],
+    stripes: [((5, 14), (5, 1)), ((11, 14), (11, 1)), ((16, 10), (1, 10))],
+    decoys: [((14, 14), (8, 15), (15, 8)), ((2, 13), (8, 15), (1, 8)), ((8, 1), (3, 2), (8, 5))],
+  },
+  Plate {
+    title: "Night sky",
+    phantom: "A star",
+    lesson: "The points are easy. It’s the corners between them that take care.",
+    corners: [
+      (8, 1), (10, 5), (15, 5), (11, 9), (13, 15), (8, 11), (3, 15), (5, 9), (1, 5), (6, 5),
+    ],
+    radius: 16,
+    discs: [(8, 1), (15, 5), (13, 15), (8, 11), (3, 15), (1, 5)],
+    stripes: [((1, 8), (15, 8)), ((5, 3), (11, 3))],
+    decoys: [((15, 11), (15, 5), (8, 11)), ((3, 1), (8, 1), (1, 5))],
+  },
+  Plate {
+    title: "Folded paper",
+    phantom: "A swan",
+    lesson: "Eleven corners, and nothing is symmetrical. Everything you’ve learned is needed.",
+    corners: [
+      (1, 5), (4, 2), (6, 4), (6, 9), (12, 3), (12, 9), (15, 9), (10, 14), (5, 14), (2, 11), (4, 5),
+    ],
+    discs: [(1, 5), (4, 2), (6, 9), (12, 3), (15, 9), (2, 11), (7, 14)],
+    stripes: [((9, 4), (9, 16)), ((10, 3), (10, 16))],
+    decoys: [((8, 1), (12, 3), (6, 9)), ((14, 14), (15, 9), (7, 14))],
+  },
+]

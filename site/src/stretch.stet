@@ -1,0 +1,62 @@
+// What a gesture does to a band. The result is only a proposal, which may be tangled.
+import ./grid { Point }
+import ./outline { Band }
+
+// What the player has hold of. `start` and `end` draw the band out to a new pin, and `edge` pulls a
+// new pin from the middle of an edge.
+pub type Grip = start(Point) | end | pin(index: Int) | edge(index: Int)
+
+pub fn grip_at(band: Band, point: Point) -> Grip {
+  if band.pins.is_empty() { return :start(point) }
+  index = band.pins.find(point) else {
+    return if band.is_closed { :edge(edge_to_pull(band, point)) } else { :end }
+  }
+
+  is_last = not band.is_closed and index == band.pins.size - 1
+  if is_last or (index == 0 and can_close(band)) { :end } else { :pin(index) }
+}
+
+pub fn can_close(band: Band) -> Bool { not band.is_closed and band.pins.size >= 3 }
+
+// The nearest edge. Beyond a corner two are equally near, and the one that faces the point is
+// taken.
+fn edge_to_pull(band: Band, point: Point) -> Int {
+  edges = band.edges()
+  List.filled_by(edges.size, index => index).min_by(index => {
+    edge = edges[index]
+    (edge.distance_to(point), -F64(edge.side_of(point).pow(2)) / F64(edge.length_squared()))
+  }) else panic("a closed band has edges")
+}
+
+pub fn pulled(band: Band, grip: Grip, to: Point) -> Band {
+  match grip {
+    :start(first) => Band { pins: if to == first { [first] } else { [first, to] } }
+    :end => extended(band, to)
+    :pin(index) => with_pin_moved(band, index, to)
+    :edge(index) => Band { ..band, pins: band.pins[..index + 1] + [to] + band.pins[index + 1..] }
+  }
+}
+
+fn extended(band: Band, to: Point) -> Band {
+  if band.pins.last() == to { return band }
+  if band.pins.first() == to { return Band { ..band, is_closed: true } }
+  Band { pins: band.pins + [to] }
+}
+
+// A pin that's dropped on its neighbor merges with it.
+fn with_pin_moved(take band: Band, index: Int, to: Point) -> Band {
+  pin = band.pins[index]
+  if band.edges()
+      .any(edge => (edge.from, edge.to) == (pin, to) or (edge.from, edge.to) == (to, pin)) {
+    return without_pin(band, index)
+  }
+
+  band.pins[index] = to
+  band
+}
+
+// A triangle that loses a pin falls open.
+pub fn without_pin(band: Band, index: Int) -> Band {
+  pins = band.pins[..index] + band.pins[index + 1..]
+  Band { pins, is_closed: band.is_closed and pins.size >= 3 }
+}
