@@ -9,6 +9,8 @@
   --paper: #fffdf7;
   --ink: #16140f;
   --dot: #a9a290;
+  --band: #2f63ee;
+  --wrong: #dc3b22;
 }
 
 body {

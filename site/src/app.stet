@@ -1,13 +1,18 @@
+import ./board { Board }
+import ./desk { Desk, Tools }
+import ./editor { Editor }
 import ./figure { Dots, Printed }
+import ./outline { Outline }
 import ./plates
 
 view Page() {
-  <main class="row">
-    for plate in plates.all key plate.title {
-      <svg class="paper" width="300" viewBox={figure.view_box} role="img" aria-label={plate.title}>
-        for index, clue in plate.puzzle().clues key index { <Printed ink={clue.ink}/> }
-        <Dots/>
-      </svg>
-    }
-  </main>
+  var editor = Editor(Outline())
+
+  <Desk editor={edit @editor}>
+    <Board editor={edit @editor}>
+      <Dots/>
+      for index, clue in plates.all[0].puzzle().clues key index { <Printed ink={clue.ink}/> }
+    </Board>
+    <section><Tools editor={edit @editor}/></section>
+  </Desk>
 }

@@ -4,6 +4,6 @@ with test_tabs
 
 test "the first plate has three discs and three broken stripes" {
   tab = open_tab("/")
-  expect tab.count(css("svg:first-of-type .disc")) == 3
-  expect tab.count(css("svg:first-of-type .stripe")) == 3
+  expect tab.count(css(".disc")) == 3
+  expect tab.count(css(".stripe")) == 3
 }

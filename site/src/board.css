@@ -1,0 +1,30 @@
+.paper {
+  grid-area: board;
+  align-self: start;
+  padding: clamp(2px, 1.5vw, 18px);
+  overflow: hidden;
+  border-radius: 6px;
+  box-shadow: 0 1px 2px #0002, 0 14px 40px -14px #0005;
+}
+
+.paper:has(:focus-visible) {
+  outline: 2px solid var(--ring);
+  outline-offset: 3px;
+}
+
+svg {
+  display: block;
+  width: 100%;
+  overflow: visible;
+  outline: none;
+  cursor: crosshair;
+  touch-action: none;
+  user-select: none;
+  -webkit-user-select: none;
+  -webkit-tap-highlight-color: transparent;
+}
+
+svg.locked {
+  cursor: default;
+  touch-action: auto;
+}

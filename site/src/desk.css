@@ -1,0 +1,50 @@
+.desk {
+  display: grid;
+  grid-template: "caption" "board" "panel" / minmax(0, 40rem);
+  justify-content: center;
+  gap: 0.9rem;
+  padding: 0 0.6rem 2rem;
+  outline: none;
+}
+
+.desk > :global(header) {
+  grid-area: caption;
+  display: grid;
+  gap: 0.35rem;
+}
+
+.desk > :global(section) {
+  grid-area: panel;
+  display: grid;
+  align-content: start;
+  gap: 1rem;
+}
+
+.tools {
+  display: grid;
+  grid-template-columns: repeat(4, 1fr);
+  gap: 0.4rem;
+}
+
+.tools button {
+  flex-direction: column;
+  gap: 0.2rem;
+  height: auto;
+  padding: 0.55rem 0;
+}
+
+@media (min-width: 800px), (min-width: 600px) and (orientation: landscape) {
+  .desk {
+    grid-template:
+      "board caption" auto
+      "board panel" 1fr
+      / minmax(0, max(19rem, 100dvh - 6rem)) minmax(17rem, 22rem);
+    gap: 1.4rem clamp(1.2rem, 4vw, 3.5rem);
+    padding: 0 1.5rem 1.5rem;
+  }
+
+  .desk > :global(header) {
+    gap: 0.6rem;
+    padding-top: 0.5rem;
+  }
+}

@@ -1,0 +1,48 @@
+// What surrounds a board: the screen's layout, its shortcuts and its editing buttons.
+import icons { Icon }
+import widgets/shortcuts { Command }
+import ./editor { Editor }
+
+pub type Shortcut = undo | redo | remove | backspace | cancel
+
+pub const commands: List<Command<Shortcut>> = [
+  Command { id: :undo, label: "Undo", keys: "mod+z" },
+  Command { id: :redo, label: "Redo", keys: "mod+shift+z" },
+  Command { id: :remove, label: "Remove the selected pin", keys: "delete" },
+  Command { id: :backspace, label: "Remove the selected pin", keys: "backspace" },
+  Command { id: :cancel, label: "Put back the pin you’re holding", keys: "escape" },
+]
+
+pub view Desk(edit editor: Editor, is_locked: Bool = false, children: view()) {
+  var listener = shortcuts.Listener()
+
+  fn press_key(event: KeyEvent) {
+    if is_locked { return }
+    shortcut = @listener.press(event, commands) else return
+    match shortcut {
+      :undo => @editor.undo()
+      :redo => @editor.redo()
+      :remove | :backspace => @editor.remove_selected()
+      :cancel => @editor.cancel()
+    }
+  }
+
+  <main class="desk" on.keydown={press_key(event)}>children()</main>
+}
+
+pub view Tools(edit editor: Editor) {
+  <div class="tools" role="group" aria-label="Edit the outline">
+    <button disabled={not @editor.can_undo()} on.click={@editor.undo()}>
+      <Icon name={icons.undo_2}/>"Undo"
+    </button>
+    <button disabled={not @editor.can_redo()} on.click={@editor.redo()}>
+      <Icon name={icons.redo_2}/>"Redo"
+    </button>
+    <button disabled={@editor.selected is none} on.click={@editor.remove_selected()}>
+      <Icon name={icons.pin_off}/>"Unpin"
+    </button>
+    <button disabled={@editor.outline.band.pins.is_empty()} on.click={@editor.clear()}>
+      <Icon name={icons.eraser}/>"Clear"
+    </button>
+  </div>
+}

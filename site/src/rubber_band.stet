@@ -1,0 +1,72 @@
+// Draws the player's outline, with the aids that show what a gesture is about to do.
+import ./editor { Editor }
+import ./grid { Point, Segment }
+import ./outline { Band }
+import ./paths
+import ./stretch
+
+pub view RubberBand(editor: Editor, is_aiming: Bool) {
+  live band = editor.preview()
+  live is_held = editor.grip is not none
+
+  <g class="rubber-band">
+    if @is_held {
+      <SightLines band={@band} through={editor.cursor}/>
+    } else if is_aiming {
+      <Reach band={@band} to={editor.cursor}/>
+    }
+    <path class="band" d={paths.of_band(@band)}/>
+    <Tangle band={@band}/>
+    if editor.refused is some(refused) { <g class="refused"><Tangle band={refused}/></g> }
+    for index, pin in @band.pins key index {
+      <circle
+        class="pin"
+        class.selected={editor.selected == pin}
+        class.closes={index == 0 and stretch.can_close(@band)}
+        cx={pin.x}
+        cy={pin.y}
+        r={if @band.is_corner(index) { 0.24 } else { 0.14 }}
+      />
+    }
+    if is_aiming or @is_held {
+      <circle class="cursor" cx={editor.cursor.x} cy={editor.cursor.y} r="0.45"/>
+    }
+  </g>
+}
+
+// The edge that a press would add to an open band.
+view Reach(band: Band, to: Point) {
+  last = band.pins.last() else return
+
+  if stretch.grip_at(band, to) != :end { return }
+
+  edge = Band { pins: [last, to] }
+
+  <SightLines band={edge} through={to}/>
+  <path
+    class="reach"
+    class.blocked={stretch.pulled(band, :end, to).find_tangle() is not none}
+    d={paths.of_band(edge)}
+  />
+}
+
+// Carries the edges at a point on across the paper, to line them up with distant clues.
+view SightLines(band: Band, through: Point) {
+  for index, edge in band.edges() key index {
+    if edge.from == through or edge.to == through {
+      <line
+        class="sight-line"
+        x1={edge.from.x - grid.size * edge.dx()}
+        y1={edge.from.y - grid.size * edge.dy()}
+        x2={edge.to.x + grid.size * edge.dx()}
+        y2={edge.to.y + grid.size * edge.dy()}
+      />
+    }
+  }
+}
+
+view Tangle(band: Band) {
+  (first, second) = band.find_tangle() else return
+
+  <path class="tangle" d={paths.of_segments([first, second])}/>
+}
