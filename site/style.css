@@ -4,20 +4,31 @@
 
 :root {
   --font-heading: "Iowan Old Style", "Palatino Linotype", Palatino, Georgia, "Liberation Serif", serif;
+  --font-size: 1rem;
+  --background: light-dark(#f1ede3, #171613);
+  --secondary: light-dark(#e3ddcd, #2c2a24);
+  --rule: light-dark(#d5cfbf, #38352e);
 
   /* The discs are black in dark mode too, so nothing on the paper follows the theme. */
   --paper: #fffdf7;
   --ink: #16140f;
-  --dot: #a9a290;
+  --dot: #b9b2a0;
   --band: #2f63ee;
+  --band-tint: #e6edfd;
+  --right: #168555;
   --wrong: #dc3b22;
-}
-
-body {
-  background: light-dark(#efebe1, #171613);
+  --wrong-tint: #f9cfc4;
 }
 
 .paper {
   background: var(--paper);
   color: var(--ink);
+}
+
+h1 {
+  font: 400 clamp(1.6rem, 1rem + 2vw, 2.5rem) / 1.1 var(--font-heading);
+}
+
+.lesson {
+  font: clamp(1rem, 0.9rem + 0.4vw, 1.17rem) / 1.4 var(--font-heading);
 }

@@ -20,6 +20,20 @@
   gap: 1rem;
 }
 
+/* It has room for two lines, so that the buttons below it stay put. */
+#status {
+  display: flex;
+  align-items: center;
+  min-height: calc(2lh + 1.1rem);
+  padding: 0.5rem 0.85rem;
+  border-radius: var(--radius);
+  background: color-mix(in srgb, var(--tone, var(--band)) 14%, transparent);
+}
+
+.refusal {
+  --tone: var(--wrong);
+}
+
 .tools {
   display: grid;
   grid-template-columns: repeat(4, 1fr);

@@ -2,6 +2,7 @@
 import icons { Icon }
 import widgets/shortcuts { Command }
 import ./editor { Editor }
+import ./wording
 
 pub type Shortcut = undo | redo | remove | backspace | cancel
 
@@ -28,6 +29,13 @@ pub view Desk(edit editor: Editor, is_locked: Bool = false, children: view()) {
   }
 
   <main class="desk" on.keydown={press_key(event)}>children()</main>
+}
+
+// A refusal takes the place of the text.
+pub view Status(editor: Editor, text: Str) {
+  refusal = wording.refusal(editor)
+
+  <p id="status" role="status" class.refusal={refusal is not none}>{refusal else text}</p>
 }
 
 pub view Tools(edit editor: Editor) {

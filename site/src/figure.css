@@ -1,6 +1,6 @@
 .dots {
   stroke: var(--dot);
-  stroke-width: 0.13;
+  stroke-width: 0.12;
   stroke-linecap: round;
 }
 

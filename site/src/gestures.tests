@@ -30,3 +30,5 @@ pub fn drag(tab: BrowserTab, from: (Int, Int), to: (Int, Int)) {
 }
 
 pub fn band(tab: BrowserTab) -> Text { tab.attribute(css(".band"), "d") else "" }
+
+pub fn status(tab: BrowserTab) -> Text { tab.texts(css("#status")).join("") }

@@ -5,8 +5,9 @@
 import ./disc { Disc }
 import ./grid { Point, Segment }
 import ./outline { Band }
+import ./puzzle { Ink }
 
-data Spot { x: F64, y: F64 }
+pub data Spot { x: F64, y: F64 }
 
 fn Spot.text(self) -> Text { "{@x.round_to(3)} {@y.round_to(3)}" }
 
@@ -34,9 +35,7 @@ pub fn of_segments(segments: [Segment]) -> Text {
 // Goes in at the rim, along the bite, out again, and back round the rim on the side of the ink.
 pub fn of_disc(disc: Disc) -> Text {
   radius = radius_of(disc)
-  first = disc.bite.first() else return of_circle(disc.center, radius)
-  entry = rim_crossing(first, disc)
-  exit = rim_crossing(disc.bite[disc.bite.size - 1].reversed(), disc)
+  (entry, exit) = bite_ends(disc) else return of_circle(disc.center, radius)
   inside = disc.bite[1..].map(step => "L{step.from.x} {step.from.y}").join("")
   long_way = if is_on_left(disc.center, entry, exit) { 1 } else { 0 }
   "M{entry.text()}{inside}L{exit.text()}A{radius} {radius} 0 {long_way} 0 {entry.text()}Z"
@@ -47,6 +46,28 @@ fn of_circle(center: Point, radius: F64) -> Text {
   right = Spot { x: F64(center.x) + radius, y: F64(center.y) }
   arc = "A{radius} {radius} 0 0 0"
   "M{left.text()}{arc} {right.text()}{arc} {left.text()}Z"
+}
+
+// Where a clue's tick or cross goes: at the start of a stripe, or halfway round what's left of a
+// rim.
+pub fn mark_spot(ink: Ink) -> Spot {
+  match ink {
+    :stripe(stripe) => Spot { x: F64(stripe.line.from.x), y: F64(stripe.line.from.y) }
+    :disc(disc) => {
+      heading =
+        bite_ends(disc).map(((entry, exit)) => (exit.y - entry.y).atan2(exit.x - entry.x)) else 0.0
+      Spot {
+        x: F64(disc.center.x) + radius_of(disc) * heading.sin(),
+        y: F64(disc.center.y) - radius_of(disc) * heading.cos(),
+      }
+    }
+  }
+}
+
+// Where a bite goes in at the rim, and where it comes out.
+fn bite_ends(disc: Disc) -> (Spot, Spot)? {
+  (first, last) = (try disc.bite.first(), try disc.bite.last())
+  (rim_crossing(first, disc), rim_crossing(last.reversed(), disc))
 }
 
 // Where a step's line goes into the disc.

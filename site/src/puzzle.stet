@@ -42,6 +42,10 @@ pub type Outcome = still_open | clues_left | too_many_corners | won
 // There's a verdict for each clue, in the same order.
 pub data Judgment { verdicts: List<Verdict>, corners: Int, outcome: Outcome }
 
+pub fn Judgment.count(self, wanted: Verdict) -> Int {
+  @verdicts.count(verdict => verdict == wanted)
+}
+
 // The rule as the brief gives it. Neither the hidden shape nor a decoy has any say in it.
 pub spec fn wins(outline: Outline, clues: [Clue], allowance: Int) -> Bool {
   outline.band.is_closed

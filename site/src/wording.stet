@@ -1,0 +1,59 @@
+// The sentences that tell a player where they stand.
+import ./editor { Editor }
+import ./grid { Point }
+import ./puzzle { Ink, Judgment, Puzzle }
+
+// Says why the move that's being held, or was just made, isn't allowed.
+pub fn refusal(editor: Editor) -> Text? {
+  if editor.preview().find_tangle() is not none {
+    return "Not there: the outline would touch or cross itself."
+  }
+
+  refused = try editor.refused
+  if refused.pins.size < 3 { return "Refused: an outline needs at least three corners." }
+  "Refused: an outline can’t touch or cross itself."
+}
+
+pub table next_step(pin_count: Int) -> Str {
+  0      => "Pick a dot to pin your first corner."
+  1 or 2 => "Now pick the next corner."
+  else   => "Keep going, or pick your first pin to close the outline."
+}
+
+pub fn status(puzzle: Puzzle, judgment: Judgment, pin_count: Int) -> Text {
+  match judgment.outcome {
+    :still_open => next_step(pin_count)
+    :clues_left => clues_left(judgment.count(:contradicted), puzzle.decoy_count())
+    :too_many_corners =>
+      "That explains it, but with {judgment.corners} corners. You’re allowed {puzzle.allowance}."
+    :won => "That explains it, with {judgment.corners} corners."
+  }
+}
+
+fn clues_left(contradicted: Int, decoys: Int) -> Text {
+  lead = "{contradicted.with_noun("clue is", "clues are")} contradicted"
+  if decoys == 0 { return "{lead}. Red shows where." }
+  if contradicted > decoys {
+    return "{lead}, and only {decoys.with_noun("is a decoy", "are decoys")}."
+  }
+
+  if contradicted == 1 {
+    "{lead}, and it isn’t a decoy."
+  } else {
+    "{lead}, and at least one is real."
+  }
+}
+
+// A clue in words, for someone who can't see it.
+pub fn describe(ink: Ink) -> Text {
+  match ink {
+    :disc(disc) => {
+      first = disc.bite.first() else return "Whole disc at {place(disc.center)}"
+      course = disc.bite.map(step => place(step.to)).join(" to ")
+      "Disc at {place(disc.center)}, bitten along {place(first.from)} to {course}"
+    }
+    :stripe(stripe) => "Stripe broken at {stripe.breaks().map(place).join(" and ")}"
+  }
+}
+
+fn place(point: Point) -> Text { "({point.x}, {point.y})" }
