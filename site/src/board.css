@@ -28,3 +28,9 @@ svg.locked {
   cursor: default;
   touch-action: auto;
 }
+
+.erased :global(.erasable) {
+  visibility: hidden;
+  opacity: 0;
+  transition: opacity 1.3s ease-in-out, visibility 1.3s;
+}

@@ -7,8 +7,13 @@ import ./rubber_band { RubberBand }
 // A fingertip is wider than a square, so it finds a pin from this far away.
 const finger_reach = 0.8
 
-// The children are drawn under the outline.
-pub view Board(edit editor: Editor, is_locked: Bool = false, children: view()) {
+// The children are drawn under the outline. Any that have the class `erasable` are erased with it.
+pub view Board(
+  edit editor: Editor,
+  is_locked: Bool = false,
+  is_erased: Bool = false,
+  children: view(),
+) {
   // Only the pointer that began a gesture may go on with it.
   var pointer: Int? = none
   var is_aiming = false
@@ -53,6 +58,7 @@ pub view Board(edit editor: Editor, is_locked: Bool = false, children: view()) {
     <svg
       id="board"
       class.locked={is_locked}
+      class.erased={is_erased}
       viewBox={figure.view_box}
       role="application"
       aria-label="The plate. The arrow keys move over its grid, and Enter pins a corner."

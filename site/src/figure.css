@@ -13,3 +13,11 @@
   stroke: currentColor;
   stroke-width: 0.17;
 }
+
+.turned {
+  rotate: var(--angle);
+}
+
+@media (prefers-reduced-motion: no-preference) {
+  .clue:not(.erasable) { transition: rotate 0.9s ease-in-out; }
+}

@@ -18,3 +18,24 @@ pub view Printed(ink: Ink) {
     :stripe(stripe) => <path class="stripe" d={paths.of_segments(stripe.inked)}/>
   }
 }
+
+// A clue that can be turned on the spot, which breaks the illusion. Its index picks the angle.
+pub view Scattered(ink: Ink, index: Int, is_turned: Bool, ...g) {
+  (x, y, degrees) = match ink {
+    :disc(disc) => (F64(disc.center.x), F64(disc.center.y), 70 + index * 47 % 90)
+    :stripe(stripe) => {
+      line = stripe.line
+      (F64(line.from.x + line.to.x) / 2.0, F64(line.from.y + line.to.y) / 2.0, 14 + index * 11 % 23)
+    }
+  }
+
+  <g
+    class="clue"
+    class.turned={is_turned}
+    style.transform-origin="{x}px {y}px"
+    style.--angle="{if index % 2 == 0 { degrees } else { -degrees }}deg"
+    ...
+  >
+    <Printed ink={ink}/>
+  </g>
+}

@@ -32,6 +32,17 @@ pub fn of_segments(segments: [Segment]) -> Text {
   path
 }
 
+// Evenly spaced lines out from the origin.
+pub fn of_rays(count: Int, length: F64) -> Text {
+  List
+    .filled_by(count, index => {
+      angle = (360.0 * F64(index) / F64(count)).to_radians()
+      end = Spot { x: length * angle.cos(), y: length * angle.sin() }
+      "M0 0L{end.text()}"
+    })
+    .join("")
+}
+
 // Goes in at the rim, along the bite, out again, and back round the rim on the side of the ink.
 pub fn of_disc(disc: Disc) -> Text {
   radius = radius_of(disc)

@@ -1,39 +1,97 @@
 // The screen on which a puzzle is played.
+import icons { Icon }
 import ./board { Board }
 import ./desk { Desk, Status, Tools }
 import ./editor { Editor }
-import ./figure { Dots, Printed }
+import ./figure { Dots, Scattered }
 import ./marks { Overlay, Underlay }
 import ./outline { Outline }
+import ./phantom { Found, Rays, Viewing }
 import ./plates { Plate }
 import ./puzzle { judge }
 import ./tally { Tally }
 import ./wording
 
+// A winning outline stays for a moment with its marks, and is then erased.
+type Phase = drawing | marked | erased
+
+const time_to_read_marks = 1400ms
+
 pub view Play(plate: Plate) {
   var editor = Editor(Outline())
+  var phase = Phase.drawing
+  var viewing = Viewing.alone
 
   live puzzle = plate.puzzle()
 
-  // The marks follow a pin while it's being dragged.
+  // The marks follow a pin while it's being dragged, but only letting go can win.
   live shown = Outline.of(@editor.preview()) else @editor.outline
   live judgment = judge(@shown, @puzzle.clues, @puzzle.allowance)
+  live score = @puzzle.score(@editor.outline)
+  live is_erased = @phase == :erased
 
-  <Desk editor={edit @editor}>
+  task notice_win {
+    restart on @score
+
+    if @score is none {
+      @phase = :drawing
+      return
+    }
+
+    @phase = :marked
+    await sleep(time_to_read_marks)
+    erase()
+  }
+
+  fn erase() {
+    @editor.cancel()
+    @viewing = :alone
+    @phase = :erased
+  }
+
+  fn resume() {
+    @phase = :drawing
+    Window.focus("board")
+  }
+
+  <Desk editor={edit @editor} is_locked={@is_erased}>
     <header>
-      <h1>{plate.title}</h1>
+      <h1>
+        {if @is_erased { plate.phantom } else { plate.title }}
+      </h1>
       <p class="lesson">{plate.lesson}</p>
     </header>
-    <Board editor={edit @editor}>
-      <Underlay clues={@puzzle.clues} verdicts={@judgment.verdicts} band={@shown.band}/>
-      <Dots/>
-      for index, clue in @puzzle.clues key index { <g class="clue"><Printed ink={clue.ink}/></g> }
-      <Overlay clues={@puzzle.clues} verdicts={@judgment.verdicts} band={@shown.band}/>
+    <Board editor={edit @editor} is_locked={@phase != :drawing} is_erased={@is_erased}>
+      <g class="erasable">
+        <Underlay clues={@puzzle.clues} verdicts={@judgment.verdicts} band={@shown.band}/>
+        <Dots/>
+      </g>
+      if @is_erased and @viewing == :rays { <Rays outline={@shown}/> }
+      for index, clue in @puzzle.clues key index {
+        <Scattered
+          ink={clue.ink}
+          index={index}
+          is_turned={@is_erased and @viewing == :scrambled}
+          class.erasable={@judgment.verdicts[index] == :contradicted}
+        />
+      }
+      <g class="erasable">
+        <Overlay clues={@puzzle.clues} verdicts={@judgment.verdicts} band={@shown.band}/>
+      </g>
     </Board>
-    <section aria-label="Your outline">
-      <Status editor={@editor} text={wording.status(@puzzle, @judgment, @shown.band.pins.size)}/>
-      <Tools editor={edit @editor}/>
-      <Tally puzzle={@puzzle} judgment={@judgment}/>
-    </section>
+    if @is_erased {
+      <Found puzzle={@puzzle} outline={@shown} viewing={edit @viewing} on.resume={resume()}></Found>
+    } else {
+      <section aria-label="Your outline">
+        <Status editor={@editor} text={wording.status(@puzzle, @judgment, @shown.band.pins.size)}/>
+        <Tools editor={edit @editor}/>
+        <Tally puzzle={@puzzle} judgment={@judgment}/>
+        if @score is not none and @phase == :drawing {
+          <button class="primary" on.click={erase()}>
+            <Icon name={icons.eye}/>"Erase the outline"
+          </button>
+        }
+      </section>
+    }
   </Desk>
 }

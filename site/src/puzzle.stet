@@ -108,3 +108,12 @@ pub fn Puzzle.of(hidden: Outline, clues: [Clue]) -> Puzzle? {
 pub fn Puzzle.par(self) -> Int { @hidden.corners().size }
 
 pub fn Puzzle.decoy_count(self) -> Int { @clues.count(clue => clue.is_decoy) }
+
+// How many corners a winning outline has. It's none for any other.
+pub fn Puzzle.score(self, outline: Outline) -> Int? {
+  claim (result is not none) == wins(outline, @clues, @allowance)
+  claim if result is some(corners) { corners == outline.corners().size }
+
+  judgment = judge(outline, @clues, @allowance)
+  if judgment.outcome == :won { judgment.corners } else { none }
+}

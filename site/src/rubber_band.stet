@@ -9,7 +9,7 @@ pub view RubberBand(editor: Editor, is_aiming: Bool) {
   live band = editor.preview()
   live is_held = editor.grip is not none
 
-  <g class="rubber-band">
+  <g class="rubber-band erasable">
     if @is_held {
       <SightLines band={@band} through={editor.cursor}/>
     } else if is_aiming {

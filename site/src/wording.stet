@@ -1,6 +1,8 @@
 // The sentences that tell a player where they stand.
+import ./cover { Cover }
 import ./editor { Editor }
 import ./grid { Point }
+import ./outline { Outline }
 import ./puzzle { Ink, Judgment, Puzzle }
 
 // Says why the move that's being held, or was just made, isn't allowed.
@@ -42,6 +44,20 @@ fn clues_left(contradicted: Int, decoys: Int) -> Text {
   } else {
     "{lead}, and at least one is real."
   }
+}
+
+pub fn score(puzzle: Puzzle, winner: Outline) -> Text {
+  corners = winner.corners()
+  standing = match corners.size - puzzle.par() {
+    0 => ", which is par."
+    over if over > 0 => ". It can be done with {puzzle.par()}."
+    else => ", which beats the par of {puzzle.par()}!"
+  }
+
+  hidden = Cover(puzzle.hidden).border
+  is_same = Cover(winner).border.all(step => hidden.has(step))
+  found = if is_same { "it" } else { "a shape of your own that fits," }
+  "You found {found} with {corners.size} corners{standing}"
 }
 
 // A clue in words, for someone who can't see it.
