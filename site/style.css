@@ -29,6 +29,17 @@ h1 {
   font: 400 clamp(1.6rem, 1rem + 2vw, 2.5rem) / 1.1 var(--font-heading);
 }
 
+.series {
+  color: var(--muted-foreground);
+  font-size: 0.95rem;
+  font-variant-caps: all-small-caps;
+  letter-spacing: 0.12em;
+}
+
+.primary {
+  min-height: 2.9rem;
+}
+
 .lesson {
   font: clamp(1rem, 0.9rem + 0.4vw, 1.17rem) / 1.4 var(--font-heading);
 }

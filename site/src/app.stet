@@ -1,5 +1,9 @@
-import ./plates
+import site
+import ./challenge
 import ./play { Play }
+
+// Every address is a query on the one path, so the site needs no server and works in any folder.
+const config = site.Config { base: "./" }
 
 view Layout(children: view()) {
   <header class="masthead">
@@ -13,4 +17,18 @@ view Layout(children: view()) {
   children()
 }
 
-view Page() at "/" in Layout { <Play plate={plates.all[0]}/> }
+view Page(plate: Text = "1") at "/" in Layout {
+  live found = challenge.find(plate)
+
+  if @found is some(found) { <Play key={found.id} challenge={found}/> } else { <Missing/> }
+}
+
+view Missing() {
+  <main class="flow narrow">
+    <title>"No such plate"</title>
+    <h1>"This plate isn’t there either"</h1>
+    <p class="lesson">
+      "The link may have been cut short. " <a href="?plate=1">"Start from the first plate."</a>
+    </p>
+  </main>
+}

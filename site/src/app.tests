@@ -1,9 +1,50 @@
-import test_tabs { css, open_tab }
+import test_tabs { css, open_tab, wait }
+import ./gestures { band, drag, enclose, pin, status }
 
 with test_tabs
 
 test "the first plate has three discs and three broken stripes" {
   tab = open_tab("/")
-  expect tab.count(css(".disc")) == 3
-  expect tab.count(css(".stripe")) == 3
+  expect tab.is_visible("Plate 1 of 12") and tab.is_visible("Three bites")
+  expect tab.count(css(".disc")) == 3 and tab.count(css(".stripe")) == 3
+  expect tab.count(css(".disc[d='M6.891 3.664L8 2L9.109 3.664A2 2 0 1 0 6.891 3.664Z']")) == 1
+  expect tab.count(css(".stripe[d='M14 5L12 8M10 11L8 14']")) == 1
+}
+
+test "a win leads on to the next plate, which starts afresh" {
+  tab = open_tab("/")
+  enclose(tab, [(8, 2), (14, 11), (2, 11)])
+  wait(3s)
+  tab.click("Next plate")
+  expect tab.address() == "/?plate=2" and tab.is_visible("The bare corner")
+  expect band(tab) == "" and tab.is_disabled("Undo")
+}
+
+test "an address that names no plate says so" {
+  tab = open_tab("/?plate={each("0", "-1", "moth", "99999999999999999999999")}")
+  expect tab.is_visible("This plate isn’t there either")
+}
+
+test "decoys needn't be explained, and are erased with the outline" {
+  tab = open_tab("/?plate=4")
+  enclose(tab, [(6, 2), (14, 2), (14, 10), (2, 13)])
+  expect status(tab) == "6 clues are contradicted, and only 2 are decoys."
+  drag(tab, (2, 13), (2, 14))
+  expect tab.texts(css("#clues dd:not(.pips)")) == ["5 of 7 explained", "2 are decoys"]
+  expect tab.texts(css(".clue .disc")).size == 6
+  wait(3s)
+  expect tab.is_visible("A kite") and tab.texts(css(".clue .disc")).size == 4
+}
+
+test "a shape that isn't the hidden one wins, and can then be bettered" {
+  tab = open_tab("/?plate=8")
+  enclose(tab, [(1, 13), (4, 4), (6, 4), (7, 6), (9, 6), (10, 4), (12, 4), (15, 13)])
+  wait(3s)
+  expect tab.is_visible(
+    "You found a shape of your own that fits, with 8 corners. It can be done with 7."
+  )
+  tab.click("Back to my outline")
+  drag(tab, (7, 6), (9, 6))
+  wait(3s)
+  expect tab.is_visible("You found a shape of your own that fits, with 7 corners, which is par.")
 }

@@ -13,6 +13,16 @@
   gap: 0.35rem;
 }
 
+.desk > :global(header) > :global(*),
+.desk > :global(section) > :global(*) {
+  margin: 0;
+}
+
+/* On a phone the board is below these words, and mustn't jump when they change. */
+.desk :global(.lesson) {
+  min-height: 3lh;
+}
+
 .desk > :global(section) {
   grid-area: panel;
   display: grid;

@@ -12,6 +12,7 @@ pub type Plate {
   pub readonly title: Text,
   pub readonly phantom: Text,
   pub readonly lesson: Text,
+  pub readonly afterword: Text,
   corners: List<Pair>,
   radius: Int = 15,
   discs: List<Pair> = [],
@@ -49,6 +50,7 @@ pub const all: List<Plate> = [
     title: "Three bites",
     phantom: "Kanizsa’s triangle",
     lesson: "You can already see it, though nobody drew it. Stretch an outline that covers everything that’s missing, and none of the ink.",
+    afterword: "Gaetano Kanizsa published this figure in 1955. To most people, the triangle looks brighter than the paper around it.",
     corners: [(8, 2), (14, 11), (2, 11)],
     radius: 20,
     discs: [(8, 2), (14, 11), (2, 11)],
@@ -58,6 +60,7 @@ pub const all: List<Plate> = [
     title: "The bare corner",
     phantom: "A tilted square",
     lesson: "Not every corner has a disc. Follow the edges of the bites, and see where they would meet.",
+    afterword: "Your eye would sooner believe in one square lying on whole discs than in three discs that happen to be bitten alike.",
     corners: [(6, 2), (14, 6), (10, 14), (2, 10)],
     radius: 23,
     discs: [(6, 2), (14, 6), (2, 10)],
@@ -67,6 +70,7 @@ pub const all: List<Plate> = [
     title: "Where the lines stop",
     phantom: "A house",
     lesson: "A stripe stops on the very dot where the shape begins. Two such dots give you an edge.",
+    afterword: "When several lines stop in a row, it’s seldom by chance. So your eye supplies something for them to stop at.",
     corners: [(8, 2), (13, 7), (13, 14), (3, 14), (3, 7)],
     radius: 21,
     discs: [(8, 2), (3, 14)],
@@ -76,6 +80,7 @@ pub const all: List<Plate> = [
     title: "Two liars",
     phantom: "A kite",
     lesson: "Two of these discs are decoys, and needn’t be explained. A real bite’s edges lead to other bites that point back.",
+    afterword: "The decoys have gone, since nothing lined up with them. The eye joins edges that continue each other.",
     corners: [(6, 2), (14, 2), (14, 10), (2, 14)],
     radius: 17,
     discs: [(6, 2), (14, 2), (14, 10), (2, 14)],
@@ -86,6 +91,7 @@ pub const all: List<Plate> = [
     title: "Turning inward",
     phantom: "An arrow",
     lesson: "When more than half of a disc is gone, the outline turns inward there.",
+    afterword: "Even a quarter of a disc can look like a whole one that’s mostly hidden. That’s called amodal completion.",
     corners: [(2, 6), (9, 6), (9, 2), (15, 8), (9, 14), (9, 10), (2, 10)],
     radius: 16,
     discs: [(2, 6), (9, 2), (15, 8), (9, 10), (9, 14)],
@@ -96,6 +102,7 @@ pub const all: List<Plate> = [
     title: "Only slices",
     phantom: "A cut gem",
     lesson: "No disc sits on a corner here. Each slice is a piece of a longer line.",
+    afterword: "With no clue at the corners, many people see them as rounded. Put it in rays to sharpen them.",
     corners: [(5, 3), (11, 3), (15, 7), (8, 14), (1, 7)],
     radius: 20,
     discs: [(8, 3), (14, 5), (2, 5), (12, 11), (4, 11)],
@@ -104,6 +111,7 @@ pub const all: List<Plate> = [
     title: "Rain",
     phantom: "A heart",
     lesson: "There are no discs at all. Any outline through the ends of the stripes will do, so find the one that turns least often.",
+    afterword: "None of these lines runs along the edge that you see. They only end on it.",
     corners: [(8, 6), (11, 3), (15, 7), (8, 14), (1, 7), (5, 3)],
     stripes: List.filled_by(13, i => ((i + 2, 1), (i + 2, 16))),
   },
@@ -111,6 +119,7 @@ pub const all: List<Plate> = [
     title: "Untouched",
     phantom: "A volcano",
     lesson: "A whole disc is a clue too: nothing lies over it. There’s more than one way round.",
+    afterword: "Nothing says how deep the crater goes, so every solver has a slightly different mountain.",
     corners: [(1, 13), (4, 4), (6, 4), (8, 8), (10, 4), (12, 4), (15, 13)],
     discs: [(1, 13), (4, 4), (8, 3), (12, 4), (15, 13), (8, 13)],
     stripes: [((0, 10), (16, 10))],
@@ -119,6 +128,7 @@ pub const all: List<Plate> = [
     title: "Switchback",
     phantom: "A lightning bolt",
     lesson: "Three corners are bare, and two discs are lying.",
+    afterword: "The more of an edge that’s backed by ink, the sharper the rest of it looks.",
     corners: [(7, 1), (12, 1), (9, 7), (13, 7), (5, 15), (7, 9), (3, 9)],
     radius: 16,
     discs: [(7, 1), (13, 7), (5, 15), (3, 9)],
@@ -129,6 +139,7 @@ pub const all: List<Plate> = [
     title: "In the undergrowth",
     phantom: "A fox",
     lesson: "Notches, slices and stripes, all at once. Start from whatever you’re sure of.",
+    afterword: "It isn’t only people who see these. Cats, owls and even bees respond to shapes that aren’t there.",
     corners: [(3, 2), (6, 5), (10, 5), (13, 2), (15, 8), (8, 15), (1, 8)],
     radius: 16,
     discs: [(3, 2), (8, 5), (13, 2), (1, 8), (8, 15)],
@@ -139,6 +150,7 @@ pub const all: List<Plate> = [
     title: "Night sky",
     phantom: "A star",
     lesson: "The points are easy. It’s the corners between them that take care.",
+    afterword: "In 1984, cells were found in monkeys’ visual cortex that fire for an illusory edge much as they do for a real one.",
     corners: [
       (8, 1), (10, 5), (15, 5), (11, 9), (13, 15), (8, 11), (3, 15), (5, 9), (1, 5), (6, 5),
     ],
@@ -151,6 +163,7 @@ pub const all: List<Plate> = [
     title: "Folded paper",
     phantom: "A swan",
     lesson: "Eleven corners, and nothing is symmetrical. Everything you’ve learned is needed.",
+    afterword: "That’s the last of the plates that were laid out by hand, and not one of their shapes was ever drawn.",
     corners: [
       (1, 5), (4, 2), (6, 4), (6, 9), (12, 3), (12, 9), (15, 9), (10, 14), (5, 14), (2, 11), (4, 5),
     ],

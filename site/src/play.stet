@@ -1,13 +1,13 @@
 // The screen on which a puzzle is played.
 import icons { Icon }
 import ./board { Board }
+import ./challenge { Challenge }
 import ./desk { Desk, Status, Tools }
 import ./editor { Editor }
 import ./figure { Dots, Scattered }
 import ./marks { Overlay, Underlay }
 import ./outline { Outline }
 import ./phantom { Found, Rays, Viewing }
-import ./plates { Plate }
 import ./puzzle { judge }
 import ./tally { Tally }
 import ./wording
@@ -17,12 +17,12 @@ type Phase = drawing | marked | erased
 
 const time_to_read_marks = 1400ms
 
-pub view Play(plate: Plate) {
+pub view Play(challenge: Challenge) {
   var editor = Editor(Outline())
   var phase = Phase.drawing
   var viewing = Viewing.alone
 
-  live puzzle = plate.puzzle()
+  live puzzle = challenge.puzzle
 
   // The marks follow a pin while it's being dragged, but only letting go can win.
   live shown = Outline.of(@editor.preview()) else @editor.outline
@@ -55,12 +55,7 @@ pub view Play(plate: Plate) {
   }
 
   <Desk editor={edit @editor} is_locked={@is_erased}>
-    <header>
-      <h1>
-        {if @is_erased { plate.phantom } else { plate.title }}
-      </h1>
-      <p class="lesson">{plate.lesson}</p>
-    </header>
+    <Caption challenge={challenge} is_found={@is_erased}/>
     <Board editor={edit @editor} is_locked={@phase != :drawing} is_erased={@is_erased}>
       <g class="erasable">
         <Underlay clues={@puzzle.clues} verdicts={@judgment.verdicts} band={@shown.band}/>
@@ -80,7 +75,13 @@ pub view Play(plate: Plate) {
       </g>
     </Board>
     if @is_erased {
-      <Found puzzle={@puzzle} outline={@shown} viewing={edit @viewing} on.resume={resume()}></Found>
+      <Found puzzle={@puzzle} outline={@shown} viewing={edit @viewing} on.resume={resume()}>
+        if challenge.next_id is some(id) {
+          <a class="button primary" href="?plate={id}">
+            "Next plate" <Icon name={icons.arrow_right}/>
+          </a>
+        }
+      </Found>
     } else {
       <section aria-label="Your outline">
         <Status editor={@editor} text={wording.status(@puzzle, @judgment, @shown.band.pins.size)}/>
@@ -94,4 +95,18 @@ pub view Play(plate: Plate) {
       </section>
     }
   </Desk>
+}
+
+view Caption(challenge: Challenge, is_found: Bool) {
+  <header>
+    <title>"{challenge.title} · The Shape That Isn’t There"</title>
+    <p class="series">{challenge.series}</p>
+    if is_found {
+      <h1>{challenge.phantom}</h1>
+      <p class="lesson">{challenge.afterword}</p>
+    } else {
+      <h1>{challenge.title}</h1>
+      <p class="lesson">{challenge.lesson}</p>
+    }
+  </header>
 }
