@@ -22,3 +22,22 @@
   height: 1.25em;
   fill: currentColor;
 }
+
+nav {
+  display: flex;
+  flex: none;
+}
+
+/* A phone has room only for the icons, but the words stay for screen readers. */
+@media (max-width: 760px) {
+  .masthead { min-height: 3.4rem; }
+
+  nav > * { padding-inline: 0.65rem; }
+
+  nav span {
+    position: absolute;
+    width: 1px;
+    overflow: hidden;
+    clip-path: inset(50%);
+  }
+}

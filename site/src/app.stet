@@ -1,9 +1,14 @@
+import icons { Icon }
 import site
 import ./challenge
+import ./gallery { Gallery }
 import ./play { Play }
+import ./progress
 
 // Every address is a query on the one path, so the site needs no server and works in any folder.
 const config = site.Config { base: "./" }
+
+type Screen = play | plates
 
 view Layout(children: view()) {
   <header class="masthead">
@@ -13,14 +18,27 @@ view Layout(children: view()) {
       </svg>
       "The Shape That Isn’t There"
     </a>
+    <nav>
+      <a class="button ghost" href="?show=plates">
+        <Icon name={icons.layout_grid}/><span>"Plates"</span>
+      </a>
+    </nav>
   </header>
   children()
 }
 
-view Page(plate: Text = "1") at "/" in Layout {
-  live found = challenge.find(plate)
+view Page(show: Screen = :play, plate: Text? = none) at "/" in Layout {
+  match show {
+    :play => <Visit key={plate else ""} plate={plate}/>
+    :plates => <Gallery/>
+  }
+}
 
-  if @found is some(found) { <Play key={found.id} challenge={found}/> } else { <Missing/> }
+view Visit(plate: Text?) {
+  // This is a var so that the front page doesn't move on at the moment when its plate is solved.
+  var found = challenge.find(plate else progress.next_plate())
+
+  if @found is some(found) { <Play challenge={found}/> } else { <Missing/> }
 }
 
 view Missing() {

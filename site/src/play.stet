@@ -8,6 +8,7 @@ import ./figure { Dots, Scattered }
 import ./marks { Overlay, Underlay }
 import ./outline { Outline }
 import ./phantom { Found, Rays, Viewing }
+import ./progress
 import ./puzzle { judge }
 import ./tally { Tally }
 import ./wording
@@ -18,7 +19,7 @@ type Phase = drawing | marked | erased
 const time_to_read_marks = 1400ms
 
 pub view Play(challenge: Challenge) {
-  var editor = Editor(Outline())
+  var editor = Editor(progress.draft(challenge.id))
   var phase = Phase.drawing
   var viewing = Viewing.alone
 
@@ -30,14 +31,21 @@ pub view Play(challenge: Challenge) {
   live score = @puzzle.score(@editor.outline)
   live is_erased = @phase == :erased
 
+  task keep_draft {
+    restart on @editor.outline
+
+    progress.keep_draft(challenge.id, @editor.outline)
+  }
+
   task notice_win {
     restart on @score
 
-    if @score is none {
+    corners = @score else {
       @phase = :drawing
       return
     }
 
+    progress.record_win(challenge.id, corners)
     @phase = :marked
     await sleep(time_to_read_marks)
     erase()

@@ -1,0 +1,65 @@
+import test_tabs { css, open_blank_tab, open_tab, wait }
+import ./gestures { band, drag, enclose, pin }
+
+with test_tabs
+
+const volcano = [(1, 13), (4, 4), (6, 4), (7, 6), (9, 6), (10, 4), (12, 4), (15, 13)]
+
+test "the gallery names no shape before it's found" {
+  tab = open_tab("/")
+  tab.click("Plates")
+  expect tab.is_visible("0 of 12 found, 0 at par")
+  expect tab.texts(css("li"))[3] == "Plate 4 of 12 Two liars"
+  expect tab.count(css(".clue")) == tab.count(css(".clue.turned"))
+  tab.click(css("a", showing: "Two liars"))
+  expect tab.texts(css("h1")) == ["Two liars"]
+}
+
+test "a half-drawn outline waits on its own plate" {
+  tab = open_tab("/?plate=2")
+  pin(tab, [(6, 2), (14, 6)])
+  tab.visit("/?plate=3")
+  expect band(tab) == ""
+  tab.visit("/?plate=2")
+  expect band(tab) == "M6 2L14 6"
+}
+
+test "the front page stays on a plate that's just been won, and later opens at the next" {
+  tab = open_tab("/")
+  enclose(tab, [(8, 2), (14, 11), (2, 11)])
+  wait(3s)
+  expect tab.is_visible("Plate 1 of 12")
+  tab.reload()
+  expect tab.is_visible("Plate 2 of 12")
+}
+
+test "wins in two tabs are both kept, and only one at par has a star" {
+  (first, second) = (open_tab("/?plate=1"), open_tab("/?plate=8"))
+  pin(first, [(8, 2), (14, 11)])
+  enclose(second, volcano)
+  pin(first, [(2, 11), (8, 2)])
+  first.click("Plates")
+  expect first.is_visible("2 of 12 found, 1 at par")
+  expect first.texts(css("li"))[7] == "Plate 8 of 12 A volcano 8 corners, par 7"
+  expect first.texts(css(".best.par")) == ["3 corners, par 3"]
+}
+
+test "a better win replaces the record, and a worse one doesn't" {
+  tab = open_tab("/?plate=8")
+  enclose(tab, volcano)
+  wait(3s)
+  tab.click("Back to my outline")
+  drag(tab, (7, 6), (9, 6))
+  tab.click("Undo")
+  tab.click("Plates")
+  expect tab.texts(css(".best")) == ["7 corners, par 7"]
+}
+
+test "a saved outline that crosses itself isn't let in" {
+  tab = open_blank_tab()
+  tab.store(:local, "shape-that-isnt-there", `{"drafts":{"1":"aadddaadz","2":"aadddaz"}}`)
+  tab.visit("/?plate=1")
+  expect band(tab) == ""
+  tab.visit("/?plate=2")
+  expect band(tab) == "M0 0L3 3L3 0Z"
+}
