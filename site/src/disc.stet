@@ -18,13 +18,10 @@ pub fn Disc.under(cover: Cover, center: Point, radius: Int) -> Disc? {
     return if cover.contains(center) { none } else { Disc { center, radius, bite: [] } }
   }
 
-  if steps.count(step => starts_outside(step, center, radius)) != 1 { return none }
-  first = try steps.find_where(step => starts_outside(step, center, radius))
+  // Each time that the border goes through, its first step starts outside.
+  if steps.count(step => not step.from.is_within(radius, center)) != 1 { return none }
+  first = try steps.find_where(step => not step.from.is_within(radius, center))
   Disc { center, radius, bite: steps[first..] + steps[..first] }
-}
-
-fn starts_outside(step: Segment, center: Point, radius: Int) -> Bool {
-  100 * Segment(center, step.from).length_squared() >= radius * radius
 }
 
 // Whether a step enters the disc anywhere but along its bite.

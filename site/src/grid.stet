@@ -82,3 +82,13 @@ pub fn Segment.distance_to(self, point: Point) -> F64 {
   (numerator, denominator) = @distance_squared(point)
   (F64(numerator) / F64(denominator)).sqrt()
 }
+
+pub fn Point.is_within(self, tenths: Int, other: Point) -> Bool {
+  100 * Segment(self, other).length_squared() < tenths * tenths
+}
+
+// Whether the angle at a corner is between 30 and 150 degrees, so that it's easy to see.
+pub fn is_clear_turn(from: Point, corner: Point, to: Point) -> Bool {
+  (inward, outward) = (Segment(from, corner), Segment(corner, to))
+  4 * inward.side_of(to).pow(2) >= inward.length_squared() * outward.length_squared()
+}

@@ -2,7 +2,7 @@
 import ./cover { Cover }
 import ./disc { Disc }
 import ./grid { Point, Segment }
-import ./outline { Band, Outline }
+import ./outline { Outline }
 import ./puzzle { Clue, Puzzle }
 import ./stripe { Stripe }
 
@@ -56,8 +56,7 @@ pub fn Layout.is_clear_of_shape(self, center: Point, radius: Int) -> Bool {
 fn Layout.has_room_for_disc(self, center: Point, radius: Int) -> Bool {
   to_edge = min(min(center.x, grid.size - center.x), min(center.y, grid.size - center.y))
   radius <= 10 * to_edge + most_overhang and not @clues.any(clue => match clue.ink {
-    :disc(other) =>
-      Segment(center, center).comes_within(radius + other.radius + clearance, other.center)
+    :disc(other) => center.is_within(radius + other.radius + clearance, other.center)
     :stripe(stripe) => stripe.line.comes_within(radius + clearance, center)
   })
 }
@@ -74,7 +73,7 @@ pub fn Layout.shows_every_edge(self) -> Bool {
     }
   }
 
-  Band { pins: @hidden.corners(), is_closed: true }.edges().all(edge => {
+  @hidden.sides().all(edge => {
     bites.any(step => edge.has(step.from) and edge.has(step.to))
       or breaks.count(point => edge.has(point)) >= 2
   })

@@ -89,3 +89,6 @@ pub fn Outline.corners(self) -> List<Point> {
 }
 
 pub fn Outline.steps(self) -> List<Segment> { @band.edges().flat_map(edge => edge.steps()) }
+
+// The edges from corner to corner, which pass through any other pins.
+pub fn Outline.sides(self) -> List<Segment> { Band { ..@band, pins: @corners() }.edges() }

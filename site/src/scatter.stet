@@ -1,0 +1,97 @@
+// Scatters clues around any shape. This only proposes them, and Layout decides which may stay.
+import random { Rng }
+import ./cover { Cover }
+import ./grid { Point, Segment }
+import ./layout { Layout }
+import ./outline { Outline }
+import ./puzzle { Puzzle }
+
+const attempts = 12
+const most_stripes = 4
+
+// Both are in tenths of a square.
+const largest_radius = 18
+const smallest_radius = 8
+
+// The same shape and seed always give the same puzzle. It's none if the shape is so cramped that
+// some edge can't be given a clue.
+pub fn around(hidden: Outline, seed: Int) -> Puzzle? {
+  claim if result is some(made) { made.hidden == hidden }
+
+  var rng = random.new(seed)
+  for attempt in 0..attempts {
+    var layout = Layout(hidden)
+
+    // Bare corners make a better puzzle, so they're only given up when they keep failing.
+    notch_corners(edit layout, edit rng, if attempt < attempts / 2 { 0.45 } else { 0.0 })
+    slice_edges(edit layout, edit rng)
+    add_stripes(edit layout, edit rng)
+    if not layout.shows_every_edge() { continue }
+    add_decoys(edit layout, edit rng)
+    return layout.finish()
+  }
+
+  none
+}
+
+fn notch_corners(edit layout: Layout, edit rng: Rng, bare_chance: F64) {
+  corners = layout.hidden.corners()
+  var is_bare = false
+  for corner in corners {
+    is_bare = not is_bare and rng.chance(bare_chance)
+    if is_bare { continue }
+    for radius in reverse smallest_radius..=largest_radius {
+      // Each disc leaves room for one as large at the next corner.
+      is_greedy = corners.any(other => other != corner and other.is_within(2 * radius + 3, corner))
+      if not is_greedy and layout.add_disc(corner, radius) { break }
+    }
+  }
+}
+
+fn slice_edges(edit layout: Layout, edit rng: Rng) {
+  corners = layout.hidden.corners()
+  for edge in layout.hidden.sides() {
+    steps = edge.steps()
+    (center, radius) = (steps[steps.size / 2].from, rng.between(12, 15))
+    is_near_corner = corners.any(corner => corner.is_within(radius + 5, center))
+    if not is_near_corner and rng.chance(0.5) { _ = layout.add_disc(center, radius) }
+  }
+}
+
+fn add_stripes(edit layout: Layout, edit rng: Rng) {
+  var lines = lines_across_grid(), added = 0
+  rng.shuffle(edit lines)
+  for line in lines {
+    if added == most_stripes { return }
+    stripe = trimmed(line, layout.cover) else continue
+    if layout.add_stripe(stripe) { added += 1 }
+  }
+}
+
+// Every row and column.
+fn lines_across_grid() -> List<Segment> {
+  List.filled_by(grid.size + 1, y => Segment(Point(0, y), Point(grid.size, y)))
+    + List.filled_by(grid.size + 1, x => Segment(Point(x, 0), Point(x, grid.size)))
+}
+
+// Shortens a line so that it shows for two steps on each side of the shape.
+fn trimmed(line: Segment, cover: Cover) -> Segment? {
+  steps = line.steps()
+  first = try steps.find_where(step => cover.contains_middle(step))
+  last = try steps.find_last_where(step => cover.contains_middle(step))
+  Segment(steps[max(first - 2, 0)].from, steps[min(last + 2, steps.size - 1)].to)
+}
+
+// Each decoy faces two of the nearest corners, so that it looks like one more.
+fn add_decoys(edit layout: Layout, edit rng: Rng) {
+  corners = layout.hidden.corners()
+  var wanted = if corners.size < 7 { 2 } else { 3 }
+  for _ in 0..200 {
+    if wanted == 0 { return }
+    center = Point(rng.between(1, grid.size - 1), rng.between(1, grid.size - 1))
+    nearest = corners.sorted_by(corner => Segment(center, corner).length_squared())
+    facing = (nearest[0], nearest[rng.between(1, 2)])
+    if not grid.is_clear_turn(facing.0, center, facing.1) { continue }
+    if layout.add_decoy(center, rng.between(15, largest_radius), facing) { wanted -= 1 }
+  }
+}
