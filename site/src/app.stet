@@ -1,4 +1,5 @@
 import icons { Icon }
+import locale
 import site
 import ./challenge
 import ./gallery { Gallery }
@@ -22,6 +23,12 @@ view Layout(children: view()) {
       <a class="button ghost" href="?show=plates">
         <Icon name={icons.layout_grid}/><span>"Plates"</span>
       </a>
+      <a class="button ghost" href="?plate=today">
+        <Icon name={icons.calendar}/><span>"Daily"</span>
+      </a>
+      <a class="button ghost" href="?plate={progress.next_wild_plate()}">
+        <Icon name={icons.infinity}/><span>"Endless"</span>
+      </a>
     </nav>
   </header>
   children()
@@ -36,9 +43,14 @@ view Page(show: Screen = :play, plate: Text? = none) at "/" in Layout {
 
 view Visit(plate: Text?) {
   // This is a var so that the front page doesn't move on at the moment when its plate is solved.
-  var found = challenge.find(plate else progress.next_plate())
+  var found = challenge.find(id_meant_by(plate))
 
   if @found is some(found) { <Play challenge={found}/> } else { <Missing/> }
+}
+
+fn id_meant_by(plate: Text?) -> Text {
+  id = plate else return progress.next_plate()
+  if id == "today" and locale.local_date(Clock.now()) is some(date) { "{date}" } else { id }
 }
 
 view Missing() {

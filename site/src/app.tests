@@ -1,5 +1,5 @@
 import test_tabs { css, open_tab, wait }
-import ./gestures { band, drag, enclose, pin, status }
+import ./gestures { band, drag, enclose, solve, status }
 
 with test_tabs
 
@@ -21,7 +21,9 @@ test "a win leads on to the next plate, which starts afresh" {
 }
 
 test "an address that names no plate says so" {
-  tab = open_tab("/?plate={each("0", "-1", "moth", "99999999999999999999999")}")
+  tab = open_tab(
+    "/?plate={each("0", "-1", "13", "moth", "wild-0", "2027-02-30", "99999999999999999999999")}"
+  )
   expect tab.is_visible("This plate isn’t there either")
 }
 
@@ -47,4 +49,26 @@ test "a shape that isn't the hidden one wins, and can then be bettered" {
   drag(tab, (7, 6), (9, 6))
   wait(3s)
   expect tab.is_visible("You found a shape of your own that fits, with 7 corners, which is par.")
+}
+
+test "the last plate leads on to the endless ones, which pick up where they were left" {
+  tab = open_tab("/?plate=12")
+  solve(tab, "12")
+  wait(3s)
+  tab.click("Next plate")
+  solve(tab, "wild-1")
+  wait(3s)
+  expect tab.is_visible("A wild quadrilateral")
+  tab.click("Endless")
+  expect tab.is_visible("Sighting no. 2") and tab.is_visible("Par is 5")
+}
+
+test "the daily plate follows the calendar" {
+  tab = open_tab("/")
+  tab.click("Daily")
+  expect tab.is_visible("2027-03-01") and tab.is_visible("Par is 7")
+  tab.click("Plates")
+  wait(24h)
+  tab.click("Daily")
+  expect tab.is_visible("2027-03-02") and tab.is_visible("Par is 8")
 }

@@ -1,6 +1,8 @@
 // Finds the puzzle that an address names, along with the words that go with it.
+import time
 import ./plates
 import ./puzzle { Puzzle }
+import ./wild
 
 // `title` and `lesson` show while it's played, and `phantom` and `afterword` once it's won.
 pub data Challenge {
@@ -11,10 +13,13 @@ pub data Challenge {
   phantom: Text,
   afterword: Text,
   puzzle: Puzzle,
-  next_id: Text? = none,
+  next_id: Text?,
 }
 
+// An id is a plate's number, a date, or one such as "wild-7".
 pub fn find(id: Str) -> Challenge? {
+  if time.Date.parse(id) is some(date) { return of_day(date) }
+  if id.strip_prefix("wild-") is some(digits) { return in_the_wild(try digits.parse_digits(10)) }
   number = try id.parse_digits(10)
   if 1 <= number <= plates.all.size { by_hand(number) } else { none }
 }
@@ -29,6 +34,45 @@ pub fn by_hand(number: Int) -> Challenge {
     phantom: plate.phantom,
     afterword: plate.afterword,
     puzzle: plate.puzzle(),
-    next_id: if number < plates.all.size { "{number + 1}" } else { none },
+    next_id: if number < plates.all.size { "{number + 1}" } else { "wild-1" },
   }
+}
+
+fn of_day(date: time.Date) -> Challenge {
+  seed = Int(date.year) * 10_000 + Int(date.month) * 100 + Int(date.day)
+  made = wild.invent(seed, 6 + Int(date.day) % 4)
+  Challenge {
+    id: "{date}",
+    series: "{date}",
+    title: "Plate of the day",
+    lesson: "Everyone gets these same clues on this date. Some of them are lying.",
+    phantom: "A phantom {polygon_name(made.par())}",
+    afterword: "There’s a new one at each midnight.",
+    puzzle: made,
+    next_id: none,
+  }
+}
+
+fn in_the_wild(number: Int) -> Challenge? {
+  if number < 1 { return none }
+  made = wild.invent(number, 4 + (number - 1) % 6)
+  Challenge {
+    id: "wild-{number}",
+    series: "Endless plates",
+    title: "Sighting no. {number}",
+    lesson: "This one was scattered by chance. Every edge has left a trace, but so have the decoys.",
+    phantom: "A wild {polygon_name(made.par())}",
+    afterword: "Each sighting has one corner more than the last, up to nine, and then they start small again.",
+    puzzle: made,
+    next_id: number.checked_add(1).map(next => "wild-{next}"),
+  }
+}
+
+table polygon_name(corners: wild.CornerCount) -> Str {
+  4 => "quadrilateral"
+  5 => "pentagon"
+  6 => "hexagon"
+  7 => "heptagon"
+  8 => "octagon"
+  9 => "nonagon"
 }

@@ -1,5 +1,6 @@
 // Steps and questions that the page tests share.
 import test_tabs { BrowserTab, css }
+import ./challenge
 
 pub fn board() -> Text { css("#board") }
 
@@ -16,6 +17,12 @@ pub fn pin(tab: BrowserTab, points: [(Int, Int)]) {
 }
 
 pub fn enclose(tab: BrowserTab, points: [(Int, Int)]) { pin(tab, points + points[..1]) }
+
+// Draws the shape that a plate hides.
+pub fn solve(tab: BrowserTab, id: Str) {
+  found = challenge.find(id) else panic("there's no such plate")
+  enclose(tab, found.puzzle.hidden.corners().map(corner => (Int(corner.x), Int(corner.y))))
+}
 
 // Drags, and doesn't let go.
 pub fn pull(tab: BrowserTab, from: (Int, Int), to: (Int, Int)) {

@@ -26,10 +26,17 @@ pub fn keep_draft(id: Str, outline: Outline) {
   if outline != draft(id) { @saved.change(it => it.drafts[id] = spelling.spell(outline)) }
 }
 
-// The first plate that hasn't been solved, or else the last.
+// The first plate that hasn't been solved. The endless ones come after those laid out by hand.
 pub fn next_plate() -> Text {
-  var number = 1
-  while number < plates.all.size and best("{number}") is not none { number += 1 }
+  number = first_unsolved("")
+  if number <= plates.all.size { "{number}" } else { next_wild_plate() }
+}
 
-  "{number}"
+pub fn next_wild_plate() -> Text { "wild-{first_unsolved("wild-")}" }
+
+fn first_unsolved(prefix: Str) -> Int {
+  var number = 1
+  while best("{prefix}{number}") is not none { number += 1 }
+
+  number
 }
