@@ -5,6 +5,7 @@ import ./grid { Point, Segment }
 import ./layout { Layout }
 import ./outline { Outline }
 import ./puzzle { Puzzle }
+import ./stripe { Stripe }
 
 const attempts = 12
 const most_stripes = 4
@@ -59,13 +60,19 @@ fn slice_edges(edit layout: Layout, edit rng: Rng) {
 }
 
 fn add_stripes(edit layout: Layout, edit rng: Rng) {
-  var lines = lines_across_grid(), added = 0
+  var lines = lines_across_grid(), added = List<Stripe>()
   rng.shuffle(edit lines)
   for line in lines {
-    if added == most_stripes { return }
-    stripe = trimmed(line, layout.cover) else continue
-    if layout.add_stripe(stripe) { added += 1 }
+    if added.size == most_stripes { return }
+    stripe = Stripe.under(layout.cover, trimmed(line, layout.cover) else continue) else continue
+    if added.any(other => inks_touch(stripe, other)) { continue }
+    if layout.add_stripe(stripe.line) { added.push(stripe) }
   }
+}
+
+// Two stripes that touch would look like one with a bend in it.
+fn inks_touch(a: Stripe, b: Stripe) -> Bool {
+  a.inked.any(step => b.inked.any(other => step.meets(other)))
 }
 
 // Every row and column.
