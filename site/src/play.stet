@@ -5,6 +5,7 @@ import ./challenge { Challenge }
 import ./desk { Desk, Status, Tools }
 import ./editor { Editor }
 import ./figure { Dots, Scattered }
+import ./hints { HintButton, Pencilled }
 import ./marks { Overlay, Underlay }
 import ./outline { Outline }
 import ./phantom { Found, Rays, Viewing }
@@ -22,6 +23,7 @@ pub view Play(challenge: Challenge) {
   var editor = Editor(progress.draft(challenge.id))
   var phase = Phase.drawing
   var viewing = Viewing.alone
+  var hints_taken = 0
 
   live puzzle = challenge.puzzle
 
@@ -79,6 +81,7 @@ pub view Play(challenge: Challenge) {
         />
       }
       <g class="erasable">
+        <Pencilled puzzle={@puzzle} taken={@hints_taken}/>
         <Overlay clues={@puzzle.clues} verdicts={@judgment.verdicts} band={@shown.band}/>
       </g>
     </Board>
@@ -99,6 +102,8 @@ pub view Play(challenge: Challenge) {
           <button class="primary" on.click={erase()}>
             <Icon name={icons.eye}/>"Erase the outline"
           </button>
+        } else {
+          <HintButton puzzle={@puzzle} taken={edit @hints_taken}/>
         }
       </section>
     }
