@@ -1,15 +1,17 @@
 import icons { Icon }
 import locale
 import site
+import widgets/toasts
 import ./challenge
 import ./gallery { Gallery }
+import ./maker { Maker }
 import ./play { Play }
 import ./progress
 
 // Every address is a query on the one path, so the site needs no server and works in any folder.
 const config = site.Config { base: "./" }
 
-type Screen = play | plates
+type Screen = play | plates | maker
 
 view Layout(children: view()) {
   <header class="masthead">
@@ -29,15 +31,20 @@ view Layout(children: view()) {
       <a class="button ghost" href="?plate={progress.next_wild_plate()}">
         <Icon name={icons.infinity}/><span>"Endless"</span>
       </a>
+      <a class="button ghost" href="?show=maker">
+        <Icon name={icons.pen_tool}/><span>"Make"</span>
+      </a>
     </nav>
   </header>
   children()
+  <toasts.ToastList/>
 }
 
 view Page(show: Screen = :play, plate: Text? = none) at "/" in Layout {
   match show {
     :play => <Visit key={plate else ""} plate={plate}/>
     :plates => <Gallery/>
+    :maker => <Maker/>
   }
 }
 

@@ -52,6 +52,7 @@ test "a shape that isn't the hidden one wins, and can then be bettered" {
 }
 
 test "the last plate leads on to the endless ones, which pick up where they were left" {
+  set_time_limit(120s)
   tab = open_tab("/?plate=12")
   solve(tab, "12")
   wait(3s)

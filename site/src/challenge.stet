@@ -1,7 +1,10 @@
 // Finds the puzzle that an address names, along with the words that go with it.
 import time
+import ./outline { Outline }
 import ./plates
 import ./puzzle { Puzzle }
+import ./scatter
+import ./spelling
 import ./wild
 
 // `title` and `lesson` show while it's played, and `phantom` and `afterword` once it's won.
@@ -16,10 +19,11 @@ pub data Challenge {
   next_id: Text?,
 }
 
-// An id is a plate's number, a date, or one such as "wild-7".
+// An id is a plate's number, a date, one such as "wild-7", or what `gift_id` gives.
 pub fn find(id: Str) -> Challenge? {
   if time.Date.parse(id) is some(date) { return of_day(date) }
   if id.strip_prefix("wild-") is some(digits) { return in_the_wild(try digits.parse_digits(10)) }
+  if id.strip_prefix("gift-") is some(code) { return from_friend(code) }
   number = try id.parse_digits(10)
   if 1 <= number <= plates.all.size { by_hand(number) } else { none }
 }
@@ -75,4 +79,23 @@ table polygon_name(corners: wild.CornerCount) -> Str {
   7 => "heptagon"
   8 => "octagon"
   9 => "nonagon"
+}
+
+// The id holds the whole shape, so a link to it needs no server.
+pub fn gift_id(shape: Outline, seed: Int) -> Text { "gift-{seed}-{spelling.spell(shape)}" }
+
+fn from_friend(code: Str) -> Challenge? {
+  (digits, word) = code.cut('-')
+  (seed, shape) = (try digits.parse_digits(10), try spelling.parse(try word))
+  if not shape.band.is_closed { return none }
+  Challenge {
+    id: gift_id(shape, seed),
+    series: "From a friend",
+    title: "Someone hid this",
+    lesson: "Stretch an outline that covers everything that’s missing, and none of the ink. Decoys needn’t be explained.",
+    phantom: "There it isn’t",
+    afterword: "It was never on the paper at all. Choose Make, and hide one for them in return.",
+    puzzle: try scatter.around(shape, seed),
+    next_id: none,
+  }
 }

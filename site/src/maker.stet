@@ -1,0 +1,79 @@
+// The screen on which someone hides a shape of their own, and gets a link to it.
+import browser
+import icons { Icon }
+import widgets/toasts
+import ./board { Board }
+import ./challenge
+import ./desk { Desk, Status, Tools }
+import ./editor { Editor }
+import ./figure { Dots, Printed }
+import ./outline { Outline }
+import ./progress
+import ./puzzle { Puzzle }
+import ./wording
+
+const draft_id = "maker"
+
+// This outlasts the view, so that the clues are still the same after the plate has been tried.
+var seed = 1
+
+pub view Maker() {
+  var editor = Editor(progress.draft(draft_id))
+
+  // The preview is read back from the link, so it's just what a friend will get.
+  live id = challenge.gift_id(@editor.outline, @seed)
+  live made = challenge.find(@id).map(gift => gift.puzzle)
+
+  task keep_draft {
+    restart on @editor.outline
+
+    progress.keep_draft(draft_id, @editor.outline)
+  }
+
+  <Desk editor={edit @editor}>
+    <header>
+      <title>"Make a plate · The Shape That Isn’t There"</title>
+      <p class="series">"Make a plate"</p>
+      <h1>"Hide a shape"</h1>
+      <p class="lesson">
+        "Stretch any outline, and clues will gather around it. Then send it to a friend, who’ll see only the clues."
+      </p>
+    </header>
+    <Board editor={edit @editor}>
+      <Dots/>
+      if @made is some(made) {
+        for index, clue in made.clues key index { <Printed ink={clue.ink}/> }
+      }
+    </Board>
+    <section aria-label="Your plate">
+      <Status editor={@editor} text={status(@editor.outline, @made)}/>
+      <Tools editor={edit @editor}/>
+      if @made is not none {
+        <button on.click={@seed += 1}><Icon name={icons.shuffle}/>"Scatter again"</button>
+        <a class="button" href="?plate={@id}"><Icon name={icons.eye}/>"Try it yourself"</a>
+        <button class="primary" on.click={copy_link(@id)}>
+          <Icon name={icons.link}/>"Copy the link"
+        </button>
+      }
+    </section>
+  </Desk>
+}
+
+fn status(outline: Outline, made: Puzzle?) -> Text {
+  if not outline.band.is_closed { return wording.next_step(outline.band.pins.size) }
+  plate =
+    made else return "Some edge has no room for a clue. Spread the corners, and keep off the rim."
+  decoys = plate.decoy_count()
+  clues = (plate.clues.size - decoys).with_noun("real clue", "real clues")
+  "It has {plate.par()} corners, {clues} and {decoys.with_noun("decoy", "decoys")}."
+}
+
+action copy_link(id: Text) {
+  skip if running
+
+  if await Clipboard.write("{window.location.origin}{window.location.pathname}?plate={id}") {
+    toasts.show("The link is copied.", kind: :success)
+  } else {
+    toasts.show("This browser wouldn’t copy it. Try the plate, and copy its address.", kind: :error)
+  }
+}

@@ -1,0 +1,47 @@
+import test_tabs { BrowserTab, css, open_tab, wait }
+import ./gestures { band, enclose }
+
+with test_tabs
+
+const house = [(8, 2), (13, 7), (13, 14), (3, 14), (3, 7)]
+
+fn previewed_discs(tab: BrowserTab) -> List<Text> {
+  List.filled_by(tab.count(css(".disc")), index => {
+    tab.attribute(css(":nth-child({index + 1} of .disc)"), "d") else panic("a disc has a path")
+  })
+}
+
+test "a friend gets the clues that were previewed, and can find the shape" {
+  tab = open_tab("/")
+  tab.click("Make")
+  enclose(tab, house)
+  first_scatter = previewed_discs(tab)
+  tab.click("Scatter again")
+  discs = previewed_discs(tab)
+  expect discs != first_scatter
+  tab.click("Copy the link")
+  link = tab.copied() else panic("nothing was copied")
+  expect link.starts_with("http") and link.ends_with("/?plate=gift-2-icnhnododhz")
+
+  friend = open_tab("/?plate=gift-2-icnhnododhz", browser: "friend")
+  expect band(friend) == "" and friend.count(css(".disc")) == discs.size
+  for disc in discs { expect friend.count(css(".disc[d='{disc}']")) == 1 }
+
+  enclose(friend, house)
+  (real, decoys) = (friend.count(css(".mark.explained")), friend.count(css(".mark.contradicted")))
+  expect tab.is_visible("It has 5 corners, {real} real clues and {decoys} decoys.")
+  wait(3s)
+  expect friend.is_visible("You found it with 5 corners, which is par.")
+}
+
+test "a shape with no room for clues gets advice, and no link" {
+  tab = open_tab("/?show=maker")
+  enclose(tab, [(0, 0), (1, 0), (0, 1)])
+  expect tab.has_text(css("#status"), "Some edge has no room for a clue.")
+  expect not tab.is_visible("Copy the link")
+}
+
+test "a link whose shape is open, tangled or missing names no plate" {
+  tab = open_tab("/?plate=gift-{each("2-icnhnododh", "2-ccoooccoz", "2", "-icnhnododhz")}")
+  expect tab.is_visible("This plate isn’t there either")
+}
