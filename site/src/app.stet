@@ -4,6 +4,7 @@ import site
 import widgets/toasts
 import ./challenge
 import ./gallery { Gallery }
+import ./help { Help }
 import ./maker { Maker }
 import ./play { Play }
 import ./progress
@@ -14,6 +15,8 @@ const config = site.Config { base: "./" }
 type Screen = play | plates | maker
 
 view Layout(children: view()) {
+  var shows_help = false
+
   <header class="masthead">
     <a class="wordmark" href="/">
       <svg viewBox="-10 -10 20 20" aria-hidden="true">
@@ -34,9 +37,13 @@ view Layout(children: view()) {
       <a class="button ghost" href="?show=maker">
         <Icon name={icons.pen_tool}/><span>"Make"</span>
       </a>
+      <button class="ghost" on.click={@shows_help = true}>
+        <Icon name={icons.circle_question_mark}/><span>"Help"</span>
+      </button>
     </nav>
   </header>
   children()
+  if @shows_help { <Help on.close={@shows_help = false}/> }
   <toasts.ToastList/>
 }
 

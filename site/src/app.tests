@@ -73,3 +73,13 @@ test "the daily plate follows the calendar" {
   tab.click("Daily")
   expect tab.is_visible("2027-03-02") and tab.is_visible("Par is 8")
 }
+
+test "keys pressed in the help don't reach the outline behind it" {
+  tab = open_tab("/")
+  drag(tab, (1, 1), (5, 1))
+  tab.click("Help")
+  expect tab.is_visible("Got it")
+  tab.press("ctrl+z")
+  tab.press("escape")
+  expect not tab.is_visible("Got it") and band(tab) == "M1 1L5 1"
+}

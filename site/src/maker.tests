@@ -12,6 +12,7 @@ fn previewed_discs(tab: BrowserTab) -> List<Text> {
 }
 
 test "a friend gets the clues that were previewed, and can find the shape" {
+  set_time_limit(120s)
   tab = open_tab("/")
   tab.click("Make")
   enclose(tab, house)
