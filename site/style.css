@@ -1,6 +1,6 @@
 @import "stet/look";
 
-@palette { color: #2456d6; gray: warm; buttons: ink }
+@palette { color: #1c48bd; gray: warm; buttons: ink }
 
 :root {
   --font-heading: "Iowan Old Style", "Palatino Linotype", Palatino, Georgia, "Liberation Serif", serif;
@@ -38,9 +38,14 @@ h1 {
 }
 
 .primary {
+  min-width: 7rem;
   min-height: 2.9rem;
 }
 
 .lesson {
   font: clamp(1rem, 0.9rem + 0.4vw, 1.17rem) / 1.4 var(--font-heading);
+}
+
+@keyframes appear {
+  from { opacity: 0; }
 }

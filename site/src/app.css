@@ -14,6 +14,7 @@
   color: inherit;
   font: italic clamp(1rem, 3.6vw, 1.3rem) / 1.1 var(--font-heading);
   text-decoration: none;
+  text-wrap: balance;
 }
 
 .wordmark svg {

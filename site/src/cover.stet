@@ -30,3 +30,18 @@ pub fn Cover.contains_middle(self, segment: Segment) -> Bool {
 
   crossings % 2 == 1
 }
+
+// The covered grid point that's farthest from the border. A very thin shape has only those on it.
+pub fn Cover.deepest_point(self) -> Point {
+  var deepest = @border[0].from, greatest_depth = 0.0
+  for y in 0..=grid.size {
+    for x in 0..=grid.size {
+      point = Point(x, y)
+      if not @contains(point) { continue }
+      depth = @border.map(step => step.distance_to(point)).min() else continue
+      if depth > greatest_depth { (deepest, greatest_depth) = (point, depth) }
+    }
+  }
+
+  deepest
+}

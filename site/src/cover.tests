@@ -3,7 +3,7 @@
 // model works in floating point, and shares no geometry with the page.
 import random
 import ./disc { Disc }
-import ./helpers { line }
+import ./helpers { covering, line }
 import ./stripe { Stripe }
 
 fn model_covers(outline: Outline, x: F64, y: F64) -> Bool {
@@ -83,4 +83,9 @@ test "a stripe is explained just when the same spots of it are covered" {
   }
 
   expect verdicts.count(it => it) > 100 and verdicts.count(it => not it) > 100
+}
+
+test "the deepest point is inside, even if the shape's middle isn't" {
+  hook = covering([(0, 0), (16, 0), (16, 1), (1, 1), (1, 10), (6, 10), (6, 16), (0, 16)])
+  expect hook.deepest_point() == Point(3, 13)
 }

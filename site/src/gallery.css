@@ -34,9 +34,10 @@ a {
 }
 
 .paper {
+  --ray-width: 0.06;
+
   width: 100%;
   margin-bottom: 0.4rem;
-  padding: 7%;
   border-radius: 5px;
   box-shadow: 0 1px 2px #0002;
   transition: translate 0.2s, box-shadow 0.2s;

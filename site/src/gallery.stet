@@ -4,6 +4,7 @@ import ./challenge { Challenge }
 import ./figure { Scattered }
 import ./plates
 import ./progress
+import ./rays { Rays }
 
 pub view Gallery() {
   live challenges = List.filled_by(plates.all.size, index => challenge.by_hand(index + 1))
@@ -18,7 +19,7 @@ pub view Gallery() {
       </p>
     </header>
     <ul>
-      for entry in @challenges key entry.id { <Card entry={entry}/> }
+      for index, entry in @challenges key entry.id { <Card entry={entry} index={index}/> }
     </ul>
   </main>
 }
@@ -27,15 +28,18 @@ fn is_at_par(entry: Challenge) -> Bool {
   progress.best(entry.id) is some(corners) and corners <= entry.puzzle.par()
 }
 
-view Card(entry: Challenge) {
+view Card(entry: Challenge, index: Int) {
   best = progress.best(entry.id)
 
   <li>
     <a href="?plate={entry.id}">
       <svg class="paper" viewBox={figure.view_box} aria-hidden="true">
-        for index, clue in entry.puzzle.clues key index {
+        if best is not none {
+          <Rays outline={entry.puzzle.hidden} count={72} number={index}/>
+        }
+        for position, clue in entry.puzzle.clues key position {
           if best is none or not clue.is_decoy {
-            <Scattered ink={clue.ink} index={index} is_turned={best is none}/>
+            <Scattered ink={clue.ink} index={position} is_turned={best is none}/>
           }
         }
       </svg>

@@ -1,9 +1,3 @@
-.rays {
-  stroke: var(--ink);
-  stroke-width: 0.035;
-  animation: appear 1.5s;
-}
-
 .found {
   animation: appear 0.8s;
 }
@@ -35,16 +29,4 @@
 .caption {
   min-height: 2lh;
   font: italic 1.05rem / 1.4 var(--font-heading);
-}
-
-@media (prefers-reduced-motion: no-preference) {
-  .rays path { animation: turn 400s linear infinite; }
-}
-
-@keyframes appear {
-  from { opacity: 0; }
-}
-
-@keyframes turn {
-  to { rotate: 1turn; }
 }

@@ -61,7 +61,7 @@ test "the phantom can be put in rays, or broken" {
   tab = open_and_win()
   expect tab.count(css(".rays")) == 0 and tab.count(css(".turned")) == 0
   tab.click("In rays")
-  expect tab.attribute(css("#outside path"), "d") == "M-99-99H99V99H-99ZM8 2L14 11L2 11Z"
+  expect tab.attribute(css("#outside-0 path"), "d") == "M-99-99H99V99H-99ZM8 2L14 11L2 11Z"
   tab.click("Broken")
   expect tab.count(css(".rays")) == 0 and tab.count(css(".turned")) == 6
 }

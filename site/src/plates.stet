@@ -1,4 +1,4 @@
-// The puzzles that were laid out by hand. Each brings in one new idea.
+// The puzzles that were laid out by hand. The first eight each bring in one new idea.
 import ./grid { Point, Segment }
 import ./layout { Layout }
 import ./outline { Outline }
@@ -110,7 +110,7 @@ pub const all: List<Plate> = [
   Plate {
     title: "Rain",
     phantom: "A heart",
-    lesson: "There are no discs at all. Any outline through the ends of the stripes will do, so find the one that turns least often.",
+    lesson: "There are no discs at all. Many outlines pass through the ends of these stripes, so find the one that turns least often.",
     afterword: "None of these lines runs along the edge that you see. They only end on it.",
     corners: [(8, 6), (11, 3), (15, 7), (8, 14), (1, 7), (5, 3)],
     stripes: List.filled_by(13, i => ((i + 2, 1), (i + 2, 16))),
@@ -119,7 +119,7 @@ pub const all: List<Plate> = [
     title: "Untouched",
     phantom: "A volcano",
     lesson: "A whole disc is a clue too: nothing lies over it. There’s more than one way round.",
-    afterword: "Nothing says how deep the crater goes, so every solver has a slightly different mountain.",
+    afterword: "Nothing says how deep the crater goes, so someone else may see a different mountain.",
     corners: [(1, 13), (4, 4), (6, 4), (8, 8), (10, 4), (12, 4), (15, 13)],
     discs: [(1, 13), (4, 4), (8, 3), (12, 4), (15, 13), (8, 13)],
     stripes: [((0, 10), (16, 10))],
@@ -162,13 +162,13 @@ pub const all: List<Plate> = [
   Plate {
     title: "Folded paper",
     phantom: "A swan",
-    lesson: "Eleven corners, and nothing is symmetrical. Everything you’ve learned is needed.",
+    lesson: "Eleven corners, and nothing is symmetrical. Five of the corners are bare.",
     afterword: "That’s the last of the plates that were laid out by hand, and not one of their shapes was ever drawn.",
     corners: [
       (1, 5), (4, 2), (6, 4), (6, 9), (12, 3), (12, 9), (15, 9), (10, 14), (5, 14), (2, 11), (4, 5),
     ],
-    discs: [(1, 5), (4, 2), (6, 9), (12, 3), (15, 9), (2, 11), (7, 14)],
+    discs: [(1, 5), (4, 2), (6, 9), (12, 3), (15, 9), (2, 11), (7, 14), (12, 12)],
     stripes: [((9, 4), (9, 16)), ((10, 3), (10, 16))],
-    decoys: [((8, 1), (12, 3), (6, 9)), ((14, 14), (15, 9), (7, 14))],
+    decoys: [((8, 1), (12, 3), (6, 9)), ((15, 15), (15, 9), (12, 12))],
   },
 ]

@@ -8,9 +8,10 @@ import ./figure { Dots, Scattered }
 import ./hints { HintButton, Pencilled }
 import ./marks { Overlay, Underlay }
 import ./outline { Outline }
-import ./phantom { Found, Rays, Viewing }
+import ./phantom { Found, Viewing }
 import ./progress
 import ./puzzle { judge }
+import ./rays { Rays }
 import ./tally { Tally }
 import ./wording
 
@@ -71,7 +72,7 @@ pub view Play(challenge: Challenge) {
         <Underlay clues={@puzzle.clues} verdicts={@judgment.verdicts} band={@shown.band}/>
         <Dots/>
       </g>
-      if @is_erased and @viewing == :rays { <Rays outline={@shown}/> }
+      if @is_erased and @viewing == :rays { <Rays outline={@shown} count={120} is_turning={true}/> }
       for index, clue in @puzzle.clues key index {
         <Scattered
           ink={clue.ink}
