@@ -39,6 +39,12 @@ pub view Board(
     if is_canceled { @editor.cancel() } else { @editor.release() }
   }
 
+  fn lose_focus() {
+    @is_aiming = false
+    @pointer = none
+    if @editor.grip is not none { @editor.cancel() }
+  }
+
   fn press_key(event: KeyEvent) {
     if is_locked or event.ctrl or event.meta or event.alt { return }
     match event.key {
@@ -68,7 +74,7 @@ pub view Board(
       on.pointerup={let_go(event, false)}
       on.pointercancel={let_go(event, true)}
       on.pointerleave={@is_aiming = false}
-      on.blur={@is_aiming = false}
+      on.blur={lose_focus()}
       on.keydown={press_key(event)}
     >
       children()

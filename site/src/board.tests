@@ -1,5 +1,5 @@
 import test_tabs { BrowserTab, css, open_tab }
-import ./gestures { band, board, drag, enclose, move_to, pin, pull }
+import ./gestures { band, board, drag, enclose, move_to, pin, pull, status }
 
 with test_tabs
 
@@ -90,4 +90,19 @@ test "an outline is drawn and changed with the keyboard alone" {
   expect band(tab) == "M8 8L10 8L8 9Z"
   for key in "enter up up enter".split(' ') { tab.press(key) }
   expect band(tab) == "M8 6L10 8L8 9Z"
+}
+
+test "a pin that's held by the keyboard is put back when the focus leaves" {
+  tab = open_with_square()
+  for key in "enter left up".split(' ') { tab.press(key) }
+
+  expect band(tab) == "M3 3L12 4L12 12L4 12Z"
+  tab.press("tab")
+  expect band(tab) == square
+}
+
+test "dropping a new pin on its neighbor isn't treated as a mistake" {
+  tab = open_with_square()
+  drag(tab, (4, 8), (4, 12))
+  expect band(tab) == square and status(tab) == "6 clues are contradicted. Red shows where."
 }

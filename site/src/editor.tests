@@ -44,6 +44,7 @@ test "an outline can be drawn in strokes" {
 
 test "a pin moves, or merges with the neighbor that it's dropped on" {
   expect square_after((12, 4), (14, 1)) == closed([(4, 4), (14, 1), (12, 12), (4, 12)])
+  expect square_after((4, 8), (4, 12)) == closed(square)
   expect square_after((4, 4), (4, 12)) == closed([(12, 4), (12, 12), (4, 12)])
 }
 

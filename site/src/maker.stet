@@ -48,8 +48,10 @@ pub view Maker() {
     <section aria-label="Your plate">
       <Status editor={@editor} text={status(@editor.outline, @made)}/>
       <Tools editor={edit @editor}/>
-      if @made is not none {
+      if @editor.outline.band.is_closed {
         <button on.click={@seed += 1}><Icon name={icons.shuffle}/>"Scatter again"</button>
+      }
+      if @made is not none {
         <a class="button" href="?plate={@id}"><Icon name={icons.eye}/>"Try it yourself"</a>
         <button class="primary" on.click={copy_link(@id)}>
           <Icon name={icons.link}/>"Copy the link"

@@ -39,7 +39,7 @@ test "a shape with no room for clues gets advice, and no link" {
   tab = open_tab("/?show=maker")
   enclose(tab, [(0, 0), (1, 0), (0, 1)])
   expect tab.has_text(css("#status"), "Some edge has no room for a clue.")
-  expect not tab.is_visible("Copy the link")
+  expect tab.is_visible("Scatter again") and not tab.is_visible("Copy the link")
 }
 
 test "a link whose shape is open, tangled or missing names no plate" {

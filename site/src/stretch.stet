@@ -33,7 +33,7 @@ pub fn pulled(band: Band, grip: Grip, to: Point) -> Band {
     :start(first) => Band { pins: if to == first { [first] } else { [first, to] } }
     :end => extended(band, to)
     :pin(index) => with_pin_moved(band, index, to)
-    :edge(index) => Band { ..band, pins: band.pins[..index + 1] + [to] + band.pins[index + 1..] }
+    :edge(index) => with_edge_bent(band, index, to)
   }
 }
 
@@ -52,6 +52,13 @@ fn with_pin_moved(take band: Band, index: Int, to: Point) -> Band {
   }
 
   band.pins[index] = to
+  band
+}
+
+// So does a new one, which leaves the edge as it was.
+fn with_edge_bent(take band: Band, index: Int, to: Point) -> Band {
+  edge = band.edge(index)
+  if to != edge.from and to != edge.to { band.pins.insert(index + 1, to) }
   band
 }
 
