@@ -32,6 +32,7 @@ test "decoys needn't be explained, and are erased with the outline" {
   enclose(tab, [(6, 2), (14, 2), (14, 10), (2, 13)])
   expect status(tab) == "6 clues are contradicted, and only 2 are decoys."
   drag(tab, (2, 13), (2, 14))
+  expect status(tab) == "That explains it, with 4 corners. A cross marks a decoy."
   expect tab.texts(css("#clues dd:not(.pips)")) == ["5 of 7 explained", "2 are decoys"]
   expect tab.texts(css(".clue .disc")).size == 6
   wait(3s)
@@ -82,4 +83,22 @@ test "keys pressed in the help don't reach the outline behind it" {
   tab.press("ctrl+z")
   tab.press("escape")
   expect not tab.is_visible("Got it") and band(tab) == "M1 1L5 1"
+}
+
+test "every screen fits a small phone" {
+  tab = open_tab(each("/?plate=12", "/?show=plates", "/?show=maker"))
+  tab.resize(320, 640)
+  expect not tab.overflows_horizontally(css("html"))
+}
+
+test "a plate that's picked from far down the gallery opens at its top" {
+  tab = open_tab("/?show=plates")
+  tab.resize(390, 640)
+  tab.click(css("a", showing: "Folded paper"))
+  expect tab.bounding_box(css("h1")).y > 0.0
+}
+
+test "random use never breaks the page" {
+  set_time_limit(120s)
+  open_tab(each("/?plate=4", "/?show=maker")).run_random_steps(60)
 }

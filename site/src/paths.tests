@@ -13,6 +13,12 @@ test "discs are drawn with just their bites missing" {
   expect drawn(ell, 2, 2) == "M0.5 2A1.5 1.5 0 0 0 3.5 2A1.5 1.5 0 0 0 0.5 2Z"
 }
 
+test "a disc's mark is on its rim, opposite the bite" {
+  shape = covering([(8, 4), (12, 12), (4, 12)])
+  spot = mark_spot(:disc(Disc.under(shape, Point(8, 4), 20) else panic("no disc fits there")))
+  expect spot.text() == "8 2"
+}
+
 test "the pen lifts only at a gap" {
   expect of_segments([line(0, 1, 1, 1), line(1, 1, 2, 1), line(5, 1, 6, 1)])
     == "M0 1L1 1L2 1M5 1L6 1"

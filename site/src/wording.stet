@@ -28,6 +28,8 @@ pub fn status(puzzle: Puzzle, judgment: Judgment, pin_count: Int) -> Text {
     :clues_left => clues_left(judgment.count(:contradicted), puzzle.decoy_count())
     :too_many_corners =>
       "That explains it, but with {judgment.corners} corners. You’re allowed {puzzle.allowance}."
+    :won if judgment.count(:contradicted) > 0 =>
+      "That explains it, with {judgment.corners} corners. A cross marks a decoy."
     :won => "That explains it, with {judgment.corners} corners."
   }
 }
