@@ -8,6 +8,7 @@
   --background: light-dark(#f1ede3, #171613);
   --secondary: light-dark(#e3ddcd, #2c2a24);
   --muted-foreground: light-dark(#5f594c, #b0a999);
+  --primary-text: light-dark(#1c48bd, #9db8ff);
   --rule: light-dark(#d5cfbf, #38352e);
 
   /* The discs are black in dark mode too, so nothing on the paper follows the theme. */

@@ -1,6 +1,5 @@
 import icons { Icon }
 import locale
-import site
 import widgets/toasts
 import ./challenge
 import ./gallery { Gallery }
@@ -8,9 +7,6 @@ import ./help { Help }
 import ./maker { Maker }
 import ./play { Play }
 import ./progress
-
-// Every address is a query on the one path, so the site needs no server and works in any folder.
-const config = site.Config { base: "./" }
 
 type Screen = play | plates | maker
 
@@ -47,6 +43,7 @@ view Layout(children: view()) {
   <toasts.ToastList/>
 }
 
+// Every address is a query on the one path, so any host of plain files can serve the page.
 view Page(show: Screen = :play, plate: Text? = none) at "/" in Layout {
   match show {
     :play => <Visit key={plate else ""} plate={plate}/>

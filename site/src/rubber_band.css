@@ -18,6 +18,8 @@
 }
 
 .pin.closes {
+  transform-box: fill-box;
+  transform-origin: center;
   animation: beckon 0.8s ease-in-out infinite alternate;
 }
 
@@ -50,7 +52,7 @@
 }
 
 @keyframes beckon {
-  to { stroke-width: 0.26; }
+  to { transform: scale(1.5); }
 }
 
 @keyframes fade-away {
