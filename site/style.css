@@ -9,6 +9,7 @@
   --secondary: light-dark(#e3ddcd, #2c2a24);
   --muted-foreground: light-dark(#5f594c, #b0a999);
   --primary-text: light-dark(#1c48bd, #9db8ff);
+  --destructive: light-dark(#a82312, #ff9684);
   --rule: light-dark(#d5cfbf, #38352e);
 
   /* The discs are black in dark mode too, so nothing on the paper follows the theme. */

@@ -48,3 +48,22 @@ test "the marks follow a drag, and extra corners count against the allowance" {
   pull(tab, (8, 10), (8, 16))
   expect counts(tab)[2] == "4 of 6 explained"
 }
+
+test "red is drawn for just the contradicted clues, and clipped to the outline" {
+  tab = open_tab("/")
+  enclose(tab, [(8, 2), (14, 11), (6, 11), (4, 8)])
+  expect tab.attribute(css(".unexplained path"), "d") == "M6 11L4 8"
+  expect tab.attribute(css(".covered .stripe"), "d") == "M8 14L6 11M4 8L2 5"
+  expect tab.count(css(".covered .disc")) == 1 and tab.count(css(".covered [d*='L2 11L']")) == 1
+  for shape in ["#inside path", ".inside"] {
+    expect tab.attribute(css(shape), "d") == "M8 2L14 11L6 11L4 8Z"
+  }
+}
+
+test "a pin on a straight edge is drawn small, and isn't counted" {
+  tab = open_tab("/")
+  enclose(tab, [(1, 2), (5, 2), (9, 2), (1, 7)])
+  expect tab.attribute(css(".pin[cx='5'][cy='2']"), "r") == "0.14"
+  expect tab.attribute(css(".pin[cx='9'][cy='2']"), "r") == "0.24"
+  expect counts(tab)[0] == "3 of 4 allowed" and tab.count(css(".pips .used")) == 3
+}

@@ -15,6 +15,15 @@ test "the gallery names no shape before it's found" {
   expect tab.texts(css("h1")) == ["Two liars"]
 }
 
+test "a found plate is shown in rays, without its decoys" {
+  tab = open_tab("/?plate=4")
+  enclose(tab, [(6, 2), (14, 2), (14, 10), (2, 14)])
+  tab.click("Plates")
+  expect tab.count(css("li:nth-child(4) .disc")) == 4
+  expect tab.count(css("li:nth-child(4) .turned")) == 0
+  expect tab.attribute(css("#outside-3 path"), "d") == "M-99-99H99V99H-99ZM6 2L14 2L14 10L2 14Z"
+}
+
 test "a half-drawn outline waits on its own plate" {
   tab = open_tab("/?plate=2")
   pin(tab, [(6, 2), (14, 6)])

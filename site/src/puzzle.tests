@@ -44,6 +44,11 @@ test "an open outline explains nothing, but contradicts what it cuts into" {
   expect judgment.outcome == :still_open
 }
 
+test "an open outline may follow a bite in either direction" {
+  open = Outline.of(Band { pins: points([(12, 9), (12, 4), (4, 4)]) }) else panic("it's tangled")
+  expect judge(open, clues(), 5).count(:undecided) == 3
+}
+
 test "a puzzle can't be made from clues that its shape doesn't explain" {
   expect Puzzle.of(closed([(4, 4), (12, 4), (4, 12)]), clues()) is none
   made = Puzzle.of(closed(square), clues()) else panic("the square should do")
