@@ -17,7 +17,6 @@ pub proof fn never_touches_itself(outline: Outline, i: Int, s: Int, j: Int, t: I
 
   (a, b) = (outline.band.edge(i), outline.band.edge(j))
   if same_spot(a, s, b, t, n) {
-    prove not outline.band.edges_clash(i, j)
     sharing_is_meeting(a, s, b, t, n)
     if a.to == b.from { sharing_is_doubling_back(a, s, b, t, n) }
     if b.to == a.from { sharing_is_doubling_back(b, t, a, s, n) }
@@ -28,6 +27,7 @@ proof fn sharing_is_meeting(a: Segment, s: Int, b: Segment, t: Int, n: Int) {
   require 0 <= s < n and 0 <= t < n and same_spot(a, s, b, t, n)
   claim a.meets(b)
 
+  // Either each has its ends on opposite sides of the other, or an end is on the other's line.
   ends_straddle(a, s, b, t, n)
   ends_straddle(b, t, a, s, n)
   ranges_overlap(a.from.x, a.to.x, s, b.from.x, b.to.x, t, n)
@@ -38,15 +38,12 @@ proof fn sharing_is_meeting(a: Segment, s: Int, b: Segment, t: Int, n: Int) {
   x_is_enough(a, b.from)
   x_is_enough(a, b.to)
   x_is_enough(b, a.from)
-  x_is_enough(b, a.to)
 }
 
 proof fn sharing_is_doubling_back(a: Segment, s: Int, b: Segment, t: Int, n: Int) {
   require 0 <= s < n and 0 <= t < n and a.to == b.from and same_spot(a, s, b, t, n)
   claim doubles_back(a, b)
 
-  ends_straddle(a, s, b, t, n)
-  ends_straddle(b, t, a, s, n)
   one_is_shorter(a.from.x - a.to.x, n - s, b.to.x - a.to.x, t)
   one_is_shorter(a.from.y - a.to.y, n - s, b.to.y - a.to.y, t)
 }
@@ -56,6 +53,7 @@ proof fn ends_straddle(a: Segment, s: Int, b: Segment, t: Int, n: Int) {
   require 0 <= t < n and same_spot(a, s, b, t, n)
   claim a.separates(b) or (a.side_of(b.from) == 0 and (t == 0 or a.side_of(b.to) == 0))
 
+  // The spot's side is a weighted average of the ends' sides.
   prove (n - t) * a.side_of(b.from) + t * a.side_of(b.to) == 0
 
   signs_balance(a.side_of(b.from), n - t, a.side_of(b.to), t)
@@ -73,9 +71,6 @@ proof fn ranges_overlap(a1: Int, a2: Int, s: Int, b1: Int, b2: Int, t: Int, n: I
   claim min(a1, a2) <= max(b1, b2) and min(b1, b2) <= max(a1, a2)
   claim if s == 0 { is_between(a1, b1, b2) }
   claim if t == 0 { is_between(b1, a1, a2) }
-
-  prove n * min(a1, a2) <= (n - s) * a1 + s * a2 <= n * max(a1, a2)
-  prove n * min(b1, b2) <= (n - t) * b1 + t * b2 <= n * max(b1, b2)
 }
 
 // On the line of a segment that isn't upright, x alone says whether a point is in the segment.
