@@ -6,10 +6,8 @@
   --font-heading: "Iowan Old Style", "Palatino Linotype", Palatino, Georgia, "Liberation Serif", serif;
   --font-size: 1rem;
   --background: light-dark(#f1ede3, #171613);
-  --secondary: light-dark(#e3ddcd, #2c2a24);
+  --secondary: light-dark(#fffdf7, #2c2a24);
   --muted-foreground: light-dark(#5f594c, #b0a999);
-  --primary-text: light-dark(#1c48bd, #9db8ff);
-  --destructive: light-dark(#a82312, #ff9684);
   --rule: light-dark(#d5cfbf, #38352e);
 
   /* The discs are black in dark mode too, so nothing on the paper follows the theme. */

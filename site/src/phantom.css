@@ -23,7 +23,7 @@
   grid-auto-columns: 1fr;
   grid-auto-flow: column;
   width: 100%;
-  background: var(--secondary);
+  background: color-mix(in srgb, var(--rule) 55%, transparent);
 }
 
 .caption {
