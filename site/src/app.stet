@@ -21,16 +21,16 @@ view Layout(children: view()) {
       "The Shape That Isn’t There"
     </a>
     <nav>
-      <a class="button ghost" href="?show=plates">
+      <a class="button ghost" href="/?show=plates">
         <Icon name={icons.layout_grid}/><span>"Plates"</span>
       </a>
-      <a class="button ghost" href="?plate=today">
+      <a class="button ghost" href="/?plate=today">
         <Icon name={icons.calendar}/><span>"Daily"</span>
       </a>
-      <a class="button ghost" href="?plate={progress.next_wild_plate()}">
+      <a class="button ghost" href="/?plate={progress.next_wild_plate()}">
         <Icon name={icons.infinity}/><span>"Endless"</span>
       </a>
-      <a class="button ghost" href="?show=maker">
+      <a class="button ghost" href="/?show=maker">
         <Icon name={icons.pen_tool}/><span>"Make"</span>
       </a>
       <button class="ghost" on.click={@shows_help = true}>
@@ -52,6 +52,8 @@ view Page(show: Screen = :play, plate: Text? = none) at "/" in Layout {
   }
 }
 
+view Elsewhere() at else in Layout { <Missing/> }
+
 view Visit(plate: Text?) {
   // This is a var so that the front page doesn't move on at the moment when its plate is solved.
   var found = challenge.find(id_meant_by(plate))
@@ -69,7 +71,7 @@ view Missing() {
     <title>"No such plate"</title>
     <h1>"This plate isn’t there either"</h1>
     <p class="lesson">
-      "The link may have been cut short. " <a href="?plate=1">"Start from the first plate."</a>
+      "The link may have been cut short. " <a href="/?plate=1">"Start from the first plate."</a>
     </p>
   </main>
 }

@@ -27,6 +27,12 @@ test "an address that names no plate says so" {
   expect tab.is_visible("This plate isn’t there either")
 }
 
+test "a wrong path has a way back to the puzzle" {
+  tab = open_tab("/moth")
+  tab.click("Start from the first plate.")
+  expect tab.is_visible("Three bites")
+}
+
 test "decoys needn't be explained, and are erased with the outline" {
   tab = open_tab("/?plate=4")
   enclose(tab, [(6, 2), (14, 2), (14, 10), (2, 13)])
