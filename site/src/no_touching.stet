@@ -2,7 +2,7 @@
 // those tests are good enough: someone who walks along an Outline never stands on the same spot
 // twice, even between grid points. None of this is compiled into the page.
 import ./grid { Point, Segment }
-import ./outline { Outline, doubles_back }
+import ./outline { Band, Outline, doubles_back }
 
 // Whether the spot that's s/n of the way along `a` is also t/n of the way along `b`.
 spec fn same_spot(a: Segment, s: Int, b: Segment, t: Int, n: Int) -> Bool {
@@ -10,17 +10,45 @@ spec fn same_spot(a: Segment, s: Int, b: Segment, t: Int, n: Int) -> Bool {
     and (n - s) * a.from.y + s * a.to.y == (n - t) * b.from.y + t * b.to.y
 }
 
-// An edge's last spot is left out, since that's the first spot of the next edge.
-pub proof fn never_touches_itself(outline: Outline, i: Int, s: Int, j: Int, t: Int, n: Int) {
-  require 0 <= i < j < outline.band.edge_count() and 0 <= s < n and 0 <= t < n
-  claim not same_spot(outline.band.edge(i), s, outline.band.edge(j), t, n)
+// An edge's last spot is left out, since that's the first spot of the next edge. The end of an open
+// band has no next edge, so it's kept.
+spec fn is_place(band: Band, edge: Int, part: Int, whole: Int) -> Bool {
+  is_open_end = not band.is_closed and edge == band.edge_count() - 1 and 0 < part == whole
+  0 <= edge < band.edge_count() and (0 <= part < whole or is_open_end)
+}
 
-  (a, b) = (outline.band.edge(i), outline.band.edge(j))
-  if same_spot(a, s, b, t, n) {
-    sharing_is_meeting(a, s, b, t, n)
-    if a.to == b.from { sharing_is_doubling_back(a, s, b, t, n) }
-    if b.to == a.from { sharing_is_doubling_back(b, t, a, s, n) }
+// Whether the walker is on the same spot s/n of the way along edge i, and later t/n along edge j.
+spec fn comes_back(band: Band, i: Int, s: Int, j: Int, t: Int, n: Int) -> Bool {
+  is_place(band, i, s, n)
+    and is_place(band, j, t, n)
+    and (i < j or (i == j and s < t))
+    and same_spot(band.edge(i), s, band.edge(j), t, n)
+}
+
+pub proof fn never_touches_itself(outline: Outline, i: Int, s: Int, j: Int, t: Int, n: Int) {
+  claim not comes_back(outline.band, i, s, j, t, n)
+
+  if comes_back(outline.band, i, s, j, t, n) {
+    (a, b) = (outline.band.edge(i), outline.band.edge(j))
+    prove not outline.band.edges_clash(i, j)
+    if i == j {
+      only_a_dot_stands_still(a, s, t, n)
+    } else {
+      if t < n {
+        sharing_is_meeting(a, s, b, t, n)
+      } else {
+        sharing_is_meeting(a, s, b.reversed(), 0, n)
+      }
+
+      if a.to == b.from { sharing_is_doubling_back(a, s, b, t, n) }
+      if b.to == a.from and t < n { sharing_is_doubling_back(b, t, a, s, n) }
+    }
   }
+}
+
+proof fn only_a_dot_stands_still(a: Segment, s: Int, t: Int, n: Int) {
+  require s < t and same_spot(a, s, a, t, n)
+  claim a.from == a.to
 }
 
 proof fn sharing_is_meeting(a: Segment, s: Int, b: Segment, t: Int, n: Int) {
@@ -41,7 +69,7 @@ proof fn sharing_is_meeting(a: Segment, s: Int, b: Segment, t: Int, n: Int) {
 }
 
 proof fn sharing_is_doubling_back(a: Segment, s: Int, b: Segment, t: Int, n: Int) {
-  require 0 <= s < n and 0 <= t < n and a.to == b.from and same_spot(a, s, b, t, n)
+  require 0 <= s < n and 0 <= t <= n and a.to == b.from and same_spot(a, s, b, t, n)
   claim doubles_back(a, b)
 
   one_is_shorter(a.from.x - a.to.x, n - s, b.to.x - a.to.x, t)

@@ -22,8 +22,10 @@ pub fn doubles_back(first: Segment, second: Segment) -> Bool {
   first.has(second.to) or second.has(first.from)
 }
 
-// Neighboring edges may share the pin between them. No others may share anything.
+// Neighboring edges may share the pin between them. No others may share anything. An edge clashes
+// with itself if both of its pins are on one dot.
 pub fn Band.edges_clash(self, earlier: Int, later: Int) -> Bool {
+  if earlier == later { return @edge(later).from == @edge(later).to }
   if @after(earlier) == later { return doubles_back(@edge(earlier), @edge(later)) }
   if @after(later) == earlier { return doubles_back(@edge(later), @edge(earlier)) }
   @edge(earlier).meets(@edge(later))
@@ -31,7 +33,7 @@ pub fn Band.edges_clash(self, earlier: Int, later: Int) -> Bool {
 
 pub spec fn is_untangled(band: Band) -> Bool {
   every later in 0..band.edge_count() {
-    every earlier in 0..later { not band.edges_clash(earlier, later) }
+    every earlier in 0..=later { not band.edges_clash(earlier, later) }
   }
 }
 
@@ -41,10 +43,10 @@ pub fn Band.find_tangle(self) -> (Segment, Segment)? {
 
   for later in 0..@edge_count() {
     invariant every j in 0..later {
-      every i in 0..j { not @edges_clash(i, j) }
+      every i in 0..=j { not @edges_clash(i, j) }
     }
 
-    for earlier in 0..later {
+    for earlier in 0..later + 1 {
       invariant every i in 0..earlier { not @edges_clash(i, later) }
 
       if @edges_clash(earlier, later) { return (@edge(earlier), @edge(later)) }

@@ -10,3 +10,7 @@ test "an outline reads back as it was spelled" (band: Band) {
 test "a word that's cut short, off the grid or tangled is refused" {
   expect parse(each("abq", "abqcdrz", "aadddaadz", "z", "abqcdqzz", "é")) is none
 }
+
+test "a word with two pins on one dot is refused" {
+  expect parse(each("aaaa", "aaaaz", "aaaaaa", "aaaabb", "bbaaaa", "aabaabaaz")) is none
+}
