@@ -1,6 +1,7 @@
-// outline.stet proves that an Outline passes its tests for clashing edges. This file proves that
-// those tests are good enough: someone who walks along an Outline never stands on the same spot
-// twice, even between grid points. None of this is compiled into the page.
+// outline.stet proves that a band is accepted just when it passes the tests for clashing edges.
+// This file proves that those are the right tests: they fail just when someone who walks along the
+// band stands on the same spot twice, even between grid points. None of this is compiled into the
+// page.
 import ./grid { Point, Segment }
 import ./outline { Band, Outline, doubles_back }
 
@@ -23,6 +24,33 @@ spec fn comes_back(band: Band, i: Int, s: Int, j: Int, t: Int, n: Int) -> Bool {
     and is_place(band, j, t, n)
     and (i < j or (i == j and s < t))
     and same_spot(band.edge(i), s, band.edge(j), t, n)
+}
+
+spec data TwoPlaces { i: Int, s: Int, j: Int, t: Int, n: Int }
+
+spec fn touches_itself(band: Band) -> Bool {
+  any two: TwoPlaces { comes_back(band, two.i, two.s, two.j, two.t, two.n) }
+}
+
+// A band is refused if it touches itself, or is closed with under three pins. Any other is
+// accepted.
+pub proof fn is_accepted_unless_it_touches(band: Band) {
+  claim (Outline.of(band) is none)
+    == (touches_itself(band) or (band.is_closed and band.pins.size < 3))
+
+  if Outline.of(band) is some(accepted) {
+    prove every two: TwoPlaces { not comes_back(band, two.i, two.s, two.j, two.t, two.n) } by {
+      never_touches_itself(accepted, two.i, two.s, two.j, two.t, two.n)
+    }
+  } else if band.pins.size >= 3 or not band.is_closed {
+    prove every j in 0..band.edge_count() {
+      every i in 0..=j {
+        if band.edges_clash(i, j) { touches_itself(band) }
+      }
+    } by {
+      clashing_is_touching(band, i, j)
+    }
+  }
 }
 
 pub proof fn never_touches_itself(outline: Outline, i: Int, s: Int, j: Int, t: Int, n: Int) {
@@ -111,4 +139,75 @@ proof fn x_is_enough(a: Segment, point: Point) {
 proof fn one_is_shorter(p: Int, p_times: Int, q: Int, q_times: Int) {
   require p_times > 0 and q_times >= 0 and p * p_times == q * q_times
   claim if p_times <= q_times { is_between(q, 0, p) } else { is_between(p, 0, q) }
+}
+
+// The rest goes the other way, and finds the spot that two clashing edges share.
+proof fn clashing_is_touching(band: Band, i: Int, j: Int) {
+  require band.pins.size >= 3 or not band.is_closed
+  require 0 <= i <= j < band.edge_count() and band.edges_clash(i, j)
+  claim touches_itself(band)
+
+  (a, b) = (band.edge(i), band.edge(j))
+  if i == j {
+    coming_back_is_touching(band, TwoPlaces { i, s: 0, j, t: 1, n: 2 })
+  } else if band.after(i) != j and a.has(b.from) {
+    (s, n) = way_to(a, b.from)
+    sharing_is_touching(band, i, s, j, 0, n)
+  } else if band.after(i) != j and b.has(a.to) {
+    (t, n) = way_to(b, a.to)
+    sharing_is_touching(band, i, n, j, t, n)
+  } else if band.after(j) != i and a.has(b.to) {
+    (s, n) = way_to(a, b.to)
+    sharing_is_touching(band, i, s, j, n, n)
+  } else if band.after(j) != i and b.has(a.from) {
+    (t, n) = way_to(b, a.from)
+    sharing_is_touching(band, i, 0, j, t, n)
+  } else {
+    (s, t, n) = ways_to_crossing(a, b)
+    sharing_is_touching(band, i, s, j, t, n)
+  }
+}
+
+// How far along a segment one of its points is, as a part and a whole.
+spec fn way_to(a: Segment, point: Point) -> (Int, Int) {
+  require a.has(point)
+  claim 0 <= result.0 <= result.1 and result.1 > 0
+  claim (result.1 - result.0) * a.from.x + result.0 * a.to.x == result.1 * point.x
+  claim (result.1 - result.0) * a.from.y + result.0 * a.to.y == result.1 * point.y
+
+  if a.dx() != 0 { return ((point.x - a.from.x).abs(), a.dx().abs()) }
+  ((point.y - a.from.y).abs(), max(a.dy().abs(), 1))
+}
+
+// How far along each of two segments they cross, as two parts of one whole.
+spec fn ways_to_crossing(a: Segment, b: Segment) -> (Int, Int, Int) {
+  require a.crosses(b)
+  claim 0 < result.0 < result.2 and 0 < result.1 < result.2
+  claim same_spot(a, result.0, b, result.1, result.2)
+
+  (s, t, n) = (b.side_of(a.from), -a.side_of(b.from), b.side_of(a.from) - b.side_of(a.to))
+  if n > 0 { (s, t, n) } else { (-s, -t, -n) }
+}
+
+// Here a place may be the end of an edge. The pin between two neighbors doesn't count as shared.
+proof fn sharing_is_touching(band: Band, i: Int, s: Int, j: Int, t: Int, n: Int) {
+  require 0 <= i < j < band.edge_count() and 0 <= s <= n and 0 <= t <= n and n > 0
+  require same_spot(band.edge(i), s, band.edge(j), t, n)
+  require not (band.after(i) == j and s == n and t == 0)
+  require not (band.after(j) == i and t == n and s == 0)
+  claim touches_itself(band)
+
+  (edge, part) = if s == n { (i + 1, 0) } else { (i, s) }
+  if is_place(band, j, t, n) {
+    coming_back_is_touching(band, TwoPlaces { i: edge, s: part, j, t, n })
+  } else if band.after(j) == 0 {
+    coming_back_is_touching(band, TwoPlaces { i: 0, s: 0, j: edge, t: part, n })
+  } else {
+    coming_back_is_touching(band, TwoPlaces { i: edge, s: part, j: j + 1, t: 0, n })
+  }
+}
+
+proof fn coming_back_is_touching(band: Band, two: TwoPlaces) {
+  require comes_back(band, two.i, two.s, two.j, two.t, two.n)
+  claim touches_itself(band)
 }

@@ -40,6 +40,7 @@ pub spec fn is_untangled(band: Band) -> Bool {
 // Returns two edges that touch or cross, if there are any.
 pub fn Band.find_tangle(self) -> (Segment, Segment)? {
   claim (result is none) == is_untangled(self)
+  claim never panics
 
   for later in 0..@edge_count() {
     invariant every j in 0..later {

@@ -44,3 +44,31 @@ test "it doesn't matter where an outline starts, or which way it runs" (pins: Pi
   expect is_accepted(pairs) == is_accepted(pairs.reversed())
   expect is_accepted(pairs) == is_accepted(pairs[1..] + pairs[..1])
 }
+
+// Walks along the pins in tiny strides, and notes each spot. On three dots by three, two edges can
+// only cross a whole number of 120ths of the way along.
+fn model_accepts(pins: [Point], is_closed: Bool) -> Bool {
+  if is_closed and pins.size < 3 { return false }
+  route = if is_closed { pins + pins[..1] } else { pins + [] }
+  var visited = Set<(Int, Int)>()
+  for leg in 1..route.size {
+    (from, to) = (route[leg - 1], route[leg])
+    for stride in 0..120 {
+      spot = (from.x * (120 - stride) + to.x * stride, from.y * (120 - stride) + to.y * stride)
+      if visited.has(spot) { return false }
+      visited.add(spot)
+    }
+  }
+
+  end = route.last() else return true
+  is_closed or not visited.has((end.x * 120, end.y * 120))
+}
+
+test "every band of up to five pins on nine dots is accepted just if a walk never comes back" {
+  set_time_limit(120s)
+  (count, is_closed) = (each(0..=5), each(false, true))
+  for code in 0..9.pow(count) {
+    pins = List.filled_by(count, i => Point(code / 9.pow(i) % 3, code / 9.pow(i) / 3 % 3))
+    expect (Outline.of(Band { pins, is_closed }) is not none) == model_accepts(pins, is_closed)
+  }
+}
