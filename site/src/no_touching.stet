@@ -4,6 +4,7 @@
 // page.
 import ./grid { Point, Segment }
 import ./outline { Band, Outline, doubles_back }
+import ./spots { way_to }
 
 // Whether the spot that's s/n of the way along `a` is also t/n of the way along `b`.
 spec fn same_spot(a: Segment, s: Int, b: Segment, t: Int, n: Int) -> Bool {
@@ -166,17 +167,6 @@ proof fn clashing_is_touching(band: Band, i: Int, j: Int) {
     (s, t, n) = ways_to_crossing(a, b)
     sharing_is_touching(band, i, s, j, t, n)
   }
-}
-
-// How far along a segment one of its points is, as a part and a whole.
-spec fn way_to(a: Segment, point: Point) -> (Int, Int) {
-  require a.has(point)
-  claim 0 <= result.0 <= result.1 and result.1 > 0
-  claim (result.1 - result.0) * a.from.x + result.0 * a.to.x == result.1 * point.x
-  claim (result.1 - result.0) * a.from.y + result.0 * a.to.y == result.1 * point.y
-
-  if a.dx() != 0 { return ((point.x - a.from.x).abs(), a.dx().abs()) }
-  ((point.y - a.from.y).abs(), max(a.dy().abs(), 1))
 }
 
 // How far along each of two segments they cross, as two parts of one whole.

@@ -83,6 +83,8 @@ pub fn Band.is_corner(self, index: Int) -> Bool {
 }
 
 pub fn Outline.corners(self) -> List<Point> {
+  claim result.size == range_list(0, @band.pins.size).count(index => @band.is_corner(index))
+
   var corners = List<Point>()
   for index, pin in @band.pins {
     if @band.is_corner(index) { corners.push(pin) }
