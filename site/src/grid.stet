@@ -1,5 +1,6 @@
 // Points and segments on the grid. Every test here is done in whole numbers, so none is ever a
 // near miss. As on the screen, y grows downward.
+part grid_proofs
 
 pub const size = 16
 
@@ -49,18 +50,55 @@ pub fn Segment.meets(self, other: Segment) -> Bool {
   @crosses(other) or @has(other.from) or @has(other.to) or other.has(@from) or other.has(@to)
 }
 
+// Whether a segment goes from one grid point to another, and has no more on it.
+pub spec fn is_step(segment: Segment) -> Bool {
+  segment.from != segment.to and every point: Point {
+    if segment.has(point) { point == segment.from or point == segment.to }
+  }
+}
+
+// Whether these steps lead, one after another and in a straight line, from end to end of a segment.
+pub spec fn are_steps_of(steps: [Segment], whole: Segment) -> Bool {
+  (if steps.is_empty() { whole.from } else { steps[steps.size - 1].to }) == whole.to
+    and every i, step in steps {
+      step.from == (if i == 0 { whole.from } else { steps[i - 1].to })
+        and is_step(step)
+        and Segment(whole.from, step.to).has(step.from)
+    }
+}
+
 // Cuts the segment at each grid point that it passes through. The pieces are called steps. Two
 // steps that overlap at all are the same step, which is what lets clues be judged exactly.
 pub fn Segment.steps(self) -> List<Segment> {
+  claim are_steps_of(result, self)
+  claim never panics except ["deep recursion"]
+  claim terminates
+
   count = greatest_common_divisor(@dx().abs(), @dy().abs())
+  prove every i in 0..count {
+    is_step(Segment(@part_way(i, count), @part_way(i + 1, count)))
+      and Segment(@from, @part_way(i + 1, count)).has(@part_way(i, count))
+  } by {
+    piece_is_step(self, i, count)
+  }
+
   List.filled_by(count, i => Segment(@part_way(i, count), @part_way(i + 1, count)))
 }
 
 fn Segment.part_way(self, part: Int, whole: Int) -> Point {
+  require 0 <= part <= whole and 0 < whole <= size
+  claim if part == 0 { result == @from }
+  claim if part == whole { result == @to }
+  claim never panics
+
   Point(@from.x + @dx() * part / whole, @from.y + @dy() * part / whole)
 }
 
 fn greatest_common_divisor(a: Int, b: Int) -> Int {
+  require a >= 0 and b >= 0
+  claim result == factors_of(a, b).divisor
+  decreases b
+
   if b == 0 { a } else { greatest_common_divisor(b, a % b) }
 }
 
