@@ -1,6 +1,8 @@
 // The part of the paper that a closed outline covers.
 import ./grid { Point, Segment }
+import ./borders
 import ./outline { Outline }
+import ./spots
 
 // The border runs clockwise, one step at a time, so the covered part is always on its right. Two
 // outlines of one shape have the same steps, whichever way they were drawn and wherever their spare
@@ -9,6 +11,7 @@ pub type Cover { pub readonly border: List<Segment> }
 
 pub fn Cover.new(outline: Outline) -> Cover {
   require outline.band.is_closed
+  claim borders.is_border(result.border, spots.edges_of(outline))
 
   steps = outline.steps()
   is_clockwise = steps.sum(step => step.from.x * step.to.y - step.to.x * step.from.y) > 0

@@ -75,6 +75,19 @@ pub proof fn never_touches_itself(outline: Outline, i: Int, s: Int, j: Int, t: I
   }
 }
 
+pub proof fn only_neighbors_share_a_point(outline: Outline, i: Int, j: Int, point: Point) {
+  require 0 <= i < j < outline.band.edge_count()
+  require outline.band.edge(i).has(point) and outline.band.edge(j).has(point)
+  claim point == outline.band.pins[if j == i + 1 { j } else { 0 }]
+
+  if point != outline.band.pins[if j == i + 1 { j } else { 0 }] {
+    (s, m) = way_to(outline.band.edge(i), point)
+    (t, n) = way_to(outline.band.edge(j), point)
+    sharing_is_touching(outline.band, i, s * n, j, t * m, m * n)
+    is_accepted_unless_it_touches(outline.band)
+  }
+}
+
 proof fn only_a_dot_stands_still(a: Segment, s: Int, t: Int, n: Int) {
   require s < t and same_spot(a, s, a, t, n)
   claim a.from == a.to

@@ -1,5 +1,7 @@
 // The outline that a player stretches, which can never touch or cross itself.
+import ./borders
 import ./grid { Point, Segment }
+import ./spots
 
 // Pins with a band stretched from each to the next. Nothing has checked it, so it may be tangled.
 pub data Band { pins: List<Point> = [], is_closed: Bool = false }
@@ -93,7 +95,11 @@ pub fn Outline.corners(self) -> List<Point> {
   corners
 }
 
-pub fn Outline.steps(self) -> List<Segment> { @band.edges().flat_map(edge => edge.steps()) }
+pub fn Outline.steps(self) -> List<Segment> {
+  claim result == borders.steps_along(spots.edges_of(self))
+
+  @band.edges().flat_map(edge => edge.steps())
+}
 
 // The edges from corner to corner, which pass through any other pins.
 pub fn Outline.sides(self) -> List<Segment> { Band { ..@band, pins: @corners() }.edges() }

@@ -1,6 +1,7 @@
 // The paper as the proofs see it, with spots between the dots too. The page never works with these,
 // and none of this is compiled into it.
 import ./grid { Point, Segment }
+import ./outline { Outline }
 
 // The spot (x / scale, y / scale).
 pub spec data Spot { x: Int, y: Int, scale: Int } where scale > 0
@@ -34,6 +35,17 @@ pub spec fn Spot.is_on(self, segment: Segment) -> Bool {
   @side(segment) == 0
     and straddle_zero(@right_of(segment.from), @right_of(segment.to))
     and straddle_zero(@below(segment.from), @below(segment.to))
+}
+
+pub spec fn Spot.is_on_any(self, segments: [Segment]) -> Bool {
+  any segment in segments { @is_on(segment) }
+}
+
+pub spec fn edges_of(outline: Outline) -> [Segment] {
+  claim result.size == outline.band.edge_count()
+  claim every i, edge in result { edge == outline.band.edge(i) }
+
+  range_list(0, outline.band.edge_count()).map(index => outline.band.edge(index))
 }
 
 // How far along a segment one of its points is, as a part and a whole.
