@@ -9,7 +9,8 @@ pub spec fn steps_along(edges: [Segment]) -> [Segment] { edges.flat_map(edge => 
 
 // The steps along some edges, in either direction.
 pub spec fn is_border(border: [Segment], edges: [Segment]) -> Bool {
-  border == steps_along(edges) or border == steps_along(edges).reversed().map(step => step.reversed())
+  border == steps_along(edges)
+    or border == steps_along(edges).reversed().map(step => step.reversed())
 }
 
 pub proof fn border_is_steps(border: [Segment], edges: [Segment]) {
@@ -17,7 +18,9 @@ pub proof fn border_is_steps(border: [Segment], edges: [Segment]) {
   claim every step in border { is_step(step) }
 
   prove every step in steps_along(edges) { is_step(step) }
-  prove every step in steps_along(edges) { is_step(step.reversed()) } by { reversing_keeps_step(step) }
+  prove every step in steps_along(edges) { is_step(step.reversed()) } by {
+    reversing_keeps_step(step)
+  }
 }
 
 proof fn reversing_keeps_step(step: Segment) {
@@ -34,6 +37,7 @@ pub proof fn border_keeps_spots(border: [Segment], edges: [Segment], spot: Spot)
   prove every edge in edges { spot.is_on_any(edge.steps()) == spot.is_on(edge) } by {
     steps_keep_spots(edge.steps(), edge, spot)
   }
+
   prove spot.is_on_any(steps_along(edges)) == spot.is_on_any(edges)
   prove every step in steps_along(edges) { spot.is_on(step.reversed()) == spot.is_on(step) }
 }
@@ -93,7 +97,11 @@ proof fn steps_keep_parity(steps: [Segment], whole: Segment, passes: fn(Segment)
 
 // A step and its reverse give the same answer.
 pub spec fn undirected(step: Segment) -> Segment {
-  if step.from.y < step.to.y or (step.from.y == step.to.y and step.from.x < step.to.x) { step } else { step.reversed() }
+  if step.from.y < step.to.y or (step.from.y == step.to.y and step.from.x < step.to.x) {
+    step
+  } else {
+    step.reversed()
+  }
 }
 
 pub proof fn border_never_repeats(border: [Segment], outline: Outline) {
@@ -116,13 +124,16 @@ proof fn edges_never_repeat(outline: Outline, count: Int) {
     prove every i in 0..last { are_apart(edges[i].steps(), edges[last].steps()) } by {
       edges_share_no_step(outline, i, last)
     }
+
     prove are_apart(steps_along(edges[..last]), edges[last].steps())
     prove steps_along(edges[..count]) == steps_along(edges[..last]) + edges[last].steps()
   }
 }
 
 spec fn are_apart(steps: [Segment], others: [Segment]) -> Bool {
-  every step in steps { every other in others { undirected(step) != undirected(other) } }
+  every step in steps {
+    every other in others { undirected(step) != undirected(other) }
+  }
 }
 
 proof fn edges_share_no_step(outline: Outline, i: Int, j: Int) {
@@ -149,7 +160,9 @@ proof fn steps_never_repeat(steps: [Segment], whole: Segment) {
     (earlier, so_far) = (steps[..steps.size - 1], Segment(whole.from, last.from))
     steps_never_repeat(earlier, so_far)
     prove not so_far.has(last.to)
-    prove every point: Point { if so_far.has(point) { whole.has(point) } } by {
+    prove every point: Point {
+      if so_far.has(point) { whole.has(point) }
+    } by {
       spots.cutting_keeps_spots(whole, last.from, spot_at(point))
     }
   }

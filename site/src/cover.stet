@@ -19,11 +19,17 @@ pub fn Cover.new(outline: Outline) -> Cover {
 }
 
 // The answer may be either for a point on the border.
-pub fn Cover.contains(self, point: Point) -> Bool { @contains_middle(Segment(point, point)) }
+pub fn Cover.contains(self, point: Point) -> Bool {
+  claim result == spots.spot_at(point).is_inside(@border)
+
+  @contains_middle(Segment(point, point))
+}
 
 // Counts the crossings of a ray that goes right from the segment's middle. Coordinates are doubled,
 // to keep that middle in whole numbers.
 pub fn Cover.contains_middle(self, segment: Segment) -> Bool {
+  claim result == spots.middle_of(segment).is_inside(@border)
+
   y = segment.from.y + segment.to.y
   crossings = @border.count(step => {
     side = step.side_of(segment.from) + step.side_of(segment.to)

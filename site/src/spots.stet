@@ -19,6 +19,10 @@ pub spec fn blend(p: Spot, p_weight: Int, q: Spot, q_weight: Int) -> Spot {
   }
 }
 
+pub spec fn middle_of(segment: Segment) -> Spot {
+  blend(spot_at(segment.from), 1, spot_at(segment.to), 1)
+}
+
 // These three are multiplied by the spot's scale, which doesn't change their signs.
 pub spec fn Spot.right_of(self, point: Point) -> Int { @x - @scale * point.x }
 pub spec fn Spot.below(self, point: Point) -> Int { @y - @scale * point.y }
@@ -39,6 +43,26 @@ pub spec fn Spot.is_on(self, segment: Segment) -> Bool {
 
 pub spec fn Spot.is_on_any(self, segments: [Segment]) -> Bool {
   any segment in segments { @is_on(segment) }
+}
+
+// Whether a ray that goes right from the spot crosses a segment. The segment's upper end counts and
+// its lower end doesn't, so a ray through a pin is treated as if it passed just below it.
+pub spec fn Spot.ray_crosses(self, segment: Segment) -> Bool {
+  (@below(segment.to) < 0 <= @below(segment.from) and @side(segment) > 0)
+    or (@below(segment.from) < 0 <= @below(segment.to) and @side(segment) < 0)
+}
+
+// The even-odd rule.
+pub spec fn Spot.is_inside(self, edges: [Segment]) -> Bool {
+  edges.count(edge => @ray_crosses(edge)) % 2 == 1
+}
+
+pub type Place = outside | on_edge | inside
+
+// Where a spot lies, for a closed outline.
+pub spec fn Spot.place(self, outline: Outline) -> Place {
+  if @is_on_any(edges_of(outline)) { return :on_edge }
+  if @is_inside(edges_of(outline)) { :inside } else { :outside }
 }
 
 pub spec fn edges_of(outline: Outline) -> [Segment] {
@@ -115,4 +139,11 @@ pub proof fn cutting_keeps_spots(whole: Segment, cut: Point, spot: Spot) {
   one_coordinate_is_enough(whole, spot)
   one_coordinate_is_enough(Segment(whole.from, cut), spot)
   one_coordinate_is_enough(Segment(cut, whole.to), spot)
+}
+
+pub proof fn average_is_on(segment: Segment, from_weight: Int, to_weight: Int, spot: Spot) {
+  require straddle_zero(from_weight, -to_weight) and spot.scale == from_weight + to_weight
+  require spot.x == from_weight * segment.from.x + to_weight * segment.to.x
+  require spot.y == from_weight * segment.from.y + to_weight * segment.to.y
+  claim spot.is_on(segment)
 }
