@@ -42,7 +42,7 @@ pub proof fn border_keeps_spots(border: [Segment], edges: [Segment], spot: Spot)
   prove every step in steps_along(edges) { spot.is_on(step.reversed()) == spot.is_on(step) }
 }
 
-proof fn steps_keep_spots(steps: [Segment], whole: Segment, spot: Spot) {
+pub proof fn steps_keep_spots(steps: [Segment], whole: Segment, spot: Spot) {
   require are_steps_of(steps, whole) and not steps.is_empty()
   claim spot.is_on_any(steps) == spot.is_on(whole)
 
@@ -166,4 +166,10 @@ proof fn steps_never_repeat(steps: [Segment], whole: Segment) {
       spots.cutting_keeps_spots(whole, last.from, spot_at(point))
     }
   }
+}
+
+pub proof fn edges_have_length(outline: Outline) {
+  claim every edge in edges_of(outline) { edge.from != edge.to }
+
+  prove every i in 0..outline.band.edge_count() { not outline.band.edges_clash(i, i) }
 }

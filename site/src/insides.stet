@@ -5,7 +5,7 @@ import ./grid { Point, Segment }
 import ./outline { Outline }
 import ./spots { Spot, blend, edges_of, product_sign, straddle_zero }
 
-spec data Weights { p: Int, q: Int } where p >= 0 and q >= 0 and p + q > 0
+pub spec data Weights { p: Int, q: Int } where p >= 0 and q >= 0 and p + q > 0
 
 // Whether the straight way from p to q stays off a segment.
 pub spec fn way_misses(p: Spot, q: Spot, segment: Segment) -> Bool {

@@ -33,6 +33,10 @@ pub spec fn Spot.side(self, line: Segment) -> Int {
 
 pub spec fn Spot.is_at(self, point: Point) -> Bool { @right_of(point) == 0 and @below(point) == 0 }
 
+pub spec fn Spot.is_a_dot(self) -> Bool {
+  any point: Point { @is_at(point) }
+}
+
 pub spec fn straddle_zero(a: Int, b: Int) -> Bool { a <= 0 <= b or b <= 0 <= a }
 
 pub spec fn Spot.is_on(self, segment: Segment) -> Bool {

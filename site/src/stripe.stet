@@ -1,6 +1,7 @@
 // A thin line, with gaps where a shape lies over it.
 import ./cover { Cover }
 import ./grid { Point, Segment }
+import ./spots { Spot }
 
 // Each step of `line` is either inked or missing.
 pub type Stripe {
@@ -8,11 +9,18 @@ pub type Stripe {
   pub readonly inked: List<Segment>,
   pub readonly missing: List<Segment>,
 }
+  claim every step in @line.steps() { @inked.has(step) or @missing.has(step) }
+  claim every piece in @inked + @missing { @line.steps().has(piece) }
+
+// The dots are left out, since an outline may cross there.
+pub spec fn Stripe.holds(self, spot: Spot) -> Bool { spot.is_on(@line) and not spot.is_a_dot() }
 
 // What's left of a line that passes under a shape. A player has to be able to see exactly what's
 // missing, so this is none unless there's a gap, and each gap has ink at both ends and stops on
 // grid points.
 pub fn Stripe.under(cover: Cover, line: Segment) -> Stripe? {
+  claim if result is some(made) { made.line == line and made.is_explained_by(cover) }
+
   steps = line.steps()
   stripe = Stripe {
     line,
