@@ -18,7 +18,8 @@ pub fn Cover.new(outline: Outline) -> Cover {
   Cover { border: if is_clockwise { steps } else { steps.reversed().map(step => step.reversed()) } }
 }
 
-// The answer may be either for a point on the border.
+// For a point on the border, this is the answer for a spot just to its right and barely below it.
+// So two shapes that are the same around a point agree about it.
 pub fn Cover.contains(self, point: Point) -> Bool {
   claim result == spots.spot_at(point).is_inside(@border)
 

@@ -1,27 +1,44 @@
 // A black disc, with the bite that a shape has taken out of it.
 import ./cover { Cover }
-import ./grid { Point, Segment }
+import ./grid { Point, Segment, Tenths }
+import ./spots { Spot }
 
 // The radius is in tenths of a square. `bite` has the steps of the shape's border that enter the
 // disc, in order, with the missing part on their right. It's empty for a whole disc.
 pub type Disc {
   pub readonly center: Point,
-  pub readonly radius: Int,
+  pub readonly radius: Tenths,
   pub readonly bite: List<Segment>,
+  // This says which side of the bite is missing. If the center is on the bite, it's about a spot
+  // just beside it.
+  is_center_missing: Bool,
 }
+  claim every step in @bite { step.comes_within(@radius, @center) }
+
+// The rim is left out, since an outline may graze it.
+pub spec fn Disc.holds(self, spot: Spot) -> Bool { spot.is_within(@radius, @center) }
 
 // What's left of a disc that lies under a shape. It's none if nothing is left, or if the border
 // goes through more than once, which wouldn't look like a bite.
-pub fn Disc.under(cover: Cover, center: Point, radius: Int) -> Disc? {
+pub fn Disc.under(cover: Cover, center: Point, radius: Tenths) -> Disc? {
+  claim if result is some(made) {
+    made.center == center and made.radius == radius and made.is_explained_by(cover)
+  }
+
   steps = cover.border.filter(step => step.comes_within(radius, center))
+  is_center_missing = cover.contains(center)
   if steps.is_empty() {
-    return if cover.contains(center) { none } else { Disc { center, radius, bite: [] } }
+    return if is_center_missing {
+      none
+    } else {
+      Disc { center, radius, bite: [], is_center_missing }
+    }
   }
 
   // Each time that the border goes through, its first step starts outside.
   if steps.count(step => not step.from.is_within(radius, center)) != 1 { return none }
   first = try steps.find_where(step => not step.from.is_within(radius, center))
-  Disc { center, radius, bite: steps[first..] + steps[..first] }
+  Disc { center, radius, bite: steps[first..] + steps[..first], is_center_missing }
 }
 
 // Whether a step enters the disc anywhere but along its bite.
@@ -29,9 +46,10 @@ pub fn Disc.is_cut_by(self, step: Segment) -> Bool {
   step.comes_within(@radius, @center) and not @bite.has(step) and not @bite.has(step.reversed())
 }
 
-// Whether a shape would cover all that's missing of the disc, and none of its ink.
+// Whether a shape would cover all that's missing of the disc, and none of its ink. Its border has
+// to follow the bite and nothing else, and then one spot tells which side of that it covers.
 pub fn Disc.is_explained_by(self, cover: Cover) -> Bool {
-  if cover.border.any(step => @is_cut_by(step)) { return false }
-  if @bite.is_empty() { return not cover.contains(@center) }
-  @bite.all(step => cover.border.has(step))
+  not cover.border.any(step => @is_cut_by(step))
+    and cover.contains(@center) == @is_center_missing
+    and @bite.all(step => cover.border.has(step) or cover.border.has(step.reversed()))
 }

@@ -8,6 +8,9 @@ pub type Coordinate = Int where 0 <= it <= size
 pub data Point { x: Coordinate, y: Coordinate }
 pub data Segment { from: Point, to: Point }
 
+// A distance in tenths of a square. No two points are farther apart than this allows.
+pub type Tenths = Int where 1 <= it <= 15 * size
+
 pub fn Point.new(x: Coordinate, y: Coordinate) -> Point { Point { x, y } }
 
 // Returns none for a point that's off the grid.
@@ -111,7 +114,7 @@ fn Segment.distance_squared(self, point: Point) -> (Int, Int) {
 }
 
 // Whether any of the segment is nearer to the point than this many tenths of a square.
-pub fn Segment.comes_within(self, tenths: Int, point: Point) -> Bool {
+pub fn Segment.comes_within(self, tenths: Tenths, point: Point) -> Bool {
   (numerator, denominator) = @distance_squared(point)
   100 * numerator < tenths * tenths * denominator
 }

@@ -33,6 +33,10 @@ pub spec fn way_crosses(p: Spot, q: Spot, segment: Segment) -> Bool {
   (p.ray_crosses(segment) != q.ray_crosses(segment)) != has_one_end_in_strip(p, q, segment)
 }
 
+pub proof fn reversing_keeps_crossing(p: Spot, q: Spot, segment: Segment) {
+  claim way_crosses(p, q, segment.reversed()) == way_crosses(p, q, segment)
+}
+
 pub proof fn crossings_decide(border: [Segment], outline: Outline, p: Spot, q: Spot) {
   require outline.band.is_closed and is_border(border, edges_of(outline))
   claim (p.is_inside(border) == q.is_inside(border))

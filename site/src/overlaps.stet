@@ -1,6 +1,6 @@
 // Proves that two steps which share a spot between dots either cross there, or are the same step.
 import ./grid { Point, Segment, is_step }
-import ./spots { Spot, product_sign, spot_at }
+import ./spots { Spot, blend, product_sign, spot_at }
 
 // Whether a spot is on a segment, but at neither end.
 pub spec fn is_midway(spot: Spot, segment: Segment) -> Bool {
@@ -135,4 +135,9 @@ pub proof fn midway_is_strict(spot: Spot, segment: Segment) {
   product_sign(dx, spot.below(to))
   product_sign(dy, spot.right_of(from))
   product_sign(dy, spot.right_of(to))
+}
+
+pub proof fn average_is_midway(piece: Segment, from_weight: Int, to_weight: Int) {
+  require piece.from != piece.to and from_weight > 0 and to_weight > 0
+  claim is_midway(blend(spot_at(piece.from), from_weight, spot_at(piece.to), to_weight), piece)
 }

@@ -33,6 +33,11 @@ pub spec fn Spot.side(self, line: Segment) -> Int {
 
 pub spec fn Spot.is_at(self, point: Point) -> Bool { @right_of(point) == 0 and @below(point) == 0 }
 
+pub spec fn Spot.is_within(self, tenths: Int, center: Point) -> Bool {
+  (x, y) = (@right_of(center), @below(center))
+  100 * (x * x + y * y) < tenths * tenths * @scale * @scale
+}
+
 pub spec fn Spot.is_a_dot(self) -> Bool {
   any point: Point { @is_at(point) }
 }
@@ -150,4 +155,8 @@ pub proof fn average_is_on(segment: Segment, from_weight: Int, to_weight: Int, s
   require spot.x == from_weight * segment.from.x + to_weight * segment.to.x
   require spot.y == from_weight * segment.from.y + to_weight * segment.to.y
   claim spot.is_on(segment)
+}
+
+pub proof fn reversing_keeps_spots(segment: Segment, spot: Spot) {
+  claim spot.is_on(segment.reversed()) == spot.is_on(segment)
 }

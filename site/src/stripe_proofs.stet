@@ -58,7 +58,7 @@ spec fn shared_spot(step: Segment, piece: Segment) -> Spot {
   if not step.crosses(piece) { return middle_of(piece) }
   (from_weight, to_weight) = (step.side_of(piece.to).abs(), step.side_of(piece.from).abs())
   crossing = blend(spot_at(piece.from), from_weight, spot_at(piece.to), to_weight)
-  proof average_is_midway(piece, from_weight, to_weight)
+  proof overlaps.average_is_midway(piece, from_weight, to_weight)
   proof spots.average_is_on(
     step,
     piece.side_of(step.to).abs(),
@@ -66,11 +66,6 @@ spec fn shared_spot(step: Segment, piece: Segment) -> Spot {
     crossing,
   )
   crossing
-}
-
-proof fn average_is_midway(piece: Segment, from_weight: Int, to_weight: Int) {
-  require piece.from != piece.to and from_weight > 0 and to_weight > 0
-  claim is_midway(blend(spot_at(piece.from), from_weight, spot_at(piece.to), to_weight), piece)
 }
 
 proof fn uncut_is_untouched(stripe: Stripe, border: [Segment], spot: Spot) {

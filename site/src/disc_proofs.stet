@@ -1,0 +1,233 @@
+// Proves that judging a disc by its bite and its center is as good as looking at every spot.
+import ./borders { is_border, undirected }
+import ./cover { Cover }
+import ./disc { Disc }
+import ./distances { telltale_spot }
+import ./grid { Point, Segment, is_step }
+import ./insides { Weights, way_crosses }
+import ./outline { Outline }
+import ./spots { Spot, blend, edges_of, spot_at }
+
+spec fn runs_along(steps: [Segment], step: Segment) -> Bool {
+  steps.has(step) or steps.has(step.reversed())
+}
+
+// Whether each of these steps that enters the disc is among the others.
+spec fn keeps_to(disc: Disc, steps: [Segment], others: [Segment]) -> Bool {
+  every step in steps {
+    if step.comes_within(disc.radius, disc.center) { runs_along(others, step) }
+  }
+}
+
+proof fn steps_speak_for_spots(disc: Disc, steps: [Segment], others: [Segment]) {
+  require (every step in steps { is_step(step) }) and every other in others { is_step(other) }
+  claim keeps_to(disc, steps, others) == every spot: Spot {
+    if disc.holds(spot) and spot.is_on_any(steps) { spot.is_on_any(others) }
+  }
+
+  if steps.first_where(
+    step => step.comes_within(disc.radius, disc.center) and not runs_along(others, step)
+  ) is some(stray) {
+    telltale = telltale_spot(stray, disc.center)
+    distances.telltale_is_near(stray, disc.radius, disc.center)
+    distances.telltale_is_unshared(stray, disc.center, stray)
+    prove every other in others { not telltale.is_on(other) } by {
+      distances.telltale_is_unshared(stray, disc.center, other)
+    }
+
+    prove disc.holds(telltale) and telltale.is_on_any(steps) and not telltale.is_on_any(others)
+  } else {
+    prove every spot: Spot {
+      if disc.holds(spot) and spot.is_on_any(steps) { spot.is_on_any(others) }
+    } by {
+      kept_to_at_spot(disc, steps, others, spot)
+    }
+  }
+}
+
+proof fn kept_to_at_spot(disc: Disc, steps: [Segment], others: [Segment], spot: Spot) {
+  require keeps_to(disc, steps, others) and disc.holds(spot)
+  claim if spot.is_on_any(steps) { spot.is_on_any(others) }
+
+  if steps.first_where(step => spot.is_on(step)) is some(step) {
+    distances.near_spot_is_noticed(step, disc.radius, disc.center, spot)
+    spots.reversing_keeps_spots(step, spot)
+  }
+}
+
+proof fn border_stands_for_outline(border: [Segment], outline: Outline) {
+  require is_border(border, edges_of(outline))
+  claim every step in border { is_step(step) }
+  claim every spot: Spot { spot.is_on_any(border) == spot.is_on_any(edges_of(outline)) }
+
+  borders.border_is_steps(border, edges_of(outline))
+  borders.edges_have_length(outline)
+  prove every spot: Spot { spot.is_on_any(border) == spot.is_on_any(edges_of(outline)) } by {
+    borders.border_keeps_spots(border, edges_of(outline), spot)
+  }
+}
+
+pub proof fn bite_shows_the_edge(disc: Disc, cover: Cover, outline: Outline, spot: Spot) {
+  require is_border(cover.border, edges_of(outline))
+    and disc.is_explained_by(cover)
+    and disc.holds(spot)
+  claim spot.is_on_any(disc.bite) == spot.is_on_any(edges_of(outline))
+
+  border_stands_for_outline(cover.border, outline)
+  kept_to_at_spot(disc, cover.border, disc.bite, spot)
+  kept_to_at_spot(disc, disc.bite, cover.border, spot)
+}
+
+// Any border that explains a disc can stand in for its bite.
+proof fn source_stands_for_bite(disc: Disc, source: Cover, border: [Segment]) {
+  require disc.is_explained_by(source)
+  claim keeps_to(disc, border, source.border) == not border.any(step => disc.is_cut_by(step))
+  claim keeps_to(disc, source.border, border)
+    == every step in disc.bite { runs_along(border, step) }
+
+  prove every step: Segment {
+    step.reversed().comes_within(disc.radius, disc.center)
+      == step.comes_within(disc.radius, disc.center)
+  } by {
+    distances.reversing_keeps_distance(step, disc.radius, disc.center)
+  }
+}
+
+pub proof fn cut_means_strayed(
+  disc: Disc,
+  source: Cover,
+  hidden: Outline,
+  border: [Segment],
+  outline: Outline,
+) {
+  require is_border(source.border, edges_of(hidden)) and disc.is_explained_by(source)
+  require is_border(border, edges_of(outline))
+  claim border.any(step => disc.is_cut_by(step)) == any spot: Spot {
+    disc.holds(spot) and spot.is_on_any(edges_of(outline)) and not spot.is_on_any(edges_of(hidden))
+  }
+
+  border_stands_for_outline(source.border, hidden)
+  border_stands_for_outline(border, outline)
+  source_stands_for_bite(disc, source, border)
+  steps_speak_for_spots(disc, border, source.border)
+}
+
+pub proof fn explained_means_alike(
+  disc: Disc,
+  source: Cover,
+  hidden: Outline,
+  cover: Cover,
+  outline: Outline,
+) {
+  require hidden.band.is_closed and is_border(source.border, edges_of(hidden))
+  require outline.band.is_closed and is_border(cover.border, edges_of(outline))
+  require disc.is_explained_by(source)
+  claim disc.is_explained_by(cover) == every spot: Spot {
+    if disc.holds(spot) { spot.place(outline) == spot.place(hidden) }
+  }
+
+  border_stands_for_outline(source.border, hidden)
+  border_stands_for_outline(cover.border, outline)
+  source_stands_for_bite(disc, source, cover.border)
+  if not keeps_to(disc, cover.border, source.border) {
+    steps_speak_for_spots(disc, cover.border, source.border)
+  } else if not keeps_to(disc, source.border, cover.border) {
+    steps_speak_for_spots(disc, source.border, cover.border)
+  } else if cover.contains(disc.center) == source.contains(disc.center) {
+    prove every spot: Spot {
+      if disc.holds(spot) { spot.place(outline) == spot.place(hidden) }
+    } by {
+      center_speaks_for_disc(disc, source, hidden, cover, outline, spot)
+    }
+  } else {
+    // The center may be on an edge, but no edge passes through this spot beside it.
+    beside = spot_beside(disc.center)
+    center_speaks_for_disc(disc, source, hidden, cover, outline, beside)
+    prove disc.holds(beside) and beside.place(outline) != beside.place(hidden)
+  }
+}
+
+spec fn spot_beside(point: Point) -> Spot {
+  claim every segment: Segment { not result.is_on(segment) }
+
+  Spot { x: 1000 * point.x + 20, y: 1000 * point.y + 1, scale: 1000 }
+}
+
+// Two outlines that take one course through a disc cover either the same part of it, or opposite
+// parts.
+proof fn center_speaks_for_disc(
+  disc: Disc,
+  source: Cover,
+  hidden: Outline,
+  cover: Cover,
+  outline: Outline,
+  spot: Spot,
+) {
+  require hidden.band.is_closed and is_border(source.border, edges_of(hidden))
+  require outline.band.is_closed and is_border(cover.border, edges_of(outline))
+  require keeps_to(disc, cover.border, source.border)
+    and keeps_to(disc, source.border, cover.border)
+  require disc.holds(spot)
+  claim (spot.is_inside(edges_of(outline)) == spot.is_inside(edges_of(hidden)))
+    == (cover.contains(disc.center) == source.contains(disc.center))
+
+  borders.border_never_repeats(source.border, hidden)
+  borders.border_never_repeats(cover.border, outline)
+  crossed_no_more_often(disc, source.border, cover.border, spot)
+  crossed_no_more_often(disc, cover.border, source.border, spot)
+  insides.crossings_decide(source.border, hidden, spot, spot_at(disc.center))
+  insides.crossings_decide(cover.border, outline, spot, spot_at(disc.center))
+  insides.border_keeps_inside(source.border, edges_of(hidden), spot)
+  insides.border_keeps_inside(cover.border, edges_of(outline), spot)
+}
+
+proof fn crossed_no_more_often(disc: Disc, steps: [Segment], others: [Segment], spot: Spot) {
+  require keeps_to(disc, steps, others) and steps.all_distinct(step => undirected(step))
+  require disc.holds(spot)
+
+  spec center = spot_at(disc.center)
+  claim steps.count(step => way_crosses(spot, center, step))
+    <= others.count(step => way_crosses(spot, center, step))
+
+  crossed = steps.filter(step => way_crosses(spot, center, step))
+  others_crossed = others.filter(step => way_crosses(spot, center, step))
+  prove every step in crossed {
+    others_crossed.map(other => undirected(other)).has(undirected(step))
+  } by {
+    only_near_steps_are_crossed(disc, step, spot)
+    insides.reversing_keeps_crossing(spot, center, step)
+    prove runs_along(others_crossed, step)
+  }
+
+  pigeonhole(crossed, step => undirected(step), others_crossed.map(other => undirected(other)))
+}
+
+proof fn only_near_steps_are_crossed(disc: Disc, step: Segment, spot: Spot) {
+  require disc.holds(spot) and way_crosses(spot, spot_at(disc.center), step)
+  claim step.comes_within(disc.radius, disc.center)
+
+  center = spot_at(disc.center)
+  if not step.comes_within(disc.radius, disc.center) {
+    prove every weights: Weights { not blend(spot, weights.p, center, weights.q).is_on(step) } by {
+      between = blend(spot, weights.p, center, weights.q)
+      way_to_center_stays_in(disc, spot, weights)
+      if between.is_on(step) {
+        distances.near_spot_is_noticed(step, disc.radius, disc.center, between)
+      }
+    }
+
+    insides.missing_is_not_crossing(spot, center, step)
+  }
+}
+
+proof fn way_to_center_stays_in(disc: Disc, spot: Spot, weights: Weights) {
+  require disc.holds(spot)
+  claim disc.holds(blend(spot, weights.p, spot_at(disc.center), weights.q))
+
+  (x, y) = (spot.right_of(disc.center), spot.below(disc.center))
+  scaling_keeps_order(
+    100 * (x * x + y * y),
+    disc.radius * disc.radius * spot.scale * spot.scale,
+    weights.p * weights.p,
+  )
+}
