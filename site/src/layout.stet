@@ -61,16 +61,54 @@ fn Layout.has_room_for_disc(self, center: Point, radius: Int) -> Bool {
   })
 }
 
+// A bite shows an edge's line, and so do two breaks in stripes.
+spec fn is_shown(edge: Segment, clues: [Clue]) -> Bool {
+  (any step: Segment {
+    edge.has(step.from) and edge.has(step.to) and has_bite(clues, step)
+  })
+    or any a: Point {
+      any b: Point {
+        a != b and edge.has(a) and edge.has(b) and has_break(clues, a) and has_break(clues, b)
+      }
+    }
+}
+
+spec fn has_bite(clues: [Clue], step: Segment) -> Bool {
+  any clue in clues {
+    not clue.is_decoy and clue.ink is :disc(disc) and disc.bite.has(step)
+  }
+}
+
+spec fn has_break(clues: [Clue], point: Point) -> Bool {
+  any clue in clues {
+    not clue.is_decoy and clue.ink is :stripe(stripe) and stripe.breaks_at(point)
+  }
+}
+
+pub spec fn every_edge_is_shown(hidden: Outline, clues: [Clue]) -> Bool {
+  every edge in hidden.sides() { is_shown(edge, clues) }
+}
+
 // Whether the clues give away the line of every edge, so that the shape can be found by reasoning.
-// A bite shows a line, and so do two breaks in stripes.
 pub fn Layout.shows_every_edge(self) -> Bool {
+  claim if result { every_edge_is_shown(@hidden, @clues) }
+
   var bites = List<Segment>(), breaks = Set<Point>()
   for clue in @clues {
+    invariant every step in bites { has_bite(@clues, step) }
+    invariant every point in breaks { has_break(@clues, point) }
+
     if clue.is_decoy { continue }
     match clue.ink {
       :disc(disc) => bites.extend(disc.bite)
       :stripe(stripe) => for point in stripe.breaks() { breaks.add(point) }
     }
+  }
+
+  prove every edge: Segment {
+    if breaks.count(point => edge.has(point)) >= 2 { is_shown(edge, @clues) }
+  } by {
+    two_breaks_show(edge, breaks, @clues)
   }
 
   @hidden.sides().all(edge => {
@@ -79,8 +117,20 @@ pub fn Layout.shows_every_edge(self) -> Bool {
   })
 }
 
+proof fn two_breaks_show(edge: Segment, breaks: Set<Point>, clues: [Clue]) {
+  require breaks.count(point => edge.has(point)) >= 2
+  require every point in breaks { has_break(clues, point) }
+  claim is_shown(edge, clues)
+
+  on_edge = breaks.keys().filter(point => edge.has(point))
+  (a, b) = (on_edge[0], on_edge[1])
+  prove a != b and edge.has(a) and edge.has(b) and has_break(clues, a) and has_break(clues, b)
+}
+
 // The clues are put in reading order, so that a decoy's place in the list doesn't give it away.
 pub fn Layout.finish(self) -> Puzzle {
+  claim result.hidden == @hidden and is_permutation(result.clues, @clues)
+
   in_order = @clues.sorted_by(clue => match clue.ink {
     :disc(disc) => (0, disc.center.y, disc.center.x)
     :stripe(stripe) => (1, stripe.line.from.y, stripe.line.from.x)

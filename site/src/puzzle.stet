@@ -3,6 +3,7 @@ import ./cover { Cover }
 import ./disc { Disc }
 import ./grid { Segment }
 import ./outline { Outline }
+import ./spots { Spot }
 import ./stripe { Stripe }
 
 pub type Ink = disc(Disc) | stripe(Stripe)
@@ -12,6 +13,14 @@ pub data Clue { ink: Ink, is_decoy: Bool = false }
 
 // A clue is undecided while the outline is open, unless that has already cut into it.
 pub type Verdict = undecided | explained | contradicted
+
+// Whether a spot belongs to the clue, either as ink or as part of what's missing.
+pub spec fn Ink.holds(self, spot: Spot) -> Bool {
+  match self {
+    :disc(disc) => disc.holds(spot)
+    :stripe(stripe) => stripe.holds(spot)
+  }
+}
 
 pub fn Ink.is_cut_by(self, step: Segment) -> Bool {
   match self {
@@ -96,6 +105,7 @@ pub type Puzzle {
 }
   // Every puzzle can be won.
   claim wins(@hidden, @clues, @allowance)
+  claim @allowance == @hidden.corners().size + spare_corners
 
 // Returns none unless the hidden shape itself would win.
 pub fn Puzzle.of(hidden: Outline, clues: [Clue]) -> Puzzle? {

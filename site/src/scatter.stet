@@ -2,7 +2,7 @@
 import random { Rng }
 import ./cover { Cover }
 import ./grid { Point, Segment }
-import ./layout { Layout }
+import ./layout { Layout, every_edge_is_shown }
 import ./outline { Outline }
 import ./puzzle { Puzzle }
 import ./stripe { Stripe }
@@ -18,6 +18,7 @@ const smallest_radius = 8
 // some edge can't be given a clue.
 pub fn around(hidden: Outline, seed: Int) -> Puzzle? {
   claim if result is some(made) { made.hidden == hidden }
+  claim if result is some(made) { every_edge_is_shown(hidden, made.clues) }
 
   var rng = random.new(seed)
   for attempt in 0..attempts {
@@ -91,6 +92,8 @@ fn trimmed(line: Segment, cover: Cover) -> Segment? {
 
 // Each decoy faces two of the nearest corners, so that it looks like one more.
 fn add_decoys(edit layout: Layout, edit rng: Rng) {
+  claim layout.hidden == old layout.hidden and (old layout.clues).is_prefix_of(layout.clues)
+
   corners = layout.hidden.corners()
   var wanted = if corners.size < 7 { 2 } else { 3 }
   for _ in 0..200 {

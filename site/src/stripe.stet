@@ -34,8 +34,15 @@ pub fn Stripe.under(cover: Cover, line: Segment) -> Stripe? {
   stripe
 }
 
+pub spec fn Stripe.breaks_at(self, point: Point) -> Bool {
+  (any gap in @missing { point == gap.from or point == gap.to })
+    and any piece in @inked { piece.has(point) }
+}
+
 // The points where the ink stops or starts again.
 pub fn Stripe.breaks(self) -> List<Point> {
+  claim every point in result { @breaks_at(point) }
+
   @missing.flat_map(step => [step.from, step.to]).filter(end => @inked.any(step => step.has(end)))
 }
 

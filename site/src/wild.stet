@@ -1,6 +1,7 @@
 // Makes up shapes, and puzzles around them.
 import random { Rng }
 import ./grid { Point, Segment }
+import ./layout { every_edge_is_shown }
 import ./outline { Outline }
 import ./puzzle { Puzzle }
 import ./scatter
@@ -9,6 +10,8 @@ import ./scatter
 pub type CornerCount = Int where 4 <= it <= 9
 
 pub fn invent(seed: Int, corner_count: CornerCount) -> Puzzle {
+  claim every_edge_is_shown(result.hidden, result.clues)
+
   var rng = random.new(seed)
   loop {
     shape = try_shape(edit rng, corner_count) else continue
