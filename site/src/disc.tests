@@ -28,6 +28,19 @@ test "a notch is contradicted by a shape that follows it but covers the ink's si
   expect not under_square(4, 4).is_explained_by(around)
 }
 
+test "a slice has to be covered from its own side, wherever the disc's center is" {
+  above = covering([(4, 4), (12, 4), (12, 0), (4, 0)])
+  slice = under_square(8, each(3, 4, 5))
+  expect slice.is_explained_by(square()) and not slice.is_explained_by(above)
+}
+
+test "an outline may graze a disc's rim, but not pass inside it" {
+  grazing = covering([(0, 0), (16, 0), (16, 1), (0, 1)])
+  radius = each(10, 11)
+  whole = Disc.under(square(), Point(8, 2), radius) else panic("no disc fits there")
+  expect whole.is_explained_by(grazing) == (radius == 10)
+}
+
 test "a notch is contradicted by a shape that misses it, or is too small to fill it" {
   expect not under_square(4, 4).is_explained_by(covering([(9, 9), (12, 9), (9, 12)]))
   expect not under_square(4, 4).is_explained_by(covering([(4, 4), (6, 4), (4, 6)]))

@@ -29,3 +29,10 @@ test "an edge is shown by a bite, or by two stripes" {
   expect layout.add_stripe(line(9, 2, 9, 14))
   expect layout.shows_every_edge()
 }
+
+test "two stripes that break at one point don't show an edge" {
+  var layout = square()
+  expect layout.add_disc(Point(4, 4), 15) and layout.add_disc(Point(12, 4), 15)
+  expect layout.add_stripe(line(7, 2, 7, 14)) and layout.add_stripe(line(2, 7, 9, 14))
+  expect not layout.shows_every_edge()
+}

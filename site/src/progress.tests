@@ -72,3 +72,10 @@ test "a saved outline that crosses itself isn't let in" {
   tab.visit("/?plate=2")
   expect band(tab) == "M0 0L3 3L3 0Z"
 }
+
+test "a saved outline with both pins on one dot isn't let in" {
+  tab = open_blank_tab()
+  tab.store(:local, "shape-that-isnt-there", `{"drafts":{"1":"aaaa"}}`)
+  tab.visit("/?plate=1")
+  expect band(tab) == "" and tab.count(css(".pin")) == 0
+}
