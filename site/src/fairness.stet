@@ -2,10 +2,13 @@
 // the count of corners, and this file proves that those are right. spots.stet defines its terms.
 import ./corners { real_corner_count }
 import ./cover { Cover }
+import ./disc { Disc }
 import ./disc_proofs
+import ./grid { Point, Segment, Tenths }
 import ./outline { Outline }
 import ./puzzle { Ink, Puzzle }
 import ./spots { Spot, edges_of }
+import ./stripe { Stripe }
 import ./stripe_proofs
 
 // Whether the outline covers all that the hidden shape took from a clue, and none of what it left.
@@ -46,6 +49,23 @@ pub proof fn marks_are_right(ink: Ink, hidden: Outline, outline: Outline) {
       stripe_proofs.cut_means_touched(stripe, source.border, hidden)
       stripe_proofs.cut_means_touched(stripe, outline.steps(), outline)
     }
+  }
+}
+
+// This meets the condition above, so a page that crossed every clue wouldn't pass.
+pub proof fn a_shape_explains_its_own_clues(
+  shape: Outline,
+  center: Point,
+  radius: Tenths,
+  line: Segment,
+) {
+  require shape.band.is_closed
+  claim if Disc.under(Cover(shape), center, radius) is some(made) {
+    Ink.disc(made).verdict(shape) == :explained
+  }
+
+  claim if Stripe.under(Cover(shape), line) is some(made) {
+    Ink.stripe(made).verdict(shape) == :explained
   }
 }
 
