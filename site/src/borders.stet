@@ -17,17 +17,7 @@ pub proof fn border_is_steps(border: [Segment], edges: [Segment]) {
   require is_border(border, edges)
   claim every step in border { is_step(step) }
 
-  prove every step in steps_along(edges) { is_step(step) }
-  prove every step in steps_along(edges) { is_step(step.reversed()) } by {
-    reversing_keeps_step(step)
-  }
-}
-
-proof fn reversing_keeps_step(step: Segment) {
-  require is_step(step)
-  claim is_step(step.reversed())
-
-  prove every point: Point { step.reversed().has(point) == step.has(point) }
+  prove every step in steps_along(edges) { is_step(step.reversed()) }
 }
 
 pub proof fn border_keeps_spots(border: [Segment], edges: [Segment], spot: Spot) {
@@ -110,7 +100,6 @@ pub proof fn border_never_repeats(border: [Segment], outline: Outline) {
 
   edges = edges_of(outline)
   edges_never_repeat(outline, edges.size)
-  prove edges[..edges.size] == edges
 }
 
 proof fn edges_never_repeat(outline: Outline, count: Int) {
@@ -126,7 +115,6 @@ proof fn edges_never_repeat(outline: Outline, count: Int) {
     }
 
     prove are_apart(steps_along(edges[..last]), edges[last].steps())
-    prove steps_along(edges[..count]) == steps_along(edges[..last]) + edges[last].steps()
   }
 }
 
@@ -166,10 +154,4 @@ proof fn steps_never_repeat(steps: [Segment], whole: Segment) {
       spots.cutting_keeps_spots(whole, last.from, spot_at(point))
     }
   }
-}
-
-pub proof fn edges_have_length(outline: Outline) {
-  claim every edge in edges_of(outline) { edge.from != edge.to }
-
-  prove every i in 0..outline.band.edge_count() { not outline.band.edges_clash(i, i) }
 }

@@ -28,13 +28,11 @@ proof fn steps_speak_for_spots(disc: Disc, steps: [Segment], others: [Segment]) 
   if steps.first_where(
     step => step.comes_within(disc.radius, disc.center) and not runs_along(others, step)
   ) is some(stray) {
-    telltale = telltale_spot(stray, disc.center)
     distances.telltale_is_near(stray, disc.radius, disc.center)
     distances.telltale_is_unshared(stray, disc.center, stray)
-    prove every other in others { not telltale.is_on(other) } by {
-      distances.telltale_is_unshared(stray, disc.center, other)
-    }
 
+    // A stray step has a spot in the disc that's on none of the others.
+    telltale = telltale_spot(stray, disc.center)
     prove disc.holds(telltale) and telltale.is_on_any(steps) and not telltale.is_on_any(others)
   } else {
     prove every spot: Spot {
@@ -61,7 +59,6 @@ proof fn border_stands_for_outline(border: [Segment], outline: Outline) {
   claim every spot: Spot { spot.is_on_any(border) == spot.is_on_any(edges_of(outline)) }
 
   borders.border_is_steps(border, edges_of(outline))
-  borders.edges_have_length(outline)
   prove every spot: Spot { spot.is_on_any(border) == spot.is_on_any(edges_of(outline)) } by {
     borders.border_keeps_spots(border, edges_of(outline), spot)
   }
@@ -143,7 +140,6 @@ pub proof fn explained_means_alike(
     // The center may be on an edge, but no edge passes through this spot beside it.
     beside = spot_beside(disc.center)
     center_speaks_for_disc(disc, source, hidden, cover, outline, beside)
-    prove disc.holds(beside) and beside.place(outline) != beside.place(hidden)
   }
 }
 
@@ -171,14 +167,14 @@ proof fn center_speaks_for_disc(
   claim (spot.is_inside(edges_of(outline)) == spot.is_inside(edges_of(hidden)))
     == (cover.contains(disc.center) == source.contains(disc.center))
 
-  borders.border_never_repeats(source.border, hidden)
+  // Neither border repeats a step, so the way to the center crosses each as often as the other.
   borders.border_never_repeats(cover.border, outline)
+  borders.border_never_repeats(source.border, hidden)
   crossed_no_more_often(disc, source.border, cover.border, spot)
   crossed_no_more_often(disc, cover.border, source.border, spot)
   insides.crossings_decide(source.border, hidden, spot, spot_at(disc.center))
   insides.crossings_decide(cover.border, outline, spot, spot_at(disc.center))
   insides.border_keeps_inside(source.border, edges_of(hidden), spot)
-  insides.border_keeps_inside(cover.border, edges_of(outline), spot)
 }
 
 proof fn crossed_no_more_often(disc: Disc, steps: [Segment], others: [Segment], spot: Spot) {

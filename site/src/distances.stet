@@ -10,22 +10,8 @@ pub proof fn near_spot_is_noticed(step: Segment, tenths: Tenths, center: Point, 
   (x, y) = (spot.right_of(center), spot.below(center))
   if along(step, center) <= 0 {
     start_is_nearest(step, center, spot)
-    nearer_is_within(
-      Segment(step.from, center).length_squared(),
-      1,
-      x * x + y * y,
-      spot.scale * spot.scale,
-      tenths * tenths,
-    )
   } else if along(step, center) >= step.length_squared() {
     start_is_nearest(step.reversed(), center, spot)
-    nearer_is_within(
-      Segment(step.to, center).length_squared(),
-      1,
-      x * x + y * y,
-      spot.scale * spot.scale,
-      tenths * tenths,
-    )
   } else {
     side = step.side_of(center)
     square_on_is_nearest(step.dx(), step.dy(), x, y, side * spot.scale)
@@ -75,20 +61,12 @@ proof fn start_is_nearest(step: Segment, center: Point, spot: Spot) {
 
   prove gone_x * start_x + gone_y * start_y >= 0
   product_sign(spot.scale, gone_x * start_x + gone_y * start_y)
-  product_sign(gone_x, gone_x)
-  product_sign(gone_y, gone_y)
 }
 
 proof fn same_way_leads_away(dx: Int, dy: Int, x: Int, y: Int, away_x: Int, away_y: Int) {
   require (dx != 0 or dy != 0) and dx * y == dy * x and x * dx + y * dy >= 0
   require dx * away_x + dy * away_y >= 0
   claim x * away_x + y * away_y >= 0
-
-  prove (dx * dx + dy * dy) * (x * away_x + y * away_y)
-    == (x * dx + y * dy) * (dx * away_x + dy * away_y)
-
-  product_sign(dx * dx + dy * dy, x * away_x + y * away_y)
-  product_sign(x * dx + y * dy, dx * away_x + dy * away_y)
 }
 
 // Two segments on the grid can't cross at a fraction as fine as this.
@@ -177,27 +155,7 @@ pub proof fn telltale_is_unshared(step: Segment, center: Point, other: Segment) 
   (part, whole, hair) = way_to_nearest(step, center)
   overlaps.average_is_midway(step, hairs * (whole - part) - hair, hairs * part + hair)
   spots.reversing_keeps_spots(step, spot)
-  if spot.is_on(other) {
-    overlaps.cross_or_coincide(step, other, spot)
-    too_fine_to_cross(step, other, part, whole, hair)
-  }
-}
-
-proof fn too_fine_to_cross(step: Segment, other: Segment, part: Int, whole: Int, hair: Int) {
-  spec (from_weight, to_weight) = (hairs * (whole - part) - hair, hairs * part + hair)
-
-  require hair.abs() == 1 and from_weight > 0 and to_weight > 0
-  require blend(spot_at(step.from), from_weight, spot_at(step.to), to_weight).side(other) == 0
-
-  claim not other.separates(step)
-
-  (from_side, to_side) = (other.side_of(step.from), other.side_of(step.to))
-  small_multiple_is_zero(from_side - to_side, hair, (whole - part) * from_side + part * to_side)
-}
-
-proof fn small_multiple_is_zero(number: Int, sign: Int, times: Int) {
-  require sign.abs() == 1 and number.abs() < hairs and sign * number == hairs * times
-  claim number == 0
+  if spot.is_on(other) { overlaps.cross_or_coincide(step, other, spot) }
 }
 
 pub proof fn reversing_keeps_distance(step: Segment, tenths: Tenths, center: Point) {

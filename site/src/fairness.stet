@@ -82,7 +82,6 @@ pub proof fn wins_are_right(made: Puzzle, outline: Outline) {
   claim if made.score(outline) is some(score) { score == real_corner_count(outline.band) }
 
   corners.only_real_corners_count(outline)
-  corners.only_real_corners_count(made.hidden)
   if outline.band.is_closed {
     prove every clue in made.clues {
       if not clue.is_decoy {

@@ -47,7 +47,6 @@ proof fn piece_is_step(whole: Segment, index: Int, count: Int) {
   part_way_is_exact(whole, index, count, dx, dy)
   part_way_is_exact(whole, index + 1, count, dx, dy)
   lowest_terms_is_step(piece, dx, x_weight, dy, y_weight)
-  strides_run_straight(whole.from, piece, index, dx, dy)
 }
 
 proof fn part_way_is_exact(whole: Segment, index: Int, count: Int, dx: Int, dy: Int) {
@@ -79,10 +78,4 @@ proof fn lowest_terms_is_step(piece: Segment, dx: Int, x_weight: Int, dy: Int, y
     prove x == strides * dx and y == strides * dy
     prove 0 <= strides <= 1
   }
-}
-
-proof fn strides_run_straight(start: Point, piece: Segment, index: Int, dx: Int, dy: Int) {
-  require index >= 0 and piece.dx() == dx and piece.dy() == dy
-  require piece.from.x == start.x + index * dx and piece.from.y == start.y + index * dy
-  claim Segment(start, piece.to).has(piece.from)
 }

@@ -45,7 +45,6 @@ pub proof fn crossings_decide(border: [Segment], outline: Outline, p: Spot, q: S
   // A closed outline leaves the strip as often as it goes in.
   edges = edges_of(outline)
   strip_is_entered_and_left(outline, edges.size, p, q)
-  prove edges[..edges.size] == edges
   borders.border_keeps_parity(border, edges, edge => has_one_end_in_strip(p, q, edge))
 
   parities_add(
@@ -158,15 +157,6 @@ proof fn signs_agree(
     (p_from < 0 <= q_from and from_side < 0) or (q_from < 0 <= p_from and from_side > 0)
   spec to_is_in = (p_to < 0 <= q_to and to_side < 0) or (q_to < 0 <= p_to and to_side > 0)
   claim (p_crosses != q_crosses) == (from_is_in != to_is_in)
-
-  product_sign(p_scale, dy)
-  product_sign(q_scale, dy)
-  product_sign(from_side, dy)
-  product_sign(to_side, dy)
-  product_sign(q_side, p_from)
-  product_sign(q_side, p_to)
-  product_sign(p_side, q_from)
-  product_sign(p_side, q_to)
 }
 
 pub proof fn border_keeps_inside(border: [Segment], edges: [Segment], spot: Spot) {

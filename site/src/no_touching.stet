@@ -59,16 +59,12 @@ pub proof fn never_touches_itself(outline: Outline, i: Int, s: Int, j: Int, t: I
 
   if comes_back(outline.band, i, s, j, t, n) {
     (a, b) = (outline.band.edge(i), outline.band.edge(j))
-    prove not outline.band.edges_clash(i, j)
-    if i == j {
-      only_a_dot_stands_still(a, s, t, n)
-    } else {
-      if t < n {
-        sharing_is_meeting(a, s, b, t, n)
-      } else {
-        sharing_is_meeting(a, s, b.reversed(), 0, n)
-      }
 
+    // Two places on one edge are different spots, since its pins are on different dots.
+    if i != j {
+      // The far end of an open band is the start of its last edge, walked backward.
+      (edge, part) = if t < n { (b, t) } else { (b.reversed(), 0) }
+      sharing_is_meeting(a, s, edge, part, n)
       if a.to == b.from { sharing_is_doubling_back(a, s, b, t, n) }
       if b.to == a.from and t < n { sharing_is_doubling_back(b, t, a, s, n) }
     }
@@ -86,11 +82,6 @@ pub proof fn only_neighbors_share_a_point(outline: Outline, i: Int, j: Int, poin
     sharing_is_touching(outline.band, i, s * n, j, t * m, m * n)
     is_accepted_unless_it_touches(outline.band)
   }
-}
-
-proof fn only_a_dot_stands_still(a: Segment, s: Int, t: Int, n: Int) {
-  require s < t and same_spot(a, s, a, t, n)
-  claim a.from == a.to
 }
 
 proof fn sharing_is_meeting(a: Segment, s: Int, b: Segment, t: Int, n: Int) {

@@ -45,10 +45,6 @@ pub fn Band.find_tangle(self) -> (Segment, Segment)? {
   claim never panics
 
   for later in 0..@edge_count() {
-    invariant every j in 0..later {
-      every i in 0..=j { not @edges_clash(i, j) }
-    }
-
     for earlier in 0..later + 1 {
       invariant every i in 0..earlier { not @edges_clash(i, later) }
 

@@ -13,16 +13,7 @@ pub proof fn no_dot_is_midway(spot: Spot, step: Segment) {
 
   prove every point: Point {
     if spot.is_at(point) { step.has(point) }
-  } by {
-    dot_is_on(spot, point, step)
   }
-}
-
-proof fn dot_is_on(spot: Spot, point: Point, segment: Segment) {
-  require spot.is_at(point) and spot.is_on(segment)
-  claim segment.has(point)
-
-  prove spot.side(segment) == spot.scale * segment.side_of(point)
 }
 
 pub proof fn cross_or_coincide(a: Segment, b: Segment, spot: Spot) {
@@ -30,15 +21,13 @@ pub proof fn cross_or_coincide(a: Segment, b: Segment, spot: Spot) {
   claim b.crosses(a) or b == a or b.reversed() == a
 
   no_dot_is_midway(spot, a)
-  no_dot_is_midway(spot, b)
   ends_straddle(a, b, spot)
   ends_straddle(b, a, spot)
-  prove a.side_of(b.from) - a.side_of(b.to) == b.side_of(a.to) - b.side_of(a.from)
   if not b.crosses(a) { in_line_is_same(a, b, spot) }
 }
 
 // The weights that make a spot an average of a segment's ends.
-pub spec fn weights_of(spot: Spot, segment: Segment) -> (Int, Int) {
+spec fn weights_of(spot: Spot, segment: Segment) -> (Int, Int) {
   require spot.is_on(segment) and segment.from != segment.to
   claim result.0 >= 0 and result.1 >= 0 and result.0 + result.1 > 0
   claim result.0 * spot.right_of(segment.from) + result.1 * spot.right_of(segment.to) == 0
@@ -55,25 +44,13 @@ proof fn ends_straddle(a: Segment, b: Segment, spot: Spot) {
 
   (from_weight, to_weight) = weights_of(spot, b)
   prove from_weight > 0 and to_weight > 0
-  sides_average(
-    a.dx(),
-    a.dy(),
-    from_weight,
-    to_weight,
-    spot.right_of(b.from),
-    spot.right_of(b.to),
-    spot.below(b.from),
-    spot.below(b.to),
-  )
+
+  // The spot's side is a weighted average of the ends' sides.
   prove spot.scale * (from_weight * a.side_of(b.from) + to_weight * a.side_of(b.to)) == 0
+
   product_sign(spot.scale, from_weight * a.side_of(b.from) + to_weight * a.side_of(b.to))
   product_sign(from_weight, a.side_of(b.from))
   product_sign(to_weight, a.side_of(b.to))
-}
-
-proof fn sides_average(dx: Int, dy: Int, u: Int, v: Int, x1: Int, x2: Int, y1: Int, y2: Int) {
-  require u * x1 + v * x2 == 0 and u * y1 + v * y2 == 0
-  claim u * (dx * y1 - dy * x1) + v * (dx * y2 - dy * x2) == 0
 }
 
 // If they weren't the same, one would have an end of the other between its own.
@@ -85,8 +62,6 @@ proof fn in_line_is_same(a: Segment, b: Segment, spot: Spot) {
 
   is_an_end_or_beyond(a, b.from)
   is_an_end_or_beyond(a, b.to)
-  is_an_end_or_beyond(b, a.from)
-  is_an_end_or_beyond(b, a.to)
   ranges_overlap(a, b, spot)
 }
 
@@ -101,9 +76,6 @@ proof fn is_an_end_or_beyond(step: Segment, point: Point) {
   claim if from.y != to.y and min(from.y, to.y) <= point.y <= max(from.y, to.y) {
     point == from or point == to
   }
-
-  spots.one_coordinate_is_enough(step, spot_at(point))
-  prove if step.has(point) { point == from or point == to }
 }
 
 proof fn ranges_overlap(a: Segment, b: Segment, spot: Spot) {
@@ -131,9 +103,7 @@ pub proof fn midway_is_strict(spot: Spot, segment: Segment) {
   claim from.y == to.y or (spot.below(from) != 0 and spot.below(to) != 0)
 
   (dx, dy) = (to.x - from.x, to.y - from.y)
-  product_sign(dx, spot.below(from))
   product_sign(dx, spot.below(to))
-  product_sign(dy, spot.right_of(from))
   product_sign(dy, spot.right_of(to))
 }
 

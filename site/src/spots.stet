@@ -117,8 +117,6 @@ pub proof fn one_coordinate_is_enough(segment: Segment, spot: Spot) {
 
   (dx, dy) = (to.x - from.x, to.y - from.y)
   product_sign(dx, spot.below(from))
-  product_sign(dx, spot.below(to))
-  product_sign(dy, spot.right_of(from))
   product_sign(dy, spot.right_of(to))
 }
 

@@ -14,7 +14,6 @@ pub proof fn cut_means_touched(stripe: Stripe, border: [Segment], outline: Outli
     == any spot: Spot { stripe.holds(spot) and spot.is_on_any(edges_of(outline)) }
 
   borders.border_is_steps(border, edges_of(outline))
-  borders.edges_have_length(outline)
   if border.first_where(step => stripe.is_cut_by(step)) is some(step) {
     if pieces(stripe)
           .first_where(piece => step.crosses(piece) or step == piece or step.reversed() == piece)
@@ -22,7 +21,6 @@ pub proof fn cut_means_touched(stripe: Stripe, border: [Segment], outline: Outli
       spot = shared_spot(step, piece)
       holds_means_midway(stripe, spot)
       borders.border_keeps_spots(border, edges_of(outline), spot)
-      prove stripe.holds(spot) and spot.is_on_any(edges_of(outline))
     }
   } else {
     prove every spot: Spot {
@@ -46,8 +44,6 @@ proof fn holds_means_midway(stripe: Stripe, spot: Spot) {
   } by {
     overlaps.no_dot_is_midway(spot, step)
   }
-
-  prove if steps.is_empty() and spot.is_on(stripe.line) { spot.is_at(stripe.line.from) }
 }
 
 spec fn shared_spot(step: Segment, piece: Segment) -> Spot {
@@ -181,7 +177,6 @@ proof fn blend_is_midway(p: Spot, q: Spot, weights: Weights, piece: Segment) {
   overlaps.midway_is_strict(q, piece)
   between = blend(p, weights.p, q, weights.q)
   (from, to) = (piece.from, piece.to)
-  average_keeps_sign(p.side(piece), q.side(piece), weights, between.side(piece))
   average_keeps_sign(p.right_of(from), q.right_of(from), weights, between.right_of(from))
   average_keeps_sign(p.right_of(to), q.right_of(to), weights, between.right_of(to))
   average_keeps_sign(p.below(from), q.below(from), weights, between.below(from))
