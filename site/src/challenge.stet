@@ -1,5 +1,6 @@
 // Finds the puzzle that an address names, along with the words that go with it.
 import time
+import ./layout { every_edge_is_shown }
 import ./outline { Outline }
 import ./plates
 import ./puzzle { Puzzle }
@@ -21,6 +22,11 @@ pub data Challenge {
 
 // An id is a plate's number, a date, one such as "wild-7", or what `gift_id` gives.
 pub fn find(id: Str) -> Challenge? {
+  // Only a plate that was laid out by hand may leave an edge to the player.
+  claim if result is some(found) and id.parse_digits(10) is none {
+    every_edge_is_shown(found.puzzle.hidden, found.puzzle.clues)
+  }
+
   if time.Date.parse(id) is some(date) { return of_day(date) }
   if id.strip_prefix("wild-") is some(digits) { return in_the_wild(try digits.parse_digits(10)) }
   if id.strip_prefix("gift-") is some(code) { return from_friend(code) }
