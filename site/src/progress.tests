@@ -79,3 +79,13 @@ test "a saved outline with both pins on one dot isn't let in" {
   tab.visit("/?plate=1")
   expect band(tab) == "" and tab.count(css(".pin")) == 0
 }
+
+test "a tab that was left open doesn't wipe out what was drawn in another" {
+  address = each("/?plate=2", "/?show=maker")
+  (left_open, other) = (open_tab(address), open_tab(address))
+  pin(other, [(6, 2), (14, 6), (10, 14)])
+  other.close()
+  pin(left_open, [(2, 10)])
+  left_open.reload()
+  expect band(left_open) == "M6 2L14 6L10 14L2 10"
+}
