@@ -1,5 +1,5 @@
 import test_tabs { css, open_blank_tab, open_tab, wait }
-import ./gestures { band, drag, enclose, pin }
+import ./gestures { band, board, drag, enclose, pin }
 
 with test_tabs
 
@@ -88,4 +88,30 @@ test "a tab that was left open doesn't wipe out what was drawn in another" {
   pin(left_open, [(2, 10)])
   left_open.reload()
   expect band(left_open) == "M6 2L14 6L10 14L2 10"
+}
+
+type Deed = lay_pin | remove_pin | undo | redo | clear | reload
+type Turns = List<(Bool, Deed)> where it.size <= 10
+
+test "two tabs on one screen both show the outline that was made last" (turns: Turns) {
+  set_time_limit(120s)
+  address = each("/?plate=2", "/?show=maker")
+  (first, second) = (open_tab(address), open_tab(address))
+  var latest = ""
+  for index, (is_first, deed) in turns {
+    tab = if is_first { first } else { second }
+    match deed {
+      :lay_pin => for key in [if index % 2 == 0 { "right" } else { "down" }, "enter"] {
+        tab.press_in(board(), key)
+      }
+      :remove_pin => tab.press_in(board(), "delete")
+      :undo => tab.press_in(board(), "ctrl+z")
+      :redo => tab.press_in(board(), "ctrl+shift+z")
+      :clear => if tab.is_enabled("Clear") { tab.click("Clear") }
+      :reload => tab.reload()
+    }
+
+    if deed != :reload { latest = band(tab) }
+    expect band(first) == latest and band(second) == latest
+  }
 }
