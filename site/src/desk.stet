@@ -1,7 +1,8 @@
-// What surrounds a board: the screen's layout, its shortcuts and its editing buttons.
+// What surrounds a board: the screen's layout, its saving, its shortcuts and its editing buttons.
 import icons { Icon }
 import widgets/shortcuts { Command }
 import ./editor { Editor }
+import ./progress
 import ./wording
 
 pub type Shortcut = undo | redo | remove | backspace | cancel
@@ -14,8 +15,23 @@ pub const commands: List<Command<Shortcut>> = [
   Command { id: :cancel, label: "Put back the pin you’re holding", keys: "escape" },
 ]
 
-pub view Desk(edit editor: Editor, is_locked: Bool = false, children: view()) {
+pub view Desk(edit editor: Editor, draft_id: Str, is_locked: Bool = false, children: view()) {
   var listener = shortcuts.Listener()
+
+  live draft = progress.draft(draft_id)
+
+  task keep_draft {
+    restart on @editor.outline
+
+    progress.keep_draft(draft_id, @editor.outline)
+  }
+
+  // Another tab may change the draft, and the next change here has to build on that.
+  task follow_draft {
+    restart on @draft
+
+    @editor.catch_up(@draft)
+  }
 
   fn press_key(event: KeyEvent) {
     if is_locked { return }

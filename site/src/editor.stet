@@ -86,6 +86,13 @@ pub fn Editor.remove_selected(edit self) {
 
 pub fn Editor.clear(edit self) { @propose(Band {}) }
 
+// Takes in a change that was made elsewhere, as a step that can be undone.
+pub fn Editor.catch_up(edit self, latest: Outline) {
+  claim @outline == latest
+
+  if latest != @outline { @propose(latest.band) }
+}
+
 pub fn Editor.can_undo(self) -> Bool { @history.can_undo() }
 pub fn Editor.can_redo(self) -> Bool { @history.can_redo() }
 

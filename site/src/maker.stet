@@ -24,13 +24,7 @@ pub view Maker() {
   live id = challenge.gift_id(@editor.outline, @seed)
   live made = challenge.find(@id).map(gift => gift.puzzle)
 
-  task keep_draft {
-    restart on @editor.outline
-
-    progress.keep_draft(draft_id, @editor.outline)
-  }
-
-  <Desk editor={edit @editor}>
+  <Desk editor={edit @editor} draft_id={draft_id}>
     <header>
       <title>"Make a plate · The Shape That Isn’t There"</title>
       <p class="series">"Make a plate"</p>

@@ -32,13 +32,9 @@ pub view Play(challenge: Challenge) {
   live shown = Outline.of(@editor.preview()) else @editor.outline
   live judgment = judge(@shown, @puzzle.clues, @puzzle.allowance)
   live score = @puzzle.score(@editor.outline)
-  live is_erased = @phase == :erased
 
-  task keep_draft {
-    restart on @editor.outline
-
-    progress.keep_draft(challenge.id, @editor.outline)
-  }
+  // Another tab can undo a win, and `notice_win` only hears of that after the screen is drawn.
+  live is_erased = @phase == :erased and @score is not none
 
   task notice_win {
     restart on @score
@@ -65,7 +61,7 @@ pub view Play(challenge: Challenge) {
     Window.focus("board")
   }
 
-  <Desk editor={edit @editor} is_locked={@is_erased}>
+  <Desk editor={edit @editor} draft_id={challenge.id} is_locked={@is_erased}>
     <Caption challenge={challenge} is_found={@is_erased}/>
     <Board editor={edit @editor} is_locked={@phase != :drawing} is_erased={@is_erased}>
       <g class="erasable">

@@ -1,3 +1,4 @@
+import random
 import test_tabs { css, open_blank_tab, open_tab, wait }
 import ./gestures { band, board, drag, enclose, pin }
 
@@ -90,16 +91,39 @@ test "a tab that was left open doesn't wipe out what was drawn in another" {
   expect band(left_open) == "M6 2L14 6L10 14L2 10"
 }
 
-type Deed = lay_pin | remove_pin | undo | redo | clear | reload
-type Turns = List<(Bool, Deed)> where it.size <= 10
+test "a phantom goes when another tab opens its outline, and Undo brings it back" {
+  (first, second) = (open_tab("/?plate=1"), open_tab("/?plate=1"))
+  enclose(first, [(8, 2), (14, 11), (2, 11)])
+  wait(3s)
+  second.click("In rays")
+  first.click("Back to my outline")
+  first.click("Undo")
+  expect second.texts(css("h1")) == ["Three bites"] and band(second) == "M8 2L14 11L2 11"
+  second.click("Undo")
+  wait(3s)
+  expect second.texts(css("h1")) == ["Kanizsa’s triangle"]
+}
 
-test "two tabs on one screen both show the outline that was made last" (turns: Turns) {
+test "an outline that can't be saved stays on the screen" {
+  tab = open_tab("/?plate=2")
+  pin(tab, [(6, 2)])
+  tab.set_storage_full(true)
+  pin(tab, [(14, 6), (10, 14)])
+  tab.hide()
+  tab.show()
+  expect band(tab) == "M6 2L14 6L10 14"
+}
+
+type Deed = lay_pin | remove_pin | undo | redo | clear | reload
+
+test "two tabs on one screen both show the outline that was made last" {
   set_time_limit(120s)
   address = each("/?plate=2", "/?show=maker")
   (first, second) = (open_tab(address), open_tab(address))
-  var latest = ""
-  for index, (is_first, deed) in turns {
-    tab = if is_first { first } else { second }
+  var rng = random.new(each(1, 2)), latest = ""
+  for index in 0..80 {
+    tab = if rng.chance(0.5) { first } else { second }
+    deed = if rng.chance(0.4) { Deed.lay_pin } else { Deed.all[rng.below(Deed.all.size)] }
     match deed {
       :lay_pin => for key in [if index % 2 == 0 { "right" } else { "down" }, "enter"] {
         tab.press_in(board(), key)
