@@ -46,3 +46,11 @@ test "a link whose shape is open, tangled or missing names no plate" {
   tab = open_tab("/?plate=gift-{each("2-icnhnododh", "2-ccoooccoz", "2", "-icnhnododhz")}")
   expect tab.is_visible("This plate isn’t there either")
 }
+
+test "the clues that were chosen are still there after a reload" {
+  tab = open_tab("/?show=maker")
+  enclose(tab, house)
+  tab.click("Scatter again")
+  tab.reload()
+  expect tab.attribute("Try it yourself", "href") == "?plate=gift-2-icnhnododhz"
+}
