@@ -1,5 +1,5 @@
-import test_tabs { BrowserTab, css, open_tab, wait }
-import ./gestures { band, enclose }
+import test_tabs { BrowserTab, css, open_blank_tab, open_tab, wait }
+import ./gestures { band, board, enclose }
 
 with test_tabs
 
@@ -53,4 +53,36 @@ test "the clues that were chosen are still there after a reload" {
   tab.click("Scatter again")
   tab.reload()
   expect tab.attribute("Try it yourself", "href") == "?plate=gift-2-icnhnododhz"
+}
+
+fn plate_on(tab: BrowserTab) -> List<Text> {
+  link = if tab.is_visible("Try it yourself") {
+    tab.attribute("Try it yourself", "href")
+  } else {
+    none
+  }
+
+  [band(tab), gestures.status(tab), link else "no link"] + previewed_discs(tab)
+}
+
+// The buttons are read from the screen, so that one which is added later is tried too.
+test "whichever button is pressed, a later visit finds the same plate" {
+  set_time_limit(120s)
+  tab = open_blank_tab()
+  tab.store(:local, "shape-that-isnt-there", `{"drafts":{"maker":"icnhnoiidodhz"}}`)
+  tab.visit("/?show=maker")
+  var pressed = Set<Text>()
+  buttons = tab.texts(css("main button"))
+  for button in buttons.reversed() + buttons {
+    // This selects the pin in the middle, for the buttons that need one.
+    for key in ["up", "down"] { tab.press_in(board(), key) }
+    if not tab.is_visible(button) or tab.is_disabled(button) { continue }
+    tab.click(button)
+    pressed.add(button)
+    later = open_tab("/?show=maker")
+    expect plate_on(later) == plate_on(tab)
+    later.close()
+  }
+
+  expect pressed.size == buttons.size
 }
