@@ -14,14 +14,11 @@ import ./wording
 
 const draft_id = "maker"
 
-// This outlasts the view, so that the clues are still the same after the plate has been tried.
-var seed = 1
-
 pub view Maker() {
   var editor = Editor(progress.draft(draft_id))
 
   // The preview is read back from the link, so it's just what a friend will get.
-  live id = challenge.gift_id(@editor.outline, @seed)
+  live id = challenge.gift_id(@editor.outline, progress.maker_seed())
   live made = challenge.find(@id).map(gift => gift.puzzle)
 
   <Desk editor={edit @editor} draft_id={draft_id}>
@@ -43,7 +40,9 @@ pub view Maker() {
       <Status editor={@editor} text={status(@editor.outline, @made)}/>
       <Tools editor={edit @editor}/>
       if @editor.outline.band.is_closed {
-        <button on.click={@seed += 1}><Icon name={icons.shuffle}/>"Scatter again"</button>
+        <button on.click={progress.scatter_again()}>
+          <Icon name={icons.shuffle}/>"Scatter again"
+        </button>
       }
       if @made is not none {
         <a class="button" href="?plate={@id}"><Icon name={icons.eye}/>"Try it yourself"</a>

@@ -65,24 +65,29 @@ fn plate_on(tab: BrowserTab) -> List<Text> {
   [band(tab), gestures.status(tab), link else "no link"] + previewed_discs(tab)
 }
 
-// The buttons are read from the screen, so that one which is added later is tried too.
-test "whichever button is pressed, a later visit finds the same plate" {
-  set_time_limit(120s)
+// There's a step to undo, another to redo, and a selected pin.
+fn open_with_every_button_enabled() -> BrowserTab {
   tab = open_blank_tab()
   tab.store(:local, "shape-that-isnt-there", `{"drafts":{"maker":"icnhnoiidodhz"}}`)
   tab.visit("/?show=maker")
-  var pressed = Set<Text>()
-  buttons = tab.texts(css("main button"))
-  for button in buttons.reversed() + buttons {
-    // This selects the pin in the middle, for the buttons that need one.
-    for key in ["up", "down"] { tab.press_in(board(), key) }
-    if not tab.is_visible(button) or tab.is_disabled(button) { continue }
-    tab.click(button)
-    pressed.add(button)
-    later = open_tab("/?show=maker")
-    expect plate_on(later) == plate_on(tab)
-    later.close()
-  }
+  for key in ["up", "down", "delete"] { tab.press_in(board(), key) }
+  tab.click("Clear")
+  tab.click("Undo")
+  for _ in 0..6 { tab.press_in(board(), "up") }
+  tab
+}
 
-  expect pressed.size == buttons.size
+// The buttons are read from the screen, so that one which is added later is tried too.
+test "whichever button is pressed, a later visit finds the same plate" {
+  set_time_limit(120s)
+  buttons = open_with_every_button_enabled().texts(css("main button"))
+  expect buttons.has("Scatter again")
+  for button in buttons {
+    tab = open_with_every_button_enabled()
+    tab.click(button)
+    before = plate_on(tab)
+    tab.reload()
+    expect plate_on(tab) == before
+    tab.close()
+  }
 }

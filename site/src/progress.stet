@@ -5,8 +5,13 @@ import ./outline { Outline }
 import ./plates
 import ./spelling
 
-// Both are by a challenge's id.
-data Progress { fewest_corners: Map<Text, Int> = Map(), drafts: Map<Text, Text> = Map() }
+// Both maps are by a challenge's id.
+data Progress {
+  fewest_corners: Map<Text, Int> = Map(),
+  drafts: Map<Text, Text> = Map(),
+  maker_seed: Int = 1,
+}
+
 Progress is Json
 
 live saved = storage.slot("shape-that-isnt-there", Progress {})
@@ -25,6 +30,11 @@ pub fn draft(id: Str) -> Outline {
 pub fn keep_draft(id: Str, outline: Outline) {
   if outline != draft(id) { @saved.change(it => it.drafts[id] = spelling.spell(outline)) }
 }
+
+// This picks the clues for the shape that's being hidden.
+pub fn maker_seed() -> Int { @saved.value.maker_seed }
+
+pub fn scatter_again() { @saved.change(it => it.maker_seed += 1) }
 
 // The first plate that hasn't been solved. The endless ones come after those laid out by hand.
 pub fn next_plate() -> Text {
