@@ -81,6 +81,23 @@ test "the daily plate follows the calendar" {
   expect tab.is_visible("2027-03-02") and tab.is_visible("Par is 8")
 }
 
+test "Daily leads to the new plate from one that was left open overnight" {
+  tab = open_tab("/")
+  tab.click("Daily")
+  wait(24h)
+  tab.click("Daily")
+  expect tab.texts(css(".series")) == ["2027-03-02"]
+}
+
+test "a reload after midnight keeps the daily plate that was being worked on" {
+  tab = open_tab("/")
+  tab.click("Daily")
+  drag(tab, (1, 1), (5, 1))
+  wait(24h)
+  tab.reload()
+  expect tab.texts(css(".series")) == ["2027-03-01"] and band(tab) == "M1 1L5 1"
+}
+
 test "keys pressed in the help don't reach the outline behind it" {
   tab = open_tab("/")
   drag(tab, (1, 1), (5, 1))
