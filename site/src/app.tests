@@ -1,4 +1,4 @@
-import test_tabs { css, open_tab, wait }
+import test_tabs { css, open_blank_tab, open_tab, wait }
 import ./gestures { band, drag, enclose, solve, status }
 
 with test_tabs
@@ -96,6 +96,22 @@ test "a reload after midnight keeps the daily plate that was being worked on" {
   wait(24h)
   tab.reload()
   expect tab.texts(css(".series")) == ["2027-03-01"] and band(tab) == "M1 1L5 1"
+}
+
+// The links are read from the screen, so that one which is added later is tried too.
+test "each link in the menu leads to an address that shows the same on any day, in any place" {
+  tab = open_tab("/")
+  links = tab.texts(css("nav a"))
+  expect links.has("Daily")
+  for link in links {
+    tab.click(link)
+    wait(48h)
+    friend = open_blank_tab(browser: "friend")
+    friend.set_time_zone("Pacific/Honolulu")
+    friend.visit(tab.address())
+    expect friend.texts(css("main")) == tab.texts(css("main"))
+    friend.close()
+  }
 }
 
 test "keys pressed in the help don't reach the outline behind it" {
