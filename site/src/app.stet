@@ -1,5 +1,6 @@
 import icons { Icon }
 import locale
+import router
 import widgets/toasts
 import ./challenge
 import ./gallery { Gallery }
@@ -45,8 +46,20 @@ view Layout(children: view()) {
 
 // Every address is a query on the one path, so any host of plain files can serve the page.
 view Page(show: Screen = :play, plate: Text? = none) at "/" in Layout {
+  var today = todays_id()
+
+  live id = if plate == "today" { @today } else { plate }
+
+  // The date takes the place of "today" in the address, which then names this plate for good.
+  task name_the_day {
+    run while show == :play and plate == "today"
+
+    @today = todays_id()
+    if @today is some(date) { router.replace("/?plate={date}") }
+  }
+
   match show {
-    :play => <Visit key={plate else ""} plate={plate}/>
+    :play => <Visit key={@id else ""} plate={@id}/>
     :plates => <Gallery/>
     :maker => <Maker/>
   }
@@ -56,15 +69,12 @@ view Elsewhere() at else in Layout { <Missing/> }
 
 view Visit(plate: Text?) {
   // This is a var so that the front page doesn't move on at the moment when its plate is solved.
-  var found = challenge.find(id_meant_by(plate))
+  var found = challenge.find(plate else progress.next_plate())
 
   if @found is some(found) { <Play challenge={found}/> } else { <Missing/> }
 }
 
-fn id_meant_by(plate: Text?) -> Text {
-  id = plate else return progress.next_plate()
-  if id == "today" and locale.local_date(Clock.now()) is some(date) { "{date}" } else { id }
-}
+fn todays_id() -> Text? { locale.local_date(Clock.now()).map(date => "{date}") }
 
 view Missing() {
   <main class="flow narrow">

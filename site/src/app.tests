@@ -98,6 +98,21 @@ test "a reload after midnight keeps the daily plate that was being worked on" {
   expect tab.texts(css(".series")) == ["2027-03-01"] and band(tab) == "M1 1L5 1"
 }
 
+test "Back leaves the daily plate" {
+  tab = open_tab("/?plate=3")
+  tab.click("Daily")
+  tab.back()
+  expect tab.texts(css(".series")) == ["Plate 3 of 12"]
+}
+
+test "choosing Daily again on the same day keeps the hints" {
+  tab = open_tab("/?plate=today")
+  expect tab.address() == "/?plate=2027-03-01"
+  tab.click("Hint")
+  tab.click("Daily")
+  expect tab.address() == "/?plate=2027-03-01" and tab.count(css(".known-decoy")) == 1
+}
+
 // The links are read from the screen, so that one which is added later is tried too.
 test "each link in the menu leads to an address that shows the same on any day, in any place" {
   tab = open_tab("/")
