@@ -48,6 +48,20 @@ test "a pin moves, or merges with the neighbor that it's dropped on" {
   expect square_after((4, 4), (4, 12)) == closed([(12, 4), (12, 12), (4, 12)])
 }
 
+test "the first pin of an open outline moves when it's dragged" {
+  var editor = tapped(square)
+  drag(edit editor, (4, 4), (3, 5))
+  expect editor.outline.band == Band { pins: points([(3, 5), (12, 4), (12, 12), (4, 12)]) }
+}
+
+test "either end of an open outline merges with the neighbor that it's dropped on" {
+  var editor = tapped(square)
+  drag(edit editor, (4, 12), (12, 12))
+  expect editor.outline.band == Band { pins: points(square[..3]) }
+  drag(edit editor, (4, 4), (12, 4))
+  expect editor.outline.band == Band { pins: points(square[1..3]) }
+}
+
 test "a new pin is pulled from the nearest edge" {
   expect square_after((4, 8), (1, 8)) == closed(square + [(1, 8)])
   expect square_after((16, 3), (16, 3)) == closed([(4, 4), (12, 4), (16, 3), (12, 12), (4, 12)])
