@@ -67,3 +67,33 @@ pub fn without_pin(band: Band, index: Int) -> Band {
   pins = band.pins[..index] + band.pins[index + 1..]
   Band { pins, is_closed: band.is_closed and pins.size >= 3 }
 }
+
+// What Help promises about dragging a pin, from the press to the release.
+pub proof fn dragging_a_pin(band: Band, index: Int, to: Point) {
+  require 0 <= index < band.pins.size and band.pins.all_distinct(pin => pin)
+
+  spec (before, after) = (band.pins[..index], band.pins[index + 1..])
+  spec dragged = pulled(band, grip_at(band, band.pins[index]), to)
+
+  // It moves to a free dot, except that the last pin of an open band draws the next edge.
+  claim if not band.pins.has(to) {
+    dragged.is_closed == band.is_closed
+      and dragged.pins
+        == (if after.is_empty() and not band.is_closed {
+          band.pins + [to]
+        } else {
+          before + [to] + after
+        })
+  }
+
+  // It goes if it's dropped on a neighbor. With only two pins, that may be an attempt to close.
+  claim every other, pin in band.pins {
+    if pin == to and are_neighbors(band, index, other) and band.pins.size >= 3 {
+      dragged.pins == before + after
+    }
+  }
+}
+
+spec fn are_neighbors(band: Band, a: Int, b: Int) -> Bool {
+  (a - b).abs() == 1 or (band.is_closed and (a - b).abs() == band.pins.size - 1)
+}
