@@ -35,6 +35,17 @@ test "pins and edges are dragged, and each step is undone and redone" {
   expect band(tab) == "M4 4L14 2L12 12L4 12Z"
 }
 
+test "the edge that a press would add shows over a free dot and the first pin, but no other" {
+  tab = open_tab("/")
+  pin(tab, [(4, 4), (12, 4), (12, 12)])
+  move_to(tab, (4, 12))
+  expect tab.attribute(css(".reach"), "d") == "M12 12L4 12"
+  move_to(tab, (4, 4))
+  expect tab.attribute(css(".reach"), "d") == "M12 12L4 4"
+  move_to(tab, (12, 4))
+  expect tab.count(css(".reach")) == 0
+}
+
 test "a crossing shows while it's held, and snaps back" {
   tab = open_with_square()
   pull(tab, (4, 4), (15, 8))

@@ -69,11 +69,11 @@ pub fn Editor.nudge(edit self, dx: Int, dy: Int) {
   if @grip is none { @select_at_cursor() }
 }
 
-// Enter or Space. It lays a new pin at once, but picks up any other until it's pressed again.
+// Enter or Space. It lays a pin or closes at once, but holds any other pin until the next press.
 pub fn Editor.toggle(edit self) {
   if @grip is not none { return @release() }
   @press()
-  if @grip is some(:start(_) | :end) { @release() }
+  if @grip is some(:start(_) | :end | :first | :last) { @release() }
 }
 
 pub fn Editor.remove_selected(edit self) {

@@ -19,7 +19,8 @@ pub view Help(on.close) {
     <h3>"Stretching"</h3>
     <ul>
       <li>"Pick dots one after another, and then your first pin to close the outline."</li>
-      <li>"Drag a pin to move it. Once the outline is closed, drag an edge for a new pin."</li>
+      <li>"Drag a pin to move it. While the outline is open, its last pin draws the next edge."</li>
+      <li>"Once the outline is closed, drag an edge for a new pin."</li>
       <li>"To remove a pin, drop it on its neighbor, or pick it and choose Unpin."</li>
     </ul>
     <h3>"Keys"</h3>

@@ -38,7 +38,7 @@ pub view RubberBand(editor: Editor, is_aiming: Bool) {
 view Reach(band: Band, to: Point) {
   last = band.pins.last() else return
 
-  if stretch.grip_at(band, to) != :end { return }
+  if stretch.grip_at(band, to) is not (:end | :first) { return }
 
   edge = Band { pins: [last, to] }
 

@@ -3,8 +3,8 @@ import ./grid { Point }
 import ./outline { Band }
 
 // What the player has hold of. `start` and `end` draw the band out to a new pin, and `edge` pulls a
-// new pin from the middle of an edge.
-pub type Grip = start(Point) | end | pin(index: Int) | edge(index: Int)
+// new pin from the middle of an edge. `first` and `last` are the end pins of a band that can close.
+pub type Grip = start(Point) | end | first | last | pin(index: Int) | edge(index: Int)
 
 pub fn grip_at(band: Band, point: Point) -> Grip {
   if band.pins.is_empty() { return :start(point) }
@@ -13,7 +13,9 @@ pub fn grip_at(band: Band, point: Point) -> Grip {
   }
 
   is_last = not band.is_closed and index == band.pins.size - 1
-  if is_last or (index == 0 and can_close(band)) { :end } else { :pin(index) }
+  if can_close(band) and index == 0 { return :first }
+  if can_close(band) and is_last { return :last }
+  if is_last { :end } else { :pin(index) }
 }
 
 pub fn can_close(band: Band) -> Bool { not band.is_closed and band.pins.size >= 3 }
@@ -28,10 +30,24 @@ fn edge_to_pull(band: Band, point: Point) -> Int {
   }) else panic("a closed band has edges")
 }
 
+fn can_hold(band: Band, grip: Grip) -> Bool {
+  match grip {
+    :start(_) | :end => true
+    :first | :last => can_close(band)
+    :pin(index) => 0 <= index < band.pins.size
+    :edge(index) => 0 <= index < band.edge_count()
+  }
+}
+
 pub fn pulled(band: Band, grip: Grip, to: Point) -> Band {
+  require can_hold(band, grip)
+  claim never panics
+
   match grip {
     :start(first) => Band { pins: if to == first { [first] } else { [first, to] } }
-    :end => extended(band, to)
+    :first if to != band.pins[0] => with_pin_moved(band, 0, to)
+    :last if to == band.pins[band.pins.size - 2] => without_pin(band, band.pins.size - 1)
+    :end | :first | :last => extended(band, to)
     :pin(index) => with_pin_moved(band, index, to)
     :edge(index) => with_edge_bent(band, index, to)
   }
