@@ -1,5 +1,5 @@
 import test_tabs { css, open_blank_tab, open_tab, wait }
-import ./gestures { band, drag, enclose, solve, status }
+import ./gestures { band, board, drag, enclose, solve, status }
 
 with test_tabs
 
@@ -137,6 +137,15 @@ test "keys pressed in the help don't reach the outline behind it" {
   tab.press("ctrl+z")
   tab.press("escape")
   expect not tab.is_visible("Got it") and band(tab) == "M1 1L5 1"
+}
+
+test "the keys that the help lists work once it's closed" {
+  tab = open_tab("/")
+  tab.press_in(board(), "enter")
+  tab.click("Help")
+  each(tab.click("Got it"), tab.press("escape"))
+  tab.press("ctrl+z")
+  expect band(tab) == ""
 }
 
 test "every screen fits a small phone" {
