@@ -1,4 +1,4 @@
-import test_tabs { css, open_blank_tab, open_tab, wait }
+import test_tabs { css, open_blank_tab, open_tab, role, wait }
 import ./gestures { band, board, drag, enclose, solve, status }
 
 with test_tabs
@@ -146,6 +146,27 @@ test "the keys that the help lists work once it's closed" {
   each(tab.click("Got it"), tab.press("escape"))
   tab.press("ctrl+z")
   expect band(tab) == ""
+}
+
+// The buttons are read from the screen, so that one which is added later is tried too.
+test "whichever button was pressed last, a shortcut is heard" {
+  set_time_limit(120s)
+  address = each("/?plate=4", "/?show=maker")
+  buttons = open_tab(address).texts(css("button"))
+  expect buttons.has("Help")
+  for index, button in buttons {
+    tab = open_tab(address, browser: "player{index}")
+    for key in "enter right enter down enter left enter ctrl+z up".split(' ') {
+      tab.press_in(board(), key)
+    }
+
+    tab.click(button)
+    if tab.is_visible(role(:dialog)) { tab.press("escape") }
+    before = band(tab)
+    tab.press("ctrl+z")
+    expect band(tab) != before
+    tab.close()
+  }
 }
 
 test "every screen fits a small phone" {
