@@ -14,6 +14,15 @@ type Screen = play | plates | maker
 view Layout(children: view()) {
   var shows_help = false
 
+  // The focus would go back to the Help button, where the desk can't hear its shortcuts.
+  action close_help() {
+    skip if running
+
+    @shows_help = false
+    await next_draw()
+    Window.focus_match("#board", 0)  // Some screens have none.
+  }
+
   <header class="masthead">
     <a class="wordmark" href="/">
       <svg viewBox="-10 -10 20 20" aria-hidden="true">
@@ -40,7 +49,7 @@ view Layout(children: view()) {
     </nav>
   </header>
   children()
-  if @shows_help { <Help on.close={@shows_help = false}/> }
+  if @shows_help { <Help on.close={close_help()}/> }
   <toasts.ToastList/>
 }
 
