@@ -1,7 +1,7 @@
 import ./helpers { covering, line, points }
 
-fn drawn(shape: [(Int, Int)], x: Int, y: Int) -> Text {
-  of_disc(Disc.under(covering(shape), Point(x, y), 15) else panic("no disc fits there"))
+fn drawn(shape: [(Int, Int)], x: Int, y: Int, radius: Int = 15) -> Text {
+  of_disc(Disc.under(covering(shape), Point(x, y), radius) else panic("no disc fits there"))
 }
 
 test "discs are drawn with just their bites missing" {
@@ -11,6 +11,35 @@ test "discs are drawn with just their bites missing" {
   expect drawn(ell, 8, 3) == "M6.882 4L7 4L8 4L9 4L9.118 4A1.5 1.5 0 1 0 6.882 4Z"
   expect drawn(ell, 8, 5) == "M6.882 4L7 4L8 4L9 4L9.118 4A1.5 1.5 0 0 0 6.882 4Z"
   expect drawn(ell, 2, 2) == "M0.5 2A1.5 1.5 0 0 0 3.5 2A1.5 1.5 0 0 0 0.5 2Z"
+}
+
+// A path doesn't give its arc's center. This finds it from the ends and the flags, as SVG does.
+fn drawn_center(path: Str) -> Spot {
+  ending = path.cut_last('L').1 else panic("that disc has no bite")
+  numbers =
+    ending.replace("A", " ").replace("Z", "").words().list().filter_map(word => word.to_float())
+  [x1, y1, radius, _, _, long_way, clockwise, x2, y2] = numbers else panic("that isn't an arc")
+  chord = (x2 - x1).hypot(y2 - y1)
+  side = if long_way == clockwise { -1.0 } else { 1.0 }
+  rise = side * max((radius / chord).powi(2) - 0.25, 0.0).sqrt()
+  Spot { x: (x1 + x2) / 2.0 - rise * (y2 - y1), y: (y1 + y2) / 2.0 + rise * (x2 - x1) }
+}
+
+// In squares. It's about a tenth of a pixel on a laptop.
+const unnoticeable = 0.003
+
+fn drift(path: Str, center: Point) -> F64 {
+  spot = drawn_center(path)
+  (spot.x - F64(center.x)).hypot(spot.y - F64(center.y))
+}
+
+test "a disc with a thin bite is drawn in its place" {
+  expect drift(drawn([(15, 11), (5, 14), (2, 15)], 15, 11, radius: 16), Point(15, 11))
+    < unnoticeable
+}
+
+test "a disc that's cut in half at a slant is drawn in its place" {
+  expect drift(drawn([(7, 12), (3, 6), (15, 8)], 5, 9), Point(5, 9)) < unnoticeable
 }
 
 test "a disc's mark is on its rim, opposite the bite" {
