@@ -1,4 +1,7 @@
+import random
+import ./cover { Cover }
 import ./helpers { covering, line, points }
+import ./outline { Outline }
 
 fn drawn(shape: [(Int, Int)], x: Int, y: Int, radius: Int = 15) -> Text {
   of_disc(Disc.under(covering(shape), Point(x, y), radius) else panic("no disc fits there"))
@@ -40,6 +43,21 @@ test "a disc with a thin bite is drawn in its place" {
 
 test "a disc that's cut in half at a slant is drawn in its place" {
   expect drift(drawn([(7, 12), (3, 6), (15, 8)], 5, 9), Point(5, 9)) < unnoticeable
+}
+
+// The wrong way round the rim would put the center on the other side of the bite.
+test "any bitten disc's rim is drawn round its own center" {
+  var rng = random.new(1), tried = 0
+  while tried < 5000 {
+    pins = List.filled_by(rng.between(3, 5), _ => Point(rng.between(0, 16), rng.between(0, 16)))
+    cover = Cover(Outline.around(pins) else continue)
+    near = cover.border[rng.below(cover.border.size)].from
+    center = grid.point_at(near.x + rng.below(2), near.y + rng.below(2)) else continue
+    made = Disc.under(cover, center, rng.between(8, 23)) else continue
+    if made.bite.is_empty() { continue }
+    expect drift(of_disc(made), center) < unnoticeable
+    tried += 1
+  }
 }
 
 test "a disc's mark is on its rim, opposite the bite" {
