@@ -7,7 +7,9 @@ test "the first plate has three discs and three broken stripes" {
   tab = open_tab("/")
   expect tab.is_visible("Plate 1 of 12") and tab.is_visible("Three bites")
   expect tab.count(css(".disc")) == 3 and tab.count(css(".stripe")) == 3
-  expect tab.count(css(".disc[d='M6.891 3.664L8 2L9.109 3.664A2 2 0 1 0 6.891 3.664Z']")) == 1
+  expect tab.count(
+    css(".disc[d='M6.8906 3.664101L8 2L9.1094 3.664101A2 2 0 1 0 6.8906 3.664101Z']")
+  ) == 1
   expect tab.count(css(".stripe[d='M14 5L12 8M10 11L8 14']")) == 1
 }
 

@@ -9,7 +9,9 @@ import ./puzzle { Ink }
 
 pub data Spot { x: F64, y: F64 }
 
-fn Spot.text(self) -> Text { "{@x.round_to(3)} {@y.round_to(3)}" }
+// A browser works out an arc's center from its ends, which magnifies their rounding if they're
+// close together or nearly opposite.
+fn Spot.text(self) -> Text { "{@x.round_to(6)} {@y.round_to(6)}" }
 
 pub fn radius_of(disc: Disc) -> F64 { F64(disc.radius) / 10.0 }
 

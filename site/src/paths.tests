@@ -11,8 +11,8 @@ test "discs are drawn with just their bites missing" {
   ell = [(4, 4), (12, 4), (12, 8), (8, 8), (8, 14), (4, 14)]
   expect drawn(ell, 4, 4) == "M4 5.5L4 5L4 4L5 4L5.5 4A1.5 1.5 0 1 0 4 5.5Z"
   expect drawn(ell, 8, 8) == "M9.5 8L9 8L8 8L8 9L8 9.5A1.5 1.5 0 0 0 9.5 8Z"
-  expect drawn(ell, 8, 3) == "M6.882 4L7 4L8 4L9 4L9.118 4A1.5 1.5 0 1 0 6.882 4Z"
-  expect drawn(ell, 8, 5) == "M6.882 4L7 4L8 4L9 4L9.118 4A1.5 1.5 0 0 0 6.882 4Z"
+  expect drawn(ell, 8, 3) == "M6.881966 4L7 4L8 4L9 4L9.118034 4A1.5 1.5 0 1 0 6.881966 4Z"
+  expect drawn(ell, 8, 5) == "M6.881966 4L7 4L8 4L9 4L9.118034 4A1.5 1.5 0 0 0 6.881966 4Z"
   expect drawn(ell, 2, 2) == "M0.5 2A1.5 1.5 0 0 0 3.5 2A1.5 1.5 0 0 0 0.5 2Z"
 }
 
@@ -45,7 +45,6 @@ test "a disc that's cut in half at a slant is drawn in its place" {
   expect drift(drawn([(7, 12), (3, 6), (15, 8)], 5, 9), Point(5, 9)) < unnoticeable
 }
 
-// The wrong way round the rim would put the center on the other side of the bite.
 test "any bitten disc's rim is drawn round its own center" {
   var rng = random.new(1), tried = 0
   while tried < 5000 {
