@@ -82,6 +82,9 @@ pub fn Band.is_corner(self, index: Int) -> Bool {
 
 pub fn Outline.corners(self) -> List<Point> {
   claim result.size == range_list(0, @band.pins.size).count(index => @band.is_corner(index))
+  claim result == range_list(0, @band.pins.size)
+    .filter(index => @band.is_corner(index))
+    .map(index => @band.pins[index])
 
   var corners = List<Point>()
   for index, pin in @band.pins {
@@ -98,4 +101,12 @@ pub fn Outline.steps(self) -> List<Segment> {
 }
 
 // The edges from corner to corner, which pass through any other pins.
-pub fn Outline.sides(self) -> List<Segment> { Band { ..@band, pins: @corners() }.edges() }
+pub fn Outline.sides(self) -> List<Segment> {
+  spec corners = @corners()
+  claim if @band.is_closed { result.size == corners.size }
+  claim every i, side in result {
+    side.from == corners[i] and side.to == corners[if i + 1 < corners.size { i + 1 } else { 0 }]
+  }
+
+  Band { ..@band, pins: @corners() }.edges()
+}
