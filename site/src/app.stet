@@ -15,11 +15,8 @@ view Layout(children: view()) {
   var shows_help = false
 
   // The focus would go back to the Help button, where the desk can't hear its shortcuts.
-  action close_help() {
-    skip if running
-
+  fn close_help() {
     @shows_help = false
-    await next_draw()
     Window.focus_match("#board", 0)  // Some screens have none.
   }
 

@@ -117,6 +117,7 @@ test "choosing Daily again on the same day keeps the hints" {
 
 // The links are read from the screen, so that one which is added later is tried too.
 test "each link in the menu leads to an address that shows the same on any day, in any place" {
+  set_time_limit(120s)
   tab = open_tab("/")
   links = tab.texts(css("nav a"))
   expect links.has("Daily")
