@@ -82,9 +82,11 @@ pub fn Band.is_corner(self, index: Int) -> Bool {
 
 pub fn Outline.corners(self) -> List<Point> {
   claim result.size == range_list(0, @band.pins.size).count(index => @band.is_corner(index))
-  claim result == range_list(0, @band.pins.size)
-    .filter(index => @band.is_corner(index))
-    .map(index => @band.pins[index])
+  claim every index, pin in @band.pins {
+    if @band.is_corner(index) {
+      result.get(range_list(0, index).count(earlier => @band.is_corner(earlier))) == pin
+    }
+  }
 
   var corners = List<Point>()
   for index, pin in @band.pins {
