@@ -42,6 +42,14 @@ test "a shape with no room for clues gets advice, and no link" {
   expect tab.is_visible("Scatter again") and not tab.is_visible("Copy the link")
 }
 
+test "a shape with no room for decoys gets a link, and both screens say that it has none" {
+  tab = open_tab("/?show=maker")
+  enclose(tab, [(2, 2), (14, 2), (14, 14), (2, 14)])
+  expect tab.has_text(css("#status"), " and 0 decoys.")
+  tab.click("Try it yourself")
+  expect tab.address() == "/?plate=gift-1-ccocoocoz" and tab.is_visible("No decoys")
+}
+
 test "a link whose shape is open, tangled or missing names no plate" {
   tab = open_tab("/?plate=gift-{each("2-icnhnododh", "2-ccoooccoz", "2", "-icnhnododhz")}")
   expect tab.is_visible("This plate isn’t there either")
