@@ -1,5 +1,5 @@
 import test_tabs { css, open_blank_tab, open_tab, role, wait }
-import ./gestures { band, board, drag, enclose, solve, status }
+import ./gestures { band, board, drag, enclose, pin, solve, status }
 
 with test_tabs
 
@@ -20,6 +20,47 @@ test "a win leads on to the next plate, which starts afresh" {
   tab.click("Next plate")
   expect tab.address() == "/?plate=2" and tab.is_visible("The bare corner")
   expect band(tab) == "" and tab.is_disabled("Undo")
+}
+
+test "Back from the next plate shows the one that was won on the front page" {
+  tab = open_tab("/")
+  pin(tab, [(8, 2), (14, 11)])
+  expect tab.address() == "/"
+  pin(tab, [(2, 11), (8, 2)])
+  wait(3s)
+  expect tab.texts(css("h1")) == ["Kanizsa’s triangle"] and tab.address() == "/?plate=1"
+  tab.click("Next plate")
+  expect tab.texts(css(".series")) == ["Plate 2 of 12"]
+  tab.back()
+  wait(3s)
+  expect tab.texts(css("h1")) == ["Kanizsa’s triangle"]
+}
+
+test "a win on the front page keeps the hints and the steps to undo, and adds no step for Back" {
+  tab = open_tab("/?show=plates")
+  tab.click(css(".wordmark"))
+  tab.click("Hint")
+  solve(tab, "1")
+  wait(3s)
+  tab.click("Back to my outline")
+  tab.click("Undo")
+  expect band(tab) == "M8 2L14 11L2 11" and tab.count(css(".known-edge")) == 1
+  expect tab.address() == "/?plate=1"
+  tab.back()
+  expect tab.texts(css("h1")) == ["The plates"]
+}
+
+test "after a win on the front page, the title leads to the first unsolved plate" {
+  tab = open_tab("/")
+  solve(tab, "1")
+  if each(false, true) {
+    tab.reload()
+    wait(3s)
+    expect tab.texts(css("h1")) == ["Kanizsa’s triangle"]
+  }
+
+  tab.click(css(".wordmark"))
+  expect tab.texts(css(".series")) == ["Plate 2 of 12"] and tab.address() == "/"
 }
 
 test "an address that names no plate says so" {
