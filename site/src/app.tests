@@ -1,4 +1,4 @@
-import test_tabs { css, open_blank_tab, open_tab, role, wait }
+import test_tabs { BrowserTab, css, open_blank_tab, open_tab, role, wait }
 import ./gestures { band, board, drag, enclose, pin, solve, status }
 
 with test_tabs
@@ -61,6 +61,34 @@ test "after a win on the front page, the title leads to the first unsolved plate
 
   tab.click(css(".wordmark"))
   expect tab.texts(css(".series")) == ["Plate 2 of 12"] and tab.address() == "/"
+}
+
+// Back and a reload have only the address to go by.
+fn address_leads_back(tab: BrowserTab) -> Bool {
+  again = open_tab(tab.address())
+  is_same = again.title() == tab.title()
+  again.close()
+  is_same
+}
+
+test "the front page's address leads back to its plate, wherever and whenever that's won" {
+  set_time_limit(120s)
+  (solved, unsolved) = each((0, ["1", "2"]), (11, ["12", "wild-1"]))
+  is_won_here = each(true, false)
+  wins = List.filled_by(solved, index => "\"{index + 1}\":9").join(",")
+  tab = open_blank_tab()
+  tab.store(:local, "shape-that-isnt-there", "\{\"fewest_corners\":\{{wins}}}")
+  tab.visit("/")
+  for id in unsolved {
+    expect tab.address() == "/" and address_leads_back(tab)
+    tab.click("Hint")
+    winner = if is_won_here { tab } else { open_tab("/") }
+    solve(winner, id)
+    expect address_leads_back(tab)
+    expect tab.address() == "/?plate={id}" and winner.address() == tab.address()
+    expect tab.count(css(".known-decoy, .known-edge")) == 1 and tab.is_enabled("Undo")
+    tab.click(css(".wordmark"))
+  }
 }
 
 test "an address that names no plate says so" {
