@@ -54,7 +54,11 @@ view Layout(children: view()) {
 view Page(show: Screen = :play, plate: Text? = none) at "/" in Layout {
   var today = todays_id()
 
-  live id = if plate == "today" { @today } else { plate }
+  // The front page holds its plate here, so that it doesn't move on at the moment when that's won.
+  var held: Text? = none
+
+  live named = if plate == "today" { @today } else { plate }
+  live id = @named else @held else progress.next_plate()
 
   // The date takes the place of "today" in the address, which then names this plate for good.
   task name_the_day {
@@ -64,8 +68,18 @@ view Page(show: Screen = :play, plate: Text? = none) at "/" in Layout {
     if @today is some(date) { router.replace("/?plate={date}") }
   }
 
+  // Once the front page's plate is won, "/" would open another, so the address has to name it.
+  task name_the_won_plate {
+    restart on show, plate
+
+    @held = if show == :play and plate is none { progress.next_plate() } else { none }
+    unsolved = @held else return
+    await until progress.best(unsolved) is not none
+    router.replace("/?plate={unsolved}")
+  }
+
   match show {
-    :play => <Visit key={@id else ""} plate={@id}/>
+    :play => <Visit key={@id} plate={@id}/>
     :plates => <Gallery/>
     :maker => <Maker/>
   }
@@ -73,9 +87,8 @@ view Page(show: Screen = :play, plate: Text? = none) at "/" in Layout {
 
 view Elsewhere() at else in Layout { <Missing/> }
 
-view Visit(plate: Text?) {
-  // This is a var so that the front page doesn't move on at the moment when its plate is solved.
-  var found = challenge.find(plate else progress.next_plate())
+view Visit(plate: Text) {
+  live found = challenge.find(plate)
 
   if @found is some(found) { <Play challenge={found}/> } else { <Missing/> }
 }

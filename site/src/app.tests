@@ -61,6 +61,20 @@ test "after a win on the front page, the title leads to the first unsolved plate
 
   tab.click(css(".wordmark"))
   expect tab.texts(css(".series")) == ["Plate 2 of 12"] and tab.address() == "/"
+  tab.back()
+  expect tab.texts(css(".series")) == ["Plate 1 of 12"] and tab.address() == "/?plate=1"
+  tab.forward()
+  expect tab.texts(css(".series")) == ["Plate 2 of 12"] and tab.address() == "/"
+}
+
+test "a win on the front page doesn't scroll it, or move the focus" {
+  tab = open_tab("/")
+  tab.resize(390, 640)
+  top = tab.bounding_box(board()).y
+  tab.scroll_by(css("html"), 0.0, 100.0)
+  solve(tab, "1")
+  expect tab.address() == "/?plate=1"
+  expect tab.bounding_box(board()).y == top - 100.0 and tab.is_focused(board())
 }
 
 // Back and a reload have only the address to go by.

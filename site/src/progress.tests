@@ -40,7 +40,30 @@ test "the front page stays on a plate that's just been won, and later opens at t
   wait(3s)
   expect tab.is_visible("Plate 1 of 12")
   tab.reload()
+  expect tab.is_visible("Plate 1 of 12")
+  tab.visit("/")
   expect tab.is_visible("Plate 2 of 12")
+}
+
+test "a win on some other plate leaves the front page's address alone" {
+  (front, other) = (open_tab("/"), open_tab("/?plate=8"))
+  enclose(other, volcano)
+  expect front.address() == "/" and front.is_visible("Plate 1 of 12")
+}
+
+test "a tab that has left the front page isn't taken back when its plate is won" {
+  (left, other) = (open_tab("/"), open_tab("/?plate=1"))
+  left.click("Plates")
+  enclose(other, [(8, 2), (14, 11), (2, 11)])
+  expect left.address() == "/?show=plates" and left.is_visible("1 of 12 found, 1 at par")
+}
+
+test "a win on the front page that can't be saved still goes in the address" {
+  tab = open_tab("/")
+  tab.set_storage_full(true)
+  enclose(tab, [(8, 2), (14, 11), (2, 11)])
+  wait(3s)
+  expect tab.texts(css("h1")) == ["Kanizsa’s triangle"] and tab.address() == "/?plate=1"
 }
 
 test "wins in two tabs are both kept, and only one at par has a star" {
