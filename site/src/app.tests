@@ -225,6 +225,18 @@ test "keys pressed in the help don't reach the outline behind it" {
   expect not tab.is_visible("Got it") and band(tab) == "M1 1L5 1"
 }
 
+test "a shortcut works from the Help button, but not once the help is open" {
+  tab = open_tab("/?plate=4")
+  pin(tab, [(1, 1), (5, 1)])
+  tab.press("shift+tab")
+  expect tab.is_focused("Help")
+  tab.press("ctrl+z")
+  expect band(tab) == "M1 1"
+  tab.click("Help")
+  tab.press("ctrl+z")
+  expect band(tab) == "M1 1"
+}
+
 test "the keys that the help lists work once it's closed" {
   tab = open_tab("/")
   tab.press_in(board(), "enter")
