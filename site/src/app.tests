@@ -267,6 +267,26 @@ test "whichever button was pressed last, a shortcut is heard" {
   }
 }
 
+// The places are read from the screen, so that one which is added later is tried too.
+test "wherever Tab takes the focus, a shortcut is heard, and just once" {
+  set_time_limit(120s)
+  tab = open_blank_tab()
+  tab.store(:local, "shape-that-isnt-there", `{"drafts":{"4":"cciiocoocoz","maker":"cciiocoocoz"}}`)
+  tab.visit(each("/?plate=4", "/?show=maker"))
+  for key in "up down enter up enter enter up enter".split(' ') { tab.press_in(board(), key) }
+
+  // A toast has a button too.
+  if tab.is_visible("Copy the link") { tab.click("Copy the link") }
+  tab.focus(css(".wordmark"))
+  for _ in 0..tab.count(css("a, button:enabled, [tabindex='0']")) {
+    tab.press("ctrl+z")
+    expect band(tab) == "M2 2L8 7L14 2L14 14L2 14Z"
+    tab.press("ctrl+shift+z")
+    expect band(tab) == "M2 2L8 6L14 2L14 14L2 14Z"
+    tab.press("tab")
+  }
+}
+
 test "every screen fits a small phone" {
   tab = open_tab(each("/?plate=12", "/?show=plates", "/?show=maker"))
   tab.resize(320, 640)
