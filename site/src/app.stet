@@ -14,7 +14,7 @@ type Screen = play | plates | maker
 view Layout(children: view()) {
   var shows_help = false
 
-  // The focus would go back to the Help button, where the desk can't hear its shortcuts.
+  // The focus would go back to the Help button, where the arrows and Enter don't reach the board.
   fn close_help() {
     @shows_help = false
     Window.focus_match("#board", 0)  // Some screens have none.

@@ -237,6 +237,14 @@ test "a shortcut works from the Help button, but not once the help is open" {
   expect band(tab) == "M1 1"
 }
 
+test "the Escape that closes the help leaves the selected pin selected" {
+  tab = open_tab("/?show=maker")
+  pin(tab, [(1, 1)])
+  tab.click("Help")
+  for key in ["delete", "backspace", "escape"] { tab.press(key) }
+  expect not tab.is_visible("Got it") and tab.count(css(".pin.selected")) == 1
+}
+
 test "the keys that the help lists work once it's closed" {
   tab = open_tab("/")
   tab.press_in(board(), "enter")

@@ -1,4 +1,5 @@
 // What surrounds a board: the screen's layout, its saving, its shortcuts and its editing buttons.
+import browser
 import icons { Icon }
 import widgets/shortcuts { Command }
 import ./editor { Editor }
@@ -33,9 +34,13 @@ pub view Desk(edit editor: Editor, draft_id: Str, is_locked: Bool = false, child
     @editor.catch_up(@draft)
   }
 
-  fn press_key(event: KeyEvent) {
-    if is_locked { return }
-    shortcut = @listener.press(event, commands) else return
+  // The focus may be outside the desk, as it is on the top bar.
+  task hear_keys { document.on_keydown(event => press_key(event)) }
+
+  fn press_key(event: KeyboardEvent) {
+    if is_locked or document.query_selector("dialog[open]") is not none { return }
+    shortcut = @listener.press(key_of(event), commands) else return
+    event.prevent_default()
     match shortcut {
       :undo => @editor.undo()
       :redo => @editor.redo()
@@ -44,7 +49,21 @@ pub view Desk(edit editor: Editor, draft_id: Str, is_locked: Bool = false, child
     }
   }
 
-  <main class="desk" on.keydown={press_key(event)}>children()</main>
+  // It takes the focus from a button that a shortcut removes.
+  <main class="desk" tabindex="-1">children()</main>
+}
+
+fn key_of(event: KeyboardEvent) -> KeyEvent {
+  KeyEvent {
+    key: event.key,
+    code: event.code,
+    shift: event.shift_key,
+    ctrl: event.ctrl_key,
+    alt: event.alt_key,
+    meta: event.meta_key,
+    repeat: event.repeat,
+    in_text_field: event.in_text_field,
+  }
 }
 
 // A refusal takes the place of the text.

@@ -50,6 +50,7 @@ test "an erased outline can't be changed until the player goes back to it" {
   tab = open_and_win()
   pin(tab, [(1, 1)])
   tab.press("ctrl+z")
+  tab.press_in("Help", "ctrl+z")
   tab.click("Back to my outline")
   wait(3s)
   expect not is_erased(tab) and band(tab) == "M8 2L14 11L2 11Z"
