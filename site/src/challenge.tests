@@ -88,6 +88,16 @@ test "a homemade address gives the clues that it always has" {
   ]
 }
 
+test "a homemade address with hairline bites gives the clues that it always has" {
+  expect contents("gift-1-bchhonz") == [
+    "1,2 7,7 14,13 within 4",
+    "real 1,2 r16 M14 13L1 2L7 7",
+    "decoy 8,2 r16 M6 2L7 2L8 2L7 7",
+    "decoy 10,5 r17 M7 7L10 5L11 7",
+    "real 14,13 r18 M7 7L14 13L1 2",
+  ]
+}
+
 fn gifts_fingerprint(word: Str) -> Text {
   fingerprint([0, 1, 2, 3, 77, Int.max_value()].map(seed => "gift-{seed}-{word}"))
 }
@@ -99,6 +109,8 @@ test gifts_fingerprint {
   "ccicocoocoz"             => "76a380ffe9a766db"  // One with a spare pin.
   "cgjgjcpijojkckz"         => "3c512f8ceff03f8c"  // An arrow.
   "bfecgegjmdmjpjkofoclefz" => "8cf7515348901b1b"  // A swan.
+  "cioiokz"                 => "4908d3bba160e56d"  // A hairline spike.
+  "bcphehpiboz"             => "eca0e5e981b7c5da"  // A hairline notch.
 }
 
 test "no two of these days have the same plate, though they share a day, a month or a year" {

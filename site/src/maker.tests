@@ -50,6 +50,22 @@ test "a shape with no room for decoys gets a link, and both screens say that it 
   expect tab.address() == "/?plate=gift-1-ccocoocoz" and tab.is_visible("No decoys")
 }
 
+const sliver = [(1, 2), (7, 7), (14, 13)]
+
+test "a sliver is turned down" {
+  tab = open_tab("/?show=maker")
+  enclose(tab, sliver)
+  expect not tab.is_visible("Copy the link")
+}
+
+test "a link to a sliver that was already sent still opens, and can be won" {
+  tab = open_tab("/?plate=gift-1-bchhonz")
+  expect tab.count(css(".disc, .stripe")) == 4
+  enclose(tab, sliver)
+  wait(3s)
+  expect tab.is_visible("You found it with 3 corners, which is par.")
+}
+
 test "a link whose shape is open, tangled or missing names no plate" {
   tab = open_tab("/?plate=gift-{each("2-icnhnododh", "2-ccoooccoz", "2", "-icnhnododhz")}")
   expect tab.is_visible("This plate isn’t there either")
