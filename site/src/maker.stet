@@ -3,11 +3,10 @@ import browser
 import icons { Icon }
 import widgets/toasts
 import ./board { Board }
-import ./challenge
 import ./desk { Desk, Status, Tools }
 import ./editor { Editor }
 import ./figure { Dots, Printed }
-import ./outline { Outline }
+import ./offer { Offer, offer_for }
 import ./progress
 import ./puzzle { Puzzle }
 import ./wording
@@ -17,9 +16,7 @@ const draft_id = "maker"
 pub view Maker() {
   var editor = Editor(progress.draft(draft_id))
 
-  // The preview is read back from the link, so it's just what a friend will get.
-  live id = challenge.gift_id(@editor.outline, progress.maker_seed())
-  live made = challenge.find(@id).map(gift => gift.puzzle)
+  live offer = offer_for(@editor.outline, progress.maker_seed())
 
   <Desk editor={edit @editor} draft_id={draft_id}>
     <header>
@@ -32,21 +29,21 @@ pub view Maker() {
     </header>
     <Board editor={edit @editor}>
       <Dots/>
-      if @made is some(made) {
-        for index, clue in made.clues key index { <Printed ink={clue.ink}/> }
+      if @offer is :link(gift) {
+        for index, clue in gift.puzzle.clues key index { <Printed ink={clue.ink}/> }
       }
     </Board>
     <section aria-label="Your plate">
-      <Status editor={@editor} text={status(@editor.outline, @made)}/>
+      <Status editor={@editor} text={status(@offer, @editor.outline.band.pins.size)}/>
       <Tools editor={edit @editor}/>
       if @editor.outline.band.is_closed {
         <button on.click={progress.scatter_again()}>
           <Icon name={icons.shuffle}/>"Scatter again"
         </button>
       }
-      if @made is not none {
-        <a class="button" href="?plate={@id}"><Icon name={icons.eye}/>"Try it yourself"</a>
-        <button class="primary" on.click={copy_link(@id)}>
+      if @offer is :link(gift) {
+        <a class="button" href="?plate={gift.id}"><Icon name={icons.eye}/>"Try it yourself"</a>
+        <button class="primary" on.click={copy_link(gift.id)}>
           <Icon name={icons.link}/>"Copy the link"
         </button>
       }
@@ -54,10 +51,15 @@ pub view Maker() {
   </Desk>
 }
 
-fn status(outline: Outline, made: Puzzle?) -> Text {
-  if not outline.band.is_closed { return wording.next_step(outline.band.pins.size) }
-  plate =
-    made else return "Some edge has no room for a clue. Spread the corners, and keep off the rim."
+fn status(offer: Offer, pin_count: Int) -> Text {
+  match offer {
+    :still_open => wording.next_step(pin_count)
+    :cramped => "Some edge has no room for a clue. Spread the corners, and keep off the rim."
+    :link(gift) => summary(gift.puzzle)
+  }
+}
+
+fn summary(plate: Puzzle) -> Text {
   decoys = plate.decoy_count()
   clues = (plate.clues.size - decoys).with_noun("real clue", "real clues")
   "It has {plate.par()} corners, {clues} and {decoys.with_noun("decoy", "decoys")}."
