@@ -6,6 +6,7 @@ import ./board { Board }
 import ./desk { Desk, Status, Tools }
 import ./editor { Editor }
 import ./figure { Dots, Printed }
+import ./grid { Point }
 import ./offer { Offer, offer_for }
 import ./progress
 import ./puzzle { Puzzle }
@@ -32,11 +33,14 @@ pub view Maker() {
       if @offer is :link(gift) {
         for index, clue in gift.puzzle.clues key index { <Printed ink={clue.ink}/> }
       }
+      if @offer is :too_sharp(corners) {
+        for index, corner in corners key index { <SharpMark corner={corner}/> }
+      }
     </Board>
     <section aria-label="Your plate">
       <Status editor={@editor} text={status(@offer, @editor.outline.band.pins.size)}/>
       <Tools editor={edit @editor}/>
-      if @editor.outline.band.is_closed {
+      if @offer is :cramped | :link(_) {
         <button on.click={progress.scatter_again()}>
           <Icon name={icons.shuffle}/>"Scatter again"
         </button>
@@ -51,9 +55,22 @@ pub view Maker() {
   </Desk>
 }
 
+view SharpMark(corner: Point) {
+  <circle
+    class="too-sharp"
+    cx={corner.x}
+    cy={corner.y}
+    r="0.65"
+    role="img"
+    aria-label="Too sharp at {wording.place(corner)}"
+  />
+}
+
 fn status(offer: Offer, pin_count: Int) -> Text {
   match offer {
     :still_open => wording.next_step(pin_count)
+    :too_sharp([_]) => "The marked corner is too sharp to see. Widen it."
+    :too_sharp(_) => "The marked corners are too sharp to see. Widen them."
     :cramped => "Some edge has no room for a clue. Spread the corners, and keep off the rim."
     :link(gift) => summary(gift.puzzle)
   }

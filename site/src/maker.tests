@@ -1,5 +1,5 @@
 import test_tabs { BrowserTab, css, open_blank_tab, open_tab, wait }
-import ./gestures { band, board, enclose }
+import ./gestures { band, board, drag, enclose, pin }
 
 with test_tabs
 
@@ -52,10 +52,66 @@ test "a shape with no room for decoys gets a link, and both screens say that it 
 
 const sliver = [(1, 2), (7, 7), (14, 13)]
 
-test "a sliver is turned down" {
+fn marks(tab: BrowserTab) -> List<Text> {
+  List.filled_by(tab.count(css(".too-sharp")), index => {
+    mark = css(":nth-child({index + 1} of .too-sharp)")
+    ["cx", "cy"].filter_map(name => tab.attribute(mark, name)).join(",")
+  })
+}
+
+fn link_on(tab: BrowserTab) -> Text? {
+  if tab.is_visible("Try it yourself") { tab.attribute("Try it yourself", "href") } else { none }
+}
+
+test "a sliver is turned down once it's closed, with a mark on each sharp corner" {
   tab = open_tab("/?show=maker")
-  enclose(tab, sliver)
-  expect not tab.is_visible("Copy the link")
+  pin(tab, sliver)
+  expect marks(tab).is_empty()
+  pin(tab, sliver[..1])
+  expect not tab.is_visible("Copy the link") and link_on(tab) is none
+  expect marks(tab) == ["1,2", "14,13"] and tab.count(css(".disc, .stripe")) == 0
+  expect tab.has_text(css("#status"), "The marked corners are too sharp to see.")
+  expect not tab.is_visible("Scatter again")
+}
+
+test "widening a corner past 10 degrees brings the link, and Undo takes it away" {
+  tab = open_tab("/?show=maker")
+  enclose(tab, [(2, 8), (14, 8), (14, 10)])
+  expect marks(tab) == ["2,8"] and link_on(tab) is none
+  expect tab.name_of(css(".too-sharp")) == "Too sharp at (2, 8)"
+  drag(tab, (2, 8), (3, 8))
+  expect marks(tab).is_empty() and link_on(tab) == "?plate=gift-1-dioiokz"
+  tab.click("Undo")
+  expect marks(tab) == ["2,8"] and link_on(tab) is none
+}
+
+test "a sharp notch is turned down too, and its outline is saved" {
+  tab = open_tab("/?show=maker")
+  enclose(tab, [(1, 2), (15, 7), (4, 7), (15, 8), (1, 14)])
+  expect marks(tab) == ["4,7"] and link_on(tab) is none
+  tab.reload()
+  expect band(tab) == "M1 2L15 7L4 7L15 8L1 14Z" and marks(tab) == ["4,7"]
+}
+
+test "a sharp corner is the reason given, though an edge has no room for a clue either" {
+  tab = open_tab("/?plate=gift-1-aaqaqbz")
+  expect tab.is_visible("This plate isn’t there either")
+  tab.click("Make")
+  enclose(tab, [(0, 0), (16, 0), (16, 1)])
+  expect gestures.status(tab) == "The marked corner is too sharp to see. Widen it."
+  expect marks(tab) == ["0,0"]
+}
+
+test "a pointed tip, a nearly flat corner and a pin on a straight edge all keep their links" {
+  shapes: List<(List<(Int, Int)>, Text)> = [
+    ([(9, 1), (4, 9), (8, 9), (6, 15), (13, 6), (9, 6)], "jbejijgpngjgz"),
+    ([(2, 4), (8, 4), (15, 5), (8, 13)], "ceiepfinz"),
+    ([(2, 2), (8, 2), (14, 2), (14, 14), (2, 14)], "ccicocoocoz"),
+  ]
+  (pins, word) = shapes[each(0..shapes.size)]
+  tab = open_tab("/?show=maker")
+  enclose(tab, pins)
+  expect marks(tab).is_empty() and link_on(tab) == "?plate=gift-1-{word}"
 }
 
 test "a link to a sliver that was already sent still opens, and can be won" {
@@ -80,13 +136,7 @@ test "the clues that were chosen are still there after a reload" {
 }
 
 fn plate_on(tab: BrowserTab) -> List<Text> {
-  link = if tab.is_visible("Try it yourself") {
-    tab.attribute("Try it yourself", "href")
-  } else {
-    none
-  }
-
-  [band(tab), gestures.status(tab), link else "no link"] + previewed_discs(tab)
+  [band(tab), gestures.status(tab), link_on(tab) else "no link"] + previewed_discs(tab)
 }
 
 // There's a step to undo, another to redo, and a selected pin.

@@ -1,20 +1,76 @@
 // Decides whether the maker offers a link to a shape. Opening a link doesn't come through here, so
 // one that's been sent opens whatever is decided.
 import ./challenge { Challenge }
+import ./grid { Point }
 import ./outline { Band, Outline }
 
-pub type Offer = still_open | cramped | link(Challenge)
+part offer_proofs
+
+pub type Offer = still_open | too_sharp(corners: List<Point>) | cramped | link(Challenge)
 
 pub fn offer_for(shape: Outline, seed: Int) -> Offer {
   spec opened = challenge.find(challenge.gift_id(shape, seed))
   spec is_sharp = any index in 0..shape.band.pins.size { is_under_ten_degrees(shape.band, index) }
   claim (result is :link(_)) == (shape.band.is_closed and not is_sharp and opened is not none)
   claim if result is :link(gift) { opened == gift }
+  claim (result is :too_sharp(_)) == (shape.band.is_closed and is_sharp)
+  claim if result is :too_sharp(corners) { are_the_sharp_pins(corners, shape.band) }
 
   if not shape.band.is_closed { return :still_open }
+  sharp = sharp_corners(shape.band)
+  if not sharp.is_empty() { return :too_sharp(sharp) }
 
   // The plate is read back from the link, so it's just what a friend will get.
   :link(challenge.find(challenge.gift_id(shape, seed)) else return :cramped)
+}
+
+fn sharp_corners(band: Band) -> List<Point> {
+  claim are_the_sharp_pins(result, band)
+
+  var sharp = List<Point>()
+  for index, pin in band.pins {
+    invariant every i in 0..index {
+      if is_under_ten_degrees(band, i) { sharp.has(band.pins[i]) }
+    }
+
+    invariant every point in sharp {
+      any i in 0..index { band.pins[i] == point and is_under_ten_degrees(band, i) }
+    }
+
+    if is_sharp_at(band, index) { sharp.push(pin) }
+  }
+
+  sharp
+}
+
+fn is_sharp_at(band: Band, index: Int) -> Bool {
+  require 0 <= index < band.pins.size
+  claim result == is_under_ten_degrees(band, index)
+
+  back = band.edge(if index == 0 { band.pins.size - 1 } else { index - 1 }).reversed()
+  onward = band.edge(index)
+  is_slight(back.dx() * onward.dx() + back.dy() * onward.dy(), back.side_of(onward.to).abs())
+}
+
+// The slope of 10 degrees is about 0.176327, which is near enough for any angle on the grid.
+fn is_slight(run: Int, rise: Int) -> Bool {
+  require run <= 2 * grid.size * grid.size and rise >= 0
+  claim result == climbs_under_ten_degrees(run, rise)
+
+  // That slope is between 70/397 and 73/414, and none with so short a run is.
+  prove 397 * rise <= 70 * run or 414 * rise >= 73 * run
+  proof ten_degrees_is_between(run, rise)
+
+  1_000_000 * rise < 176_327 * run
+}
+
+spec fn are_the_sharp_pins(points: [Point], band: Band) -> Bool {
+  (every index, pin in band.pins {
+    if is_under_ten_degrees(band, index) { points.has(pin) }
+  })
+    and every point in points {
+      any index, pin in band.pins { pin == point and is_under_ten_degrees(band, index) }
+    }
 }
 
 // Whether the edges at a closed band's pin meet at under 10 degrees, on either side of the band.

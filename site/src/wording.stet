@@ -74,4 +74,4 @@ pub fn describe(ink: Ink) -> Text {
   }
 }
 
-fn place(point: Point) -> Text { "({point.x}, {point.y})" }
+pub fn place(point: Point) -> Text { "({point.x}, {point.y})" }

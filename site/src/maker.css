@@ -1,0 +1,5 @@
+.too-sharp {
+  fill: var(--wrong-tint);
+  stroke: var(--wrong);
+  stroke-width: 0.1;
+}
