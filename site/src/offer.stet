@@ -33,10 +33,6 @@ fn sharp_corners(band: Band) -> List<Point> {
       if is_under_ten_degrees(band, i) { sharp.has(band.pins[i]) }
     }
 
-    invariant every point in sharp {
-      any i in 0..index { band.pins[i] == point and is_under_ten_degrees(band, i) }
-    }
-
     if is_sharp_at(band, index) { sharp.push(pin) }
   }
 

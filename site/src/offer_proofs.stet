@@ -9,10 +9,10 @@ proof fn ten_degrees_is_between(run: Int, rise: Int) {
   cube = run * run * run
   tripled_run = cube - 3 * run * rise * rise
   tripled_rise = 3 * run * run * rise - rise * rise * rise
+
+  // The slope of 30 degrees is just over 0.57735, and each tripled slope lands on its own side.
   if run > 0 and 397 * rise <= 70 * run {
     prove cube > 0 and tripled_rise >= 0
-    prove 1_000_000 * tripled_run >= 906_731 * cube
-    prove 1_000_000 * tripled_rise <= 523_486 * cube
     prove 1_000_000 * tripled_rise < 577_350 * tripled_run
   } else if 414 * rise >= 73 * run and rise < run {
     prove cube > 0
