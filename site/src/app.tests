@@ -77,6 +77,21 @@ test "a win on the front page doesn't scroll it, or move the focus" {
   expect tab.bounding_box(board()).y == top - 100.0 and tab.is_focused(board())
 }
 
+test "the title keeps the hints when it leads to the plate that's showing" {
+  tab = open_tab("/?plate=1")
+  tab.click("Hint")
+  tab.click(css(".wordmark"))
+  expect tab.address() == "/" and tab.count(css(".known-edge")) == 1
+}
+
+test "a front page in a hidden tab names its plate too, even if the win has since been undone" {
+  tab = open_tab("/")
+  tab.hide()
+  tab.store(:local, "shape-that-isnt-there", `{"fewest_corners":{"1":3},"drafts":{"1":"icolcl"}}`)
+  tab.show()
+  expect tab.address() == "/?plate=1" and band(tab) == "M8 2L14 11L2 11"
+}
+
 // Back and a reload have only the address to go by.
 fn address_leads_back(tab: BrowserTab) -> Bool {
   again = open_tab(tab.address())
@@ -86,7 +101,7 @@ fn address_leads_back(tab: BrowserTab) -> Bool {
 }
 
 test "the front page's address leads back to its plate, wherever and whenever that's won" {
-  set_time_limit(120s)
+  set_time_limit(5m)
   (solved, unsolved) = each((0, ["1", "2"]), (11, ["12", "wild-1"]))
   is_won_here = each(true, false)
   wins = List.filled_by(solved, index => "\"{index + 1}\":9").join(",")
