@@ -2,6 +2,7 @@
 // outlines under them. So these tests hold each kind to the clues that it has always given. If one
 // fails, old links have changed: don't paste in the new answer, but give new plates a new address.
 import codec
+import random
 import sha256
 import test_tabs { css, open_tab }
 import ./grid { Point }
@@ -111,6 +112,21 @@ test gifts_fingerprint {
   "bfecgegjmdmjpjkofoclefz" => "8cf7515348901b1b"  // A swan.
   "cioiokz"                 => "4908d3bba160e56d"  // A hairline spike.
   "bcphehpiboz"             => "eca0e5e981b7c5da"  // A hairline notch.
+}
+
+test "the twelve plates have the clues that they always have" {
+  expect fingerprint(List.filled_by(12, index => "{index + 1}")) == "18297d82d21f7500"
+}
+
+test "homemade addresses for shapes of all sorts give the clues that they always have" {
+  set_time_limit(120s)
+  var rng = random.new(1), ids = List<Text>()
+  while ids.size < 300 {
+    pins = List.filled_by(rng.between(3, 8), _ => Point(rng.between(0, 16), rng.between(0, 16)))
+    ids.push(gift_id(Outline.around(pins) else continue, ids.size))
+  }
+
+  expect fingerprint(ids) == "90cff03860697428"
 }
 
 test "no two of these days have the same plate, though they share a day, a month or a year" {
