@@ -64,7 +64,7 @@ test "a disc is explained just when the same spots of it are covered" {
   var rng = random.new(1), verdicts = List<Bool>()
   for _ in 0..2000 {
     (hidden, guess) = near_miss(edit rng)
-    disc = Disc.under(Cover(hidden), any_point(edit rng), 15) else continue
+    disc = Disc.under(Cover(hidden), any_point(edit rng), 15) catch _ { continue }
     verdict = disc.is_explained_by(Cover(guess))
     expect verdict == model_explains(hidden, guess, spots_in_disc(disc.center))
     verdicts.push(verdict)
@@ -78,7 +78,7 @@ test "a stripe is explained just when the same spots of it are covered" {
   for _ in 0..2000 {
     (hidden, guess) = near_miss(edit rng)
     for course in [line(0, 4, 8, 4), line(3, 8, 3, 0), line(0, 0, 8, 8), line(0, 2, 8, 6)] {
-      stripe = Stripe.under(Cover(hidden), course) else continue
+      stripe = Stripe.under(Cover(hidden), course) catch _ { continue }
       verdict = stripe.is_explained_by(Cover(guess))
       expect verdict == model_explains(hidden, guess, spots_on_stripe(course))
       verdicts.push(verdict)
@@ -202,7 +202,13 @@ fn any_guess(edit rng: random.Rng, hidden: Outline) -> Outline {
 
 // The plates' radii go from 8 to 23.
 fn any_disc(edit rng: random.Rng, hidden: Outline) -> Disc? {
-  Disc.under(Cover(hidden), point_near(edit rng, hidden.band.pins[0], 3), rng.between(8, 23))
+  Disc.under(
+    Cover(hidden),
+    point_near(edit rng, hidden.band.pins[0], 3),
+    rng.between(8, 23),
+  ) catch _ {
+    return none
+  }
 }
 
 // A stripe through one of the shape's pins, at any slope that gives one.
@@ -212,7 +218,7 @@ fn any_stripe(edit rng: random.Rng, hidden: Outline) -> Stripe? {
     (dx, dy, ahead) = (rng.between(-3, 3), rng.between(-3, 3), rng.between(2, 15))
     from = grid.point_at(pin.x - dx, pin.y - dy) else continue
     to = grid.point_at(pin.x + ahead * dx, pin.y + ahead * dy) else continue
-    return Stripe.under(cover, Segment(from, to)) else continue
+    return Stripe.under(cover, Segment(from, to)) catch _ { continue }
   }
 
   none

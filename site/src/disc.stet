@@ -1,6 +1,7 @@
 // A black disc, with the bite that a shape has taken out of it.
 import ./cover { Cover }
 import ./grid { Point, Segment, Tenths }
+import ./misfit { Misfit }
 import ./spots { Spot }
 
 // The radius is in tenths of a square. `bite` has the steps of the shape's border that enter the
@@ -18,26 +19,23 @@ pub type Disc {
 // The rim is left out, since an outline may graze it.
 pub spec fn Disc.holds(self, spot: Spot) -> Bool { spot.is_within(@radius, @center) }
 
-// What's left of a disc that lies under a shape. It's none if nothing is left, or if the border
-// goes through more than once, which wouldn't look like a bite.
-pub fn Disc.under(cover: Cover, center: Point, radius: Tenths) -> Disc? {
-  claim if result is some(made) {
-    made.center == center and made.radius == radius and made.is_explained_by(cover)
+// What's left of a disc that lies under a shape. It fails if nothing is left, or if what's missing
+// wouldn't look like one bite.
+pub fn Disc.under(cover: Cover, center: Point, radius: Tenths) -> Disc {
+  claim if succeeds {
+    result.center == center and result.radius == radius and result.is_explained_by(cover)
   }
 
   steps = cover.border.filter(step => step.comes_within(radius, center))
   is_center_missing = cover.contains(center)
   if steps.is_empty() {
-    return if is_center_missing {
-      none
-    } else {
-      Disc { center, radius, bite: [], is_center_missing }
-    }
+    if is_center_missing { fail Misfit.no_ink }
+    return Disc { center, radius, bite: [], is_center_missing }
   }
 
   // Each time that the border goes through, its first step starts outside.
-  if steps.count(step => not step.from.is_within(radius, center)) != 1 { return none }
-  first = try steps.find_where(step => not step.from.is_within(radius, center))
+  if steps.count(step => not step.from.is_within(radius, center)) > 1 { fail Misfit.bitten_twice }
+  first = steps.find_where(step => not step.from.is_within(radius, center)) else fail Misfit.holed
   Disc { center, radius, bite: steps[first..] + steps[..first], is_center_missing }
 }
 

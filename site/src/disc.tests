@@ -2,9 +2,7 @@ import ./helpers { covering, line }
 
 fn square() -> Cover { covering([(4, 4), (12, 4), (12, 12), (4, 12)]) }
 
-fn under_square(x: Int, y: Int) -> Disc {
-  Disc.under(square(), Point(x, y), 15) else panic("no disc fits there")
-}
+fn under_square(x: Int, y: Int) -> Disc { Disc.under(square(), Point(x, y), 15) }
 
 test "a bite lists its steps in order, even where the outline starts inside it" {
   expect under_square(4, 4).bite
@@ -37,7 +35,7 @@ test "a slice has to be covered from its own side, wherever the disc's center is
 test "an outline may graze a disc's rim, but not pass inside it" {
   grazing = covering([(0, 0), (16, 0), (16, 1), (0, 1)])
   radius = each(10, 11)
-  whole = Disc.under(square(), Point(8, 2), radius) else panic("no disc fits there")
+  whole = Disc.under(square(), Point(8, 2), radius)
   expect whole.is_explained_by(grazing) == (radius == 10)
 }
 
@@ -53,7 +51,12 @@ test "a whole disc has to be left alone" {
   expect not whole.is_explained_by(covering([(4, 4), (16, 4), (16, 12), (4, 12)]))
 }
 
-test "a disc that's hidden or cut in two isn't a clue" {
-  expect Disc.under(square(), Point(8, 8), 15) is none
-  expect Disc.under(covering([(0, 7), (16, 7), (16, 8), (0, 8)]), Point(8, 8), 15) is none
+test "a disc that's hidden, cut in two or holed isn't a clue" {
+  expect Disc.under(square(), Point(8, 8), 15) fails :no_ink
+  expect Disc.under(
+    covering([(0, 7), (16, 7), (16, 8), (0, 8)]),
+    Point(8, 8),
+    15,
+  ) fails :bitten_twice
+  expect Disc.under(covering([(8, 8), (9, 8), (8, 9)]), Point(8, 8), 15) fails :holed
 }

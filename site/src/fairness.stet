@@ -60,11 +60,11 @@ pub proof fn a_shape_explains_its_own_clues(
   line: Segment,
 ) {
   require shape.band.is_closed
-  claim if Disc.under(Cover(shape), center, radius) is some(made) {
+  claim if Disc.under(Cover(shape), center, radius) returns made {
     Ink.disc(made).verdict(shape) == :explained
   }
 
-  claim if Stripe.under(Cover(shape), line) is some(made) {
+  claim if Stripe.under(Cover(shape), line) returns made {
     Ink.stripe(made).verdict(shape) == :explained
   }
 }

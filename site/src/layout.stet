@@ -21,7 +21,7 @@ pub fn Layout.new(hidden: Outline) -> Layout { Layout { hidden, cover: Cover(hid
 // Each of the methods that add a clue returns false if it doesn't fit.
 pub fn Layout.add_disc(edit self, center: Point, radius: Int) -> Bool {
   if not @has_room_for_disc(center, radius) { return false }
-  @clues.push(Clue { ink: :disc(Disc.under(@cover, center, radius) else return false) })
+  @clues.push(Clue { ink: :disc(Disc.under(@cover, center, radius) catch _ { return false }) })
   true
 }
 
@@ -32,7 +32,7 @@ pub fn Layout.add_decoy(edit self, center: Point, radius: Int, facing: (Point, P
   }
 
   triangle = Outline.around([center, facing.0, facing.1]) else return false
-  decoy = Disc.under(Cover(triangle), center, radius) else return false
+  decoy = Disc.under(Cover(triangle), center, radius) catch _ { return false }
   @clues.push(Clue { ink: :disc(decoy), is_decoy: true })
   true
 }
@@ -44,7 +44,7 @@ pub fn Layout.add_stripe(edit self, line: Segment) -> Bool {
   })
 
   if is_crowded { return false }
-  @clues.push(Clue { ink: :stripe(Stripe.under(@cover, line) else return false) })
+  @clues.push(Clue { ink: :stripe(Stripe.under(@cover, line) catch _ { return false }) })
   true
 }
 

@@ -4,7 +4,7 @@ import ./helpers { covering, line, points }
 import ./outline { Outline }
 
 fn drawn(shape: [(Int, Int)], x: Int, y: Int, radius: Int = 15) -> Text {
-  of_disc(Disc.under(covering(shape), Point(x, y), radius) else panic("no disc fits there"))
+  of_disc(Disc.under(covering(shape), Point(x, y), radius))
 }
 
 test "discs are drawn with just their bites missing" {
@@ -52,7 +52,7 @@ test "any bitten disc's rim is drawn round its own center" {
     cover = Cover(Outline.around(pins) else continue)
     near = cover.border[rng.below(cover.border.size)].from
     center = grid.point_at(near.x + rng.below(2), near.y + rng.below(2)) else continue
-    made = Disc.under(cover, center, rng.between(8, 23)) else continue
+    made = Disc.under(cover, center, rng.between(8, 23)) catch _ { continue }
     if made.bite.is_empty() { continue }
     expect drift(of_disc(made), center) < unnoticeable
     tried += 1
@@ -61,7 +61,7 @@ test "any bitten disc's rim is drawn round its own center" {
 
 test "a disc's mark is on its rim, opposite the bite" {
   shape = covering([(8, 4), (12, 12), (4, 12)])
-  spot = mark_spot(:disc(Disc.under(shape, Point(8, 4), 20) else panic("no disc fits there")))
+  spot = mark_spot(:disc(Disc.under(shape, Point(8, 4), 20)))
   expect spot.text() == "8 2"
 }
 

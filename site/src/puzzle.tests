@@ -5,7 +5,7 @@ import ./outline { Band }
 const square = [(4, 4), (12, 4), (12, 12), (4, 12)]
 
 fn disc_under(shape: [(Int, Int)], x: Int, y: Int) -> Ink {
-  :disc(Disc.under(covering(shape), Point(x, y), 15) else panic("no disc fits there"))
+  :disc(Disc.under(covering(shape), Point(x, y), 15))
 }
 
 // Discs on the square's top corners, and a decoy.

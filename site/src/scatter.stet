@@ -65,7 +65,7 @@ fn add_stripes(edit layout: Layout, edit rng: Rng) {
   rng.shuffle(edit lines)
   for line in lines {
     if added.size == most_stripes { return }
-    stripe = Stripe.under(layout.cover, trimmed(line, layout.cover) else continue) else continue
+    stripe = Stripe.under(layout.cover, trimmed(line, layout.cover) else continue) catch _ { continue }
     if added.any(other => inks_touch(stripe, other)) { continue }
     if layout.add_stripe(stripe.line) { added.push(stripe) }
   }

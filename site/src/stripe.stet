@@ -1,6 +1,7 @@
 // A thin line, with gaps where a shape lies over it.
 import ./cover { Cover }
 import ./grid { Point, Segment }
+import ./misfit { Misfit }
 import ./spots { Spot }
 
 // Each step of `line` is either inked or missing.
@@ -16,10 +17,10 @@ pub type Stripe {
 pub spec fn Stripe.holds(self, spot: Spot) -> Bool { spot.is_on(@line) and not spot.is_a_dot() }
 
 // What's left of a line that passes under a shape. A player has to be able to see exactly what's
-// missing, so this is none unless there's a gap, and each gap has ink at both ends and stops on
+// missing, so this fails unless there's a gap, and each gap has ink at both ends and stops on
 // grid points.
-pub fn Stripe.under(cover: Cover, line: Segment) -> Stripe? {
-  claim if result is some(made) { made.line == line and made.is_explained_by(cover) }
+pub fn Stripe.under(cover: Cover, line: Segment) -> Stripe {
+  claim if succeeds { result.line == line and result.is_explained_by(cover) }
 
   steps = line.steps()
   stripe = Stripe {
@@ -28,9 +29,15 @@ pub fn Stripe.under(cover: Cover, line: Segment) -> Stripe? {
     missing: steps.filter(step => cover.contains_middle(step)),
   }
 
-  if stripe.missing.is_empty() { return none }
-  if stripe.missing.any(step => step.from == line.from or step.to == line.to) { return none }
-  if cover.border.any(step => stripe.is_cut_by(step)) { return none }
+  if cover.border.first_where(step => stripe.is_cut_by(step)) is some(cutting) {
+    fail if line.separates(cutting) { Misfit.between_dots } else { Misfit.along_edge }
+  }
+
+  if stripe.missing.is_empty() { fail Misfit.no_gap }
+  if stripe.missing.any(step => step.from == line.from or step.to == line.to) {
+    fail Misfit.bare_end
+  }
+
   stripe
 }
 

@@ -2,9 +2,7 @@ import ./helpers { covering, line, points }
 
 fn square() -> Cover { covering([(4, 4), (12, 4), (12, 12), (4, 12)]) }
 
-fn across() -> Stripe {
-  Stripe.under(square(), line(1, 8, 15, 8)) else panic("it doesn't fit")
-}
+fn across() -> Stripe { Stripe.under(square(), line(1, 8, 15, 8)) }
 
 test "a stripe breaks where it passes under the shape" {
   expect across().breaks() == points([(4, 8), (12, 8)])
@@ -29,7 +27,8 @@ test "an edge that runs along a gap doesn't cover it" {
 }
 
 test "a stripe whose gap couldn't be read exactly isn't a clue" {
-  expect Stripe.under(square(), line(0, 1, 16, 1)) is none
-  expect Stripe.under(square(), line(0, 8, 8, 8)) is none
-  expect Stripe.under(square(), line(1, 5, 15, 12)) is none
+  expect Stripe.under(square(), line(0, 1, 16, 1)) fails :no_gap
+  expect Stripe.under(square(), line(0, 8, 8, 8)) fails :bare_end
+  expect Stripe.under(square(), line(1, 5, 15, 12)) fails :between_dots
+  expect Stripe.under(square(), each(line(2, 4, 14, 4), line(2, 12, 14, 12))) fails :along_edge
 }
