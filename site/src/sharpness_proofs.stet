@@ -1,5 +1,5 @@
 // Proves that the slope of 10 degrees is between two fractions, by tripling the angle of each.
-part of offer
+part of sharpness
 
 proof fn ten_degrees_is_between(run: Int, rise: Int) {
   require rise >= 0
