@@ -12,7 +12,7 @@ import ./puzzle { Clue }
 fn places(points: [Point]) -> Text { points.map(point => "{point.x},{point.y}").join(" ") }
 
 fn clue_line(clue: Clue) -> Text {
-  kind = if clue.is_decoy { "decoy" } else { "real" }
+  kind = if clue.is_decoy() { "decoy" } else { "real" }
   match clue.ink {
     :disc(disc) => "{kind} {places([disc.center])} r{disc.radius} {paths.of_segments(disc.bite)}"
     :stripe(stripe) =>

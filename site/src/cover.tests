@@ -255,7 +255,7 @@ test "on real plates, the marks agree with the model" {
     guess = any_guess(edit rng, made.hidden)
     verdicts = judge(guess, made.clues, made.allowance).verdicts
     for index, clue in made.clues {
-      if not clue.is_decoy {
+      if not clue.is_decoy() {
         expect verdicts[index] == model_verdict(clue.ink, made.hidden, guess)
       }
     }

@@ -75,7 +75,7 @@ pub proof fn wins_are_right(made: Puzzle, outline: Outline) {
     == (outline.band.is_closed
       and real_corner_count(outline.band) <= made.allowance
       and every clue in made.clues {
-        clue.is_decoy or covers_alike(outline, made.hidden, clue.ink)
+        clue.is_decoy() or covers_alike(outline, made.hidden, clue.ink)
       })
 
   claim made.par() == real_corner_count(made.hidden.band) and made.allowance == made.par() + 1
@@ -84,7 +84,7 @@ pub proof fn wins_are_right(made: Puzzle, outline: Outline) {
   corners.only_real_corners_count(outline)
   if outline.band.is_closed {
     prove every clue in made.clues {
-      if not clue.is_decoy {
+      if not clue.is_decoy() {
         (clue.ink.verdict(outline) == :explained) == covers_alike(outline, made.hidden, clue.ink)
       }
     } by {

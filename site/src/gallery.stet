@@ -38,7 +38,7 @@ view Card(entry: Challenge, index: Int) {
           <Rays outline={entry.puzzle.hidden} count={72} number={index}/>
         }
         for position, clue in entry.puzzle.clues key position {
-          if best is none or not clue.is_decoy {
+          if best is none or not clue.is_decoy() {
             <Scattered ink={clue.ink} index={position} is_turned={best is none}/>
           }
         }

@@ -8,7 +8,7 @@ import ./puzzle { Ink, Puzzle }
 type Hint = decoy(Ink) | edge(Segment)
 
 fn hints_for(puzzle: Puzzle) -> List<Hint> {
-  decoys = puzzle.clues.filter(clue => clue.is_decoy).map(clue => Hint.decoy(clue.ink))
+  decoys = puzzle.clues.filter(clue => clue.is_decoy()).map(clue => Hint.decoy(clue.ink))
   decoys + puzzle.hidden.sides().map(side => Hint.edge(side))
 }
 

@@ -1,14 +1,10 @@
 // Lays clues out around a hidden shape, and turns down any that would be hard to read.
 import ./cover { Cover }
-import ./disc { Disc }
+import ./fit
 import ./grid { Point, Segment }
 import ./outline { Outline }
+import ./placement { Placement }
 import ./puzzle { Clue, Puzzle }
-import ./stripe { Stripe }
-
-// Both are in tenths of a square.
-const clearance = 3
-const most_overhang = 6
 
 pub type Layout {
   pub readonly hidden: Outline,
@@ -18,47 +14,11 @@ pub type Layout {
 
 pub fn Layout.new(hidden: Outline) -> Layout { Layout { hidden, cover: Cover(hidden) } }
 
-// Each of the methods that add a clue returns false if it doesn't fit.
-pub fn Layout.add_disc(edit self, center: Point, radius: Int) -> Bool {
-  if not @has_room_for_disc(center, radius) { return false }
-  @clues.push(Clue { ink: :disc(Disc.under(@cover, center, radius) catch _ { return false }) })
+// Returns false if the clue doesn't fit.
+pub fn Layout.add(edit self, placed: Placement) -> Bool {
+  others = @clues.map(clue => clue.placed)
+  @clues.push(fit.cut_among(placed, @cover, others) catch _ { return false })
   true
-}
-
-// A decoy is bitten by the corner of a triangle that isn't there either.
-pub fn Layout.add_decoy(edit self, center: Point, radius: Int, facing: (Point, Point)) -> Bool {
-  if not @has_room_for_disc(center, radius) or not @is_clear_of_shape(center, radius) {
-    return false
-  }
-
-  triangle = Outline.around([center, facing.0, facing.1]) else return false
-  decoy = Disc.under(Cover(triangle), center, radius) catch _ { return false }
-  @clues.push(Clue { ink: :disc(decoy), is_decoy: true })
-  true
-}
-
-pub fn Layout.add_stripe(edit self, line: Segment) -> Bool {
-  is_crowded = @clues.any(clue => match clue.ink {
-    :disc(disc) => line.comes_within(disc.radius + clearance, disc.center)
-    :stripe(other) => other.line.side_of(line.from) == 0 and other.line.side_of(line.to) == 0
-  })
-
-  if is_crowded { return false }
-  @clues.push(Clue { ink: :stripe(Stripe.under(@cover, line) catch _ { return false }) })
-  true
-}
-
-pub fn Layout.is_clear_of_shape(self, center: Point, radius: Int) -> Bool {
-  not @cover.contains(center)
-    and not @cover.border.any(step => step.comes_within(radius + clearance, center))
-}
-
-fn Layout.has_room_for_disc(self, center: Point, radius: Int) -> Bool {
-  to_edge = min(min(center.x, grid.size - center.x), min(center.y, grid.size - center.y))
-  radius <= 10 * to_edge + most_overhang and not @clues.any(clue => match clue.ink {
-    :disc(other) => center.is_within(radius + other.radius + clearance, other.center)
-    :stripe(stripe) => stripe.line.comes_within(radius + clearance, center)
-  })
 }
 
 // A bite shows an edge's line, and so do two breaks in stripes.
@@ -75,13 +35,13 @@ spec fn is_shown(edge: Segment, clues: [Clue]) -> Bool {
 
 spec fn has_bite(clues: [Clue], step: Segment) -> Bool {
   any clue in clues {
-    not clue.is_decoy and clue.ink is :disc(disc) and disc.bite.has(step)
+    not clue.is_decoy() and clue.ink is :disc(disc) and disc.bite.has(step)
   }
 }
 
 spec fn has_break(clues: [Clue], point: Point) -> Bool {
   any clue in clues {
-    not clue.is_decoy and clue.ink is :stripe(stripe) and stripe.breaks_at(point)
+    not clue.is_decoy() and clue.ink is :stripe(stripe) and stripe.breaks_at(point)
   }
 }
 
@@ -98,7 +58,7 @@ pub fn Layout.shows_every_edge(self) -> Bool {
     invariant every step in bites { has_bite(@clues, step) }
     invariant every point in breaks { has_break(@clues, point) }
 
-    if clue.is_decoy { continue }
+    if clue.is_decoy() { continue }
     match clue.ink {
       :disc(disc) => bites.extend(disc.bite)
       :stripe(stripe) => for point in stripe.breaks() { breaks.add(point) }

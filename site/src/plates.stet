@@ -25,17 +25,17 @@ pub fn Plate.puzzle(self) -> Puzzle { @lay_out().finish() }
 fn Plate.lay_out(self) -> Layout {
   var layout = Layout(Outline.around(@corners.map(point)) else panic("{@title} is tangled"))
   for center in @discs {
-    if not layout.add_disc(point(center), @radius) { panic("a disc doesn't fit in {@title}") }
+    if not layout.add(:disc(point(center), @radius)) { panic("a disc doesn't fit in {@title}") }
   }
 
   for (from, to) in @stripes {
     line = Segment(point(from), point(to))
-    if not layout.add_stripe(line) { panic("a stripe doesn't fit in {@title}") }
+    if not layout.add(:stripe(line)) { panic("a stripe doesn't fit in {@title}") }
   }
 
   for (center, first, second) in @decoys {
-    facing = (point(first), point(second))
-    if not layout.add_decoy(point(center), @radius, facing) {
+    facing = Segment(point(first), point(second))
+    if not layout.add(:decoy(point(center), @radius, facing)) {
       panic("a decoy doesn't fit in {@title}")
     }
   }

@@ -3,13 +3,16 @@ import ./cover { Cover }
 import ./disc { Disc }
 import ./grid { Segment }
 import ./outline { Outline }
+import ./placement { Placement }
 import ./spots { Spot }
 import ./stripe { Stripe }
 
 pub type Ink = disc(Disc) | stripe(Stripe)
 
+pub data Clue { placed: Placement, ink: Ink }
+
 // A decoy looks like any other clue, but doesn't have to be explained.
-pub data Clue { ink: Ink, is_decoy: Bool = false }
+pub fn Clue.is_decoy(self) -> Bool { @placed is :decoy(_, _, _) }
 
 // A clue is undecided while the outline is open, unless that has already cut into it.
 pub type Verdict = undecided | explained | contradicted
@@ -59,7 +62,7 @@ pub fn Judgment.count(self, wanted: Verdict) -> Int {
 pub spec fn wins(outline: Outline, clues: [Clue], allowance: Int) -> Bool {
   outline.band.is_closed
     and outline.corners().size <= allowance
-    and every clue in clues { clue.is_decoy or clue.ink.verdict(outline) == :explained }
+    and every clue in clues { clue.is_decoy() or clue.ink.verdict(outline) == :explained }
 }
 
 pub fn judge(outline: Outline, clues: [Clue], allowance: Int) -> Judgment {
@@ -89,7 +92,7 @@ pub fn judge(outline: Outline, clues: [Clue], allowance: Int) -> Judgment {
 
 fn explains_required(clues: [Clue], verdicts: [Verdict]) -> Bool {
   for index, clue in clues {
-    if not clue.is_decoy and verdicts[index] != :explained { return false }
+    if not clue.is_decoy() and verdicts[index] != :explained { return false }
   }
 
   true
@@ -117,7 +120,7 @@ pub fn Puzzle.of(hidden: Outline, clues: [Clue]) -> Puzzle? {
 // The number of corners to aim for. It can sometimes be beaten.
 pub fn Puzzle.par(self) -> Int { @hidden.corners().size }
 
-pub fn Puzzle.decoy_count(self) -> Int { @clues.count(clue => clue.is_decoy) }
+pub fn Puzzle.decoy_count(self) -> Int { @clues.count(clue => clue.is_decoy()) }
 
 // How many corners a winning outline has. It's none for any other.
 pub fn Puzzle.score(self, outline: Outline) -> Int? {

@@ -1,3 +1,4 @@
+import ./fit
 import ./grid { Point }
 import ./helpers { closed, covering, points }
 import ./outline { Band }
@@ -10,11 +11,12 @@ fn disc_under(shape: [(Int, Int)], x: Int, y: Int) -> Ink {
 
 // Discs on the square's top corners, and a decoy.
 fn clues() -> List<Clue> {
-  [
-    Clue { ink: disc_under(square, 4, 4) },
-    Clue { ink: disc_under(square, 12, 4) },
-    Clue { ink: disc_under([(14, 14), (0, 14), (14, 0)], 14, 14), is_decoy: true },
+  placements: List<Placement> = [
+    :disc(Point(4, 4), 15),
+    :disc(Point(12, 4), 15),
+    :decoy(Point(14, 14), 15, helpers.line(0, 14, 14, 0)),
   ]
+  placements.map(placed => fit.cut(placed, covering(square)))
 }
 
 fn outcome(pins: [(Int, Int)]) -> Outcome { judge(closed(pins), clues(), 5).outcome }

@@ -4,15 +4,15 @@ import ./cover { Cover }
 import ./grid { Point, Segment }
 import ./layout { Layout, every_edge_is_shown }
 import ./outline { Outline }
+import ./placement { smallest_radius }
 import ./puzzle { Puzzle }
 import ./stripe { Stripe }
 
 const attempts = 12
 const most_stripes = 4
 
-// Both are in tenths of a square.
+// This is in tenths of a square. Only a disc that's placed by hand is larger.
 const largest_radius = 18
-const smallest_radius = 8
 
 // The same shape and seed always give the same puzzle. It's none if the shape is so cramped that
 // some edge can't be given a clue.
@@ -45,7 +45,7 @@ fn notch_corners(edit layout: Layout, edit rng: Rng, bare_chance: F64) {
     for radius in reverse smallest_radius..=largest_radius {
       // Each disc leaves room for one as large at the next corner.
       is_greedy = corners.any(other => other != corner and other.is_within(2 * radius + 3, corner))
-      if not is_greedy and layout.add_disc(corner, radius) { break }
+      if not is_greedy and layout.add(:disc(corner, radius)) { break }
     }
   }
 }
@@ -56,7 +56,7 @@ fn slice_edges(edit layout: Layout, edit rng: Rng) {
     steps = edge.steps()
     (center, radius) = (steps[steps.size / 2].from, rng.between(12, 15))
     is_near_corner = corners.any(corner => corner.is_within(radius + 5, center))
-    if not is_near_corner and rng.chance(0.5) { _ = layout.add_disc(center, radius) }
+    if not is_near_corner and rng.chance(0.5) { _ = layout.add(:disc(center, radius)) }
   }
 }
 
@@ -65,9 +65,12 @@ fn add_stripes(edit layout: Layout, edit rng: Rng) {
   rng.shuffle(edit lines)
   for line in lines {
     if added.size == most_stripes { return }
-    stripe = Stripe.under(layout.cover, trimmed(line, layout.cover) else continue) catch _ { continue }
+    stripe = Stripe.under(layout.cover, trimmed(line, layout.cover) else continue) catch _ {
+      continue
+    }
+
     if added.any(other => inks_touch(stripe, other)) { continue }
-    if layout.add_stripe(stripe.line) { added.push(stripe) }
+    if layout.add(:stripe(stripe.line)) { added.push(stripe) }
   }
 }
 
@@ -100,8 +103,8 @@ fn add_decoys(edit layout: Layout, edit rng: Rng) {
     if wanted == 0 { return }
     center = Point(rng.between(1, grid.size - 1), rng.between(1, grid.size - 1))
     nearest = corners.sorted_by(corner => Segment(center, corner).length_squared())
-    facing = (nearest[0], nearest[rng.between(1, 2)])
-    if not grid.is_clear_turn(facing.0, center, facing.1) { continue }
-    if layout.add_decoy(center, rng.between(15, largest_radius), facing) { wanted -= 1 }
+    facing = Segment(nearest[0], nearest[rng.between(1, 2)])
+    if not grid.is_clear_turn(facing.from, center, facing.to) { continue }
+    if layout.add(:decoy(center, rng.between(15, largest_radius), facing)) { wanted -= 1 }
   }
 }

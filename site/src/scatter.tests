@@ -22,7 +22,7 @@ fn is_between(point: Point, a: Point, b: Point) -> Bool {
 // Looks at the finished puzzle, and shares nothing with Layout, or with the page's list of sides.
 fn model_shows_every_edge(made: Puzzle) -> Bool {
   var bites = List<Segment>(), breaks = Set<Point>()
-  for clue in made.clues.filter(clue => not clue.is_decoy) {
+  for clue in made.clues.filter(clue => not clue.is_decoy()) {
     match clue.ink {
       :disc(disc) => bites.extend(disc.bite)
       :stripe(stripe) => for gap in stripe.missing {

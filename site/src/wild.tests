@@ -7,7 +7,7 @@ test "an invented puzzle has the corners asked for, and only its decoys lie" (
   made = invent(seed, count)
   expect made.par() == count and 2 <= made.decoy_count() <= 3
   verdicts = judge(made.hidden, made.clues, made.allowance).verdicts
-  for index, clue in made.clues { expect (verdicts[index] == :contradicted) == clue.is_decoy }
+  for index, clue in made.clues { expect (verdicts[index] == :contradicted) == clue.is_decoy() }
 }
 
 test "a seed always gives the same puzzle, and the next gives another" {

@@ -10,7 +10,7 @@ test clues_left {
 
 test "the score knows the hidden shape however it's pinned, and praises a better one" {
   var layout = Layout(closed([(4, 4), (12, 4), (12, 12), (4, 12)]))
-  expect layout.add_disc(Point(4, 4), 15)
+  expect layout.add(:disc(Point(4, 4), 15))
   made = layout.finish()
   expect score(made, closed([(8, 4), (4, 4), (4, 12), (12, 12), (12, 4)]))
     == "You found it with 4 corners, which is par."
