@@ -9,10 +9,12 @@ import ./puzzle { Clue, Puzzle }
 pub type Layout {
   pub readonly hidden: Outline,
   pub readonly cover: Cover,
-  pub readonly clues: List<Clue> = [],
+  pub readonly clues: List<Clue>,
 }
 
-pub fn Layout.new(hidden: Outline) -> Layout { Layout { hidden, cover: Cover(hidden) } }
+pub fn Layout.new(hidden: Outline, clues: [Clue] = []) -> Layout {
+  Layout { hidden, cover: Cover(hidden), clues }
+}
 
 // Returns false if the clue doesn't fit.
 pub fn Layout.add(edit self, placed: Placement) -> Bool {
@@ -22,7 +24,7 @@ pub fn Layout.add(edit self, placed: Placement) -> Bool {
 }
 
 // A bite shows an edge's line, and so do two breaks in stripes.
-spec fn is_shown(edge: Segment, clues: [Clue]) -> Bool {
+pub spec fn is_shown(edge: Segment, clues: [Clue]) -> Bool {
   (any step: Segment {
     edge.has(step.from) and edge.has(step.to) and has_bite(clues, step)
   })
@@ -51,7 +53,15 @@ pub spec fn every_edge_is_shown(hidden: Outline, clues: [Clue]) -> Bool {
 
 // Whether the clues give away the line of every edge, so that the shape can be found by reasoning.
 pub fn Layout.shows_every_edge(self) -> Bool {
-  claim if result { every_edge_is_shown(@hidden, @clues) }
+  claim result == every_edge_is_shown(@hidden, @clues)
+
+  @unshown_edges().is_empty()
+}
+
+pub fn Layout.unshown_edges(self) -> List<Segment> {
+  claim every edge: Segment {
+    result.has(edge) == (@hidden.sides().has(edge) and not is_shown(edge, @clues))
+  }
 
   var bites = List<Segment>(), breaks = Set<Point>()
   for clue in @clues {
@@ -71,9 +81,9 @@ pub fn Layout.shows_every_edge(self) -> Bool {
     two_breaks_show(edge, breaks, @clues)
   }
 
-  @hidden.sides().all(edge => {
-    bites.any(step => edge.has(step.from) and edge.has(step.to))
-      or breaks.count(point => edge.has(point)) >= 2
+  @hidden.sides().filter(edge => {
+    not bites.any(step => edge.has(step.from) and edge.has(step.to))
+      and breaks.count(point => edge.has(point)) < 2
   })
 }
 

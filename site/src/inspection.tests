@@ -1,0 +1,54 @@
+import random
+import ./helpers { closed, decoy_at, disc_at, line, points, square, stripe_at }
+import ./outline { Band }
+import ./scatter
+
+fn flaw_of(shape: Outline, placements: [Placement]) -> Flaw? {
+  _ = plate_of(shape, placements) catch flaw { return flaw }
+  none
+}
+
+test "the edges that are listed are those with neither a bite nor two breaks" {
+  (top, right) = (line(4, 4, 12, 4), line(12, 4, 12, 12))
+  (bottom, left) = (line(12, 12, 4, 12), line(4, 12, 4, 4))
+  clues = [disc_at(4, 4), stripe_at(2, 8, 14, 8), stripe_at(2, 10, 14, 10), disc_at(8, 12)]
+  expect flaw_of(closed(square), []) == :unshown([top, right, bottom, left])
+  expect flaw_of(closed(square), clues[..each(1, 2)]) == :unshown([right, bottom])
+  expect flaw_of(closed(square), clues[..3]) == :unshown([bottom])
+  expect flaw_of(closed(square), clues) is none
+}
+
+test "a decoy whose bite is in line with an edge doesn't show it" {
+  clues = [disc_at(4, 12), disc_at(12, 12), decoy_at(14, 4, line(4, 4, 12, 12))]
+  expect flaw_of(closed(square), clues) == :unshown([line(4, 4, 12, 4)])
+}
+
+test "only the first flaw is given" {
+  clues = [disc_at(0, 0), disc_at(14, 8), stripe_at(1, 15, 15, 15)]
+  spike = [(2, 8), (14, 8), (14, 10)]
+  open = Outline.of(Band { pins: points(spike) }) else panic("it's tangled")
+  expect flaw_of(open, clues) == :still_open
+  expect flaw_of(closed(spike), clues) == :too_sharp([Point(2, 8)])
+  expect flaw_of(closed(square), clues) == :misplaced([
+    Misplaced { placed: clues[0], misfit: :overhang },
+    Misplaced { placed: clues[2], misfit: :no_gap },
+  ])
+}
+
+test "a clue that's there twice doesn't fit" {
+  clues = [disc_at(4, 4), disc_at(12, 12), stripe_at(2, 8, 14, 8)]
+  expect flaw_of(closed(square), clues + [clues[each(0, 2)]]) is some(:misplaced([_, _]))
+}
+
+test "whatever is scattered makes the same plate when it's placed by hand" {
+  set_time_limit(120s)
+  var rng = random.new(1), tried = 0
+  while tried < 200 {
+    pins = List.filled_by(rng.between(3, 8), _ => Point(rng.between(0, 16), rng.between(0, 16)))
+    shape = Outline.around(pins) else continue
+    if flaw_in_shape(shape) is not none { continue }
+    scattered = scatter.around(shape, tried) else continue
+    expect plate_of(shape, scattered.clues.map(clue => clue.placed)) == scattered
+    tried += 1
+  }
+}
