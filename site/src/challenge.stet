@@ -1,6 +1,9 @@
 // Finds the puzzle that an address names, along with the words that go with it.
 import time
+import ./design { Design }
+import ./inspection
 import ./layout { every_edge_is_shown }
+import ./names { Names }
 import ./outline { Outline }
 import ./plates
 import ./puzzle { Puzzle }
@@ -20,7 +23,7 @@ pub data Challenge {
   next_id: Text?,
 }
 
-// An id is a plate's number, a date, one such as "wild-7", or what `gift_id` gives.
+// An id is a plate's number, a date, one such as "wild-7", or what `gift_id` or `laid_id` gives.
 pub fn find(id: Str) -> Challenge? {
   // Only a plate that was laid out by hand may leave an edge to the player.
   claim if result is some(found) and id.parse_digits(10) is none {
@@ -30,6 +33,7 @@ pub fn find(id: Str) -> Challenge? {
   if time.Date.parse(id) is some(date) { return of_day(date) }
   if id.strip_prefix("wild-") is some(digits) { return in_the_wild(try digits.parse_digits(10)) }
   if id.strip_prefix("gift-") is some(code) { return from_friend(code) }
+  if id.strip_prefix("laid-") is some(code) { return laid_by_friend(code) }
   number = try id.parse_digits(10)
   if 1 <= number <= plates.all.size { by_hand(number) } else { none }
 }
@@ -94,14 +98,27 @@ fn from_friend(code: Str) -> Challenge? {
   (digits, word) = code.cut('-')
   (seed, shape) = (try digits.parse_digits(10), try spelling.parse(try word))
   if not shape.band.is_closed { return none }
+  homemade(gift_id(shape, seed), try scatter.around(shape, seed), Names {})
+}
+
+// This one holds every clue too, and leaves nothing to chance.
+pub fn laid_id(chosen: Design) -> Text { "laid-{chosen.code()}" }
+
+fn laid_by_friend(code: Str) -> Challenge? {
+  chosen = try Design.from_code(code)
+  made = inspection.plate_of(chosen.shape, chosen.placements) catch _ { return none }
+  homemade("laid-{code}", made, chosen.names)
+}
+
+fn homemade(id: Str, take made: Puzzle, given: Names) -> Challenge {
   Challenge {
-    id: gift_id(shape, seed),
+    id,
     series: "From a friend",
-    title: "Someone hid this",
+    title: if given.title.is_empty() { "Someone hid this" } else { given.title },
     lesson: "Stretch an outline that covers everything that’s missing, and none of the ink. Decoys needn’t be explained.",
-    phantom: "There it isn’t",
+    phantom: if given.phantom.is_empty() { "There it isn’t" } else { given.phantom },
     afterword: "It was never on the paper at all. Choose Make, and hide one for them in return.",
-    puzzle: try scatter.around(shape, seed),
+    puzzle: made,
     next_id: none,
   }
 }

@@ -99,6 +99,18 @@ test "a homemade address with hairline bites gives the clues that it always has"
   ]
 }
 
+test "an address that holds its clues gives the plate that it always has" {
+  id = "laid-ZWVtZW1tZW16Cm9jcGVlbW0gZWVwIGNpb2kgbW16CkbDvHIgWm_DqwpBIHdpbmRvdwo"
+  expect find(id) is some(found) and (found.title, found.phantom) == ("Für Zoë", "A window")
+  expect contents(id) == [
+    "4,4 12,4 12,12 4,12 within 5",
+    "decoy 14,2 r15 M9 3L14 2L13 7",
+    "real 4,4 r15 M4 6L4 5L4 4L5 4L6 4",
+    "real 12,12 r25 M12 9L12 10L12 11L12 12L11 12L10 12L9 12",
+    "real 2,8 14,8 broken at 4,8 12,8",
+  ]
+}
+
 fn gifts_fingerprint(word: Str) -> Text {
   fingerprint([0, 1, 2, 3, 77, Int.max_value()].map(seed => "gift-{seed}-{word}"))
 }

@@ -112,10 +112,10 @@ view Caption(challenge: Challenge, is_found: Bool) {
     <title>"{challenge.title} · The Shape That Isn’t There"</title>
     <p class="series">{challenge.series}</p>
     if is_found {
-      <h1>{challenge.phantom}</h1>
+      <h1 dir="auto">{challenge.phantom}</h1>
       <p class="lesson">{challenge.afterword}</p>
     } else {
-      <h1>{challenge.title}</h1>
+      <h1 dir="auto">{challenge.title}</h1>
       <p class="lesson">{challenge.lesson}</p>
     }
   </header>
