@@ -34,12 +34,12 @@ pub view Overlay(clues: [Clue], verdicts: [Verdict], band: Band) {
       }
     </g>
   }
-  for index, clue in clues key index { <Mark ink={clue.ink} verdict={verdicts[index]}/> }
+  for index, spot in paths.mark_spots(clues) key index {
+    <Mark ink={clues[index].ink} verdict={verdicts[index]} spot={spot}/>
+  }
 }
 
-view Mark(ink: Ink, verdict: Verdict) {
-  spot = paths.mark_spot(ink)
-
+view Mark(ink: Ink, verdict: Verdict, spot: paths.Spot) {
   <g
     class="mark {verdict.name}"
     transform="translate({spot.x} {spot.y})"

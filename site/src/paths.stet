@@ -5,7 +5,7 @@
 import ./disc { Disc }
 import ./grid { Point, Segment }
 import ./outline { Band }
-import ./puzzle { Ink }
+import ./puzzle { Clue, Ink }
 
 pub data Spot { x: F64, y: F64 }
 
@@ -50,8 +50,20 @@ pub fn of_disc(disc: Disc) -> Text {
   radius = radius_of(disc)
   (entry, exit) = bite_ends(disc) else return of_circle(disc.center, radius)
   inside = disc.bite[1..].map(step => "L{step.from.x} {step.from.y}").join("")
+  "M{entry.text()}{inside}L{exit.text()}{rim_back(disc, entry, exit)}Z"
+}
+
+fn rim_back(disc: Disc, entry: Spot, exit: Spot) -> Text {
+  arc = "A{radius_of(disc)} {radius_of(disc)} 0"
+
+  // A small shape may reach the rim at just one dot, and an arc from a spot to itself isn't drawn.
+  if (exit.x - entry.x).hypot(exit.y - entry.y) < 1e-6 {
+    opposite = Spot { x: F64(2 * disc.center.x) - exit.x, y: F64(2 * disc.center.y) - exit.y }
+    return "{arc} 0 0 {opposite.text()}{arc} 0 0 {entry.text()}"
+  }
+
   long_way = if is_on_left(disc.center, entry, exit) { 1 } else { 0 }
-  "M{entry.text()}{inside}L{exit.text()}A{radius} {radius} 0 {long_way} 0 {entry.text()}Z"
+  "{arc} {long_way} 0 {entry.text()}"
 }
 
 fn of_circle(center: Point, radius: F64) -> Text {
@@ -61,11 +73,24 @@ fn of_circle(center: Point, radius: F64) -> Text {
   "M{left.text()}{arc} {right.text()}{arc} {left.text()}Z"
 }
 
-// Where a clue's tick or cross goes: at the start of a stripe, or halfway round what's left of a
-// rim.
-pub fn mark_spot(ink: Ink) -> Spot {
+// Where each clue's tick or cross goes.
+pub fn mark_spots(clues: [Clue]) -> List<Spot> {
+  var taken = List<Spot>()
+  for clue in clues { taken.push(mark_spot(clue.ink, taken: taken)) }
+
+  taken
+}
+
+// It's halfway round what's left of a rim, or at the start of a stripe. Stripes can share an end,
+// and then a later one has its mark at its other end, or else along its first step.
+fn mark_spot(ink: Ink, taken: [Spot] = []) -> Spot {
   match ink {
-    :stripe(stripe) => Spot { x: F64(stripe.line.from.x), y: F64(stripe.line.from.y) }
+    :stripe(stripe) => {
+      ends = [stripe.line.from, stripe.line.to].map(end => Spot { x: F64(end.x), y: F64(end.y) })
+      step = stripe.inked[0]
+      middle = Spot { x: F64(step.from.x + step.to.x) / 2.0, y: F64(step.from.y + step.to.y) / 2.0 }
+      ends.first_where(end => not taken.has(end)) else middle
+    }
     :disc(disc) => {
       heading =
         bite_ends(disc).map(((entry, exit)) => (exit.y - entry.y).atan2(exit.x - entry.x)) else 0.0

@@ -1,6 +1,7 @@
 import random
 import ./cover { Cover }
-import ./helpers { covering, line, points }
+import ./fit
+import ./helpers { covering, line, points, square, stripe_at }
 import ./outline { Outline }
 
 fn drawn(shape: [(Int, Int)], x: Int, y: Int, radius: Int = 15) -> Text {
@@ -63,6 +64,20 @@ test "a disc's mark is on its rim, opposite the bite" {
   shape = covering([(8, 4), (12, 12), (4, 12)])
   spot = mark_spot(:disc(Disc.under(shape, Point(8, 4), 20)))
   expect spot.text() == "8 2"
+}
+
+test "a disc whose bite reaches the rim at one dot is drawn with its whole rim" {
+  expect drawn([(8, 8), (10, 8), (8, 9)], 8, 8, radius: 20)
+    == "M10 8L8 9L8 8L9 8L10 8A2 2 0 0 0 6 8A2 2 0 0 0 10 8Z"
+}
+
+test "stripes that share their ends don't hide each other's marks" {
+  stripes = [
+    stripe_at(2, 8, 14, 8), stripe_at(14, 14, 2, 2), stripe_at(2, 8, 14, 2),
+    stripe_at(2, 8, 14, 14),
+  ]
+  clues = stripes.map(placed => fit.cut(placed, covering(square)))
+  expect mark_spots(clues).map(spot => spot.text()) == ["2 8", "14 14", "14 2", "3 8.5"]
 }
 
 test "the pen lifts only at a gap" {
