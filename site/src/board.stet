@@ -87,7 +87,7 @@ pub view Board(
 fn aimed_at(event: PointerEvent, editor: Editor) -> Point {
   scale = F64(figure.paper_size) / event.width
   (x, y) = (event.x * scale - F64(figure.margin), event.y * scale - F64(figure.margin))
-  nearest_pin = editor.outline.band.pins.min_by(pin => distance(pin, x, y))
+  nearest_pin = editor.draft.outline.band.pins.min_by(pin => distance(pin, x, y))
   if event.touch and nearest_pin is some(pin) and distance(pin, x, y) < finger_reach { return pin }
   grid.nearest_point(x, y)
 }

@@ -19,12 +19,12 @@ pub const commands: List<Command<Shortcut>> = [
 pub view Desk(edit editor: Editor, draft_id: Str, is_locked: Bool = false, children: view()) {
   var listener = shortcuts.Listener()
 
-  live draft = progress.draft(draft_id)
+  live draft = progress.draft_of(draft_id)
 
   task keep_draft {
-    restart on @editor.outline
+    restart on @editor.draft
 
-    progress.keep_draft(draft_id, @editor.outline)
+    progress.keep_draft(draft_id, @editor.draft)
   }
 
   // Another tab may change the draft, and the next change here has to build on that.
@@ -84,7 +84,7 @@ pub view Tools(edit editor: Editor) {
     <button disabled={@editor.selected is none} on.click={@editor.remove_selected()}>
       <Icon name={icons.pin_off}/>"Unpin"
     </button>
-    <button disabled={@editor.outline.band.pins.is_empty()} on.click={@editor.clear()}>
+    <button disabled={not @editor.can_clear()} on.click={@editor.clear()}>
       <Icon name={icons.eraser}/>"Clear"
     </button>
   </div>

@@ -1,33 +1,38 @@
-// An outline that's being worked on, with the gesture in progress and the steps to undo. The mouse,
+// A draft that's being worked on, with the gesture in progress and the steps to undo. The mouse,
 // a finger and the keyboard all come down to `point_to`, `press` and `release`.
 import extra/undo
+import ./draft { Draft }
 import ./grid { Point }
 import ./outline { Band, Outline }
 import ./stretch { Grip }
 
 pub type Editor {
-  pub readonly outline: Outline,
+  pub readonly draft: Draft,
   pub readonly cursor: Point = Point(grid.size / 2, grid.size / 2),
   pub readonly grip: Grip? = none,
   // The pin that `remove_selected` would take out.
   pub readonly selected: Point? = none,
   // The last thing that the player tried, if it was turned down.
   pub readonly refused: Band? = none,
-  history: undo.History<Outline> = undo.History<Outline>.new(),
+  history: undo.History<Draft> = undo.History<Draft>.new(),
 }
 
-pub fn Editor.new(outline: Outline) -> Editor { Editor { outline } }
+pub fn Editor.new(start: Draft) -> Editor { Editor { draft: start } }
 
 // The band as it would be if the player let go now.
 pub fn Editor.preview(self) -> Band {
-  if @grip is some(grip) { stretch.pulled(@outline.band, grip, @cursor) } else { @outline.band }
+  if @grip is some(grip) {
+    stretch.pulled(@draft.outline.band, grip, @cursor)
+  } else {
+    @draft.outline.band
+  }
 }
 
 pub fn Editor.point_to(edit self, point: Point) { @cursor = point }
 
 pub fn Editor.press(edit self) {
   @cancel()
-  @grip = stretch.grip_at(@outline.band, @cursor)
+  @grip = stretch.grip_at(@draft.outline.band, @cursor)
 }
 
 pub fn Editor.release(edit self) {
@@ -42,12 +47,12 @@ pub fn Editor.cancel(edit self) {
   @refused = none
 }
 
-// Every change to the outline but Undo and Redo comes through here.
+// Every gesture that changes the outline comes through here.
 fn Editor.propose(edit self, band: Band) {
   claim if Outline.of(band) is none {
-    @outline == old @outline and @refused == band
+    @draft == old @draft and @refused == band
   } else {
-    @outline.band == band and @refused is none
+    @draft.outline.band == band and @refused is none
   }
 
   @cancel()
@@ -56,11 +61,17 @@ fn Editor.propose(edit self, band: Band) {
     return
   }
 
-  if accepted != @outline { @history.record(replace(edit @outline, accepted)) }
+  @step_to(Draft { ..@draft, outline: accepted })
+}
+
+// Every change but Undo and Redo comes through here.
+fn Editor.step_to(edit self, take next: Draft) {
+  @cancel()
+  if next != @draft { @history.record(replace(edit @draft, next)) }
 }
 
 fn Editor.select_at_cursor(edit self) {
-  @selected = if @outline.band.pins.has(@cursor) { @cursor } else { none }
+  @selected = if @draft.outline.band.pins.has(@cursor) { @cursor } else { none }
 }
 
 // An arrow key.
@@ -77,20 +88,25 @@ pub fn Editor.toggle(edit self) {
 }
 
 pub fn Editor.remove_selected(edit self) {
-  index = @outline.band.pins.find(@selected else return) else return
-  @propose(stretch.without_pin(@outline.band, index))
+  index = @draft.outline.band.pins.find(@selected else return) else return
+  @propose(stretch.without_pin(@draft.outline.band, index))
 
   // That lets Backspace take an open band back one pin after another.
-  if not @outline.band.is_closed and @refused is none { @selected = @outline.band.pins.last() }
+  if not @draft.outline.band.is_closed and @refused is none {
+    @selected = @draft.outline.band.pins.last()
+  }
 }
 
-pub fn Editor.clear(edit self) { @propose(Band {}) }
+pub fn Editor.clear(edit self) { @step_to(@draft.cleared()) }
+pub fn Editor.can_clear(self) -> Bool { @draft != @draft.cleared() }
+
+pub fn Editor.scatter_again(edit self) { @step_to(@draft.scattered_again()) }
 
 // Takes in a change that was made elsewhere, as a step that can be undone.
-pub fn Editor.catch_up(edit self, latest: Outline) {
-  claim @outline == latest
+pub fn Editor.catch_up(edit self, latest: Draft) {
+  claim @draft == latest
 
-  if latest != @outline { @propose(latest.band) }
+  if latest != @draft { @step_to(latest) }
 }
 
 pub fn Editor.can_undo(self) -> Bool { @history.can_undo() }
@@ -98,10 +114,10 @@ pub fn Editor.can_redo(self) -> Bool { @history.can_redo() }
 
 pub fn Editor.undo(edit self) {
   @cancel()
-  @history.undo(edit @outline)
+  @history.undo(edit @draft)
 }
 
 pub fn Editor.redo(edit self) {
   @cancel()
-  @history.redo(edit @outline)
+  @history.redo(edit @draft)
 }

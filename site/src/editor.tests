@@ -10,36 +10,36 @@ fn drag(edit editor: Editor, from: (Int, Int), to: (Int, Int)) {
 }
 
 fn tapped(pairs: [(Int, Int)]) -> Editor {
-  var editor = Editor(Outline())
+  var editor = Editor(Draft {})
   for pair in pairs { drag(edit editor, pair, pair) }
 
   editor
 }
 
 fn square_after(from: (Int, Int), to: (Int, Int)) -> Outline {
-  var editor = Editor(closed(square))
+  var editor = Editor(Draft { outline: closed(square) })
   drag(edit editor, from, to)
-  editor.outline
+  editor.draft.outline
 }
 
 test "tapping the first pin again closes the outline" {
-  expect not tapped(square).outline.band.is_closed
-  expect tapped(square + [(4, 4)]).outline == closed(square)
+  expect not tapped(square).draft.outline.band.is_closed
+  expect tapped(square + [(4, 4)]).draft.outline == closed(square)
 }
 
 test "tapping twice does no more than tapping once" {
   var editor = tapped((square + [(4, 4)]).flat_map(pair => [pair, pair]))
-  expect editor.outline == closed(square)
+  expect editor.draft.outline == closed(square)
   editor.undo()
-  expect editor.outline.band == Band { pins: points(square) }
+  expect editor.draft.outline.band == Band { pins: points(square) }
 }
 
 test "an outline can be drawn in strokes" {
-  var editor = Editor(Outline())
+  var editor = Editor(Draft {})
   drag(edit editor, (1, 1), (9, 1))
   drag(edit editor, (9, 1), (5, 5))
   drag(edit editor, (5, 5), (1, 1))
-  expect editor.outline == closed([(1, 1), (9, 1), (5, 5)])
+  expect editor.draft.outline == closed([(1, 1), (9, 1), (5, 5)])
 }
 
 test "a pin moves, or merges with the neighbor that it's dropped on" {
@@ -51,15 +51,15 @@ test "a pin moves, or merges with the neighbor that it's dropped on" {
 test "the first pin of an open outline moves when it's dragged" {
   var editor = tapped(square)
   drag(edit editor, (4, 4), (3, 5))
-  expect editor.outline.band == Band { pins: points([(3, 5), (12, 4), (12, 12), (4, 12)]) }
+  expect editor.draft.outline.band == Band { pins: points([(3, 5), (12, 4), (12, 12), (4, 12)]) }
 }
 
 test "either end of an open outline merges with the neighbor that it's dropped on" {
   var editor = tapped(square)
   drag(edit editor, (4, 12), (12, 12))
-  expect editor.outline.band == Band { pins: points(square[..3]) }
+  expect editor.draft.outline.band == Band { pins: points(square[..3]) }
   drag(edit editor, (4, 4), (12, 4))
-  expect editor.outline.band == Band { pins: points(square[1..3]) }
+  expect editor.draft.outline.band == Band { pins: points(square[1..3]) }
 }
 
 test "a new pin is pulled from the nearest edge" {
@@ -75,16 +75,16 @@ test "a move that would touch or cross is refused" {
 
 test "taking out a pin is refused if the shortcut would cross" {
   notched = [(0, 0), (8, 0), (8, 8), (6, 2), (0, 8)]
-  var editor = Editor(closed(notched))
+  var editor = Editor(Draft { outline: closed(notched) })
   drag(edit editor, (8, 0), (8, 0))
   editor.remove_selected()
-  expect editor.outline == closed(notched) and editor.refused is not none
+  expect editor.draft.outline == closed(notched) and editor.refused is not none
 }
 
 test "a triangle that loses a pin falls open" {
   var editor = tapped([(1, 1), (9, 1), (5, 5), (1, 1)])
   editor.remove_selected()
-  expect editor.outline.band == Band { pins: points([(9, 1), (5, 5)]) }
+  expect editor.draft.outline.band == Band { pins: points([(9, 1), (5, 5)]) }
 }
 
 type Small = Int where 0 <= it <= 3
@@ -115,16 +115,16 @@ fn take_step(edit editor: Editor, step: Step) {
 }
 
 test "in any order of steps, each change can be undone" (steps: List<Step>) {
-  var editor = Editor(closed([(0, 0), (3, 0), (3, 3), (0, 3)]))
+  var editor = Editor(Draft { outline: closed([(0, 0), (3, 0), (3, 3), (0, 3)]) })
   for step in steps {
-    before = editor.outline
+    before = editor.draft.outline
     take_step(edit editor, step)
-    expect (editor.preview().pins.size - editor.outline.band.pins.size).abs() <= 2
-    if editor.selected is some(pin) { expect editor.outline.band.pins.has(pin) }
-    if step != :undo and editor.outline != before {
+    expect (editor.preview().pins.size - editor.draft.outline.band.pins.size).abs() <= 2
+    if editor.selected is some(pin) { expect editor.draft.outline.band.pins.has(pin) }
+    if step != :undo and editor.draft.outline != before {
       var undone = copy editor
       undone.undo()
-      expect undone.outline == before
+      expect undone.draft.outline == before
     }
   }
 }

@@ -12,14 +12,12 @@ import ./progress
 import ./puzzle { Puzzle }
 import ./wording
 
-const draft_id = "maker"
-
 pub view Maker() {
-  var editor = Editor(progress.draft(draft_id))
+  var editor = Editor(progress.draft_of(progress.maker_id))
 
-  live offer = offer_for(@editor.outline, progress.maker_seed())
+  live offer = offer_for(@editor.draft.outline, @editor.draft.seed)
 
-  <Desk editor={edit @editor} draft_id={draft_id}>
+  <Desk editor={edit @editor} draft_id={progress.maker_id}>
     <header>
       <title>"Make a plate · The Shape That Isn’t There"</title>
       <p class="series">"Make a plate"</p>
@@ -38,10 +36,10 @@ pub view Maker() {
       }
     </Board>
     <section aria-label="Your plate">
-      <Status editor={@editor} text={status(@offer, @editor.outline.band.pins.size)}/>
+      <Status editor={@editor} text={status(@offer, @editor.draft.outline.band.pins.size)}/>
       <Tools editor={edit @editor}/>
       if @offer is :cramped | :link(_) {
-        <button on.click={progress.scatter_again()}>
+        <button on.click={@editor.scatter_again()}>
           <Icon name={icons.shuffle}/>"Scatter again"
         </button>
       }

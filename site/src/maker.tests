@@ -135,6 +135,18 @@ test "the clues that were chosen are still there after a reload" {
   expect tab.attribute("Try it yourself", "href") == "?plate=gift-2-icnhnododhz"
 }
 
+test "Scatter again is a step to undo, in each tab" {
+  (tab, other) = (open_tab("/?show=maker"), open_tab("/?show=maker"))
+  enclose(tab, house)
+  tab.click("Scatter again")
+  expect link_on(other) == "?plate=gift-2-icnhnododhz"
+  undoer = each(tab, other)
+  undoer.click("Undo")
+  expect link_on(tab) == "?plate=gift-1-icnhnododhz" and link_on(other) == link_on(tab)
+  undoer.click("Redo")
+  expect link_on(tab) == "?plate=gift-2-icnhnododhz" and link_on(other) == link_on(tab)
+}
+
 fn plate_on(tab: BrowserTab) -> List<Text> {
   [band(tab), gestures.status(tab), link_on(tab) else "no link"] + previewed_discs(tab)
 }

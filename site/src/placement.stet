@@ -19,3 +19,32 @@ pub fn Placement.circle(self) -> (Point, Radius)? {
     :stripe(_) => none
   }
 }
+
+// The same clue, with its pair of dots in reading order.
+pub fn Placement.tidied(self) -> Placement {
+  match self {
+    :disc(_, _) => self
+    :decoy(center, radius, facing) => :decoy(center, radius, downward(facing))
+    :stripe(line) => :stripe(downward(line))
+  }
+}
+
+fn downward(pair: Segment) -> Segment {
+  if (pair.from.y, pair.from.x) <= (pair.to.y, pair.to.x) { pair } else { pair.reversed() }
+}
+
+// The same clues give the same list, whichever came first and whichever way each was drawn.
+pub fn in_order(placements: [Placement]) -> List<Placement> {
+  placements.map(placed => placed.tidied()).sorted_by(rank)
+}
+
+// No two placements have the same rank.
+fn rank(placed: Placement) -> (Int, Int, Int, Int, Int) {
+  match placed {
+    :disc(center, radius) => (0, number_of(center), radius, 0, 0)
+    :decoy(center, radius, facing) => (1, number_of(center), radius, number_of(facing.from), number_of(facing.to))
+    :stripe(line) => (2, 0, 0, number_of(line.from), number_of(line.to))
+  }
+}
+
+fn number_of(dot: Point) -> Int { dot.y * (grid.size + 1) + dot.x }

@@ -21,7 +21,7 @@ type Phase = drawing | marked | erased
 const time_to_read_marks = 1400ms
 
 pub view Play(challenge: Challenge) {
-  var editor = Editor(progress.draft(challenge.id))
+  var editor = Editor(progress.draft_of(challenge.id))
   var phase = Phase.drawing
   var viewing = Viewing.alone
   var hints_taken = 0
@@ -29,9 +29,9 @@ pub view Play(challenge: Challenge) {
   live puzzle = challenge.puzzle
 
   // The marks follow a pin while it's being dragged, but only letting go can win.
-  live shown = Outline.of(@editor.preview()) else @editor.outline
+  live shown = Outline.of(@editor.preview()) else @editor.draft.outline
   live judgment = judge(@shown, @puzzle.clues, @puzzle.allowance)
-  live score = @puzzle.score(@editor.outline)
+  live score = @puzzle.score(@editor.draft.outline)
 
   // Another tab can undo a win, and `notice_win` only hears of that after the screen is drawn.
   live is_erased = @phase == :erased and @score is not none

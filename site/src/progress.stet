@@ -1,6 +1,7 @@
 // What the browser remembers between visits.
 import json { Json }
 import storage
+import ./draft { Draft }
 import ./outline { Outline }
 import ./plates
 import ./spelling
@@ -10,6 +11,7 @@ data Progress {
   fewest_corners: Map<Text, Int> = Map(),
   drafts: Map<Text, Text> = Map(),
   maker_seed: Int = 1,
+  maker_clues: Text? = none,
 }
 
 Progress is Json
@@ -22,19 +24,26 @@ pub fn record_win(id: Str, corners: Int) {
   @saved.change(it => it.fewest_corners[id] = min(corners, it.fewest_corners.get(id) else corners))
 }
 
-pub fn draft(id: Str) -> Outline {
-  word = @saved.value.drafts.get(id) else return Outline()
-  spelling.parse(word) else Outline()
+// The maker's outline is kept among the players', under this id.
+pub const maker_id = "maker"
+
+pub fn draft_of(id: Str) -> Draft {
+  drawn = spelling.parse(@saved.value.drafts.get(id) else "") else Outline()
+  if id != maker_id { return Draft { outline: drawn } }
+  by_hand = if @saved.value.maker_clues is some(words) { spelling.parse_clues(words) } else { none }
+  Draft { outline: drawn, seed: @saved.value.maker_seed, by_hand }
 }
 
-pub fn keep_draft(id: Str, outline: Outline) {
-  if outline != draft(id) { @saved.change(it => it.drafts[id] = spelling.spell(outline)) }
+// It's saved in one piece, so that another tab sees one step.
+pub fn keep_draft(id: Str, latest: Draft) {
+  if latest == draft_of(id) { return }
+  @saved.change(it => {
+    it.drafts[id] = spelling.spell(latest.outline)
+    if id != maker_id { return }
+    it.maker_seed = latest.seed
+    it.maker_clues = latest.by_hand.map(placements => spelling.spell_clues(placements))
+  })
 }
-
-// This picks the clues for the shape that's being hidden.
-pub fn maker_seed() -> Int { @saved.value.maker_seed }
-
-pub fn scatter_again() { @saved.change(it => it.maker_seed += 1) }
 
 // The first plate that hasn't been solved. The endless ones come after those laid out by hand.
 pub fn next_plate() -> Text {

@@ -1,0 +1,27 @@
+// All that one step of Undo brings back. A player's draft is only an outline, and an author's has
+// clues too.
+import ./inspection
+import ./outline { Outline }
+import ./placement { Placement, in_order }
+import ./scatter
+
+pub data Draft {
+  outline: Outline = Outline(),
+  // This picks the clues for as long as they're scattered.
+  seed: Int = 1,
+  // It's none until a clue is edited.
+  by_hand: List<Placement>? = none,
+}
+
+// The clues that the author sees, and can edit.
+pub fn Draft.placements(self) -> List<Placement> { in_order(@by_hand else @scattered()) }
+
+fn Draft.scattered(self) -> List<Placement> {
+  if inspection.flaw_in_shape(@outline) is not none { return [] }
+  made = scatter.around(@outline, @seed) else return []
+  made.clues.map(clue => clue.placed)
+}
+
+pub fn Draft.scattered_again(self) -> Draft { Draft { outline: @outline, seed: @seed + 1 } }
+
+pub fn Draft.cleared(self) -> Draft { Draft { seed: @seed } }
