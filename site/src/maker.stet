@@ -4,18 +4,22 @@ import icons { Icon }
 import widgets/toasts
 import ./board { Board }
 import ./desk { Desk, Status, Tools }
+import ./draft { Draft }
 import ./editor { Editor }
-import ./figure { Dots, Printed }
-import ./grid { Point }
+import ./figure { Dots }
+import ./names { Names }
 import ./offer { Offer, offer_for }
 import ./progress
 import ./puzzle { Puzzle }
+import ./sketch { FlawMarks, Sketch }
 import ./wording
 
 pub view Maker() {
   var editor = Editor(progress.draft_of(progress.maker_id))
 
-  live offer = offer_for(@editor.draft.outline, @editor.draft.seed)
+  live work = @editor.draft
+  live placements = @work.placements()
+  live offer = offer_for(@work, Names {})
 
   <Desk editor={edit @editor} draft_id={progress.maker_id}>
     <header>
@@ -28,17 +32,13 @@ pub view Maker() {
     </header>
     <Board editor={edit @editor}>
       <Dots/>
-      if @offer is :link(gift) {
-        for index, clue in gift.puzzle.clues key index { <Printed ink={clue.ink}/> }
-      }
-      if @offer is :too_sharp(corners) {
-        for index, corner in corners key index { <SharpMark corner={corner}/> }
-      }
+      <Sketch placements={@placements} shape={@work.outline}/>
+      if @offer is :flawed(flaw) { <FlawMarks flaw={flaw}/> }
     </Board>
     <section aria-label="Your plate">
-      <Status editor={@editor} text={status(@offer, @editor.draft.outline.band.pins.size)}/>
+      <Status editor={@editor} text={status(@offer, @work)}/>
       <Tools editor={edit @editor}/>
-      if @offer is :cramped | :link(_) {
+      if @offer is not :flawed(:still_open | :too_sharp(_)) {
         <button on.click={@editor.scatter_again()}>
           <Icon name={icons.shuffle}/>"Scatter again"
         </button>
@@ -53,23 +53,19 @@ pub view Maker() {
   </Desk>
 }
 
-view SharpMark(corner: Point) {
-  <circle
-    class="too-sharp"
-    cx={corner.x}
-    cy={corner.y}
-    r="0.65"
-    role="img"
-    aria-label="Too sharp at {wording.place(corner)}"
-  />
-}
-
-fn status(offer: Offer, pin_count: Int) -> Text {
+fn status(offer: Offer, work: Draft) -> Text {
   match offer {
-    :still_open => wording.next_step(pin_count)
-    :too_sharp([_]) => "The marked corner is too sharp to see. Widen it."
-    :too_sharp(_) => "The marked corners are too sharp to see. Widen them."
-    :cramped => "Some edge has no room for a clue. Spread the corners, and keep off the rim."
+    :flawed(:still_open) => wording.next_step(work.outline.band.pins.size)
+    :flawed(:too_sharp([_])) => "The marked corner is too sharp to see. Widen it."
+    :flawed(:too_sharp(_)) => "The marked corners are too sharp to see. Widen them."
+    :flawed(:misplaced([clue])) => "The marked clue no longer fits: {clue.misfit.reason}"
+    :flawed(:misplaced(_)) => "The marked clues no longer fit. Mend or remove them."
+    :flawed(:unshown(_)) if work.by_hand is none =>
+      "Some edge has no room for a clue. Spread the corners, or place clues by hand."
+    :flawed(:unshown([_])) =>
+      "No clue shows the marked edge. Give it a bite, or two breaks in stripes."
+    :flawed(:unshown(_)) =>
+      "No clue shows the marked edges. Give each a bite, or two breaks in stripes."
     :link(gift) => summary(gift.puzzle)
   }
 }

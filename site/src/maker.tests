@@ -1,5 +1,5 @@
 import test_tabs { BrowserTab, css, open_blank_tab, open_tab, wait }
-import ./gestures { band, board, drag, enclose, pin }
+import ./gestures { band, board, drag, enclose, link_on, pin }
 
 with test_tabs
 
@@ -57,10 +57,6 @@ fn marks(tab: BrowserTab) -> List<Text> {
     mark = css(":nth-child({index + 1} of .too-sharp)")
     ["cx", "cy"].filter_map(name => tab.attribute(mark, name)).join(",")
   })
-}
-
-fn link_on(tab: BrowserTab) -> Text? {
-  if tab.is_visible("Try it yourself") { tab.attribute("Try it yourself", "href") } else { none }
 }
 
 test "a sliver is turned down once it's closed, with a mark on each sharp corner" {

@@ -1,10 +1,15 @@
 import random
-import ./helpers { closed, points }
+import ./grid { Point }
+import ./helpers { closed, disc_at, points, square }
+import ./outline { Outline }
+
+fn scatter_offer(shape: Outline) -> Offer { offer_for(Draft { outline: shape }, Names {}) }
 
 test "the grid's nearest angles to 10 degrees fall on either side of the limit" {
   // 9.992
-  expect offer_for(closed([(0, 0), (16, 13), (13, 15)]), 1) == :too_sharp(points([(0, 0)]))
-  expect offer_for(closed([(2, 2), (12, 9), (11, 11)]), 1) is :link(_)  // 10.008
+  expect scatter_offer(closed([(0, 0), (16, 13), (13, 15)]))
+    == :flawed(:too_sharp(points([(0, 0)])))
+  expect scatter_offer(closed([(2, 2), (12, 9), (11, 11)])) is :link(_)  // 10.008
 }
 
 // This goes by the law of cosines, where the code and its claims go by slopes.
@@ -28,13 +33,38 @@ test "a shape is turned down for just the corners that measure under 10 degrees"
     }
 
     if sharp.is_empty() {
-      expect offer_for(shape, 1) is :cramped | :link(_)
+      expect scatter_offer(shape) is :flawed(:unshown(_)) | :link(_)
+      expect plate_from(Draft { outline: shape }) == challenge.find(challenge.gift_id(shape, 1))
       other_shapes += 1
     } else {
-      expect offer_for(shape, 1) == :too_sharp(sharp)
+      expect scatter_offer(shape) == :flawed(:too_sharp(sharp))
       sharp_shapes += 1
     }
   }
 
   expect sharp_shapes > 50 and other_shapes > 50
+}
+
+fn plate_from(work: Draft, given: Names = Names {}) -> Challenge? {
+  if offer_for(work, given) is :link(gift) { gift } else { none }
+}
+
+test "a scatter keeps its old link until it's named or edited, and its clues after that" {
+  work = Draft { outline: closed(square) }
+  plain = plate_from(work, given: Names(" ", "")) else panic("there's no link")
+  expect plain.id == "gift-1-eememmemz"
+  changed = each(
+    plate_from(work, given: Names("A title", "")),
+    plate_from(work, given: Names("", "A phantom")),
+    plate_from(Draft { ..work, by_hand: work.placements() }),
+  )
+  expect changed is some(gift)
+    and gift.id.starts_with("laid-")
+    and gift.puzzle.clues.map(clue => (clue.ink, clue.is_decoy()))
+      == plain.puzzle.clues.map(clue => (clue.ink, clue.is_decoy()))
+}
+
+test "the seed has no say in a link to clues that were placed by hand" {
+  work = Draft { outline: closed(square), by_hand: [disc_at(4, 4), disc_at(12, 12)] }
+  expect plate_from(work) is not none and plate_from(Draft { ..work, seed: 7 }) == plate_from(work)
 }

@@ -5,6 +5,7 @@
 import ./disc { Disc }
 import ./grid { Point, Segment }
 import ./outline { Band }
+import ./placement { Placement }
 import ./puzzle { Clue, Ink }
 
 pub data Spot { x: F64, y: F64 }
@@ -64,6 +65,14 @@ fn rim_back(disc: Disc, entry: Spot, exit: Spot) -> Text {
 
   long_way = if is_on_left(disc.center, entry, exit) { 1 } else { 0 }
   "{arc} {long_way} 0 {entry.text()}"
+}
+
+// A clue with nothing missing.
+pub fn of_placement(placed: Placement) -> Text {
+  match placed {
+    :disc(center, radius) | :decoy(center, radius, _) => of_circle(center, F64(radius) / 10.0)
+    :stripe(line) => of_segments([line])
+  }
 }
 
 fn of_circle(center: Point, radius: F64) -> Text {

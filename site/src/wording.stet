@@ -1,8 +1,9 @@
 // The sentences that tell a player where they stand.
 import ./cover { Cover }
 import ./editor { Editor }
-import ./grid { Point }
+import ./grid { Point, Segment }
 import ./outline { Outline }
+import ./placement { Placement }
 import ./puzzle { Ink, Judgment, Puzzle }
 
 // Says why the move that's being held, or was just made, isn't allowed.
@@ -73,5 +74,16 @@ pub fn describe(ink: Ink) -> Text {
     :stripe(stripe) => "Stripe broken at {stripe.breaks().map(place).join(" and ")}"
   }
 }
+
+// A clue as its author knows it. A player mustn't be told this, since it names decoys.
+pub fn name(placed: Placement) -> Text {
+  match placed {
+    :disc(center, _) => "The disc at {place(center)}"
+    :decoy(center, _, _) => "The decoy at {place(center)}"
+    :stripe(line) => "The stripe {span(line)}"
+  }
+}
+
+pub fn span(line: Segment) -> Text { "from {place(line.from)} to {place(line.to)}" }
 
 pub fn place(point: Point) -> Text { "({point.x}, {point.y})" }

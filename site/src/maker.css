@@ -1,5 +1,0 @@
-.too-sharp {
-  fill: var(--wrong-tint);
-  stroke: var(--wrong);
-  stroke-width: 0.1;
-}

@@ -1,0 +1,70 @@
+// Draws a plate as its author sees it, with its decoys named and its flaws marked.
+import ./cover { Cover }
+import ./figure { Printed }
+import ./fit
+import ./grid { Point }
+import ./inspection { Flaw }
+import ./outline { Outline }
+import ./paths
+import ./placement { Placement }
+import ./puzzle { Ink }
+import ./wording
+
+pub view Sketch(placements: [Placement], shape: Outline) {
+  live covered: Cover? = if shape.band.is_closed { Cover(shape) } else { none }
+
+  for index, placed in placements key index {
+    if ink_of(placed, @covered) is some(ink) {
+      <Printed ink={ink}/>
+    } else {
+      <Trace placed={placed} class="uncut"/>
+    }
+  }
+  for index, placed in placements key index {
+    if placed is :decoy(center, _, _) {
+      <text class="decoy-tag" x={center.x} y={center.y}>"decoy"</text>
+    }
+  }
+}
+
+// A clue can't be cut while the outline is open, or if it doesn't fit.
+fn ink_of(placed: Placement, covered: Cover?) -> Ink? {
+  (fit.cut(placed, try covered) catch _ { return none }).ink
+}
+
+// The whole of a disc's rim, or of a stripe's line.
+pub view Trace(placed: Placement, ...path) {<path d={paths.of_placement(placed)} .../>}
+
+pub view FlawMarks(flaw: Flaw) {
+  match flaw {
+    :still_open => {}
+    :too_sharp(corners) => for index, corner in corners key index { <SharpMark corner={corner}/> }
+    :misplaced(clues) => for index, clue in clues key index {
+      <Trace
+        placed={clue.placed}
+        class="misfit"
+        role="img"
+        aria-label="{wording.name(clue.placed)} doesn’t fit: {clue.misfit.reason}"
+      />
+    }
+    :unshown(edges) => for index, edge in edges key index {
+      <path
+        class="unshown"
+        d={paths.of_segments([edge])}
+        role="img"
+        aria-label="No clue shows the edge {wording.span(edge)}"
+      />
+    }
+  }
+}
+
+view SharpMark(corner: Point) {
+  <circle
+    class="too-sharp"
+    cx={corner.x}
+    cy={corner.y}
+    r="0.65"
+    role="img"
+    aria-label="Too sharp at {wording.place(corner)}"
+  />
+}
