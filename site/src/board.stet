@@ -42,7 +42,7 @@ pub view Board(
   fn lose_focus() {
     @is_aiming = false
     @pointer = none
-    if @editor.grip is not none { @editor.cancel() }
+    @editor.put_back()
   }
 
   fn press_key(event: KeyEvent) {
@@ -67,7 +67,7 @@ pub view Board(
       class.erased={is_erased}
       viewBox={figure.view_box}
       role="application"
-      aria-label="The plate. The arrow keys move over its grid, and Enter pins a corner."
+      aria-label="The plate. The arrow keys move over its grid, and Enter {if @editor.clues is none { "pins a corner" } else { "picks a dot" }}."
       tabindex="0"
       on.pointerdown={press(event)}
       on.pointermove={move(event)}
@@ -88,6 +88,7 @@ fn aimed_at(event: PointerEvent, editor: Editor) -> Point {
   scale = F64(figure.paper_size) / event.width
   (x, y) = (event.x * scale - F64(figure.margin), event.y * scale - F64(figure.margin))
   nearest_pin = editor.draft.outline.band.pins.min_by(pin => distance(pin, x, y))
+  if editor.clues is not none { return grid.nearest_point(x, y) }
   if event.touch and nearest_pin is some(pin) and distance(pin, x, y) < finger_reach { return pin }
   grid.nearest_point(x, y)
 }

@@ -11,9 +11,9 @@ pub type Shortcut = undo | redo | remove | backspace | cancel
 pub const commands: List<Command<Shortcut>> = [
   Command { id: :undo, label: "Undo", keys: "mod+z" },
   Command { id: :redo, label: "Redo", keys: "mod+shift+z" },
-  Command { id: :remove, label: "Remove the selected pin", keys: "delete" },
-  Command { id: :backspace, label: "Remove the selected pin", keys: "backspace" },
-  Command { id: :cancel, label: "Put back the pin you’re holding", keys: "escape" },
+  Command { id: :remove, label: "Remove the selected pin or clue", keys: "delete" },
+  Command { id: :backspace, label: "Remove the selected pin or clue", keys: "backspace" },
+  Command { id: :cancel, label: "Put back what you’re holding", keys: "escape" },
 ]
 
 pub view Desk(edit editor: Editor, draft_id: Str, is_locked: Bool = false, children: view()) {
@@ -81,8 +81,12 @@ pub view Tools(edit editor: Editor) {
     <button disabled={not @editor.can_redo()} on.click={@editor.redo()}>
       <Icon name={icons.redo_2}/>"Redo"
     </button>
-    <button disabled={@editor.selected is none} on.click={@editor.remove_selected()}>
-      <Icon name={icons.pin_off}/>"Unpin"
+    <button disabled={not @editor.has_selection()} on.click={@editor.remove_selected()}>
+      if @editor.clues is none {
+        <Icon name={icons.pin_off}/>"Unpin"
+      } else {
+        <Icon name={icons.circle_off}/>"Remove"
+      }
     </button>
     <button disabled={not @editor.can_clear()} on.click={@editor.clear()}>
       <Icon name={icons.eraser}/>"Clear"

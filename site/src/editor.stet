@@ -1,6 +1,7 @@
 // A draft that's being worked on, with the gesture in progress and the steps to undo. The mouse,
 // a finger and the keyboard all come down to `point_to`, `press` and `release`.
 import extra/undo
+import ./arranger { Arranger, Tool }
 import ./draft { Draft }
 import ./grid { Point }
 import ./outline { Band, Outline }
@@ -14,6 +15,8 @@ pub type Editor {
   pub readonly selected: Point? = none,
   // The last thing that the player tried, if it was turned down.
   pub readonly refused: Band? = none,
+  // While an author has a tool for clues, gestures go to this and leave the outline alone.
+  pub readonly clues: Arranger? = none,
   history: undo.History<Draft> = undo.History<Draft>.new(),
 }
 
@@ -31,11 +34,13 @@ pub fn Editor.preview(self) -> Band {
 pub fn Editor.point_to(edit self, point: Point) { @cursor = point }
 
 pub fn Editor.press(edit self) {
+  if @clues is not none { return @arrange((clues, at) => clues.press(at)) }
   @cancel()
   @grip = stretch.grip_at(@draft.outline.band, @cursor)
 }
 
 pub fn Editor.release(edit self) {
+  if @clues is not none { return @arrange((clues, at) => clues.release(at)) }
   if @grip is none { return }
   @propose(@preview())
   @select_at_cursor()
@@ -45,7 +50,36 @@ pub fn Editor.cancel(edit self) {
   @grip = none
   @selected = none
   @refused = none
+  if edit @clues is some(clues) { clues.cancel() }
 }
+
+// Ends any gesture. A clue stays selected, for the controls that act on it.
+pub fn Editor.put_back(edit self) {
+  if @grip is not none { @cancel() }
+  if edit @clues is some(clues) { clues.put_back() }
+}
+
+// With no tool, or an outline that's open, gestures stretch the outline.
+pub fn Editor.choose(edit self, tool: Tool?) {
+  @cancel()
+  @clues = if tool is some(chosen) and @draft.outline.band.is_closed {
+    Arranger(chosen, @draft)
+  } else {
+    none
+  }
+}
+
+// The scattered clues become the author's own only if this changes them.
+fn Editor.arrange(edit self, change: fn(edit Arranger, Point)) {
+  edit clues = @clues else return
+  before = copy clues.placements
+  change(edit clues, @cursor)
+  if clues.placements == before { return }
+  @history.record(@draft)
+  @draft.by_hand = clues.placements
+}
+
+pub fn Editor.remove_all_clues(edit self) { @arrange((clues, _) => clues.remove_all()) }
 
 // Every gesture that changes the outline comes through here.
 fn Editor.propose(edit self, band: Band) {
@@ -64,11 +98,13 @@ fn Editor.propose(edit self, band: Band) {
   @step_to(Draft { ..@draft, outline: accepted })
 }
 
-// Every change but Undo and Redo comes through here.
 fn Editor.step_to(edit self, take next: Draft) {
-  @cancel()
   if next != @draft { @history.record(replace(edit @draft, next)) }
+  @start_afresh()
 }
+
+// Lets go of everything in the old draft, and keeps the tool if the new one allows it.
+fn Editor.start_afresh(edit self) { @choose(@clues?.tool) }
 
 fn Editor.select_at_cursor(edit self) {
   @selected = if @draft.outline.band.pins.has(@cursor) { @cursor } else { none }
@@ -77,17 +113,21 @@ fn Editor.select_at_cursor(edit self) {
 // An arrow key.
 pub fn Editor.nudge(edit self, dx: Int, dy: Int) {
   @cursor = grid.point_at(@cursor.x + dx, @cursor.y + dy) else return
-  if @grip is none { @select_at_cursor() }
+  if @grip is none and @clues is none { @select_at_cursor() }
 }
 
 // Enter or Space. It lays a pin or closes at once, but holds any other pin until the next press.
 pub fn Editor.toggle(edit self) {
+  if @clues is not none { return @arrange((clues, at) => clues.toggle(at)) }
   if @grip is not none { return @release() }
   @press()
   if @grip is some(:start(_) | :end | :first | :last) { @release() }
 }
 
+pub fn Editor.has_selection(self) -> Bool { @selected is not none or @clues?.selected is not none }
+
 pub fn Editor.remove_selected(edit self) {
+  if @clues is not none { return @arrange((clues, _) => clues.remove_selected()) }
   index = @draft.outline.band.pins.find(@selected else return) else return
   @propose(stretch.without_pin(@draft.outline.band, index))
 
@@ -113,11 +153,11 @@ pub fn Editor.can_undo(self) -> Bool { @history.can_undo() }
 pub fn Editor.can_redo(self) -> Bool { @history.can_redo() }
 
 pub fn Editor.undo(edit self) {
-  @cancel()
   @history.undo(edit @draft)
+  @start_afresh()
 }
 
 pub fn Editor.redo(edit self) {
-  @cancel()
   @history.redo(edit @draft)
+  @start_afresh()
 }

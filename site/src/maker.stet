@@ -3,6 +3,7 @@ import browser
 import icons { Icon }
 import widgets/toasts
 import ./board { Board }
+import ./clue_tools { ClueAids, ClueTools }
 import ./desk { Desk, Status, Tools }
 import ./draft { Draft }
 import ./editor { Editor }
@@ -34,9 +35,11 @@ pub view Maker() {
       <Dots/>
       <Sketch placements={@placements} shape={@work.outline}/>
       if @offer is :flawed(flaw) { <FlawMarks flaw={flaw}/> }
+      if @editor.clues is some(clues) { <ClueAids clues={clues} cursor={@editor.cursor}/> }
     </Board>
     <section aria-label="Your plate">
       <Status editor={@editor} text={status(@offer, @work)}/>
+      <ClueTools editor={edit @editor}/>
       <Tools editor={edit @editor}/>
       if @offer is not :flawed(:still_open | :too_sharp(_)) {
         <button on.click={@editor.scatter_again()}>

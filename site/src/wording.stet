@@ -1,4 +1,5 @@
 // The sentences that tell a player where they stand.
+import ./arranger { Attempt }
 import ./cover { Cover }
 import ./editor { Editor }
 import ./grid { Point, Segment }
@@ -8,6 +9,11 @@ import ./puzzle { Ink, Judgment, Puzzle }
 
 // Says why the move that's being held, or was just made, isn't allowed.
 pub fn refusal(editor: Editor) -> Text? {
+  if editor.clues is some(clues) {
+    if clues.preview(editor.cursor) is some(held) { return "Not there: {try reason(held)}" }
+    return "Refused: {try reason(try clues.refused)}"
+  }
+
   if editor.preview().find_tangle() is not none {
     return "Not there: the outline would touch or cross itself."
   }
@@ -15,6 +21,17 @@ pub fn refusal(editor: Editor) -> Text? {
   refused = try editor.refused
   if refused.pins.size < 3 { return "Refused: an outline needs at least three corners." }
   "Refused: an outline can’t touch or cross itself."
+}
+
+fn reason(tried: Attempt) -> Text? {
+  misfit = try tried.misfit
+  if misfit == :narrow_bite and tried.placed is :decoy(center, _, facing) {
+    (a, b) = (Segment(center, facing.from), Segment(center, facing.to))
+    angle = F64(a.side_of(b.to).abs()).atan2(F64(a.dx() * b.dx() + a.dy() * b.dy()))
+    return "{misfit.reason} That’s {angle.to_degrees().to_fixed(2)}."
+  }
+
+  misfit.reason
 }
 
 pub table next_step(pin_count: Int) -> Str {

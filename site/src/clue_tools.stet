@@ -1,0 +1,84 @@
+// The controls for arranging clues, and the aids that they draw on the plate.
+import icons { Icon }
+import ./arranger { Arranger, Tool }
+import ./editor { Editor }
+import ./grid { Point, Segment }
+import ./paths
+import ./placement { Placement }
+import ./sketch { Trace }
+
+pub view ClueTools(edit editor: Editor) {
+  <div class="clue-tools">
+    <div class="segmented" role="group" aria-label="What to edit">
+      <button aria-pressed={@editor.clues is none} on.click={@editor.choose(none)}>
+        "Outline"
+      </button>
+      for tool in Tool.all {
+        <button
+          aria-pressed={@editor.clues?.tool == tool}
+          disabled={not @editor.draft.outline.band.is_closed}
+          on.click={@editor.choose(tool)}
+        >
+          {tool.label}
+        </button>
+      }
+    </div>
+    if @editor.clues is some(clues) {
+      <p id="advice" class="muted" aria-live="polite">{advice(clues)}</p>
+      <div class="row">
+        <button
+          class="end"
+          disabled={clues.placements.is_empty()}
+          on.click={@editor.remove_all_clues()}
+        >
+          <Icon name={icons.trash}/>"Remove all"
+        </button>
+      </div>
+    }
+  </div>
+}
+
+fn advice(clues: Arranger) -> Text {
+  next_step(clues.tool, if clues.gesture is some(:adding(dots)) { dots.size } else { 0 })
+}
+
+table next_step(tool: Tool, dots_picked: Int) -> Str {
+  :disc   | _ => "Pick a dot for a new disc’s center."
+  :stripe | 0 => "Pick a dot for one end of a new stripe."
+  :stripe | _ => "Now pick its other end."
+  :decoy  | 0 => "Pick a dot for a new decoy’s center."
+  :decoy  | 1 => "Now pick the first dot that it faces."
+  :decoy  | _ => "Now pick the second dot that it faces."
+}
+
+// Shows the selected clue, or the one that a gesture is about to make.
+pub view ClueAids(clues: Arranger, cursor: Point) {
+  <g class="aids">
+    if clues.preview(cursor) is some(held) {
+      <g class="held" class.blocked={held.misfit is not none}><Highlight placed={held.placed}/></g>
+    } else if clues.gesture is some(:adding(dots)) {
+      <Spokes from={dots[0]} to={dots[1..] + [cursor]}/>
+    } else if clues.selected is some(placed) {
+      <g class="chosen"><Highlight placed={placed}/></g>
+    }
+  </g>
+}
+
+view Highlight(placed: Placement) {
+  <Trace placed={placed} class="trace"/>
+  match placed {
+    :disc(center, _) => <Knob at={center}/>
+    :decoy(center, _, facing) => <Spokes from={center} to={[facing.from, facing.to]}/>
+    :stripe(line) => for index, end in [line.from, line.to] key index { <Knob at={end}/> }
+  }
+}
+
+view Spokes(from: Point, to: [Point]) {
+  <path class="spokes" d={paths.of_segments(to.map(dot => Segment(from, dot)))}/>
+  for index, dot in [from] + to key index { <Knob at={dot}/> }
+}
+
+// It's square, so that it isn't taken for a pin.
+view Knob(at: Point) {
+  <rect class="knob" x={F64(at.x) - 0.3} y={F64(at.y) - 0.3} width="0.6" height="0.6" rx="0.08"/>
+}

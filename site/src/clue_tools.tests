@@ -1,0 +1,90 @@
+import test_tabs { BrowserTab, css, open_tab, wait }
+import ./gestures { band, drag, drawn, enclose, link_on, open_square_with, pin, pull, status }
+import ./helpers { disc_at, square }
+
+with test_tabs
+
+const top = "M4 4L12 4"
+const right = "M12 4L12 12"
+const bottom = "M12 12L4 12"
+const left = "M4 12L4 4"
+
+fn add(tab: BrowserTab, tool: Str, dots: [(Int, Int)]) {
+  tab.click(tool)
+  pin(tab, dots)
+}
+
+test "each edge is marked until real clues show it" {
+  set_time_limit(120s)
+  tab = open_tab("/?show=maker")
+  expect tab.is_disabled("Disc")
+  enclose(tab, square)
+  tab.click("Disc")
+  tab.click("Remove all")
+  expect drawn(tab, ".unshown, .disc") == [top, right, bottom, left]
+  pin(tab, [(4, 4)])
+  expect drawn(tab, ".unshown") == [right, bottom]
+  add(tab, "Stripe", [(2, 8), (14, 8)])
+  expect drawn(tab, ".unshown") == [right, bottom]
+  drag(tab, (2, 10), (14, 10))
+  expect drawn(tab, ".unshown") == [bottom] and link_on(tab) is none
+  expect status(tab) == "No clue shows the marked edge. Give it a bite, or two breaks in stripes."
+  add(tab, "Disc", [(8, 12)])
+  expect drawn(tab, ".unshown").is_empty() and link_on(tab) is not none
+  expect status(tab) == "It has 4 corners, 4 real clues and 0 decoys."
+}
+
+test "a stripe that doesn't fit is refused, with the reason" {
+  set_time_limit(120s)
+  tab = open_square_with([])
+  add(tab, "Stripe", [(2, 5), (14, 11), (6, 2), (6, 14)])
+  for (from, to, reason) in [
+    ((2, 5), (14, 9), "a stripe can’t break between dots."),
+    ((2, 4), (14, 4), "a stripe can’t run along an edge."),
+    ((2, 8), (8, 8), "a stripe needs ink at both ends."),
+    ((1, 1), (15, 1), "a stripe needs a gap, where the shape lies over it."),
+    ((6, 1), (6, 15), "another stripe is already on that line."),
+  ] {
+    pull(tab, from, to)
+    expect status(tab) == "Not there: {reason}" and tab.count(css(".held.blocked")) == 1
+    tab.pointer_up()
+    expect status(tab) == "Refused: {reason}"
+  }
+
+  expect drawn(tab, ".stripe") == ["M6 2L6 3L6 4M6 12L6 13L6 14", "M2 5L4 6M12 10L14 11"]
+}
+
+test "a refusal doesn't count as an edit, so scattering goes on" {
+  tab = open_tab("/?show=maker")
+  enclose(tab, square)
+  add(tab, "Disc", [(8, 8)])
+  expect status(tab) == "Refused: a disc needs some ink left."
+  tab.click("Outline")
+  drag(tab, (12, 4), (14, 4))
+  expect link_on(tab) == "?plate=gift-1-eeoemmemz"
+}
+
+test "a half-made clue is dropped by Escape, or when the focus leaves" {
+  tab = open_square_with([])
+  add(tab, "Decoy", [(14, 2), (4, 4)])
+  expect tab.is_visible("Now pick the second dot that it faces.")
+  tab.press(each("escape", "tab"))
+  expect tab.is_visible("Pick a dot for a new decoy’s center.") and tab.is_disabled("Undo")
+}
+
+test "clues can be placed where the scatter finds no room" {
+  set_time_limit(120s)
+  tab = open_tab("/?show=maker")
+  rim = [(0, 0), (16, 0), (16, 16), (0, 16)]
+  enclose(tab, rim)
+  expect tab.count(css(".unshown")) == 4
+  add(tab, "Disc", [(1, 1), (15, 15)])
+  friend = open_tab("/{link_on(tab) else panic("there's no link")}", browser: "friend")
+  enclose(friend, rim)
+  wait(3s)
+  expect friend.is_visible("You found it with 4 corners, which is par.")
+  tab.click("Clear")
+  enclose(tab, [(2, 8), (14, 8), (14, 10)])
+  expect tab.name_of(css(".too-sharp")) == "Too sharp at (2, 8)" and link_on(tab) is none
+  expect tab.count(css(".disc, .uncut, .unshown")) == 0
+}
