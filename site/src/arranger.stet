@@ -3,6 +3,7 @@ import ./cover { Cover }
 import ./draft { Draft }
 import ./fit
 import ./grid { Point, Segment }
+import ./handles { Handle, dots_of, handles_at }
 import ./misfit { Misfit }
 import ./placement { Placement, Radius, in_order }
 
@@ -10,13 +11,14 @@ pub const first_radius: Radius = 15
 
 // What a press on the plate does.
 pub table Tool | label: Str {
-  disc | "Disc"
-  stripe | "Stripe"
-  decoy | "Decoy"
+  select       | "Select"
+  disc         | "Disc"
+  stripe       | "Stripe"
+  decoy        | "Decoy"
 }
 
 // A new clue has the dots that have been picked for it so far.
-pub type Gesture = | adding(dots: List<Point>)
+pub type Gesture = adding(dots: List<Point>) | moving(handle: Handle, was_selected: Bool)
 
 // A clue as a gesture would leave it, and what's wrong with that.
 pub data Attempt { placed: Placement, misfit: Misfit? }
@@ -36,21 +38,54 @@ pub fn Arranger.new(tool: Tool, work: Draft) -> Arranger {
 }
 
 pub fn Arranger.press(edit self, at: Point) {
-  if @gesture is some(:adding(_)) { return }
+  if @tool == :select { return @take_hold(at) }
+  if @gesture is not none { return }
   @cancel()
   @gesture = :adding(if @tool == :disc { [] } else { [at] })
+}
+
+// Where several clues share a dot, the selected one comes first.
+fn Arranger.take_hold(edit self, at: Point) {
+  here = handles_at(at, @placements, @selected)
+  own = here.first_where(handle => handle.placed == @selected)
+  @cancel()
+  held = own else here.first() else return
+  @gesture = :moving(held, own is not none)
+  @selected = held.placed
 }
 
 // A new clue's dots can be picked one at a time, or by dragging from each to the next.
 pub fn Arranger.release(edit self, at: Point) {
   if @shaped(at) is some(placed) { return @propose(placed) }
-  if @gesture is some(:adding(dots)) and dots.last() != at { @gesture = :adding(dots + [at]) }
+  match @gesture.take() else return {
+    :adding(dots) => @gesture = :adding(if dots.last() == at { dots } else { dots + [at] })
+    :moving(handle, was_selected) => if was_selected and at == handle.at { @select_after(handle) }
+  }
 }
 
-// Enter or Space.
+// Picking the selected clue again goes on to the next one that's there.
+fn Arranger.select_after(edit self, handle: Handle) {
+  here = handles_at(handle.at, @placements, @selected)
+  index = here.find(handle) else panic("the handle was found at this dot")
+  @selected = here[(index + 1) % here.size].placed
+}
+
+// Enter or Space. It picks a new clue's dot at once, but holds an old clue until the next press.
 pub fn Arranger.toggle(edit self, at: Point) {
+  if @gesture is some(:moving(_, _)) { return @release(at) }
   @press(at)
-  @release(at)
+  if @tool != :select { @release(at) }
+}
+
+// The dots that a finger finds from nearby. In a gesture that's its last, so a tap isn't a drag.
+pub fn Arranger.targets(self) -> List<Point> {
+  match @gesture {
+    some(:moving(handle, _)) => [handle.at]
+    some(:adding([.., last])) => [last]
+    none if @tool == :select =>
+      @placements.filter(placed => placed is :stripe(_) or placed == @selected).flat_map(dots_of)
+    else => []
+  }
 }
 
 pub fn Arranger.put_back(edit self) { @gesture = none }
@@ -67,6 +102,7 @@ pub fn Arranger.preview(self, at: Point) -> Attempt? { @attempt(try @shaped(at))
 fn Arranger.shaped(self, at: Point) -> Placement? {
   match try @gesture {
     :adding(dots) => if dots.last() == at { none } else { new_clue(@tool, dots + [at]) }
+    :moving(handle, _) => if handle.pulled(at) == handle.placed { none } else { handle.pulled(at) }
   }
 }
 
@@ -82,7 +118,10 @@ fn new_clue(tool: Tool, dots: [Point]) -> Placement? {
 fn Arranger.unselected(self) -> List<Placement> { @placements.filter(other => other != @selected) }
 
 fn Arranger.attempt(self, placed: Placement) -> Attempt {
-  _ = fit.cut_among(placed, @cover, @unselected()) catch misfit { return Attempt { placed, misfit } }
+  _ = fit.cut_among(placed, @cover, @unselected()) catch misfit {
+    return Attempt { placed, misfit }
+  }
+
   Attempt { placed, misfit: none }
 }
 

@@ -4,7 +4,7 @@ import ./figure
 import ./grid { Point }
 import ./rubber_band { RubberBand }
 
-// A fingertip is wider than a square, so it finds a pin from this far away.
+// A fingertip is wider than a square, so it finds a pin or a clue's dot from this far away.
 const finger_reach = 0.8
 
 // The children are drawn under the outline. Any that have the class `erasable` are erased with it.
@@ -87,9 +87,8 @@ pub view Board(
 fn aimed_at(event: PointerEvent, editor: Editor) -> Point {
   scale = F64(figure.paper_size) / event.width
   (x, y) = (event.x * scale - F64(figure.margin), event.y * scale - F64(figure.margin))
-  nearest_pin = editor.draft.outline.band.pins.min_by(pin => distance(pin, x, y))
-  if editor.clues is not none { return grid.nearest_point(x, y) }
-  if event.touch and nearest_pin is some(pin) and distance(pin, x, y) < finger_reach { return pin }
+  target = editor.targets().min_by(dot => distance(dot, x, y))
+  if event.touch and target is some(dot) and distance(dot, x, y) < finger_reach { return dot }
   grid.nearest_point(x, y)
 }
 

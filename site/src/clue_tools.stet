@@ -6,6 +6,7 @@ import ./grid { Point, Segment }
 import ./paths
 import ./placement { Placement }
 import ./sketch { Trace }
+import ./wording
 
 pub view ClueTools(edit editor: Editor) {
   <div class="clue-tools">
@@ -39,10 +40,12 @@ pub view ClueTools(edit editor: Editor) {
 }
 
 fn advice(clues: Arranger) -> Text {
+  if clues.selected is some(placed) { return "{wording.name(placed)} is selected." }
   next_step(clues.tool, if clues.gesture is some(:adding(dots)) { dots.size } else { 0 })
 }
 
 table next_step(tool: Tool, dots_picked: Int) -> Str {
+  :select | _ => "Pick a clue, or drag it."
   :disc   | _ => "Pick a dot for a new disc’s center."
   :stripe | 0 => "Pick a dot for one end of a new stripe."
   :stripe | _ => "Now pick its other end."

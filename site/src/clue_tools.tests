@@ -88,3 +88,42 @@ test "clues can be placed where the scatter finds no room" {
   expect tab.name_of(css(".too-sharp")) == "Too sharp at (2, 8)" and link_on(tab) is none
   expect tab.count(css(".disc, .uncut, .unshown")) == 0
 }
+
+fn select(tab: BrowserTab, dot: (Int, Int)) { add(tab, "Select", [dot]) }
+
+test "removing a scattered clue leaves the rest as they were, and Undo brings back the old link" {
+  set_time_limit(120s)
+  tab = open_tab("/?show=maker")
+  enclose(tab, square)
+  select(tab, (8, 4))
+  expect link_on(tab) == "?plate=gift-1-eememmemz"
+  expect status(tab) == "It has 4 corners, 5 real clues and 2 decoys."
+  others = drawn(tab, ".disc").filter(disc => not disc.contains("L8 4"))
+  tab.click("Remove")
+  link = link_on(tab) else panic("there's no link")
+  friend = open_tab("/{link}", browser: "friend")
+  expect link.starts_with("?plate=laid-") and friend.is_visible("2 are decoys")
+  expect others.size == 6 and friend.count(css(".disc, .stripe")) == 6
+  for disc in others { expect friend.count(css(".disc[d='{disc}']")) == 1 }
+
+  pin(tab, [(4, 4)])
+  tab.press("delete")
+  expect link_on(tab) is none and drawn(tab, ".unshown") == [left]
+  expect band(tab) == "M4 4L12 4L12 12L4 12Z"
+  for _ in 0..2 { tab.click("Undo") }
+  expect link_on(tab) == "?plate=gift-1-eememmemz"
+}
+
+test "a decoy can't be moved near the shape, or given a narrow bite" {
+  tab = open_square_with([disc_at(4, 4), disc_at(12, 12)])
+  add(tab, "Decoy", [(14, 2), (4, 4), (12, 12)])
+  link = link_on(tab) else panic("there's no link")
+  tab.click("Select")
+  drag(tab, (14, 2), (13, 3))
+  expect status(tab) == "Refused: it’s too near the shape for a decoy."
+  drag(tab, (12, 12), (4, 5))
+  expect status(tab) == "Refused: a decoy’s bite has to be at least 10 degrees. That’s 5.39."
+  expect link_on(tab) == link
+  tab.click("Try it yourself")
+  expect tab.is_visible("1 is a decoy")
+}

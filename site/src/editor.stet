@@ -31,6 +31,11 @@ pub fn Editor.preview(self) -> Band {
   }
 }
 
+// The dots that a finger finds from nearby.
+pub fn Editor.targets(self) -> List<Point> {
+  if @clues is some(clues) { clues.targets() } else { @draft.outline.band.pins }
+}
+
 pub fn Editor.point_to(edit self, point: Point) { @cursor = point }
 
 pub fn Editor.press(edit self) {

@@ -1,0 +1,64 @@
+import ./helpers { closed, decoy_at, disc_at, line, square, stripe_at }
+
+fn on_square(by_hand: [Placement]) -> Arranger {
+  Arranger(:select, Draft { outline: closed(square), by_hand })
+}
+
+fn drag(edit clues: Arranger, from: (Int, Int), to: (Int, Int)) {
+  clues.press(Point(from.0, from.1))
+  clues.release(Point(to.0, to.1))
+}
+
+fn dragged(placed: Placement, from: (Int, Int), to: (Int, Int)) -> List<Placement> {
+  var clues = on_square([placed])
+  drag(edit clues, from, to)
+  clues.placements
+}
+
+test "a disc is dragged by any part of it, and keeps its size" {
+  expect dragged(disc_at(4, 4, radius: 20), (4, 4), (8, 4)) == [disc_at(8, 4, radius: 20)]
+  expect dragged(disc_at(4, 4), (3, 3), (7, 3)) == [disc_at(8, 4)]
+  expect dragged(disc_at(4, 4), (1, 4), (5, 4)) == [disc_at(4, 4)]
+}
+
+test "either end of a stripe moves, or all of it, as far as the grid goes" {
+  across = stripe_at(2, 8, 14, 8)
+  expect dragged(across, (2, 8), (2, 14)) == [stripe_at(14, 8, 2, 14)]
+  expect dragged(across, (14, 8), (16, 8)) == [stripe_at(2, 8, 16, 8)]
+  expect dragged(across, (8, 8), (9, 10)) == [stripe_at(3, 10, 15, 10)]
+  expect dragged(stripe_at(1, 8, 15, 8), (8, 8), (2, 6)) == [stripe_at(0, 6, 14, 6)]
+}
+
+test "a decoy moves and faces the same dots, and once it's selected either dot moves" {
+  var clues = on_square([disc_at(4, 4), decoy_at(14, 2, line(4, 4, 12, 12))])
+  drag(edit clues, (14, 2), (14, 1))
+  expect clues.selected == decoy_at(14, 1, line(4, 4, 12, 12))
+  drag(edit clues, (4, 4), (16, 13))
+  drag(edit clues, (12, 12), (0, 1))
+  drag(edit clues, (16, 13), (14, 9))
+  expect clues.placements == [disc_at(4, 4), decoy_at(14, 1, line(0, 1, 14, 9))]
+}
+
+test "picking a dot again selects each clue that's there in turn" {
+  stripes = [stripe_at(2, 8, 14, 8), stripe_at(2, 8, 14, 14)]
+  var clues = on_square(stripes)
+  for index in 0..4 {
+    drag(edit clues, (2, 8), (2, 8))
+    expect clues.selected == stripes[index % 2]
+  }
+
+  drag(edit clues, (2, 8), (0, 7))
+  expect clues.placements == [stripe_at(0, 7, 14, 14), stripes[0]]
+}
+
+test "a clue that doesn't fit keeps its place, and can be mended while another still doesn't" {
+  var clues = on_square([disc_at(4, 4), disc_at(8, 7), stripe_at(0, 15, 16, 15)])
+  drag(edit clues, (4, 4), (8, 4))
+  expect clues.refused?.misfit == :near_disc
+  drag(edit clues, (8, 7), (8, 7))
+  expect clues.refused is none and clues.selected == disc_at(8, 7)
+  drag(edit clues, (8, 7), (8, 8))
+  expect clues.refused?.misfit == :no_ink
+  drag(edit clues, (8, 7), (12, 7))
+  expect clues.placements == [disc_at(4, 4), disc_at(12, 7), stripe_at(0, 15, 16, 15)]
+}
