@@ -7,7 +7,7 @@ import ./handles { Handle, dots_of, handles_at }
 import ./misfit { Misfit }
 import ./placement { Placement, Radius, in_order }
 
-pub const first_radius: Radius = 15
+const first_radius: Radius = 15
 
 // What a press on the plate does.
 pub table Tool | label: Str {
@@ -133,6 +133,16 @@ fn Arranger.propose(edit self, placed: Placement) {
   if @refused is not none { return }
   @placements = in_order(@unselected() + [placed])
   @selected = placed.tidied()
+}
+
+pub fn Arranger.selected_radius(self) -> Radius? { (try (try @selected).circle()).1 }
+
+pub fn Arranger.resize(edit self, radius: Radius) {
+  match @selected else return {
+    :disc(center, _) => @propose(:disc(center, radius))
+    :decoy(center, _, facing) => @propose(:decoy(center, radius, facing))
+    :stripe(_) => {}
+  }
 }
 
 pub fn Arranger.remove_selected(edit self) {

@@ -23,6 +23,10 @@
   --gap: 0.3rem;
 }
 
+select {
+  width: auto;
+}
+
 .aids {
   fill: none;
   stroke: #d99400;

@@ -4,7 +4,7 @@ import ./arranger { Arranger, Tool }
 import ./editor { Editor }
 import ./grid { Point, Segment }
 import ./paths
-import ./placement { Placement }
+import ./placement { Placement, largest_radius, smallest_radius }
 import ./sketch { Trace }
 import ./wording
 
@@ -27,16 +27,44 @@ pub view ClueTools(edit editor: Editor) {
     if @editor.clues is some(clues) {
       <p id="advice" class="muted" aria-live="polite">{advice(clues)}</p>
       <div class="row">
+        if clues.selected_radius() is some(radius) {
+          <Sizer editor={edit @editor} radius={radius}/>
+        }
         <button
           class="end"
           disabled={clues.placements.is_empty()}
           on.click={@editor.remove_all_clues()}
         >
-          <Icon name={icons.trash}/>"Remove all"
+          "Remove all"
         </button>
       </div>
     }
   </div>
+}
+
+// The list can jump over sizes that don't fit, where the buttons would be refused.
+view Sizer(edit editor: Editor, radius: Int) {
+  <button
+    class="icon"
+    aria-label="Smaller"
+    disabled={@editor.grown(-1) is none}
+    on.click={@editor.grow(-1)}
+  >
+    <Icon name={icons.minus}/>
+  </button>
+  <select aria-label="Radius" value={radius} on.change={@editor.grow(value - radius)}>
+    for tenths in smallest_radius..=largest_radius {
+      <option value={tenths}>"Radius {tenths / 10}.{tenths % 10}"</option>
+    }
+  </select>
+  <button
+    class="icon"
+    aria-label="Larger"
+    disabled={@editor.grown(1) is none}
+    on.click={@editor.grow(1)}
+  >
+    <Icon name={icons.plus}/>
+  </button>
 }
 
 fn advice(clues: Arranger) -> Text {

@@ -5,6 +5,7 @@ import ./arranger { Arranger, Tool }
 import ./draft { Draft }
 import ./grid { Point }
 import ./outline { Band, Outline }
+import ./placement { Radius }
 import ./stretch { Grip }
 
 pub type Editor {
@@ -83,6 +84,15 @@ fn Editor.arrange(edit self, change: fn(edit Arranger, Point)) {
   @history.record(@draft)
   @draft.by_hand = clues.placements
 }
+
+// Grows the selected disc by some tenths of a square, or shrinks it.
+pub fn Editor.grow(edit self, tenths: Int) {
+  radius = @grown(tenths) else return
+  @arrange((clues, _) => clues.resize(radius))
+}
+
+// The radius that it would ask for. It's none if there's no such size, or no disc is selected.
+pub fn Editor.grown(self, tenths: Int) -> Radius? { Radius.of((try (try @clues).selected_radius()) + tenths) }
 
 pub fn Editor.remove_all_clues(edit self) { @arrange((clues, _) => clues.remove_all()) }
 
