@@ -1,5 +1,7 @@
-import test_tabs { BrowserTab, css, open_tab, wait }
-import ./gestures { band, drag, drawn, enclose, link_on, open_square_with, pin, pull, status }
+import test_tabs { BrowserTab, css, open_blank_tab, open_tab, wait }
+import ./gestures {
+  band, board, drag, drawn, enclose, link_on, open_square_with, pin, pull, status,
+}
 import ./helpers { disc_at, square, stripe_at }
 
 with test_tabs
@@ -179,4 +181,80 @@ test "the list of sizes mends a disc that's much too large, and goes from 0.8 to
   expect tab.is_disabled("Smaller") and tab.is_enabled("Larger")
   tab.type("Radius", "Radius 2.5")
   expect tab.is_enabled("Smaller") and tab.is_disabled("Larger")
+}
+
+fn link_by_mouse(is_backward: Bool = false) -> Text {
+  tab = open_square_with([], browser: "mouse-{is_backward}")
+  clues: List<(Str, List<(Int, Int)>)> = [
+    ("Disc", [(4, 4)]),
+    ("Disc", [(12, 12)]),
+    ("Decoy", if is_backward { [(14, 2), (12, 12), (4, 4)] } else { [(14, 2), (4, 4), (12, 12)] }),
+  ]
+  for (tool, dots) in if is_backward { clues.reversed() } else { clues } { add(tab, tool, dots) }
+
+  link_on(tab) else panic("there's no link")
+}
+
+test "the same clues give the same link when they're placed in the opposite order" {
+  expect link_by_mouse(is_backward: true) == link_by_mouse()
+}
+
+// A key such as "up*4" is pressed that many times.
+fn press_keys(tab: BrowserTab, keys: Str) {
+  for word in keys.split(' ') {
+    (key, times) = word.cut('*')
+    count = (times else "1").to_int() else panic("that's no count")
+    for _ in 0..count { tab.press(key) }
+  }
+}
+
+test "clues are added, moved, resized and removed by keys alone" {
+  set_time_limit(120s)
+  tab = open_tab("/?show=maker")
+  press_keys(tab, "1 left*4 up*4 enter right*8 enter down*8 enter left*8 enter up*8 enter 3")
+  while not tab.is_focused("Remove all") { tab.press("tab") }
+  press_keys(tab, "enter 3 enter right*8 down*8 space +*3 -*2")
+  expect tab.value("Radius") == "16"
+  press_keys(tab, "- 4 right*2 up*4 enter left*12 enter 2 enter left enter")
+  expect tab.is_visible("The stripe from (1, 8) to (14, 8) is selected.")
+  press_keys(tab, "delete 5 right*13 up*7 enter left*10 down*3 enter right*8 down*7 enter")
+  press_keys(tab, "2 right*2 up*10 enter down enter left*2 down*9 enter down enter")
+  expect link_on(tab) == link_by_mouse()
+}
+
+fn touch(tab: BrowserTab, from: (F64, F64), to: (F64, F64)) {
+  tab.finger_down(board(), from.0, from.1)
+  tab.finger_move(board(), to.0, to.1)
+  tab.finger_up()
+}
+
+test "clues are added, moved and removed by an unsteady finger on a phone" {
+  set_time_limit(120s)
+  tab = open_blank_tab()
+  tab.add_touch_screen()
+  tab.visit("/?show=maker")
+  tab.resize(390, 800)
+  for (x, y) in square + square[..1] { touch(tab, (F64(x), F64(y)), (F64(x), F64(y))) }
+  for button in ["Disc", "Remove all"] { tab.tap(button) }
+  for spot in [(4.2, 3.8), (12.3, 8.0), (4.0, 12.0)] { touch(tab, spot, spot) }
+  expect tab.is_visible("Larger") and not tab.overflows_horizontally(css("html"))
+  tab.tap("Decoy")
+  touch(tab, (14.3, 2.0), (14.7, 2.0))
+  for spot in [(4.0, 4.0), (12.0, 11.0)] { touch(tab, spot, spot) }
+  tab.tap("Select")
+  touch(tab, (14.3, 2.0), (14.7, 2.0))
+  touch(tab, (12.7, 11.0), (12.0, 12.0))
+  touch(tab, (13.0, 8.0), (13.0, 12.0))
+  touch(tab, (3.0, 13.0), (3.0, 13.0))
+  tab.tap("Remove")
+  expect link_on(tab) == link_by_mouse()
+}
+
+test "the keys for clues are in the help, and do nothing on a plate that's being played" {
+  tab = open_tab("/?plate=4")
+  tab.focus(board())
+  press_keys(tab, "enter right*4 enter down*4 enter left*4 up*4 enter 3 enter up enter")
+  expect band(tab) == "M8 7L12 8L12 12Z"
+  tab.click("Help")
+  expect tab.is_visible("Laying out your own plate") and tab.is_visible("Add decoys")
 }

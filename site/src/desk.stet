@@ -2,11 +2,12 @@
 import browser
 import icons { Icon }
 import widgets/shortcuts { Command }
+import ./arranger { Tool }
 import ./editor { Editor }
 import ./progress
 import ./wording
 
-pub type Shortcut = undo | redo | remove | backspace | cancel
+pub type Shortcut = undo | redo | remove | backspace | cancel | choose(Tool?) | grow(tenths: Int)
 
 pub const commands: List<Command<Shortcut>> = [
   Command { id: :undo, label: "Undo", keys: "mod+z" },
@@ -14,6 +15,17 @@ pub const commands: List<Command<Shortcut>> = [
   Command { id: :remove, label: "Remove the selected pin or clue", keys: "delete" },
   Command { id: :backspace, label: "Remove the selected pin or clue", keys: "backspace" },
   Command { id: :cancel, label: "Put back what you’re holding", keys: "escape" },
+]
+
+// These are only for the maker.
+pub const clue_commands: List<Command<Shortcut>> = [
+  Command { id: :choose(none), label: "Stretch the outline", keys: "1" },
+  Command { id: :choose(:select), label: "Select clues", keys: "2" },
+  Command { id: :choose(:disc), label: "Add discs", keys: "3" },
+  Command { id: :choose(:stripe), label: "Add stripes", keys: "4" },
+  Command { id: :choose(:decoy), label: "Add decoys", keys: "5" },
+  Command { id: :grow(1), label: "Make the selected disc larger", keys: "plus" },
+  Command { id: :grow(-1), label: "Make the selected disc smaller", keys: "-" },
 ]
 
 pub view Desk(edit editor: Editor, draft_id: Str, is_locked: Bool = false, children: view()) {
@@ -39,13 +51,19 @@ pub view Desk(edit editor: Editor, draft_id: Str, is_locked: Bool = false, child
 
   fn press_key(event: KeyboardEvent) {
     if is_locked or document.query_selector("dialog[open]") is not none { return }
-    shortcut = @listener.press(key_of(event), commands) else return
+    heard = if draft_id == progress.maker_id { commands + clue_commands } else { commands }
+    shortcut = @listener.press(key_of(event), heard) else return
     event.prevent_default()
     match shortcut {
       :undo => @editor.undo()
       :redo => @editor.redo()
       :remove | :backspace => @editor.remove_selected()
       :cancel => @editor.cancel()
+      :grow(tenths) => @editor.grow(tenths)
+      :choose(tool) => {
+        @editor.choose(tool)
+        Window.focus("board")
+      }
     }
   }
 
@@ -57,7 +75,8 @@ fn key_of(event: KeyboardEvent) -> KeyEvent {
   KeyEvent {
     key: event.key,
     code: event.code,
-    shift: event.shift_key,
+    // A plus is the same shortcut whether or not it takes Shift to type one.
+    shift: event.shift_key and event.key != "+",
     ctrl: event.ctrl_key,
     alt: event.alt_key,
     meta: event.meta_key,
