@@ -277,7 +277,7 @@ test "whichever button was pressed last, a shortcut is heard" {
   expect buttons.has("Help")
   for index, button in buttons {
     tab = open_tab(address, browser: "player{index}")
-    for key in "enter right enter down enter left enter ctrl+z up".split(' ') {
+    for key in "enter right enter down enter left enter up enter delete ctrl+z down".split(' ') {
       tab.press_in(board(), key)
     }
 
@@ -301,9 +301,11 @@ test "wherever Tab takes the focus, a shortcut is heard, and just once" {
   // A toast has a button too.
   if tab.is_visible("Copy the link") { tab.click("Copy the link") }
   tab.focus(css(".wordmark"))
-  for _ in 0..tab.count(css("a, button:enabled, [tabindex='0']")) {
+  for _ in 0..tab.count(css("a, button:enabled, input, [tabindex='0']")) {
+    // A name's field keeps these keys for its own text.
+    row = if tab.count(css("input:focus")) == 0 { 7 } else { 6 }
     tab.press("ctrl+z")
-    expect band(tab) == "M2 2L8 7L14 2L14 14L2 14Z"
+    expect band(tab) == "M2 2L8 {row}L14 2L14 14L2 14Z"
     tab.press("ctrl+shift+z")
     expect band(tab) == "M2 2L8 6L14 2L14 14L2 14Z"
     tab.press("tab")

@@ -20,7 +20,7 @@ pub view Maker() {
 
   live work = @editor.draft
   live placements = @work.placements()
-  live offer = offer_for(@work, Names {})
+  live offer = offer_for(@work, Names(progress.title(), progress.phantom()))
 
   <Desk editor={edit @editor} draft_id={progress.maker_id}>
     <header>
@@ -46,14 +46,45 @@ pub view Maker() {
           <Icon name={icons.shuffle}/>"Scatter again"
         </button>
       }
+      <NameFields/>
       if @offer is :link(gift) {
-        <a class="button" href="?plate={gift.id}"><Icon name={icons.eye}/>"Try it yourself"</a>
-        <button class="primary" on.click={copy_link(gift.id)}>
-          <Icon name={icons.link}/>"Copy the link"
-        </button>
+        <div class="sending">
+          <a class="button" href="?plate={gift.id}"><Icon name={icons.eye}/>"Try it yourself"</a>
+          <button class="primary" on.click={copy_link(gift.id)}>
+            <Icon name={icons.link}/>"Copy the link"
+          </button>
+        </div>
       }
     </section>
   </Desk>
+}
+
+view NameFields() {
+  <div class="names">
+    <label>
+      "Title"
+      <input
+        dir="auto"
+        autocomplete="off"
+        aria-describedby="naming"
+        value={progress.title()}
+        on.input={progress.keep_title(value)}
+      />
+    </label>
+    <label>
+      "Phantom’s name"
+      <input
+        dir="auto"
+        autocomplete="off"
+        aria-describedby="naming"
+        value={progress.phantom()}
+        on.input={progress.keep_phantom(value)}
+      />
+    </label>
+    <small id="naming" class="muted">
+      "Each can be blank, or up to {names.most_characters} characters. The phantom’s name is a secret until the win."
+    </small>
+  </div>
 }
 
 fn status(offer: Offer, work: Draft) -> Text {

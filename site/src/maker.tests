@@ -1,15 +1,12 @@
 import test_tabs { BrowserTab, css, open_blank_tab, open_tab, wait }
-import ./gestures { band, board, drag, enclose, link_on, pin }
+import ./gestures { band, board, drag, enclose, link_on, open_square_with, pin }
+import ./helpers { disc_at, square }
 
 with test_tabs
 
 const house = [(8, 2), (13, 7), (13, 14), (3, 14), (3, 7)]
 
-fn previewed_discs(tab: BrowserTab) -> List<Text> {
-  List.filled_by(tab.count(css(".disc")), index => {
-    tab.attribute(css(":nth-child({index + 1} of .disc)"), "d") else panic("a disc has a path")
-  })
-}
+fn previewed_discs(tab: BrowserTab) -> List<Text> { gestures.drawn(tab, ".disc") }
 
 test "a friend gets the clues that were previewed, and can find the shape" {
   set_time_limit(120s)
@@ -172,4 +169,70 @@ test "whichever button is pressed, a later visit finds the same plate" {
     expect plate_on(tab) == before
     tab.close()
   }
+}
+
+const phantom_field = "Phantom’s name"
+
+fn names_on(tab: BrowserTab) -> (Text, Text) { (tab.value("Title"), tab.value(phantom_field)) }
+
+test "a friend gets the names that were typed, without their outer spaces" {
+  tab = open_square_with([disc_at(4, 4), disc_at(12, 12)])
+  tab.type("Title", "Für Zoë & 猫? #1 <b>100%")
+  tab.type(phantom_field, " A window ")
+  tab.click("Copy the link")
+  link = tab.copied() else panic("nothing was copied")
+  friend = open_tab("/?{link.cut('?').1 else panic("it names no plate")}", browser: "friend")
+  expect friend.texts(css("h1")) == ["Für Zoë & 猫? #1 <b>100%"]
+  expect not link.contains("window") and not friend.screen().contains("window")
+  enclose(friend, square)
+  wait(3s)
+  expect friend.texts(css("h1")) == ["A window"]
+}
+
+test "names are saved and shared, and Undo, Clear and Scatter again leave them alone" {
+  set_time_limit(120s)
+  (tab, other) = (open_tab("/?show=maker"), open_tab("/?show=maker"))
+  enclose(tab, square)
+  tab.type("Title", "Look")
+  other.type(phantom_field, "A window")
+  for button in ["Scatter again", "Undo", "Clear", "Undo"] {
+    tab.click(button)
+    expect names_on(tab) == ("Look", "A window") and names_on(other) == names_on(tab)
+  }
+
+  tab.reload()
+  expect link_on(tab) is some(link) and link.starts_with("?plate=laid-") and link_on(other) == link
+  for field in ["Title", phantom_field] { tab.type(field, " ") }
+  expect link_on(tab) == "?plate=gift-1-eememmemz"
+}
+
+test "a field shows no more of a name than the link holds" {
+  tab = open_square_with([disc_at(4, 4), disc_at(12, 12)])
+  long = "🦊".repeat(40) + "es"
+  each(tab.type("Title", long), tab.paste("Title", long))
+  expect tab.value("Title") == "🦊".repeat(40)
+  tab.click("Try it yourself")
+  expect tab.texts(css("h1")) == ["🦊".repeat(40)]
+}
+
+test "keys that edit a name leave the plate alone" {
+  tab = open_square_with([disc_at(4, 4)])
+  tab.click("Disc")
+  pin(tab, [(12, 12)])
+  discs = previewed_discs(tab)
+  tab.type("Title", "1+2-345")
+  for key in ["backspace", "left", "delete"] { tab.press(key) }
+  expect tab.value("Title") == "1+2-3"
+  tab.press("ctrl+z")
+  expect previewed_discs(tab) == discs and tab.is_visible("The disc at (12, 12) is selected.")
+}
+
+test "clues and names that can't be saved still go in the link" {
+  tab = open_square_with([disc_at(4, 4)])
+  tab.set_storage_full(true)
+  tab.click("Disc")
+  pin(tab, [(12, 12)])
+  tab.type("Title", "Look")
+  friend = open_tab("/{link_on(tab) else panic("there's no link")}", browser: "friend")
+  expect friend.texts(css("h1")) == ["Look"] and friend.count(css(".disc")) == 2
 }

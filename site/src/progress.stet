@@ -2,6 +2,7 @@
 import json { Json }
 import storage
 import ./draft { Draft }
+import ./names
 import ./outline { Outline }
 import ./plates
 import ./spelling
@@ -12,6 +13,8 @@ data Progress {
   drafts: Map<Text, Text> = Map(),
   maker_seed: Int = 1,
   maker_clues: Text? = none,
+  maker_title: Text = "",
+  maker_phantom: Text = "",
 }
 
 Progress is Json
@@ -44,6 +47,13 @@ pub fn keep_draft(id: Str, latest: Draft) {
     it.maker_clues = latest.by_hand.map(placements => spelling.spell_clues(placements))
   })
 }
+
+// The maker's names are kept as they were typed, and apart from its draft, which Undo changes.
+pub fn title() -> Text { @saved.value.maker_title }
+pub fn phantom() -> Text { @saved.value.maker_phantom }
+
+pub fn keep_title(text: Str) { @saved.change(it => it.maker_title = names.as_typed(text)) }
+pub fn keep_phantom(text: Str) { @saved.change(it => it.maker_phantom = names.as_typed(text)) }
 
 // The first plate that hasn't been solved. The endless ones come after those laid out by hand.
 pub fn next_plate() -> Text {
