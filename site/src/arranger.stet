@@ -117,7 +117,8 @@ fn new_clue(tool: Tool, dots: [Point]) -> Placement? {
 
 fn Arranger.unselected(self) -> List<Placement> { @placements.filter(other => other != @selected) }
 
-fn Arranger.attempt(self, placed: Placement) -> Attempt {
+// Tries a clue in the place of the selected one, if there is one.
+pub fn Arranger.attempt(self, placed: Placement) -> Attempt {
   _ = fit.cut_among(placed, @cover, @unselected()) catch misfit {
     return Attempt { placed, misfit }
   }

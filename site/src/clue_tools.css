@@ -14,7 +14,9 @@
   padding-inline: 0.2rem;
 }
 
+/* It has room for two lines, so that the buttons below it stay put. */
 #advice {
+  min-height: 2lh;
   margin: 0;
   font-size: 0.9rem;
 }

@@ -68,7 +68,12 @@ view Sizer(edit editor: Editor, radius: Int) {
 }
 
 fn advice(clues: Arranger) -> Text {
-  if clues.selected is some(placed) { return "{wording.name(placed)} is selected." }
+  if clues.selected is some(placed) {
+    name = wording.name(placed)
+    misfit = clues.attempt(placed).misfit else return "{name} is selected."
+    return "{name} is selected, and doesn’t fit: {misfit.reason}"
+  }
+
   next_step(clues.tool, if clues.gesture is some(:adding(dots)) { dots.size } else { 0 })
 }
 

@@ -171,6 +171,7 @@ test "a disc can't grow or move so that it doesn't fit, and no refusal is a step
 test "the list of sizes mends a disc that's much too large, and goes from 0.8 to 2.5" {
   tab = open_square_with([disc_at(5, 6, radius: 22), disc_at(12, 12)])
   select(tab, (5, 6))
+  expect tab.has_text(css("#advice"), "is selected, and doesn’t fit: a disc can’t be bitten twice.")
   tab.click("Smaller")
   tab.type("Radius", "Radius 0.8")
   expect tab.value("Radius") == "22" and tab.count(css(".misfit")) == 1

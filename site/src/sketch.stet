@@ -2,11 +2,11 @@
 import ./cover { Cover }
 import ./figure { Printed }
 import ./fit
-import ./grid { Point }
+import ./grid { Point, Segment }
 import ./inspection { Flaw }
 import ./outline { Outline }
 import ./paths
-import ./placement { Placement }
+import ./placement { Placement, Radius }
 import ./puzzle { Ink }
 import ./wording
 
@@ -21,10 +21,17 @@ pub view Sketch(placements: [Placement], shape: Outline) {
     }
   }
   for index, placed in placements key index {
-    if placed is :decoy(center, _, _) {
-      <text class="decoy-tag" x={center.x} y={center.y}>"decoy"</text>
+    if placed is :decoy(center, radius, facing) {
+      <DecoyTag center={center} radius={radius} facing={facing}/>
     }
   }
+}
+
+// It's at the top or the bottom of the rim, whichever is farther from the bite.
+view DecoyTag(center: Point, radius: Radius, facing: Segment) {
+  drop = if facing.from.y + facing.to.y < 2 * center.y { radius } else { -radius }
+
+  <text class="decoy-tag" x={center.x} y={F64(10 * center.y + drop) / 10.0}>"decoy"</text>
 }
 
 // A clue can't be cut while the outline is open, or if it doesn't fit.
