@@ -184,6 +184,17 @@ test "the list of sizes mends a disc that's much too large, and goes from 0.8 to
   expect tab.is_enabled("Smaller") and tab.is_disabled("Larger")
 }
 
+test "shortcuts are heard from the list of sizes" {
+  tab = open_square_with([])
+  add(tab, "Disc", [(4, 4)])
+  tab.press_in("Radius", "+")
+  expect tab.value("Radius") == "16"
+  tab.press_in("Radius", "delete")
+  expect tab.count(css(".disc")) == 0
+  tab.press("ctrl+z")
+  expect tab.count(css(".disc")) == 1
+}
+
 fn link_by_mouse(is_backward: Bool = false) -> Text {
   tab = open_square_with([], browser: "mouse-{is_backward}")
   clues: List<(Str, List<(Int, Int)>)> = [

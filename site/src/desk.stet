@@ -81,7 +81,8 @@ fn key_of(event: KeyboardEvent) -> KeyEvent {
     alt: event.alt_key,
     meta: event.meta_key,
     repeat: event.repeat,
-    in_text_field: event.in_text_field,
+    // That would count the list of sizes too, which takes no text.
+    in_text_field: event.in_text_field and document.query_selector("select:focus") is none,
   }
 }
 

@@ -28,7 +28,7 @@
 .decoy-tag {
   fill: #8a5a00;
   stroke: var(--paper);
-  stroke-width: 0.3;
+  stroke-width: 0.16;
   stroke-linejoin: round;
   paint-order: stroke;
   font-size: 0.55px;

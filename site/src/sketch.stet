@@ -27,11 +27,12 @@ pub view Sketch(placements: [Placement], shape: Outline) {
   }
 }
 
-// It's at the top or the bottom of the rim, whichever is farther from the bite.
+// It's just above or below the disc, whichever is farther from the bite, and stays on the paper.
 view DecoyTag(center: Point, radius: Radius, facing: Segment) {
-  drop = if facing.from.y + facing.to.y < 2 * center.y { radius } else { -radius }
+  side = if facing.from.y + facing.to.y < 2 * center.y { 1 } else { -1 }
+  tenths = (10 * center.y + side * (radius + 4)).clamp(-7, 10 * grid.size + 7)
 
-  <text class="decoy-tag" x={center.x} y={F64(10 * center.y + drop) / 10.0}>"decoy"</text>
+  <text class="decoy-tag" x={center.x} y={F64(tenths) / 10.0}>"decoy"</text>
 }
 
 // A clue can't be cut while the outline is open, or if it doesn't fit.

@@ -8,7 +8,7 @@ test "the maker shows which discs are decoys" {
   tab = open_tab("/?show=maker")
   enclose(tab, square)
   expect tab.texts(css(".decoy-tag")) == ["decoy", "decoy"]
-  expect tab.count(css(".decoy-tag:is([x='2'][y='6.5'], [x='7'][y='15.6'])")) == 2
+  expect tab.count(css(".decoy-tag:is([x='2'][y='6.1'], [x='7'][y='16'])")) == 2
 }
 
 test "clues stay put when a pin moves, and one that no longer fits is marked until it's mended" {
