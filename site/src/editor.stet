@@ -92,7 +92,9 @@ pub fn Editor.grow(edit self, tenths: Int) {
 }
 
 // The radius that it would ask for. It's none if there's no such size, or no disc is selected.
-pub fn Editor.grown(self, tenths: Int) -> Radius? { Radius.of((try (try @clues).selected_radius()) + tenths) }
+pub fn Editor.grown(self, tenths: Int) -> Radius? {
+  Radius.of((try (try @clues).selected_radius()) + tenths)
+}
 
 pub fn Editor.remove_all_clues(edit self) { @arrange((clues, _) => clues.remove_all()) }
 

@@ -1,4 +1,11 @@
+import random { Rng }
+import ./challenge
+import ./cover { Cover }
+import ./fit
+import ./handles
 import ./helpers { closed, points }
+import ./names { Names }
+import ./offer { offer_for }
 
 const square: List<(Int, Int)> = [(4, 4), (12, 4), (12, 12), (4, 12)]
 
@@ -127,4 +134,64 @@ test "in any order of steps, each change can be undone" (steps: List<Step>) {
       expect undone.draft.outline == before
     }
   }
+}
+
+fn act_as_author(edit editor: Editor, edit rng: Rng) {
+  dots = editor.draft.outline.band.pins + editor.draft.placements().flat_map(handles.dots_of)
+  anywhere = Point(2 * rng.between(1, 7), 2 * rng.between(1, 7))
+  editor.point_to(
+    if dots.is_empty() or rng.chance(0.5) { anywhere } else { dots[rng.below(dots.size)] }
+  )
+  match rng.below(40) {
+    0..=3 => editor.choose(Tool.all.get(rng.below(5)))
+    4..=6 => editor.grow(rng.between(-7, 7))
+    7 => editor.remove_selected()
+    8 => editor.undo()
+    9 => editor.redo()
+    10 => editor.put_back()
+    11 if rng.chance(0.2) => editor.remove_all_clues()
+    12 if rng.chance(0.2) => editor.scatter_again()
+    13 if rng.chance(0.1) => editor.clear()
+    14..=19 => editor.press()
+    20..=25 => editor.release()
+    else => editor.toggle()
+  }
+}
+
+test "whatever an author does, Undo takes it back, and any link opens the plate that's shown" {
+  set_time_limit(120s)
+  var rng = random.new(1), links = Set<Text>()
+  for _ in 0..150 {
+    var editor = Editor(Draft { outline: closed(square), seed: rng.below(1000) })
+    editor.choose(:select)
+    for _ in 0..80 {
+      before = copy editor
+      act_as_author(edit editor, edit rng)
+      shown = editor.draft.placements()
+      if editor.clues is some(clues) {
+        expect clues.placements == shown
+        if clues.selected is some(placed) { expect shown.has(placed) }
+        if clues.refused is not none { expect editor.draft == before.draft }
+      }
+
+      if editor.draft == before.draft { continue }
+      var undone = copy editor, redone = copy editor
+      undone.undo()
+      redone.redo()
+      expect before.draft == undone.draft or before.draft == redone.draft
+
+      :link(gift) = offer_for(editor.draft, Names("Look", "A window")) else continue
+      opened = challenge.find(gift.id) else panic("the link opens nothing")
+      expect (opened.title, opened.phantom) == ("Look", "A window")
+      expect opened.puzzle.clues.size == shown.size
+      for placed in shown {
+        expect opened.puzzle.clues.has(fit.cut(placed, Cover(editor.draft.outline)))
+      }
+
+      expect opened.puzzle.score(editor.draft.outline) == opened.puzzle.par()
+      links.add(gift.id)
+    }
+  }
+
+  expect links.size > 200
 }

@@ -1,3 +1,4 @@
+import random { Rng }
 import ./helpers { covering, decoy_at, disc_at, line, square, stripe_at }
 
 fn misfit_of(placed: Placement, others: [Placement] = []) -> Misfit? {
@@ -68,4 +69,119 @@ test "a plate has at most 30 stripes" {
   stripes = helpers.stripes_across_square()
   expect misfit_of(stripes[30], others: stripes[..29]) is none
   expect misfit_of(stripes[30], others: stripes[..30]) == :too_many_stripes
+}
+
+// The rest is a slow model of the ticket's rules for a clue that's alone. It measures many spots in
+// floating point, and knows nothing of steps or covers.
+type Spot = (F64, F64)
+
+fn spot(point: Point) -> Spot { (F64(point.x), F64(point.y)) }
+
+fn apart(a: Spot, b: Spot) -> F64 { (a.0 - b.0).hypot(a.1 - b.1) }
+
+fn along(course: Segment, share: F64) -> Spot {
+  (F64(course.from.x) + share * F64(course.dx()), F64(course.from.y) + share * F64(course.dy()))
+}
+
+fn turn(at: Spot, edge: Segment) -> F64 {
+  (ax, ay) = (F64(edge.from.x) - at.0, F64(edge.from.y) - at.1)
+  (bx, by) = (F64(edge.to.x) - at.0, F64(edge.to.y) - at.1)
+  (ax * by - ay * bx).atan2(ax * bx + ay * by).to_degrees()
+}
+
+fn is_inside(at: Spot, edges: [Segment]) -> Bool { edges.sum(edge => turn(at, edge)).abs() > 180.0 }
+
+// For spots all the way round a shape, whether each is within a circle.
+fn walk(edges: [Segment], center: Point, tenths: Int) -> List<Bool> {
+  edges.flat_map(
+    edge => List.filled_by(
+      2000,
+      i => apart(along(edge, F64(i) / 2000.0), spot(center)) < F64(tenths) / 10.0 - 1e-9,
+    )
+  )
+}
+
+fn model_disc_fits(center: Point, radius: Int, edges: [Segment]) -> Bool {
+  if [center.x, center.y].any(at => (10 * at - 80).abs() + radius > 86) { return false }
+  within = walk(edges, center, radius)
+  if not within.has(true) { return not is_inside(spot(center), edges) }
+  var bites = 0
+  for i, is_within in within {
+    if is_within and not within[(i + 1) % within.size] { bites += 1 }
+  }
+
+  bites == 1
+}
+
+fn model_stripe_fits(course: Segment, edges: [Segment]) -> Bool {
+  if course.from == course.to { return false }
+  var shares: List<F64> = [0.0, 1.0]
+  for edge in edges {
+    (start, end) = (F64(edge.side_of(course.from)), F64(edge.side_of(course.to)))
+    tries: List<F64> = if start == end {
+      List.filled_by(97, i => (F64(i) + 0.3) / 97.0)
+    } else {
+      [start / (start - end)]
+    }
+
+    for share in tries.filter(it => 0.0 <= it <= 1.0) {
+      (at, a, b) = (along(course, share), spot(edge.from), spot(edge.to))
+      if apart(a, at) + apart(at, b) > apart(a, b) + 1e-9 { continue }
+      if apart(at, (at.0.round(), at.1.round())) > 1e-9 { return false }
+      if not shares.has(share) { shares.push(share) }
+    }
+  }
+
+  shares.sort()
+  gaps = List.filled_by(
+    shares.size - 1,
+    i => is_inside(along(course, (shares[i] + shares[i + 1]) / 2.0), edges),
+  )
+  gaps.has(true) and gaps.first() == false and gaps.last() == false
+}
+
+fn model_fits(placed: Placement, edges: [Segment]) -> Bool {
+  match placed {
+    :disc(center, radius) => model_disc_fits(center, radius, edges)
+    :stripe(course) => model_stripe_fits(course, edges)
+    :decoy(center, radius, facing) => 10.0 <= turn(spot(center), facing).abs() < 179.99
+      and not is_inside(spot(center), edges)
+      and not walk(edges, center, radius + 3).has(true)
+      and model_disc_fits(center, radius, [
+        Segment(center, facing.from),
+        facing,
+        Segment(facing.to, center),
+      ])
+  }
+}
+
+// These are often on even dots, where more stripes break cleanly.
+fn any_dot(edit rng: Rng, spacing: Int) -> Point {
+  Point(spacing * rng.between(0, 16 / spacing), spacing * rng.between(0, 16 / spacing))
+}
+
+test "a clue fits just when the model says that it does" {
+  set_time_limit(120s)
+  kind = each("disc", "decoy", "stripe")
+  var rng = random.new(1), fitting = 0, others = 0
+  while fitting < 300 or others < 300 {
+    spacing = rng.between(1, 2)
+    pins = List.filled_by(rng.between(3, 6), _ => any_dot(edit rng, spacing))
+    shape = Outline.around(pins) else continue
+    (center, radius) = (any_dot(edit rng, 1), rng.between(8, 25))
+    pair = Segment(any_dot(edit rng, spacing), any_dot(edit rng, spacing))
+    placed: Placement = match kind {
+      "disc" => :disc(center, radius)
+      "decoy" => :decoy(center, radius, pair)
+      else => :stripe(pair)
+    }
+
+    if model_fits(placed, shape.band.edges()) {
+      expect cut(placed, Cover(shape)).placed == placed
+      fitting += 1
+    } else {
+      expect cut(placed, Cover(shape)) fails _
+      others += 1
+    }
+  }
 }
