@@ -1,7 +1,10 @@
-import test_tabs { css, open_tab, wait }
+import json
+import random
+import test_tabs { css, open_blank_tab, open_tab, wait }
 import ./challenge { find, laid_id }
 import ./gestures { band, enclose, pin }
 import ./helpers { closed, decoy_at, disc_at, line, square, stripe_at }
+import ./layout { Layout }
 import ./outline { Band }
 
 fn two_discs(more: [Placement] = [], title: Str = "", phantom: Str = "") -> Design {
@@ -95,4 +98,63 @@ test "the widest title fits a small phone" with test_tabs {
   tab = open_tab("/?plate={laid_id(two_discs(title: "W".repeat(40)))}")
   tab.resize(320, 640)
   expect tab.texts(css("h1")) == ["W".repeat(40)] and not tab.overflows_horizontally(css("html"))
+}
+
+// A comb with a pin on every dot, all the stripes and decoys that are allowed, and the longest
+// names.
+fn crowded_design() -> Design {
+  var pins = List<(Int, Int)>()
+  var clues: List<Placement> = [disc_at(14, 13, radius: 8)]
+  var rng = random.new(1)
+  for x in 1..15 by 2 {
+    for y in reverse 1..=12 { pins.push((x, y)) }
+    for y in 1..=12 { pins.push((x + 1, y)) }
+    clues.extend([
+      disc_at(x, 1, radius: 8),
+      disc_at(x + 1, 12, radius: 8),
+      decoy_at(x, 15, line(0, 0, 16, 0), radius: 8),
+    ])
+  }
+
+  for x in reverse 1..15 { pins.push((x, 13)) }
+  for _ in 0..1000 {
+    clues.push(stripe_at(rng.below(17), rng.below(17), rng.below(17), rng.below(17)))
+  }
+
+  for y in 3..=10 { clues.push(stripe_at(0, y, 16, y)) }
+  for x in 0..=8 by 2 {
+    for y in 3..=4 {
+      clues.extend([stripe_at(x, y, x + 5, y + 5), stripe_at(x, y + 5, x + 5, y)])
+    }
+  }
+
+  var layout = Layout(closed(pins))
+  for placed in clues { _ = layout.add(placed) }
+  longest = "👩🏽‍❤️‍💋‍👨🏿".repeat(40)
+  Design {
+    shape: layout.hidden,
+    placements: layout.clues.map(clue => clue.placed),
+    names: Names(longest, longest),
+  }
+}
+
+test "a plate at every limit is offered, and its link opens" with test_tabs {
+  set_time_limit(120s)
+  chosen = crowded_design()
+  (word, clues) = (spelling.spell(chosen.shape), spelling.spell_clues(chosen.placements))
+  tab = open_blank_tab()
+  tab.store(
+    :local,
+    "shape-that-isnt-there",
+    json.fill(`{"drafts": {"maker": ?}, "maker_clues": ?}`, word, clues),
+  )
+  tab.visit("/?show=maker")
+  for field in ["Title", "Phantom’s name"] { tab.paste(field, chosen.names.title) }
+  tab.click("Select")
+  gestures.drag(tab, (9, 15), (11, 15))
+  tab.click("Try it yourself")
+  tab.reload()
+  expect tab.address().size < 8000 and tab.texts(css("h1")) == [chosen.names.title]
+  expect tab.count(css(".stripe")) == 30 and tab.is_visible("5 are decoys")
+  expect tab.count(css(".disc[d*='L11 15L']")) == 1
 }
