@@ -19,8 +19,8 @@ pub view Maker() {
   var editor = Editor(progress.draft_of(progress.maker_id))
 
   live work = @editor.draft
-  live placements = @work.placements()
   live offer = offer_for(@work, Names(progress.title(), progress.phantom()))
+  live placements = if @offer is :link(gift) { gift.puzzle.clues.map(clue => clue.placed) } else { @work.placements() }
 
   <Desk editor={edit @editor} draft_id={progress.maker_id}>
     <header>
