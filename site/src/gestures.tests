@@ -57,7 +57,11 @@ pub fn drawn(tab: BrowserTab, selector: Str) -> List<Text> {
 pub fn open_square_with(placements: [Placement], browser: Str = "tab") -> BrowserTab {
   tab = open_blank_tab(browser: browser)
   clues = spelling.spell_clues(placements)
-  tab.store(:local, "shape-that-isnt-there", `{"drafts":{"maker":"eememmemz"},"maker_clues":"?"}`.replace("?", clues))
+  tab.store(
+    :local,
+    "shape-that-isnt-there",
+    `{"drafts":{"maker":"eememmemz"},"maker_clues":"?"}`.replace("?", clues),
+  )
   tab.visit("/?show=maker")
   tab
 }

@@ -13,7 +13,8 @@ const reach = 8
 // There's one for each clue that's at a dot, with the nearest first.
 pub fn handles_at(at: Point, placements: [Placement], selected: Placement?) -> List<Handle> {
   placements
-    .filter_map(placed => part_at(at, placed, placed == selected).map(part => Handle { placed, part, at }))
+    .filter_map(placed => part_at(at, placed, placed == selected)
+      .map(part => Handle { placed, part, at }))
     .sorted_by(handle => handle.distance())
 }
 
@@ -22,7 +23,8 @@ fn part_at(at: Point, placed: Placement, is_selected: Bool) -> Part? {
   match placed {
     :decoy(_, _, facing) if is_selected and at == facing.from => :first_dot
     :decoy(_, _, facing) if is_selected and at == facing.to => :second_dot
-    :disc(center, radius) | :decoy(center, radius, _) if at.is_within(radius + reach, center) => :whole
+    :disc(center, radius) | :decoy(center, radius, _) if at.is_within(radius + reach, center) =>
+      :whole
     :stripe(line) if at == line.from => :first_dot
     :stripe(line) if at == line.to => :second_dot
     :stripe(line) if line.comes_within(reach, at) => :whole
@@ -34,7 +36,8 @@ fn part_at(at: Point, placed: Placement, is_selected: Bool) -> Part? {
 fn Handle.distance(self) -> F64 {
   if @part != :whole { return -1.0 }
   match @placed {
-    :disc(center, radius) | :decoy(center, radius, _) => F64(Segment(center, @at).length_squared()).sqrt() - F64(radius) / 10.0
+    :disc(center, radius) | :decoy(center, radius, _) =>
+      F64(Segment(center, @at).length_squared()).sqrt() - F64(radius) / 10.0
     :stripe(line) => line.distance_to(@at)
   }
 }
@@ -43,7 +46,8 @@ fn Handle.distance(self) -> F64 {
 pub fn Handle.pulled(self, to: Point) -> Placement {
   match @placed {
     :disc(center, radius) => :disc(@carry(Segment(center, center), to).from, radius)
-    :decoy(center, radius, facing) if @part == :whole => :decoy(@carry(Segment(center, center), to).from, radius, facing)
+    :decoy(center, radius, facing) if @part == :whole =>
+      :decoy(@carry(Segment(center, center), to).from, radius, facing)
     :decoy(center, radius, facing) => :decoy(center, radius, @carry(facing, to))
     :stripe(line) => :stripe(@carry(line, to))
   }

@@ -27,13 +27,21 @@ pub view Help(on.close) {
     <p>"On the plate, the arrows move, and Enter or Space lays, lifts and drops a pin."</p>
     <shortcuts.Sheet commands={desk.commands}/>
     <h3>"Laying out your own plate"</h3>
-    <p>"In Make, close your outline, and then choose a tool. Clues are scattered until you edit one, and stay put after that."</p>
+    <p>
+      "In Make, close your outline, and then choose a tool. Clues are scattered until you edit one, and stay put after that."
+    </p>
     <ul>
-      <li>"With Disc, pick its center. With Stripe, pick its two ends. With Decoy, pick its center and then the two dots that it faces."</li>
-      <li>"With Select, drag a clue, either end of a stripe, or a dot that the selected decoy faces. Where clues share a dot, pick it again for the next one."</li>
+      <li>
+        "With Disc, pick its center. With Stripe, pick its two ends. With Decoy, pick its center and then the two dots that it faces."
+      </li>
+      <li>
+        "With Select, drag a clue, either end of a stripe, or a dot that the selected decoy faces. Where clues share a dot, pick it again for the next one."
+      </li>
       <li>"Change the selected disc’s radius with − and +, or from the list between them."</li>
       <li>"Remove takes out the selected clue, and Remove all leaves just the outline."</li>
-      <li>"By keys, the arrows move, and Enter or Space picks a dot. With Select, it lifts and drops a clue, which stays selected."</li>
+      <li>
+        "By keys, the arrows move, and Enter or Space picks a dot. With Select, it lifts and drops a clue, which stays selected."
+      </li>
     </ul>
     <shortcuts.Sheet commands={desk.clue_commands}/>
     <footer><button class="primary" on.click={on.close()}>"Got it"</button></footer>

@@ -20,7 +20,11 @@ pub view Maker() {
 
   live work = @editor.draft
   live offer = offer_for(@work, Names(progress.title(), progress.phantom()))
-  live placements = if @offer is :link(gift) { gift.puzzle.clues.map(clue => clue.placed) } else { @work.placements() }
+  live placements = if @offer is :link(gift) {
+    gift.puzzle.clues.map(clue => clue.placed)
+  } else {
+    @work.placements()
+  }
 
   <Desk editor={edit @editor} draft_id={progress.maker_id}>
     <header>

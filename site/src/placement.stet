@@ -42,7 +42,8 @@ pub fn in_order(placements: [Placement]) -> List<Placement> {
 fn rank(placed: Placement) -> (Int, Int, Int, Int, Int) {
   match placed {
     :disc(center, radius) => (0, number_of(center), radius, 0, 0)
-    :decoy(center, radius, facing) => (1, number_of(center), radius, number_of(facing.from), number_of(facing.to))
+    :decoy(center, radius, facing) =>
+      (1, number_of(center), radius, number_of(facing.from), number_of(facing.to))
     :stripe(line) => (2, 0, 0, number_of(line.from), number_of(line.to))
   }
 }

@@ -96,7 +96,8 @@ pub fn describe(ink: Ink) -> Text {
 pub fn name(placed: Placement) -> Text {
   match placed {
     :disc(center, _) => "The disc at {place(center)}"
-    :decoy(center, _, facing) => "The decoy at {place(center)} that faces {place(facing.from)} and {place(facing.to)}"
+    :decoy(center, _, facing) =>
+      "The decoy at {place(center)} that faces {place(facing.from)} and {place(facing.to)}"
     :stripe(line) => "The stripe {span(line)}"
   }
 }
