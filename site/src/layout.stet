@@ -27,12 +27,15 @@ pub fn Layout.add(edit self, placed: Placement) -> Bool {
 pub spec fn is_shown(edge: Segment, clues: [Clue]) -> Bool {
   (any step: Segment {
     edge.has(step.from) and edge.has(step.to) and has_bite(clues, step)
-  })
-    or any a: Point {
-      any b: Point {
-        a != b and edge.has(a) and edge.has(b) and has_break(clues, a) and has_break(clues, b)
-      }
+  }) or has_two_breaks(clues, edge)
+}
+
+spec fn has_two_breaks(clues: [Clue], edge: Segment) -> Bool {
+  any a: Point {
+    any b: Point {
+      a != b and edge.has(a) and edge.has(b) and has_break(clues, a) and has_break(clues, b)
     }
+  }
 }
 
 spec fn has_bite(clues: [Clue], step: Segment) -> Bool {
@@ -63,36 +66,49 @@ pub fn Layout.unshown_edges(self) -> List<Segment> {
     result.has(edge) == (@hidden.sides().has(edge) and not is_shown(edge, @clues))
   }
 
-  var bites = List<Segment>(), breaks = Set<Point>()
-  for clue in @clues {
-    invariant every step in bites { has_bite(@clues, step) }
-    invariant every point in breaks { has_break(@clues, point) }
-
-    if clue.is_decoy() { continue }
-    match clue.ink {
-      :disc(disc) => bites.extend(disc.bite)
-      :stripe(stripe) => for point in stripe.breaks() { breaks.add(point) }
-    }
+  (bites, breaks) = (real_bites(@clues), real_breaks(@clues))
+  prove every edge: Segment { shows(edge, bites, breaks) == is_shown(edge, @clues) } by {
+    breaks_are_counted(edge, breaks, @clues)
   }
 
-  prove every edge: Segment {
-    if breaks.count(point => edge.has(point)) >= 2 { is_shown(edge, @clues) }
-  } by {
-    two_breaks_show(edge, breaks, @clues)
-  }
+  @hidden.sides().filter(edge => not shows(edge, bites, breaks))
+}
 
-  @hidden.sides().filter(edge => {
-    not bites.any(step => edge.has(step.from) and edge.has(step.to))
-      and breaks.count(point => edge.has(point)) < 2
+fn shows(edge: Segment, bites: [Segment], breaks: Set<Point>) -> Bool {
+  bites.any(step => edge.has(step.from) and edge.has(step.to))
+    or breaks.count(point => edge.has(point)) >= 2
+}
+
+fn real_bites(clues: [Clue]) -> List<Segment> {
+  claim every step: Segment { result.has(step) == has_bite(clues, step) }
+
+  clues.flat_map(clue => if not clue.is_decoy() and clue.ink is :disc(disc) {
+    disc.bite
+  } else {
+    []
   })
 }
 
-proof fn two_breaks_show(edge: Segment, breaks: Set<Point>, clues: [Clue]) {
-  require breaks.count(point => edge.has(point)) >= 2
-  require every point in breaks { has_break(clues, point) }
-  claim is_shown(edge, clues)
+fn real_breaks(clues: [Clue]) -> Set<Point> {
+  claim every point: Point { result.has(point) == has_break(clues, point) }
+
+  Set.of(clues.flat_map(clue => if not clue.is_decoy() and clue.ink is :stripe(stripe) {
+    stripe.breaks()
+  } else {
+    []
+  }))
+}
+
+proof fn breaks_are_counted(edge: Segment, breaks: Set<Point>, clues: [Clue]) {
+  require every point: Point { breaks.has(point) == has_break(clues, point) }
+  claim (breaks.count(point => edge.has(point)) >= 2) == has_two_breaks(clues, edge)
 
   on_edge = breaks.keys().filter(point => edge.has(point))
+  prove every point: Point {
+    on_edge.has(point) == (edge.has(point) and has_break(clues, point))
+  }
+
+  if on_edge.size < 2 { return }
   (a, b) = (on_edge[0], on_edge[1])
   prove a != b and edge.has(a) and edge.has(b) and has_break(clues, a) and has_break(clues, b)
 }

@@ -48,7 +48,7 @@ pub spec fn Stripe.breaks_at(self, point: Point) -> Bool {
 
 // The points where the ink stops or starts again.
 pub fn Stripe.breaks(self) -> List<Point> {
-  claim every point in result { @breaks_at(point) }
+  claim every point: Point { result.has(point) == @breaks_at(point) }
 
   @missing.flat_map(step => [step.from, step.to]).filter(end => @inked.any(step => step.has(end)))
 }
