@@ -1,6 +1,7 @@
 // The rules for where a clue may go. They're the same whether it's scattered or placed by hand.
 import ./cover { Cover }
 import ./disc { Disc }
+import ./fit_rules { are_apart, fits, fits_alone }
 import ./grid { Point, Segment }
 import ./misfit { Misfit }
 import ./outline { Band, Outline }
@@ -19,6 +20,9 @@ const most_overhang = 6
 // Cuts a clue that has to share the plate, or fails with the reason why it doesn't fit. The others
 // keep their places, whether or not they fit themselves.
 pub fn cut_among(placed: Placement, cover: Cover, others: [Placement]) -> Clue {
+  claim succeeds == fits(placed, cover, others)
+  claim if succeeds { cut(placed, cover) returns alone and result == alone }
+
   if placed is :decoy(_, _, _) and others.count(other => other is :decoy(_, _, _)) >= most_decoys {
     fail Misfit.too_many_decoys
   }
@@ -35,6 +39,8 @@ pub fn cut_among(placed: Placement, cover: Cover, others: [Placement]) -> Clue {
 }
 
 fn clash(placed: Placement, other: Placement) -> Misfit? {
+  claim (result is none) == are_apart(placed, other)
+
   match (placed, other) {
     (:stripe(line), :stripe(taken)) => if taken.side_of(line.from) == 0
         and taken.side_of(line.to) == 0 {
@@ -63,6 +69,9 @@ fn crowds(placed: Placement, center: Point, radius: Radius) -> Bool {
 
 // Cuts a clue as if it were alone on the plate.
 pub fn cut(placed: Placement, cover: Cover) -> Clue {
+  claim succeeds == fits_alone(placed, cover)
+  claim if succeeds { result.placed == placed }
+
   if placed.circle() is some((center, radius)) and overhangs(center, radius) {
     fail Misfit.overhang
   }
