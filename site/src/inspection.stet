@@ -2,13 +2,14 @@
 // offers a link, and so does the page that opens one.
 import ./cover { Cover }
 import ./fit
+import ./fit_rules { fits }
 import ./grid { Point, Segment }
-import ./layout { Layout, every_edge_is_shown }
+import ./layout { Layout, every_edge_is_shown, is_shown }
 import ./misfit { Misfit }
 import ./outline { Outline }
 import ./placement { Placement }
 import ./puzzle { Clue, Puzzle }
-import ./sharpness { sharp_corners }
+import ./sharpness { are_the_sharp_pins, is_under_ten_degrees, sharp_corners }
 
 pub data Misplaced { placed: Placement, misfit: Misfit }
 
@@ -20,26 +21,46 @@ pub type Flaw =
   | unshown(edges: List<Segment>)
 
 pub fn flaw_in_shape(shape: Outline) -> Flaw? {
+  claim (result is none) == is_good_shape(shape)
+
   if not shape.band.is_closed { return :still_open }
   sharp = sharp_corners(shape.band)
   if sharp.is_empty() { none } else { :too_sharp(sharp) }
 }
 
 pub fn plate_of(shape: Outline, placements: [Placement]) -> Puzzle {
+  claim succeeds == is_sound(shape, placements)
+  claim if fails flaw { is_first_flaw(flaw, shape, placements) }
+  claim if succeeds {
+    is_permutation(result.clues, clues_of(placements, Cover(shape)))
+  }
+
   claim if succeeds {
     result.hidden == shape and every_edge_is_shown(shape, result.clues)
   }
 
   if flaw_in_shape(shape) is some(flaw) { fail flaw }
-  layout = Layout(shape, clues: cut_all(placements, Cover(shape)))
+  (clues, misplaced) = cut_all(placements, Cover(shape))
+  if not misplaced.is_empty() { fail Flaw.misplaced(misplaced) }
+  layout = Layout(shape, clues: clues)
   unshown = layout.unshown_edges()
+  prove identical(layout.clues[..], clues_of(placements, Cover(shape)))
+  prove unshown.is_empty() == every_edge_is_shown(shape, layout.clues)
   if not unshown.is_empty() { fail Flaw.unshown(unshown) }
   layout.finish()
 }
 
-fn cut_all(placements: [Placement], cover: Cover) -> List<Clue> {
+// Returns the clues that fit, and those that don't.
+fn cut_all(placements: [Placement], cover: Cover) -> (List<Clue>, List<Misplaced>) {
+  claim are_the_misplaced(result.1, placements, placements.size, cover)
+  claim result.1.is_empty() == all_fit(placements, cover)
+  claim if result.1.is_empty() { result.0 == clues_of(placements, cover) }
+
   var clues = List<Clue>(), misplaced = List<Misplaced>()
   for index, placed in placements {
+    invariant are_the_misplaced(misplaced, placements, index, cover)
+    invariant if misplaced.is_empty() { clues == clues_of(placements[..index], cover) }
+
     others = placements[..index] + placements[index + 1..]
     clue = fit.cut_among(placed, cover, others) catch misfit {
       misplaced.push(Misplaced { placed, misfit })
@@ -49,6 +70,67 @@ fn cut_all(placements: [Placement], cover: Cover) -> List<Clue> {
     clues.push(clue)
   }
 
-  if not misplaced.is_empty() { fail Flaw.misplaced(misplaced) }
-  clues
+  (clues, misplaced)
+}
+
+pub spec fn is_sound(shape: Outline, placements: [Placement]) -> Bool {
+  is_good_shape(shape)
+    and all_fit(placements, Cover(shape))
+    and every_edge_is_shown(shape, clues_of(placements, Cover(shape)))
+}
+
+spec fn is_good_shape(shape: Outline) -> Bool {
+  shape.band.is_closed
+    and every index in 0..shape.band.pins.size { not is_under_ten_degrees(shape.band, index) }
+}
+
+spec fn all_fit(placements: [Placement], cover: Cover) -> Bool {
+  every index in 0..placements.size { fits_at(placements, index, cover) }
+}
+
+spec fn fits_at(placements: [Placement], index: Int, cover: Cover) -> Bool {
+  0 <= index < placements.size
+    and fits(placements[index], cover, placements[..index] + placements[index + 1..])
+}
+
+// Each clue as the shape leaves it.
+pub spec fn clues_of(placements: [Placement], cover: Cover) -> [Clue] {
+  placements.flat_map(placed => if fit.cut(placed, cover) returns clue { [clue] } else { [] })
+}
+
+// Whether it's the first rule that's broken, and lists just what breaks it.
+pub spec fn is_first_flaw(flaw: Flaw, shape: Outline, placements: [Placement]) -> Bool {
+  match flaw {
+    :still_open => not shape.band.is_closed
+    :too_sharp(corners) =>
+      shape.band.is_closed and not corners.is_empty() and are_the_sharp_pins(corners, shape.band)
+    :misplaced(clues) => is_good_shape(shape)
+      and not clues.is_empty()
+      and are_the_misplaced(clues, placements, placements.size, Cover(shape))
+    :unshown(edges) => is_good_shape(shape)
+      and all_fit(placements, Cover(shape))
+      and not edges.is_empty()
+      and every edge: Segment {
+        edges.has(edge)
+          == (shape.sides().has(edge) and not is_shown(edge, clues_of(placements, Cover(shape))))
+      }
+  }
+}
+
+// Of the first `count` clues, whether just those that don't fit are listed.
+spec fn are_the_misplaced(
+  listed: [Misplaced],
+  placements: [Placement],
+  count: Int,
+  cover: Cover,
+) -> Bool {
+  count <= placements.size
+    and (every i in 0..count {
+      fits_at(placements, i, cover) or any entry in listed { entry.placed == placements[i] }
+    })
+    and every entry in listed {
+      any i in 0..count {
+        entry.placed == placements[i] and not fits_at(placements, i, cover)
+      }
+    }
 }
