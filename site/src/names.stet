@@ -8,7 +8,7 @@ pub const most_characters = 40
 // long. This leaves room for 40 of the longest emoji.
 const most_bytes = 1600
 
-pub type Name = Text where it == tidied(it)
+pub type Name = Text where it == tidied(it) and not it.has('\n')
 
 // A blank one stands for the usual words.
 pub data Names { title: Name = "", phantom: Name = "" }

@@ -4,53 +4,113 @@ import ./grid { Point, Segment }
 import ./outline { Band, Outline }
 import ./placement { Placement, Radius }
 
-const letters = "abcdefghijklmnopqrstuvwxyz"
+part spelling_proofs
 
-fn spell_dot(dot: Point) -> Text { "{Char(letters[dot.x])}{Char(letters[dot.y])}" }
+type Number = Int where 0 <= it <= 25
 
-fn parse_dot(x: u8, y: u8) -> Point? { grid.point_at(try letters.find(x), try letters.find(y)) }
+fn letter(number: Number) -> Ascii { Ascii('a' + number) }
 
-fn parse_radius(letter: u8) -> Radius? { Radius.of(try letters.find(letter)) }
+fn number_of(byte: u8) -> Int { Int(byte) - Int('a') }
+
+fn add_dot(edit word: Text, dot: Point) {
+  word.push(letter(dot.x))
+  word.push(letter(dot.y))
+}
+
+fn parse_dot(x: u8, y: u8) -> Point? { grid.point_at(number_of(x), number_of(y)) }
+
+fn parse_radius(byte: u8) -> Radius? { Radius.of(number_of(byte)) }
 
 // A final "z" closes the outline.
 pub fn spell(outline: Outline) -> Text {
-  word = outline.band.pins.map(spell_dot).join("")
-  if outline.band.is_closed { word + "z" } else { word }
+  claim is_word_for(result, outline.band) and is_letters(result)
+
+  var word = ""
+  for index, pin in outline.band.pins {
+    invariant word.size == 2 * index and is_letters(word)
+    invariant every i in 0..index { has_dot_at(word, 2 * i, outline.band.pins[i]) }
+
+    add_dot(edit word, pin)
+  }
+
+  if outline.band.is_closed { word.push('z') }
+  word
 }
 
 // Returns none for a word that isn't an outline, which includes one that's tangled.
-pub fn parse(word: Str) -> Outline? {
-  var pins = List<Point>()
-  for pair in (word.strip_suffix("z") else word).bytes.chunks(2) {
-    [x, y] = pair else return none
-    pins.push(try parse_dot(x, y))
+pub fn parse(word: Str) -> Outline? { Outline.of(try parse_band(word)) }
+
+fn parse_band(word: Str) -> Band? {
+  claim every band: Band {
+    if is_word_for(word, band) { result == band }
   }
 
-  Outline.of(Band { pins, is_closed: word.ends_with("z") })
+  is_closed = word.size % 2 == 1
+  if is_closed and word[word.size - 1] != 'z' { return none }
+  var pins = List<Point>()
+  for index in 0..word.size / 2 {
+    invariant pins.size == index and every i, pin in pins { has_dot_at(word, 2 * i, pin) }
+
+    pins.push(try parse_dot(word[2 * index], word[2 * index + 1]))
+  }
+
+  Band { pins, is_closed }
 }
 
-pub fn spell_clues(placements: [Placement]) -> Text { placements.map(spell_clue).join(" ") }
+pub fn spell_clues(placements: [Placement]) -> Text {
+  claim are_words_for(result, placements) and not result.has('\n')
+
+  var text = ""
+  for index, placed in placements {
+    invariant are_words_for(text, placements[..index]) and not text.has('\n')
+
+    word = spell_clue(placed)
+    proof parts_join(text, ' ', word)
+    if index > 0 { text.push(' ') }
+    text.add(word)
+  }
+
+  text
+}
 
 pub fn parse_clues(text: Str) -> List<Placement>? {
+  claim every spelled: List<Placement> {
+    if are_words_for(text, spelled) { result == spelled }
+  }
+
   var placements = List<Placement>()
   if text.is_empty() { return placements }
-  for word in text.split(' ') { placements.push(try parse_clue(word)) }
+  words = text.split(' ').list()
+  for index, word in words {
+    invariant placements.size == index
+      and every i, placed in placements { parse_clue(words[i]) == placed }
+
+    placements.push(try parse_clue(word))
+  }
 
   placements
 }
 
 // The word's length says which kind of clue it is.
 fn spell_clue(placed: Placement) -> Text {
-  match placed {
-    :disc(center, radius) => "{spell_dot(center)}{Char(letters[radius])}"
-    :stripe(line) => "{spell_dot(line.from)}{spell_dot(line.to)}"
-    :decoy(center, radius, facing) =>
-      "{spell_dot(center)}{Char(letters[radius])}{spell_dot(facing.from)}{spell_dot(facing.to)}"
+  claim parse_clue(result) == placed and is_letters(result)
+
+  var word = ""
+  if placed.circle() is some((center, radius)) {
+    add_dot(edit word, center)
+    word.push(letter(radius))
   }
+
+  if placed is :stripe(pair) | :decoy(_, _, pair) {
+    add_dot(edit word, pair.from)
+    add_dot(edit word, pair.to)
+  }
+
+  word
 }
 
-fn parse_clue(word: Str) -> Placement? {
-  match word.bytes {
+fn parse_clue(word: [u8]) -> Placement? {
+  match word {
     [x, y, radius] => :disc(try parse_dot(x, y), try parse_radius(radius))
     [x1, y1, x2, y2] => :stripe(Segment(try parse_dot(x1, y1), try parse_dot(x2, y2)))
     [x, y, radius, x1, y1, x2, y2] => {
