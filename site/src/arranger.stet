@@ -2,6 +2,7 @@
 import ./cover { Cover }
 import ./draft { Draft }
 import ./fit
+import ./fit_rules { fits }
 import ./grid { Point, Segment }
 import ./handles { Handle, dots_of, handles_at }
 import ./misfit { Misfit }
@@ -128,6 +129,12 @@ pub fn Arranger.attempt(self, placed: Placement) -> Attempt {
 
 // Every clue that's added or changed comes through here. It replaces the selected one, if any.
 fn Arranger.propose(edit self, placed: Placement) {
+  claim if fits(placed, @cover, old @unselected()) {
+    @placements.has(placed.tidied()) and @refused is none
+  } else {
+    @placements == old @placements and @refused?.misfit is not none
+  }
+
   tried = @attempt(placed)
   @gesture = none
   @refused = if tried.misfit is none { none } else { tried }

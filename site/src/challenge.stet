@@ -1,7 +1,8 @@
 // Finds the puzzle that an address names, along with the words that go with it.
 import time
+import ./cover { Cover }
 import ./design { Design }
-import ./inspection
+import ./inspection { clues_of, is_sound }
 import ./layout { every_edge_is_shown }
 import ./names { Names }
 import ./outline { Outline }
@@ -105,6 +106,12 @@ fn from_friend(code: Str) -> Challenge? {
 pub fn laid_id(chosen: Design) -> Text { "laid-{chosen.code()}" }
 
 fn laid_by_friend(code: Str) -> Challenge? {
+  spec read_back = Design.from_code(code)
+  claim (result is not none) == (read_back is some(it) and is_sound(it.shape, it.placements))
+  claim if result is some(found) and read_back is some(it) {
+    found.id == "laid-{code}" and is_as_designed(found, it)
+  }
+
   chosen = try Design.from_code(code)
   made = inspection.plate_of(chosen.shape, chosen.placements) catch _ { return none }
   homemade("laid-{code}", made, chosen.names)
@@ -121,4 +128,50 @@ fn homemade(id: Str, take made: Puzzle, given: Names) -> Challenge {
     puzzle: made,
     next_id: none,
   }
+}
+
+// Whether a friend gets the author's shape, clues, decoys and names, and no other clues.
+pub spec fn is_as_designed(found: Challenge, chosen: Design) -> Bool {
+  found.puzzle.hidden == chosen.shape
+    and is_permutation(found.puzzle.clues, clues_of(chosen.placements, Cover(chosen.shape)))
+    and (chosen.names.title.is_empty() or found.title == chosen.names.title)
+    and (chosen.names.phantom.is_empty() or found.phantom == chosen.names.phantom)
+}
+
+pub proof fn laid_link_opens_its_design(id: Str, chosen: Design) {
+  require id == laid_id(chosen)
+  claim if find(id) returns opened {
+    (opened is not none) == is_sound(chosen.shape, chosen.placements)
+      and if opened is some(found) { found.id == id and is_as_designed(found, chosen) }
+  }
+
+  design.design_reads_back(chosen)
+  prove id.strip_prefix("laid-") == chosen.code() and time.Date.parse(id) is none
+  prove identical(Design.from_code(chosen.code()), some(chosen))
+}
+
+// That goes for a link that was made up or damaged, too.
+pub proof fn only_sound_plates_open(id: Str) {
+  claim if id.strip_prefix("laid-") is some(code) and find(id) is some(found) {
+    Design.from_code(code) is some(chosen)
+      and is_sound(chosen.shape, chosen.placements)
+      and is_as_designed(found, chosen)
+  }
+}
+
+pub proof fn gift_link_opens_its_scatter(id: Str, shape: Outline, seed: Int) {
+  require id == gift_id(shape, seed) and shape.band.is_closed and seed >= 0
+  claim if find(id) returns opened and opened is some(found) {
+    found.id == id and found.puzzle == scatter.around(shape, seed)
+  }
+
+  spelling.outline_reads_back(shape)
+  word = spelling.spell(shape)
+  prove id.starts_with("gift-") and time.Date.parse(id) is none
+  code = id[5..]
+  prove code == "{seed}-{word}"
+  cut_join("{seed}", '-', word)
+  prove code.cut('-').0.parse_digits(10) == seed
+  prove code.cut('-').1 == word
+  prove identical(spelling.parse(word), some(shape))
 }

@@ -5,10 +5,12 @@ import ./outline { Outline }
 import ./placement { Placement, in_order }
 import ./scatter
 
+pub type Seed = Int where it >= 0
+
 pub data Draft {
   outline: Outline = Outline(),
   // This picks the clues for as long as they're scattered.
-  seed: Int = 1,
+  seed: Seed = 1,
   // It's none until a clue is edited.
   by_hand: List<Placement>? = none,
 }

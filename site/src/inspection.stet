@@ -74,6 +74,7 @@ fn cut_all(placements: [Placement], cover: Cover) -> (List<Clue>, List<Misplaced
 }
 
 pub spec fn is_sound(shape: Outline, placements: [Placement]) -> Bool {
+  opaque
   is_good_shape(shape)
     and all_fit(placements, Cover(shape))
     and every_edge_is_shown(shape, clues_of(placements, Cover(shape)))

@@ -1,10 +1,11 @@
 // Decides whether the maker offers a link, and of which kind. Opening a link doesn't come through
 // here, so a scatter that's been sent opens whatever is decided.
-import ./challenge { Challenge }
+import ./challenge { Challenge, is_as_designed }
 import ./design { Design }
 import ./draft { Draft }
-import ./inspection { Flaw }
+import ./inspection { Flaw, is_first_flaw, is_sound }
 import ./names { Names }
+import ./scatter
 import ./sharpness { are_the_sharp_pins, is_under_ten_degrees }
 
 pub type Offer = flawed(Flaw) | link(Challenge)
@@ -12,9 +13,22 @@ pub type Offer = flawed(Flaw) | link(Challenge)
 pub fn offer_for(work: Draft, given: Names) -> Offer {
   spec band = work.outline.band
   spec is_sharp = any index in 0..band.pins.size { is_under_ten_degrees(band, index) }
-  claim (result is :link(_)) == (inspection.plate_of(work.outline, work.placements()) succeeds)
+  spec shown = Design { shape: work.outline, placements: work.placements(), names: given }
+  claim (result is :link(_)) == is_sound(shown.shape, shown.placements)
+  claim if result is :flawed(flaw) { is_first_flaw(flaw, shown.shape, shown.placements) }
   claim (result is :flawed(:too_sharp(_))) == (band.is_closed and is_sharp)
   claim if result is :flawed(:too_sharp(corners)) { are_the_sharp_pins(corners, band) }
+
+  // The link opens the plate that its author saw.
+  claim if result is :link(gift) { challenge.find(gift.id) == gift }
+  claim if result is :link(gift) {
+    if work.by_hand is none and given.title.is_empty() and given.phantom.is_empty() {
+      gift.id == challenge.gift_id(work.outline, work.seed)
+        and gift.puzzle == scatter.around(work.outline, work.seed)
+    } else {
+      gift.id == challenge.laid_id(shown) and is_as_designed(gift, shown)
+    }
+  }
 
   chosen = Design { shape: work.outline, placements: work.placements(), names: given }
   _ = inspection.plate_of(chosen.shape, chosen.placements) catch flaw { return :flawed(flaw) }
@@ -23,6 +37,12 @@ pub fn offer_for(work: Draft, given: Names) -> Offer {
     challenge.gift_id(work.outline, work.seed)
   } else {
     challenge.laid_id(chosen)
+  }
+
+  if is_plain_scatter {
+    proof challenge.gift_link_opens_its_scatter(id, work.outline, work.seed)
+  } else {
+    proof challenge.laid_link_opens_its_design(id, chosen)
   }
 
   // The plate is read back from the link, so it's just what a friend will get.

@@ -35,6 +35,8 @@ fn downward(pair: Segment) -> Segment {
 
 // The same clues give the same list, whichever came first and whichever way each was drawn.
 pub fn in_order(placements: [Placement]) -> List<Placement> {
+  claim is_permutation(result, placements.map(placed => placed.tidied()))
+
   placements.map(placed => placed.tidied()).sorted_by(rank)
 }
 
@@ -49,3 +51,11 @@ fn rank(placed: Placement) -> (Int, Int, Int, Int, Int) {
 }
 
 fn number_of(dot: Point) -> Int { dot.y * (grid.size + 1) + dot.x }
+
+pub proof fn order_is_forgotten(one_way: [Placement], another: [Placement]) {
+  require is_permutation(one_way, another)
+  claim in_order(one_way) == in_order(another)
+
+  permutation_map(one_way, another, placed => placed.tidied())
+  permutation_sorted(in_order(one_way), in_order(another), (a, b) => rank(a) < rank(b))
+}

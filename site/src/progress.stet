@@ -1,7 +1,7 @@
 // What the browser remembers between visits.
 import json { Json }
 import storage
-import ./draft { Draft }
+import ./draft { Draft, Seed }
 import ./names
 import ./outline { Outline }
 import ./plates
@@ -34,7 +34,7 @@ pub fn draft_of(id: Str) -> Draft {
   drawn = spelling.parse(@saved.value.drafts.get(id) else "") else Outline()
   if id != maker_id { return Draft { outline: drawn } }
   by_hand = if @saved.value.maker_clues is some(words) { spelling.parse_clues(words) } else { none }
-  Draft { outline: drawn, seed: @saved.value.maker_seed, by_hand }
+  Draft { outline: drawn, seed: Seed.of(@saved.value.maker_seed) else 1, by_hand }
 }
 
 // It's saved in one piece, so that another tab sees one step.
