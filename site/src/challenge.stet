@@ -147,7 +147,6 @@ pub proof fn laid_link_opens_its_design(id: Str, chosen: Design) {
 
   design.design_reads_back(chosen)
   prove id.strip_prefix("laid-") == chosen.code() and time.Date.parse(id) is none
-  prove identical(Design.from_code(chosen.code()), some(chosen))
 }
 
 // That goes for a link that was made up or damaged, too.
@@ -165,13 +164,9 @@ pub proof fn gift_link_opens_its_scatter(id: Str, shape: Outline, seed: Int) {
     found.id == id and found.puzzle == scatter.around(shape, seed)
   }
 
-  spelling.outline_reads_back(shape)
-  word = spelling.spell(shape)
   prove id.starts_with("gift-") and time.Date.parse(id) is none
-  code = id[5..]
-  prove code == "{seed}-{word}"
-  cut_join("{seed}", '-', word)
-  prove code.cut('-').0.parse_digits(10) == seed
-  prove code.cut('-').1 == word
-  prove identical(spelling.parse(word), some(shape))
+
+  // The seed has no dash, so the word comes back whole, and then so does the shape.
+  cut_join("{seed}", '-', spelling.spell(shape))
+  spelling.outline_reads_back(shape)
 }

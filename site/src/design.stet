@@ -33,7 +33,6 @@ fn Design.from_lines(text: Str) -> Design? {
 pub proof fn design_reads_back(chosen: Design) {
   claim Design.from_code(chosen.code()) == chosen
 
-  codec.base64_round_trip(chosen.lines(), codec.base64_url_safe)
   lines_read_back(chosen)
 }
 

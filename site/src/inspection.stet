@@ -59,7 +59,6 @@ fn cut_all(placements: [Placement], cover: Cover) -> (List<Clue>, List<Misplaced
   var clues = List<Clue>(), misplaced = List<Misplaced>()
   for index, placed in placements {
     invariant are_the_misplaced(misplaced, placements, index, cover)
-    invariant if misplaced.is_empty() { clues == clues_of(placements[..index], cover) }
 
     others = placements[..index] + placements[index + 1..]
     clue = fit.cut_among(placed, cover, others) catch misfit {

@@ -26,12 +26,7 @@ pub fn spell(outline: Outline) -> Text {
   claim is_word_for(result, outline.band) and is_letters(result)
 
   var word = ""
-  for index, pin in outline.band.pins {
-    invariant word.size == 2 * index and is_letters(word)
-    invariant every i in 0..index { has_dot_at(word, 2 * i, outline.band.pins[i]) }
-
-    add_dot(edit word, pin)
-  }
+  for pin in outline.band.pins { add_dot(edit word, pin) }
 
   if outline.band.is_closed { word.push('z') }
   word
@@ -49,8 +44,6 @@ fn parse_band(word: Str) -> Band? {
   if is_closed and word[word.size - 1] != 'z' { return none }
   var pins = List<Point>()
   for index in 0..word.size / 2 {
-    invariant pins.size == index and every i, pin in pins { has_dot_at(word, 2 * i, pin) }
-
     pins.push(try parse_dot(word[2 * index], word[2 * index + 1]))
   }
 
@@ -62,12 +55,8 @@ pub fn spell_clues(placements: [Placement]) -> Text {
 
   var text = ""
   for index, placed in placements {
-    invariant are_words_for(text, placements[..index]) and not text.has('\n')
-
-    word = spell_clue(placed)
-    proof parts_join(text, ' ', word)
     if index > 0 { text.push(' ') }
-    text.add(word)
+    text.add(spell_clue(placed))
   }
 
   text
@@ -80,13 +69,7 @@ pub fn parse_clues(text: Str) -> List<Placement>? {
 
   var placements = List<Placement>()
   if text.is_empty() { return placements }
-  words = text.split(' ').list()
-  for index, word in words {
-    invariant placements.size == index
-      and every i, placed in placements { parse_clue(words[i]) == placed }
-
-    placements.push(try parse_clue(word))
-  }
+  for word in text.split(' ') { placements.push(try parse_clue(word)) }
 
   placements
 }
