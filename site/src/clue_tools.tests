@@ -195,6 +195,23 @@ test "shortcuts are heard from the list of sizes" {
   expect tab.count(css(".disc")) == 1
 }
 
+test "two tabs build on each other's clues, and a change from one ends a drag in the other" {
+  set_time_limit(120s)
+  tab = open_square_with([])
+  other = open_tab("/?show=maker")
+  other.click("Disc")
+  add(tab, "Disc", [(4, 4)])
+  pin(other, [(12, 12)])
+  link = link_on(tab) else panic("there's no link")
+  tab.click("Select")
+  pull(tab, (12, 12), (12, 8))
+  other.click("Remove")
+  tab.pointer_up()
+  expect tab.count(css(".disc")) == 1 and drawn(other, ".disc") == drawn(tab, ".disc")
+  tab.click("Undo")
+  expect link_on(tab) == link and link_on(other) == link
+}
+
 fn link_by_mouse(is_backward: Bool = false) -> Text {
   tab = open_square_with([], browser: "mouse-{is_backward}")
   clues: List<(Str, List<(Int, Int)>)> = [
