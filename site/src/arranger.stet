@@ -21,8 +21,13 @@ pub table Tool | label: Str {
 // A new clue has the dots that have been picked for it so far.
 pub type Gesture = adding(dots: List<Point>) | moving(handle: Handle, was_selected: Bool)
 
-// A clue as a gesture would leave it, and what's wrong with that.
-pub data Attempt { placed: Placement, misfit: Misfit? }
+// A clue as a change would leave it, and what's wrong with that.
+pub data Attempt {
+  placed: Placement,
+  misfit: Misfit?,
+  // Whether it was changed along with others, so that the author has to be told which it is.
+  is_one_of_many: Bool = false,
+}
 
 pub type Arranger {
   pub readonly tool: Tool,
@@ -127,7 +132,8 @@ pub fn Arranger.attempt(self, placed: Placement) -> Attempt {
   Attempt { placed, misfit: none }
 }
 
-// Every clue that's added or changed comes through here. It replaces the selected one, if any.
+// A clue that's added or changed by itself comes through here. It replaces the selected one, if
+// any.
 fn Arranger.propose(edit self, placed: Placement) {
   claim if fits(placed, @cover, old @unselected()) {
     @placements.has(placed.tidied()) and @refused is none
@@ -146,11 +152,32 @@ fn Arranger.propose(edit self, placed: Placement) {
 pub fn Arranger.selected_radius(self) -> Radius? { (try (try @selected).circle()).1 }
 
 pub fn Arranger.resize(edit self, radius: Radius) {
-  match @selected else return {
-    :disc(center, _) => @propose(:disc(center, radius))
-    :decoy(center, _, facing) => @propose(:decoy(center, radius, facing))
-    :stripe(_) => {}
+  if @selected is some(placed) and placed is not :stripe(_) { @propose(placed.with_radius(radius)) }
+}
+
+// Whether a disc is selected, and another has a different radius.
+pub fn Arranger.can_resize_all(self) -> Bool {
+  radius = @selected_radius() else return false
+  @placements.any(placed => placed.with_radius(radius) != placed)
+}
+
+// Gives every disc the selected one's radius, unless one that would change wouldn't fit. Each is
+// tried among the others at their new size, since one may need the room that another gives up.
+pub fn Arranger.resize_all(edit self) {
+  radius = @selected_radius() else return
+  if not @can_resize_all() { return }
+  resized = @placements.map(placed => placed.with_radius(radius))
+  @gesture = none
+  for index, placed in resized {
+    if placed == @placements[index] { continue }
+    _ = fit.cut_among(placed, @cover, resized[..index] + resized[index + 1..]) catch misfit {
+      @refused = Attempt { placed, misfit, is_one_of_many: true }
+      return
+    }
   }
+
+  @refused = none
+  @placements = resized
 }
 
 pub fn Arranger.remove_selected(edit self) {

@@ -62,3 +62,63 @@ test "a clue that doesn't fit keeps its place, and can be mended while another s
   drag(edit clues, (8, 7), (12, 7))
   expect clues.placements == [disc_at(4, 4), disc_at(12, 7), stripe_at(0, 15, 16, 15)]
 }
+
+// The first clue is the one that's selected.
+fn all_resized(placements: [Placement]) -> Arranger {
+  var clues = Arranger { ..on_square(placements), selected: placements[0] }
+  clues.resize_all()
+  expect clues.selected == placements[0]
+  clues
+}
+
+test "every disc takes the selected one's radius, whether it's bitten, whole or a decoy" {
+  (facing, across) = (line(4, 4, 12, 12), stripe_at(2, 8, 14, 8))
+  before = [disc_at(4, 4, radius: 12), disc_at(2, 14), decoy_at(14, 2, facing, radius: 20), across]
+  expect all_resized(before).placements
+    == [before[0], disc_at(2, 14, radius: 12), decoy_at(14, 2, facing, radius: 12), across]
+}
+
+test "no disc is resized if one of them wouldn't fit" {
+  (others, misfit): (List<Placement>, Misfit) = each(
+    ([disc_at(8, 4)], :near_disc),
+    ([disc_at(12, 6), stripe_at(2, 8, 14, 8)], :near_stripe),
+    ([disc_at(1, 12)], :overhang),
+    ([disc_at(6, 11)], :bitten_twice),
+    ([decoy_at(14, 7, line(12, 4, 12, 12))], :near_shape),
+  )
+  before = [disc_at(4, 4, radius: 21), disc_at(12, 12)] + others
+  clues = all_resized(before)
+  expect clues.placements == in_order(before)
+  expect clues.refused?.misfit == misfit and clues.refused?.placed == others[0].with_radius(21)
+}
+
+test "a disc can't be shrunk with the rest until it has no ink" {
+  expect all_resized([disc_at(12, 12, radius: 8), disc_at(8, 5)]).refused?.misfit == :no_ink
+}
+
+test "each disc is tried among the others at their new size" {
+  // The first needs the room that the second gives up.
+  traded = all_resized([disc_at(12, 12), disc_at(4, 4, radius: 8), disc_at(8, 4, radius: 25)])
+  expect traded.placements == [disc_at(4, 4), disc_at(8, 4), disc_at(12, 12)]
+
+  // Either of these could grow alone.
+  crowded = all_resized([disc_at(12, 12, radius: 20), disc_at(4, 4), disc_at(8, 4)])
+  expect crowded.refused?.misfit == :near_disc
+}
+
+test "a clue that no longer fits stops the resizing only if it would change and not be mended" {
+  left_alone = [disc_at(8, 8, radius: 12), disc_at(4, 4), stripe_at(0, 15, 16, 15)]
+  expect all_resized(left_alone).placements[0] == disc_at(4, 4, radius: 12)
+  mended = all_resized([disc_at(12, 12), disc_at(5, 6, radius: 22)])
+  expect mended.placements == [disc_at(5, 6), disc_at(12, 12)]
+  expect all_resized([disc_at(4, 4, radius: 12), disc_at(8, 8)]).refused?.misfit == :no_ink
+}
+
+test "resizing all the discs puts back one that's being dragged, unless there's nothing to do" {
+  radius: Radius = each(12, 15)
+  var clues = on_square([disc_at(4, 4), disc_at(12, 12, radius: radius)])
+  clues.press(Point(4, 4))
+  clues.resize_all()
+  clues.release(Point(8, 4))
+  expect clues.placements == [disc_at(if radius == 15 { 8 } else { 4 }, 4), disc_at(12, 12)]
+}

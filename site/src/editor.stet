@@ -96,6 +96,8 @@ pub fn Editor.grown(self, tenths: Int) -> Radius? {
   Radius.of((try (try @clues).selected_radius()) + tenths)
 }
 
+pub fn Editor.resize_all(edit self) { @arrange((clues, _) => clues.resize_all()) }
+
 pub fn Editor.remove_all_clues(edit self) { @arrange((clues, _) => clues.remove_all()) }
 
 // Every gesture that changes the outline comes through here.

@@ -142,7 +142,7 @@ fn act_as_author(edit editor: Editor, edit rng: Rng) {
   editor.point_to(
     if dots.is_empty() or rng.chance(0.5) { anywhere } else { dots[rng.below(dots.size)] }
   )
-  match rng.below(40) {
+  match rng.below(42) {
     0..=3 => editor.choose(Tool.all.get(rng.below(5)))
     4..=6 => editor.grow(rng.between(-7, 7))
     7 => editor.remove_selected()
@@ -154,6 +154,7 @@ fn act_as_author(edit editor: Editor, edit rng: Rng) {
     13 if rng.chance(0.1) => editor.clear()
     14..=19 => editor.press()
     20..=25 => editor.release()
+    26..=27 => editor.resize_all()
     else => editor.toggle()
   }
 }

@@ -20,6 +20,15 @@ pub fn Placement.circle(self) -> (Point, Radius)? {
   }
 }
 
+// A stripe has no radius, and stays as it is.
+pub fn Placement.with_radius(self, radius: Radius) -> Placement {
+  match self {
+    :disc(center, _) => :disc(center, radius)
+    :decoy(center, _, facing) => :decoy(center, radius, facing)
+    :stripe(_) => self
+  }
+}
+
 // The same clue, with its pair of dots in reading order.
 pub fn Placement.tidied(self) -> Placement {
   match self {
