@@ -21,8 +21,24 @@
   font-size: 0.9rem;
 }
 
-.row {
-  --gap: 0.3rem;
+/* It keeps both rows while no disc is selected, so that Undo doesn't move from under the pointer. */
+.clue-buttons {
+  container-type: inline-size;
+  display: grid;
+  grid-template: 1fr 1fr / auto auto auto 1fr;
+  justify-items: start;
+  gap: 0.3rem;
+}
+
+.remove-all {
+  grid-area: 2 / 3 / auto / -1;
+  justify-self: end;
+}
+
+@container (max-width: 21rem) {
+  .resize-all {
+    grid-area: 2 / 1 / auto / 3;
+  }
 }
 
 select {

@@ -26,12 +26,19 @@ pub view ClueTools(edit editor: Editor) {
     </div>
     if @editor.clues is some(clues) {
       <p id="advice" class="muted" aria-live="polite">{advice(clues)}</p>
-      <div class="row">
+      <div class="clue-buttons">
         if clues.selected_radius() is some(radius) {
           <Sizer editor={edit @editor} radius={radius}/>
+          <button
+            class="resize-all"
+            disabled={not clues.can_resize_all()}
+            on.click={@editor.resize_all()}
+          >
+            "All this size"
+          </button>
         }
         <button
-          class="end"
+          class="remove-all"
           disabled={clues.placements.is_empty()}
           on.click={@editor.remove_all_clues()}
         >
@@ -96,6 +103,9 @@ pub view ClueAids(clues: Arranger, cursor: Point) {
       <Spokes from={dots[0]} to={dots[1..] + [cursor]}/>
     } else if clues.selected is some(placed) {
       <g class="chosen"><Highlight placed={placed}/></g>
+    }
+    if clues.refused is some(tried) and tried.is_one_of_many {
+      <Trace placed={tried.placed} class="blocked"/>
     }
   </g>
 }

@@ -1,8 +1,10 @@
 import test_tabs { BrowserTab, css, open_blank_tab, open_tab, wait }
+import ./challenge
 import ./gestures {
   band, board, drag, drawn, enclose, link_on, open_square_with, pin, pull, status,
 }
 import ./helpers { disc_at, square, stripe_at }
+import ./placement { in_order }
 
 with test_tabs
 
@@ -286,4 +288,141 @@ test "the keys for clues are in the help, and do nothing on a plate that's being
   expect band(tab) == "M8 7L12 8L12 12Z"
   tab.click("Help")
   expect tab.is_visible("Laying out your own plate") and tab.is_visible("Add decoys")
+}
+
+const three_discs_at_two = "?plate=laid-ZWVtZW1tZW16CmVldSBtbXUgb2N1ZWVtbQoKCg"
+
+fn open_three_disc_square() -> BrowserTab {
+  tab = open_tab("/?show=maker")
+  enclose(tab, square)
+  for button in ["Disc", "Remove all"] { tab.click(button) }
+  pin(tab, [(4, 4), (12, 12)])
+  add(tab, "Decoy", [(14, 2), (4, 4), (12, 12)])
+  tab
+}
+
+// The radius that each disc is drawn with, in reading order.
+fn radii(tab: BrowserTab) -> List<Text> {
+  drawn(tab, ".disc").map(path => Text((path.cut('A').1 else panic("it has no rim")).cut(' ').0))
+}
+
+test "All this size gives every disc the selected one's radius, in one step" {
+  set_time_limit(120s)
+  tab = open_three_disc_square()
+  select(tab, (4, 4))
+  expect tab.is_disabled("All this size")
+  tab.type("Radius", "Radius 2.0")
+  link = link_on(tab) else panic("there's no link")
+  tab.click("All this size")
+  expect radii(tab) == ["2", "2", "2"] and link_on(tab) == three_discs_at_two
+  expect tab.is_visible("The disc at (4, 4) is selected.") and tab.is_disabled("All this size")
+  expect tab.attribute("Select", "aria-pressed") == "true"
+  tab.click("Undo")
+  expect radii(tab) == ["1.5", "2", "1.5"] and link_on(tab) == link
+  tab.click("Redo")
+  expect radii(tab) == ["2", "2", "2"] and link_on(tab) == three_discs_at_two
+}
+
+test "resizing each disc by hand gives the same link as All this size" {
+  set_time_limit(120s)
+  tab = open_three_disc_square()
+  for center in [(4, 4), (12, 12), (14, 2)] {
+    select(tab, center)
+    tab.type("Radius", "Radius 2.0")
+  }
+
+  expect link_on(tab) == three_discs_at_two
+}
+
+test "All this size edits a scatter, is saved and shared, and one Undo brings back its link" {
+  set_time_limit(120s)
+  link = "?plate=laid-ZWVtZW1tZW16CmVlbyBpZW8gbWVvIG1pbyBtbW8gY2lvZWVlbSBob29lbW1tCgoK"
+  (tab, other) = (open_tab("/?show=maker"), open_tab("/?show=maker"))
+  enclose(tab, square)
+  before = radii(tab)
+  expect before.min() == "1.2" and before.max() == "1.8"
+  select(tab, (8, 4))
+  tab.click("All this size")
+  is_reloaded = each(false, true)
+  if is_reloaded { tab.reload() }
+  for shown in [tab, other] {
+    expect radii(shown) == List.filled(7, Text("1.4")) and link_on(shown) == link
+    expect status(shown) == "It has 4 corners, 5 real clues and 2 decoys."
+  }
+
+  if is_reloaded { return }
+  tab.click("Undo")
+  for shown in [tab, other] {
+    expect radii(shown) == before and link_on(shown) == "?plate=gift-1-eememmemz"
+  }
+}
+
+test "All this size is refused if a disc wouldn't fit, and that disc is named and marked" {
+  tab = open_tab("/?show=maker")
+  enclose(tab, square)
+  before = radii(tab)
+  select(tab, (4, 4))
+  tab.click("All this size")
+  expect status(tab) == "Refused for the disc at (2, 8): it’s too near the shape for a decoy."
+  expect drawn(tab, ".blocked") == ["M0.2 8A1.8 1.8 0 0 0 3.8 8A1.8 1.8 0 0 0 0.2 8Z"]
+  expect radii(tab) == before and link_on(tab) == "?plate=gift-1-eememmemz"
+  expect tab.is_visible("The disc at (4, 4) is selected.")
+  tab.click("Undo")
+  expect band(tab) == "M4 4L12 4L12 12L4 12" and tab.count(css(".blocked")) == 0
+}
+
+test "plate 10 can be laid out with All this size" {
+  set_time_limit(120s)
+  tab = open_tab("/?show=maker")
+  enclose(tab, [(3, 2), (6, 5), (10, 5), (13, 2), (15, 8), (8, 15), (1, 8)])
+  for button in ["Disc", "Remove all"] { tab.click(button) }
+  pin(tab, [(3, 2), (8, 5), (13, 2), (1, 8), (8, 15)])
+  add(tab, "Stripe", [(5, 1), (5, 14), (11, 1), (11, 14), (1, 10), (16, 10)])
+  add(tab, "Decoy", [(14, 14), (8, 15), (15, 8), (2, 13), (8, 15), (1, 8), (8, 1), (3, 2), (8, 5)])
+  for button in ["Larger", "All this size"] { tab.click(button) }
+  expect tab.attribute("Decoy", "aria-pressed") == "true" and tab.value("Radius") == "16"
+  id = link_on(tab)?.strip_prefix("?plate=") else panic("there's no link")
+  made = (challenge.find(id) else panic("the link opens nothing")).puzzle
+  tenth = challenge.by_hand(10).puzzle
+  expect made.hidden == tenth.hidden
+  expect in_order(made.clues.map(clue => clue.placed))
+    == in_order(tenth.clues.map(clue => clue.placed))
+}
+
+test "All this size works by finger on a screen 320 pixels wide" {
+  set_time_limit(120s)
+  tab = open_blank_tab()
+  tab.add_touch_screen()
+  tab.visit("/?show=maker")
+  tab.resize(320, 640)
+  for (x, y) in square + square[..1] { touch(tab, (F64(x), F64(y)), (F64(x), F64(y))) }
+  for button in ["Disc", "Remove all"] { tab.tap(button) }
+  for spot in [(4.0, 4.0), (12.0, 12.0)] { touch(tab, spot, spot) }
+  tab.tap("Decoy")
+  for spot in [(14.0, 2.0), (4.0, 4.0), (12.0, 12.0)] { touch(tab, spot, spot) }
+  tab.tap("Select")
+  touch(tab, (4.0, 4.0), (4.0, 4.0))
+  for _ in 0..5 { tab.tap("Larger") }
+  tab.tap("All this size")
+  expect link_on(tab) == three_discs_at_two and not tab.overflows_horizontally(css("html"))
+}
+
+test "a disc's controls fit the screen without overlapping, and don't move the buttons below" {
+  set_time_limit(120s)
+  tab = open_square_with([disc_at(4, 4)])
+  for width in [320, 360, 800, 1280] {
+    tab.resize(width, 800)
+    select(tab, (8, 8))
+    distance = tab.bounding_box("Undo").y - tab.bounding_box(board()).y
+    select(tab, (4, 4))
+    expect tab.bounding_box("Undo").y - tab.bounding_box(board()).y == distance
+    expect not tab.overflows_horizontally(css("html"))
+    expect not tab.overflows_horizontally(css(".clue-buttons"))
+    labels: List<Str> = ["Smaller", "Radius", "Larger", "All this size", "Remove all"]
+    for index, label in labels {
+      for other in labels[..index] {
+        expect not tab.bounding_box(label).overlaps(tab.bounding_box(other))
+      }
+    }
+  }
 }

@@ -11,7 +11,12 @@ import ./puzzle { Ink, Judgment, Puzzle }
 pub fn refusal(editor: Editor) -> Text? {
   if editor.clues is some(clues) {
     if clues.preview(editor.cursor) is some(held) { return "Not there: {try reason(held)}" }
-    return "Refused: {try reason(try clues.refused)}"
+    tried = try clues.refused
+    if tried.is_one_of_many and tried.placed.circle() is some((center, _)) {
+      return "Refused for the disc at {place(center)}: {try reason(tried)}"
+    }
+
+    return "Refused: {try reason(tried)}"
   }
 
   if editor.preview().find_tangle() is not none {
