@@ -288,6 +288,7 @@ test "the keys for clues are in the help, and do nothing on a plate that's being
   expect band(tab) == "M8 7L12 8L12 12Z"
   tab.click("Help")
   expect tab.is_visible("Laying out your own plate") and tab.is_visible("Add decoys")
+  expect tab.is_visible("Make all the discs this size")
 }
 
 const three_discs_at_two = "?plate=laid-ZWVtZW1tZW16CmVldSBtbXUgb2N1ZWVtbQoKCg"
@@ -425,4 +426,86 @@ test "a disc's controls fit the screen without overlapping, and don't move the b
       }
     }
   }
+}
+
+// It has a whole disc and a stripe too, and the decoy is selected and has been shrunk to 1.2.
+fn open_four_disc_square() -> BrowserTab {
+  tab = open_three_disc_square()
+  add(tab, "Disc", [(2, 14)])
+  add(tab, "Stripe", [(2, 8), (14, 8)])
+  select(tab, (14, 2))
+  tab.type("Radius", "Radius 1.2")
+  tab
+}
+
+test "S resizes whole discs too, and leaves stripes and the size of a new disc alone" {
+  set_time_limit(120s)
+  tab = open_four_disc_square()
+  tab.press_in(each(board(), "Radius"), "s")
+  expect radii(tab) == ["1.2", "1.2", "1.2", "1.2"]
+  expect drawn(tab, ".stripe") == ["M2 8L3 8L4 8M12 8L13 8L14 8"]
+  expect link_on(tab) == "?plate=laid-ZWVtZW1tZW16CmVlbSBtbW0gY29tIG9jbWVlbW0gY2lvaQoKCg"
+
+  // At 1.5 this is only 0.13 from the disc at (2, 14), so that has to go first. At 1.2 it would
+  // fit.
+  add(tab, "Disc", [(4, 12)])
+  expect status(tab) == "Refused: it’s too near a disc."
+  select(tab, (2, 14))
+  tab.click("Remove")
+  add(tab, "Disc", [(4, 12)])
+  expect radii(tab) == ["1.2", "1.2", "1.5", "1.2"]
+}
+
+test "S is no edit while the discs all match" {
+  tab = open_tab("/?show=maker")
+  enclose(tab, [(2, 2), (14, 3), (13, 14), (3, 13)])
+  select(tab, (2, 2))
+  expect radii(tab) == ["1.8", "1.8", "1.8"] and tab.is_disabled("All this size")
+  tab.press("s")
+  expect link_on(tab) == "?plate=gift-1-ccodnodnz"
+  tab.click("Undo")
+  expect band(tab) == "M2 2L14 3L13 14L3 13"
+}
+
+test "S resizes nothing in a name's field, without a selected disc, or on a plate that's played" {
+  set_time_limit(120s)
+  tab = open_four_disc_square()
+  before = radii(tab)
+  expect before == ["1.2", "1.5", "1.5", "1.5"] and tab.is_enabled("All this size")
+  for field in ["Title", "Phantom’s name"] {
+    tab.press_in(field, "s")
+    expect tab.value(field) == "s" and radii(tab) == before
+  }
+
+  select(tab, (8, 8))
+  expect tab.is_visible("The stripe from (2, 8) to (14, 8) is selected.")
+  link = link_on(tab) else panic("there's no link")
+  for is_stripe_selected in [true, false] {
+    if not is_stripe_selected { tab.click("Outline") }
+    tab.press("s")
+    expect not tab.is_visible("All this size") and link_on(tab) == link
+  }
+
+  tab.click("Try it yourself")
+  played = tab.screen()
+  tab.press("s")
+  expect tab.screen() == played and tab.is_disabled("Undo")
+  tab.back()
+  expect link_on(tab) == link
+}
+
+test "All this size works by keys alone, from S or from its button" {
+  set_time_limit(120s)
+  tab = open_tab("/?show=maker")
+  press_keys(tab, "1 left*4 up*4 enter right*8 enter down*8 enter left*8 enter up*8 enter 3")
+  while not tab.is_focused("Remove all") { tab.press("tab") }
+  press_keys(tab, "enter 3 enter right*8 down*8 enter")
+  press_keys(tab, "5 right*2 up*10 enter left*10 down*2 enter right*8 down*8 enter")
+  press_keys(tab, "2 left*8 up*8 enter enter +*5")
+  key = each("s", "enter")
+  while key == "enter" and not tab.is_focused("All this size") { tab.press("tab") }
+  tab.press(key)
+  expect link_on(tab) == three_discs_at_two
+  tab.press("ctrl+z")
+  expect radii(tab) == ["1.5", "2", "1.5"]
 }

@@ -7,7 +7,7 @@ import ./editor { Editor }
 import ./progress
 import ./wording
 
-pub type Shortcut = undo | redo | remove | backspace | cancel | choose(Tool?) | grow(tenths: Int)
+pub type Shortcut = undo | redo | remove | backspace | cancel | choose(Tool?) | grow(tenths: Int) | resize_all
 
 pub const commands: List<Command<Shortcut>> = [
   Command { id: :undo, label: "Undo", keys: "mod+z" },
@@ -26,6 +26,7 @@ pub const clue_commands: List<Command<Shortcut>> = [
   Command { id: :choose(:decoy), label: "Add decoys", keys: "5" },
   Command { id: :grow(1), label: "Make the selected disc larger", keys: "plus" },
   Command { id: :grow(-1), label: "Make the selected disc smaller", keys: "-" },
+  Command { id: :resize_all, label: "Make all the discs this size", keys: "s" },
 ]
 
 pub view Desk(edit editor: Editor, draft_id: Str, is_locked: Bool = false, children: view()) {
@@ -60,6 +61,7 @@ pub view Desk(edit editor: Editor, draft_id: Str, is_locked: Bool = false, child
       :remove | :backspace => @editor.remove_selected()
       :cancel => @editor.cancel()
       :grow(tenths) => @editor.grow(tenths)
+      :resize_all => @editor.resize_all()
       :choose(tool) => {
         @editor.choose(tool)
         Window.focus("board")

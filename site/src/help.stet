@@ -38,6 +38,9 @@ pub view Help(on.close) {
         "With Select, drag a clue, either end of a stripe, or a dot that the selected decoy faces. Where clues share a dot, pick it again for the next one."
       </li>
       <li>"Change the selected disc’s radius with − and +, or from the list between them."</li>
+      <li>
+        "All this size gives every disc and decoy the selected one’s radius, unless one of them wouldn’t fit."
+      </li>
       <li>"Remove takes out the selected clue, and Remove all leaves just the outline."</li>
       <li>
         "By keys, the arrows move, and Enter or Space picks a dot. With Select, it lifts and drops a clue, which stays selected."
