@@ -2,7 +2,8 @@
 import ./cover { Cover }
 import ./draft { Draft }
 import ./fit
-import ./fit_rules { fits }
+import ./fit_proofs
+import ./fit_rules { fits, fits_at }
 import ./grid { Point, Segment }
 import ./handles { Handle, dots_of, handles_at }
 import ./misfit { Misfit }
@@ -164,11 +165,29 @@ pub fn Arranger.can_resize_all(self) -> Bool {
 // Gives every disc the selected one's radius, unless one that would change wouldn't fit. Each is
 // tried among the others at their new size, since one may need the room that another gives up.
 pub fn Arranger.resize_all(edit self) {
+  spec before = old @placements
+  claim differ_only_in_radii(before, @placements)
+    and @selected == old @selected
+    and @tool == old @tool
+  claim if old @selected_radius() is some(wanted) and all_fit_with(wanted, before, @cover) {
+    every placed in @placements { placed is :stripe(_) or placed.circle()?.1 == wanted }
+  } else {
+    @placements == before
+  }
+
+  // No clue is left not fitting, unless it's untouched and didn't fit before.
+  claim every i in 0..before.size {
+    fits_at(@placements, i, @cover)
+      or (@placements[i] == before[i] and not fits_at(before, i, @cover))
+  }
+
   radius = @selected_radius() else return
   if not @can_resize_all() { return }
   resized = @placements.map(placed => placed.with_radius(radius))
   @gesture = none
   for index, placed in resized {
+    invariant every i in 0..index { resized[i] == @placements[i] or fits_at(resized, i, @cover) }
+
     if placed == @placements[index] { continue }
     _ = fit.cut_among(placed, @cover, resized[..index] + resized[index + 1..]) catch misfit {
       @refused = Attempt { placed, misfit, is_one_of_many: true }
@@ -176,8 +195,33 @@ pub fn Arranger.resize_all(edit self) {
     }
   }
 
+  prove every i in 0..resized.size {
+    if fits_at(@placements, i, @cover) { fits_at(resized, i, @cover) }
+  } by {
+    if fits_at(@placements, i, @cover) {
+      fit_proofs.resizing_spares_the_rest(@placements, resized, radius, i, @cover)
+    }
+  }
+
   @refused = none
   @placements = resized
+}
+
+pub spec fn differ_only_in_radii(before: [Placement], after: [Placement]) -> Bool {
+  before.size == after.size and every i in 0..before.size {
+    match (before[i], after[i]) {
+      (:disc(center, _), :disc(new_center, _)) => new_center == center
+      (:decoy(center, _, facing), :decoy(new_center, _, new_facing)) =>
+        new_center == center and new_facing == facing
+      else => after[i] == before[i]
+    }
+  }
+}
+
+// Whether each disc of another size would fit, once they all had this one.
+spec fn all_fit_with(radius: Radius, placements: [Placement], cover: Cover) -> Bool {
+  resized = placements.map(placed => placed.with_radius(radius))
+  every i in 0..placements.size { resized[i] == placements[i] or fits_at(resized, i, cover) }
 }
 
 pub fn Arranger.remove_selected(edit self) {

@@ -7,7 +7,15 @@ import ./editor { Editor }
 import ./progress
 import ./wording
 
-pub type Shortcut = undo | redo | remove | backspace | cancel | choose(Tool?) | grow(tenths: Int) | resize_all
+pub type Shortcut =
+  | undo
+  | redo
+  | remove
+  | backspace
+  | cancel
+  | choose(Tool?)
+  | grow(tenths: Int)
+  | resize_all
 
 pub const commands: List<Command<Shortcut>> = [
   Command { id: :undo, label: "Undo", keys: "mod+z" },

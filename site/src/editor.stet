@@ -1,7 +1,7 @@
 // A draft that's being worked on, with the gesture in progress and the steps to undo. The mouse,
 // a finger and the keyboard all come down to `point_to`, `press` and `release`.
 import extra/undo
-import ./arranger { Arranger, Tool }
+import ./arranger { Arranger, Tool, differ_only_in_radii }
 import ./draft { Draft }
 import ./grid { Point }
 import ./outline { Band, Outline }
@@ -96,7 +96,16 @@ pub fn Editor.grown(self, tenths: Int) -> Radius? {
   Radius.of((try (try @clues).selected_radius()) + tenths)
 }
 
-pub fn Editor.resize_all(edit self) { @arrange((clues, _) => clues.resize_all()) }
+pub fn Editor.resize_all(edit self) {
+  claim @draft.outline == old @draft.outline and @draft.seed == old @draft.seed
+  claim @draft == old @draft
+    or (old @clues is some(clues)
+      and @draft.by_hand is some(resized)
+      and differ_only_in_radii(clues.placements, resized))
+  claim if @clues is some(clues) and clues.refused is none { not clues.can_resize_all() }
+
+  @arrange((clues, _) => clues.resize_all())
+}
 
 pub fn Editor.remove_all_clues(edit self) { @arrange((clues, _) => clues.remove_all()) }
 

@@ -16,6 +16,12 @@ pub spec fn fits(placed: Placement, cover: Cover, others: [Placement]) -> Bool {
     and (if placed is :stripe(_) { others.count(other => other is :stripe(_)) + 1 <= 30 })
 }
 
+// Whether one of a plate's clues fits among the rest.
+pub spec fn fits_at(placements: [Placement], index: Int, cover: Cover) -> Bool {
+  0 <= index < placements.size
+    and fits(placements[index], cover, placements[..index] + placements[index + 1..])
+}
+
 pub spec fn are_apart(placed: Placement, other: Placement) -> Bool {
   match (placed, other) {
     (:stripe(line), :stripe(taken)) => taken.side_of(line.from) != 0 or taken.side_of(line.to) != 0

@@ -2,7 +2,7 @@
 // offers a link, and so does the page that opens one.
 import ./cover { Cover }
 import ./fit
-import ./fit_rules { fits }
+import ./fit_rules { fits_at }
 import ./grid { Point, Segment }
 import ./layout { Layout, every_edge_is_shown, is_shown }
 import ./misfit { Misfit }
@@ -86,11 +86,6 @@ spec fn is_good_shape(shape: Outline) -> Bool {
 
 spec fn all_fit(placements: [Placement], cover: Cover) -> Bool {
   every index in 0..placements.size { fits_at(placements, index, cover) }
-}
-
-spec fn fits_at(placements: [Placement], index: Int, cover: Cover) -> Bool {
-  0 <= index < placements.size
-    and fits(placements[index], cover, placements[..index] + placements[index + 1..])
 }
 
 // Each clue as the shape leaves it.
