@@ -4,7 +4,7 @@ import ./cover { Cover }
 import ./grid { Point, Segment }
 import ./layout { Layout, every_edge_is_shown }
 import ./outline { Outline }
-import ./placement { smallest_radius }
+import ./placement { Placement, smallest_radius }
 import ./puzzle { Puzzle }
 import ./stripe { Stripe }
 
@@ -36,6 +36,9 @@ pub fn around(hidden: Outline, seed: Int) -> Puzzle? {
   none
 }
 
+// The maker tidies each clue before it inspects a plate, so that's how each is tried here.
+fn propose(edit layout: Layout, placed: Placement) -> Bool { layout.add(placed.tidied()) }
+
 fn notch_corners(edit layout: Layout, edit rng: Rng, bare_chance: F64) {
   corners = layout.hidden.corners()
   var is_bare = false
@@ -45,7 +48,7 @@ fn notch_corners(edit layout: Layout, edit rng: Rng, bare_chance: F64) {
     for radius in reverse smallest_radius..=largest_radius {
       // Each disc leaves room for one as large at the next corner.
       is_greedy = corners.any(other => other != corner and other.is_within(2 * radius + 3, corner))
-      if not is_greedy and layout.add(:disc(corner, radius)) { break }
+      if not is_greedy and propose(edit layout, :disc(corner, radius)) { break }
     }
   }
 }
@@ -56,7 +59,7 @@ fn slice_edges(edit layout: Layout, edit rng: Rng) {
     steps = edge.steps()
     (center, radius) = (steps[steps.size / 2].from, rng.between(12, 15))
     is_near_corner = corners.any(corner => corner.is_within(radius + 5, center))
-    if not is_near_corner and rng.chance(0.5) { _ = layout.add(:disc(center, radius)) }
+    if not is_near_corner and rng.chance(0.5) { _ = propose(edit layout, :disc(center, radius)) }
   }
 }
 
@@ -70,7 +73,7 @@ fn add_stripes(edit layout: Layout, edit rng: Rng) {
     }
 
     if added.any(other => inks_touch(stripe, other)) { continue }
-    if layout.add(:stripe(stripe.line)) { added.push(stripe) }
+    if propose(edit layout, :stripe(stripe.line)) { added.push(stripe) }
   }
 }
 
@@ -105,6 +108,6 @@ fn add_decoys(edit layout: Layout, edit rng: Rng) {
     nearest = corners.sorted_by(corner => Segment(center, corner).length_squared())
     facing = Segment(nearest[0], nearest[rng.between(1, 2)])
     if not grid.is_clear_turn(facing.from, center, facing.to) { continue }
-    if layout.add(:decoy(center, rng.between(15, largest_radius), facing)) { wanted -= 1 }
+    if propose(edit layout, :decoy(center, rng.between(15, largest_radius), facing)) { wanted -= 1 }
   }
 }

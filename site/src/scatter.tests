@@ -74,3 +74,8 @@ test "a roomy shape gets a puzzle that shows every edge, whatever spare pins it 
   shape = closed([(8, 2), (13, 2), (14, 2), (14, 14), (2, 14), (2, 13), (2, 2)])
   expect around(shape, seed) is some(made) and model_shows_every_edge(made)
 }
+
+test "scattered clues are already tidy, so the maker inspects just what was tried" (seed: Int) {
+  made = around(closed([(8, 3), (13, 12), (3, 12)]), seed) else panic("there's room")
+  expect made.decoy_count() > 0 and made.clues.all(clue => clue.placed.tidied() == clue.placed)
+}
