@@ -164,6 +164,8 @@ pub proof fn gift_link_opens_its_scatter(id: Str, shape: Outline, seed: Int) {
     found.id == id and found.puzzle == scatter.around(shape, seed)
   }
 
+  claim if find(id) returns opened { (opened is none) == (scatter.around(shape, seed) is none) }
+
   prove id.starts_with("gift-") and time.Date.parse(id) is none
 
   // The seed has no dash, so the word comes back whole, and then so does the shape.

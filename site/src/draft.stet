@@ -1,9 +1,10 @@
 // All that one step of Undo brings back. A player's draft is only an outline, and an author's has
 // clues too.
-import ./inspection
+import ./inspection { is_good_shape, is_sound }
 import ./outline { Outline }
 import ./placement { Placement, in_order }
 import ./scatter
+import ./scatter_proofs
 
 pub type Seed = Int where it >= 0
 
@@ -16,7 +17,29 @@ pub data Draft {
 }
 
 // The clues that the author sees, and can edit.
-pub fn Draft.placements(self) -> List<Placement> { in_order(@by_hand else @scattered()) }
+pub fn Draft.placements(self) -> List<Placement> {
+  // Whatever is scattered passes inspection.
+  claim if @by_hand is none
+      and is_good_shape(@outline)
+      and scatter.around(@outline, @seed) is not none {
+    is_sound(@outline, result)
+  }
+
+  listed = in_order(@by_hand else @scattered())
+  prove if @by_hand is none
+      and is_good_shape(@outline)
+      and scatter.around(@outline, @seed) is not none {
+    is_sound(@outline, listed)
+  } by {
+    if @by_hand is none
+        and is_good_shape(@outline)
+        and scatter.around(@outline, @seed) is some(made) {
+      scatter_proofs.well_laid_is_sound(@outline, made.clues, listed)
+    }
+  }
+
+  listed
+}
 
 fn Draft.scattered(self) -> List<Placement> {
   if inspection.flaw_in_shape(@outline) is not none { return [] }

@@ -22,6 +22,10 @@ pub spec fn fits_at(placements: [Placement], index: Int, cover: Cover) -> Bool {
     and fits(placements[index], cover, placements[..index] + placements[index + 1..])
 }
 
+pub spec fn all_fit(placements: [Placement], cover: Cover) -> Bool {
+  every index in 0..placements.size { fits_at(placements, index, cover) }
+}
+
 pub spec fn are_apart(placed: Placement, other: Placement) -> Bool {
   match (placed, other) {
     (:stripe(line), :stripe(taken)) => taken.side_of(line.from) != 0 or taken.side_of(line.to) != 0

@@ -2,7 +2,7 @@
 // offers a link, and so does the page that opens one.
 import ./cover { Cover }
 import ./fit
-import ./fit_rules { fits_at }
+import ./fit_rules { all_fit, fits_at }
 import ./grid { Point, Segment }
 import ./layout { Layout, every_edge_is_shown, is_shown }
 import ./misfit { Misfit }
@@ -79,13 +79,9 @@ pub spec fn is_sound(shape: Outline, placements: [Placement]) -> Bool {
     and every_edge_is_shown(shape, clues_of(placements, Cover(shape)))
 }
 
-spec fn is_good_shape(shape: Outline) -> Bool {
+pub spec fn is_good_shape(shape: Outline) -> Bool {
   shape.band.is_closed
     and every index in 0..shape.band.pins.size { not is_under_ten_degrees(shape.band, index) }
-}
-
-spec fn all_fit(placements: [Placement], cover: Cover) -> Bool {
-  every index in 0..placements.size { fits_at(placements, index, cover) }
 }
 
 // Each clue as the shape leaves it.

@@ -19,6 +19,14 @@ pub fn offer_for(work: Draft, given: Names) -> Offer {
   claim (result is :flawed(:too_sharp(_))) == (band.is_closed and is_sharp)
   claim if result is :flawed(:too_sharp(corners)) { are_the_sharp_pins(corners, band) }
 
+  // Until a clue is edited, a closed shape with no sharp corner only needs room for a scatter.
+  claim if work.by_hand is none
+      and band.is_closed
+      and not is_sharp
+      and scatter.around(work.outline, work.seed) is not none {
+    result is :link(_)
+  }
+
   // The link opens the plate that its author saw.
   claim if result is :link(gift) { challenge.find(gift.id) == gift }
   claim if result is :link(gift) {

@@ -6,6 +6,7 @@ import ./layout { Layout, every_edge_is_shown }
 import ./outline { Outline }
 import ./placement { Placement, smallest_radius }
 import ./puzzle { Puzzle }
+import ./scatter_proofs { are_well_laid }
 import ./stripe { Stripe }
 
 const attempts = 12
@@ -19,6 +20,7 @@ const largest_radius = 18
 pub fn around(hidden: Outline, seed: Int) -> Puzzle? {
   claim if result is some(made) { made.hidden == hidden }
   claim if result is some(made) { every_edge_is_shown(hidden, made.clues) }
+  claim if result is some(made) { are_well_laid(made.clues, Cover(hidden)) }
 
   var rng = random.new(seed)
   for attempt in 0..attempts {
@@ -30,16 +32,34 @@ pub fn around(hidden: Outline, seed: Int) -> Puzzle? {
     add_stripes(edit layout, edit rng)
     if not layout.shows_every_edge() { continue }
     add_decoys(edit layout, edit rng)
-    return layout.finish()
+    made = layout.finish()
+    proof scatter_proofs.well_laid_in_any_order(layout.clues, made.clues, layout.cover)
+    return made
   }
 
   none
 }
 
 // The maker tidies each clue before it inspects a plate, so that's how each is tried here.
-fn propose(edit layout: Layout, placed: Placement) -> Bool { layout.add(placed.tidied()) }
+fn propose(edit layout: Layout, placed: Placement) -> Bool {
+  claim stays_well_laid(old layout, layout)
+  claim (old layout.clues).is_prefix_of(layout.clues)
+
+  spec before = layout.clues
+  if not layout.add(placed.tidied()) { return false }
+  proof scatter_proofs.one_more_is_well_laid(before, layout.clues[before.size], layout.cover)
+  true
+}
+
+spec fn stays_well_laid(before: Layout, after: Layout) -> Bool {
+  after.hidden == before.hidden
+    and after.cover == before.cover
+    and if are_well_laid(before.clues, before.cover) { are_well_laid(after.clues, after.cover) }
+}
 
 fn notch_corners(edit layout: Layout, edit rng: Rng, bare_chance: F64) {
+  claim stays_well_laid(old layout, layout)
+
   corners = layout.hidden.corners()
   var is_bare = false
   for corner in corners {
@@ -54,6 +74,8 @@ fn notch_corners(edit layout: Layout, edit rng: Rng, bare_chance: F64) {
 }
 
 fn slice_edges(edit layout: Layout, edit rng: Rng) {
+  claim stays_well_laid(old layout, layout)
+
   corners = layout.hidden.corners()
   for edge in layout.hidden.sides() {
     steps = edge.steps()
@@ -64,6 +86,8 @@ fn slice_edges(edit layout: Layout, edit rng: Rng) {
 }
 
 fn add_stripes(edit layout: Layout, edit rng: Rng) {
+  claim stays_well_laid(old layout, layout)
+
   var lines = lines_across_grid(), added = List<Stripe>()
   rng.shuffle(edit lines)
   for line in lines {
@@ -99,6 +123,7 @@ fn trimmed(line: Segment, cover: Cover) -> Segment? {
 // Each decoy faces two of the nearest corners, so that it looks like one more.
 fn add_decoys(edit layout: Layout, edit rng: Rng) {
   claim layout.hidden == old layout.hidden and (old layout.clues).is_prefix_of(layout.clues)
+  claim stays_well_laid(old layout, layout)
 
   corners = layout.hidden.corners()
   var wanted = if corners.size < 7 { 2 } else { 3 }
