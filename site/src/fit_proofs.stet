@@ -4,8 +4,8 @@ import ./fit_rules { all_fit, are_apart, fits, fits_alone, fits_at }
 import ./grid { Segment }
 import ./placement { Placement, Radius }
 
-// This says it without taking the clue out of the list.
-pub proof fn fits_by_pairs(placements: [Placement], index: Int, cover: Cover) {
+// What it is for one of a plate's clues to fit, without taking it out of the list.
+proof fn fits_by_pairs(placements: [Placement], index: Int, cover: Cover) {
   require 0 <= index < placements.size
 
   spec placed = placements[index]
@@ -16,14 +16,9 @@ pub proof fn fits_by_pairs(placements: [Placement], index: Int, cover: Cover) {
         placements.count(other => other is :decoy(_, _, _)) <= 5
       })
       and (if placed is :stripe(_) { placements.count(other => other is :stripe(_)) <= 30 }))
-
-  others = placements[..index] + placements[index + 1..]
-  prove every j in 0..placements.size {
-    j == index or placements[j] == others[if j < index { j } else { j - 1 }]
-  }
 }
 
-pub proof fn discs_are_apart_both_ways(placed: Placement, other: Placement) {
+proof fn discs_are_apart_both_ways(placed: Placement, other: Placement) {
   require placed is not :stripe(_) or other is not :stripe(_)
   claim are_apart(placed, other) == are_apart(other, placed)
 }
@@ -45,10 +40,7 @@ pub proof fn resizing_spares_the_rest(
   fits_by_pairs(before, index, cover)
   fits_by_pairs(after, index, cover)
   prove every j in 0..after.size { j == index or are_apart(after[index], after[j]) } by {
-    if after[j] != before[j] {
-      fits_by_pairs(after, j, cover)
-      discs_are_apart_both_ways(after[j], after[index])
-    }
+    if after[j] != before[j] { fits_by_pairs(after, j, cover) }
   }
 
   prove after.count(other => other is :decoy(_, _, _))
@@ -88,6 +80,7 @@ pub proof fn all_fit_in_any_order(one_way: [Placement], another: [Placement], co
   require all_fit(one_way, cover) and is_permutation(one_way, another)
   claim all_fit(another, cover)
 
+  // Fitting goes only by single clues, pairs and counts, and no order changes those.
   prove every i in 0..one_way.size {
     fits_alone(one_way[i], cover)
       and (every j in 0..one_way.size { j == i or are_apart(one_way[i], one_way[j]) })
@@ -95,13 +88,7 @@ pub proof fn all_fit_in_any_order(one_way: [Placement], another: [Placement], co
         one_way.count(other => other is :decoy(_, _, _)) <= 5
       })
       and (if one_way[i] is :stripe(_) { one_way.count(other => other is :stripe(_)) <= 30 })
-  } by {
-    fits_by_pairs(one_way, i, cover)
   }
 
   permutation_all_pairs(one_way, another, (a, b) => are_apart(a, b) and are_apart(b, a))
-  permutation_has_same_items(one_way, another)
-  prove every i in 0..another.size { fits_at(another, i, cover) } by {
-    fits_by_pairs(another, i, cover)
-  }
 }

@@ -57,14 +57,6 @@ pub spec fn every_edge_is_shown(hidden: Outline, clues: [Clue]) -> Bool {
 pub proof fn more_clues_show_as_much(hidden: Outline, clues: [Clue], more: [Clue]) {
   require every_edge_is_shown(hidden, clues) and every clue in clues { more.has(clue) }
   claim every_edge_is_shown(hidden, more)
-
-  prove every step: Segment {
-    if has_bite(clues, step) { has_bite(more, step) }
-  }
-
-  prove every point: Point {
-    if has_break(clues, point) { has_break(more, point) }
-  }
 }
 
 // Whether the clues give away the line of every edge, so that the shape can be found by reasoning.

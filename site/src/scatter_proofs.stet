@@ -4,9 +4,9 @@ import ./fit
 import ./fit_proofs
 import ./fit_rules { all_fit, fits }
 import ./inspection { clues_of, is_good_shape, is_sound }
-import ./layout { every_edge_is_shown, is_shown }
+import ./layout { every_edge_is_shown }
 import ./outline { Outline }
-import ./placement { Placement, in_order }
+import ./placement { Placement }
 import ./puzzle { Clue }
 
 // Each clue is tidy, was cut by this shape, and fits among the rest.
@@ -16,7 +16,7 @@ pub spec fn are_well_laid(clues: [Clue], cover: Cover) -> Bool {
     and every clue in clues { is_tidy_cut(clue, cover) }
 }
 
-pub spec fn is_tidy_cut(clue: Clue, cover: Cover) -> Bool {
+spec fn is_tidy_cut(clue: Clue, cover: Cover) -> Bool {
   clue.placed.tidied() == clue.placed
     and fit.cut(clue.placed, cover) returns alone
     and alone == clue
@@ -28,17 +28,12 @@ pub proof fn one_more_is_well_laid(clues: [Clue], added: Clue, cover: Cover) {
 
   if not are_well_laid(clues, cover) { return }
   fit_proofs.one_more_fits(clues.map(clue => clue.placed), added.placed, cover)
-  prove identical(
-    (clues + [added]).map(clue => clue.placed),
-    clues.map(clue => clue.placed) + [added.placed],
-  )
 }
 
 pub proof fn well_laid_in_any_order(one_way: [Clue], another: [Clue], cover: Cover) {
   require are_well_laid(one_way, cover) and is_permutation(one_way, another)
   claim are_well_laid(another, cover)
 
-  permutation_map(one_way, another, clue => clue.placed)
   fit_proofs.all_fit_in_any_order(
     one_way.map(clue => clue.placed),
     another.map(clue => clue.placed),
