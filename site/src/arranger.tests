@@ -122,3 +122,16 @@ test "resizing all the discs puts back one that's being dragged, unless there's 
   clues.release(Point(8, 4))
   expect clues.placements == [disc_at(if radius == 15 { 8 } else { 4 }, 4), disc_at(12, 12)]
 }
+
+test "a plate that's packed with discs is resized all at once" {
+  var packed = List<Placement>()
+  for y in 1..16 by 2 {
+    for x in 1..16 by 2 {
+      is_outside = not (4 < x < 12 and 4 < y < 12)
+      if is_outside { packed.push(disc_at(x, y, radius: 8 + (x + y + 2) / 2 % 2)) }
+    }
+  }
+
+  expect packed.size == 48 and packed.count(placed => placed.with_radius(8) != placed) == 24
+  expect all_resized(packed).placements == packed.map(placed => placed.with_radius(8))
+}

@@ -509,3 +509,13 @@ test "All this size works by keys alone, from S or from its button" {
   tab.press("ctrl+z")
   expect radii(tab) == ["1.5", "2", "1.5"]
 }
+
+test "All this size leaves the names and the outline alone" {
+  tab = open_square_with([disc_at(4, 4, radius: 12), disc_at(12, 12)])
+  tab.type("Title", "Look")
+  tab.type("Phantom’s name", "A window")
+  select(tab, (4, 4))
+  tab.click("All this size")
+  expect radii(tab) == ["1.2", "1.2"] and band(tab) == "M4 4L12 4L12 12L4 12Z"
+  expect tab.value("Title") == "Look" and tab.value("Phantom’s name") == "A window"
+}

@@ -152,6 +152,12 @@ test "a plate at every limit is offered, and its link opens" with test_tabs {
   for field in ["Title", "Phantom’s name"] { tab.paste(field, chosen.names.title) }
   tab.click("Select")
   gestures.drag(tab, (9, 15), (11, 15))
+  link = gestures.link_on(tab) else panic("there's no link")
+  tab.click("Larger")
+  expect gestures.link_on(tab) != link
+  pin(tab, [(1, 15)])
+  tab.click("All this size")
+  expect gestures.link_on(tab) == link
   tab.click("Try it yourself")
   tab.reload()
   expect tab.address().size < 8000 and tab.texts(css("h1")) == [chosen.names.title]
