@@ -1,4 +1,4 @@
-import test_tabs { css, open_tab }
+import test_tabs { BrowserTab, css, open_tab, wait }
 import ./gestures { band, drag, drawn, enclose, link_on, open_square_with, pin, status }
 import ./helpers { disc_at, square, stripe_at }
 
@@ -65,4 +65,86 @@ test "Clear discards the clues, even with no pins left, and scattering resumes" 
   expect tab.count(css(".uncut")) == 0 and tab.is_disabled("Clear")
   enclose(tab, square)
   expect link_on(tab) == "?plate=gift-1-eememmemz"
+}
+
+const tilted = [(6, 2), (14, 6), (10, 14), (2, 10)]
+
+// What each red mark on the plate says of itself.
+fn marks(tab: BrowserTab) -> List<Text> {
+  List.filled_by(tab.count(css("#board > [role='img']")), index => {
+    tab.name_of(css("#board > :nth-child({index + 1} of [role='img'])"))
+  })
+}
+
+fn too_thin(centers: [(Int, Int)]) -> List<Text> {
+  centers.map(((x, y)) => "The disc at ({x}, {y}) has a bite or ink that’s too thin to see")
+}
+
+test "discs whose bites are too thin to see are taken, but are marked and get no link" {
+  set_time_limit(120s)
+  tab = open_tab("/?show=maker")
+  enclose(tab, tilted)
+  for button in ["Disc", "Remove all"] { tab.click(button) }
+  pin(tab, [(10, 2), (14, 10), (6, 14), (2, 6)])
+  for radius in ["1.8", "1.9"] {
+    tab.type("Radius", "Radius {radius}")
+    tab.click("All this size")
+    expect link_on(tab) is none and tab.is_disabled("All this size")
+    expect marks(tab) == too_thin([(10, 2), (2, 6), (14, 10), (6, 14)])
+    expect status(tab) == "Each marked disc’s bite or ink is too thin to see. Resize or move them."
+  }
+
+  for button in ["Larger", "All this size"] { tab.click(button) }
+  expect marks(tab).is_empty()
+  expect link_on(tab) == "?plate=laid-Z2NvZ2tvY2t6CmtjdSBjZ3Ugb2t1IGdvdQoKCg"
+}
+
+test "links to discs that are too thin still open, and can be won" {
+  code = each("Z2NvZ2tvY2t6CmtjcyBjZ3Mgb2tzIGdvcwoKCg", "Z2NvZ2tvY2t6CmlmcyBmaXMgbGlzIGlscwoKCg")
+  tab = open_tab("/?plate=laid-{code}")
+  expect tab.count(css(".disc")) == 4
+  enclose(tab, tilted)
+  wait(3s)
+  expect tab.is_visible("You found it with 4 corners, which is par.")
+}
+
+test "a disc can be shrunk through the sizes at which its bite is too thin" {
+  tab = open_square_with([disc_at(4, 4), disc_at(12, 12)])
+  tab.click("Disc")
+  pin(tab, [(9, 3)])
+  for _ in 0..2 { tab.click("Smaller") }
+  expect link_on(tab) == "?plate=laid-ZWVtZW1tZW16CmpkbiBlZXAgbW1wCgoK"
+  for radius in ["12", "11"] {
+    tab.click("Smaller")
+    expect tab.value("Radius") == radius and link_on(tab) is none
+    expect marks(tab) == too_thin([(9, 3)])
+    expect status(tab) == "The marked disc’s bite or ink is too thin to see. Resize or move it."
+  }
+
+  tab.click("Smaller")
+  expect marks(tab).is_empty() and link_on(tab) == "?plate=laid-ZWVtZW1tZW16CmpkayBlZXAgbW1wCgoK"
+}
+
+test "a disc whose ink is too thin gets no link" {
+  tab = open_square_with([disc_at(4, 4), disc_at(12, 12)])
+  tab.click("Disc")
+  pin(tab, [(9, 5)])
+  for _ in 0..2 { tab.click("Smaller") }
+  expect link_on(tab) == "?plate=laid-ZWVtZW1tZW16CmVlcCBqZm4gbW1wCgoK"
+  tab.click("Smaller")
+  expect link_on(tab) is none and marks(tab) == too_thin([(9, 5)])
+}
+
+test "one shallow edge makes a disc too thin, and that's marked before any edge is" {
+  tab = open_square_with([])
+  tab.click("Disc")
+  pin(tab, [(10, 4)])
+  tab.type("Radius", "Radius 2.1")
+  expect marks(tab) == too_thin([(10, 4)])
+  pin(tab, [(4, 12)])
+  expect link_on(tab) is none and marks(tab) == too_thin([(10, 4)])
+  tab.click("Select")
+  pin(tab, [(10, 4)])
+  for _ in 0..2 { tab.click("Larger") }
+  expect link_on(tab) == "?plate=laid-ZWVtZW1tZW16CmtleCBlbXAKCgo"
 }
