@@ -7,6 +7,7 @@ import ./inspection { Flaw, is_first_flaw, is_sound }
 import ./names { Names }
 import ./scatter
 import ./sharpness { are_the_sharp_pins, is_under_ten_degrees }
+import ./thinness { is_too_thin }
 
 pub type Offer = flawed(Flaw) | link(Challenge)
 
@@ -25,6 +26,11 @@ pub fn offer_for(work: Draft, given: Names) -> Offer {
       and not is_sharp
       and scatter.around(work.outline, work.seed) is not none {
     result is :link(_)
+  }
+
+  // No friend is sent a disc that's too thin.
+  claim if result is :link(gift) {
+    every clue in gift.puzzle.clues { not is_too_thin(clue.placed, gift.puzzle.hidden) }
   }
 
   // The link opens the plate that its author saw.
