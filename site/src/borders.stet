@@ -139,7 +139,7 @@ proof fn edges_share_no_step(outline: Outline, i: Int, j: Int) {
   }
 }
 
-proof fn steps_never_repeat(steps: [Segment], whole: Segment) {
+pub proof fn steps_never_repeat(steps: [Segment], whole: Segment) {
   require are_steps_of(steps, whole)
   claim every step in steps { whole.has(step.from) and whole.has(step.to) }
   claim steps.all_distinct(step => undirected(step))

@@ -113,7 +113,7 @@ fn laid_by_friend(code: Str) -> Challenge? {
   }
 
   chosen = try Design.from_code(code)
-  made = inspection.plate_of(chosen.shape, chosen.placements) catch _ { return none }
+  made = try inspection.plate_of(chosen.shape, chosen.placements)
   homemade("laid-{code}", made, chosen.names)
 }
 

@@ -26,6 +26,10 @@ pub fn Disc.under(cover: Cover, center: Point, radius: Tenths) -> Disc {
     result.center == center and result.radius == radius and result.is_explained_by(cover)
   }
 
+  claim if succeeds {
+    cover.border.count(step => is_way_in(step, radius, center)) <= 1
+  }
+
   steps = cover.border.filter(step => step.comes_within(radius, center))
   is_center_missing = cover.contains(center)
   if steps.is_empty() {
@@ -37,6 +41,10 @@ pub fn Disc.under(cover: Cover, center: Point, radius: Tenths) -> Disc {
   if steps.count(step => not step.from.is_within(radius, center)) > 1 { fail Misfit.bitten_twice }
   first = steps.find_where(step => not step.from.is_within(radius, center)) else fail Misfit.holed
   Disc { center, radius, bite: steps[first..] + steps[..first], is_center_missing }
+}
+
+pub spec fn is_way_in(step: Segment, radius: Tenths, center: Point) -> Bool {
+  step.comes_within(radius, center) and not step.from.is_within(radius, center)
 }
 
 // Whether a step enters the disc anywhere but along its bite.

@@ -88,8 +88,11 @@ spec fn way_to_nearest(step: Segment, center: Point) -> (Int, Int, Int) {
 pub proof fn telltale_is_near(step: Segment, tenths: Tenths, center: Point) {
   require step.comes_within(tenths, center)
   claim telltale_spot(step, center).is_within(tenths, center)
+  claim telltale_spot(step, center).is_on(step)
 
   spot = telltale_spot(step, center)
+  (part, whole, hair) = way_to_nearest(step, center)
+  spots.average_is_on(step, hairs * (whole - part) - hair, hairs * part + hair, spot)
   (x, y) = (spot.right_of(center), spot.below(center))
   (from, to) = (Segment(center, step.from), Segment(center, step.to))
   if along(step, center) <= 0 {

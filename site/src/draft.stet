@@ -1,6 +1,6 @@
 // All that one step of Undo brings back. A player's draft is only an outline, and an author's has
 // clues too.
-import ./inspection { is_good_shape, is_sound }
+import ./inspection { is_good_shape, is_fit_to_send }
 import ./outline { Outline }
 import ./placement { Placement, in_order }
 import ./scatter
@@ -22,19 +22,19 @@ pub fn Draft.placements(self) -> List<Placement> {
   claim if @by_hand is none
       and is_good_shape(@outline)
       and scatter.around(@outline, @seed) is not none {
-    is_sound(@outline, result)
+    is_fit_to_send(@outline, result)
   }
 
   listed = in_order(@by_hand else @scattered())
   prove if @by_hand is none
       and is_good_shape(@outline)
       and scatter.around(@outline, @seed) is not none {
-    is_sound(@outline, listed)
+    is_fit_to_send(@outline, listed)
   } by {
     if @by_hand is none
         and is_good_shape(@outline)
         and scatter.around(@outline, @seed) is some(made) {
-      scatter_proofs.well_laid_is_sound(@outline, made.clues, listed)
+      scatter_proofs.well_laid_is_fit_to_send(@outline, made.clues, listed)
     }
   }
 

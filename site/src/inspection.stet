@@ -1,5 +1,5 @@
 // Decides whether a shape and its clues make a plate that's fit to send. The maker asks before it
-// offers a link, and so does the page that opens one.
+// offers a link. The page that opens one asks only whether the plate is sound.
 import ./cover { Cover }
 import ./fit
 import ./fit_rules { all_fit, fits_at }
@@ -10,6 +10,7 @@ import ./outline { Outline }
 import ./placement { Placement }
 import ./puzzle { Clue, Puzzle }
 import ./sharpness { are_the_sharp_pins, is_under_ten_degrees, sharp_corners }
+import ./thinness { are_easy_to_see, is_too_thin, none_too_thin, thin_discs }
 
 pub data Misplaced { placed: Placement, misfit: Misfit }
 
@@ -18,6 +19,7 @@ pub type Flaw =
   | still_open
   | too_sharp(corners: List<Point>)
   | misplaced(clues: List<Misplaced>)
+  | too_thin(discs: List<Placement>)
   | unshown(edges: List<Segment>)
 
 pub fn flaw_in_shape(shape: Outline) -> Flaw? {
@@ -28,26 +30,50 @@ pub fn flaw_in_shape(shape: Outline) -> Flaw? {
   if sharp.is_empty() { none } else { :too_sharp(sharp) }
 }
 
-pub fn plate_of(shape: Outline, placements: [Placement]) -> Puzzle {
-  claim succeeds == is_sound(shape, placements)
+pub fn inspect(shape: Outline, placements: [Placement]) {
+  claim succeeds == is_fit_to_send(shape, placements)
+  claim if succeeds { are_easy_to_see(clues_of(placements, Cover(shape)), shape) }
+  claim if fails flaw { is_first_flaw(flaw, shape, placements) }
+
+  layout = lay_out(shape, placements)
+  thin = thin_discs(shape, placements)
+  prove if thin.first() is some(disc) { placements.has(disc) and is_too_thin(disc, shape) }
+  if not thin.is_empty() { fail Flaw.too_thin(thin) }
+  unshown = layout.unshown_edges()
+  prove unshown.is_empty() == every_edge_is_shown(shape, layout.clues)
+  if not unshown.is_empty() { fail Flaw.unshown(unshown) }
+}
+
+// A disc may be too thin here, since links to such plates have been sent.
+pub fn plate_of(shape: Outline, placements: [Placement]) -> Puzzle? {
+  claim (result is not none) == is_sound(shape, placements)
+  claim if result is some(made) {
+    is_permutation(made.clues, clues_of(placements, Cover(shape)))
+  }
+
+  claim if result is some(made) {
+    made.hidden == shape and every_edge_is_shown(shape, made.clues)
+  }
+
+  layout = lay_out(shape, placements) catch _ { return none }
+  if layout.shows_every_edge() { layout.finish() } else { none }
+}
+
+fn lay_out(shape: Outline, placements: [Placement]) -> Layout {
+  claim succeeds == (is_good_shape(shape) and all_fit(placements, Cover(shape)))
   claim if fails flaw { is_first_flaw(flaw, shape, placements) }
   claim if succeeds {
-    is_permutation(result.clues, clues_of(placements, Cover(shape)))
+    result.hidden == shape and identical(result.clues[..], clues_of(placements, Cover(shape)))
   }
 
   claim if succeeds {
-    result.hidden == shape and every_edge_is_shown(shape, result.clues)
+    every clue in result.clues { placements.has(clue.placed) }
   }
 
   if flaw_in_shape(shape) is some(flaw) { fail flaw }
   (clues, misplaced) = cut_all(placements, Cover(shape))
   if not misplaced.is_empty() { fail Flaw.misplaced(misplaced) }
-  layout = Layout(shape, clues: clues)
-  unshown = layout.unshown_edges()
-  prove identical(layout.clues[..], clues_of(placements, Cover(shape)))
-  prove unshown.is_empty() == every_edge_is_shown(shape, layout.clues)
-  if not unshown.is_empty() { fail Flaw.unshown(unshown) }
-  layout.finish()
+  Layout(shape, clues: clues)
 }
 
 // Returns the clues that fit, and those that don't.
@@ -55,6 +81,7 @@ fn cut_all(placements: [Placement], cover: Cover) -> (List<Clue>, List<Misplaced
   claim are_the_misplaced(result.1, placements, placements.size, cover)
   claim result.1.is_empty() == all_fit(placements, cover)
   claim if result.1.is_empty() { result.0 == clues_of(placements, cover) }
+  claim every clue in result.0 { placements.has(clue.placed) }
 
   var clues = List<Clue>(), misplaced = List<Misplaced>()
   for index, placed in placements {
@@ -70,6 +97,10 @@ fn cut_all(placements: [Placement], cover: Cover) -> (List<Clue>, List<Misplaced
   }
 
   (clues, misplaced)
+}
+
+pub spec fn is_fit_to_send(shape: Outline, placements: [Placement]) -> Bool {
+  is_sound(shape, placements) and none_too_thin(placements, shape)
 }
 
 pub spec fn is_sound(shape: Outline, placements: [Placement]) -> Bool {
@@ -98,8 +129,15 @@ pub spec fn is_first_flaw(flaw: Flaw, shape: Outline, placements: [Placement]) -
     :misplaced(clues) => is_good_shape(shape)
       and not clues.is_empty()
       and are_the_misplaced(clues, placements, placements.size, Cover(shape))
+    :too_thin(discs) => is_good_shape(shape)
+      and all_fit(placements, Cover(shape))
+      and not discs.is_empty()
+      and every placed: Placement {
+        discs.has(placed) == (placements.has(placed) and is_too_thin(placed, shape))
+      }
     :unshown(edges) => is_good_shape(shape)
       and all_fit(placements, Cover(shape))
+      and none_too_thin(placements, shape)
       and not edges.is_empty()
       and every edge: Segment {
         edges.has(edge)

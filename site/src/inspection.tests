@@ -4,7 +4,7 @@ import ./outline { Band }
 import ./scatter
 
 fn flaw_of(shape: Outline, placements: [Placement]) -> Flaw? {
-  _ = plate_of(shape, placements) catch flaw { return flaw }
+  inspect(shape, placements) catch flaw { return flaw }
   none
 }
 
@@ -24,7 +24,7 @@ test "a decoy whose bite is in line with an edge doesn't show it" {
 }
 
 test "only the first flaw is given" {
-  clues = [disc_at(0, 0), disc_at(14, 8), stripe_at(1, 15, 15, 15)]
+  clues = [disc_at(0, 0), disc_at(14, 8, radius: 21), stripe_at(1, 15, 15, 15)]
   spike = [(2, 8), (14, 8), (14, 10)]
   open = Outline.of(Band { pins: points(spike) }) else panic("it's tangled")
   expect flaw_of(open, clues) == :still_open
@@ -33,6 +33,7 @@ test "only the first flaw is given" {
     Misplaced { placed: clues[0], misfit: :overhang },
     Misplaced { placed: clues[2], misfit: :no_gap },
   ])
+  expect flaw_of(closed(square), [clues[1]]) == :too_thin([clues[1]])
 }
 
 test "a clue that's there twice doesn't fit" {
@@ -48,7 +49,8 @@ test "whatever is scattered makes the same plate when it's placed by hand" {
     shape = Outline.around(pins) else continue
     if flaw_in_shape(shape) is not none { continue }
     scattered = scatter.around(shape, tried) else continue
-    expect plate_of(shape, scattered.clues.map(clue => clue.placed)) == scattered
+    placements = scattered.clues.map(clue => clue.placed)
+    expect flaw_of(shape, placements) is none and plate_of(shape, placements) == scattered
     tried += 1
   }
 }

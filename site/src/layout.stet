@@ -1,16 +1,19 @@
 // Lays clues out around a hidden shape, and turns down any that would be hard to read.
+import ./borders
 import ./cover { Cover }
 import ./fit
 import ./grid { Point, Segment }
 import ./outline { Outline }
 import ./placement { Placement }
 import ./puzzle { Clue, Puzzle }
+import ./spots
 
 pub type Layout {
   pub readonly hidden: Outline,
   pub readonly cover: Cover,
   pub readonly clues: List<Clue>,
 }
+  claim @hidden.band.is_closed and borders.is_border(@cover.border, spots.edges_of(@hidden))
 
 pub fn Layout.new(hidden: Outline, clues: [Clue] = []) -> Layout {
   Layout { hidden, cover: Cover(hidden), clues }

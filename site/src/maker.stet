@@ -98,6 +98,10 @@ fn status(offer: Offer, work: Draft) -> Text {
     :flawed(:too_sharp(_)) => "The marked corners are too sharp to see. Widen them."
     :flawed(:misplaced([clue])) => "The marked clue no longer fits: {clue.misfit.reason}"
     :flawed(:misplaced(_)) => "The marked clues no longer fit. Mend or remove them."
+    :flawed(:too_thin([_])) =>
+      "The marked disc’s bite or ink is too thin to see. Resize or move it."
+    :flawed(:too_thin(_)) =>
+      "Each marked disc’s bite or ink is too thin to see. Resize or move them."
     :flawed(:unshown(_)) if work.by_hand is none =>
       "Some edge has no room for a clue. Spread the corners, or place clues by hand."
     :flawed(:unshown([_])) =>

@@ -3,11 +3,11 @@
 import ./challenge { Challenge, is_as_designed }
 import ./design { Design }
 import ./draft { Draft }
-import ./inspection { Flaw, is_first_flaw, is_sound }
+import ./inspection { Flaw, is_first_flaw, is_fit_to_send }
 import ./names { Names }
 import ./scatter
 import ./sharpness { are_the_sharp_pins, is_under_ten_degrees }
-import ./thinness { is_too_thin }
+import ./thinness { are_easy_to_see }
 
 pub type Offer = flawed(Flaw) | link(Challenge)
 
@@ -15,7 +15,7 @@ pub fn offer_for(work: Draft, given: Names) -> Offer {
   spec band = work.outline.band
   spec is_sharp = any index in 0..band.pins.size { is_under_ten_degrees(band, index) }
   spec shown = Design { shape: work.outline, placements: work.placements(), names: given }
-  claim (result is :link(_)) == is_sound(shown.shape, shown.placements)
+  claim (result is :link(_)) == is_fit_to_send(shown.shape, shown.placements)
   claim if result is :flawed(flaw) { is_first_flaw(flaw, shown.shape, shown.placements) }
   claim (result is :flawed(:too_sharp(_))) == (band.is_closed and is_sharp)
   claim if result is :flawed(:too_sharp(corners)) { are_the_sharp_pins(corners, band) }
@@ -29,9 +29,7 @@ pub fn offer_for(work: Draft, given: Names) -> Offer {
   }
 
   // No friend is sent a disc that's too thin.
-  claim if result is :link(gift) {
-    every clue in gift.puzzle.clues { not is_too_thin(clue.placed, gift.puzzle.hidden) }
-  }
+  claim if result is :link(gift) { are_easy_to_see(gift.puzzle.clues, gift.puzzle.hidden) }
 
   // The link opens the plate that its author saw.
   claim if result is :link(gift) { challenge.find(gift.id) == gift }
@@ -45,7 +43,7 @@ pub fn offer_for(work: Draft, given: Names) -> Offer {
   }
 
   chosen = Design { shape: work.outline, placements: work.placements(), names: given }
-  _ = inspection.plate_of(chosen.shape, chosen.placements) catch flaw { return :flawed(flaw) }
+  inspection.inspect(chosen.shape, chosen.placements) catch flaw { return :flawed(flaw) }
   is_plain_scatter = work.by_hand is none and given == Names {}
   id = if is_plain_scatter {
     challenge.gift_id(work.outline, work.seed)

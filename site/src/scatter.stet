@@ -1,5 +1,6 @@
 // Scatters clues around any shape. This only proposes them, and Layout decides which may stay.
 import random { Rng }
+import ./borders
 import ./cover { Cover }
 import ./grid { Point, Segment }
 import ./layout { Layout, every_edge_is_shown }
@@ -8,6 +9,8 @@ import ./placement { Placement, smallest_radius }
 import ./puzzle { Puzzle }
 import ./scatter_proofs { are_well_laid }
 import ./stripe { Stripe }
+import ./thinness { are_easy_to_see }
+import ./thinness_proofs { is_squarely_placed }
 
 const attempts = 12
 const most_stripes = 4
@@ -21,6 +24,7 @@ pub fn around(hidden: Outline, seed: Int) -> Puzzle? {
   claim if result is some(made) { made.hidden == hidden }
   claim if result is some(made) { every_edge_is_shown(hidden, made.clues) }
   claim if result is some(made) { are_well_laid(made.clues, Cover(hidden)) }
+  claim if result is some(made) { are_easy_to_see(made.clues, hidden) }
 
   var rng = random.new(seed)
   for attempt in 0..attempts {
@@ -42,19 +46,24 @@ pub fn around(hidden: Outline, seed: Int) -> Puzzle? {
 
 // The maker tidies each clue before it inspects a plate, so that's how each is tried here.
 fn propose(edit layout: Layout, placed: Placement) -> Bool {
+  proved require is_squarely_placed(placed, layout.hidden)
   claim stays_well_laid(old layout, layout)
   claim (old layout.clues).is_prefix_of(layout.clues)
 
   spec before = layout.clues
   if not layout.add(placed.tidied()) { return false }
   proof scatter_proofs.one_more_is_well_laid(before, layout.clues[before.size], layout.cover)
+  proof thinness_proofs.squarely_placed_is_not_thin(placed.tidied(), layout.hidden, layout.cover)
   true
 }
 
 spec fn stays_well_laid(before: Layout, after: Layout) -> Bool {
   after.hidden == before.hidden
     and after.cover == before.cover
-    and if are_well_laid(before.clues, before.cover) { are_well_laid(after.clues, after.cover) }
+    and (if are_well_laid(before.clues, before.cover) { are_well_laid(after.clues, after.cover) })
+    and if are_easy_to_see(before.clues, before.hidden) {
+      are_easy_to_see(after.clues, after.hidden)
+    }
 }
 
 fn notch_corners(edit layout: Layout, edit rng: Rng, bare_chance: F64) {
@@ -80,6 +89,8 @@ fn slice_edges(edit layout: Layout, edit rng: Rng) {
   for edge in layout.hidden.sides() {
     steps = edge.steps()
     (center, radius) = (steps[steps.size / 2].from, rng.between(12, 15))
+    proof borders.steps_never_repeat(steps, edge)
+    prove edge.has(center)
     is_near_corner = corners.any(corner => corner.is_within(radius + 5, center))
     if not is_near_corner and rng.chance(0.5) { _ = propose(edit layout, :disc(center, radius)) }
   }

@@ -3,11 +3,12 @@ import ./cover { Cover }
 import ./fit
 import ./fit_proofs
 import ./fit_rules { all_fit, fits }
-import ./inspection { clues_of, is_good_shape, is_sound }
+import ./inspection { clues_of, is_fit_to_send, is_good_shape, is_sound }
 import ./layout { every_edge_is_shown }
 import ./outline { Outline }
 import ./placement { Placement }
 import ./puzzle { Clue }
+import ./thinness { are_easy_to_see }
 
 // Each clue is tidy, was cut by this shape, and fits among the rest.
 pub spec fn are_well_laid(clues: [Clue], cover: Cover) -> Bool {
@@ -42,12 +43,13 @@ pub proof fn well_laid_in_any_order(one_way: [Clue], another: [Clue], cover: Cov
 }
 
 // The maker keeps only where the clues are, puts those in its own order, and cuts them afresh.
-pub proof fn well_laid_is_sound(shape: Outline, clues: [Clue], listed: [Placement]) {
+pub proof fn well_laid_is_fit_to_send(shape: Outline, clues: [Clue], listed: [Placement]) {
   require is_good_shape(shape)
     and are_well_laid(clues, Cover(shape))
     and every_edge_is_shown(shape, clues)
+    and are_easy_to_see(clues, shape)
   require is_permutation(listed, clues.map(clue => clue.placed).map(placed => placed.tidied()))
-  claim is_sound(shape, listed)
+  claim is_fit_to_send(shape, listed)
 
   placements = clues.map(clue => clue.placed)
   prove identical(placements.map(placed => placed.tidied()), placements)

@@ -11,7 +11,8 @@
   stroke-dasharray: 0.25 0.2;
 }
 
-.misfit {
+.misfit,
+.too-thin {
   fill: color-mix(in srgb, var(--wrong) 22%, transparent);
   stroke: var(--wrong);
   stroke-width: 0.17;

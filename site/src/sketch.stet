@@ -55,6 +55,14 @@ pub view FlawMarks(flaw: Flaw) {
         aria-label="{wording.name(clue.placed)} doesn’t fit: {clue.misfit.reason}"
       />
     }
+    :too_thin(discs) => for index, disc in discs key index {
+      <Trace
+        placed={disc}
+        class="too-thin"
+        role="img"
+        aria-label="{wording.name(disc)} has a bite or ink that’s too thin to see"
+      />
+    }
     :unshown(edges) => for index, edge in edges key index {
       <path
         class="unshown"

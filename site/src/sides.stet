@@ -1,0 +1,113 @@
+// Proves that each edge, from corner to corner, is made of the outline's steps laid end to end.
+import ./borders
+import ./grid { Point, Segment, are_steps_of }
+import ./outline { Band, Outline, doubles_back }
+import ./spots
+
+// Whether a test passes for a segment whenever it passes for both of its parts.
+pub spec fn joins_up(passes: fn(Segment) -> Bool) -> Bool {
+  every whole: Segment {
+    every cut: Point {
+      if whole.has(cut) and passes(Segment(whole.from, cut)) and passes(Segment(cut, whole.to)) {
+        passes(whole)
+      }
+    }
+  }
+}
+
+pub proof fn sides_pass_as_steps_do(shape: Outline, passes: fn(Segment) -> Bool) {
+  require shape.band.is_closed and joins_up(passes)
+  require every step in borders.steps_along(spots.edges_of(shape)) { passes(step) }
+  claim every side in shape.sides() { passes(side) }
+
+  band = shape.band
+  prove every i in 0..band.pins.size { passes(band.edge(i)) } by {
+    prove not band.edges_clash(i, i)
+    prove spots.edges_of(shape)[i] == band.edge(i)
+    prove not band.edge(i).steps().is_empty()
+    prove every step in band.edge(i).steps() {
+      borders.steps_along(spots.edges_of(shape)).has(step)
+    }
+
+    prove every step in band.edge(i).steps() { passes(step) }
+    steps_join(band.edge(i).steps(), band.edge(i), passes)
+  }
+
+  first_sides_pass(shape, band.pins.size, passes)
+}
+
+proof fn steps_join(steps: [Segment], whole: Segment, passes: fn(Segment) -> Bool) {
+  require are_steps_of(steps, whole) and not steps.is_empty() and joins_up(passes)
+  require every step in steps { passes(step) }
+  claim passes(whole)
+
+  last = steps.size - 1
+  if last > 0 {
+    steps_join(steps[..last], Segment(whole.from, steps[last].from), passes)
+    prove whole.has(steps[last].from) and passes(Segment(steps[last].from, whole.to))
+  }
+}
+
+spec fn corners_before(band: Band, index: Int) -> Int {
+  range_list(0, index).count(earlier => band.is_corner(earlier))
+}
+
+proof fn first_sides_pass(shape: Outline, pin_count: Int, passes: fn(Segment) -> Bool) {
+  require shape.band.is_closed and 0 <= pin_count <= shape.band.pins.size and joins_up(passes)
+  require every i in 0..shape.band.pins.size { passes(shape.band.edge(i)) }
+  claim every k, side in shape.sides() {
+    if k < corners_before(shape.band, pin_count) { passes(side) }
+  }
+
+  if pin_count == 0 { return }
+  last = pin_count - 1
+  first_sides_pass(shape, last, passes)
+  if shape.band.is_corner(last) { walk_to_next_corner(shape, last, last, passes) }
+}
+
+// The band has run straight from the corner at `start` to the end of the edge at `index`.
+proof fn walk_to_next_corner(shape: Outline, start: Int, index: Int, passes: fn(Segment) -> Bool) {
+  spec band = shape.band
+  spec size = band.pins.size
+
+  require band.is_closed and 0 <= start < size and 0 <= index < size and band.is_corner(start)
+  require joins_up(passes) and every i in 0..size { passes(band.edge(i)) }
+
+  spec run = Segment(band.pins[start], band.edge(index).to)
+
+  require passes(run) and run.has(band.pins[index])
+  require if index >= start {
+    corners_before(band, index + 1) == corners_before(band, start) + 1
+  } else {
+    corners_before(band, index + 1) == 0
+      and corners_before(band, size) == corners_before(band, start) + 1
+  }
+
+  claim shape.sides().get(corners_before(band, start)) is some(side) and passes(side)
+
+  decreases if index >= start { size - index + start } else { start - index }
+
+  next = band.after(index)
+  if band.is_corner(next) {
+    prove shape.corners().get(corners_before(band, start)) == run.from
+    prove shape.corners().get(corners_before(band, next)) == run.to
+    prove shape.sides().get(corners_before(band, start)) == run
+    return
+  }
+
+  prove not band.edges_clash(index, index)
+  prove not band.edges_clash(min(index, next), max(index, next))
+  straight_on(run.from, band.pins[index], run.to, band.edge(next).to)
+  prove passes(Segment(run.from, band.edge(next).to))
+  walk_to_next_corner(shape, start, next, passes)
+}
+
+proof fn straight_on(start: Point, before: Point, pin: Point, after: Point) {
+  require Segment(start, pin).has(before) and before != pin
+  require Segment(before, pin).side_of(after) == 0
+  require not doubles_back(Segment(before, pin), Segment(pin, after))
+  claim Segment(start, after).has(pin)
+
+  prove Segment(before, after).has(pin)
+  prove Segment(start, after).side_of(pin) == 0
+}

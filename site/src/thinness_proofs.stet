@@ -1,0 +1,253 @@
+// Proves that the discs which are scattered are never too thin. A decoy keeps clear of every edge.
+// A disc has just one bite, so if it's centered on an edge and holds no other corner, then every
+// edge that enters it goes through its center.
+import ./borders { steps_along }
+import ./cover { Cover }
+import ./disc { Disc, is_way_in }
+import ./distances
+import ./fit_rules { fits_alone }
+import ./grid { Point, Segment, Tenths }
+import ./outline { Outline }
+import ./placement { Placement, Radius }
+import ./sides { joins_up }
+import ./spots { Spot, edges_of, spot_at }
+import ./thinness { enters, entering_is_coming_within, is_shallow, is_too_thin }
+
+pub spec fn is_squarely_placed(placed: Placement, shape: Outline) -> Bool {
+  if placed is :disc(center, radius) {
+    (any edge in shape.sides() { edge.has(center) }) and every corner in shape.corners() {
+      corner == center or not corner.is_within(radius, center)
+    }
+  }
+}
+
+pub proof fn squarely_placed_is_not_thin(placed: Placement, shape: Outline, cover: Cover) {
+  require shape.band.is_closed and borders.is_border(cover.border, edges_of(shape))
+  require fits_alone(placed, cover)
+  require is_squarely_placed(placed, shape)
+  claim not is_too_thin(placed, shape)
+
+  (center, radius) = placed.circle() else return
+  border = cover.border
+  is_backward = border != steps_along(edges_of(shape))
+  borders.border_is_steps(border, edges_of(shape))
+  sides_have_ways_in(shape, border, is_backward, radius, center)
+  prove every edge in shape.sides() { not is_shallow(edge, placed) } by {
+    entering_is_coming_within(edge, radius, center)
+    distances.reversing_keeps_distance(edge, radius, center)
+    if edge.comes_within(radius, center) {
+      if placed is :disc(_, _) {
+        prove Disc.under(cover, center, radius) succeeds
+        prove border.count(step => is_way_in(step, radius, center)) <= 1
+        only_edges_through_center_enter(shape, border, is_backward, radius, center, edge)
+        prove spot_at(center).is_on(edge) and spot_at(center).is_within(radius - 2, center)
+        prove enters(edge, radius - 2, center)
+      } else {
+        prove any step in border { step.comes_within(radius, center) }
+        prove every step in border { not step.comes_within(radius + 3, center) }
+        prove false
+      }
+    }
+  }
+}
+
+// If a stretch of the border enters a disc, one of its steps does. That step starts outside if the
+// stretch does.
+spec fn has_way_in(stretch: Segment, border: [Segment], radius: Radius, center: Point) -> Bool {
+  opaque
+  stretch.from != stretch.to
+    and if stretch.comes_within(radius, center) {
+      any step in border {
+        stretch.has(step.from)
+          and stretch.has(step.to)
+          and step.comes_within(radius, center)
+          and (stretch.from.is_within(radius, center) or not step.from.is_within(radius, center))
+      }
+    }
+}
+
+spec fn turned(edge: Segment, is_backward: Bool) -> Segment {
+  if is_backward { edge.reversed() } else { edge }
+}
+
+proof fn sides_have_ways_in(
+  shape: Outline,
+  border: [Segment],
+  is_backward: Bool,
+  radius: Radius,
+  center: Point,
+) {
+  require shape.band.is_closed and borders.is_border(border, edges_of(shape))
+  require is_backward == (border != steps_along(edges_of(shape)))
+  claim every edge in shape.sides() {
+    has_way_in(turned(edge, is_backward), border, radius, center)
+  }
+
+  borders.border_is_steps(border, edges_of(shape))
+  prove every step in border { has_way_in(step, border, radius, center) }
+  prove every step in steps_along(edges_of(shape)) { border.has(turned(step, is_backward)) }
+  prove every whole: Segment {
+    every cut: Point {
+      if whole.has(cut)
+          and has_way_in(turned(Segment(whole.from, cut), is_backward), border, radius, center)
+          and has_way_in(turned(Segment(cut, whole.to), is_backward), border, radius, center) {
+        has_way_in(turned(whole, is_backward), border, radius, center)
+      }
+    }
+  } by {
+    ways_in_join(turned(whole, is_backward), cut, border, radius, center)
+  }
+
+  sides.sides_pass_as_steps_do(
+    shape,
+    edge => has_way_in(turned(edge, is_backward), border, radius, center),
+  )
+}
+
+proof fn ways_in_join(
+  whole: Segment,
+  cut: Point,
+  border: [Segment],
+  radius: Radius,
+  center: Point,
+) {
+  spec (first, second) = (Segment(whole.from, cut), Segment(cut, whole.to))
+
+  require whole.has(cut)
+  require has_way_in(first, border, radius, center) and has_way_in(second, border, radius, center)
+
+  claim has_way_in(whole, border, radius, center)
+
+  prove every point: Point {
+    if first.has(point) or second.has(point) { whole.has(point) }
+  } by {
+    spots.cutting_keeps_spots(whole, cut, spot_at(point))
+  }
+
+  cutting_keeps_distance(whole, cut, radius, center)
+}
+
+proof fn cutting_keeps_distance(whole: Segment, cut: Point, radius: Radius, center: Point) {
+  require whole.has(cut)
+  claim if whole.comes_within(radius, center)
+      and not Segment(whole.from, cut).comes_within(radius, center) {
+    Segment(cut, whole.to).comes_within(radius, center) and not cut.is_within(radius, center)
+  }
+
+  (first, second) = (Segment(whole.from, cut), Segment(cut, whole.to))
+  if cut.is_within(radius, center) {
+    distances.near_spot_is_noticed(first, radius, center, spot_at(cut))
+  }
+
+  if not whole.comes_within(radius, center) { return }
+  spot = distances.telltale_spot(whole, center)
+  distances.telltale_is_near(whole, radius, center)
+  spots.cutting_keeps_spots(whole, cut, spot)
+  distances.near_spot_is_noticed(
+    if spot.is_on(first) { first } else { second },
+    radius,
+    center,
+    spot,
+  )
+}
+
+proof fn only_edges_through_center_enter(
+  shape: Outline,
+  border: [Segment],
+  is_backward: Bool,
+  radius: Radius,
+  center: Point,
+  edge: Segment,
+) {
+  require shape.band.is_closed and is_squarely_placed(:disc(center, radius), shape)
+  require every side in shape.sides() {
+    has_way_in(turned(side, is_backward), border, radius, center)
+  }
+
+  require every step in border { step.from != step.to }
+  require border.count(step => is_way_in(step, radius, center)) <= 1
+  require shape.sides().has(edge) and edge.comes_within(radius, center)
+  claim edge.has(center)
+
+  if edge.from == center or edge.to == center { return }
+  prove not edge.from.is_within(radius, center) and not edge.to.is_within(radius, center)
+
+  // Some edge comes in from outside and gets to the center.
+  all = shape.sides()
+  found = all.find_where(side => side.has(center)) else return
+  index = if turned(all[found], is_backward).from != center {
+    found
+  } else if is_backward {
+    if found + 1 == all.size { 0 } else { found + 1 }
+  } else {
+    if found == 0 { all.size - 1 } else { found - 1 }
+  }
+
+  through = turned(all[index], is_backward)
+  prove has_way_in(through, border, radius, center)
+  prove through.has(center) and through.from != center
+  prove not through.from.is_within(radius, center)
+  distances.near_spot_is_noticed(through, radius, center, spot_at(center))
+  distances.reversing_keeps_distance(edge, radius, center)
+  one_way_in_is_shared(turned(edge, is_backward), through, border, radius, center)
+  prove edge.side_of(center) == 0
+  in_line_is_through(edge, radius, center)
+}
+
+proof fn one_way_in_is_shared(
+  a: Segment,
+  b: Segment,
+  border: [Segment],
+  radius: Radius,
+  center: Point,
+) {
+  require has_way_in(a, border, radius, center) and is_way_in(a, radius, center)
+  require has_way_in(b, border, radius, center) and is_way_in(b, radius, center) and b.has(center)
+  require every step in border { step.from != step.to }
+  require border.count(step => is_way_in(step, radius, center)) <= 1
+  claim a.side_of(center) == 0
+
+  ways = border.filter(step => is_way_in(step, radius, center))
+  prove any step in ways { a.has(step.from) and a.has(step.to) }
+  prove any step in ways { b.has(step.from) and b.has(step.to) }
+  prove ways.size == 1
+  two_points_fix_a_line(ways[0], a, b, center)
+}
+
+proof fn two_points_fix_a_line(step: Segment, a: Segment, b: Segment, point: Point) {
+  require step.from != step.to and b.from != b.to
+  require a.side_of(step.from) == 0 and a.side_of(step.to) == 0
+  require b.side_of(step.from) == 0 and b.side_of(step.to) == 0 and b.side_of(point) == 0
+  claim a.side_of(point) == 0
+
+  prove step.dx() * a.dy() == step.dy() * a.dx() and step.dx() * b.dy() == step.dy() * b.dx()
+
+  (x, y) = (point.x - step.from.x, point.y - step.from.y)
+  both_parallel(b.dx(), b.dy(), step.dx(), step.dy(), x, y)
+  both_parallel(step.dx(), step.dy(), a.dx(), a.dy(), x, y)
+}
+
+proof fn both_parallel(dx: Int, dy: Int, ax: Int, ay: Int, bx: Int, by: Int) {
+  require (dx != 0 or dy != 0) and dx * ay == dy * ax and dx * by == dy * bx
+  claim ax * by == ay * bx
+}
+
+proof fn in_line_is_through(edge: Segment, radius: Radius, center: Point) {
+  require edge.side_of(center) == 0 and edge.comes_within(radius, center)
+  require not edge.from.is_within(radius, center) and not edge.to.is_within(radius, center)
+  claim edge.has(center)
+
+  (from, to) = (Segment(edge.from, center), Segment(center, edge.to))
+  prove edge.dx() * from.dx() + edge.dy() * from.dy() > 0
+  prove edge.dx() * to.dx() + edge.dy() * to.dy() > 0
+  same_way(edge.dx(), edge.dy(), from.dx(), from.dy())
+  same_way(edge.dx(), edge.dy(), to.dx(), to.dy())
+}
+
+proof fn same_way(dx: Int, dy: Int, x: Int, y: Int) {
+  require dx * y == dy * x and dx * x + dy * y > 0
+  claim spots.same_sign(x, dx) and spots.same_sign(y, dy)
+
+  spots.scaling_keeps_sign(x, dx * dx + dy * dy, dx, dx * x + dy * y)
+  spots.scaling_keeps_sign(y, dx * dx + dy * dy, dy, dx * x + dy * y)
+}
