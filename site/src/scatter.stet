@@ -2,6 +2,7 @@
 import random { Rng }
 import ./borders
 import ./cover { Cover }
+import ./fit
 import ./grid { Point, Segment }
 import ./layout { Layout, every_edge_is_shown }
 import ./outline { Outline }
@@ -52,7 +53,12 @@ fn propose(edit layout: Layout, placed: Placement) -> Bool {
 
   spec before = layout.clues
   if not layout.add(placed.tidied()) { return false }
-  proof scatter_proofs.one_more_is_well_laid(before, layout.clues[before.size], layout.cover)
+  spec added = layout.clues[before.size]
+
+  // These keep the search short.
+  prove added.placed == placed.tidied() and added.placed.tidied() == added.placed
+  prove fit.cut(added.placed, layout.cover) returns alone and alone == added
+  proof scatter_proofs.one_more_is_well_laid(before, added, layout.cover)
   proof thinness_proofs.squarely_placed_is_not_thin(placed.tidied(), layout.hidden, layout.cover)
   true
 }
