@@ -55,8 +55,10 @@ fn propose(edit layout: Layout, placed: Placement) -> Bool {
   if not layout.add(placed.tidied()) { return false }
   spec added = layout.clues[before.size]
 
-  // These keep the search short.
+  // This keeps the search short.
   prove added.placed == placed.tidied() and added.placed.tidied() == added.placed
+
+  // So does this.
   prove fit.cut(added.placed, layout.cover) returns alone and alone == added
   proof scatter_proofs.one_more_is_well_laid(before, added, layout.cover)
   proof thinness_proofs.squarely_placed_is_not_thin(placed.tidied(), layout.hidden, layout.cover)
@@ -96,7 +98,6 @@ fn slice_edges(edit layout: Layout, edit rng: Rng) {
     steps = edge.steps()
     (center, radius) = (steps[steps.size / 2].from, rng.between(12, 15))
     proof borders.steps_never_repeat(steps, edge)
-    prove edge.has(center)
     is_near_corner = corners.any(corner => corner.is_within(radius + 5, center))
     if not is_near_corner and rng.chance(0.5) { _ = propose(edit layout, :disc(center, radius)) }
   }

@@ -109,5 +109,8 @@ proof fn straight_on(start: Point, before: Point, pin: Point, after: Point) {
   claim Segment(start, after).has(pin)
 
   prove Segment(before, after).has(pin)
-  prove Segment(start, after).side_of(pin) == 0
+
+  // Showing first that the three are in line keeps the search short.
+  (last, run, onward) = (Segment(before, pin), Segment(start, pin), Segment(pin, after))
+  spots.both_parallel(last.dx(), last.dy(), run.dx(), run.dy(), onward.dx(), onward.dy())
 }

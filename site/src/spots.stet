@@ -104,6 +104,11 @@ pub proof fn product_sign(a: Int, b: Int) {
   claim (a * b < 0) == (a < 0 < b or b < 0 < a)
 }
 
+pub proof fn both_parallel(dx: Int, dy: Int, ax: Int, ay: Int, bx: Int, by: Int) {
+  require (dx != 0 or dy != 0) and dx * ay == dy * ax and dx * by == dy * bx
+  claim ax * by == ay * bx
+}
+
 // On a segment's line, either coordinate that varies says whether a spot is on the segment.
 pub proof fn one_coordinate_is_enough(segment: Segment, spot: Spot) {
   spec (from, to) = (segment.from, segment.to)

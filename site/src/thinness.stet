@@ -23,7 +23,6 @@ fn barely_enters(edge: Segment, placed: Placement) -> Bool {
 
   (center, radius) = placed.circle() else return false
   proof entering_is_coming_within(edge, radius, center)
-  proof entering_is_coming_within(edge, radius - 2, center)
   edge.comes_within(radius, center) and not edge.comes_within(radius - unseen_depth, center)
 }
 

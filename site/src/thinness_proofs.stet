@@ -3,16 +3,17 @@
 // edge that enters it goes through its center.
 import ./borders { steps_along }
 import ./cover { Cover }
-import ./disc { Disc, is_way_in }
+import ./disc { is_way_in }
 import ./distances
 import ./fit_rules { fits_alone }
 import ./grid { Point, Segment, Tenths }
 import ./outline { Outline }
 import ./placement { Placement, Radius }
 import ./sides { joins_up }
-import ./spots { Spot, edges_of, spot_at }
+import ./spots { edges_of, spot_at }
 import ./thinness { enters, entering_is_coming_within, is_shallow, is_too_thin }
 
+// A real disc is centered on an edge, and holds no corner but one at its center.
 pub spec fn is_squarely_placed(placed: Placement, shape: Outline) -> Bool {
   if placed is :disc(center, radius) {
     (any edge in shape.sides() { edge.has(center) }) and every corner in shape.corners() {
@@ -37,15 +38,12 @@ pub proof fn squarely_placed_is_not_thin(placed: Placement, shape: Outline, cove
     distances.reversing_keeps_distance(edge, radius, center)
     if edge.comes_within(radius, center) {
       if placed is :disc(_, _) {
-        prove Disc.under(cover, center, radius) succeeds
-        prove border.count(step => is_way_in(step, radius, center)) <= 1
         only_edges_through_center_enter(shape, border, is_backward, radius, center, edge)
         prove spot_at(center).is_on(edge) and spot_at(center).is_within(radius - 2, center)
         prove enters(edge, radius - 2, center)
       } else {
+        // That can't be, since a decoy fits only if no step comes this near.
         prove any step in border { step.comes_within(radius, center) }
-        prove every step in border { not step.comes_within(radius + 3, center) }
-        prove false
       }
     }
   }
@@ -66,6 +64,7 @@ spec fn has_way_in(stretch: Segment, border: [Segment], radius: Radius, center: 
     }
 }
 
+// The border runs clockwise, whichever way the outline was drawn.
 spec fn turned(edge: Segment, is_backward: Bool) -> Segment {
   if is_backward { edge.reversed() } else { edge }
 }
@@ -120,8 +119,6 @@ proof fn ways_in_join(
 
   prove every point: Point {
     if first.has(point) or second.has(point) { whole.has(point) }
-  } by {
-    spots.cutting_keeps_spots(whole, cut, spot_at(point))
   }
 
   cutting_keeps_distance(whole, cut, radius, center)
@@ -134,21 +131,14 @@ proof fn cutting_keeps_distance(whole: Segment, cut: Point, radius: Radius, cent
     Segment(cut, whole.to).comes_within(radius, center) and not cut.is_within(radius, center)
   }
 
-  (first, second) = (Segment(whole.from, cut), Segment(cut, whole.to))
   if cut.is_within(radius, center) {
-    distances.near_spot_is_noticed(first, radius, center, spot_at(cut))
+    distances.near_spot_is_noticed(Segment(whole.from, cut), radius, center, spot_at(cut))
   }
 
   if not whole.comes_within(radius, center) { return }
   spot = distances.telltale_spot(whole, center)
   distances.telltale_is_near(whole, radius, center)
   spots.cutting_keeps_spots(whole, cut, spot)
-  distances.near_spot_is_noticed(
-    if spot.is_on(first) { first } else { second },
-    radius,
-    center,
-    spot,
-  )
 }
 
 proof fn only_edges_through_center_enter(
@@ -190,10 +180,10 @@ proof fn only_edges_through_center_enter(
   distances.near_spot_is_noticed(through, radius, center, spot_at(center))
   distances.reversing_keeps_distance(edge, radius, center)
   one_way_in_is_shared(turned(edge, is_backward), through, border, radius, center)
-  prove edge.side_of(center) == 0
   in_line_is_through(edge, radius, center)
 }
 
+// Two edges that come in by the same step are in line.
 proof fn one_way_in_is_shared(
   a: Segment,
   b: Segment,
@@ -223,13 +213,7 @@ proof fn two_points_fix_a_line(step: Segment, a: Segment, b: Segment, point: Poi
   prove step.dx() * a.dy() == step.dy() * a.dx() and step.dx() * b.dy() == step.dy() * b.dx()
 
   (x, y) = (point.x - step.from.x, point.y - step.from.y)
-  both_parallel(b.dx(), b.dy(), step.dx(), step.dy(), x, y)
-  both_parallel(step.dx(), step.dy(), a.dx(), a.dy(), x, y)
-}
-
-proof fn both_parallel(dx: Int, dy: Int, ax: Int, ay: Int, bx: Int, by: Int) {
-  require (dx != 0 or dy != 0) and dx * ay == dy * ax and dx * by == dy * bx
-  claim ax * by == ay * bx
+  spots.both_parallel(b.dx(), b.dy(), step.dx(), step.dy(), x, y)
 }
 
 proof fn in_line_is_through(edge: Segment, radius: Radius, center: Point) {
@@ -238,8 +222,6 @@ proof fn in_line_is_through(edge: Segment, radius: Radius, center: Point) {
   claim edge.has(center)
 
   (from, to) = (Segment(edge.from, center), Segment(center, edge.to))
-  prove edge.dx() * from.dx() + edge.dy() * from.dy() > 0
-  prove edge.dx() * to.dx() + edge.dy() * to.dy() > 0
   same_way(edge.dx(), edge.dy(), from.dx(), from.dy())
   same_way(edge.dx(), edge.dy(), to.dx(), to.dy())
 }
@@ -247,7 +229,4 @@ proof fn in_line_is_through(edge: Segment, radius: Radius, center: Point) {
 proof fn same_way(dx: Int, dy: Int, x: Int, y: Int) {
   require dx * y == dy * x and dx * x + dy * y > 0
   claim spots.same_sign(x, dx) and spots.same_sign(y, dy)
-
-  spots.scaling_keeps_sign(x, dx * dx + dy * dy, dx, dx * x + dy * y)
-  spots.scaling_keeps_sign(y, dx * dx + dy * dy, dy, dx * x + dy * y)
 }
