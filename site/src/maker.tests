@@ -176,7 +176,7 @@ const phantom_field = "Phantom’s name"
 fn names_on(tab: BrowserTab) -> (Text, Text) { (tab.value("Title"), tab.value(phantom_field)) }
 
 test "a friend gets the names that were typed, without their outer spaces" {
-  tab = open_square_with([disc_at(4, 4), disc_at(12, 12)])
+  tab = open_two_disc_square()
   tab.type("Title", "Für Zoë & 猫? #1 <b>100%")
   tab.type(phantom_field, " A window ")
   tab.click("Copy the link")
@@ -207,7 +207,7 @@ test "names are saved and shared, and Undo, Clear and Scatter again leave them a
 }
 
 test "a field shows no more of a name than the link holds" {
-  tab = open_square_with([disc_at(4, 4), disc_at(12, 12)])
+  tab = open_two_disc_square()
   long = "🦊".repeat(40) + "es"
   each(tab.type("Title", long), tab.paste("Title", long))
   expect tab.value("Title") == "🦊".repeat(40)
@@ -235,4 +235,40 @@ test "clues and names that can't be saved still go in the link" {
   tab.type("Title", "Look")
   friend = open_tab("/{link_on(tab) else panic("there's no link")}", browser: "friend")
   expect friend.texts(css("h1")) == ["Look"] and friend.count(css(".disc")) == 2
+}
+
+const two_disc_link = "?plate=laid-ZWVtZW1tZW16CmVlcCBtbXAKCgo"
+
+fn open_two_disc_square() -> BrowserTab { open_square_with([disc_at(4, 4), disc_at(12, 12)]) }
+
+test "Undo and Redo outlast a trial, and a look at the plates" {
+  tab = open_two_disc_square()
+  for button in ["Scatter again", "Try it yourself"] { tab.click(button) }
+  tab.back()
+  expect link_on(tab) == "?plate=gift-2-eememmemz" and tab.is_enabled("Undo")
+  tab.click("Undo")
+  expect link_on(tab) == two_disc_link and previewed_discs(tab).size == 2
+  for button in ["Plates", "Make", "Redo"] { tab.click(button) }
+  expect link_on(tab) == "?plate=gift-2-eememmemz"
+}
+
+test "what another tab did while this one was away is a step to undo" {
+  tab = open_two_disc_square()
+  tab.click("Plates")
+  other = open_tab("/?show=maker")
+  other.click("Clear")
+  tab.click("Make")
+  expect band(tab) == "" and band(other) == "" and tab.is_enabled("Undo")
+  tab.click("Undo")
+  expect link_on(tab) == two_disc_link and link_on(other) == two_disc_link
+}
+
+test "there's nothing to undo on a first visit to the maker, or on a return to a played plate" {
+  (other, tab) = (open_two_disc_square(), open_tab("/?plate=4"))
+  tab.press_in(board(), "enter")
+  other.click("Scatter again")
+  tab.click("Make")
+  expect link_on(tab) == "?plate=gift-2-eememmemz" and tab.is_disabled("Undo")
+  tab.back()
+  expect band(tab) == "M8 8" and tab.is_disabled("Undo")
 }
