@@ -1,3 +1,4 @@
+import random
 import test_tabs { BrowserTab, css, open_blank_tab, open_tab, wait }
 import ./gestures { band, board, drag, enclose, link_on, open_square_with, pin }
 import ./helpers { disc_at, square }
@@ -271,4 +272,41 @@ test "there's nothing to undo on a first visit to the maker, or on a return to a
   expect link_on(tab) == "?plate=gift-2-eememmemz" and tab.is_disabled("Undo")
   tab.back()
   expect band(tab) == "M8 8" and tab.is_disabled("Undo")
+}
+
+// The links are read from the screen, so that one which is added later is tried too.
+test "wherever the tab goes, and however it returns, Undo and Redo follow one history" {
+  set_time_limit(120s)
+  (tab, other) = (open_two_disc_square(), open_tab("/?show=maker"))
+  var rng = random.new(each(1, 2)), history = [plate_on(tab)].list(), at = 0
+  for _ in 0..50 {
+    match rng.choice(["edit", "Undo", "Redo", "leave", "leave"]) else panic("there's a choice") {
+      "Undo" => if at > 0 {
+        tab.click("Undo")
+        at -= 1
+      }
+      "Redo" => if at + 1 < history.size {
+        tab.click("Redo")
+        at += 1
+      }
+      deed => {
+        edits = if deed == "edit" { 1 } else { rng.below(3) }
+        if deed == "leave" {
+          links = tab.texts(css("a")).filter(link => link != "Make")
+          tab.click(links[rng.below(links.size)])
+          for _ in 0..edits { other.click("Scatter again") }
+          if rng.chance(0.5) { tab.back() } else { tab.click("Make") }
+        } else if rng.chance(0.5) and link_on(tab) is not none {
+          for button in ["Disc", "Remove all", "Outline"] { tab.click(button) }
+        } else {
+          tab.click("Scatter again")
+        }
+
+        if edits > 0 { (history, at) = (history[..=at] + [plate_on(other)], at + 1) }
+      }
+    }
+
+    expect plate_on(tab) == history[at] and plate_on(other) == history[at]
+    expect tab.is_enabled("Undo") == (at > 0) and tab.is_enabled("Redo") == (at + 1 < history.size)
+  }
 }
