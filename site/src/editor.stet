@@ -23,6 +23,15 @@ pub type Editor {
 
 pub fn Editor.new(start: Draft) -> Editor { Editor { draft: start } }
 
+// A fresh editor with this one's steps. Any change since it was left is one step more.
+pub fn Editor.reopened(self, latest: Draft) -> Editor {
+  claim result.draft == latest
+
+  var editor = Editor { draft: @draft, history: @history }
+  editor.catch_up(latest)
+  editor
+}
+
 // The band as it would be if the player let go now.
 pub fn Editor.preview(self) -> Band {
   if @grip is some(grip) {

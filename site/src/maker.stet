@@ -15,8 +15,16 @@ import ./puzzle { Puzzle }
 import ./sketch { FlawMarks, Sketch }
 import ./wording
 
+// This keeps the steps to undo while the tab is on another screen.
+var last_editor: Editor? = none
+
+fn opening_editor() -> Editor {
+  latest = progress.draft_of(progress.maker_id)
+  @last_editor?.reopened(latest) else Editor(latest)
+}
+
 pub view Maker() {
-  var editor = Editor(progress.draft_of(progress.maker_id))
+  var editor = opening_editor()
 
   live work = @editor.draft
   live offer = offer_for(@work, Names(progress.title(), progress.phantom()))
@@ -24,6 +32,11 @@ pub view Maker() {
     gift.puzzle.clues.map(clue => clue.placed)
   } else {
     @work.placements()
+  }
+
+  task keep_steps {
+    on_exit(() => @last_editor = @editor)
+    await until false
   }
 
   <Desk editor={edit @editor} draft_id={progress.maker_id}>
