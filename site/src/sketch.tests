@@ -148,3 +148,51 @@ test "one shallow edge makes a disc too thin, and that's marked before any edge 
   for _ in 0..2 { tab.click("Larger") }
   expect link_on(tab) == "?plate=laid-ZWVtZW1tZW16CmtleCBlbXAKCgo"
 }
+
+const border_advice =
+  "There’s no room for clues at the border. Pull the marked corners in, or place clues by hand."
+
+fn at_border(corners: [(Int, Int)]) -> List<Text> {
+  corners.map(((x, y)) => "The corner at ({x}, {y}) is on the border")
+}
+
+const standing_house = [(8, 2), (14, 8), (14, 16), (2, 16), (2, 8)]
+
+test "a house on the bottom row is told to pull its floor in, which brings the link" {
+  tab = open_tab("/?show=maker")
+  enclose(tab, standing_house)
+  expect status(tab) == border_advice and marks(tab) == at_border([(14, 16), (2, 16)])
+  expect tab.is_visible("Scatter again") and link_on(tab) is none
+  drag(tab, (14, 16), (14, 15))
+  expect marks(tab).is_empty() and link_on(tab) == "?plate=gift-1-icoiopcqciz"
+}
+
+test "corners on the border are marked only if the scatter finds no room" {
+  set_time_limit(120s)
+  tab = open_tab("/?show=maker")
+  enclose(tab, [(16, 2), (7, 0), (15, 9)])
+  expect status(tab) == border_advice and marks(tab) == at_border([(16, 2), (7, 0)])
+  tab.click("Clear")
+  enclose(tab, [(8, 0), (16, 8), (8, 16), (0, 8)])
+  expect marks(tab).is_empty() and link_on(tab) == "?plate=gift-1-iaqiiqaiz"
+}
+
+test "a cramped shape that's off the border is told to spread its corners" {
+  tab = open_tab("/?show=maker")
+  enclose(tab, [(7, 7), (8, 7), (8, 8), (7, 8)])
+  expect status(tab)
+    == "Some edge has no room for a clue. Spread the corners, or place clues by hand."
+  expect marks(tab).size == 4 and tab.count(css(".unshown")) == 4
+}
+
+test "a name leaves the border's corners marked, and an edited clue marks edges instead" {
+  tab = open_tab("/?show=maker")
+  enclose(tab, standing_house[..3] + [(8, 16)] + standing_house[3..])
+  tab.type("Title", "A house")
+  expect marks(tab) == at_border([(14, 16), (2, 16)])
+  tab.click("Disc")
+  pin(tab, [(8, 2)])
+  expect marks(tab).size == 3 and tab.count(css(".unshown")) == 3
+  expect status(tab)
+    == "No clue shows the marked edges. Give each a bite, or two breaks in stripes."
+}
