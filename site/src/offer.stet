@@ -28,6 +28,11 @@ pub fn offer_for(work: Draft, given: Names) -> Offer {
     result is :link(_)
   }
 
+  // Edges aren't blamed for a scatter that had no room at the border.
+  claim if result is :flawed(:unshown(_)) and work.by_hand is none {
+    every corner in work.outline.corners() { 0 < corner.x < 16 and 0 < corner.y < 16 }
+  }
+
   // No friend is sent a disc that's too thin.
   claim if result is :link(gift) { are_easy_to_see(gift.puzzle.clues, gift.puzzle.hidden) }
 
