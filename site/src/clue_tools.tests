@@ -81,7 +81,7 @@ test "clues can be placed where the scatter finds no room" {
   tab = open_tab("/?show=maker")
   rim = [(0, 0), (16, 0), (16, 16), (0, 16)]
   enclose(tab, rim)
-  expect tab.count(css(".unshown")) == 4
+  expect tab.count(css(".at-border")) == 4
   add(tab, "Disc", [(1, 1), (15, 15)])
   friend = open_tab("/{link_on(tab) else panic("there's no link")}", browser: "friend")
   enclose(friend, rim)

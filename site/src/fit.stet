@@ -86,8 +86,7 @@ pub fn cut(placed: Placement, cover: Cover) -> Clue {
 }
 
 fn overhangs(center: Point, radius: Radius) -> Bool {
-  to_edge = min(min(center.x, grid.size - center.x), min(center.y, grid.size - center.y))
-  radius > 10 * to_edge + most_overhang
+  radius > 10 * center.distance_to_border() + most_overhang
 }
 
 fn cut_decoy(center: Point, radius: Radius, facing: Segment, cover: Cover) -> Disc {

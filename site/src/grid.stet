@@ -20,6 +20,8 @@ pub fn nearest_point(x: F64, y: F64) -> Point {
   Point(x.round().to_int_clamped(0, size), y.round().to_int_clamped(0, size))
 }
 
+pub fn Point.distance_to_border(self) -> Int { min(min(@x, size - @x), min(@y, size - @y)) }
+
 pub fn Segment.new(from: Point, to: Point) -> Segment { Segment { from, to } }
 
 pub fn Segment.dx(self) -> Int { @to.x - @from.x }

@@ -115,6 +115,8 @@ fn status(offer: Offer, work: Draft) -> Text {
       "The marked disc’s bite or ink is too thin to see. Resize or move it."
     :flawed(:too_thin(_)) =>
       "Each marked disc’s bite or ink is too thin to see. Resize or move them."
+    :flawed(:at_border(_)) =>
+      "There’s no room for clues at the border. Pull the marked corners in, or place clues by hand."
     :flawed(:unshown(_)) if work.by_hand is none =>
       "Some edge has no room for a clue. Spread the corners, or place clues by hand."
     :flawed(:unshown([_])) =>

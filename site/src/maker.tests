@@ -36,7 +36,7 @@ test "a friend gets the clues that were previewed, and can find the shape" {
 test "a shape with no room for clues gets advice, and no link" {
   tab = open_tab("/?show=maker")
   enclose(tab, [(0, 0), (1, 0), (0, 1)])
-  expect tab.has_text(css("#status"), "Some edge has no room for a clue.")
+  expect tab.has_text(css("#status"), "There’s no room for clues at the border.")
   expect tab.is_visible("Scatter again") and not tab.is_visible("Copy the link")
 }
 

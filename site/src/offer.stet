@@ -3,7 +3,7 @@
 import ./challenge { Challenge, is_as_designed }
 import ./design { Design }
 import ./draft { Draft }
-import ./inspection { Flaw, is_first_flaw, is_fit_to_send }
+import ./inspection { Flaw, is_first_flaw, is_fit_to_send, is_on_border }
 import ./names { Names }
 import ./scatter
 import ./sharpness { are_the_sharp_pins, is_under_ten_degrees }
@@ -30,8 +30,15 @@ pub fn offer_for(work: Draft, given: Names) -> Offer {
 
   // Edges aren't blamed for a scatter that had no room at the border.
   claim if result is :flawed(:unshown(_)) and work.by_hand is none {
-    every corner in work.outline.corners() { 0 < corner.x < 16 and 0 < corner.y < 16 }
+    every corner in work.outline.corners() { not is_on_border(corner) }
   }
+
+  claim (result is :flawed(:at_border(_)))
+    == (work.by_hand is none
+      and band.is_closed
+      and not is_sharp
+      and scatter.around(work.outline, work.seed) is none
+      and any corner in work.outline.corners() { is_on_border(corner) })
 
   // No friend is sent a disc that's too thin.
   claim if result is :link(gift) { are_easy_to_see(gift.puzzle.clues, gift.puzzle.hidden) }
@@ -48,7 +55,15 @@ pub fn offer_for(work: Draft, given: Names) -> Offer {
   }
 
   chosen = Design { shape: work.outline, placements: work.placements(), names: given }
-  inspection.inspect(chosen.shape, chosen.placements) catch flaw { return :flawed(flaw) }
+  inspection.inspect(chosen.shape, chosen.placements) catch flaw {
+    if flaw is :unshown(_) and work.by_hand is none {
+      corners = work.outline.corners().filter(corner => corner.distance_to_border() == 0)
+      if not corners.is_empty() { return :flawed(:at_border(corners)) }
+    }
+
+    return :flawed(flaw)
+  }
+
   is_plain_scatter = work.by_hand is none and given == Names {}
   id = if is_plain_scatter {
     challenge.gift_id(work.outline, work.seed)

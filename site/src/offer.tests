@@ -33,7 +33,7 @@ test "a shape is turned down for just the corners that measure under 10 degrees"
     }
 
     if sharp.is_empty() {
-      expect scatter_offer(shape) is :flawed(:unshown(_)) | :link(_)
+      expect scatter_offer(shape) is :flawed(:unshown(_) | :at_border(_)) | :link(_)
       expect plate_from(Draft { outline: shape }) == challenge.find(challenge.gift_id(shape, 1))
       other_shapes += 1
     } else {

@@ -1,4 +1,5 @@
-.too-sharp {
+.too-sharp,
+.at-border {
   fill: var(--wrong-tint);
   stroke: var(--wrong);
   stroke-width: 0.1;

@@ -46,7 +46,13 @@ pub view Trace(placed: Placement, ...path) {<path d={paths.of_placement(placed)}
 pub view FlawMarks(flaw: Flaw) {
   match flaw {
     :still_open => {}
-    :too_sharp(corners) => for index, corner in corners key index { <SharpMark corner={corner}/> }
+    :too_sharp(corners) => for index, corner in corners key index {
+      <CornerMark
+        corner={corner}
+        class="too-sharp"
+        aria-label="Too sharp at {wording.place(corner)}"
+      />
+    }
     :misplaced(clues) => for index, clue in clues key index {
       <Trace
         placed={clue.placed}
@@ -63,6 +69,13 @@ pub view FlawMarks(flaw: Flaw) {
         aria-label="{wording.name(disc)} has a bite or ink that’s too thin to see"
       />
     }
+    :at_border(corners) => for index, corner in corners key index {
+      <CornerMark
+        corner={corner}
+        class="at-border"
+        aria-label="The corner at {wording.place(corner)} is on the border"
+      />
+    }
     :unshown(edges) => for index, edge in edges key index {
       <path
         class="unshown"
@@ -74,13 +87,6 @@ pub view FlawMarks(flaw: Flaw) {
   }
 }
 
-view SharpMark(corner: Point) {
-  <circle
-    class="too-sharp"
-    cx={corner.x}
-    cy={corner.y}
-    r="0.65"
-    role="img"
-    aria-label="Too sharp at {wording.place(corner)}"
-  />
+view CornerMark(corner: Point, ...circle) {
+  <circle cx={corner.x} cy={corner.y} r="0.65" role="img" .../>
 }
