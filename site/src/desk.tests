@@ -1,6 +1,7 @@
+import random
 import test_tabs { BrowserTab, css, open_blank_tab, wait }
-import ./gestures { board }
-import ./helpers { square }
+import ./gestures { board, open_square_with, pin }
+import ./helpers { disc_at, square }
 
 with test_tabs
 
@@ -51,4 +52,48 @@ test "a plate can be made and sent on a small phone on its side, and stays in vi
   tab.tap("Copy the link")
   expect tab.copied() is some(link) and link.ends_with("?plate=laid-ZWVtZW1tZW16CmVlcCBtbXAKCgo")
   expect shows_whole_plate(tab, width, height)
+}
+
+// Those at each side of a change in the layout, the flattest and squarest, and some at random.
+fn wide_screens() -> List<(Int, Int)> {
+  var screens = List<(Int, Int)>(), rng = random.new(1)
+  for width in [568, 599, 600, 667, 760, 761, 799, 800, 932, 1280, 2560] {
+    screens.extend([(width, 320), (width, 375), (width, width - 1)])
+  }
+
+  for _ in 0..15 {
+    width = rng.between(568, 1400)
+    screens.push((width, rng.between(320, width - 1)))
+  }
+
+  screens
+}
+
+test "every screen that's wider than tall shows the whole plate, clear of the controls" {
+  set_time_limit(180s)
+  tab = open_square_with([disc_at(4, 4), disc_at(12, 12)])
+  match each("making", "playing", "won") {
+    "making" => {
+      tab.click("Select")
+      pin(tab, [(4, 4)])
+    }
+    state => {
+      tab.type("Title", "W".repeat(40))
+      tab.click("Try it yourself")
+      if state == "won" { pin(tab, square + square[..1]) }
+      wait(3s)
+    }
+  }
+
+  for (width, height) in wide_screens() {
+    tab.resize(width, height)
+    tab.scroll_by(css("html"), 0.0, -2000.0)
+    expect shows_whole_plate(tab, width, height)
+
+    // A square of the grid stays large enough for a finger.
+    expect tab.bounding_box(board()).width >= 18.0 * 12.0
+    expect not tab.overflows_horizontally(css("main > section"))
+    parts = tab.bounding_boxes(css(".paper, h1, .lesson, #status, a, button, select, input"))
+    for index, part in parts { expect parts[..index].all(other => not part.overlaps(other)) }
+  }
 }
