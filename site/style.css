@@ -8,6 +8,7 @@
   --background: light-dark(#f1ede3, #171613);
   --secondary: light-dark(#fffdf7, #2c2a24);
   --muted-foreground: light-dark(#5f594c, #b0a999);
+  --masthead-height: 4.25rem;
   --rule: light-dark(#d5cfbf, #38352e);
 
   /* The discs are black in dark mode too, so nothing on the paper follows the theme. */
@@ -19,6 +20,10 @@
   --right: #168555;
   --wrong: #dc3b22;
   --wrong-tint: #f9cfc4;
+}
+
+@media (max-width: 760px) {
+  :root { --masthead-height: 3.4rem; }
 }
 
 .paper {

@@ -3,7 +3,7 @@
   align-items: center;
   justify-content: space-between;
   gap: 0.5rem;
-  min-height: 4.25rem;
+  min-height: var(--masthead-height);
   padding: 0 clamp(0.6rem, 2.5vw, 1.5rem);
 }
 
@@ -31,8 +31,6 @@ nav {
 
 /* A phone has room only for the icons, but the words stay for screen readers. */
 @media (max-width: 760px) {
-  .masthead { min-height: 3.4rem; }
-
   nav > * { padding-inline: 0.65rem; }
 
   nav span {

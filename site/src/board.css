@@ -1,7 +1,7 @@
 .paper {
   grid-area: board;
   align-self: start;
-  padding: clamp(2px, 1.5vw, 18px);
+  padding: clamp(2px, min(1.5vw, 3vh), 18px);
   overflow: hidden;
   border-radius: 6px;
   box-shadow: 0 1px 2px #0002, 0 14px 40px -14px #0005;

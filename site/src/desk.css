@@ -57,12 +57,15 @@
   padding: 0.55rem 0;
 }
 
-@media (min-width: 800px), (min-width: 600px) and (orientation: landscape) {
+@media (min-width: 800px), (min-width: 568px) and (orientation: landscape) {
   .desk {
+    /* The paper is square, so its column is never wider than the room below the top bar is tall. */
+    --paper-size: min(max(19rem, 100dvh - 6rem), 100dvh - var(--masthead-height) - 0.4rem);
+
     grid-template:
       "board caption" auto
       "board panel" 1fr
-      / minmax(0, max(19rem, 100dvh - 6rem)) minmax(17rem, 22rem);
+      / minmax(0, var(--paper-size)) minmax(17rem, 22rem);
     gap: 1.4rem clamp(1.2rem, 4vw, 3.5rem);
     padding: 0 1.5rem 1.5rem;
   }
@@ -70,5 +73,20 @@
   .desk > :global(header) {
     gap: 0.6rem;
     padding-top: 0.5rem;
+  }
+
+  /* It stays in view while the controls beside it are scrolled. */
+  .desk > :global(.paper) {
+    position: sticky;
+    top: 0.4rem;
+  }
+}
+
+/* On a phone that's on its side, the paper has the first claim on the width. */
+@media (568px <= width < 800px) and (orientation: landscape) {
+  .desk {
+    grid-template-columns: minmax(0, var(--paper-size)) minmax(17rem, 1fr);
+    column-gap: 0.9rem;
+    padding-inline: 0.6rem;
   }
 }
