@@ -97,3 +97,14 @@ test "every screen that's wider than tall shows the whole plate, clear of the co
     for index, part in parts { expect parts[..index].all(other => not part.overlaps(other)) }
   }
 }
+
+test "the buttons stay under a finger that resizes a disc through the sizes that are too thin" {
+  tab = open_square_with([disc_at(4, 4), disc_at(12, 12), disc_at(9, 3, radius: 13)])
+  tab.resize(568, 320)
+  tab.click("Select")
+  pin(tab, [(9, 3)])
+  distance = tab.bounding_box("Smaller").y - tab.bounding_box(css("h1")).y
+  tab.click("Smaller")
+  expect tab.has_text(css("#status"), "too thin")
+  expect tab.bounding_box("Smaller").y - tab.bounding_box(css("h1")).y == distance
+}

@@ -91,7 +91,7 @@ test "discs whose bites are too thin to see are taken, but are marked and get no
     tab.click("All this size")
     expect link_on(tab) is none and tab.is_disabled("All this size")
     expect marks(tab) == too_thin([(10, 2), (2, 6), (14, 10), (6, 14)])
-    expect status(tab) == "Each marked disc’s bite or ink is too thin to see. Resize or move them."
+    expect status(tab) == "Each marked disc’s bite or ink is too thin to see."
   }
 
   for button in ["Larger", "All this size"] { tab.click(button) }
@@ -118,7 +118,7 @@ test "a disc can be shrunk through the sizes at which its bite is too thin" {
     tab.click("Smaller")
     expect tab.value("Radius") == radius and link_on(tab) is none
     expect marks(tab) == too_thin([(9, 3)])
-    expect status(tab) == "The marked disc’s bite or ink is too thin to see. Resize or move it."
+    expect status(tab) == "The marked disc’s bite or ink is too thin to see."
   }
 
   tab.click("Smaller")
