@@ -111,10 +111,8 @@ fn status(offer: Offer, work: Draft) -> Text {
     :flawed(:too_sharp(_)) => "The marked corners are too sharp to see. Widen them."
     :flawed(:misplaced([clue])) => "The marked clue no longer fits: {clue.misfit.reason}"
     :flawed(:misplaced(_)) => "The marked clues no longer fit. Mend or remove them."
-    :flawed(:too_thin([_])) =>
-      "The marked disc’s bite or ink is too thin to see."
-    :flawed(:too_thin(_)) =>
-      "Each marked disc’s bite or ink is too thin to see."
+    :flawed(:too_thin([_])) => "The marked disc’s bite or ink is too thin to see."
+    :flawed(:too_thin(_)) => "Each marked disc’s bite or ink is too thin to see."
     :flawed(:at_border(_)) =>
       "There’s no room for clues at the border. Pull the marked corners in, or place clues by hand."
     :flawed(:unshown(_)) if work.by_hand is none =>

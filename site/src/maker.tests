@@ -310,3 +310,36 @@ test "wherever the tab goes, and however it returns, Undo and Redo follow one hi
     expect tab.is_enabled("Undo") == (at > 0) and tab.is_enabled("Redo") == (at + 1 < history.size)
   }
 }
+
+const full_name = "The quick brown fox jumps over lazy dogs"
+
+test "typing or pasting into a full name takes what fits, and keeps its end" {
+  tab = open_two_disc_square()
+  field = each("Title", phantom_field)
+  tab.type(field, full_name)
+  for key in ["home", "a", "h"] { tab.press(key) }
+  expect tab.value(field) == full_name
+  for key in ["end", "backspace", "backspace", "home"] { tab.press(key) }
+  tab.paste(field, "ABCD")
+  expect tab.value(field) == "ABThe quick brown fox jumps over lazy do"
+
+  // That shows where the caret is.
+  tab.press("backspace")
+  expect tab.value(field) == "AThe quick brown fox jumps over lazy do"
+  tab.press("ctrl+a")
+  tab.paste(field, "abcdefghij".repeat(5))
+  expect tab.value(field) == "abcdefghij".repeat(4)
+  tab.reload()
+  expect tab.value(field) == "abcdefghij".repeat(4)
+}
+
+test "Ctrl+Z brings back a name that was pasted over, though the paste was cut short" {
+  tab = open_two_disc_square()
+  tab.type("Title", full_name)
+  tab.press("ctrl+a")
+  tab.paste("Title", "abcdefghij".repeat(5))
+  for key in ["x", "ctrl+z"] { tab.press(key) }
+  expect tab.value("Title") == full_name
+  tab.reload()
+  expect tab.value("Title") == full_name
+}
