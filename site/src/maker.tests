@@ -343,3 +343,39 @@ test "Ctrl+Z brings back a name that was pasted over, though the paste was cut s
   tab.reload()
   expect tab.value("Title") == full_name
 }
+
+// The model is a list of characters, and doesn't know how many bytes each takes.
+test "wherever a name is typed or pasted into, only the selection goes, and the caret follows" {
+  set_time_limit(120s)
+  tab = open_two_disc_square()
+  field = each("Title", phantom_field)
+  characters: List<Text> = ["a", "b", "c", "猫", "e\u{301}", "🇳🇿", "👩🏽‍❤️‍💋‍👨🏿"]
+  var rng = random.new(field.size), name = List<Text>(), caret = 0
+  tab.focus(field)
+  for _ in 0..40 {
+    // It moves from where the caret should be, so a caret that's elsewhere spoils the next edit.
+    from = rng.between(max(caret - 6, 0), min(caret + 3, name.size))
+    to = if rng.chance(0.5) { from } else { min(from + rng.between(1, 3), name.size) }
+    for _ in 0..(from - caret).abs() {
+      tab.press(if from < caret { "left" } else { "right" })
+    }
+
+    for _ in from..to { tab.press("shift+right") }
+    is_typed = rng.chance(0.4)
+    added = List.filled_by(rng.between(1, if is_typed { 3 } else { 15 }), _ => {
+      characters[rng.below(if is_typed { 3 } else { characters.size })]
+    })
+
+    if is_typed {
+      for key in added { tab.press(key) }
+    } else {
+      tab.paste(field, added.join(""))
+    }
+
+    taken = added[..min(added.size, 40 - name.size + to - from)]
+    (name, caret) = (name[..from] + taken + name[to..], from + taken.size)
+    expect tab.value(field) == name.join("")
+  }
+
+  expect name.size == 40
+}
