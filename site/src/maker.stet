@@ -78,30 +78,59 @@ pub view Maker() {
 
 view NameFields() {
   <div class="names">
-    <label>
-      "Title"
-      <input
-        dir="auto"
-        autocomplete="off"
-        aria-describedby="naming"
-        value={progress.title()}
-        on.input={progress.keep_title(value)}
-      />
-    </label>
-    <label>
-      "Phantom’s name"
-      <input
-        dir="auto"
-        autocomplete="off"
-        aria-describedby="naming"
-        value={progress.phantom()}
-        on.input={progress.keep_phantom(value)}
-      />
-    </label>
+    <NameField
+      id="title"
+      label="Title"
+      text={progress.title()}
+      on.keep={progress.keep_title(value)}
+    />
+    <NameField
+      id="phantom"
+      label="Phantom’s name"
+      text={progress.phantom()}
+      on.keep={progress.keep_phantom(value)}
+    />
     <small id="naming" class="muted">
       "Each can be blank, or up to {names.most_characters} characters. The phantom’s name is a secret until the win."
     </small>
   </div>
+}
+
+view NameField(id: Literal, label: Str, text: Str, on.keep: Text) {
+  // What's typed or pasted is cut before it goes in, since the browser can't undo a later cut.
+  fn limit(shown: Str, event: TextEvent) {
+    (from, to) = event.selection else return
+    added = names.on_one_line(event.text.replace("\r\n", "\n"))
+    taken = names.what_fits(shown[..from], added, shown[to..])
+    if taken == added { return }
+    event.prevent_default()
+    if from < to or not taken.is_empty() { _ = document.exec_command(:insert_text, taken) }
+  }
+
+  // An input method's text, or any that's dropped, can only be cut afterward.
+  fn keep(edited: Str, event: TextEvent) {
+    if names.fits(edited) { return on.keep(edited) }
+    (before, after) = names.cut_back(text, edited, event.selection?.1 else 0)
+    on.keep(before + after)
+
+    // The field keeps a word that's being composed until it's finished.
+    if not event.is_composing { Window.place_caret(id, before) }
+  }
+
+  <label>
+    {label}
+    <input
+      id={id}
+      dir="auto"
+      autocomplete="off"
+      aria-describedby="naming"
+      value={text}
+      on.beforeinput={if event.input_type == "insertText" { limit(value, event) }}
+      on.paste={limit(value, event)}
+      on.input={keep(value, event)}
+      on.compositionend={keep(value, event)}
+    />
+  </label>
 }
 
 fn status(offer: Offer, work: Draft) -> Text {

@@ -17,13 +17,35 @@ pub fn Names.new(title: Str, phantom: Str) -> Names {
   Names { title: tidied(title), phantom: tidied(phantom) }
 }
 
-fn tidied(text: Str) -> Text { unicode.trim(as_typed(text)) }
+fn tidied(text: Str) -> Text {
+  words = unicode.trim(on_one_line(text))
+  unicode.trim(unicode.first_graphemes(words, most_characters).first_bytes(most_bytes))
+}
 
-// What a field keeps of its text, which is one line. Outer spaces stay while there's room, since
-// another word may be coming.
-pub fn as_typed(text: Str) -> Text {
-  line = text.replace("\r", " ").replace("\n", " ")
-  words = unicode.trim(line)
-  kept = unicode.first_graphemes(words, most_characters).first_bytes(most_bytes)
-  if kept == words { line } else { kept }
+pub fn on_one_line(text: Str) -> Text { text.replace("\r", " ").replace("\n", " ") }
+
+// Whether a field may hold this. Outer spaces don't count, since another word may be coming.
+pub fn fits(text: Str) -> Bool { tidied(text) == unicode.trim(text) }
+
+// As much of some new text as there's room for between two others, in whole characters.
+pub fn what_fits(before: Str, added: Str, after: Str) -> Str {
+  claim added.starts_with(result)
+  claim result.is_empty() or fits(before + result + after)
+  claim if fits(before + added + after) { result == added }
+
+  if fits(before + added + after) { return added }
+  var ends = List<Int>()
+  for character in unicode.graphemes(added) { ends.push((ends.last() else 0) + character.size) }
+
+  count = ends.partition_point(end => fits(before + added[..end] + after))
+  if count == 0 { "" } else { added[..ends[count - 1]] }
+}
+
+// Takes back the new text that doesn't fit, after an edit has left the caret at the end of it.
+// Returns what to keep before the caret, and after it.
+pub fn cut_back(earlier: Str, edited: Str, caret: Int) -> (Text, Text) {
+  after = earlier.common_suffix(edited[caret..])
+  before = earlier.trim_suffix(after).common_prefix(edited.trim_suffix(after))
+  added = edited[before.size..edited.size - after.size]
+  (before + what_fits(before, added, after), after)
 }

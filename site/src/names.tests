@@ -15,12 +15,46 @@ test "a name has up to 40 characters, as a person would count them" {
 test "a heap of accents is cut short" { expect tidied("e" + "\u{301}".repeat(5000)).size <= 1600 }
 
 test "a field keeps the space before a word that's still to come" {
-  expect as_typed(" A ") == " A "
-  expect as_typed("{"a".repeat(39)} b") == "{"a".repeat(39)} "
+  expect what_fits("", " A ", "") == " A "
+  expect what_fits("", "{"a".repeat(39)} b", "") == "{"a".repeat(39)} "
 }
 
 test "any text gives a name, and the same one as its field does" (text: Text, times: u8) {
   typed = text.repeat(times % 8)
   name = Names(typed, "").title
-  expect unicode.grapheme_count(name) <= 40 and name == Names(as_typed(typed), "").title
+  expect unicode.grapheme_count(name) <= 40
+    and name == Names(what_fits("", on_one_line(typed), ""), "").title
+}
+
+test "a full name has room for an accent or an outer space, but not for a word beyond that space" {
+  full = "e".repeat(40)
+  expect what_fits(full, "\u{301}e", "") == "\u{301}"
+  expect what_fits("", " a ", full) == " " and what_fits(full + " ", "a", "") == ""
+  expect what_fits("e", " ", full[1..]) == ""
+}
+
+test "a character that would pass the limit on bytes is left out whole" {
+  expect what_fits("a", "be" + "\u{301}".repeat(800), "c") == "b"
+  expect cut_back("ec", "e" + "\u{301}".repeat(800) + "c", 1601) == ("e", "c")
+}
+
+type Letter = Int where 0 <= it <= 4
+
+fn spelled(letters: [Letter]) -> Text {
+  characters: List<Str> = ["a", "b", "e\u{301}", "🇳🇿", "👩🏽‍❤️‍💋‍👨🏿"]
+  letters.map(letter => characters[letter]).join("")
+}
+
+test "an edit that's cut afterward loses only new text, even where that repeats the old" (
+  old_letters: List<Letter>,
+  added: List<Letter>,
+  start: u8,
+  length: u8,
+) {
+  name = (old_letters + List.filled(38, Letter(0)))[..min(old_letters.size + 38, 40)].list()
+  from = Int(start) % (name.size + 1)
+  to = min(from + Int(length) % 4, name.size)
+  (head, tail) = (spelled(name[..from] + added), spelled(name[to..]))
+  taken = added[..min(added.size, 40 - name.size + to - from)]
+  expect cut_back(spelled(name), head + tail, head.size) == (spelled(name[..from] + taken), tail)
 }

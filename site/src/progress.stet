@@ -2,7 +2,6 @@
 import json { Json }
 import storage
 import ./draft { Draft, Seed }
-import ./names
 import ./outline { Outline }
 import ./plates
 import ./spelling
@@ -52,8 +51,8 @@ pub fn keep_draft(id: Str, latest: Draft) {
 pub fn title() -> Text { @saved.value.maker_title }
 pub fn phantom() -> Text { @saved.value.maker_phantom }
 
-pub fn keep_title(text: Str) { @saved.change(it => it.maker_title = names.as_typed(text)) }
-pub fn keep_phantom(text: Str) { @saved.change(it => it.maker_phantom = names.as_typed(text)) }
+pub fn keep_title(text: Str) { @saved.change(it => it.maker_title = text) }
+pub fn keep_phantom(text: Str) { @saved.change(it => it.maker_phantom = text) }
 
 // The first plate that hasn't been solved. The endless ones come after those laid out by hand.
 pub fn next_plate() -> Text {
