@@ -4,7 +4,7 @@ import ./cover { Cover }
 import ./fit
 import ./fit_rules { all_fit, fits_at }
 import ./grid { Point, Segment }
-import ./layout { Layout, every_edge_is_shown, is_shown }
+import ./layout { Layout, are_the_unshown, every_edge_is_shown }
 import ./misfit { Misfit }
 import ./outline { Outline }
 import ./placement { Placement }
@@ -42,7 +42,6 @@ pub fn inspect(shape: Outline, placements: [Placement]) {
   prove if thin.first() is some(disc) { placements.has(disc) and is_too_thin(disc, shape) }
   if not thin.is_empty() { fail Flaw.too_thin(thin) }
   unshown = layout.unshown_edges()
-  prove unshown.is_empty() == every_edge_is_shown(shape, layout.clues)
   if not unshown.is_empty() { fail Flaw.unshown(unshown) }
 }
 
@@ -147,10 +146,7 @@ pub spec fn is_first_flaw(flaw: Flaw, shape: Outline, placements: [Placement]) -
       and all_fit(placements, Cover(shape))
       and none_too_thin(placements, shape)
       and not edges.is_empty()
-      and every edge: Segment {
-        edges.has(edge)
-          == (shape.sides().has(edge) and not is_shown(edge, clues_of(placements, Cover(shape))))
-      }
+      and are_the_unshown(edges, shape, clues_of(placements, Cover(shape)))
   }
 }
 

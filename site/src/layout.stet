@@ -57,6 +57,13 @@ pub spec fn every_edge_is_shown(hidden: Outline, clues: [Clue]) -> Bool {
   every edge in hidden.sides() { is_shown(edge, clues) }
 }
 
+pub spec fn are_the_unshown(edges: [Segment], hidden: Outline, clues: [Clue]) -> Bool {
+  opaque
+  every edge: Segment {
+    edges.has(edge) == (hidden.sides().has(edge) and not is_shown(edge, clues))
+  }
+}
+
 pub proof fn more_clues_show_as_much(hidden: Outline, clues: [Clue], more: [Clue]) {
   require every_edge_is_shown(hidden, clues) and every clue in clues { more.has(clue) }
   claim every_edge_is_shown(hidden, more)
@@ -70,9 +77,8 @@ pub fn Layout.shows_every_edge(self) -> Bool {
 }
 
 pub fn Layout.unshown_edges(self) -> List<Segment> {
-  claim every edge: Segment {
-    result.has(edge) == (@hidden.sides().has(edge) and not is_shown(edge, @clues))
-  }
+  claim are_the_unshown(result, @hidden, @clues)
+  claim result.is_empty() == every_edge_is_shown(@hidden, @clues)
 
   (bites, breaks) = (real_bites(@clues), real_breaks(@clues))
   prove every edge: Segment { shows(edge, bites, breaks) == is_shown(edge, @clues) } by {

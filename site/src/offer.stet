@@ -1,9 +1,11 @@
 // Decides whether the maker offers a link, and of which kind. Opening a link doesn't come through
 // here, so a scatter that's been sent opens whatever is decided.
 import ./challenge { Challenge, is_as_designed }
+import ./cover { Cover }
 import ./design { Design }
 import ./draft { Draft }
 import ./inspection { Flaw, is_first_flaw, is_fit_to_send, is_on_border }
+import ./layout
 import ./names { Names }
 import ./scatter
 import ./sharpness { are_the_sharp_pins, is_under_ten_degrees }
@@ -55,9 +57,20 @@ pub fn offer_for(work: Draft, given: Names) -> Offer {
   }
 
   chosen = Design { shape: work.outline, placements: work.placements(), names: given }
+
+  // With no clues at all, the edge that leaves a corner isn't shown.
+  prove if chosen.placements.is_empty()
+      and band.is_closed
+      and work.outline.sides().first() is some(edge) {
+    not layout.is_shown(edge, inspection.clues_of(chosen.placements, Cover(chosen.shape)))
+      and not is_fit_to_send(chosen.shape, chosen.placements)
+  }
+
   inspection.inspect(chosen.shape, chosen.placements) catch flaw {
     if flaw is :unshown(_) and work.by_hand is none {
       corners = work.outline.corners().filter(corner => corner.distance_to_border() == 0)
+      prove corners.is_empty()
+        == every corner in work.outline.corners() { not is_on_border(corner) }
       if not corners.is_empty() { return :flawed(:at_border(corners)) }
     }
 
