@@ -1,4 +1,4 @@
-// What it is for a clue to fit, as README.md's rule 8 puts it. Only claims use this, and it shares
+// What it is for a clue to fit, as README.md's rule 7 puts it. Only claims use this, and it shares
 // no limit with the code in fit.stet. Lengths are in tenths of a square.
 import ./cover { Cover }
 import ./disc { Disc }
