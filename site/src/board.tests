@@ -1,13 +1,14 @@
 import test_tabs { BrowserTab, css, open_tab }
 import ./gestures { band, board, drag, enclose, move_to, pin, pull, status }
+import ./helpers { square }
 
 with test_tabs
 
-const square = "M4 4L12 4L12 12L4 12Z"
+const square_path = "M4 4L12 4L12 12L4 12Z"
 
 fn open_with_square() -> BrowserTab {
   tab = open_tab("/")
-  enclose(tab, [(4, 4), (12, 4), (12, 12), (4, 12)])
+  enclose(tab, square)
   tab
 }
 
@@ -27,7 +28,7 @@ test "pins and edges are dragged, and each step is undone and redone" {
   expect band(tab) == "M4 4L14 2L12 12L8 15L4 12Z"
   tab.click("Undo")
   tab.press("ctrl+z")
-  expect band(tab) == square
+  expect band(tab) == square_path
   tab.click("Redo")
   tab.click("Clear")
   expect band(tab) == ""
@@ -51,7 +52,7 @@ test "a crossing shows while it's held, and snaps back" {
   pull(tab, (4, 4), (15, 8))
   expect tab.attribute(css(".tangle"), "d") == "M12 4L12 12M4 12L15 8"
   tab.pointer_up()
-  expect band(tab) == square
+  expect band(tab) == square_path
 }
 
 test "a selected pin is removed by the button or a key" {
@@ -71,7 +72,7 @@ test "Escape or Undo in the middle of a drag ends it" {
   tab.press("escape")
   move_to(tab, (2, 14))
   tab.pointer_up()
-  expect band(tab) == square
+  expect band(tab) == square_path
   pull(tab, (4, 12), (1, 15))
   tab.press("ctrl+z")
   tab.press("ctrl+z")
@@ -84,7 +85,7 @@ test "a finger finds a nearby pin, a second is ignored, and an interruption chan
   tab.finger_down(board(), 4.7, 4.0)
   tab.finger_move(board(), 1.0, 1.0)
   tab.cancel_touch()
-  expect band(tab) == square
+  expect band(tab) == square_path
   tab.finger_down(board(), 4.7, 4.0)
   tab.finger_move(board(), 2.0, 2.0)
   tab.finger_down(board(), 12.0, 12.0, finger: 2)
@@ -109,11 +110,11 @@ test "a pin that's held by the keyboard is put back when the focus leaves" {
 
   expect band(tab) == "M3 3L12 4L12 12L4 12Z"
   tab.press("tab")
-  expect band(tab) == square
+  expect band(tab) == square_path
 }
 
 test "dropping a new pin on its neighbor isn't treated as a mistake" {
   tab = open_with_square()
   drag(tab, (4, 8), (4, 12))
-  expect band(tab) == square and status(tab) == "6 clues are contradicted. Red shows where."
+  expect band(tab) == square_path and status(tab) == "6 clues are contradicted. Red shows where."
 }

@@ -6,6 +6,7 @@ import random
 import sha256
 import test_tabs { css, open_tab }
 import ./grid { Point }
+import ./helpers { any_shape }
 import ./paths
 import ./puzzle { Clue }
 
@@ -132,12 +133,8 @@ test "the twelve plates have the clues that they always have" {
 
 test "homemade addresses for shapes of all sorts give the clues that they always have" {
   set_time_limit(120s)
-  var rng = random.new(1), ids = List<Text>()
-  while ids.size < 300 {
-    pins = List.filled_by(rng.between(3, 8), _ => Point(rng.between(0, 16), rng.between(0, 16)))
-    ids.push(gift_id(Outline.around(pins) else continue, ids.size))
-  }
-
+  var rng = random.new(1)
+  ids = List.filled_by(300, seed => gift_id(any_shape(edit rng), seed))
   expect fingerprint(ids) == "90cff03860697428"
 }
 

@@ -47,14 +47,14 @@ fn spots_on_stripe(stripe: Segment) -> List<(F64, F64)> {
 }
 
 // Everything is crowded into a small part of the grid, so that awkward cases are common.
-fn any_point(edit rng: random.Rng) -> Point { Point(rng.between(1, 7), rng.between(1, 7)) }
+fn crowded_point(edit rng: random.Rng) -> Point { Point(rng.between(1, 7), rng.between(1, 7)) }
 
 // A shape, and a guess at it that has one pin moved.
 fn near_miss(edit rng: random.Rng) -> (Outline, Outline) {
   loop {
-    var pins = List.filled_by(rng.between(3, 6), _ => any_point(edit rng))
+    var pins = List.filled_by(rng.between(3, 6), _ => crowded_point(edit rng))
     hidden = Outline.around(pins) else continue
-    pins[0] = any_point(edit rng)
+    pins[0] = crowded_point(edit rng)
     if rng.chance(0.5) { pins.reverse() }
     return (hidden, Outline.around(pins) else continue)
   }
@@ -64,7 +64,7 @@ test "a disc is explained just when the same spots of it are covered" {
   var rng = random.new(1), verdicts = List<Bool>()
   for _ in 0..2000 {
     (hidden, guess) = near_miss(edit rng)
-    disc = Disc.under(Cover(hidden), any_point(edit rng), 15) catch _ { continue }
+    disc = Disc.under(Cover(hidden), crowded_point(edit rng), 15) catch _ { continue }
     verdict = disc.is_explained_by(Cover(guess))
     expect verdict == model_explains(hidden, guess, spots_in_disc(disc.center))
     verdicts.push(verdict)
@@ -172,8 +172,8 @@ fn point_near(edit rng: random.Rng, point: Point, reach: Int) -> Point {
   )
 }
 
-// A shape of any size, anywhere on the grid.
-fn any_shape(edit rng: random.Rng) -> Outline {
+// Unlike `helpers.any_shape`, this is often small.
+fn shape_of_any_size(edit rng: random.Rng) -> Outline {
   (middle, reach) = (point_near(edit rng, Point(8, 8), 8), rng.between(3, 16))
   count = rng.between(3, 8)
   loop {
@@ -229,7 +229,7 @@ test "marks agree with the model all over the grid, at each radius, and while th
   is_disc = each(true, false)
   var rng = random.new(3), verdicts = List<Verdict>()
   while verdicts.size < 3000 {
-    hidden = any_shape(edit rng)
+    hidden = shape_of_any_size(edit rng)
     ink: Ink = if is_disc {
       :disc(any_disc(edit rng, hidden) else continue)
     } else {
@@ -266,7 +266,7 @@ test "on real plates, the marks agree with the model" {
 test "a bite is one unbroken path, with the missing part on its right" {
   var rng = random.new(5), bites = 0
   while bites < 500 {
-    hidden = any_shape(edit rng)
+    hidden = shape_of_any_size(edit rng)
     disc = any_disc(edit rng, hidden) else continue
     for i in 1..disc.bite.size { expect disc.bite[i].from == disc.bite[i - 1].to }
     for step in disc.bite {

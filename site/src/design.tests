@@ -3,16 +3,12 @@ import random
 import test_tabs { css, open_blank_tab, open_tab, wait }
 import ./challenge { find, laid_id }
 import ./gestures { band, enclose, pin }
-import ./helpers { closed, decoy_at, disc_at, line, square, stripe_at }
+import ./helpers { closed, decoy_at, disc_at, line, square, stripe_at, two_discs }
 import ./layout { Layout }
 import ./outline { Band }
 
-fn two_discs(more: [Placement] = [], title: Str = "", phantom: Str = "") -> Design {
-  Design {
-    shape: closed(square),
-    placements: [disc_at(4, 4), disc_at(12, 12)] + more,
-    names: Names(title, phantom),
-  }
+fn two_disc_design(more: [Placement] = [], title: Str = "", phantom: Str = "") -> Design {
+  Design { shape: closed(square), placements: two_discs() + more, names: Names(title, phantom) }
 }
 
 test "a design reads back from its code, and from no code that's cut short" (
@@ -49,17 +45,17 @@ test "a link to a plate that the maker wouldn't offer opens nothing" {
 }
 
 test "a link with a sixth decoy, or a thirty-first stripe, opens nothing" {
-  decoys = List.filled_by(6, index => decoy_at(3 + 2 * index, 1, line(4, 12, 12, 12), radius: 8))
-  expect find(laid_id(two_discs(more: decoys[..5]))) is not none
-  expect find(laid_id(two_discs(more: decoys))) is none
+  decoys = helpers.decoys_above_square()
+  expect find(laid_id(two_disc_design(more: decoys[..5]))) is not none
+  expect find(laid_id(two_disc_design(more: decoys))) is none
   stripes = helpers.stripes_across_square()
-  expect find(laid_id(Design { ..two_discs(), placements: stripes[..30] })) is not none
-  expect find(laid_id(Design { ..two_discs(), placements: stripes[..31] })) is none
+  expect find(laid_id(Design { ..two_disc_design(), placements: stripes[..30] })) is not none
+  expect find(laid_id(Design { ..two_disc_design(), placements: stripes[..31] })) is none
 }
 
 test "a plate that was laid out has par, hints and saved progress, and other outlines win it"
     with test_tabs {
-  tab = open_tab("/?plate={laid_id(two_discs(more: [decoy_at(14, 2, line(4, 4, 12, 12))]))}")
+  tab = open_tab("/?plate={laid_id(two_disc_design(more: [decoy_at(14, 2, line(4, 4, 12, 12))]))}")
   expect tab.texts(css("h1")) == ["Someone hid this"]
   expect tab.texts(css(".tally dd:not(.pips)"))
     == ["0 of 5 allowed", "Par is 4", "0 of 3 explained", "1 is a decoy"]
@@ -81,7 +77,7 @@ test "a plate that was laid out has par, hints and saved progress, and other out
 const odd_title = "Für Zoë & 猫? #1 <b>100%"
 
 test "the title shows letter for letter, and the phantom's name only after the win" with test_tabs {
-  id = laid_id(two_discs(title: odd_title, phantom: "A window"))
+  id = laid_id(two_disc_design(title: odd_title, phantom: "A window"))
   tab = open_tab("/?plate={id}")
   expect tab.texts(css("h1")) == [odd_title] and tab.title().starts_with(odd_title)
   expect not "{id} {tab.title()} {tab.screen()}".contains("window")
@@ -95,7 +91,7 @@ test "the title shows letter for letter, and the phantom's name only after the w
 }
 
 test "the widest title fits a small phone" with test_tabs {
-  tab = open_tab("/?plate={laid_id(two_discs(title: "W".repeat(40)))}")
+  tab = open_tab("/?plate={laid_id(two_disc_design(title: "W".repeat(40)))}")
   tab.resize(320, 640)
   expect tab.texts(css("h1")) == ["W".repeat(40)] and not tab.overflows_horizontally(css("html"))
 }

@@ -1,8 +1,6 @@
-import ./helpers { covering, line }
+import ./helpers { covering, line, square }
 
-fn square() -> Cover { covering([(4, 4), (12, 4), (12, 12), (4, 12)]) }
-
-fn under_square(x: Int, y: Int) -> Disc { Disc.under(square(), Point(x, y), 15) }
+fn under_square(x: Int, y: Int) -> Disc { Disc.under(covering(square), Point(x, y), 15) }
 
 test "a bite lists its steps in order, even where the outline starts inside it" {
   expect under_square(4, 4).bite
@@ -29,13 +27,13 @@ test "a notch is contradicted by a shape that follows it but covers the ink's si
 test "a slice has to be covered from its own side, wherever the disc's center is" {
   above = covering([(4, 4), (12, 4), (12, 0), (4, 0)])
   slice = under_square(8, each(3, 4, 5))
-  expect slice.is_explained_by(square()) and not slice.is_explained_by(above)
+  expect slice.is_explained_by(covering(square)) and not slice.is_explained_by(above)
 }
 
 test "an outline may graze a disc's rim, but not pass inside it" {
   grazing = covering([(0, 0), (16, 0), (16, 1), (0, 1)])
   radius = each(10, 11)
-  whole = Disc.under(square(), Point(8, 2), radius)
+  whole = Disc.under(covering(square), Point(8, 2), radius)
   expect whole.is_explained_by(grazing) == (radius == 10)
 }
 
@@ -46,13 +44,13 @@ test "a notch is contradicted by a shape that misses it, or is too small to fill
 
 test "a whole disc has to be left alone" {
   whole = under_square(14, 8)
-  expect whole.bite.is_empty() and whole.is_explained_by(square())
+  expect whole.bite.is_empty() and whole.is_explained_by(covering(square))
   expect not whole.is_explained_by(covering([(4, 4), (13, 4), (13, 12)]))
   expect not whole.is_explained_by(covering([(4, 4), (16, 4), (16, 12), (4, 12)]))
 }
 
 test "a disc that's hidden, cut in two or holed isn't a clue" {
-  expect Disc.under(square(), Point(8, 8), 15) fails :no_ink
+  expect Disc.under(covering(square), Point(8, 8), 15) fails :no_ink
   expect Disc.under(
     covering([(0, 7), (16, 7), (16, 8), (0, 8)]),
     Point(8, 8),

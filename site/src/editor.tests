@@ -3,11 +3,9 @@ import ./challenge
 import ./cover { Cover }
 import ./fit
 import ./handles
-import ./helpers { closed, points }
+import ./helpers { closed, points, square }
 import ./names { Names }
 import ./offer { offer_for }
-
-const square: List<(Int, Int)> = [(4, 4), (12, 4), (12, 12), (4, 12)]
 
 fn drag(edit editor: Editor, from: (Int, Int), to: (Int, Int)) {
   editor.point_to(Point(from.0, from.1))

@@ -1,5 +1,5 @@
 import random { Rng }
-import ./helpers { covering, decoy_at, disc_at, line, square, stripe_at }
+import ./helpers { any_dot, any_shape, covering, decoy_at, disc_at, line, square, stripe_at }
 
 fn misfit_of(placed: Placement, others: [Placement] = []) -> Misfit? {
   _ = cut_among(placed, covering(square), others) catch reason { return reason }
@@ -59,7 +59,7 @@ test "a decoy has one bite, of at least 10 degrees" {
 }
 
 test "a plate has at most 5 decoys" {
-  decoys = List.filled_by(6, index => decoy_at(3 + 2 * index, 1, line(4, 12, 12, 12), radius: 8))
+  decoys = helpers.decoys_above_square()
   expect misfit_of(decoys[5], others: decoys[..4] + [disc_at(4, 12)]) is none
   expect misfit_of(decoys[5], others: decoys[..5]) == :too_many_decoys
   expect misfit_of(disc_at(4, 12), others: decoys[..5]) is none
@@ -155,21 +155,16 @@ fn model_fits(placed: Placement, edges: [Segment]) -> Bool {
   }
 }
 
-// These are often on even dots, where more stripes break cleanly.
-fn any_dot(edit rng: Rng, spacing: Int) -> Point {
-  Point(spacing * rng.between(0, 16 / spacing), spacing * rng.between(0, 16 / spacing))
-}
-
 test "a clue fits just when the model says that it does" {
   set_time_limit(120s)
   kind = each("disc", "decoy", "stripe")
   var rng = random.new(1), fitting = 0, others = 0
   while fitting < 300 or others < 300 {
+    // More stripes break cleanly if everything is on even dots.
     spacing = rng.between(1, 2)
-    pins = List.filled_by(rng.between(3, 6), _ => any_dot(edit rng, spacing))
-    shape = Outline.around(pins) else continue
-    (center, radius) = (any_dot(edit rng, 1), rng.between(8, 25))
-    pair = Segment(any_dot(edit rng, spacing), any_dot(edit rng, spacing))
+    shape = any_shape(edit rng, most_pins: 6, spacing: spacing)
+    (center, radius) = (any_dot(edit rng), rng.between(8, 25))
+    pair = Segment(any_dot(edit rng, spacing: spacing), any_dot(edit rng, spacing: spacing))
     placed: Placement = match kind {
       "disc" => :disc(center, radius)
       "decoy" => :decoy(center, radius, pair)

@@ -1,5 +1,7 @@
 import random
-import ./helpers { closed, decoy_at, disc_at, line, points, square, stripe_at }
+import ./helpers {
+  any_shape, closed, decoy_at, disc_at, line, points, square, stripe_at, two_discs, unclosed,
+}
 import ./outline { Band }
 import ./scatter
 
@@ -26,8 +28,7 @@ test "a decoy whose bite is in line with an edge doesn't show it" {
 test "only the first flaw is given" {
   clues = [disc_at(0, 0), disc_at(14, 8, radius: 21), stripe_at(1, 15, 15, 15)]
   spike = [(2, 8), (14, 8), (14, 10)]
-  open = Outline.of(Band { pins: points(spike) }) else panic("it's tangled")
-  expect flaw_of(open, clues) == :still_open
+  expect flaw_of(unclosed(spike), clues) == :still_open
   expect flaw_of(closed(spike), clues) == :too_sharp([Point(2, 8)])
   expect flaw_of(closed(square), clues) == :misplaced([
     Misplaced { placed: clues[0], misfit: :overhang },
@@ -37,7 +38,7 @@ test "only the first flaw is given" {
 }
 
 test "a clue that's there twice doesn't fit" {
-  clues = [disc_at(4, 4), disc_at(12, 12), stripe_at(2, 8, 14, 8)]
+  clues = two_discs() + [stripe_at(2, 8, 14, 8)]
   expect flaw_of(closed(square), clues + [clues[each(0, 2)]]) is some(:misplaced([_, _]))
 }
 
@@ -45,8 +46,7 @@ test "whatever is scattered makes the same plate when it's placed by hand" {
   set_time_limit(120s)
   var rng = random.new(1), tried = 0
   while tried < 200 {
-    pins = List.filled_by(rng.between(3, 8), _ => Point(rng.between(0, 16), rng.between(0, 16)))
-    shape = Outline.around(pins) else continue
+    shape = any_shape(edit rng)
     if flaw_in_shape(shape) is not none { continue }
     scattered = scatter.around(shape, tried) else continue
     placements = scattered.clues.map(clue => clue.placed)

@@ -1,9 +1,7 @@
-import ./helpers { closed, line }
-
-fn square() -> Layout { Layout(closed([(4, 4), (12, 4), (12, 12), (4, 12)])) }
+import ./helpers { closed, line, square }
 
 test "clues are kept apart, and on the paper" {
-  var layout = square()
+  var layout = Layout(closed(square))
   expect layout.add(:disc(Point(4, 4), 15)) and layout.add(:stripe(line(2, 8, 14, 8)))
   expect not layout.add(:disc(Point(7, 4), 15))
   expect not layout.add(:disc(Point(12, 9), 15))
@@ -14,7 +12,7 @@ test "clues are kept apart, and on the paper" {
 }
 
 test "a decoy stays clear of the hidden shape" {
-  var layout = square()
+  var layout = Layout(closed(square))
   facing = Segment(Point(4, 12), Point(12, 4))
   expect not layout.add(:decoy(Point(13, 13), 15, facing))
   expect not layout.add(:decoy(Point(6, 6), 15, facing))
@@ -22,7 +20,7 @@ test "a decoy stays clear of the hidden shape" {
 }
 
 test "an edge is shown by a bite, or by two stripes" {
-  var layout = square()
+  var layout = Layout(closed(square))
   expect layout.add(:disc(Point(4, 4), 15)) and layout.add(:disc(Point(12, 4), 15))
   expect layout.add(:stripe(line(7, 2, 7, 14)))
   expect not layout.shows_every_edge()
@@ -31,7 +29,7 @@ test "an edge is shown by a bite, or by two stripes" {
 }
 
 test "two stripes that break at one point don't show an edge" {
-  var layout = square()
+  var layout = Layout(closed(square))
   expect layout.add(:disc(Point(4, 4), 15)) and layout.add(:disc(Point(12, 4), 15))
   expect layout.add(:stripe(line(7, 2, 7, 14))) and layout.add(:stripe(line(2, 7, 9, 14)))
   expect not layout.shows_every_edge()

@@ -1,6 +1,6 @@
 import random
 import ./grid { Point }
-import ./helpers { closed, disc_at, points, square }
+import ./helpers { any_shape, closed, disc_at, distance, points, square, two_discs }
 import ./outline { Outline }
 
 fn scatter_offer(shape: Outline) -> Offer { offer_for(Draft { outline: shape }, Names {}) }
@@ -19,17 +19,14 @@ fn degrees_at(pins: [Point], index: Int) -> F64 {
   ((a * a + b * b - c * c) / (2.0 * a * b)).clamp(-1.0, 1.0).acos().to_degrees()
 }
 
-fn distance(a: Point, b: Point) -> F64 { F64(a.x - b.x).hypot(F64(a.y - b.y)) }
-
 test "a shape is turned down for just the corners that measure under 10 degrees" {
   set_time_limit(120s)
   var rng = random.new(1), sharp_shapes = 0, other_shapes = 0
   while sharp_shapes + other_shapes < 300 {
-    pins = List.filled_by(rng.between(3, 8), _ => Point(rng.between(0, 16), rng.between(0, 16)))
-    shape = Outline.around(pins) else continue
+    shape = any_shape(edit rng)
     var sharp = List<Point>()
-    for index, pin in pins {
-      if degrees_at(pins, index) < 10.0 { sharp.push(pin) }
+    for index, pin in shape.band.pins {
+      if degrees_at(shape.band.pins, index) < 10.0 { sharp.push(pin) }
     }
 
     if sharp.is_empty() {
@@ -65,6 +62,6 @@ test "a scatter keeps its old link until it's named or edited, and its clues aft
 }
 
 test "the seed has no say in a link to clues that were placed by hand" {
-  work = Draft { outline: closed(square), by_hand: [disc_at(4, 4), disc_at(12, 12)] }
+  work = Draft { outline: closed(square), by_hand: two_discs() }
   expect plate_from(work) is not none and plate_from(Draft { ..work, seed: 7 }) == plate_from(work)
 }

@@ -1,7 +1,7 @@
 import random
 import ./cover { Cover }
 import ./fit
-import ./helpers { covering, line, points, square, stripe_at }
+import ./helpers { any_shape, covering, line, points, square, stripe_at }
 import ./outline { Outline }
 
 fn drawn(shape: [(Int, Int)], x: Int, y: Int, radius: Int = 15) -> Text {
@@ -49,8 +49,7 @@ test "a disc that's cut in half at a slant is drawn in its place" {
 test "any bitten disc's rim is drawn round its own center" {
   var rng = random.new(1), tried = 0
   while tried < 5000 {
-    pins = List.filled_by(rng.between(3, 5), _ => Point(rng.between(0, 16), rng.between(0, 16)))
-    cover = Cover(Outline.around(pins) else continue)
+    cover = Cover(any_shape(edit rng, most_pins: 5))
     near = cover.border[rng.below(cover.border.size)].from
     center = grid.point_at(near.x + rng.below(2), near.y + rng.below(2)) else continue
     made = Disc.under(cover, center, rng.between(8, 23)) catch _ { continue }

@@ -1,9 +1,7 @@
 import ./fit
 import ./grid { Point }
-import ./helpers { closed, covering, points }
+import ./helpers { closed, covering, points, square, unclosed }
 import ./outline { Band }
-
-const square = [(4, 4), (12, 4), (12, 12), (4, 12)]
 
 fn disc_under(shape: [(Int, Int)], x: Int, y: Int) -> Ink {
   :disc(Disc.under(covering(shape), Point(x, y), 15))
@@ -40,14 +38,14 @@ test "one contradicted clue is enough to lose" {
 }
 
 test "an open outline explains nothing, but contradicts what it cuts into" {
-  open = Outline.of(Band { pins: points([(4, 12), (4, 4), (15, 4)]) }) else panic("it's tangled")
+  open = unclosed([(4, 12), (4, 4), (15, 4)])
   judgment = judge(open, clues(), 5)
   expect judgment.verdicts == [:undecided, :contradicted, :undecided]
   expect judgment.outcome == :still_open
 }
 
 test "an open outline may follow a bite in either direction" {
-  open = Outline.of(Band { pins: points([(12, 9), (12, 4), (4, 4)]) }) else panic("it's tangled")
+  open = unclosed([(12, 9), (12, 4), (4, 4)])
   expect judge(open, clues(), 5).count(:undecided) == 3
 }
 

@@ -1,4 +1,4 @@
-import ./helpers { closed }
+import ./helpers { any_shape, closed, distance }
 import ./wild
 
 type Pins = List<Point> where 3 <= it.size <= 6
@@ -12,8 +12,6 @@ test "a shape with no room for clues gets no puzzle" {
   expect around(closed([(0, 0), (16, 0), (16, 16), (0, 16)]), 1) is none
   expect around(closed([(2, 2), (14, 2), (14, 14), (2, 14)]), 1) is not none
 }
-
-fn distance(a: Point, b: Point) -> F64 { F64((a.x - b.x).pow(2) + (a.y - b.y).pow(2)).sqrt() }
 
 fn is_between(point: Point, a: Point, b: Point) -> Bool {
   distance(a, point) + distance(point, b) < distance(a, b) + 1e-9
@@ -53,8 +51,7 @@ test "a shape only gets a puzzle whose clues show every edge" {
   set_time_limit(120s)
   var rng = random.new(1), given = 0, refused = 0
   while given + refused < 300 {
-    pins = List.filled_by(rng.between(3, 8), _ => Point(rng.between(0, 16), rng.between(0, 16)))
-    shape = Outline.around(pins) else continue
+    shape = any_shape(edit rng)
     if around(shape, rng.below(1000)) is some(made) {
       expect model_shows_every_edge(made)
       given += 1

@@ -1,5 +1,5 @@
 import random
-import ./helpers { closed, disc_at, square }
+import ./helpers { any_dot, any_shape, closed, disc_at, square }
 
 test "an edge runs from corner to corner, through any other pins" {
   disc = disc_at(9, 3, radius: 15)
@@ -18,9 +18,8 @@ fn depth(from: Point, to: Point, center: Point, tenths: Int) -> F64 {
 test "a disc is too thin just when some edge is measured to get in by 0.2 or less" {
   var rng = random.new(1), thin = 0, others = 0
   while thin + others < 5000 {
-    pins = List.filled_by(rng.between(3, 8), _ => Point(rng.between(0, 16), rng.between(0, 16)))
-    shape = Outline.around(pins) else continue
-    (center, radius) = (Point(rng.between(0, 16), rng.between(0, 16)), rng.between(8, 25))
+    shape = any_shape(edit rng)
+    (center, radius) = (any_dot(edit rng), rng.between(8, 25))
     corners = shape.corners()
     depths = List.filled_by(corners.size, i => {
       depth(corners[i], corners[(i + 1) % corners.size], center, radius)

@@ -1,4 +1,4 @@
-import ./helpers { closed }
+import ./helpers { closed, square }
 import ./layout { Layout }
 
 test clues_left {
@@ -9,7 +9,7 @@ test clues_left {
 }
 
 test "the score knows the hidden shape however it's pinned, and praises a better one" {
-  var layout = Layout(closed([(4, 4), (12, 4), (12, 12), (4, 12)]))
+  var layout = Layout(closed(square))
   expect layout.add(:disc(Point(4, 4), 15))
   made = layout.finish()
   expect score(made, closed([(8, 4), (4, 4), (4, 12), (12, 12), (12, 4)]))
