@@ -1,5 +1,7 @@
 import test_tabs { BrowserTab, css, open_blank_tab, open_tab, role, wait }
-import ./gestures { band, board, drag, enclose, pin, solve, status }
+import ./gestures { board, drag, enclose, pin, press_keys, solve }
+import ./openings { Saved, open_maker, open_saved, save }
+import ./readings { band, status }
 
 with test_tabs
 
@@ -87,7 +89,7 @@ test "the title keeps the hints when it leads to the plate that's showing" {
 test "a front page in a hidden tab names its plate too, even if the win has since been undone" {
   tab = open_tab("/")
   tab.hide()
-  tab.store(:local, "shape-that-isnt-there", `{"fewest_corners":{"1":3},"drafts":{"1":"icolcl"}}`)
+  save(tab, Saved { wins: [("1", 3)], outlines: [("1", "icolcl")] })
   tab.show()
   expect tab.address() == "/?plate=1" and band(tab) == "M8 2L14 11L2 11"
 }
@@ -104,10 +106,7 @@ test "the front page's address leads back to its plate, wherever and whenever th
   set_time_limit(5m)
   (solved, unsolved) = each((0, ["1", "2"]), (11, ["12", "wild-1"]))
   is_won_here = each(true, false)
-  wins = List.filled_by(solved, index => "\"{index + 1}\":9").join(",")
-  tab = open_blank_tab()
-  tab.store(:local, "shape-that-isnt-there", "\{\"fewest_corners\":\{{wins}}}")
-  tab.visit("/")
+  tab = open_saved("/", Saved { wins: List.filled_by(solved, index => ("{index + 1}", 9)) })
   for id in unsolved {
     expect tab.address() == "/" and address_leads_back(tab)
     tab.click("Hint")
@@ -253,10 +252,10 @@ test "a shortcut works from the Help button, but not once the help is open" {
 }
 
 test "the Escape that closes the help leaves the selected pin selected" {
-  tab = open_tab("/?show=maker")
+  tab = open_maker()
   pin(tab, [(1, 1)])
   tab.click("Help")
-  for key in ["delete", "backspace", "escape"] { tab.press(key) }
+  press_keys(tab, "delete backspace escape")
   expect not tab.is_visible("Got it") and tab.count(css(".pin.selected")) == 1
 }
 
@@ -277,10 +276,8 @@ test "whichever button was pressed last, a shortcut is heard" {
   expect buttons.has("Help")
   for index, button in buttons {
     tab = open_tab(address, browser: "player{index}")
-    for key in "enter right enter down enter left enter up enter delete ctrl+z down".split(' ') {
-      tab.press_in(board(), key)
-    }
-
+    tab.focus(board())
+    press_keys(tab, "enter right enter down enter left enter up enter delete ctrl+z down")
     tab.click(button)
     if tab.is_visible(role(:dialog)) { tab.press("escape") }
     before = band(tab)
@@ -293,10 +290,10 @@ test "whichever button was pressed last, a shortcut is heard" {
 // The places are read from the screen, so that one which is added later is tried too.
 test "wherever Tab takes the focus, a shortcut is heard, and just once" {
   set_time_limit(120s)
-  tab = open_blank_tab()
-  tab.store(:local, "shape-that-isnt-there", `{"drafts":{"4":"cciiocoocoz","maker":"cciiocoocoz"}}`)
-  tab.visit(each("/?plate=4", "/?show=maker"))
-  for key in "up down enter up enter enter up enter".split(' ') { tab.press_in(board(), key) }
+  saved = Saved { outlines: [("4", "cciiocoocoz"), ("maker", "cciiocoocoz")] }
+  tab = open_saved(each("/?plate=4", "/?show=maker"), saved)
+  tab.focus(board())
+  press_keys(tab, "up down enter up enter enter up enter")
 
   // A toast has a button too.
   if tab.is_visible("Copy the link") { tab.click("Copy the link") }

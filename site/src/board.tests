@@ -1,6 +1,7 @@
 import test_tabs { BrowserTab, css, open_tab }
-import ./gestures { band, board, drag, enclose, move_to, pin, pull, status }
+import ./gestures { board, drag, enclose, move_to, pin, press_keys, pull }
 import ./helpers { square }
+import ./readings { band, status }
 
 with test_tabs
 
@@ -98,15 +99,15 @@ test "a finger finds a nearby pin, a second is ignored, and an interruption chan
 test "an outline is drawn and changed with the keyboard alone" {
   tab = open_tab("/")
   tab.focus(board())
-  for key in "enter right right enter down left left space up enter".split(' ') { tab.press(key) }
+  press_keys(tab, "enter right right enter down left left space up enter")
   expect band(tab) == "M8 8L10 8L8 9Z"
-  for key in "enter up up enter".split(' ') { tab.press(key) }
+  press_keys(tab, "enter up up enter")
   expect band(tab) == "M8 6L10 8L8 9Z"
 }
 
 test "a pin that's held by the keyboard is put back when the focus leaves" {
   tab = open_with_square()
-  for key in "enter left up".split(' ') { tab.press(key) }
+  press_keys(tab, "enter left up")
 
   expect band(tab) == "M3 3L12 4L12 12L4 12Z"
   tab.press("tab")

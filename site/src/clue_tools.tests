@@ -1,10 +1,14 @@
-import test_tabs { BrowserTab, css, open_blank_tab, open_tab, wait }
+import test_tabs { BrowserTab, css, open_tab, wait }
 import ./challenge
 import ./gestures {
-  band, board, drag, drawn, enclose, link_on, open_square_with, pin, pull, status,
+  board, drag, enclose, pin, press_keys, pull, remove_all_clues, select, tap_dots, touch, use_tool,
 }
 import ./helpers { disc_at, square, stripe_at }
+import ./openings {
+  open_maker, open_maker_with, open_phone, open_square_with, open_two_disc_square,
+}
 import ./placement { in_order }
+import ./readings { band, drawn, link_on, offered_link, radii, status }
 
 with test_tabs
 
@@ -13,27 +17,21 @@ const right = "M12 4L12 12"
 const bottom = "M12 12L4 12"
 const left = "M4 12L4 4"
 
-fn add(tab: BrowserTab, tool: Str, dots: [(Int, Int)]) {
-  tab.click(tool)
-  pin(tab, dots)
-}
-
 test "each edge is marked until real clues show it" {
   set_time_limit(120s)
-  tab = open_tab("/?show=maker")
+  tab = open_maker()
   expect tab.is_disabled("Disc")
   enclose(tab, square)
-  tab.click("Disc")
-  tab.click("Remove all")
+  remove_all_clues(tab)
   expect drawn(tab, ".unshown, .disc") == [top, right, bottom, left]
   pin(tab, [(4, 4)])
   expect drawn(tab, ".unshown") == [right, bottom]
-  add(tab, "Stripe", [(2, 8), (14, 8)])
+  use_tool(tab, "Stripe", [(2, 8), (14, 8)])
   expect drawn(tab, ".unshown") == [right, bottom]
   drag(tab, (2, 10), (14, 10))
   expect drawn(tab, ".unshown") == [bottom] and link_on(tab) is none
   expect status(tab) == "No clue shows the marked edge. Give it a bite, or two breaks in stripes."
-  add(tab, "Disc", [(8, 12)])
+  use_tool(tab, "Disc", [(8, 12)])
   expect drawn(tab, ".unshown").is_empty() and link_on(tab) is not none
   expect status(tab) == "It has 4 corners, 4 real clues and 0 decoys."
 }
@@ -41,7 +39,7 @@ test "each edge is marked until real clues show it" {
 test "a stripe that doesn't fit is refused, with the reason" {
   set_time_limit(120s)
   tab = open_square_with([])
-  add(tab, "Stripe", [(2, 5), (14, 11), (6, 2), (6, 14)])
+  use_tool(tab, "Stripe", [(2, 5), (14, 11), (6, 2), (6, 14)])
   for (from, to, reason) in [
     ((2, 5), (14, 9), "a stripe can’t break between dots."),
     ((2, 4), (14, 4), "a stripe can’t run along an edge."),
@@ -59,9 +57,8 @@ test "a stripe that doesn't fit is refused, with the reason" {
 }
 
 test "a refusal doesn't count as an edit, so scattering goes on" {
-  tab = open_tab("/?show=maker")
-  enclose(tab, square)
-  add(tab, "Disc", [(8, 8)])
+  tab = open_maker_with(square)
+  use_tool(tab, "Disc", [(8, 8)])
   expect status(tab) == "Refused: a disc needs some ink left."
   tab.click("Outline")
   drag(tab, (12, 4), (14, 4))
@@ -70,7 +67,7 @@ test "a refusal doesn't count as an edit, so scattering goes on" {
 
 test "a half-made clue is dropped by Escape, or when the focus leaves" {
   tab = open_square_with([])
-  add(tab, "Decoy", [(14, 2), (4, 4)])
+  use_tool(tab, "Decoy", [(14, 2), (4, 4)])
   expect tab.is_visible("Now pick the second dot that it faces.")
   tab.press(each("escape", "tab"))
   expect tab.is_visible("Pick a dot for a new decoy’s center.") and tab.is_disabled("Undo")
@@ -78,12 +75,12 @@ test "a half-made clue is dropped by Escape, or when the focus leaves" {
 
 test "clues can be placed where the scatter finds no room" {
   set_time_limit(120s)
-  tab = open_tab("/?show=maker")
+  tab = open_maker()
   rim = [(0, 0), (16, 0), (16, 16), (0, 16)]
   enclose(tab, rim)
   expect tab.count(css(".at-border")) == 4
-  add(tab, "Disc", [(1, 1), (15, 15)])
-  friend = open_tab("/{link_on(tab) else panic("there's no link")}", browser: "friend")
+  use_tool(tab, "Disc", [(1, 1), (15, 15)])
+  friend = open_tab("/{offered_link(tab)}", browser: "friend")
   enclose(friend, rim)
   wait(3s)
   expect friend.is_visible("You found it with 4 corners, which is par.")
@@ -93,18 +90,15 @@ test "clues can be placed where the scatter finds no room" {
   expect tab.count(css(".disc, .uncut, .unshown")) == 0
 }
 
-fn select(tab: BrowserTab, dot: (Int, Int)) { add(tab, "Select", [dot]) }
-
 test "removing a scattered clue leaves the rest as they were, and Undo brings back the old link" {
   set_time_limit(120s)
-  tab = open_tab("/?show=maker")
-  enclose(tab, square)
+  tab = open_maker_with(square)
   select(tab, (8, 4))
   expect link_on(tab) == "?plate=gift-1-eememmemz"
   expect status(tab) == "It has 4 corners, 5 real clues and 2 decoys."
   others = drawn(tab, ".disc").filter(disc => not disc.contains("L8 4"))
   tab.click("Remove")
-  link = link_on(tab) else panic("there's no link")
+  link = offered_link(tab)
   friend = open_tab("/{link}", browser: "friend")
   expect link.starts_with("?plate=laid-") and friend.is_visible("2 are decoys")
   expect others.size == 6 and friend.count(css(".disc, .stripe")) == 6
@@ -119,9 +113,9 @@ test "removing a scattered clue leaves the rest as they were, and Undo brings ba
 }
 
 test "a decoy can't be moved near the shape, or given a narrow bite" {
-  tab = open_square_with([disc_at(4, 4), disc_at(12, 12)])
-  add(tab, "Decoy", [(14, 2), (4, 4), (12, 12)])
-  link = link_on(tab) else panic("there's no link")
+  tab = open_two_disc_square()
+  use_tool(tab, "Decoy", [(14, 2), (4, 4), (12, 12)])
+  link = offered_link(tab)
   tab.click("Select")
   drag(tab, (14, 2), (13, 3))
   expect status(tab) == "Refused: it’s too near the shape for a decoy."
@@ -144,7 +138,7 @@ fn grow_until_refused(tab: BrowserTab) -> Text {
 
 test "a disc grows until it's too near a stripe's gap" {
   tab = open_square_with([disc_at(4, 4), stripe_at(2, 8, 14, 8), stripe_at(2, 10, 14, 10)])
-  add(tab, "Disc", [(8, 12)])
+  use_tool(tab, "Disc", [(8, 12)])
   expect tab.value("Radius") == "15" and grow_until_refused(tab) == "17"
   expect status(tab) == "Refused: it’s too near a stripe, or the gap in one."
   expect drawn(tab, ".disc")[1].contains("A1.7 1.7") and link_on(tab) is not none
@@ -153,7 +147,7 @@ test "a disc grows until it's too near a stripe's gap" {
 test "a disc can't grow or move so that it doesn't fit, and no refusal is a step to undo" {
   set_time_limit(120s)
   tab = open_square_with([])
-  add(tab, "Disc", [(8, 8)])
+  use_tool(tab, "Disc", [(8, 8)])
   expect status(tab) == "Refused: a disc needs some ink left." and tab.is_disabled("Undo")
   pin(tab, [(1, 8)])
   expect drawn(tab, ".disc") == ["M-0.5 8A1.5 1.5 0 0 0 2.5 8A1.5 1.5 0 0 0 -0.5 8Z"]
@@ -188,7 +182,7 @@ test "the list of sizes mends a disc that's much too large, and goes from 0.8 to
 
 test "shortcuts are heard from the list of sizes" {
   tab = open_square_with([])
-  add(tab, "Disc", [(4, 4)])
+  use_tool(tab, "Disc", [(4, 4)])
   tab.press_in("Radius", "+")
   expect tab.value("Radius") == "16"
   tab.press_in("Radius", "delete")
@@ -200,11 +194,11 @@ test "shortcuts are heard from the list of sizes" {
 test "two tabs build on each other's clues, and a change from one ends a drag in the other" {
   set_time_limit(120s)
   tab = open_square_with([])
-  other = open_tab("/?show=maker")
+  other = open_maker()
   other.click("Disc")
-  add(tab, "Disc", [(4, 4)])
+  use_tool(tab, "Disc", [(4, 4)])
   pin(other, [(12, 12)])
-  link = link_on(tab) else panic("there's no link")
+  link = offered_link(tab)
   tab.click("Select")
   pull(tab, (12, 12), (12, 8))
   other.click("Remove")
@@ -221,27 +215,20 @@ fn link_by_mouse(is_backward: Bool = false) -> Text {
     ("Disc", [(12, 12)]),
     ("Decoy", if is_backward { [(14, 2), (12, 12), (4, 4)] } else { [(14, 2), (4, 4), (12, 12)] }),
   ]
-  for (tool, dots) in if is_backward { clues.reversed() } else { clues } { add(tab, tool, dots) }
+  for (tool, dots) in if is_backward { clues.reversed() } else { clues } {
+    use_tool(tab, tool, dots)
+  }
 
-  link_on(tab) else panic("there's no link")
+  offered_link(tab)
 }
 
 test "the same clues give the same link when they're placed in the opposite order" {
   expect link_by_mouse(is_backward: true) == link_by_mouse()
 }
 
-// A key such as "up*4" is pressed that many times.
-fn press_keys(tab: BrowserTab, keys: Str) {
-  for word in keys.split(' ') {
-    (key, times) = word.cut('*')
-    count = (times else "1").to_int() else panic("that's no count")
-    for _ in 0..count { tab.press(key) }
-  }
-}
-
 test "clues are added, moved, resized and removed by keys alone" {
   set_time_limit(120s)
-  tab = open_tab("/?show=maker")
+  tab = open_maker()
   press_keys(tab, "1 left*4 up*4 enter right*8 enter down*8 enter left*8 enter up*8 enter 3")
   while not tab.is_focused("Remove all") { tab.press("tab") }
   press_keys(tab, "enter 3 enter right*8 down*8 space +*3 -*2")
@@ -253,30 +240,21 @@ test "clues are added, moved, resized and removed by keys alone" {
   expect link_on(tab) == link_by_mouse()
 }
 
-fn touch(tab: BrowserTab, from: (F64, F64), to: (F64, F64)) {
-  tab.finger_down(board(), from.0, from.1)
-  tab.finger_move(board(), to.0, to.1)
-  tab.finger_up()
-}
-
 test "clues are added, moved and removed by an unsteady finger on a phone" {
   set_time_limit(120s)
-  tab = open_blank_tab()
-  tab.add_touch_screen()
-  tab.visit("/?show=maker")
-  tab.resize(390, 800)
-  for (x, y) in square + square[..1] { touch(tab, (F64(x), F64(y)), (F64(x), F64(y))) }
+  tab = open_phone("/?show=maker", 390, 800)
+  tap_dots(tab, square + square[..1])
   for button in ["Disc", "Remove all"] { tab.tap(button) }
-  for spot in [(4.2, 3.8), (12.3, 8.0), (4.0, 12.0)] { touch(tab, spot, spot) }
+  for near_dot in [(4.2, 3.8), (12.3, 8.0), (4.0, 12.0)] { touch(tab, near_dot) }
   expect tab.is_visible("Larger") and not tab.overflows_horizontally(css("html"))
   tab.tap("Decoy")
-  touch(tab, (14.3, 2.0), (14.7, 2.0))
-  for spot in [(4.0, 4.0), (12.0, 11.0)] { touch(tab, spot, spot) }
+  touch(tab, (14.3, 2.0), to: (14.7, 2.0))
+  tap_dots(tab, [(4, 4), (12, 11)])
   tab.tap("Select")
-  touch(tab, (14.3, 2.0), (14.7, 2.0))
-  touch(tab, (12.7, 11.0), (12.0, 12.0))
-  touch(tab, (13.0, 8.0), (13.0, 12.0))
-  touch(tab, (3.0, 13.0), (3.0, 13.0))
+  touch(tab, (14.3, 2.0), to: (14.7, 2.0))
+  touch(tab, (12.7, 11.0), to: (12.0, 12.0))
+  touch(tab, (13.0, 8.0), to: (13.0, 12.0))
+  tap_dots(tab, [(3, 13)])
   tab.tap("Remove")
   expect link_on(tab) == link_by_mouse()
 }
@@ -294,17 +272,11 @@ test "the keys for clues are in the help, and do nothing on a plate that's being
 const three_discs_at_two = "?plate=laid-ZWVtZW1tZW16CmVldSBtbXUgb2N1ZWVtbQoKCg"
 
 fn open_three_disc_square() -> BrowserTab {
-  tab = open_tab("/?show=maker")
-  enclose(tab, square)
-  for button in ["Disc", "Remove all"] { tab.click(button) }
+  tab = open_maker_with(square)
+  remove_all_clues(tab)
   pin(tab, [(4, 4), (12, 12)])
-  add(tab, "Decoy", [(14, 2), (4, 4), (12, 12)])
+  use_tool(tab, "Decoy", [(14, 2), (4, 4), (12, 12)])
   tab
-}
-
-// The radius that each disc is drawn with, in reading order.
-fn radii(tab: BrowserTab) -> List<Text> {
-  drawn(tab, ".disc").map(path => Text((path.cut('A').1 else panic("it has no rim")).cut(' ').0))
 }
 
 test "All this size gives every disc the selected one's radius, in one step" {
@@ -313,7 +285,7 @@ test "All this size gives every disc the selected one's radius, in one step" {
   select(tab, (4, 4))
   expect tab.is_disabled("All this size")
   tab.type("Radius", "Radius 2.0")
-  link = link_on(tab) else panic("there's no link")
+  link = offered_link(tab)
   tab.click("All this size")
   expect radii(tab) == ["2", "2", "2"] and link_on(tab) == three_discs_at_two
   expect tab.is_visible("The disc at (4, 4) is selected.") and tab.is_disabled("All this size")
@@ -338,7 +310,7 @@ test "resizing each disc by hand gives the same link as All this size" {
 test "All this size edits a scatter, is saved and shared, and one Undo brings back its link" {
   set_time_limit(120s)
   link = "?plate=laid-ZWVtZW1tZW16CmVlbyBpZW8gbWVvIG1pbyBtbW8gY2lvZWVlbSBob29lbW1tCgoK"
-  (tab, other) = (open_tab("/?show=maker"), open_tab("/?show=maker"))
+  (tab, other) = (open_maker(), open_maker())
   enclose(tab, square)
   before = radii(tab)
   expect before.min() == "1.2" and before.max() == "1.8"
@@ -359,8 +331,7 @@ test "All this size edits a scatter, is saved and shared, and one Undo brings ba
 }
 
 test "All this size is refused if a disc wouldn't fit, and that disc is named and marked" {
-  tab = open_tab("/?show=maker")
-  enclose(tab, square)
+  tab = open_maker_with(square)
   before = radii(tab)
   select(tab, (4, 4))
   tab.click("All this size")
@@ -374,12 +345,13 @@ test "All this size is refused if a disc wouldn't fit, and that disc is named an
 
 test "plate 10 can be laid out with All this size" {
   set_time_limit(120s)
-  tab = open_tab("/?show=maker")
-  enclose(tab, [(3, 2), (6, 5), (10, 5), (13, 2), (15, 8), (8, 15), (1, 8)])
-  for button in ["Disc", "Remove all"] { tab.click(button) }
+  tab = open_maker_with([(3, 2), (6, 5), (10, 5), (13, 2), (15, 8), (8, 15), (1, 8)])
+  remove_all_clues(tab)
   pin(tab, [(3, 2), (8, 5), (13, 2), (1, 8), (8, 15)])
-  add(tab, "Stripe", [(5, 1), (5, 14), (11, 1), (11, 14), (1, 10), (16, 10)])
-  add(tab, "Decoy", [(14, 14), (8, 15), (15, 8), (2, 13), (8, 15), (1, 8), (8, 1), (3, 2), (8, 5)])
+  use_tool(tab, "Stripe", [(5, 1), (5, 14), (11, 1), (11, 14), (1, 10), (16, 10)])
+  use_tool(tab, "Decoy", [
+    (14, 14), (8, 15), (15, 8), (2, 13), (8, 15), (1, 8), (8, 1), (3, 2), (8, 5),
+  ])
   for button in ["Larger", "All this size"] { tab.click(button) }
   expect tab.attribute("Decoy", "aria-pressed") == "true" and tab.value("Radius") == "16"
   id = link_on(tab)?.strip_prefix("?plate=") else panic("there's no link")
@@ -392,17 +364,14 @@ test "plate 10 can be laid out with All this size" {
 
 test "All this size works by finger on a screen 320 pixels wide" {
   set_time_limit(120s)
-  tab = open_blank_tab()
-  tab.add_touch_screen()
-  tab.visit("/?show=maker")
-  tab.resize(320, 640)
-  for (x, y) in square + square[..1] { touch(tab, (F64(x), F64(y)), (F64(x), F64(y))) }
+  tab = open_phone("/?show=maker", 320, 640)
+  tap_dots(tab, square + square[..1])
   for button in ["Disc", "Remove all"] { tab.tap(button) }
-  for spot in [(4.0, 4.0), (12.0, 12.0)] { touch(tab, spot, spot) }
+  tap_dots(tab, [(4, 4), (12, 12)])
   tab.tap("Decoy")
-  for spot in [(14.0, 2.0), (4.0, 4.0), (12.0, 12.0)] { touch(tab, spot, spot) }
+  tap_dots(tab, [(14, 2), (4, 4), (12, 12)])
   tab.tap("Select")
-  touch(tab, (4.0, 4.0), (4.0, 4.0))
+  tap_dots(tab, [(4, 4)])
   for _ in 0..5 { tab.tap("Larger") }
   tab.tap("All this size")
   expect link_on(tab) == three_discs_at_two and not tab.overflows_horizontally(css("html"))
@@ -431,8 +400,8 @@ test "a disc's controls fit the screen without overlapping, and don't move the b
 // It has a whole disc and a stripe too, and the decoy is selected and has been shrunk to 1.2.
 fn open_four_disc_square() -> BrowserTab {
   tab = open_three_disc_square()
-  add(tab, "Disc", [(2, 14)])
-  add(tab, "Stripe", [(2, 8), (14, 8)])
+  use_tool(tab, "Disc", [(2, 14)])
+  use_tool(tab, "Stripe", [(2, 8), (14, 8)])
   select(tab, (14, 2))
   tab.type("Radius", "Radius 1.2")
   tab
@@ -448,17 +417,16 @@ test "S resizes whole discs too, and leaves stripes and the size of a new disc a
 
   // At 1.5 this is only 0.13 from the disc at (2, 14), so that has to go first. At 1.2 it would
   // fit.
-  add(tab, "Disc", [(4, 12)])
+  use_tool(tab, "Disc", [(4, 12)])
   expect status(tab) == "Refused: it’s too near a disc."
   select(tab, (2, 14))
   tab.click("Remove")
-  add(tab, "Disc", [(4, 12)])
+  use_tool(tab, "Disc", [(4, 12)])
   expect radii(tab) == ["1.2", "1.2", "1.5", "1.2"]
 }
 
 test "S is no edit while the discs all match" {
-  tab = open_tab("/?show=maker")
-  enclose(tab, [(2, 2), (14, 3), (13, 14), (3, 13)])
+  tab = open_maker_with([(2, 2), (14, 3), (13, 14), (3, 13)])
   select(tab, (2, 2))
   expect radii(tab) == ["1.8", "1.8", "1.8"] and tab.is_disabled("All this size")
   tab.press("s")
@@ -479,7 +447,7 @@ test "S resizes nothing in a name's field, without a selected disc, or on a plat
 
   select(tab, (8, 8))
   expect tab.is_visible("The stripe from (2, 8) to (14, 8) is selected.")
-  link = link_on(tab) else panic("there's no link")
+  link = offered_link(tab)
   for is_stripe_selected in [true, false] {
     if not is_stripe_selected { tab.click("Outline") }
     tab.press("s")
@@ -496,7 +464,7 @@ test "S resizes nothing in a name's field, without a selected disc, or on a plat
 
 test "All this size works by keys alone, from S or from its button" {
   set_time_limit(120s)
-  tab = open_tab("/?show=maker")
+  tab = open_maker()
   press_keys(tab, "1 left*4 up*4 enter right*8 enter down*8 enter left*8 enter up*8 enter 3")
   while not tab.is_focused("Remove all") { tab.press("tab") }
   press_keys(tab, "enter 3 enter right*8 down*8 enter")

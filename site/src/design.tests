@@ -1,11 +1,12 @@
-import json
 import random
-import test_tabs { css, open_blank_tab, open_tab, wait }
+import test_tabs { css, open_tab, wait }
 import ./challenge { find, laid_id }
-import ./gestures { band, enclose, pin }
+import ./gestures { drag, enclose, pin }
 import ./helpers { closed, decoy_at, disc_at, line, square, stripe_at, two_discs }
 import ./layout { Layout }
+import ./openings { open_edited }
 import ./outline { Band }
+import ./readings { band, link_on, offered_link }
 
 fn two_disc_design(more: [Placement] = [], title: Str = "", phantom: Str = "") -> Design {
   Design { shape: closed(square), placements: two_discs() + more, names: Names(title, phantom) }
@@ -137,23 +138,16 @@ fn crowded_design() -> Design {
 test "a plate at every limit is offered, and its link opens" with test_tabs {
   set_time_limit(120s)
   chosen = crowded_design()
-  (word, clues) = (spelling.spell(chosen.shape), spelling.spell_clues(chosen.placements))
-  tab = open_blank_tab()
-  tab.store(
-    :local,
-    "shape-that-isnt-there",
-    json.fill(`{"drafts": {"maker": ?}, "maker_clues": ?}`, word, clues),
-  )
-  tab.visit("/?show=maker")
+  tab = open_edited(chosen.shape, chosen.placements)
   for field in ["Title", "Phantom’s name"] { tab.paste(field, chosen.names.title) }
   tab.click("Select")
-  gestures.drag(tab, (9, 15), (11, 15))
-  link = gestures.link_on(tab) else panic("there's no link")
+  drag(tab, (9, 15), (11, 15))
+  link = offered_link(tab)
   tab.click("Larger")
-  expect gestures.link_on(tab) != link
+  expect link_on(tab) != link
   pin(tab, [(1, 15)])
   tab.click("All this size")
-  expect gestures.link_on(tab) == link
+  expect link_on(tab) == link
   tab.click("Try it yourself")
   tab.reload()
   expect tab.address().size < 8000 and tab.texts(css("h1")) == [chosen.names.title]

@@ -1,17 +1,10 @@
 import random
-import test_tabs { BrowserTab, css, open_blank_tab, wait }
-import ./gestures { board, open_square_with, pin }
-import ./helpers { disc_at, square }
+import test_tabs { BrowserTab, css, wait }
+import ./gestures { board, pin, select, tap_dots }
+import ./helpers { disc_at, square, two_disc_id, two_discs }
+import ./openings { open_phone, open_square_with, open_two_disc_square }
 
 with test_tabs
-
-fn open_phone(address: Str, width: Int, height: Int) -> BrowserTab {
-  tab = open_blank_tab()
-  tab.add_touch_screen()
-  tab.visit(address)
-  tab.resize(width, height)
-  tab
-}
 
 fn shows_whole_plate(tab: BrowserTab, width: Int, height: Int) -> Bool {
   paper = tab.bounding_box(css(".paper"))
@@ -20,13 +13,6 @@ fn shows_whole_plate(tab: BrowserTab, width: Int, height: Int) -> Bool {
     and paper.x + paper.width <= F64(width)
     and paper.y + paper.height <= F64(height)
     and not tab.overflows_horizontally(css("html"))
-}
-
-fn tap_dots(tab: BrowserTab, dots: [(Int, Int)]) {
-  for (x, y) in dots {
-    tab.finger_down(board(), F64(x), F64(y))
-    tab.finger_up()
-  }
 }
 
 test "a small phone on its side shows the whole plate, which a finger can win" {
@@ -50,7 +36,7 @@ test "a plate can be made and sent on a small phone on its side, and stays in vi
   expect shows_whole_plate(tab, width, height)
   tap_dots(tab, [(4, 4), (12, 12)])
   tab.tap("Copy the link")
-  expect tab.copied() is some(link) and link.ends_with("?plate=laid-ZWVtZW1tZW16CmVlcCBtbXAKCgo")
+  expect tab.copied() is some(link) and link.ends_with("?plate={two_disc_id}")
   expect shows_whole_plate(tab, width, height)
 }
 
@@ -71,12 +57,9 @@ fn wide_screens() -> List<(Int, Int)> {
 
 test "every screen that's wider than tall shows the whole plate, clear of the controls" {
   set_time_limit(180s)
-  tab = open_square_with([disc_at(4, 4), disc_at(12, 12)])
+  tab = open_two_disc_square()
   match each("making", "playing", "won") {
-    "making" => {
-      tab.click("Select")
-      pin(tab, [(4, 4)])
-    }
+    "making" => select(tab, (4, 4))
     state => {
       tab.type("Title", "W".repeat(40))
       tab.click("Try it yourself")
@@ -99,10 +82,9 @@ test "every screen that's wider than tall shows the whole plate, clear of the co
 }
 
 test "the buttons stay under a finger that resizes a disc through the sizes that are too thin" {
-  tab = open_square_with([disc_at(4, 4), disc_at(12, 12), disc_at(9, 3, radius: 13)])
+  tab = open_square_with(two_discs() + [disc_at(9, 3, radius: 13)])
   tab.resize(568, 320)
-  tab.click("Select")
-  pin(tab, [(9, 3)])
+  select(tab, (9, 3))
   distance = tab.bounding_box("Smaller").y - tab.bounding_box(css("h1")).y
   tab.click("Smaller")
   expect tab.has_text(css("#status"), "too thin")

@@ -1,8 +1,6 @@
-// Steps and questions that the page tests share.
+// What a person does in the page tests, with the mouse, the keys or a finger.
 import test_tabs { BrowserTab, css, open_blank_tab }
 import ./challenge
-import ./placement { Placement }
-import ./spelling
 
 pub fn board() -> Text { css("#board") }
 
@@ -38,30 +36,35 @@ pub fn drag(tab: BrowserTab, from: (Int, Int), to: (Int, Int)) {
   tab.pointer_up()
 }
 
-pub fn band(tab: BrowserTab) -> Text { tab.attribute(css(".band"), "d") else "" }
-
-pub fn status(tab: BrowserTab) -> Text { tab.texts(css("#status")).join("") }
-
-pub fn link_on(tab: BrowserTab) -> Text? {
-  if tab.is_visible("Try it yourself") { tab.attribute("Try it yourself", "href") } else { none }
+// Chooses one of the maker's tools, and picks these dots with it.
+pub fn use_tool(tab: BrowserTab, tool: Str, dots: [(Int, Int)]) {
+  tab.click(tool)
+  pin(tab, dots)
 }
 
-// The path of each match, where they all have one parent.
-pub fn drawn(tab: BrowserTab, selector: Str) -> List<Text> {
-  List.filled_by(tab.count(css(selector)), index => {
-    tab.attribute(css(":nth-child({index + 1} of {selector})"), "d") else panic("it isn't a path")
-  })
+pub fn select(tab: BrowserTab, dot: (Int, Int)) { use_tool(tab, "Select", [dot]) }
+
+// This leaves Disc as the chosen tool.
+pub fn remove_all_clues(tab: BrowserTab) {
+  for button in ["Disc", "Remove all"] { tab.click(button) }
 }
 
-// The maker, with a square whose clues have been edited.
-pub fn open_square_with(placements: [Placement], browser: Str = "tab") -> BrowserTab {
-  tab = open_blank_tab(browser: browser)
-  clues = spelling.spell_clues(placements)
-  tab.store(
-    :local,
-    "shape-that-isnt-there",
-    `{"drafts":{"maker":"eememmemz"},"maker_clues":"?"}`.replace("?", clues),
-  )
-  tab.visit("/?show=maker")
-  tab
+// A key such as "up*4" is pressed that many times.
+pub fn press_keys(tab: BrowserTab, keys: Str) {
+  for word in keys.split(' ') {
+    (key, times) = word.cut('*')
+    count = (times else "1").to_int() else panic("that's no count")
+    for _ in 0..count { tab.press(key) }
+  }
+}
+
+// A finger needn't land on a dot, and may slide before it's lifted.
+pub fn touch(tab: BrowserTab, from: (F64, F64), to: (F64, F64)? = none) {
+  tab.finger_down(board(), from.0, from.1)
+  if to is some((x, y)) { tab.finger_move(board(), x, y) }
+  tab.finger_up()
+}
+
+pub fn tap_dots(tab: BrowserTab, dots: [(Int, Int)]) {
+  for (x, y) in dots { touch(tab, (F64(x), F64(y))) }
 }

@@ -1,22 +1,24 @@
 import random
-import test_tabs { BrowserTab, css, open_blank_tab, open_tab, wait }
-import ./gestures { band, board, drag, enclose, link_on, open_square_with, pin }
-import ./helpers { disc_at, square }
+import test_tabs { BrowserTab, css, open_tab, wait }
+import ./gestures { board, drag, enclose, pin, press_keys, use_tool }
+import ./helpers { disc_at, square, two_disc_id }
+import ./openings {
+  Saved, open_maker, open_maker_with, open_saved, open_square_with, open_two_disc_square,
+}
+import ./readings { band, drawn, link_on, offered_link, plate_on }
 
 with test_tabs
 
 const house = [(8, 2), (13, 7), (13, 14), (3, 14), (3, 7)]
-
-fn previewed_discs(tab: BrowserTab) -> List<Text> { gestures.drawn(tab, ".disc") }
 
 test "a friend gets the clues that were previewed, and can find the shape" {
   set_time_limit(120s)
   tab = open_tab("/")
   tab.click("Make")
   enclose(tab, house)
-  first_scatter = previewed_discs(tab)
+  first_scatter = drawn(tab, ".disc")
   tab.click("Scatter again")
-  discs = previewed_discs(tab)
+  discs = drawn(tab, ".disc")
   expect discs != first_scatter
   tab.click("Copy the link")
   link = tab.copied() else panic("nothing was copied")
@@ -34,15 +36,13 @@ test "a friend gets the clues that were previewed, and can find the shape" {
 }
 
 test "a shape with no room for clues gets advice, and no link" {
-  tab = open_tab("/?show=maker")
-  enclose(tab, [(0, 0), (1, 0), (0, 1)])
+  tab = open_maker_with([(0, 0), (1, 0), (0, 1)])
   expect tab.has_text(css("#status"), "There’s no room for clues at the border.")
   expect tab.is_visible("Scatter again") and not tab.is_visible("Copy the link")
 }
 
 test "a shape with no room for decoys gets a link, and both screens say that it has none" {
-  tab = open_tab("/?show=maker")
-  enclose(tab, [(2, 2), (14, 2), (14, 14), (2, 14)])
+  tab = open_maker_with([(2, 2), (14, 2), (14, 14), (2, 14)])
   expect tab.has_text(css("#status"), " and 0 decoys.")
   tab.click("Try it yourself")
   expect tab.address() == "/?plate=gift-1-ccocoocoz" and tab.is_visible("No decoys")
@@ -50,7 +50,8 @@ test "a shape with no room for decoys gets a link, and both screens say that it 
 
 const sliver = [(1, 2), (7, 7), (14, 13)]
 
-fn marks(tab: BrowserTab) -> List<Text> {
+// Where each mark on a sharp corner is drawn.
+fn sharp_marks(tab: BrowserTab) -> List<Text> {
   List.filled_by(tab.count(css(".too-sharp")), index => {
     mark = css(":nth-child({index + 1} of .too-sharp)")
     ["cx", "cy"].filter_map(name => tab.attribute(mark, name)).join(",")
@@ -58,33 +59,31 @@ fn marks(tab: BrowserTab) -> List<Text> {
 }
 
 test "a sliver is turned down once it's closed, with a mark on each sharp corner" {
-  tab = open_tab("/?show=maker")
+  tab = open_maker()
   pin(tab, sliver)
-  expect marks(tab).is_empty()
+  expect sharp_marks(tab).is_empty()
   pin(tab, sliver[..1])
   expect not tab.is_visible("Copy the link") and link_on(tab) is none
-  expect marks(tab) == ["1,2", "14,13"] and tab.count(css(".disc, .stripe")) == 0
+  expect sharp_marks(tab) == ["1,2", "14,13"] and tab.count(css(".disc, .stripe")) == 0
   expect tab.has_text(css("#status"), "The marked corners are too sharp to see.")
   expect not tab.is_visible("Scatter again")
 }
 
 test "widening a corner past 10 degrees brings the link, and Undo takes it away" {
-  tab = open_tab("/?show=maker")
-  enclose(tab, [(2, 8), (14, 8), (14, 10)])
-  expect marks(tab) == ["2,8"] and link_on(tab) is none
+  tab = open_maker_with([(2, 8), (14, 8), (14, 10)])
+  expect sharp_marks(tab) == ["2,8"] and link_on(tab) is none
   expect tab.name_of(css(".too-sharp")) == "Too sharp at (2, 8)"
   drag(tab, (2, 8), (3, 8))
-  expect marks(tab).is_empty() and link_on(tab) == "?plate=gift-1-dioiokz"
+  expect sharp_marks(tab).is_empty() and link_on(tab) == "?plate=gift-1-dioiokz"
   tab.click("Undo")
-  expect marks(tab) == ["2,8"] and link_on(tab) is none
+  expect sharp_marks(tab) == ["2,8"] and link_on(tab) is none
 }
 
 test "a sharp notch is turned down too, and its outline is saved" {
-  tab = open_tab("/?show=maker")
-  enclose(tab, [(1, 2), (15, 7), (4, 7), (15, 8), (1, 14)])
-  expect marks(tab) == ["4,7"] and link_on(tab) is none
+  tab = open_maker_with([(1, 2), (15, 7), (4, 7), (15, 8), (1, 14)])
+  expect sharp_marks(tab) == ["4,7"] and link_on(tab) is none
   tab.reload()
-  expect band(tab) == "M1 2L15 7L4 7L15 8L1 14Z" and marks(tab) == ["4,7"]
+  expect band(tab) == "M1 2L15 7L4 7L15 8L1 14Z" and sharp_marks(tab) == ["4,7"]
 }
 
 test "a sharp corner is the reason given, though an edge has no room for a clue either" {
@@ -92,8 +91,8 @@ test "a sharp corner is the reason given, though an edge has no room for a clue 
   expect tab.is_visible("This plate isn’t there either")
   tab.click("Make")
   enclose(tab, [(0, 0), (16, 0), (16, 1)])
-  expect gestures.status(tab) == "The marked corner is too sharp to see. Widen it."
-  expect marks(tab) == ["0,0"]
+  expect readings.status(tab) == "The marked corner is too sharp to see. Widen it."
+  expect sharp_marks(tab) == ["0,0"]
 }
 
 test "a pointed tip, a nearly flat corner and a pin on a straight edge all keep their links" {
@@ -103,9 +102,8 @@ test "a pointed tip, a nearly flat corner and a pin on a straight edge all keep 
     ([(2, 2), (8, 2), (14, 2), (14, 14), (2, 14)], "ccicocoocoz"),
   ]
   (pins, word) = shapes[each(0..shapes.size)]
-  tab = open_tab("/?show=maker")
-  enclose(tab, pins)
-  expect marks(tab).is_empty() and link_on(tab) == "?plate=gift-1-{word}"
+  tab = open_maker_with(pins)
+  expect sharp_marks(tab).is_empty() and link_on(tab) == "?plate=gift-1-{word}"
 }
 
 test "a link to a sliver that was already sent still opens, and can be won" {
@@ -122,15 +120,14 @@ test "a link whose shape is open, tangled or missing names no plate" {
 }
 
 test "the clues that were chosen are still there after a reload" {
-  tab = open_tab("/?show=maker")
-  enclose(tab, house)
+  tab = open_maker_with(house)
   tab.click("Scatter again")
   tab.reload()
   expect tab.attribute("Try it yourself", "href") == "?plate=gift-2-icnhnododhz"
 }
 
 test "Scatter again is a step to undo, in each tab" {
-  (tab, other) = (open_tab("/?show=maker"), open_tab("/?show=maker"))
+  (tab, other) = (open_maker(), open_maker())
   enclose(tab, house)
   tab.click("Scatter again")
   expect link_on(other) == "?plate=gift-2-icnhnododhz"
@@ -141,19 +138,15 @@ test "Scatter again is a step to undo, in each tab" {
   expect link_on(tab) == "?plate=gift-2-icnhnododhz" and link_on(other) == link_on(tab)
 }
 
-fn plate_on(tab: BrowserTab) -> List<Text> {
-  [band(tab), gestures.status(tab), link_on(tab) else "no link"] + previewed_discs(tab)
-}
-
 // There's a step to undo, another to redo, and a selected pin.
 fn open_with_every_button_enabled() -> BrowserTab {
-  tab = open_blank_tab()
-  tab.store(:local, "shape-that-isnt-there", `{"drafts":{"maker":"icnhnoiidodhz"}}`)
-  tab.visit("/?show=maker")
-  for key in ["up", "down", "delete"] { tab.press_in(board(), key) }
+  tab = open_saved("/?show=maker", Saved { outlines: [("maker", "icnhnoiidodhz")] })
+  tab.focus(board())
+  press_keys(tab, "up down delete")
   tab.click("Clear")
   tab.click("Undo")
-  for _ in 0..6 { tab.press_in(board(), "up") }
+  tab.focus(board())
+  press_keys(tab, "up*6")
   tab
 }
 
@@ -192,7 +185,7 @@ test "a friend gets the names that were typed, without their outer spaces" {
 
 test "names are saved and shared, and Undo, Clear and Scatter again leave them alone" {
   set_time_limit(120s)
-  (tab, other) = (open_tab("/?show=maker"), open_tab("/?show=maker"))
+  (tab, other) = (open_maker(), open_maker())
   enclose(tab, square)
   tab.type("Title", "Look")
   other.type(phantom_field, "A window")
@@ -218,29 +211,23 @@ test "a field shows no more of a name than the link holds" {
 
 test "keys that edit a name leave the plate alone" {
   tab = open_square_with([disc_at(4, 4)])
-  tab.click("Disc")
-  pin(tab, [(12, 12)])
-  discs = previewed_discs(tab)
+  use_tool(tab, "Disc", [(12, 12)])
+  discs = drawn(tab, ".disc")
   tab.type("Title", "1+2-345")
-  for key in ["backspace", "left", "delete"] { tab.press(key) }
+  press_keys(tab, "backspace left delete")
   expect tab.value("Title") == "1+2-3"
   tab.press("ctrl+z")
-  expect previewed_discs(tab) == discs and tab.is_visible("The disc at (12, 12) is selected.")
+  expect drawn(tab, ".disc") == discs and tab.is_visible("The disc at (12, 12) is selected.")
 }
 
 test "clues and names that can't be saved still go in the link" {
   tab = open_square_with([disc_at(4, 4)])
   tab.set_storage_full(true)
-  tab.click("Disc")
-  pin(tab, [(12, 12)])
+  use_tool(tab, "Disc", [(12, 12)])
   tab.type("Title", "Look")
-  friend = open_tab("/{link_on(tab) else panic("there's no link")}", browser: "friend")
+  friend = open_tab("/{offered_link(tab)}", browser: "friend")
   expect friend.texts(css("h1")) == ["Look"] and friend.count(css(".disc")) == 2
 }
-
-const two_disc_link = "?plate=laid-ZWVtZW1tZW16CmVlcCBtbXAKCgo"
-
-fn open_two_disc_square() -> BrowserTab { open_square_with([disc_at(4, 4), disc_at(12, 12)]) }
 
 test "Undo and Redo outlast a trial, and a look at the plates" {
   tab = open_two_disc_square()
@@ -248,7 +235,7 @@ test "Undo and Redo outlast a trial, and a look at the plates" {
   tab.back()
   expect link_on(tab) == "?plate=gift-2-eememmemz" and tab.is_enabled("Undo")
   tab.click("Undo")
-  expect link_on(tab) == two_disc_link and previewed_discs(tab).size == 2
+  expect link_on(tab) == "?plate={two_disc_id}" and drawn(tab, ".disc").size == 2
   for button in ["Plates", "Make", "Redo"] { tab.click(button) }
   expect link_on(tab) == "?plate=gift-2-eememmemz"
 }
@@ -256,12 +243,12 @@ test "Undo and Redo outlast a trial, and a look at the plates" {
 test "what another tab did while this one was away is a step to undo" {
   tab = open_two_disc_square()
   tab.click("Plates")
-  other = open_tab("/?show=maker")
+  other = open_maker()
   other.click("Clear")
   tab.click("Make")
   expect band(tab) == "" and band(other) == "" and tab.is_enabled("Undo")
   tab.click("Undo")
-  expect link_on(tab) == two_disc_link and link_on(other) == two_disc_link
+  expect link_on(tab) == "?plate={two_disc_id}" and link_on(other) == "?plate={two_disc_id}"
 }
 
 test "there's nothing to undo on a first visit to the maker, or on a return to a played plate" {
@@ -277,7 +264,7 @@ test "there's nothing to undo on a first visit to the maker, or on a return to a
 // The links are read from the screen, so that one which is added later is tried too.
 test "wherever the tab goes, and however it returns, Undo and Redo follow one history" {
   set_time_limit(120s)
-  (tab, other) = (open_two_disc_square(), open_tab("/?show=maker"))
+  (tab, other) = (open_two_disc_square(), open_maker())
   var rng = random.new(each(1, 2)), history = [plate_on(tab)].list(), at = 0
   for _ in 0..50 {
     match rng.choice(["edit", "Undo", "Redo", "leave", "leave"]) else panic("there's a choice") {
@@ -317,9 +304,9 @@ test "typing or pasting into a full name takes what fits, and keeps its end" {
   tab = open_two_disc_square()
   field = each("Title", phantom_field)
   tab.type(field, full_name)
-  for key in ["home", "a", "h"] { tab.press(key) }
+  press_keys(tab, "home a h")
   expect tab.value(field) == full_name
-  for key in ["end", "backspace", "backspace", "home"] { tab.press(key) }
+  press_keys(tab, "end backspace backspace home")
   tab.paste(field, "ABCD")
   expect tab.value(field) == "ABThe quick brown fox jumps over lazy do"
 
@@ -338,7 +325,7 @@ test "Ctrl+Z brings back a name that was pasted over, though the paste was cut s
   tab.type("Title", full_name)
   tab.press("ctrl+a")
   tab.paste("Title", "abcdefghij".repeat(5))
-  for key in ["x", "ctrl+z"] { tab.press(key) }
+  press_keys(tab, "x ctrl+z")
   expect tab.value("Title") == full_name
   tab.reload()
   expect tab.value("Title") == full_name

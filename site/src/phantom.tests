@@ -1,5 +1,6 @@
 import test_tabs { BrowserTab, css, open_tab, wait }
-import ./gestures { band, drag, enclose, pin, pull, status }
+import ./gestures { enclose, pin, pull }
+import ./readings { band, status }
 
 with test_tabs
 

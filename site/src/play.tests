@@ -1,5 +1,6 @@
 import test_tabs { BrowserTab, css, open_tab }
-import ./gestures { drag, enclose, pin, pull, status }
+import ./gestures { drag, enclose, pin, pull }
+import ./readings { status }
 
 with test_tabs
 

@@ -1,6 +1,8 @@
 import random
-import test_tabs { css, open_blank_tab, open_tab, wait }
-import ./gestures { band, board, drag, enclose, pin }
+import test_tabs { css, open_tab, wait }
+import ./gestures { board, drag, enclose, pin }
+import ./openings { Saved, open_saved }
+import ./readings { band }
 
 with test_tabs
 
@@ -89,18 +91,14 @@ test "a better win replaces the record, and a worse one doesn't" {
 }
 
 test "a saved outline that crosses itself isn't let in" {
-  tab = open_blank_tab()
-  tab.store(:local, "shape-that-isnt-there", `{"drafts":{"1":"aadddaadz","2":"aadddaz"}}`)
-  tab.visit("/?plate=1")
+  tab = open_saved("/?plate=1", Saved { outlines: [("1", "aadddaadz"), ("2", "aadddaz")] })
   expect band(tab) == ""
   tab.visit("/?plate=2")
   expect band(tab) == "M0 0L3 3L3 0Z"
 }
 
 test "a saved outline with both pins on one dot isn't let in" {
-  tab = open_blank_tab()
-  tab.store(:local, "shape-that-isnt-there", `{"drafts":{"1":"aaaa"}}`)
-  tab.visit("/?plate=1")
+  tab = open_saved("/?plate=1", Saved { outlines: [("1", "aaaa")] })
   expect band(tab) == "" and tab.count(css(".pin")) == 0
 }
 

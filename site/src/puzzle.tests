@@ -1,7 +1,6 @@
 import ./fit
 import ./grid { Point }
 import ./helpers { closed, covering, points, square, unclosed }
-import ./outline { Band }
 
 fn disc_under(shape: [(Int, Int)], x: Int, y: Int) -> Ink {
   :disc(Disc.under(covering(shape), Point(x, y), 15))

@@ -1,23 +1,24 @@
-import test_tabs { BrowserTab, css, open_tab, wait }
-import ./gestures { band, drag, drawn, enclose, link_on, open_square_with, pin, status }
-import ./helpers { disc_at, square, stripe_at }
+import test_tabs { css, open_tab, wait }
+import ./gestures { drag, enclose, pin, remove_all_clues, select, use_tool }
+import ./helpers { disc_at, square, stripe_at, two_discs }
+import ./openings { open_maker, open_maker_with, open_square_with, open_two_disc_square }
+import ./readings { band, drawn, link_on, marks, offered_link, status }
 
 with test_tabs
 
 test "the maker shows which discs are decoys" {
-  tab = open_tab("/?show=maker")
-  enclose(tab, square)
+  tab = open_maker_with(square)
   expect tab.texts(css(".decoy-tag")) == ["decoy", "decoy"]
   expect tab.count(css(".decoy-tag:is([x='2'][y='6.1'], [x='7'][y='16'])")) == 2
 }
 
 test "clues stay put when a pin moves, and one that no longer fits is marked until it's mended" {
   set_time_limit(120s)
-  tab = open_square_with([disc_at(4, 4), disc_at(12, 12), stripe_at(2, 8, 14, 8)])
+  tab = open_square_with(two_discs() + [stripe_at(2, 8, 14, 8)])
   drag(tab, (12, 4), (13, 4))
   expect drawn(tab, ".misfit") == ["M2 8L14 8"]
   tab.reload()
-  for shown in [tab, open_tab("/?show=maker")] {
+  for shown in [tab, open_maker()] {
     expect drawn(shown, ".misfit, .unshown") == ["M2 8L14 8"] and link_on(shown) is none
     expect status(shown) == "The marked clue no longer fits: a stripe can’t break between dots."
   }
@@ -27,7 +28,7 @@ test "clues stay put when a pin moves, and one that no longer fits is marked unt
 
   // That bite meets the rim on the line from (12, 12) to (14, 4).
   expect drawn(tab, ".disc")[1].starts_with("M12.363803 10.544786L12 12L11 12")
-  (link, clues) = (link_on(tab) else panic("there's no link"), drawn(tab, ".disc, .stripe"))
+  (link, clues) = (offered_link(tab), drawn(tab, ".disc, .stripe"))
   tab.click("Scatter again")
   expect link_on(tab) == "?plate=gift-2-eeoemmemz"
   tab.click("Undo")
@@ -35,8 +36,8 @@ test "clues stay put when a pin moves, and one that no longer fits is marked unt
 }
 
 test "clues are kept while the outline is too sharp or open, and only that flaw is marked" {
-  tab = open_square_with([disc_at(4, 4), disc_at(12, 12)])
-  link = link_on(tab) else panic("there's no link")
+  tab = open_two_disc_square()
+  link = offered_link(tab)
   drag(tab, (12, 4), (5, 11))
   expect tab.count(css(".too-sharp")) == 2 and tab.count(css(".misfit, .unshown")) == 0
   tab.press("delete")
@@ -69,22 +70,14 @@ test "Clear discards the clues, even with no pins left, and scattering resumes" 
 
 const tilted = [(6, 2), (14, 6), (10, 14), (2, 10)]
 
-// What each red mark on the plate says of itself.
-fn marks(tab: BrowserTab) -> List<Text> {
-  List.filled_by(tab.count(css("#board > [role='img']")), index => {
-    tab.name_of(css("#board > :nth-child({index + 1} of [role='img'])"))
-  })
-}
-
 fn too_thin(centers: [(Int, Int)]) -> List<Text> {
   centers.map(((x, y)) => "The disc at ({x}, {y}) has a bite or ink that’s too thin to see")
 }
 
 test "discs whose bites are too thin to see are taken, but are marked and get no link" {
   set_time_limit(120s)
-  tab = open_tab("/?show=maker")
-  enclose(tab, tilted)
-  for button in ["Disc", "Remove all"] { tab.click(button) }
+  tab = open_maker_with(tilted)
+  remove_all_clues(tab)
   pin(tab, [(10, 2), (14, 10), (6, 14), (2, 6)])
   for radius in ["1.8", "1.9"] {
     tab.type("Radius", "Radius {radius}")
@@ -109,9 +102,8 @@ test "links to discs that are too thin still open, and can be won" {
 }
 
 test "a disc can be shrunk through the sizes at which its bite is too thin" {
-  tab = open_square_with([disc_at(4, 4), disc_at(12, 12)])
-  tab.click("Disc")
-  pin(tab, [(9, 3)])
+  tab = open_two_disc_square()
+  use_tool(tab, "Disc", [(9, 3)])
   for _ in 0..2 { tab.click("Smaller") }
   expect link_on(tab) == "?plate=laid-ZWVtZW1tZW16CmpkbiBlZXAgbW1wCgoK"
   for radius in ["12", "11"] {
@@ -126,9 +118,8 @@ test "a disc can be shrunk through the sizes at which its bite is too thin" {
 }
 
 test "a disc whose ink is too thin gets no link" {
-  tab = open_square_with([disc_at(4, 4), disc_at(12, 12)])
-  tab.click("Disc")
-  pin(tab, [(9, 5)])
+  tab = open_two_disc_square()
+  use_tool(tab, "Disc", [(9, 5)])
   for _ in 0..2 { tab.click("Smaller") }
   expect link_on(tab) == "?plate=laid-ZWVtZW1tZW16CmVlcCBqZm4gbW1wCgoK"
   tab.click("Smaller")
@@ -137,14 +128,12 @@ test "a disc whose ink is too thin gets no link" {
 
 test "one shallow edge makes a disc too thin, and that's marked before any edge is" {
   tab = open_square_with([])
-  tab.click("Disc")
-  pin(tab, [(10, 4)])
+  use_tool(tab, "Disc", [(10, 4)])
   tab.type("Radius", "Radius 2.1")
   expect marks(tab) == too_thin([(10, 4)])
   pin(tab, [(4, 12)])
   expect link_on(tab) is none and marks(tab) == too_thin([(10, 4)])
-  tab.click("Select")
-  pin(tab, [(10, 4)])
+  select(tab, (10, 4))
   for _ in 0..2 { tab.click("Larger") }
   expect link_on(tab) == "?plate=laid-ZWVtZW1tZW16CmtleCBlbXAKCgo"
 }
@@ -159,8 +148,7 @@ fn at_border(corners: [(Int, Int)]) -> List<Text> {
 const standing_house = [(8, 2), (14, 8), (14, 16), (2, 16), (2, 8)]
 
 test "a house on the bottom row is told to pull its floor in, which brings the link" {
-  tab = open_tab("/?show=maker")
-  enclose(tab, standing_house)
+  tab = open_maker_with(standing_house)
   expect status(tab) == border_advice and marks(tab) == at_border([(14, 16), (2, 16)])
   expect tab.is_visible("Scatter again") and link_on(tab) is none
   drag(tab, (14, 16), (14, 15))
@@ -169,8 +157,7 @@ test "a house on the bottom row is told to pull its floor in, which brings the l
 
 test "corners on the border are marked only if the scatter finds no room" {
   set_time_limit(120s)
-  tab = open_tab("/?show=maker")
-  enclose(tab, [(16, 2), (7, 0), (15, 9)])
+  tab = open_maker_with([(16, 2), (7, 0), (15, 9)])
   expect status(tab) == border_advice and marks(tab) == at_border([(16, 2), (7, 0)])
   tab.click("Clear")
   enclose(tab, [(8, 0), (16, 8), (8, 16), (0, 8)])
@@ -178,20 +165,17 @@ test "corners on the border are marked only if the scatter finds no room" {
 }
 
 test "a cramped shape that's off the border is told to spread its corners" {
-  tab = open_tab("/?show=maker")
-  enclose(tab, [(7, 7), (8, 7), (8, 8), (7, 8)])
+  tab = open_maker_with([(7, 7), (8, 7), (8, 8), (7, 8)])
   expect status(tab)
     == "Some edge has no room for a clue. Spread the corners, or place clues by hand."
   expect marks(tab).size == 4 and tab.count(css(".unshown")) == 4
 }
 
 test "a name leaves the border's corners marked, and an edited clue marks edges instead" {
-  tab = open_tab("/?show=maker")
-  enclose(tab, standing_house[..3] + [(8, 16)] + standing_house[3..])
+  tab = open_maker_with(standing_house[..3] + [(8, 16)] + standing_house[3..])
   tab.type("Title", "A house")
   expect marks(tab) == at_border([(14, 16), (2, 16)])
-  tab.click("Disc")
-  pin(tab, [(8, 2)])
+  use_tool(tab, "Disc", [(8, 2)])
   expect marks(tab).size == 3 and tab.count(css(".unshown")) == 3
   expect status(tab)
     == "No clue shows the marked edges. Give each a bite, or two breaks in stripes."
