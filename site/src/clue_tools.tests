@@ -1,40 +1,12 @@
-import test_tabs { BrowserTab, css, open_tab, wait }
+import test_tabs { BrowserTab, css, open_tab }
 import ./challenge
-import ./gestures {
-  board, drag, enclose, pin, press_keys, pull, remove_all_clues, select, tap_dots, touch, use_tool,
-}
+import ./gestures { board, drag, enclose, pin, press_keys, pull, remove_all_clues, select, tap_dots, touch, use_tool }
 import ./helpers { disc_at, square, stripe_at }
-import ./openings {
-  open_maker, open_maker_with, open_phone, open_square_with, open_two_disc_square,
-}
+import ./openings { open_maker, open_maker_with, open_phone, open_square_with, open_two_disc_square }
 import ./placement { in_order }
 import ./readings { band, drawn, link_on, offered_link, radii, status }
 
 with test_tabs
-
-const top = "M4 4L12 4"
-const right = "M12 4L12 12"
-const bottom = "M12 12L4 12"
-const left = "M4 12L4 4"
-
-test "each edge is marked until real clues show it" {
-  set_time_limit(120s)
-  tab = open_maker()
-  expect tab.is_disabled("Disc")
-  enclose(tab, square)
-  remove_all_clues(tab)
-  expect drawn(tab, ".unshown, .disc") == [top, right, bottom, left]
-  pin(tab, [(4, 4)])
-  expect drawn(tab, ".unshown") == [right, bottom]
-  use_tool(tab, "Stripe", [(2, 8), (14, 8)])
-  expect drawn(tab, ".unshown") == [right, bottom]
-  drag(tab, (2, 10), (14, 10))
-  expect drawn(tab, ".unshown") == [bottom] and link_on(tab) is none
-  expect status(tab) == "No clue shows the marked edge. Give it a bite, or two breaks in stripes."
-  use_tool(tab, "Disc", [(8, 12)])
-  expect drawn(tab, ".unshown").is_empty() and link_on(tab) is not none
-  expect status(tab) == "It has 4 corners, 4 real clues and 0 decoys."
-}
 
 test "a stripe that doesn't fit is refused, with the reason" {
   set_time_limit(120s)
@@ -73,23 +45,6 @@ test "a half-made clue is dropped by Escape, or when the focus leaves" {
   expect tab.is_visible("Pick a dot for a new decoy’s center.") and tab.is_disabled("Undo")
 }
 
-test "clues can be placed where the scatter finds no room" {
-  set_time_limit(120s)
-  tab = open_maker()
-  rim = [(0, 0), (16, 0), (16, 16), (0, 16)]
-  enclose(tab, rim)
-  expect tab.count(css(".at-border")) == 4
-  use_tool(tab, "Disc", [(1, 1), (15, 15)])
-  friend = open_tab("/{offered_link(tab)}", browser: "friend")
-  enclose(friend, rim)
-  wait(3s)
-  expect friend.is_visible("You found it with 4 corners, which is par.")
-  tab.click("Clear")
-  enclose(tab, [(2, 8), (14, 8), (14, 10)])
-  expect tab.name_of(css(".too-sharp")) == "Too sharp at (2, 8)" and link_on(tab) is none
-  expect tab.count(css(".disc, .uncut, .unshown")) == 0
-}
-
 test "removing a scattered clue leaves the rest as they were, and Undo brings back the old link" {
   set_time_limit(120s)
   tab = open_maker_with(square)
@@ -106,7 +61,7 @@ test "removing a scattered clue leaves the rest as they were, and Undo brings ba
 
   pin(tab, [(4, 4)])
   tab.press("delete")
-  expect link_on(tab) is none and drawn(tab, ".unshown") == [left]
+  expect link_on(tab) is none and drawn(tab, ".unshown") == ["M4 12L4 4"]
   expect band(tab) == "M4 4L12 4L12 12L4 12Z"
   for _ in 0..2 { tab.click("Undo") }
   expect link_on(tab) == "?plate=gift-1-eememmemz"

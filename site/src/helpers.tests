@@ -6,6 +6,7 @@ import ./outline { Band, Outline }
 import ./placement { Placement, Radius }
 
 pub const square: List<(Int, Int)> = [(4, 4), (12, 4), (12, 12), (4, 12)]
+pub const house: List<(Int, Int)> = [(8, 2), (13, 7), (13, 14), (3, 14), (3, 7)]
 
 pub fn points(pairs: [(Int, Int)]) -> List<Point> { pairs.map(((x, y)) => Point(x, y)) }
 

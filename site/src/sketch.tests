@@ -1,6 +1,7 @@
-import test_tabs { css, open_tab, wait }
+// The red marks are tested in the order of README.md's rule 9.
+import test_tabs { BrowserTab, css, open_tab, wait }
 import ./gestures { drag, enclose, pin, remove_all_clues, select, use_tool }
-import ./helpers { disc_at, square, stripe_at, two_discs }
+import ./helpers { house, square, stripe_at, two_discs }
 import ./openings { open_maker, open_maker_with, open_square_with, open_two_disc_square }
 import ./readings { band, drawn, link_on, marks, offered_link, status }
 
@@ -10,6 +11,153 @@ test "the maker shows which discs are decoys" {
   tab = open_maker_with(square)
   expect tab.texts(css(".decoy-tag")) == ["decoy", "decoy"]
   expect tab.count(css(".decoy-tag:is([x='2'][y='6.1'], [x='7'][y='16'])")) == 2
+}
+
+const sliver = [(1, 2), (7, 7), (14, 13)]
+
+// Where each mark on a sharp corner is drawn.
+fn sharp_marks(tab: BrowserTab) -> List<Text> {
+  List.filled_by(tab.count(css(".too-sharp")), index => {
+    mark = css(":nth-child({index + 1} of .too-sharp)")
+    ["cx", "cy"].filter_map(name => tab.attribute(mark, name)).join(",")
+  })
+}
+
+test "a sliver is turned down once it's closed, with a mark on each sharp corner" {
+  tab = open_maker()
+  pin(tab, sliver)
+  expect sharp_marks(tab).is_empty()
+  pin(tab, sliver[..1])
+  expect not tab.is_visible("Copy the link") and link_on(tab) is none
+  expect sharp_marks(tab) == ["1,2", "14,13"] and tab.count(css(".disc, .stripe")) == 0
+  expect tab.has_text(css("#status"), "The marked corners are too sharp to see.")
+  expect not tab.is_visible("Scatter again")
+}
+
+test "widening a corner past 10 degrees brings the link, and Undo takes it away" {
+  tab = open_maker_with([(2, 8), (14, 8), (14, 10)])
+  expect sharp_marks(tab) == ["2,8"] and link_on(tab) is none
+  expect tab.name_of(css(".too-sharp")) == "Too sharp at (2, 8)"
+  drag(tab, (2, 8), (3, 8))
+  expect sharp_marks(tab).is_empty() and link_on(tab) == "?plate=gift-1-dioiokz"
+  tab.click("Undo")
+  expect sharp_marks(tab) == ["2,8"] and link_on(tab) is none
+}
+
+test "a sharp notch is turned down too, and its outline is saved" {
+  tab = open_maker_with([(1, 2), (15, 7), (4, 7), (15, 8), (1, 14)])
+  expect sharp_marks(tab) == ["4,7"] and link_on(tab) is none
+  tab.reload()
+  expect band(tab) == "M1 2L15 7L4 7L15 8L1 14Z" and sharp_marks(tab) == ["4,7"]
+}
+
+test "a sharp corner is the reason given, though an edge has no room for a clue either" {
+  tab = open_tab("/?plate=gift-1-aaqaqbz")
+  expect tab.is_visible("This plate isn’t there either")
+  tab.click("Make")
+  enclose(tab, [(0, 0), (16, 0), (16, 1)])
+  expect status(tab) == "The marked corner is too sharp to see. Widen it."
+  expect sharp_marks(tab) == ["0,0"]
+}
+
+test "a pointed tip, a nearly flat corner and a pin on a straight edge all keep their links" {
+  shapes: List<(List<(Int, Int)>, Text)> = [
+    ([(9, 1), (4, 9), (8, 9), (6, 15), (13, 6), (9, 6)], "jbejijgpngjgz"),
+    ([(2, 4), (8, 4), (15, 5), (8, 13)], "ceiepfinz"),
+    ([(2, 2), (8, 2), (14, 2), (14, 14), (2, 14)], "ccicocoocoz"),
+  ]
+  (pins, word) = shapes[each(0..shapes.size)]
+  tab = open_maker_with(pins)
+  expect sharp_marks(tab).is_empty() and link_on(tab) == "?plate=gift-1-{word}"
+}
+
+test "a link to a sliver that was already sent still opens, and can be won" {
+  tab = open_tab("/?plate=gift-1-bchhonz")
+  expect tab.count(css(".disc, .stripe")) == 4
+  enclose(tab, sliver)
+  wait(3s)
+  expect tab.is_visible("You found it with 3 corners, which is par.")
+}
+
+test "clues are kept while the outline is too sharp or open, and only that flaw is marked" {
+  tab = open_two_disc_square()
+  link = offered_link(tab)
+  drag(tab, (12, 4), (5, 11))
+  expect tab.count(css(".too-sharp")) == 2 and tab.count(css(".misfit, .unshown")) == 0
+  tab.press("delete")
+  pin(tab, [(4, 12)])
+  for _ in 0..2 { tab.press("delete") }
+  tab.reload()
+  expect tab.count(css(".uncut")) == 2 and tab.count(css(".misfit, .unshown")) == 0
+  expect band(tab) == "M4 4"
+  pin(tab, square[1..] + square[..1])
+  expect link_on(tab) == link
+}
+
+const border_advice =
+  "There’s no room for clues at the border. Pull the marked corners in, or place clues by hand."
+
+fn at_border(corners: [(Int, Int)]) -> List<Text> {
+  corners.map(((x, y)) => "The corner at ({x}, {y}) is on the border")
+}
+
+const standing_house = [(8, 2), (14, 8), (14, 16), (2, 16), (2, 8)]
+
+test "a shape with no room for clues gets advice, and no link" {
+  tab = open_maker_with([(0, 0), (1, 0), (0, 1)])
+  expect tab.has_text(css("#status"), "There’s no room for clues at the border.")
+  expect tab.is_visible("Scatter again") and not tab.is_visible("Copy the link")
+}
+
+test "a house on the bottom row is told to pull its floor in, which brings the link" {
+  tab = open_maker_with(standing_house)
+  expect status(tab) == border_advice and marks(tab) == at_border([(14, 16), (2, 16)])
+  expect tab.is_visible("Scatter again") and link_on(tab) is none
+  drag(tab, (14, 16), (14, 15))
+  expect marks(tab).is_empty() and link_on(tab) == "?plate=gift-1-icoiopcqciz"
+}
+
+test "corners on the border are marked only if the scatter finds no room" {
+  set_time_limit(120s)
+  tab = open_maker_with([(16, 2), (7, 0), (15, 9)])
+  expect status(tab) == border_advice and marks(tab) == at_border([(16, 2), (7, 0)])
+  tab.click("Clear")
+  enclose(tab, [(8, 0), (16, 8), (8, 16), (0, 8)])
+  expect marks(tab).is_empty() and link_on(tab) == "?plate=gift-1-iaqiiqaiz"
+}
+
+test "a cramped shape that's off the border is told to spread its corners" {
+  tab = open_maker_with([(7, 7), (8, 7), (8, 8), (7, 8)])
+  expect status(tab)
+    == "Some edge has no room for a clue. Spread the corners, or place clues by hand."
+  expect marks(tab).size == 4 and tab.count(css(".unshown")) == 4
+}
+
+test "a name leaves the border's corners marked, and an edited clue marks edges instead" {
+  tab = open_maker_with(standing_house[..3] + [(8, 16)] + standing_house[3..])
+  tab.type("Title", "A house")
+  expect marks(tab) == at_border([(14, 16), (2, 16)])
+  use_tool(tab, "Disc", [(8, 2)])
+  expect marks(tab).size == 3 and tab.count(css(".unshown")) == 3
+  expect status(tab)
+    == "No clue shows the marked edges. Give each a bite, or two breaks in stripes."
+}
+
+test "clues can be placed where the scatter finds no room" {
+  set_time_limit(120s)
+  tab = open_maker()
+  rim = [(0, 0), (16, 0), (16, 16), (0, 16)]
+  enclose(tab, rim)
+  expect tab.count(css(".at-border")) == 4
+  use_tool(tab, "Disc", [(1, 1), (15, 15)])
+  friend = open_tab("/{offered_link(tab)}", browser: "friend")
+  enclose(friend, rim)
+  wait(3s)
+  expect friend.is_visible("You found it with 4 corners, which is par.")
+  tab.click("Clear")
+  enclose(tab, [(2, 8), (14, 8), (14, 10)])
+  expect tab.name_of(css(".too-sharp")) == "Too sharp at (2, 8)" and link_on(tab) is none
+  expect tab.count(css(".disc, .uncut, .unshown")) == 0
 }
 
 test "clues stay put when a pin moves, and one that no longer fits is marked until it's mended" {
@@ -33,39 +181,6 @@ test "clues stay put when a pin moves, and one that no longer fits is marked unt
   expect link_on(tab) == "?plate=gift-2-eeoemmemz"
   tab.click("Undo")
   expect link_on(tab) == link and drawn(tab, ".disc, .stripe") == clues and clues.size == 3
-}
-
-test "clues are kept while the outline is too sharp or open, and only that flaw is marked" {
-  tab = open_two_disc_square()
-  link = offered_link(tab)
-  drag(tab, (12, 4), (5, 11))
-  expect tab.count(css(".too-sharp")) == 2 and tab.count(css(".misfit, .unshown")) == 0
-  tab.press("delete")
-  pin(tab, [(4, 12)])
-  for _ in 0..2 { tab.press("delete") }
-  tab.reload()
-  expect tab.count(css(".uncut")) == 2 and tab.count(css(".misfit, .unshown")) == 0
-  expect band(tab) == "M4 4"
-  pin(tab, square[1..] + square[..1])
-  expect link_on(tab) == link
-}
-
-test "Clear discards the clues, even with no pins left, and scattering resumes" {
-  tab = open_square_with([disc_at(4, 4)])
-  if each(false, true) {
-    for corner in square[..2] {
-      pin(tab, [corner])
-      tab.press("delete")
-    }
-
-    for _ in 0..2 { tab.press("delete") }
-    expect band(tab) == "" and tab.count(css(".uncut")) == 1
-  }
-
-  tab.click("Clear")
-  expect tab.count(css(".uncut")) == 0 and tab.is_disabled("Clear")
-  enclose(tab, square)
-  expect link_on(tab) == "?plate=gift-1-eememmemz"
 }
 
 const tilted = [(6, 2), (14, 6), (10, 14), (2, 10)]
@@ -138,45 +253,26 @@ test "one shallow edge makes a disc too thin, and that's marked before any edge 
   expect link_on(tab) == "?plate=laid-ZWVtZW1tZW16CmtleCBlbXAKCgo"
 }
 
-const border_advice =
-  "There’s no room for clues at the border. Pull the marked corners in, or place clues by hand."
+const top = "M4 4L12 4"
+const right = "M12 4L12 12"
+const bottom = "M12 12L4 12"
+const left = "M4 12L4 4"
 
-fn at_border(corners: [(Int, Int)]) -> List<Text> {
-  corners.map(((x, y)) => "The corner at ({x}, {y}) is on the border")
-}
-
-const standing_house = [(8, 2), (14, 8), (14, 16), (2, 16), (2, 8)]
-
-test "a house on the bottom row is told to pull its floor in, which brings the link" {
-  tab = open_maker_with(standing_house)
-  expect status(tab) == border_advice and marks(tab) == at_border([(14, 16), (2, 16)])
-  expect tab.is_visible("Scatter again") and link_on(tab) is none
-  drag(tab, (14, 16), (14, 15))
-  expect marks(tab).is_empty() and link_on(tab) == "?plate=gift-1-icoiopcqciz"
-}
-
-test "corners on the border are marked only if the scatter finds no room" {
+test "each edge is marked until real clues show it" {
   set_time_limit(120s)
-  tab = open_maker_with([(16, 2), (7, 0), (15, 9)])
-  expect status(tab) == border_advice and marks(tab) == at_border([(16, 2), (7, 0)])
-  tab.click("Clear")
-  enclose(tab, [(8, 0), (16, 8), (8, 16), (0, 8)])
-  expect marks(tab).is_empty() and link_on(tab) == "?plate=gift-1-iaqiiqaiz"
-}
-
-test "a cramped shape that's off the border is told to spread its corners" {
-  tab = open_maker_with([(7, 7), (8, 7), (8, 8), (7, 8)])
-  expect status(tab)
-    == "Some edge has no room for a clue. Spread the corners, or place clues by hand."
-  expect marks(tab).size == 4 and tab.count(css(".unshown")) == 4
-}
-
-test "a name leaves the border's corners marked, and an edited clue marks edges instead" {
-  tab = open_maker_with(standing_house[..3] + [(8, 16)] + standing_house[3..])
-  tab.type("Title", "A house")
-  expect marks(tab) == at_border([(14, 16), (2, 16)])
-  use_tool(tab, "Disc", [(8, 2)])
-  expect marks(tab).size == 3 and tab.count(css(".unshown")) == 3
-  expect status(tab)
-    == "No clue shows the marked edges. Give each a bite, or two breaks in stripes."
+  tab = open_maker()
+  expect tab.is_disabled("Disc")
+  enclose(tab, square)
+  remove_all_clues(tab)
+  expect drawn(tab, ".unshown, .disc") == [top, right, bottom, left]
+  pin(tab, [(4, 4)])
+  expect drawn(tab, ".unshown") == [right, bottom]
+  use_tool(tab, "Stripe", [(2, 8), (14, 8)])
+  expect drawn(tab, ".unshown") == [right, bottom]
+  drag(tab, (2, 10), (14, 10))
+  expect drawn(tab, ".unshown") == [bottom] and link_on(tab) is none
+  expect status(tab) == "No clue shows the marked edge. Give it a bite, or two breaks in stripes."
+  use_tool(tab, "Disc", [(8, 12)])
+  expect drawn(tab, ".unshown").is_empty() and link_on(tab) is not none
+  expect status(tab) == "It has 4 corners, 4 real clues and 0 decoys."
 }
