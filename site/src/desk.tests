@@ -90,3 +90,23 @@ test "the buttons stay under a finger that resizes a disc through the sizes that
   expect tab.has_text(css("#status"), "too thin")
   expect tab.bounding_box("Smaller").y - tab.bounding_box(css("h1")).y == distance
 }
+
+test "a disc's controls fit the screen without overlapping, and don't move the buttons below" {
+  set_time_limit(120s)
+  tab = open_square_with([disc_at(4, 4)])
+  for width in [320, 360, 800, 1280] {
+    tab.resize(width, 800)
+    select(tab, (8, 8))
+    distance = tab.bounding_box("Undo").y - tab.bounding_box(board()).y
+    select(tab, (4, 4))
+    expect tab.bounding_box("Undo").y - tab.bounding_box(board()).y == distance
+    expect not tab.overflows_horizontally(css("html"))
+    expect not tab.overflows_horizontally(css(".clue-buttons"))
+    labels: List<Str> = ["Smaller", "Radius", "Larger", "All this size", "Remove all"]
+    for index, label in labels {
+      for other in labels[..index] {
+        expect not tab.bounding_box(label).overlaps(tab.bounding_box(other))
+      }
+    }
+  }
+}

@@ -1,7 +1,7 @@
 import test_tabs { BrowserTab, css, open_tab, wait }
-import ./gestures { board, enclose, pin, press_keys, use_tool }
+import ./gestures { board, enclose, pin, press_keys, pull, use_tool }
 import ./helpers { disc_at, house, square }
-import ./openings { Saved, open_maker_with, open_saved, open_square_with }
+import ./openings { Saved, open_maker, open_maker_with, open_saved, open_square_with }
 import ./readings { band, drawn, link_on, offered_link, plate_on }
 
 with test_tabs
@@ -101,4 +101,21 @@ test "Clear discards the clues, even with no pins left, and scattering resumes" 
   expect tab.count(css(".uncut")) == 0 and tab.is_disabled("Clear")
   enclose(tab, square)
   expect link_on(tab) == "?plate=gift-1-eememmemz"
+}
+
+test "two tabs build on each other's clues, and a change from one ends a drag in the other" {
+  set_time_limit(120s)
+  tab = open_square_with([])
+  other = open_maker()
+  other.click("Disc")
+  use_tool(tab, "Disc", [(4, 4)])
+  pin(other, [(12, 12)])
+  link = offered_link(tab)
+  tab.click("Select")
+  pull(tab, (12, 12), (12, 8))
+  other.click("Remove")
+  tab.pointer_up()
+  expect tab.count(css(".disc")) == 1 and drawn(other, ".disc") == drawn(tab, ".disc")
+  tab.click("Undo")
+  expect link_on(tab) == link and link_on(other) == link
 }
