@@ -6,7 +6,7 @@ import ./helpers { square }
 import ./openings {
   open_maker, open_maker_with, open_phone, open_square_with, open_two_disc_square,
 }
-import ./readings { band, drawn, link_on, offered_link, status }
+import ./readings { band, chosen_tool, drawn, link_on, offered_link, status }
 
 with test_tabs
 
@@ -45,6 +45,20 @@ test "a half-made clue is dropped by Escape, or when the focus leaves" {
   expect tab.is_visible("Now pick the second dot that it faces.")
   tab.press(each("escape", "tab"))
   expect tab.is_visible("Pick a dot for a new decoy’s center.") and tab.is_disabled("Undo")
+}
+
+test "a tool for clues is put down when the outline opens, and isn't taken up when it closes" {
+  tab = open_maker_with(square)
+  tab.click("Stripe")
+  expect chosen_tool(tab) == "Stripe"
+  tab.click("Undo")
+  expect band(tab) == "M4 4L12 4L12 12L4 12"
+  expect chosen_tool(tab) == "Outline" and tab.is_disabled("Stripe")
+  before = tab.screen()
+  tab.press("4")
+  expect chosen_tool(tab) == "Outline" and tab.screen() == before
+  tab.click("Redo")
+  expect link_on(tab) == "?plate=gift-1-eememmemz" and chosen_tool(tab) == "Outline"
 }
 
 test "removing a scattered clue leaves the rest as they were, and Undo brings back the old link" {

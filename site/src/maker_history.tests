@@ -1,9 +1,9 @@
 import random
 import test_tabs { css, open_tab }
-import ./gestures { board, enclose }
+import ./gestures { board, enclose, select }
 import ./helpers { house, two_disc_id }
 import ./openings { open_maker, open_two_disc_square }
-import ./readings { band, drawn, link_on, plate_on }
+import ./readings { band, chosen_tool, drawn, link_on, plate_on }
 
 with test_tabs
 
@@ -28,6 +28,21 @@ test "Undo and Redo outlast a trial, and a look at the plates" {
   expect link_on(tab) == "?plate={two_disc_id}" and drawn(tab, ".disc").size == 2
   for button in ["Plates", "Make", "Redo"] { tab.click(button) }
   expect link_on(tab) == "?plate=gift-2-eememmemz"
+}
+
+test "the steps outlast another screen but not a reload, and the tool and selection start afresh" {
+  link = "?plate=laid-ZWVtZW1tZW16CmVlcSBtbXAKCgo"
+  tab = open_two_disc_square()
+  select(tab, (4, 4))
+  tab.click("Larger")
+  expect chosen_tool(tab) == "Select" and tab.count(css(".chosen")) == 1
+  tab.click("Plates")
+  tab.back()
+  expect chosen_tool(tab) == "Outline"
+  expect tab.count(css(".chosen, .pin.selected")) == 0 and tab.is_disabled("Unpin")
+  expect tab.is_enabled("Undo") and link_on(tab) == link
+  tab.reload()
+  expect tab.is_disabled("Undo") and link_on(tab) == link
 }
 
 test "what another tab did while this one was away is a step to undo" {

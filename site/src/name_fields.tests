@@ -51,6 +51,13 @@ test "a field shows no more of a name than the link holds" {
   expect tab.texts(css("h1")) == ["🦊".repeat(40)]
 }
 
+test "a pasted carriage return and line feed become one space" {
+  tab = open_two_disc_square()
+  tab.paste("Title", "two\r\nlines")
+  expect tab.value("Title") == "two lines"
+  expect link_on(tab) == "?plate=laid-ZWVtZW1tZW16CmVlcCBtbXAKdHdvIGxpbmVzCgo"
+}
+
 test "keys that edit a name leave the plate alone" {
   tab = open_square_with([disc_at(4, 4)])
   use_tool(tab, "Disc", [(12, 12)])

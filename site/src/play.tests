@@ -68,3 +68,15 @@ test "a pin on a straight edge is drawn small, and isn't counted" {
   expect tab.attribute(css(".pin[cx='9'][cy='2']"), "r") == "0.24"
   expect counts(tab)[0] == "3 of 4 allowed" and tab.count(css(".pips .used")) == 3
 }
+
+// The second edge passes 2.496 from the disc at (4, 4).
+test "an edge that only just enters a disc of the largest size contradicts it" {
+  outline = [(4, 4), (7, 4), (5, 1), (12, 1), (12, 12), (4, 12)]
+  largest = open_tab("/?plate=laid-ZWVtZW1tZW16CmVleiBtbXoKCgo")
+  enclose(largest, outline)
+  expect has_mark(largest, "Disc at (4, 4)", "contradicted")
+  expect status(largest) == "1 clue is contradicted. Red shows where."
+  smaller = open_tab("/?plate=laid-ZWVtZW1tZW16CmVleSBtbXkKCgo")
+  enclose(smaller, outline)
+  expect status(smaller) == "That explains it, but with 6 corners. You’re allowed 5."
+}

@@ -1,8 +1,8 @@
 import random
-import test_tabs { css, open_tab, wait }
+import test_tabs { css, open_blank_tab, open_tab, wait }
 import ./gestures { board, drag, enclose, pin }
-import ./openings { Saved, open_saved }
-import ./readings { band }
+import ./openings { Saved, open_saved, save_text }
+import ./readings { band, link_on }
 
 with test_tabs
 
@@ -100,6 +100,14 @@ test "a saved outline that crosses itself isn't let in" {
 test "a saved outline with both pins on one dot isn't let in" {
   tab = open_saved("/?plate=1", Saved { outlines: [("1", "aaaa")] })
   expect band(tab) == "" and tab.count(css(".pin")) == 0
+}
+
+test "if the maker's saved seed and clues are damaged, its shape is scattered afresh" {
+  tab = open_blank_tab()
+  save_text(tab, `{"drafts":{"maker":"eememmemz"},"maker_seed":-3,"maker_clues":"zz"}`)
+  tab.visit("/?show=maker")
+  expect band(tab) == "M4 4L12 4L12 12L4 12Z" and tab.count(css(".disc")) == 7
+  expect link_on(tab) == "?plate=gift-1-eememmemz" and tab.is_disabled("Undo")
 }
 
 test "a tab that was left open doesn't wipe out what was drawn in another" {

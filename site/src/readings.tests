@@ -35,3 +35,7 @@ pub fn marks(tab: BrowserTab) -> List<Text> {
 pub fn plate_on(tab: BrowserTab) -> List<Text> {
   [band(tab), status(tab), link_on(tab) else "no link"] + drawn(tab, ".disc")
 }
+
+pub fn chosen_tool(tab: BrowserTab) -> Text {
+  tab.texts(css(".clue-tools [aria-pressed='true']")).join(" and ")
+}

@@ -143,6 +143,22 @@ test "a name leaves the border's corners marked, and an edited clue marks edges 
     == "No clue shows the marked edges. Give each a bite, or two breaks in stripes."
 }
 
+test "removing the only clue isn't the same as a scatter that found no room" {
+  set_time_limit(120s)
+  tab = open_maker_with(standing_house)
+  use_tool(tab, "Disc", [(8, 2)])
+  tab.click("Remove")
+  for is_reloaded in [false, true] {
+    if is_reloaded { tab.reload() }
+    expect marks(tab).size == 5 and tab.count(css(".unshown")) == 5
+    expect status(tab)
+      == "No clue shows the marked edges. Give each a bite, or two breaks in stripes."
+  }
+
+  tab.click("Scatter again")
+  expect status(tab) == border_advice and marks(tab) == at_border([(14, 16), (2, 16)])
+}
+
 test "clues can be placed where the scatter finds no room" {
   set_time_limit(120s)
   tab = open_maker()
@@ -251,6 +267,31 @@ test "one shallow edge makes a disc too thin, and that's marked before any edge 
   select(tab, (10, 4))
   for _ in 0..2 { tab.click("Larger") }
   expect link_on(tab) == "?plate=laid-ZWVtZW1tZW16CmtleCBlbXAKCgo"
+}
+
+test "moving a pin can make a disc too thin, and Undo brings back the link" {
+  link = "?plate=laid-ZWVtZW1tZW16CmpkcCBlZXAgbW1wCgoK"
+  tab = open_two_disc_square()
+  use_tool(tab, "Disc", [(9, 3)])
+  expect link_on(tab) == link
+  tab.click("Outline")
+  drag(tab, (4, 4), (4, 5))
+  expect marks(tab) == too_thin([(9, 3)]) and link_on(tab) is none
+  tab.click("Undo")
+  expect marks(tab).is_empty() and link_on(tab) == link
+}
+
+test "a clue that no longer fits is marked before a disc that's too thin" {
+  tab = open_two_disc_square()
+  use_tool(tab, "Stripe", [(2, 8), (14, 8)])
+  use_tool(tab, "Disc", [(9, 3)])
+  for _ in 0..3 { tab.click("Smaller") }
+  expect tab.value("Radius") == "12" and marks(tab) == too_thin([(9, 3)])
+  tab.click("Outline")
+  drag(tab, (12, 4), (13, 4))
+  expect marks(tab)
+    == ["The stripe from (2, 8) to (14, 8) doesn’t fit: a stripe can’t break between dots."]
+  expect status(tab) == "The marked clue no longer fits: a stripe can’t break between dots."
 }
 
 const top = "M4 4L12 4"
