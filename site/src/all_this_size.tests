@@ -106,7 +106,7 @@ test "plate 10 can be laid out with All this size" {
   expect tab.attribute("Decoy", "aria-pressed") == "true" and tab.value("Radius") == "16"
   id = link_on(tab)?.strip_prefix("?plate=") else panic("there's no link")
   made = (challenge.find(id) else panic("the link opens nothing")).puzzle
-  tenth = challenge.by_hand(10).puzzle
+  tenth = challenge.numbered(10).puzzle
   expect made.hidden == tenth.hidden
   expect in_order(made.clues.map(clue => clue.placed))
     == in_order(tenth.clues.map(clue => clue.placed))

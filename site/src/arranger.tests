@@ -1,7 +1,7 @@
 import ./helpers { closed, decoy_at, disc_at, line, square, stripe_at }
 
-fn on_square(by_hand: [Placement]) -> Arranger {
-  Arranger(:select, Draft { outline: closed(square), by_hand })
+fn on_square(edited: [Placement]) -> Arranger {
+  Arranger(:select, Draft { outline: closed(square), edited })
 }
 
 fn drag(edit clues: Arranger, from: (Int, Int), to: (Int, Int)) {

@@ -26,20 +26,20 @@ pub data Challenge {
 
 // An id is a plate's number, a date, one such as "wild-7", or what `gift_id` or `laid_id` gives.
 pub fn find(id: Str) -> Challenge? {
-  // Only a plate that was laid out by hand may leave an edge to the player.
+  // Only one of the twelve numbered plates may leave an edge to the player.
   claim if result is some(found) and id.parse_digits(10) is none {
     every_edge_is_shown(found.puzzle.hidden, found.puzzle.clues)
   }
 
   if time.Date.parse(id) is some(date) { return of_day(date) }
   if id.strip_prefix("wild-") is some(digits) { return in_the_wild(try digits.parse_digits(10)) }
-  if id.strip_prefix("gift-") is some(code) { return from_friend(code) }
-  if id.strip_prefix("laid-") is some(code) { return laid_by_friend(code) }
+  if id.strip_prefix("gift-") is some(code) { return from_gift_code(code) }
+  if id.strip_prefix("laid-") is some(code) { return from_laid_code(code) }
   number = try id.parse_digits(10)
-  if 1 <= number <= plates.all.size { by_hand(number) } else { none }
+  if 1 <= number <= plates.all.size { numbered(number) } else { none }
 }
 
-pub fn by_hand(number: Int) -> Challenge {
+pub fn numbered(number: Int) -> Challenge {
   plate = plates.all[number - 1]
   Challenge {
     id: "{number}",
@@ -92,10 +92,10 @@ table polygon_name(corners: wild.CornerCount) -> Str {
   9 => "nonagon"
 }
 
-// The id holds the whole shape, so a link to it needs no server.
+// The id holds the whole shape and the seed of its scatter, so a link to it needs no server.
 pub fn gift_id(shape: Outline, seed: Int) -> Text { "gift-{seed}-{spelling.spell(shape)}" }
 
-fn from_friend(code: Str) -> Challenge? {
+fn from_gift_code(code: Str) -> Challenge? {
   (digits, word) = code.cut('-')
   (seed, shape) = (try digits.parse_digits(10), try spelling.parse(try word))
   if not shape.band.is_closed { return none }
@@ -105,7 +105,7 @@ fn from_friend(code: Str) -> Challenge? {
 // This one holds every clue too, and leaves nothing to chance.
 pub fn laid_id(chosen: Design) -> Text { "laid-{chosen.code()}" }
 
-fn laid_by_friend(code: Str) -> Challenge? {
+fn from_laid_code(code: Str) -> Challenge? {
   spec read_back = Design.from_code(code)
   claim (result is not none) == (read_back is some(it) and is_sound(it.shape, it.placements))
   claim if result is some(found) and read_back is some(it) {

@@ -200,12 +200,12 @@ fn any_guess(edit rng: random.Rng, hidden: Outline) -> Outline {
   }
 }
 
-// The plates' radii go from 8 to 23.
+// It may have any radius that a plate allows.
 fn any_disc(edit rng: random.Rng, hidden: Outline) -> Disc? {
   Disc.under(
     Cover(hidden),
     point_near(edit rng, hidden.band.pins[0], 3),
-    rng.between(8, 23),
+    rng.between(8, 25),
   ) catch _ {
     return none
   }

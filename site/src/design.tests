@@ -31,7 +31,7 @@ test "a design reads back from its code, and from no code that's cut short" (
 
 fn opens(text: [u8]) -> Bool { find("laid-{codec.base64_url(text)}") is not none }
 
-test "a link to a plate that the maker wouldn't offer opens nothing" {
+test "a link opens nothing if its plate isn't sound, or its names or lines are damaged" {
   expect opens("eememmemz\neep mmp\n\n\n")
   expect not opens("eememmem\neep mmp\n\n\n")  // It's open.
   expect not opens("cioiokz\ncip oii\n\n\n") and opens("dioiokz\ndip oii\n\n\n")  // It's too sharp.

@@ -12,26 +12,26 @@ pub data Draft {
   outline: Outline = Outline(),
   // This picks the clues for as long as they're scattered.
   seed: Seed = 1,
-  // It's none until a clue is edited.
-  by_hand: List<Placement>? = none,
+  // All the clues, once the author has edited any of them.
+  edited: List<Placement>? = none,
 }
 
 // The clues that the author sees, and can edit.
 pub fn Draft.placements(self) -> List<Placement> {
   // Whatever is scattered passes inspection.
-  claim if @by_hand is none
+  claim if @edited is none
       and is_good_shape(@outline)
       and scatter.around(@outline, @seed) is not none {
     is_fit_to_send(@outline, result)
   }
 
-  listed = in_order(@by_hand else @scattered())
-  prove if @by_hand is none
+  listed = in_order(@edited else @scattered())
+  prove if @edited is none
       and is_good_shape(@outline)
       and scatter.around(@outline, @seed) is not none {
     is_fit_to_send(@outline, listed)
   } by {
-    if @by_hand is none
+    if @edited is none
         and is_good_shape(@outline)
         and scatter.around(@outline, @seed) is some(made) {
       scatter_proofs.well_laid_is_fit_to_send(@outline, made.clues, listed)

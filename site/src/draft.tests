@@ -28,8 +28,8 @@ test "the order in which clues and their dots were picked is forgotten" (
   more: List<Placement>,
   seed: Int,
 ) {
-  by_hand = more + [stripe_at(2, 8, 14, 8), stripe_at(2, 8, 14, 14)]
-  var otherwise = by_hand.map(drawn_backward), rng = random.new(seed)
+  edited = more + [stripe_at(2, 8, 14, 8), stripe_at(2, 8, 14, 14)]
+  var otherwise = edited.map(drawn_backward), rng = random.new(seed)
   rng.shuffle(edit otherwise)
-  expect Draft { by_hand: otherwise }.placements() == Draft { by_hand }.placements()
+  expect Draft { edited: otherwise }.placements() == Draft { edited }.placements()
 }

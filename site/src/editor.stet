@@ -91,7 +91,7 @@ fn Editor.arrange(edit self, change: fn(edit Arranger, Point)) {
   change(edit clues, @cursor)
   if clues.placements == before { return }
   @history.record(@draft)
-  @draft.by_hand = clues.placements
+  @draft.edited = clues.placements
 }
 
 // Grows the selected disc by some tenths of a square, or shrinks it.
@@ -109,7 +109,7 @@ pub fn Editor.resize_all(edit self) {
   claim @draft.outline == old @draft.outline and @draft.seed == old @draft.seed
   claim @draft == old @draft
     or (old @clues is some(clues)
-      and @draft.by_hand is some(resized)
+      and @draft.edited is some(resized)
       and differ_only_in_radii(clues.placements, resized))
   claim if @clues is some(clues) and clues.refused is none { not clues.can_resize_all() }
 

@@ -179,8 +179,8 @@ test "whatever an author does, Undo takes it back, and any link opens the plate 
       redone.redo()
       expect before.draft == undone.draft or before.draft == redone.draft
 
-      :link(gift) = offer_for(editor.draft, Names("Look", "A window")) else continue
-      opened = challenge.find(gift.id) else panic("the link opens nothing")
+      :link(plate) = offer_for(editor.draft, Names("Look", "A window")) else continue
+      opened = challenge.find(plate.id) else panic("the link opens nothing")
       expect (opened.title, opened.phantom) == ("Look", "A window")
       expect opened.puzzle.clues.size == shown.size
       for placed in shown {
@@ -188,7 +188,7 @@ test "whatever an author does, Undo takes it back, and any link opens the plate 
       }
 
       expect opened.puzzle.score(editor.draft.outline) == opened.puzzle.par()
-      links.add(gift.id)
+      links.add(plate.id)
     }
   }
 

@@ -71,32 +71,34 @@ test "a plate has at most 30 stripes" {
   expect misfit_of(stripes[30], others: stripes[..30]) == :too_many_stripes
 }
 
-// The rest is a slow model of the ticket's rules for a clue that's alone. It measures many spots in
-// floating point, and knows nothing of steps or covers.
-type Spot = (F64, F64)
+// The rest is a slow model of README.md's rule 7, for a clue that's alone. It measures many samples
+// in floating point, and knows nothing of steps or covers.
+type Sample = (F64, F64)
 
-fn spot(point: Point) -> Spot { (F64(point.x), F64(point.y)) }
+fn sample(point: Point) -> Sample { (F64(point.x), F64(point.y)) }
 
-fn apart(a: Spot, b: Spot) -> F64 { (a.0 - b.0).hypot(a.1 - b.1) }
+fn apart(a: Sample, b: Sample) -> F64 { (a.0 - b.0).hypot(a.1 - b.1) }
 
-fn along(course: Segment, share: F64) -> Spot {
+fn along(course: Segment, share: F64) -> Sample {
   (F64(course.from.x) + share * F64(course.dx()), F64(course.from.y) + share * F64(course.dy()))
 }
 
-fn turn(at: Spot, edge: Segment) -> F64 {
+fn turn(at: Sample, edge: Segment) -> F64 {
   (ax, ay) = (F64(edge.from.x) - at.0, F64(edge.from.y) - at.1)
   (bx, by) = (F64(edge.to.x) - at.0, F64(edge.to.y) - at.1)
   (ax * by - ay * bx).atan2(ax * bx + ay * by).to_degrees()
 }
 
-fn is_inside(at: Spot, edges: [Segment]) -> Bool { edges.sum(edge => turn(at, edge)).abs() > 180.0 }
+fn is_inside(at: Sample, edges: [Segment]) -> Bool {
+  edges.sum(edge => turn(at, edge)).abs() > 180.0
+}
 
-// For spots all the way round a shape, whether each is within a circle.
+// For samples all the way round a shape, whether each is within a circle.
 fn walk(edges: [Segment], center: Point, tenths: Int) -> List<Bool> {
   edges.flat_map(
     edge => List.filled_by(
       2000,
-      i => apart(along(edge, F64(i) / 2000.0), spot(center)) < F64(tenths) / 10.0 - 1e-9,
+      i => apart(along(edge, F64(i) / 2000.0), sample(center)) < F64(tenths) / 10.0 - 1e-9,
     )
   )
 }
@@ -104,7 +106,7 @@ fn walk(edges: [Segment], center: Point, tenths: Int) -> List<Bool> {
 fn model_disc_fits(center: Point, radius: Int, edges: [Segment]) -> Bool {
   if [center.x, center.y].any(at => (10 * at - 80).abs() + radius > 86) { return false }
   within = walk(edges, center, radius)
-  if not within.has(true) { return not is_inside(spot(center), edges) }
+  if not within.has(true) { return not is_inside(sample(center), edges) }
   var bites = 0
   for i, is_within in within {
     if is_within and not within[(i + 1) % within.size] { bites += 1 }
@@ -125,7 +127,7 @@ fn model_stripe_fits(course: Segment, edges: [Segment]) -> Bool {
     }
 
     for share in tries.filter(it => 0.0 <= it <= 1.0) {
-      (at, a, b) = (along(course, share), spot(edge.from), spot(edge.to))
+      (at, a, b) = (along(course, share), sample(edge.from), sample(edge.to))
       if apart(a, at) + apart(at, b) > apart(a, b) + 1e-9 { continue }
       if apart(at, (at.0.round(), at.1.round())) > 1e-9 { return false }
       if not shares.has(share) { shares.push(share) }
@@ -144,8 +146,8 @@ fn model_fits(placed: Placement, edges: [Segment]) -> Bool {
   match placed {
     :disc(center, radius) => model_disc_fits(center, radius, edges)
     :stripe(course) => model_stripe_fits(course, edges)
-    :decoy(center, radius, facing) => 10.0 <= turn(spot(center), facing).abs() < 179.99
-      and not is_inside(spot(center), edges)
+    :decoy(center, radius, facing) => 10.0 <= turn(sample(center), facing).abs() < 179.99
+      and not is_inside(sample(center), edges)
       and not walk(edges, center, radius + 3).has(true)
       and model_disc_fits(center, radius, [
         Segment(center, facing.from),

@@ -7,7 +7,7 @@ import ./progress
 import ./rays { Rays }
 
 pub view Gallery() {
-  live challenges = List.filled_by(plates.all.size, index => challenge.by_hand(index + 1))
+  live challenges = List.filled_by(plates.all.size, index => challenge.numbered(index + 1))
   live found = @challenges.count(it => progress.best(it.id) is not none)
 
   <main class="gallery">

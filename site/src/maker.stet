@@ -28,8 +28,8 @@ pub view Maker() {
 
   live work = @editor.draft
   live offer = offer_for(@work, Names(progress.title(), progress.phantom()))
-  live placements = if @offer is :link(gift) {
-    gift.puzzle.clues.map(clue => clue.placed)
+  live placements = if @offer is :link(plate) {
+    plate.puzzle.clues.map(clue => clue.placed)
   } else {
     @work.placements()
   }
@@ -64,10 +64,10 @@ pub view Maker() {
         </button>
       }
       <NameFields/>
-      if @offer is :link(gift) {
+      if @offer is :link(plate) {
         <div class="sending">
-          <a class="button" href="?plate={gift.id}"><Icon name={icons.eye}/>"Try it yourself"</a>
-          <button class="primary" on.click={copy_link(gift.id)}>
+          <a class="button" href="?plate={plate.id}"><Icon name={icons.eye}/>"Try it yourself"</a>
+          <button class="primary" on.click={copy_link(plate.id)}>
             <Icon name={icons.link}/>"Copy the link"
           </button>
         </div>
@@ -101,7 +101,7 @@ view NameField(id: Literal, label: Str, text: Str, on.keep: Text) {
   fn limit(shown: Str, event: TextEvent) {
     (from, to) = event.selection else return
     added = names.on_one_line(event.text.replace("\r\n", "\n"))
-    taken = names.what_fits(shown[..from], added, shown[to..])
+    taken = names.part_within_limit(shown[..from], added, shown[to..])
     if taken == added { return }
     event.prevent_default()
     if from < to or not taken.is_empty() { _ = document.exec_command(:insert_text, taken) }
@@ -109,7 +109,7 @@ view NameField(id: Literal, label: Str, text: Str, on.keep: Text) {
 
   // An input method's text, or any that's dropped, can only be cut afterward.
   fn keep(edited: Str, event: TextEvent) {
-    if names.fits(edited) { return on.keep(edited) }
+    if names.is_within_limit(edited) { return on.keep(edited) }
     (before, after) = names.cut_back(text, edited, event.selection?.1 else 0)
     on.keep(before + after)
 
@@ -144,13 +144,13 @@ fn status(offer: Offer, work: Draft) -> Text {
     :flawed(:too_thin(_)) => "Each marked disc’s bite or ink is too thin to see."
     :flawed(:at_border(_)) =>
       "There’s no room for clues at the border. Pull the marked corners in, or place clues by hand."
-    :flawed(:unshown(_)) if work.by_hand is none =>
+    :flawed(:unshown(_)) if work.edited is none =>
       "Some edge has no room for a clue. Spread the corners, or place clues by hand."
     :flawed(:unshown([_])) =>
       "No clue shows the marked edge. Give it a bite, or two breaks in stripes."
     :flawed(:unshown(_)) =>
       "No clue shows the marked edges. Give each a bite, or two breaks in stripes."
-    :link(gift) => summary(gift.puzzle)
+    :link(plate) => summary(plate.puzzle)
   }
 }
 

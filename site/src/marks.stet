@@ -34,15 +34,15 @@ pub view Overlay(clues: [Clue], verdicts: [Verdict], band: Band) {
       }
     </g>
   }
-  for index, spot in paths.mark_spots(clues) key index {
-    <Mark ink={clues[index].ink} verdict={verdicts[index]} spot={spot}/>
+  for index, position in paths.mark_positions(clues) key index {
+    <Mark ink={clues[index].ink} verdict={verdicts[index]} position={position}/>
   }
 }
 
-view Mark(ink: Ink, verdict: Verdict, spot: paths.Spot) {
+view Mark(ink: Ink, verdict: Verdict, position: paths.Position) {
   <g
     class="mark {verdict.name}"
-    transform="translate({spot.x} {spot.y})"
+    transform="translate({position.x} {position.y})"
     role="img"
     aria-label="{wording.describe(ink)}: {verdict.name}"
   >

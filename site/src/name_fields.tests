@@ -71,7 +71,7 @@ test "keys that edit a name leave the plate alone" {
 
 const full_name = "The quick brown fox jumps over lazy dogs"
 
-test "typing or pasting into a full name takes what fits, and keeps its end" {
+test "typing or pasting into a full name takes what there's room for, and keeps its end" {
   tab = open_two_disc_square()
   field = each("Title", phantom_field)
   tab.type(field, full_name)

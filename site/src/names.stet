@@ -25,27 +25,27 @@ fn tidied(text: Str) -> Text {
 pub fn on_one_line(text: Str) -> Text { text.replace("\r", " ").replace("\n", " ") }
 
 // Whether a field may hold this. Outer spaces don't count, since another word may be coming.
-pub fn fits(text: Str) -> Bool { tidied(text) == unicode.trim(text) }
+pub fn is_within_limit(text: Str) -> Bool { tidied(text) == unicode.trim(text) }
 
 // As much of some new text as there's room for between two others, in whole characters.
-pub fn what_fits(before: Str, added: Str, after: Str) -> Str {
+pub fn part_within_limit(before: Str, added: Str, after: Str) -> Str {
   claim added.starts_with(result)
-  claim result.is_empty() or fits(before + result + after)
-  claim if fits(before + added + after) { result == added }
+  claim result.is_empty() or is_within_limit(before + result + after)
+  claim if is_within_limit(before + added + after) { result == added }
 
-  if fits(before + added + after) { return added }
+  if is_within_limit(before + added + after) { return added }
   var ends = List<Int>()
   for character in unicode.graphemes(added) { ends.push((ends.last() else 0) + character.size) }
 
-  count = ends.partition_point(end => fits(before + added[..end] + after))
+  count = ends.partition_point(end => is_within_limit(before + added[..end] + after))
   if count == 0 { "" } else { added[..ends[count - 1]] }
 }
 
-// Takes back the new text that doesn't fit, after an edit has left the caret at the end of it.
+// Takes back the new text that's over the limit, after an edit has left the caret at the end of it.
 // Returns what to keep before the caret, and after it.
 pub fn cut_back(earlier: Str, edited: Str, caret: Int) -> (Text, Text) {
   after = earlier.common_suffix(edited[caret..])
   before = earlier.trim_suffix(after).common_prefix(edited.trim_suffix(after))
   added = edited[before.size..edited.size - after.size]
-  (before + what_fits(before, added, after), after)
+  (before + part_within_limit(before, added, after), after)
 }

@@ -15,26 +15,26 @@ test "a name has up to 40 characters, as a person would count them" {
 test "a heap of accents is cut short" { expect tidied("e" + "\u{301}".repeat(5000)).size <= 1600 }
 
 test "a field keeps the space before a word that's still to come" {
-  expect what_fits("", " A ", "") == " A "
-  expect what_fits("", "{"a".repeat(39)} b", "") == "{"a".repeat(39)} "
+  expect part_within_limit("", " A ", "") == " A "
+  expect part_within_limit("", "{"a".repeat(39)} b", "") == "{"a".repeat(39)} "
 }
 
 test "any text gives a name, and the same one as its field does" (text: Text, times: u8) {
   typed = text.repeat(times % 8)
   name = Names(typed, "").title
   expect unicode.grapheme_count(name) <= 40
-    and name == Names(what_fits("", on_one_line(typed), ""), "").title
+    and name == Names(part_within_limit("", on_one_line(typed), ""), "").title
 }
 
 test "a full name has room for an accent or an outer space, but not for a word beyond that space" {
   full = "e".repeat(40)
-  expect what_fits(full, "\u{301}e", "") == "\u{301}"
-  expect what_fits("", " a ", full) == " " and what_fits(full + " ", "a", "") == ""
-  expect what_fits("e", " ", full[1..]) == ""
+  expect part_within_limit(full, "\u{301}e", "") == "\u{301}"
+  expect part_within_limit("", " a ", full) == " " and part_within_limit(full + " ", "a", "") == ""
+  expect part_within_limit("e", " ", full[1..]) == ""
 }
 
 test "a character that would pass the limit on bytes is left out whole" {
-  expect what_fits("a", "be" + "\u{301}".repeat(800), "c") == "b"
+  expect part_within_limit("a", "be" + "\u{301}".repeat(800), "c") == "b"
   expect cut_back("ec", "e" + "\u{301}".repeat(800) + "c", 1601) == ("e", "c")
 }
 

@@ -23,7 +23,7 @@ pub fn offer_for(work: Draft, given: Names) -> Offer {
   claim if result is :flawed(:too_sharp(corners)) { are_the_sharp_pins(corners, band) }
 
   // Until a clue is edited, a closed shape with no sharp corner only needs room for a scatter.
-  claim if work.by_hand is none
+  claim if work.edited is none
       and band.is_closed
       and not is_sharp
       and scatter.around(work.outline, work.seed) is not none {
@@ -31,28 +31,28 @@ pub fn offer_for(work: Draft, given: Names) -> Offer {
   }
 
   // Edges aren't blamed for a scatter that had no room at the border.
-  claim if result is :flawed(:unshown(_)) and work.by_hand is none {
+  claim if result is :flawed(:unshown(_)) and work.edited is none {
     every corner in work.outline.corners() { not is_on_border(corner) }
   }
 
   claim (result is :flawed(:at_border(_)))
-    == (work.by_hand is none
+    == (work.edited is none
       and band.is_closed
       and not is_sharp
       and scatter.around(work.outline, work.seed) is none
       and any corner in work.outline.corners() { is_on_border(corner) })
 
   // No friend is sent a disc that's too thin.
-  claim if result is :link(gift) { are_easy_to_see(gift.puzzle.clues, gift.puzzle.hidden) }
+  claim if result is :link(plate) { are_easy_to_see(plate.puzzle.clues, plate.puzzle.hidden) }
 
   // The link opens the plate that its author saw.
-  claim if result is :link(gift) { challenge.find(gift.id) == gift }
-  claim if result is :link(gift) {
-    if work.by_hand is none and given.title.is_empty() and given.phantom.is_empty() {
-      gift.id == challenge.gift_id(work.outline, work.seed)
-        and gift.puzzle == scatter.around(work.outline, work.seed)
+  claim if result is :link(plate) { challenge.find(plate.id) == plate }
+  claim if result is :link(plate) {
+    if work.edited is none and given.title.is_empty() and given.phantom.is_empty() {
+      plate.id == challenge.gift_id(work.outline, work.seed)
+        and plate.puzzle == scatter.around(work.outline, work.seed)
     } else {
-      gift.id == challenge.laid_id(shown) and is_as_designed(gift, shown)
+      plate.id == challenge.laid_id(shown) and is_as_designed(plate, shown)
     }
   }
 
@@ -67,7 +67,7 @@ pub fn offer_for(work: Draft, given: Names) -> Offer {
   }
 
   inspection.inspect(chosen.shape, chosen.placements) catch flaw {
-    if flaw is :unshown(_) and work.by_hand is none {
+    if flaw is :unshown(_) and work.edited is none {
       corners = work.outline.corners().filter(corner => corner.distance_to_border() == 0)
       prove corners.is_empty()
         == every corner in work.outline.corners() { not is_on_border(corner) }
@@ -77,7 +77,7 @@ pub fn offer_for(work: Draft, given: Names) -> Offer {
     return :flawed(flaw)
   }
 
-  is_plain_scatter = work.by_hand is none and given == Names {}
+  is_plain_scatter = work.edited is none and given == Names {}
   id = if is_plain_scatter {
     challenge.gift_id(work.outline, work.seed)
   } else {

@@ -43,7 +43,7 @@ test "a shape is turned down for just the corners that measure under 10 degrees"
 }
 
 fn plate_from(work: Draft, given: Names = Names {}) -> Challenge? {
-  if offer_for(work, given) is :link(gift) { gift } else { none }
+  if offer_for(work, given) is :link(plate) { plate } else { none }
 }
 
 test "a scatter keeps its old link until it's named or edited, and its clues after that" {
@@ -53,15 +53,15 @@ test "a scatter keeps its old link until it's named or edited, and its clues aft
   changed = each(
     plate_from(work, given: Names("A title", "")),
     plate_from(work, given: Names("", "A phantom")),
-    plate_from(Draft { ..work, by_hand: work.placements() }),
+    plate_from(Draft { ..work, edited: work.placements() }),
   )
-  expect changed is some(gift)
-    and gift.id.starts_with("laid-")
-    and gift.puzzle.clues.map(clue => (clue.ink, clue.is_decoy()))
+  expect changed is some(plate)
+    and plate.id.starts_with("laid-")
+    and plate.puzzle.clues.map(clue => (clue.ink, clue.is_decoy()))
       == plain.puzzle.clues.map(clue => (clue.ink, clue.is_decoy()))
 }
 
 test "the seed has no say in a link to clues that were placed by hand" {
-  work = Draft { outline: closed(square), by_hand: two_discs() }
+  work = Draft { outline: closed(square), edited: two_discs() }
   expect plate_from(work) is not none and plate_from(Draft { ..work, seed: 7 }) == plate_from(work)
 }

@@ -18,7 +18,7 @@ test "discs are drawn with just their bites missing" {
 }
 
 // A path doesn't give its arc's center. This finds it from the ends and the flags, as SVG does.
-fn drawn_center(path: Str) -> Spot {
+fn drawn_center(path: Str) -> Position {
   ending = path.cut_last('L').1 else panic("that disc has no bite")
   numbers =
     ending.replace("A", " ").replace("Z", "").words().list().filter_map(word => word.to_float())
@@ -26,15 +26,15 @@ fn drawn_center(path: Str) -> Spot {
   chord = (x2 - x1).hypot(y2 - y1)
   side = if long_way == clockwise { -1.0 } else { 1.0 }
   rise = side * max((radius / chord).powi(2) - 0.25, 0.0).sqrt()
-  Spot { x: (x1 + x2) / 2.0 - rise * (y2 - y1), y: (y1 + y2) / 2.0 + rise * (x2 - x1) }
+  Position { x: (x1 + x2) / 2.0 - rise * (y2 - y1), y: (y1 + y2) / 2.0 + rise * (x2 - x1) }
 }
 
 // In squares. It's about a tenth of a pixel on a laptop.
 const unnoticeable = 0.003
 
 fn drift(path: Str, center: Point) -> F64 {
-  spot = drawn_center(path)
-  (spot.x - F64(center.x)).hypot(spot.y - F64(center.y))
+  position = drawn_center(path)
+  (position.x - F64(center.x)).hypot(position.y - F64(center.y))
 }
 
 test "a disc with a thin bite is drawn in its place" {
@@ -52,7 +52,7 @@ test "any bitten disc's rim is drawn round its own center" {
     cover = Cover(any_shape(edit rng, most_pins: 5))
     near = cover.border[rng.below(cover.border.size)].from
     center = grid.point_at(near.x + rng.below(2), near.y + rng.below(2)) else continue
-    made = Disc.under(cover, center, rng.between(8, 23)) catch _ { continue }
+    made = Disc.under(cover, center, rng.between(8, 25)) catch _ { continue }
     if made.bite.is_empty() { continue }
     expect drift(of_disc(made), center) < unnoticeable
     tried += 1
@@ -61,8 +61,8 @@ test "any bitten disc's rim is drawn round its own center" {
 
 test "a disc's mark is on its rim, opposite the bite" {
   shape = covering([(8, 4), (12, 12), (4, 12)])
-  spot = mark_spot(:disc(Disc.under(shape, Point(8, 4), 20)))
-  expect spot.text() == "8 2"
+  position = mark_position(:disc(Disc.under(shape, Point(8, 4), 20)))
+  expect position.text() == "8 2"
 }
 
 test "a disc whose bite reaches the rim at one dot is drawn with its whole rim" {
@@ -76,7 +76,7 @@ test "stripes that share their ends don't hide each other's marks" {
     stripe_at(2, 8, 14, 14),
   ]
   clues = stripes.map(placed => fit.cut(placed, covering(square)))
-  expect mark_spots(clues).map(spot => spot.text()) == ["2 8", "14 14", "14 2", "3 8.5"]
+  expect mark_positions(clues).map(position => position.text()) == ["2 8", "14 14", "14 2", "3 8.5"]
 }
 
 test "the pen lifts only at a gap" {

@@ -1,4 +1,4 @@
-// The puzzles that were laid out by hand. The first eight each bring in one new idea.
+// The twelve numbered plates. The first eight each bring in one new idea.
 import ./grid { Point, Segment }
 import ./layout { Layout }
 import ./outline { Outline }

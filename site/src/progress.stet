@@ -32,8 +32,8 @@ pub const maker_id = "maker"
 pub fn draft_of(id: Str) -> Draft {
   drawn = spelling.parse(@saved.value.drafts.get(id) else "") else Outline()
   if id != maker_id { return Draft { outline: drawn } }
-  by_hand = if @saved.value.maker_clues is some(words) { spelling.parse_clues(words) } else { none }
-  Draft { outline: drawn, seed: Seed.of(@saved.value.maker_seed) else 1, by_hand }
+  edited = if @saved.value.maker_clues is some(words) { spelling.parse_clues(words) } else { none }
+  Draft { outline: drawn, seed: Seed.of(@saved.value.maker_seed) else 1, edited }
 }
 
 // It's saved in one piece, so that another tab sees one step.
@@ -43,7 +43,7 @@ pub fn keep_draft(id: Str, latest: Draft) {
     it.drafts[id] = spelling.spell(latest.outline)
     if id != maker_id { return }
     it.maker_seed = latest.seed
-    it.maker_clues = latest.by_hand.map(placements => spelling.spell_clues(placements))
+    it.maker_clues = latest.edited.map(placements => spelling.spell_clues(placements))
   })
 }
 
@@ -54,7 +54,7 @@ pub fn phantom() -> Text { @saved.value.maker_phantom }
 pub fn keep_title(text: Str) { @saved.change(it => it.maker_title = text) }
 pub fn keep_phantom(text: Str) { @saved.change(it => it.maker_phantom = text) }
 
-// The first plate that hasn't been solved. The endless ones come after those laid out by hand.
+// The first plate that hasn't been solved. The endless ones come after the numbered ones.
 pub fn next_plate() -> Text {
   number = first_unsolved("")
   if number <= plates.all.size { "{number}" } else { next_wild_plate() }

@@ -14,10 +14,10 @@ import ./thinness { are_easy_to_see }
 import ./thinness_proofs { is_squarely_placed }
 
 const attempts = 12
-const most_stripes = 4
+const most_scattered_stripes = 4
 
 // This is in tenths of a square. Only a disc that's placed by hand is larger.
-const largest_radius = 18
+const largest_scattered_radius = 18
 
 // The same shape and seed always give the same puzzle. It's none if the shape is so cramped that
 // some edge can't be given a clue.
@@ -82,7 +82,7 @@ fn notch_corners(edit layout: Layout, edit rng: Rng, bare_chance: F64) {
   for corner in corners {
     is_bare = not is_bare and rng.chance(bare_chance)
     if is_bare { continue }
-    for radius in reverse smallest_radius..=largest_radius {
+    for radius in reverse smallest_radius..=largest_scattered_radius {
       // Each disc leaves room for one as large at the next corner.
       is_greedy = corners.any(other => other != corner and other.is_within(2 * radius + 3, corner))
       if not is_greedy and propose(edit layout, :disc(corner, radius)) { break }
@@ -109,7 +109,7 @@ fn add_stripes(edit layout: Layout, edit rng: Rng) {
   var lines = lines_across_grid(), added = List<Stripe>()
   rng.shuffle(edit lines)
   for line in lines {
-    if added.size == most_stripes { return }
+    if added.size == most_scattered_stripes { return }
     stripe = Stripe.under(layout.cover, trimmed(line, layout.cover) else continue) catch _ {
       continue
     }
@@ -151,6 +151,8 @@ fn add_decoys(edit layout: Layout, edit rng: Rng) {
     nearest = corners.sorted_by(corner => Segment(center, corner).length_squared())
     facing = Segment(nearest[0], nearest[rng.between(1, 2)])
     if not grid.is_clear_turn(facing.from, center, facing.to) { continue }
-    if propose(edit layout, :decoy(center, rng.between(15, largest_radius), facing)) { wanted -= 1 }
+    if propose(edit layout, :decoy(center, rng.between(15, largest_scattered_radius), facing)) {
+      wanted -= 1
+    }
   }
 }
