@@ -1,6 +1,6 @@
 // The part of the paper that a closed outline covers.
+import ./boundary_proofs
 import ./grid { Point, Segment }
-import ./borders
 import ./outline { Outline }
 import ./spots
 
@@ -11,7 +11,7 @@ pub type Cover { pub readonly border: List<Segment> }
 
 pub fn Cover.new(outline: Outline) -> Cover {
   require outline.band.is_closed
-  claim borders.is_border(result.border, spots.edges_of(outline))
+  claim boundary_proofs.is_border(result.border, spots.edges_of(outline))
 
   steps = outline.steps()
   is_clockwise = steps.sum(step => step.from.x * step.to.y - step.to.x * step.from.y) > 0

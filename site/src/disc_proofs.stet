@@ -1,10 +1,10 @@
 // Proves that judging a disc by its bite and its center is as good as looking at every spot.
-import ./borders { is_border, undirected }
+import ./boundary_proofs { is_border, undirected }
 import ./cover { Cover }
 import ./disc { Disc }
-import ./distances { telltale_spot }
+import ./distance_proofs { telltale_spot }
 import ./grid { Point, Segment, is_step }
-import ./insides { Weights, way_crosses }
+import ./inside_proofs { Weights, way_crosses }
 import ./outline { Outline }
 import ./spots { Spot, blend, edges_of, spot_at }
 
@@ -28,8 +28,8 @@ proof fn steps_speak_for_spots(disc: Disc, steps: [Segment], others: [Segment]) 
   if steps.first_where(
     step => step.comes_within(disc.radius, disc.center) and not runs_along(others, step)
   ) is some(stray) {
-    distances.telltale_is_near(stray, disc.radius, disc.center)
-    distances.telltale_is_unshared(stray, disc.center, stray)
+    distance_proofs.telltale_is_near(stray, disc.radius, disc.center)
+    distance_proofs.telltale_is_unshared(stray, disc.center, stray)
 
     // A stray step has a spot in the disc that's on none of the others.
     telltale = telltale_spot(stray, disc.center)
@@ -48,7 +48,7 @@ proof fn kept_to_at_spot(disc: Disc, steps: [Segment], others: [Segment], spot: 
   claim if spot.is_on_any(steps) { spot.is_on_any(others) }
 
   if steps.first_where(step => spot.is_on(step)) is some(step) {
-    distances.near_spot_is_noticed(step, disc.radius, disc.center, spot)
+    distance_proofs.near_spot_is_noticed(step, disc.radius, disc.center, spot)
     spots.reversing_keeps_spots(step, spot)
   }
 }
@@ -58,9 +58,9 @@ proof fn border_stands_for_outline(border: [Segment], outline: Outline) {
   claim every step in border { is_step(step) }
   claim every spot: Spot { spot.is_on_any(border) == spot.is_on_any(edges_of(outline)) }
 
-  borders.border_is_steps(border, edges_of(outline))
+  boundary_proofs.border_is_steps(border, edges_of(outline))
   prove every spot: Spot { spot.is_on_any(border) == spot.is_on_any(edges_of(outline)) } by {
-    borders.border_keeps_spots(border, edges_of(outline), spot)
+    boundary_proofs.border_keeps_spots(border, edges_of(outline), spot)
   }
 }
 
@@ -86,7 +86,7 @@ proof fn source_stands_for_bite(disc: Disc, source: Cover, border: [Segment]) {
     step.reversed().comes_within(disc.radius, disc.center)
       == step.comes_within(disc.radius, disc.center)
   } by {
-    distances.reversing_keeps_distance(step, disc.radius, disc.center)
+    distance_proofs.reversing_keeps_distance(step, disc.radius, disc.center)
   }
 }
 
@@ -168,13 +168,13 @@ proof fn center_speaks_for_disc(
     == (cover.contains(disc.center) == source.contains(disc.center))
 
   // Neither border repeats a step, so the way to the center crosses each as often as the other.
-  borders.border_never_repeats(cover.border, outline)
-  borders.border_never_repeats(source.border, hidden)
+  boundary_proofs.border_never_repeats(cover.border, outline)
+  boundary_proofs.border_never_repeats(source.border, hidden)
   crossed_no_more_often(disc, source.border, cover.border, spot)
   crossed_no_more_often(disc, cover.border, source.border, spot)
-  insides.crossings_decide(source.border, hidden, spot, spot_at(disc.center))
-  insides.crossings_decide(cover.border, outline, spot, spot_at(disc.center))
-  insides.border_keeps_inside(source.border, edges_of(hidden), spot)
+  inside_proofs.crossings_decide(source.border, hidden, spot, spot_at(disc.center))
+  inside_proofs.crossings_decide(cover.border, outline, spot, spot_at(disc.center))
+  inside_proofs.border_keeps_inside(source.border, edges_of(hidden), spot)
 }
 
 proof fn crossed_no_more_often(disc: Disc, steps: [Segment], others: [Segment], spot: Spot) {
@@ -191,7 +191,7 @@ proof fn crossed_no_more_often(disc: Disc, steps: [Segment], others: [Segment], 
     others_crossed.map(other => undirected(other)).has(undirected(step))
   } by {
     only_near_steps_are_crossed(disc, step, spot)
-    insides.reversing_keeps_crossing(spot, center, step)
+    inside_proofs.reversing_keeps_crossing(spot, center, step)
     prove runs_along(others_crossed, step)
   }
 
@@ -208,11 +208,11 @@ proof fn only_near_steps_are_crossed(disc: Disc, step: Segment, spot: Spot) {
       between = blend(spot, weights.p, center, weights.q)
       way_to_center_stays_in(disc, spot, weights)
       if between.is_on(step) {
-        distances.near_spot_is_noticed(step, disc.radius, disc.center, between)
+        distance_proofs.near_spot_is_noticed(step, disc.radius, disc.center, between)
       }
     }
 
-    insides.missing_is_not_crossing(spot, center, step)
+    inside_proofs.missing_is_not_crossing(spot, center, step)
   }
 }
 

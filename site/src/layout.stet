@@ -1,5 +1,5 @@
 // Lays clues out around a hidden shape, and turns down any that would be hard to read.
-import ./borders
+import ./boundary_proofs
 import ./cover { Cover }
 import ./fit
 import ./grid { Point, Segment }
@@ -13,7 +13,7 @@ pub type Layout {
   pub readonly cover: Cover,
   pub readonly clues: List<Clue>,
 }
-  claim @hidden.band.is_closed and borders.is_border(@cover.border, spots.edges_of(@hidden))
+  claim @hidden.band.is_closed and boundary_proofs.is_border(@cover.border, spots.edges_of(@hidden))
 
 pub fn Layout.new(hidden: Outline, clues: [Clue] = []) -> Layout {
   Layout { hidden, cover: Cover(hidden), clues }

@@ -1,5 +1,5 @@
 // The outline that a player stretches, which can never touch or cross itself.
-import ./borders
+import ./boundary_proofs
 import ./grid { Point, Segment }
 import ./spots
 
@@ -97,7 +97,7 @@ pub fn Outline.corners(self) -> List<Point> {
 }
 
 pub fn Outline.steps(self) -> List<Segment> {
-  claim result == borders.steps_along(spots.edges_of(self))
+  claim result == boundary_proofs.steps_along(spots.edges_of(self))
 
   @band.edges().flat_map(edge => edge.steps())
 }

@@ -1,6 +1,6 @@
 // Scatters clues around any shape. This only proposes them, and Layout decides which may stay.
 import random { Rng }
-import ./borders
+import ./boundary_proofs
 import ./cover { Cover }
 import ./fit
 import ./grid { Point, Segment }
@@ -97,7 +97,7 @@ fn slice_edges(edit layout: Layout, edit rng: Rng) {
   for edge in layout.hidden.sides() {
     steps = edge.steps()
     (center, radius) = (steps[steps.size / 2].from, rng.between(12, 15))
-    proof borders.steps_never_repeat(steps, edge)
+    proof boundary_proofs.steps_never_repeat(steps, edge)
     is_near_corner = corners.any(corner => corner.is_within(radius + 5, center))
     if not is_near_corner and rng.chance(0.5) { _ = propose(edit layout, :disc(center, radius)) }
   }

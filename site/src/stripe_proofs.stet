@@ -1,10 +1,10 @@
 // Proves that judging a stripe by the middles of its pieces is as good as looking at every spot.
-import ./borders { is_border }
+import ./boundary_proofs { is_border }
 import ./cover { Cover }
 import ./grid { Segment, is_step }
-import ./insides { Weights }
+import ./inside_proofs { Weights }
 import ./outline { Outline }
-import ./overlaps { is_midway }
+import ./overlap_proofs { is_midway }
 import ./spots { Spot, blend, edges_of, middle_of, spot_at }
 import ./stripe { Stripe }
 
@@ -13,21 +13,21 @@ pub proof fn cut_means_touched(stripe: Stripe, border: [Segment], outline: Outli
   claim border.any(step => stripe.is_cut_by(step))
     == any spot: Spot { stripe.holds(spot) and spot.is_on_any(edges_of(outline)) }
 
-  borders.border_is_steps(border, edges_of(outline))
+  boundary_proofs.border_is_steps(border, edges_of(outline))
   if border.first_where(step => stripe.is_cut_by(step)) is some(step) {
     if pieces(stripe)
           .first_where(piece => step.crosses(piece) or step == piece or step.reversed() == piece)
         is some(piece) {
       spot = shared_spot(step, piece)
       holds_means_midway(stripe, spot)
-      borders.border_keeps_spots(border, edges_of(outline), spot)
+      boundary_proofs.border_keeps_spots(border, edges_of(outline), spot)
     }
   } else {
     prove every spot: Spot {
       if stripe.holds(spot) { not spot.is_on_any(edges_of(outline)) }
     } by {
       uncut_is_untouched(stripe, border, spot)
-      borders.border_keeps_spots(border, edges_of(outline), spot)
+      boundary_proofs.border_keeps_spots(border, edges_of(outline), spot)
     }
   }
 }
@@ -38,11 +38,11 @@ proof fn holds_means_midway(stripe: Stripe, spot: Spot) {
   claim stripe.holds(spot) == any piece in pieces(stripe) { is_midway(spot, piece) }
 
   steps = stripe.line.steps()
-  if not steps.is_empty() { borders.steps_keep_spots(steps, stripe.line, spot) }
+  if not steps.is_empty() { boundary_proofs.steps_keep_spots(steps, stripe.line, spot) }
   prove every step in steps {
     if spot.is_on(step) { is_midway(spot, step) == not spot.is_a_dot() }
   } by {
-    overlaps.no_dot_is_midway(spot, step)
+    overlap_proofs.no_dot_is_midway(spot, step)
   }
 }
 
@@ -54,7 +54,7 @@ spec fn shared_spot(step: Segment, piece: Segment) -> Spot {
   if not step.crosses(piece) { return middle_of(piece) }
   (from_weight, to_weight) = (step.side_of(piece.to).abs(), step.side_of(piece.from).abs())
   crossing = blend(spot_at(piece.from), from_weight, spot_at(piece.to), to_weight)
-  proof overlaps.average_is_midway(piece, from_weight, to_weight)
+  proof overlap_proofs.average_is_midway(piece, from_weight, to_weight)
   proof spots.average_is_on(
     step,
     piece.side_of(step.to).abs(),
@@ -72,7 +72,7 @@ proof fn uncut_is_untouched(stripe: Stripe, border: [Segment], spot: Spot) {
   holds_means_midway(stripe, spot)
   if pieces(stripe).first_where(piece => is_midway(spot, piece)) is some(piece) {
     if border.first_where(step => spot.is_on(step)) is some(step) {
-      overlaps.cross_or_coincide(piece, step, spot)
+      overlap_proofs.cross_or_coincide(piece, step, spot)
     }
   }
 }
@@ -115,7 +115,7 @@ proof fn middle_is_a_fair_sample(stripe: Stripe, cover: Cover, outline: Outline,
   prove is_midway(middle_of(piece), piece)
 
   holds_means_midway(stripe, middle_of(piece))
-  insides.border_keeps_inside(cover.border, edges_of(outline), middle_of(piece))
+  inside_proofs.border_keeps_inside(cover.border, edges_of(outline), middle_of(piece))
 }
 
 proof fn explained_suits(stripe: Stripe, cover: Cover, outline: Outline, spot: Spot) {
@@ -123,10 +123,10 @@ proof fn explained_suits(stripe: Stripe, cover: Cover, outline: Outline, spot: S
   require stripe.is_explained_by(cover) and stripe.holds(spot)
   claim suits(outline, stripe, spot)
 
-  borders.border_is_steps(cover.border, edges_of(outline))
+  boundary_proofs.border_is_steps(cover.border, edges_of(outline))
   cut_means_touched(stripe, cover.border, outline)
   holds_means_midway(stripe, spot)
-  insides.border_keeps_inside(cover.border, edges_of(outline), spot)
+  inside_proofs.border_keeps_inside(cover.border, edges_of(outline), spot)
   prove every piece in pieces(stripe) {
     if spot.is_on(piece) { spot.is_inside(cover.border) == cover.contains_middle(piece) }
   } by {
@@ -147,25 +147,25 @@ proof fn middle_speaks_for_piece(
   require pieces(stripe).has(piece) and is_midway(spot, piece)
   claim spot.is_inside(border) == middle_of(piece).is_inside(border)
 
-  prove every step in border { not insides.way_crosses(spot, middle_of(piece), step) } by {
+  prove every step in border { not inside_proofs.way_crosses(spot, middle_of(piece), step) } by {
     way_to_middle_misses(step, piece, spot)
-    insides.missing_is_not_crossing(spot, middle_of(piece), step)
+    inside_proofs.missing_is_not_crossing(spot, middle_of(piece), step)
   }
 
-  insides.crossings_decide(border, outline, spot, middle_of(piece))
+  inside_proofs.crossings_decide(border, outline, spot, middle_of(piece))
 }
 
 proof fn way_to_middle_misses(step: Segment, piece: Segment, spot: Spot) {
   require is_step(step) and is_step(piece) and is_midway(spot, piece)
   require not (step.crosses(piece) or step == piece or step.reversed() == piece)
-  claim insides.way_misses(spot, middle_of(piece), step)
+  claim inside_proofs.way_misses(spot, middle_of(piece), step)
 
   prove every weights: Weights {
     not blend(spot, weights.p, middle_of(piece), weights.q).is_on(step)
   } by {
     between = blend(spot, weights.p, middle_of(piece), weights.q)
     blend_is_midway(spot, middle_of(piece), weights, piece)
-    if between.is_on(step) { overlaps.cross_or_coincide(piece, step, between) }
+    if between.is_on(step) { overlap_proofs.cross_or_coincide(piece, step, between) }
   }
 }
 
@@ -173,8 +173,8 @@ proof fn blend_is_midway(p: Spot, q: Spot, weights: Weights, piece: Segment) {
   require is_midway(p, piece) and is_midway(q, piece)
   claim is_midway(blend(p, weights.p, q, weights.q), piece)
 
-  overlaps.midway_is_strict(p, piece)
-  overlaps.midway_is_strict(q, piece)
+  overlap_proofs.midway_is_strict(p, piece)
+  overlap_proofs.midway_is_strict(q, piece)
   between = blend(p, weights.p, q, weights.q)
   (from, to) = (piece.from, piece.to)
   average_keeps_sign(p.right_of(from), q.right_of(from), weights, between.right_of(from))

@@ -1,5 +1,5 @@
 // Finds the discs whose bite or ink is too thin to see.
-import ./distances
+import ./distance_proofs
 import ./grid { Point, Segment, Tenths }
 import ./outline { Outline }
 import ./placement { Placement }
@@ -55,11 +55,11 @@ pub spec fn are_easy_to_see(clues: [Clue], shape: Outline) -> Bool {
 pub proof fn entering_is_coming_within(edge: Segment, tenths: Tenths, center: Point) {
   claim enters(edge, tenths, center) == edge.comes_within(tenths, center)
 
-  if edge.comes_within(tenths, center) { distances.telltale_is_near(edge, tenths, center) }
+  if edge.comes_within(tenths, center) { distance_proofs.telltale_is_near(edge, tenths, center) }
 
   prove every spot: Spot {
     if spot.is_on(edge) and spot.is_within(tenths, center) { edge.comes_within(tenths, center) }
   } by {
-    distances.near_spot_is_noticed(edge, tenths, center, spot)
+    distance_proofs.near_spot_is_noticed(edge, tenths, center, spot)
   }
 }

@@ -1,15 +1,15 @@
 // Proves that the discs which are scattered are never too thin. A decoy keeps clear of every edge.
 // A disc has just one bite, so if it's centered on an edge and holds no other corner, then every
 // edge that enters it goes through its center.
-import ./borders { steps_along }
+import ./boundary_proofs { steps_along }
 import ./cover { Cover }
 import ./disc { is_way_in }
-import ./distances
+import ./distance_proofs
+import ./edge_proofs { joins_up }
 import ./fit_rules { fits_alone }
 import ./grid { Point, Segment, Tenths }
 import ./outline { Outline }
 import ./placement { Placement, Radius }
-import ./sides { joins_up }
 import ./spots { edges_of, spot_at }
 import ./thinness { enters, entering_is_coming_within, is_shallow, is_too_thin }
 
@@ -23,7 +23,7 @@ pub spec fn is_squarely_placed(placed: Placement, shape: Outline) -> Bool {
 }
 
 pub proof fn squarely_placed_is_not_thin(placed: Placement, shape: Outline, cover: Cover) {
-  require shape.band.is_closed and borders.is_border(cover.border, edges_of(shape))
+  require shape.band.is_closed and boundary_proofs.is_border(cover.border, edges_of(shape))
   require fits_alone(placed, cover)
   require is_squarely_placed(placed, shape)
   claim not is_too_thin(placed, shape)
@@ -31,11 +31,11 @@ pub proof fn squarely_placed_is_not_thin(placed: Placement, shape: Outline, cove
   (center, radius) = placed.circle() else return
   border = cover.border
   is_backward = border != steps_along(edges_of(shape))
-  borders.border_is_steps(border, edges_of(shape))
+  boundary_proofs.border_is_steps(border, edges_of(shape))
   sides_have_ways_in(shape, border, is_backward, radius, center)
   prove every edge in shape.sides() { not is_shallow(edge, placed) } by {
     entering_is_coming_within(edge, radius, center)
-    distances.reversing_keeps_distance(edge, radius, center)
+    distance_proofs.reversing_keeps_distance(edge, radius, center)
     if edge.comes_within(radius, center) {
       if placed is :disc(_, _) {
         only_edges_through_center_enter(shape, border, is_backward, radius, center, edge)
@@ -76,13 +76,13 @@ proof fn sides_have_ways_in(
   radius: Radius,
   center: Point,
 ) {
-  require shape.band.is_closed and borders.is_border(border, edges_of(shape))
+  require shape.band.is_closed and boundary_proofs.is_border(border, edges_of(shape))
   require is_backward == (border != steps_along(edges_of(shape)))
   claim every edge in shape.sides() {
     has_way_in(turned(edge, is_backward), border, radius, center)
   }
 
-  borders.border_is_steps(border, edges_of(shape))
+  boundary_proofs.border_is_steps(border, edges_of(shape))
   prove every step in border { has_way_in(step, border, radius, center) }
   prove every step in steps_along(edges_of(shape)) { border.has(turned(step, is_backward)) }
   prove every whole: Segment {
@@ -97,7 +97,7 @@ proof fn sides_have_ways_in(
     ways_in_join(turned(whole, is_backward), cut, border, radius, center)
   }
 
-  sides.sides_pass_as_steps_do(
+  edge_proofs.sides_pass_as_steps_do(
     shape,
     edge => has_way_in(turned(edge, is_backward), border, radius, center),
   )
@@ -132,12 +132,12 @@ proof fn cutting_keeps_distance(whole: Segment, cut: Point, radius: Radius, cent
   }
 
   if cut.is_within(radius, center) {
-    distances.near_spot_is_noticed(Segment(whole.from, cut), radius, center, spot_at(cut))
+    distance_proofs.near_spot_is_noticed(Segment(whole.from, cut), radius, center, spot_at(cut))
   }
 
   if not whole.comes_within(radius, center) { return }
-  spot = distances.telltale_spot(whole, center)
-  distances.telltale_is_near(whole, radius, center)
+  spot = distance_proofs.telltale_spot(whole, center)
+  distance_proofs.telltale_is_near(whole, radius, center)
   spots.cutting_keeps_spots(whole, cut, spot)
 }
 
@@ -177,8 +177,8 @@ proof fn only_edges_through_center_enter(
   prove has_way_in(through, border, radius, center)
   prove through.has(center) and through.from != center
   prove not through.from.is_within(radius, center)
-  distances.near_spot_is_noticed(through, radius, center, spot_at(center))
-  distances.reversing_keeps_distance(edge, radius, center)
+  distance_proofs.near_spot_is_noticed(through, radius, center, spot_at(center))
+  distance_proofs.reversing_keeps_distance(edge, radius, center)
   one_way_in_is_shared(turned(edge, is_backward), through, border, radius, center)
   in_line_is_through(edge, radius, center)
 }

@@ -1,6 +1,6 @@
 // Clues are judged by asking whether a few of their spots are inside the outline. This proves that
 // those speak for the rest, since nobody can get in or out of an outline without meeting its edge.
-import ./borders { adds_up, is_border }
+import ./boundary_proofs { adds_up, is_border }
 import ./grid { Point, Segment }
 import ./outline { Outline }
 import ./spots { Spot, blend, edges_of, product_sign, straddle_zero }
@@ -45,7 +45,7 @@ pub proof fn crossings_decide(border: [Segment], outline: Outline, p: Spot, q: S
   // A closed outline leaves the strip as often as it goes in.
   edges = edges_of(outline)
   strip_is_entered_and_left(outline, edges.size, p, q)
-  borders.border_keeps_parity(border, edges, edge => has_one_end_in_strip(p, q, edge))
+  boundary_proofs.border_keeps_parity(border, edges, edge => has_one_end_in_strip(p, q, edge))
 
   parities_add(
     border,
@@ -175,7 +175,7 @@ pub proof fn border_keeps_inside(border: [Segment], edges: [Segment], spot: Spot
     cutting_keeps_crossing(whole, cut, spot)
   }
 
-  borders.border_keeps_parity(border, edges, edge => spot.ray_crosses(edge))
+  boundary_proofs.border_keeps_parity(border, edges, edge => spot.ray_crosses(edge))
 }
 
 proof fn cutting_keeps_crossing(whole: Segment, cut: Point, spot: Spot) {

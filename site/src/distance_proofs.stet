@@ -1,6 +1,6 @@
 // Proves that `Segment.comes_within` is true just when some spot of the segment is that near.
 import ./grid { Point, Segment, Tenths, is_step }
-import ./overlaps { is_midway }
+import ./overlap_proofs { is_midway }
 import ./spots { Spot, blend, product_sign, spot_at }
 
 pub proof fn near_spot_is_noticed(step: Segment, tenths: Tenths, center: Point, spot: Spot) {
@@ -156,9 +156,9 @@ pub proof fn telltale_is_unshared(step: Segment, center: Point, other: Segment) 
 
   spot = telltale_spot(step, center)
   (part, whole, hair) = way_to_nearest(step, center)
-  overlaps.average_is_midway(step, hairs * (whole - part) - hair, hairs * part + hair)
+  overlap_proofs.average_is_midway(step, hairs * (whole - part) - hair, hairs * part + hair)
   spots.reversing_keeps_spots(step, spot)
-  if spot.is_on(other) { overlaps.cross_or_coincide(step, other, spot) }
+  if spot.is_on(other) { overlap_proofs.cross_or_coincide(step, other, spot) }
 }
 
 pub proof fn reversing_keeps_distance(step: Segment, tenths: Tenths, center: Point) {

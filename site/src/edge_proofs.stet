@@ -1,5 +1,5 @@
 // Proves that each edge, from corner to corner, is made of the outline's steps laid end to end.
-import ./borders
+import ./boundary_proofs
 import ./grid { Point, Segment, are_steps_of }
 import ./outline { Band, Outline, doubles_back }
 import ./spots
@@ -17,7 +17,7 @@ pub spec fn joins_up(passes: fn(Segment) -> Bool) -> Bool {
 
 pub proof fn sides_pass_as_steps_do(shape: Outline, passes: fn(Segment) -> Bool) {
   require shape.band.is_closed and joins_up(passes)
-  require every step in borders.steps_along(spots.edges_of(shape)) { passes(step) }
+  require every step in boundary_proofs.steps_along(spots.edges_of(shape)) { passes(step) }
   claim every side in shape.sides() { passes(side) }
 
   band = shape.band
@@ -26,7 +26,7 @@ pub proof fn sides_pass_as_steps_do(shape: Outline, passes: fn(Segment) -> Bool)
     prove spots.edges_of(shape)[i] == band.edge(i)
     prove not band.edge(i).steps().is_empty()
     prove every step in band.edge(i).steps() {
-      borders.steps_along(spots.edges_of(shape)).has(step)
+      boundary_proofs.steps_along(spots.edges_of(shape)).has(step)
     }
 
     prove every step in band.edge(i).steps() { passes(step) }

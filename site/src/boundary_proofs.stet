@@ -1,9 +1,9 @@
 // Clues are judged against an outline's steps, and not its edges. This proves that the steps trace
 // those edges exactly once, so that nothing is lost by it.
 import ./grid { Point, Segment, are_steps_of, is_step }
+import ./no_touching
 import ./outline { Outline }
 import ./spots { Spot, edges_of, spot_at }
-import ./no_touching
 
 pub spec fn steps_along(edges: [Segment]) -> [Segment] { edges.flat_map(edge => edge.steps()) }
 
