@@ -8,21 +8,21 @@ import ./spots { Spot, edges_of, spot_at }
 pub spec fn steps_along(edges: [Segment]) -> [Segment] { edges.flat_map(edge => edge.steps()) }
 
 // The steps along some edges, in either direction.
-pub spec fn is_border(border: [Segment], edges: [Segment]) -> Bool {
-  border == steps_along(edges)
-    or border == steps_along(edges).reversed().map(step => step.reversed())
+pub spec fn is_boundary(boundary: [Segment], edges: [Segment]) -> Bool {
+  boundary == steps_along(edges)
+    or boundary == steps_along(edges).reversed().map(step => step.reversed())
 }
 
-pub proof fn border_is_steps(border: [Segment], edges: [Segment]) {
-  require is_border(border, edges)
-  claim every step in border { is_step(step) }
+pub proof fn boundary_is_steps(boundary: [Segment], edges: [Segment]) {
+  require is_boundary(boundary, edges)
+  claim every step in boundary { is_step(step) }
 
   prove every step in steps_along(edges) { is_step(step.reversed()) }
 }
 
-pub proof fn border_keeps_spots(border: [Segment], edges: [Segment], spot: Spot) {
-  require is_border(border, edges) and every edge in edges { edge.from != edge.to }
-  claim spot.is_on_any(border) == spot.is_on_any(edges)
+pub proof fn boundary_keeps_spots(boundary: [Segment], edges: [Segment], spot: Spot) {
+  require is_boundary(boundary, edges) and every edge in edges { edge.from != edge.to }
+  claim spot.is_on_any(boundary) == spot.is_on_any(edges)
 
   prove every edge in edges { spot.is_on_any(edge.steps()) == spot.is_on(edge) } by {
     steps_keep_spots(edge.steps(), edge, spot)
@@ -54,10 +54,14 @@ pub spec fn adds_up(passes: fn(Segment) -> Bool) -> Bool {
   }
 }
 
-pub proof fn border_keeps_parity(border: [Segment], edges: [Segment], passes: fn(Segment) -> Bool) {
-  require is_border(border, edges) and adds_up(passes)
+pub proof fn boundary_keeps_parity(
+  boundary: [Segment],
+  edges: [Segment],
+  passes: fn(Segment) -> Bool,
+) {
+  require is_boundary(boundary, edges) and adds_up(passes)
   require every step: Segment { passes(step.reversed()) == passes(step) }
-  claim border.count(passes) % 2 == edges.count(passes) % 2
+  claim boundary.count(passes) % 2 == edges.count(passes) % 2
 
   edges_keep_parity(edges, passes)
 }
@@ -94,9 +98,9 @@ pub spec fn undirected(step: Segment) -> Segment {
   }
 }
 
-pub proof fn border_never_repeats(border: [Segment], outline: Outline) {
-  require is_border(border, edges_of(outline))
-  claim border.all_distinct(step => undirected(step))
+pub proof fn boundary_never_repeats(boundary: [Segment], outline: Outline) {
+  require is_boundary(boundary, edges_of(outline))
+  claim boundary.all_distinct(step => undirected(step))
 
   edges = edges_of(outline)
   edges_never_repeat(outline, edges.size)

@@ -4,7 +4,7 @@ import ./grid { Point, Segment, Tenths }
 import ./misfit { Misfit }
 import ./spots { Spot }
 
-// The radius is in tenths of a square. `bite` has the steps of the shape's border that enter the
+// The radius is in tenths of a square. `bite` has the steps of the shape's boundary that enter the
 // disc, in order, with the missing part on their right. It's empty for a whole disc.
 pub type Disc {
   pub readonly center: Point,
@@ -27,17 +27,17 @@ pub fn Disc.under(cover: Cover, center: Point, radius: Tenths) -> Disc {
   }
 
   claim if succeeds {
-    cover.border.count(step => is_way_in(step, radius, center)) <= 1
+    cover.boundary.count(step => is_way_in(step, radius, center)) <= 1
   }
 
-  steps = cover.border.filter(step => step.comes_within(radius, center))
+  steps = cover.boundary.filter(step => step.comes_within(radius, center))
   is_center_missing = cover.contains(center)
   if steps.is_empty() {
     if is_center_missing { fail Misfit.no_ink }
     return Disc { center, radius, bite: [], is_center_missing }
   }
 
-  // Each time that the border goes through, its first step starts outside.
+  // Each time that the boundary goes through, its first step starts outside.
   if steps.count(step => not step.from.is_within(radius, center)) > 1 { fail Misfit.bitten_twice }
   first = steps.find_where(step => not step.from.is_within(radius, center)) else fail Misfit.holed
   Disc { center, radius, bite: steps[first..] + steps[..first], is_center_missing }
@@ -52,10 +52,10 @@ pub fn Disc.is_cut_by(self, step: Segment) -> Bool {
   step.comes_within(@radius, @center) and not @bite.has(step) and not @bite.has(step.reversed())
 }
 
-// Whether a shape would cover all that's missing of the disc, and none of its ink. Its border has
+// Whether a shape would cover all that's missing of the disc, and none of its ink. Its boundary has
 // to follow the bite and nothing else, and then one spot tells which side of that it covers.
 pub fn Disc.is_explained_by(self, cover: Cover) -> Bool {
-  not cover.border.any(step => @is_cut_by(step))
+  not cover.boundary.any(step => @is_cut_by(step))
     and cover.contains(@center) == @is_center_missing
-    and @bite.all(step => cover.border.has(step) or cover.border.has(step.reversed()))
+    and @bite.all(step => cover.boundary.has(step) or cover.boundary.has(step.reversed()))
 }

@@ -1,5 +1,5 @@
 // Proves that judging a disc by its bite and its center is as good as looking at every spot.
-import ./boundary_proofs { is_border, undirected }
+import ./boundary_proofs { is_boundary, undirected }
 import ./cover { Cover }
 import ./disc { Disc }
 import ./distance_proofs { telltale_spot }
@@ -53,34 +53,38 @@ proof fn kept_to_at_spot(disc: Disc, steps: [Segment], others: [Segment], spot: 
   }
 }
 
-proof fn border_stands_for_outline(border: [Segment], outline: Outline) {
-  require is_border(border, edges_of(outline))
-  claim every step in border { is_step(step) }
-  claim every spot: Spot { spot.is_on_any(border) == spot.is_on_any(edges_of(outline)) }
+proof fn boundary_stands_for_outline(boundary: [Segment], outline: Outline) {
+  require is_boundary(boundary, edges_of(outline))
+  claim every step in boundary { is_step(step) }
+  claim every spot: Spot {
+    spot.is_on_any(boundary) == spot.is_on_any(edges_of(outline))
+  }
 
-  boundary_proofs.border_is_steps(border, edges_of(outline))
-  prove every spot: Spot { spot.is_on_any(border) == spot.is_on_any(edges_of(outline)) } by {
-    boundary_proofs.border_keeps_spots(border, edges_of(outline), spot)
+  boundary_proofs.boundary_is_steps(boundary, edges_of(outline))
+  prove every spot: Spot {
+    spot.is_on_any(boundary) == spot.is_on_any(edges_of(outline))
+  } by {
+    boundary_proofs.boundary_keeps_spots(boundary, edges_of(outline), spot)
   }
 }
 
 pub proof fn bite_shows_the_edge(disc: Disc, cover: Cover, outline: Outline, spot: Spot) {
-  require is_border(cover.border, edges_of(outline))
+  require is_boundary(cover.boundary, edges_of(outline))
     and disc.is_explained_by(cover)
     and disc.holds(spot)
   claim spot.is_on_any(disc.bite) == spot.is_on_any(edges_of(outline))
 
-  border_stands_for_outline(cover.border, outline)
-  kept_to_at_spot(disc, cover.border, disc.bite, spot)
-  kept_to_at_spot(disc, disc.bite, cover.border, spot)
+  boundary_stands_for_outline(cover.boundary, outline)
+  kept_to_at_spot(disc, cover.boundary, disc.bite, spot)
+  kept_to_at_spot(disc, disc.bite, cover.boundary, spot)
 }
 
-// Any border that explains a disc can stand in for its bite.
-proof fn source_stands_for_bite(disc: Disc, source: Cover, border: [Segment]) {
+// Any boundary that explains a disc can stand in for its bite.
+proof fn source_stands_for_bite(disc: Disc, source: Cover, boundary: [Segment]) {
   require disc.is_explained_by(source)
-  claim keeps_to(disc, border, source.border) == not border.any(step => disc.is_cut_by(step))
-  claim keeps_to(disc, source.border, border)
-    == every step in disc.bite { runs_along(border, step) }
+  claim keeps_to(disc, boundary, source.boundary) == not boundary.any(step => disc.is_cut_by(step))
+  claim keeps_to(disc, source.boundary, boundary)
+    == every step in disc.bite { runs_along(boundary, step) }
 
   prove every step: Segment {
     step.reversed().comes_within(disc.radius, disc.center)
@@ -94,19 +98,19 @@ pub proof fn cut_means_strayed(
   disc: Disc,
   source: Cover,
   hidden: Outline,
-  border: [Segment],
+  boundary: [Segment],
   outline: Outline,
 ) {
-  require is_border(source.border, edges_of(hidden)) and disc.is_explained_by(source)
-  require is_border(border, edges_of(outline))
-  claim border.any(step => disc.is_cut_by(step)) == any spot: Spot {
+  require is_boundary(source.boundary, edges_of(hidden)) and disc.is_explained_by(source)
+  require is_boundary(boundary, edges_of(outline))
+  claim boundary.any(step => disc.is_cut_by(step)) == any spot: Spot {
     disc.holds(spot) and spot.is_on_any(edges_of(outline)) and not spot.is_on_any(edges_of(hidden))
   }
 
-  border_stands_for_outline(source.border, hidden)
-  border_stands_for_outline(border, outline)
-  source_stands_for_bite(disc, source, border)
-  steps_speak_for_spots(disc, border, source.border)
+  boundary_stands_for_outline(source.boundary, hidden)
+  boundary_stands_for_outline(boundary, outline)
+  source_stands_for_bite(disc, source, boundary)
+  steps_speak_for_spots(disc, boundary, source.boundary)
 }
 
 pub proof fn explained_means_alike(
@@ -116,20 +120,20 @@ pub proof fn explained_means_alike(
   cover: Cover,
   outline: Outline,
 ) {
-  require hidden.band.is_closed and is_border(source.border, edges_of(hidden))
-  require outline.band.is_closed and is_border(cover.border, edges_of(outline))
+  require hidden.band.is_closed and is_boundary(source.boundary, edges_of(hidden))
+  require outline.band.is_closed and is_boundary(cover.boundary, edges_of(outline))
   require disc.is_explained_by(source)
   claim disc.is_explained_by(cover) == every spot: Spot {
     if disc.holds(spot) { spot.place(outline) == spot.place(hidden) }
   }
 
-  border_stands_for_outline(source.border, hidden)
-  border_stands_for_outline(cover.border, outline)
-  source_stands_for_bite(disc, source, cover.border)
-  if not keeps_to(disc, cover.border, source.border) {
-    steps_speak_for_spots(disc, cover.border, source.border)
-  } else if not keeps_to(disc, source.border, cover.border) {
-    steps_speak_for_spots(disc, source.border, cover.border)
+  boundary_stands_for_outline(source.boundary, hidden)
+  boundary_stands_for_outline(cover.boundary, outline)
+  source_stands_for_bite(disc, source, cover.boundary)
+  if not keeps_to(disc, cover.boundary, source.boundary) {
+    steps_speak_for_spots(disc, cover.boundary, source.boundary)
+  } else if not keeps_to(disc, source.boundary, cover.boundary) {
+    steps_speak_for_spots(disc, source.boundary, cover.boundary)
   } else if cover.contains(disc.center) == source.contains(disc.center) {
     prove every spot: Spot {
       if disc.holds(spot) { spot.place(outline) == spot.place(hidden) }
@@ -159,22 +163,22 @@ proof fn center_speaks_for_disc(
   outline: Outline,
   spot: Spot,
 ) {
-  require hidden.band.is_closed and is_border(source.border, edges_of(hidden))
-  require outline.band.is_closed and is_border(cover.border, edges_of(outline))
-  require keeps_to(disc, cover.border, source.border)
-    and keeps_to(disc, source.border, cover.border)
+  require hidden.band.is_closed and is_boundary(source.boundary, edges_of(hidden))
+  require outline.band.is_closed and is_boundary(cover.boundary, edges_of(outline))
+  require keeps_to(disc, cover.boundary, source.boundary)
+    and keeps_to(disc, source.boundary, cover.boundary)
   require disc.holds(spot)
   claim (spot.is_inside(edges_of(outline)) == spot.is_inside(edges_of(hidden)))
     == (cover.contains(disc.center) == source.contains(disc.center))
 
-  // Neither border repeats a step, so the way to the center crosses each as often as the other.
-  boundary_proofs.border_never_repeats(cover.border, outline)
-  boundary_proofs.border_never_repeats(source.border, hidden)
-  crossed_no_more_often(disc, source.border, cover.border, spot)
-  crossed_no_more_often(disc, cover.border, source.border, spot)
-  inside_proofs.crossings_decide(source.border, hidden, spot, spot_at(disc.center))
-  inside_proofs.crossings_decide(cover.border, outline, spot, spot_at(disc.center))
-  inside_proofs.border_keeps_inside(source.border, edges_of(hidden), spot)
+  // Neither boundary repeats a step, so the way to the center crosses each as often as the other.
+  boundary_proofs.boundary_never_repeats(cover.boundary, outline)
+  boundary_proofs.boundary_never_repeats(source.boundary, hidden)
+  crossed_no_more_often(disc, source.boundary, cover.boundary, spot)
+  crossed_no_more_often(disc, cover.boundary, source.boundary, spot)
+  inside_proofs.crossings_decide(source.boundary, hidden, spot, spot_at(disc.center))
+  inside_proofs.crossings_decide(cover.boundary, outline, spot, spot_at(disc.center))
+  inside_proofs.boundary_keeps_inside(source.boundary, edges_of(hidden), spot)
 }
 
 proof fn crossed_no_more_often(disc: Disc, steps: [Segment], others: [Segment], spot: Spot) {

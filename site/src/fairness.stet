@@ -46,7 +46,7 @@ pub proof fn marks_are_right(ink: Ink, hidden: Outline, outline: Outline) {
       stripe_proofs.explained_means_suited(stripe, Cover(outline), outline)
     }
     :stripe(stripe) => {
-      stripe_proofs.cut_means_touched(stripe, source.border, hidden)
+      stripe_proofs.cut_means_touched(stripe, source.boundary, hidden)
       stripe_proofs.cut_means_touched(stripe, outline.steps(), outline)
     }
   }

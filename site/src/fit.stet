@@ -91,7 +91,7 @@ fn overhangs(center: Point, radius: Radius) -> Bool {
 
 fn cut_decoy(center: Point, radius: Radius, facing: Segment, cover: Cover) -> Disc {
   if cover.contains(center)
-      or cover.border.any(step => step.comes_within(radius + clearance, center)) {
+      or cover.boundary.any(step => step.comes_within(radius + clearance, center)) {
     fail Misfit.near_shape
   }
 

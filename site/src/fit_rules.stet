@@ -45,7 +45,7 @@ pub spec fn fits_alone(placed: Placement, cover: Cover) -> Bool {
       is_on_paper(center, radius) and Disc.under(cover, center, radius) succeeds
     :decoy(center, radius, facing) => is_on_paper(center, radius)
       and not cover.contains(center)
-      and (every step in cover.border { not step.comes_within(radius + 3, center) })
+      and (every step in cover.boundary { not step.comes_within(radius + 3, center) })
       and is_bitten_by(
         Band { pins: [center, facing.from, facing.to], is_closed: true },
         center,

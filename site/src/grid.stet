@@ -20,6 +20,7 @@ pub fn nearest_point(x: F64, y: F64) -> Point {
   Point(x.round().to_int_clamped(0, size), y.round().to_int_clamped(0, size))
 }
 
+// The border is the grid's outermost rows and columns.
 pub fn Point.distance_to_border(self) -> Int { min(min(@x, size - @x), min(@y, size - @y)) }
 
 pub fn Segment.new(from: Point, to: Point) -> Segment { Segment { from, to } }

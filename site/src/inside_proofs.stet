@@ -1,6 +1,6 @@
 // Clues are judged by asking whether a few of their spots are inside the outline. This proves that
 // those speak for the rest, since nobody can get in or out of an outline without meeting its edge.
-import ./boundary_proofs { adds_up, is_border }
+import ./boundary_proofs { adds_up, is_boundary }
 import ./grid { Point, Segment }
 import ./outline { Outline }
 import ./spots { Spot, blend, edges_of, product_sign, straddle_zero }
@@ -37,18 +37,18 @@ pub proof fn reversing_keeps_crossing(p: Spot, q: Spot, segment: Segment) {
   claim way_crosses(p, q, segment.reversed()) == way_crosses(p, q, segment)
 }
 
-pub proof fn crossings_decide(border: [Segment], outline: Outline, p: Spot, q: Spot) {
-  require outline.band.is_closed and is_border(border, edges_of(outline))
-  claim (p.is_inside(border) == q.is_inside(border))
-    == (border.count(step => way_crosses(p, q, step)) % 2 == 0)
+pub proof fn crossings_decide(boundary: [Segment], outline: Outline, p: Spot, q: Spot) {
+  require outline.band.is_closed and is_boundary(boundary, edges_of(outline))
+  claim (p.is_inside(boundary) == q.is_inside(boundary))
+    == (boundary.count(step => way_crosses(p, q, step)) % 2 == 0)
 
   // A closed outline leaves the strip as often as it goes in.
   edges = edges_of(outline)
   strip_is_entered_and_left(outline, edges.size, p, q)
-  boundary_proofs.border_keeps_parity(border, edges, edge => has_one_end_in_strip(p, q, edge))
+  boundary_proofs.boundary_keeps_parity(boundary, edges, edge => has_one_end_in_strip(p, q, edge))
 
   parities_add(
-    border,
+    boundary,
     step => way_crosses(p, q, step),
     step => p.ray_crosses(step),
     step => q.ray_crosses(step),
@@ -159,9 +159,9 @@ proof fn signs_agree(
   claim (p_crosses != q_crosses) == (from_is_in != to_is_in)
 }
 
-pub proof fn border_keeps_inside(border: [Segment], edges: [Segment], spot: Spot) {
-  require is_border(border, edges)
-  claim spot.is_inside(border) == spot.is_inside(edges)
+pub proof fn boundary_keeps_inside(boundary: [Segment], edges: [Segment], spot: Spot) {
+  require is_boundary(boundary, edges)
+  claim spot.is_inside(boundary) == spot.is_inside(edges)
 
   prove every whole: Segment {
     every cut: Point {
@@ -175,7 +175,7 @@ pub proof fn border_keeps_inside(border: [Segment], edges: [Segment], spot: Spot
     cutting_keeps_crossing(whole, cut, spot)
   }
 
-  boundary_proofs.border_keeps_parity(border, edges, edge => spot.ray_crosses(edge))
+  boundary_proofs.boundary_keeps_parity(boundary, edges, edge => spot.ray_crosses(edge))
 }
 
 proof fn cutting_keeps_crossing(whole: Segment, cut: Point, spot: Spot) {

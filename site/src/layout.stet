@@ -13,7 +13,8 @@ pub type Layout {
   pub readonly cover: Cover,
   pub readonly clues: List<Clue>,
 }
-  claim @hidden.band.is_closed and boundary_proofs.is_border(@cover.border, spots.edges_of(@hidden))
+  claim @hidden.band.is_closed
+    and boundary_proofs.is_boundary(@cover.boundary, spots.edges_of(@hidden))
 
 pub fn Layout.new(hidden: Outline, clues: [Clue] = []) -> Layout {
   Layout { hidden, cover: Cover(hidden), clues }

@@ -50,7 +50,7 @@ test "any bitten disc's rim is drawn round its own center" {
   var rng = random.new(1), tried = 0
   while tried < 5000 {
     cover = Cover(any_shape(edit rng, most_pins: 5))
-    near = cover.border[rng.below(cover.border.size)].from
+    near = cover.boundary[rng.below(cover.boundary.size)].from
     center = grid.point_at(near.x + rng.below(2), near.y + rng.below(2)) else continue
     made = Disc.under(cover, center, rng.between(8, 25)) catch _ { continue }
     if made.bite.is_empty() { continue }

@@ -46,7 +46,8 @@ fn model_shows_every_edge(made: Puzzle) -> Bool {
   true
 }
 
-// Many of these are cramped or on the rim, so that an attempt often leaves an edge without a clue.
+// Many of these are cramped or on the border, so that an attempt often leaves an edge without a
+// clue.
 test "a shape only gets a puzzle whose clues show every edge" {
   set_time_limit(120s)
   var rng = random.new(1), given = 0, refused = 0

@@ -162,12 +162,12 @@ test "removing the only clue isn't the same as a scatter that found no room" {
 test "clues can be placed where the scatter finds no room" {
   set_time_limit(120s)
   tab = open_maker()
-  rim = [(0, 0), (16, 0), (16, 16), (0, 16)]
-  enclose(tab, rim)
+  whole_grid = [(0, 0), (16, 0), (16, 16), (0, 16)]
+  enclose(tab, whole_grid)
   expect tab.count(css(".at-border")) == 4
   use_tool(tab, "Disc", [(1, 1), (15, 15)])
   friend = open_tab("/{offered_link(tab)}", browser: "friend")
-  enclose(friend, rim)
+  enclose(friend, whole_grid)
   wait(3s)
   expect friend.is_visible("You found it with 4 corners, which is par.")
   tab.click("Clear")

@@ -29,7 +29,7 @@ pub fn Stripe.under(cover: Cover, line: Segment) -> Stripe {
     missing: steps.filter(step => cover.contains_middle(step)),
   }
 
-  if cover.border.first_where(step => stripe.is_cut_by(step)) is some(cutting) {
+  if cover.boundary.first_where(step => stripe.is_cut_by(step)) is some(cutting) {
     fail if line.separates(cutting) { Misfit.between_dots } else { Misfit.along_edge }
   }
 
@@ -65,7 +65,7 @@ fn spoils(step: Segment, piece: Segment) -> Bool {
 // Whether a shape would cover all the stripe's gaps, and none of its ink. It may cross at any
 // angle.
 pub fn Stripe.is_explained_by(self, cover: Cover) -> Bool {
-  not cover.border.any(step => @is_cut_by(step))
+  not cover.boundary.any(step => @is_cut_by(step))
     and @missing.all(piece => cover.contains_middle(piece))
     and not @inked.any(piece => cover.contains_middle(piece))
 }

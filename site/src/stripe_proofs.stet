@@ -1,5 +1,5 @@
 // Proves that judging a stripe by the middles of its pieces is as good as looking at every spot.
-import ./boundary_proofs { is_border }
+import ./boundary_proofs { is_boundary }
 import ./cover { Cover }
 import ./grid { Segment, is_step }
 import ./inside_proofs { Weights }
@@ -8,26 +8,26 @@ import ./overlap_proofs { is_midway }
 import ./spots { Spot, blend, edges_of, middle_of, spot_at }
 import ./stripe { Stripe }
 
-pub proof fn cut_means_touched(stripe: Stripe, border: [Segment], outline: Outline) {
-  require is_border(border, edges_of(outline))
-  claim border.any(step => stripe.is_cut_by(step))
+pub proof fn cut_means_touched(stripe: Stripe, boundary: [Segment], outline: Outline) {
+  require is_boundary(boundary, edges_of(outline))
+  claim boundary.any(step => stripe.is_cut_by(step))
     == any spot: Spot { stripe.holds(spot) and spot.is_on_any(edges_of(outline)) }
 
-  boundary_proofs.border_is_steps(border, edges_of(outline))
-  if border.first_where(step => stripe.is_cut_by(step)) is some(step) {
+  boundary_proofs.boundary_is_steps(boundary, edges_of(outline))
+  if boundary.first_where(step => stripe.is_cut_by(step)) is some(step) {
     if pieces(stripe)
           .first_where(piece => step.crosses(piece) or step == piece or step.reversed() == piece)
         is some(piece) {
       spot = shared_spot(step, piece)
       holds_means_midway(stripe, spot)
-      boundary_proofs.border_keeps_spots(border, edges_of(outline), spot)
+      boundary_proofs.boundary_keeps_spots(boundary, edges_of(outline), spot)
     }
   } else {
     prove every spot: Spot {
       if stripe.holds(spot) { not spot.is_on_any(edges_of(outline)) }
     } by {
-      uncut_is_untouched(stripe, border, spot)
-      boundary_proofs.border_keeps_spots(border, edges_of(outline), spot)
+      uncut_is_untouched(stripe, boundary, spot)
+      boundary_proofs.boundary_keeps_spots(boundary, edges_of(outline), spot)
     }
   }
 }
@@ -64,14 +64,14 @@ spec fn shared_spot(step: Segment, piece: Segment) -> Spot {
   crossing
 }
 
-proof fn uncut_is_untouched(stripe: Stripe, border: [Segment], spot: Spot) {
+proof fn uncut_is_untouched(stripe: Stripe, boundary: [Segment], spot: Spot) {
   require stripe.holds(spot)
-    and every step in border { is_step(step) and not stripe.is_cut_by(step) }
-  claim not spot.is_on_any(border)
+    and every step in boundary { is_step(step) and not stripe.is_cut_by(step) }
+  claim not spot.is_on_any(boundary)
 
   holds_means_midway(stripe, spot)
   if pieces(stripe).first_where(piece => is_midway(spot, piece)) is some(piece) {
-    if border.first_where(step => spot.is_on(step)) is some(step) {
+    if boundary.first_where(step => spot.is_on(step)) is some(step) {
       overlap_proofs.cross_or_coincide(piece, step, spot)
     }
   }
@@ -86,12 +86,12 @@ pub spec fn suits(outline: Outline, stripe: Stripe, spot: Spot) -> Bool {
 }
 
 pub proof fn explained_means_suited(stripe: Stripe, cover: Cover, outline: Outline) {
-  require outline.band.is_closed and is_border(cover.border, edges_of(outline))
+  require outline.band.is_closed and is_boundary(cover.boundary, edges_of(outline))
   claim stripe.is_explained_by(cover) == every spot: Spot {
     if stripe.holds(spot) { suits(outline, stripe, spot) }
   }
 
-  cut_means_touched(stripe, cover.border, outline)
+  cut_means_touched(stripe, cover.boundary, outline)
   if stripe.is_explained_by(cover) {
     prove every spot: Spot {
       if stripe.holds(spot) { suits(outline, stripe, spot) }
@@ -108,51 +108,53 @@ pub proof fn explained_means_suited(stripe: Stripe, cover: Cover, outline: Outli
 }
 
 proof fn middle_is_a_fair_sample(stripe: Stripe, cover: Cover, outline: Outline, piece: Segment) {
-  require is_border(cover.border, edges_of(outline)) and pieces(stripe).has(piece)
+  require is_boundary(cover.boundary, edges_of(outline)) and pieces(stripe).has(piece)
   claim stripe.holds(middle_of(piece)) and middle_of(piece).is_on(piece)
   claim cover.contains_middle(piece) == middle_of(piece).is_inside(edges_of(outline))
 
   prove is_midway(middle_of(piece), piece)
 
   holds_means_midway(stripe, middle_of(piece))
-  inside_proofs.border_keeps_inside(cover.border, edges_of(outline), middle_of(piece))
+  inside_proofs.boundary_keeps_inside(cover.boundary, edges_of(outline), middle_of(piece))
 }
 
 proof fn explained_suits(stripe: Stripe, cover: Cover, outline: Outline, spot: Spot) {
-  require outline.band.is_closed and is_border(cover.border, edges_of(outline))
+  require outline.band.is_closed and is_boundary(cover.boundary, edges_of(outline))
   require stripe.is_explained_by(cover) and stripe.holds(spot)
   claim suits(outline, stripe, spot)
 
-  boundary_proofs.border_is_steps(cover.border, edges_of(outline))
-  cut_means_touched(stripe, cover.border, outline)
+  boundary_proofs.boundary_is_steps(cover.boundary, edges_of(outline))
+  cut_means_touched(stripe, cover.boundary, outline)
   holds_means_midway(stripe, spot)
-  inside_proofs.border_keeps_inside(cover.border, edges_of(outline), spot)
+  inside_proofs.boundary_keeps_inside(cover.boundary, edges_of(outline), spot)
   prove every piece in pieces(stripe) {
-    if spot.is_on(piece) { spot.is_inside(cover.border) == cover.contains_middle(piece) }
+    if spot.is_on(piece) {
+      spot.is_inside(cover.boundary) == cover.contains_middle(piece)
+    }
   } by {
-    middle_speaks_for_piece(stripe, cover.border, outline, piece, spot)
+    middle_speaks_for_piece(stripe, cover.boundary, outline, piece, spot)
   }
 }
 
-// The way from a spot to its piece's middle stays in that piece, where the border doesn't go.
+// The way from a spot to its piece's middle stays in that piece, where the boundary doesn't go.
 proof fn middle_speaks_for_piece(
   stripe: Stripe,
-  border: [Segment],
+  boundary: [Segment],
   outline: Outline,
   piece: Segment,
   spot: Spot,
 ) {
-  require outline.band.is_closed and is_border(border, edges_of(outline))
-  require every step in border { is_step(step) and not stripe.is_cut_by(step) }
+  require outline.band.is_closed and is_boundary(boundary, edges_of(outline))
+  require every step in boundary { is_step(step) and not stripe.is_cut_by(step) }
   require pieces(stripe).has(piece) and is_midway(spot, piece)
-  claim spot.is_inside(border) == middle_of(piece).is_inside(border)
+  claim spot.is_inside(boundary) == middle_of(piece).is_inside(boundary)
 
-  prove every step in border { not inside_proofs.way_crosses(spot, middle_of(piece), step) } by {
+  prove every step in boundary { not inside_proofs.way_crosses(spot, middle_of(piece), step) } by {
     way_to_middle_misses(step, piece, spot)
     inside_proofs.missing_is_not_crossing(spot, middle_of(piece), step)
   }
 
-  inside_proofs.crossings_decide(border, outline, spot, middle_of(piece))
+  inside_proofs.crossings_decide(boundary, outline, spot, middle_of(piece))
 }
 
 proof fn way_to_middle_misses(step: Segment, piece: Segment, spot: Spot) {

@@ -23,39 +23,39 @@ pub spec fn is_squarely_placed(placed: Placement, shape: Outline) -> Bool {
 }
 
 pub proof fn squarely_placed_is_not_thin(placed: Placement, shape: Outline, cover: Cover) {
-  require shape.band.is_closed and boundary_proofs.is_border(cover.border, edges_of(shape))
+  require shape.band.is_closed and boundary_proofs.is_boundary(cover.boundary, edges_of(shape))
   require fits_alone(placed, cover)
   require is_squarely_placed(placed, shape)
   claim not is_too_thin(placed, shape)
 
   (center, radius) = placed.circle() else return
-  border = cover.border
-  is_backward = border != steps_along(edges_of(shape))
-  boundary_proofs.border_is_steps(border, edges_of(shape))
-  sides_have_ways_in(shape, border, is_backward, radius, center)
+  boundary = cover.boundary
+  is_backward = boundary != steps_along(edges_of(shape))
+  boundary_proofs.boundary_is_steps(boundary, edges_of(shape))
+  sides_have_ways_in(shape, boundary, is_backward, radius, center)
   prove every edge in shape.sides() { not is_shallow(edge, placed) } by {
     entering_is_coming_within(edge, radius, center)
     distance_proofs.reversing_keeps_distance(edge, radius, center)
     if edge.comes_within(radius, center) {
       if placed is :disc(_, _) {
-        only_edges_through_center_enter(shape, border, is_backward, radius, center, edge)
+        only_edges_through_center_enter(shape, boundary, is_backward, radius, center, edge)
         prove spot_at(center).is_on(edge) and spot_at(center).is_within(radius - 2, center)
         prove enters(edge, radius - 2, center)
       } else {
         // That can't be, since a decoy fits only if no step comes this near.
-        prove any step in border { step.comes_within(radius, center) }
+        prove any step in boundary { step.comes_within(radius, center) }
       }
     }
   }
 }
 
-// If a stretch of the border enters a disc, one of its steps does. That step starts outside if the
-// stretch does.
-spec fn has_way_in(stretch: Segment, border: [Segment], radius: Radius, center: Point) -> Bool {
+// If a stretch of the boundary enters a disc, one of its steps does. That step starts outside if
+// the stretch does.
+spec fn has_way_in(stretch: Segment, boundary: [Segment], radius: Radius, center: Point) -> Bool {
   opaque
   stretch.from != stretch.to
     and if stretch.comes_within(radius, center) {
-      any step in border {
+      any step in boundary {
         stretch.has(step.from)
           and stretch.has(step.to)
           and step.comes_within(radius, center)
@@ -64,58 +64,59 @@ spec fn has_way_in(stretch: Segment, border: [Segment], radius: Radius, center: 
     }
 }
 
-// The border runs clockwise, whichever way the outline was drawn.
+// The boundary runs clockwise, whichever way the outline was drawn.
 spec fn turned(edge: Segment, is_backward: Bool) -> Segment {
   if is_backward { edge.reversed() } else { edge }
 }
 
 proof fn sides_have_ways_in(
   shape: Outline,
-  border: [Segment],
+  boundary: [Segment],
   is_backward: Bool,
   radius: Radius,
   center: Point,
 ) {
-  require shape.band.is_closed and boundary_proofs.is_border(border, edges_of(shape))
-  require is_backward == (border != steps_along(edges_of(shape)))
+  require shape.band.is_closed and boundary_proofs.is_boundary(boundary, edges_of(shape))
+  require is_backward == (boundary != steps_along(edges_of(shape)))
   claim every edge in shape.sides() {
-    has_way_in(turned(edge, is_backward), border, radius, center)
+    has_way_in(turned(edge, is_backward), boundary, radius, center)
   }
 
-  boundary_proofs.border_is_steps(border, edges_of(shape))
-  prove every step in border { has_way_in(step, border, radius, center) }
-  prove every step in steps_along(edges_of(shape)) { border.has(turned(step, is_backward)) }
+  boundary_proofs.boundary_is_steps(boundary, edges_of(shape))
+  prove every step in boundary { has_way_in(step, boundary, radius, center) }
+  prove every step in steps_along(edges_of(shape)) { boundary.has(turned(step, is_backward)) }
   prove every whole: Segment {
     every cut: Point {
       if whole.has(cut)
-          and has_way_in(turned(Segment(whole.from, cut), is_backward), border, radius, center)
-          and has_way_in(turned(Segment(cut, whole.to), is_backward), border, radius, center) {
-        has_way_in(turned(whole, is_backward), border, radius, center)
+          and has_way_in(turned(Segment(whole.from, cut), is_backward), boundary, radius, center)
+          and has_way_in(turned(Segment(cut, whole.to), is_backward), boundary, radius, center) {
+        has_way_in(turned(whole, is_backward), boundary, radius, center)
       }
     }
   } by {
-    ways_in_join(turned(whole, is_backward), cut, border, radius, center)
+    ways_in_join(turned(whole, is_backward), cut, boundary, radius, center)
   }
 
   edge_proofs.sides_pass_as_steps_do(
     shape,
-    edge => has_way_in(turned(edge, is_backward), border, radius, center),
+    edge => has_way_in(turned(edge, is_backward), boundary, radius, center),
   )
 }
 
 proof fn ways_in_join(
   whole: Segment,
   cut: Point,
-  border: [Segment],
+  boundary: [Segment],
   radius: Radius,
   center: Point,
 ) {
   spec (first, second) = (Segment(whole.from, cut), Segment(cut, whole.to))
 
   require whole.has(cut)
-  require has_way_in(first, border, radius, center) and has_way_in(second, border, radius, center)
+  require has_way_in(first, boundary, radius, center)
+    and has_way_in(second, boundary, radius, center)
 
-  claim has_way_in(whole, border, radius, center)
+  claim has_way_in(whole, boundary, radius, center)
 
   prove every point: Point {
     if first.has(point) or second.has(point) { whole.has(point) }
@@ -143,7 +144,7 @@ proof fn cutting_keeps_distance(whole: Segment, cut: Point, radius: Radius, cent
 
 proof fn only_edges_through_center_enter(
   shape: Outline,
-  border: [Segment],
+  boundary: [Segment],
   is_backward: Bool,
   radius: Radius,
   center: Point,
@@ -151,11 +152,11 @@ proof fn only_edges_through_center_enter(
 ) {
   require shape.band.is_closed and is_squarely_placed(:disc(center, radius), shape)
   require every side in shape.sides() {
-    has_way_in(turned(side, is_backward), border, radius, center)
+    has_way_in(turned(side, is_backward), boundary, radius, center)
   }
 
-  require every step in border { step.from != step.to }
-  require border.count(step => is_way_in(step, radius, center)) <= 1
+  require every step in boundary { step.from != step.to }
+  require boundary.count(step => is_way_in(step, radius, center)) <= 1
   require shape.sides().has(edge) and edge.comes_within(radius, center)
   claim edge.has(center)
 
@@ -174,12 +175,12 @@ proof fn only_edges_through_center_enter(
   }
 
   through = turned(all[index], is_backward)
-  prove has_way_in(through, border, radius, center)
+  prove has_way_in(through, boundary, radius, center)
   prove through.has(center) and through.from != center
   prove not through.from.is_within(radius, center)
   distance_proofs.near_spot_is_noticed(through, radius, center, spot_at(center))
   distance_proofs.reversing_keeps_distance(edge, radius, center)
-  one_way_in_is_shared(turned(edge, is_backward), through, border, radius, center)
+  one_way_in_is_shared(turned(edge, is_backward), through, boundary, radius, center)
   in_line_is_through(edge, radius, center)
 }
 
@@ -187,17 +188,17 @@ proof fn only_edges_through_center_enter(
 proof fn one_way_in_is_shared(
   a: Segment,
   b: Segment,
-  border: [Segment],
+  boundary: [Segment],
   radius: Radius,
   center: Point,
 ) {
-  require has_way_in(a, border, radius, center) and is_way_in(a, radius, center)
-  require has_way_in(b, border, radius, center) and is_way_in(b, radius, center) and b.has(center)
-  require every step in border { step.from != step.to }
-  require border.count(step => is_way_in(step, radius, center)) <= 1
+  require has_way_in(a, boundary, radius, center) and is_way_in(a, radius, center)
+  require has_way_in(b, boundary, radius, center) and is_way_in(b, radius, center) and b.has(center)
+  require every step in boundary { step.from != step.to }
+  require boundary.count(step => is_way_in(step, radius, center)) <= 1
   claim a.side_of(center) == 0
 
-  ways = border.filter(step => is_way_in(step, radius, center))
+  ways = boundary.filter(step => is_way_in(step, radius, center))
   prove any step in ways { a.has(step.from) and a.has(step.to) }
   prove any step in ways { b.has(step.from) and b.has(step.to) }
   prove ways.size == 1

@@ -39,7 +39,7 @@ fn try_shape(edit rng: Rng, corner_count: Int) -> Outline? {
   if is_readable(shape) { shape } else { none }
 }
 
-// The grid points around a spot, which is given from the middle. The grid's rim is left for discs.
+// The grid points around a spot, which is given from the middle. The border is left for discs.
 fn points_near(reach: F64, angle: F64) -> List<Point> {
   middle = F64(grid.size) / 2.0
   (x, y) = (middle + reach * angle.cos(), middle + reach * angle.sin())

@@ -79,8 +79,8 @@ pub fn score(puzzle: Puzzle, winner: Outline) -> Text {
     else => ", which beats the par of {puzzle.par()}!"
   }
 
-  hidden = Cover(puzzle.hidden).border
-  is_same = Cover(winner).border.all(step => hidden.has(step))
+  hidden = Cover(puzzle.hidden).boundary
+  is_same = Cover(winner).boundary.all(step => hidden.has(step))
   found = if is_same { "it" } else { "a shape of your own that fits," }
   "You found {found} with {corners.size} corners{standing}"
 }
