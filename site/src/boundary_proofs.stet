@@ -1,35 +1,35 @@
-// Clues are judged against an outline's steps, and not its edges. This proves that the steps trace
-// those edges exactly once, so that nothing is lost by it.
+// Clues are judged against an outline's steps, and not its legs. This proves that the steps trace
+// those legs exactly once, so that nothing is lost by it.
 import ./grid { Point, Segment, are_steps_of, is_step }
 import ./no_touching
 import ./outline { Outline }
-import ./spots { Spot, edges_of, spot_at }
+import ./spots { Spot, legs_of, spot_at }
 
-pub spec fn steps_along(edges: [Segment]) -> [Segment] { edges.flat_map(edge => edge.steps()) }
+pub spec fn steps_along(legs: [Segment]) -> [Segment] { legs.flat_map(leg => leg.steps()) }
 
-// The steps along some edges, in either direction.
-pub spec fn is_boundary(boundary: [Segment], edges: [Segment]) -> Bool {
-  boundary == steps_along(edges)
-    or boundary == steps_along(edges).reversed().map(step => step.reversed())
+// The steps along some legs, in either direction.
+pub spec fn is_boundary(boundary: [Segment], legs: [Segment]) -> Bool {
+  boundary == steps_along(legs)
+    or boundary == steps_along(legs).reversed().map(step => step.reversed())
 }
 
-pub proof fn boundary_is_steps(boundary: [Segment], edges: [Segment]) {
-  require is_boundary(boundary, edges)
+pub proof fn boundary_is_steps(boundary: [Segment], legs: [Segment]) {
+  require is_boundary(boundary, legs)
   claim every step in boundary { is_step(step) }
 
-  prove every step in steps_along(edges) { is_step(step.reversed()) }
+  prove every step in steps_along(legs) { is_step(step.reversed()) }
 }
 
-pub proof fn boundary_keeps_spots(boundary: [Segment], edges: [Segment], spot: Spot) {
-  require is_boundary(boundary, edges) and every edge in edges { edge.from != edge.to }
-  claim spot.is_on_any(boundary) == spot.is_on_any(edges)
+pub proof fn boundary_keeps_spots(boundary: [Segment], legs: [Segment], spot: Spot) {
+  require is_boundary(boundary, legs) and every leg in legs { leg.from != leg.to }
+  claim spot.is_on_any(boundary) == spot.is_on_any(legs)
 
-  prove every edge in edges { spot.is_on_any(edge.steps()) == spot.is_on(edge) } by {
-    steps_keep_spots(edge.steps(), edge, spot)
+  prove every leg in legs { spot.is_on_any(leg.steps()) == spot.is_on(leg) } by {
+    steps_keep_spots(leg.steps(), leg, spot)
   }
 
-  prove spot.is_on_any(steps_along(edges)) == spot.is_on_any(edges)
-  prove every step in steps_along(edges) { spot.is_on(step.reversed()) == spot.is_on(step) }
+  prove spot.is_on_any(steps_along(legs)) == spot.is_on_any(legs)
+  prove every step in steps_along(legs) { spot.is_on(step.reversed()) == spot.is_on(step) }
 }
 
 pub proof fn steps_keep_spots(steps: [Segment], whole: Segment, spot: Spot) {
@@ -56,24 +56,24 @@ pub spec fn adds_up(passes: fn(Segment) -> Bool) -> Bool {
 
 pub proof fn boundary_keeps_parity(
   boundary: [Segment],
-  edges: [Segment],
+  legs: [Segment],
   passes: fn(Segment) -> Bool,
 ) {
-  require is_boundary(boundary, edges) and adds_up(passes)
+  require is_boundary(boundary, legs) and adds_up(passes)
   require every step: Segment { passes(step.reversed()) == passes(step) }
-  claim boundary.count(passes) % 2 == edges.count(passes) % 2
+  claim boundary.count(passes) % 2 == legs.count(passes) % 2
 
-  edges_keep_parity(edges, passes)
+  legs_keep_parity(legs, passes)
 }
 
-proof fn edges_keep_parity(edges: [Segment], passes: fn(Segment) -> Bool) {
+proof fn legs_keep_parity(legs: [Segment], passes: fn(Segment) -> Bool) {
   require adds_up(passes)
-  claim steps_along(edges).count(passes) % 2 == edges.count(passes) % 2
+  claim steps_along(legs).count(passes) % 2 == legs.count(passes) % 2
 
-  if edges.last() is some(edge) {
-    edges_keep_parity(edges[..edges.size - 1], passes)
-    steps_keep_parity(edge.steps(), edge, passes)
-    prove steps_along(edges) == steps_along(edges[..edges.size - 1]) + edge.steps()
+  if legs.last() is some(leg) {
+    legs_keep_parity(legs[..legs.size - 1], passes)
+    steps_keep_parity(leg.steps(), leg, passes)
+    prove steps_along(legs) == steps_along(legs[..legs.size - 1]) + leg.steps()
   }
 }
 
@@ -99,26 +99,26 @@ pub spec fn undirected(step: Segment) -> Segment {
 }
 
 pub proof fn boundary_never_repeats(boundary: [Segment], outline: Outline) {
-  require is_boundary(boundary, edges_of(outline))
+  require is_boundary(boundary, legs_of(outline))
   claim boundary.all_distinct(step => undirected(step))
 
-  edges = edges_of(outline)
-  edges_never_repeat(outline, edges.size)
+  legs = legs_of(outline)
+  legs_never_repeat(outline, legs.size)
 }
 
-proof fn edges_never_repeat(outline: Outline, count: Int) {
-  require 0 <= count <= edges_of(outline).size
-  claim steps_along(edges_of(outline)[..count]).all_distinct(step => undirected(step))
+proof fn legs_never_repeat(outline: Outline, count: Int) {
+  require 0 <= count <= legs_of(outline).size
+  claim steps_along(legs_of(outline)[..count]).all_distinct(step => undirected(step))
 
   if count > 0 {
-    (edges, last) = (edges_of(outline), count - 1)
-    edges_never_repeat(outline, last)
-    steps_never_repeat(edges[last].steps(), edges[last])
-    prove every i in 0..last { are_apart(edges[i].steps(), edges[last].steps()) } by {
-      edges_share_no_step(outline, i, last)
+    (legs, last) = (legs_of(outline), count - 1)
+    legs_never_repeat(outline, last)
+    steps_never_repeat(legs[last].steps(), legs[last])
+    prove every i in 0..last { are_apart(legs[i].steps(), legs[last].steps()) } by {
+      legs_share_no_step(outline, i, last)
     }
 
-    prove are_apart(steps_along(edges[..last]), edges[last].steps())
+    prove are_apart(steps_along(legs[..last]), legs[last].steps())
   }
 }
 
@@ -128,11 +128,11 @@ spec fn are_apart(steps: [Segment], others: [Segment]) -> Bool {
   }
 }
 
-proof fn edges_share_no_step(outline: Outline, i: Int, j: Int) {
-  require 0 <= i < j < outline.band.edge_count()
-  claim are_apart(outline.band.edge(i).steps(), outline.band.edge(j).steps())
+proof fn legs_share_no_step(outline: Outline, i: Int, j: Int) {
+  require 0 <= i < j < outline.band.leg_count()
+  claim are_apart(outline.band.leg(i).steps(), outline.band.leg(j).steps())
 
-  (a, b) = (outline.band.edge(i), outline.band.edge(j))
+  (a, b) = (outline.band.leg(i), outline.band.leg(j))
   steps_never_repeat(a.steps(), a)
   steps_never_repeat(b.steps(), b)
   prove every step in a.steps() { not (b.has(step.from) and b.has(step.to)) } by {

@@ -52,7 +52,7 @@ proof fn corner_is_real(outline: Outline, index: Int) {
     before = if index == 0 { last } else { index - 1 }
 
     // A pin where the band doubled back would be in line with its neighbors, but it has none.
-    prove not band.edges_clash(min(before, index), max(before, index))
+    prove not band.legs_clash(min(before, index), max(before, index))
 
     in_line_is_straight(band.pins[before], band.pins[index], band.pins[band.after(index)])
   }

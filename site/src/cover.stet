@@ -11,7 +11,7 @@ pub type Cover { pub readonly boundary: List<Segment> }
 
 pub fn Cover.new(outline: Outline) -> Cover {
   require outline.band.is_closed
-  claim boundary_proofs.is_boundary(result.boundary, spots.edges_of(outline))
+  claim boundary_proofs.is_boundary(result.boundary, spots.legs_of(outline))
 
   steps = outline.steps()
   is_clockwise = steps.sum(step => step.from.x * step.to.y - step.to.x * step.from.y) > 0

@@ -6,7 +6,7 @@ import ./distance_proofs { telltale_spot }
 import ./grid { Point, Segment, is_step }
 import ./inside_proofs { Weights, way_crosses }
 import ./outline { Outline }
-import ./spots { Spot, blend, edges_of, spot_at }
+import ./spots { Spot, blend, legs_of, spot_at }
 
 spec fn runs_along(steps: [Segment], step: Segment) -> Bool {
   steps.has(step) or steps.has(step.reversed())
@@ -54,25 +54,21 @@ proof fn kept_to_at_spot(disc: Disc, steps: [Segment], others: [Segment], spot: 
 }
 
 proof fn boundary_stands_for_outline(boundary: [Segment], outline: Outline) {
-  require is_boundary(boundary, edges_of(outline))
+  require is_boundary(boundary, legs_of(outline))
   claim every step in boundary { is_step(step) }
-  claim every spot: Spot {
-    spot.is_on_any(boundary) == spot.is_on_any(edges_of(outline))
-  }
+  claim every spot: Spot { spot.is_on_any(boundary) == spot.is_on_any(legs_of(outline)) }
 
-  boundary_proofs.boundary_is_steps(boundary, edges_of(outline))
-  prove every spot: Spot {
-    spot.is_on_any(boundary) == spot.is_on_any(edges_of(outline))
-  } by {
-    boundary_proofs.boundary_keeps_spots(boundary, edges_of(outline), spot)
+  boundary_proofs.boundary_is_steps(boundary, legs_of(outline))
+  prove every spot: Spot { spot.is_on_any(boundary) == spot.is_on_any(legs_of(outline)) } by {
+    boundary_proofs.boundary_keeps_spots(boundary, legs_of(outline), spot)
   }
 }
 
 pub proof fn bite_shows_the_edge(disc: Disc, cover: Cover, outline: Outline, spot: Spot) {
-  require is_boundary(cover.boundary, edges_of(outline))
+  require is_boundary(cover.boundary, legs_of(outline))
     and disc.is_explained_by(cover)
     and disc.holds(spot)
-  claim spot.is_on_any(disc.bite) == spot.is_on_any(edges_of(outline))
+  claim spot.is_on_any(disc.bite) == spot.is_on_any(legs_of(outline))
 
   boundary_stands_for_outline(cover.boundary, outline)
   kept_to_at_spot(disc, cover.boundary, disc.bite, spot)
@@ -101,10 +97,10 @@ pub proof fn cut_means_strayed(
   boundary: [Segment],
   outline: Outline,
 ) {
-  require is_boundary(source.boundary, edges_of(hidden)) and disc.is_explained_by(source)
-  require is_boundary(boundary, edges_of(outline))
+  require is_boundary(source.boundary, legs_of(hidden)) and disc.is_explained_by(source)
+  require is_boundary(boundary, legs_of(outline))
   claim boundary.any(step => disc.is_cut_by(step)) == any spot: Spot {
-    disc.holds(spot) and spot.is_on_any(edges_of(outline)) and not spot.is_on_any(edges_of(hidden))
+    disc.holds(spot) and spot.is_on_any(legs_of(outline)) and not spot.is_on_any(legs_of(hidden))
   }
 
   boundary_stands_for_outline(source.boundary, hidden)
@@ -120,8 +116,8 @@ pub proof fn explained_means_alike(
   cover: Cover,
   outline: Outline,
 ) {
-  require hidden.band.is_closed and is_boundary(source.boundary, edges_of(hidden))
-  require outline.band.is_closed and is_boundary(cover.boundary, edges_of(outline))
+  require hidden.band.is_closed and is_boundary(source.boundary, legs_of(hidden))
+  require outline.band.is_closed and is_boundary(cover.boundary, legs_of(outline))
   require disc.is_explained_by(source)
   claim disc.is_explained_by(cover) == every spot: Spot {
     if disc.holds(spot) { spot.place(outline) == spot.place(hidden) }
@@ -163,12 +159,12 @@ proof fn center_speaks_for_disc(
   outline: Outline,
   spot: Spot,
 ) {
-  require hidden.band.is_closed and is_boundary(source.boundary, edges_of(hidden))
-  require outline.band.is_closed and is_boundary(cover.boundary, edges_of(outline))
+  require hidden.band.is_closed and is_boundary(source.boundary, legs_of(hidden))
+  require outline.band.is_closed and is_boundary(cover.boundary, legs_of(outline))
   require keeps_to(disc, cover.boundary, source.boundary)
     and keeps_to(disc, source.boundary, cover.boundary)
   require disc.holds(spot)
-  claim (spot.is_inside(edges_of(outline)) == spot.is_inside(edges_of(hidden)))
+  claim (spot.is_inside(legs_of(outline)) == spot.is_inside(legs_of(hidden)))
     == (cover.contains(disc.center) == source.contains(disc.center))
 
   // Neither boundary repeats a step, so the way to the center crosses each as often as the other.
@@ -178,7 +174,7 @@ proof fn center_speaks_for_disc(
   crossed_no_more_often(disc, cover.boundary, source.boundary, spot)
   inside_proofs.crossings_decide(source.boundary, hidden, spot, spot_at(disc.center))
   inside_proofs.crossings_decide(cover.boundary, outline, spot, spot_at(disc.center))
-  inside_proofs.boundary_keeps_inside(source.boundary, edges_of(hidden), spot)
+  inside_proofs.boundary_keeps_inside(source.boundary, legs_of(hidden), spot)
 }
 
 proof fn crossed_no_more_often(disc: Disc, steps: [Segment], others: [Segment], spot: Spot) {

@@ -15,25 +15,25 @@ pub spec fn joins_up(passes: fn(Segment) -> Bool) -> Bool {
   }
 }
 
-pub proof fn sides_pass_as_steps_do(shape: Outline, passes: fn(Segment) -> Bool) {
+pub proof fn edges_pass_as_steps_do(shape: Outline, passes: fn(Segment) -> Bool) {
   require shape.band.is_closed and joins_up(passes)
-  require every step in boundary_proofs.steps_along(spots.edges_of(shape)) { passes(step) }
-  claim every side in shape.sides() { passes(side) }
+  require every step in boundary_proofs.steps_along(spots.legs_of(shape)) { passes(step) }
+  claim every edge in shape.edges() { passes(edge) }
 
   band = shape.band
-  prove every i in 0..band.pins.size { passes(band.edge(i)) } by {
-    prove not band.edges_clash(i, i)
-    prove spots.edges_of(shape)[i] == band.edge(i)
-    prove not band.edge(i).steps().is_empty()
-    prove every step in band.edge(i).steps() {
-      boundary_proofs.steps_along(spots.edges_of(shape)).has(step)
+  prove every i in 0..band.pins.size { passes(band.leg(i)) } by {
+    prove not band.legs_clash(i, i)
+    prove spots.legs_of(shape)[i] == band.leg(i)
+    prove not band.leg(i).steps().is_empty()
+    prove every step in band.leg(i).steps() {
+      boundary_proofs.steps_along(spots.legs_of(shape)).has(step)
     }
 
-    prove every step in band.edge(i).steps() { passes(step) }
-    steps_join(band.edge(i).steps(), band.edge(i), passes)
+    prove every step in band.leg(i).steps() { passes(step) }
+    steps_join(band.leg(i).steps(), band.leg(i), passes)
   }
 
-  first_sides_pass(shape, band.pins.size, passes)
+  first_edges_pass(shape, band.pins.size, passes)
 }
 
 proof fn steps_join(steps: [Segment], whole: Segment, passes: fn(Segment) -> Bool) {
@@ -52,28 +52,28 @@ spec fn corners_before(band: Band, index: Int) -> Int {
   range_list(0, index).count(earlier => band.is_corner(earlier))
 }
 
-proof fn first_sides_pass(shape: Outline, pin_count: Int, passes: fn(Segment) -> Bool) {
+proof fn first_edges_pass(shape: Outline, pin_count: Int, passes: fn(Segment) -> Bool) {
   require shape.band.is_closed and 0 <= pin_count <= shape.band.pins.size and joins_up(passes)
-  require every i in 0..shape.band.pins.size { passes(shape.band.edge(i)) }
-  claim every k, side in shape.sides() {
-    if k < corners_before(shape.band, pin_count) { passes(side) }
+  require every i in 0..shape.band.pins.size { passes(shape.band.leg(i)) }
+  claim every k, edge in shape.edges() {
+    if k < corners_before(shape.band, pin_count) { passes(edge) }
   }
 
   if pin_count == 0 { return }
   last = pin_count - 1
-  first_sides_pass(shape, last, passes)
+  first_edges_pass(shape, last, passes)
   if shape.band.is_corner(last) { walk_to_next_corner(shape, last, last, passes) }
 }
 
-// The band has run straight from the corner at `start` to the end of the edge at `index`.
+// The band has run straight from the corner at `start` to the end of the leg at `index`.
 proof fn walk_to_next_corner(shape: Outline, start: Int, index: Int, passes: fn(Segment) -> Bool) {
   spec band = shape.band
   spec size = band.pins.size
 
   require band.is_closed and 0 <= start < size and 0 <= index < size and band.is_corner(start)
-  require joins_up(passes) and every i in 0..size { passes(band.edge(i)) }
+  require joins_up(passes) and every i in 0..size { passes(band.leg(i)) }
 
-  spec run = Segment(band.pins[start], band.edge(index).to)
+  spec run = Segment(band.pins[start], band.leg(index).to)
 
   require passes(run) and run.has(band.pins[index])
   require if index >= start {
@@ -83,7 +83,7 @@ proof fn walk_to_next_corner(shape: Outline, start: Int, index: Int, passes: fn(
       and corners_before(band, size) == corners_before(band, start) + 1
   }
 
-  claim shape.sides().get(corners_before(band, start)) is some(side) and passes(side)
+  claim shape.edges().get(corners_before(band, start)) is some(edge) and passes(edge)
 
   decreases if index >= start { size - index + start } else { start - index }
 
@@ -91,14 +91,14 @@ proof fn walk_to_next_corner(shape: Outline, start: Int, index: Int, passes: fn(
   if band.is_corner(next) {
     prove shape.corners().get(corners_before(band, start)) == run.from
     prove shape.corners().get(corners_before(band, next)) == run.to
-    prove shape.sides().get(corners_before(band, start)) == run
+    prove shape.edges().get(corners_before(band, start)) == run
     return
   }
 
-  prove not band.edges_clash(index, index)
-  prove not band.edges_clash(min(index, next), max(index, next))
-  straight_on(run.from, band.pins[index], run.to, band.edge(next).to)
-  prove passes(Segment(run.from, band.edge(next).to))
+  prove not band.legs_clash(index, index)
+  prove not band.legs_clash(min(index, next), max(index, next))
+  straight_on(run.from, band.pins[index], run.to, band.leg(next).to)
+  prove passes(Segment(run.from, band.leg(next).to))
   walk_to_next_corner(shape, start, next, passes)
 }
 

@@ -7,7 +7,7 @@ import ./disc_proofs
 import ./grid { Point, Segment, Tenths }
 import ./outline { Outline }
 import ./puzzle { Ink, Puzzle }
-import ./spots { Spot, edges_of }
+import ./spots { Spot, legs_of }
 import ./stripe { Stripe }
 import ./stripe_proofs
 
@@ -21,7 +21,7 @@ spec fn covers_alike(outline: Outline, hidden: Outline, ink: Ink) -> Bool {
 // Whether the outline passes through the clue anywhere that the hidden shape's edge doesn't.
 spec fn strays(outline: Outline, hidden: Outline, ink: Ink) -> Bool {
   any spot: Spot {
-    ink.holds(spot) and spot.is_on_any(edges_of(outline)) and not spot.is_on_any(edges_of(hidden))
+    ink.holds(spot) and spot.is_on_any(legs_of(outline)) and not spot.is_on_any(legs_of(hidden))
   }
 }
 
@@ -99,7 +99,7 @@ pub proof fn no_cross_comes_early(ink: Ink, begun: Outline, finished: Outline) {
   require begun.band.pins.is_prefix_of(finished.band.pins)
   claim ink.verdict(begun) == :undecided
 
-  prove every i, edge in edges_of(begun) { edge == edges_of(finished)[i] }
+  prove every i, leg in legs_of(begun) { leg == legs_of(finished)[i] }
 
   marks_are_right(ink, finished, begun)
 }

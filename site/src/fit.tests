@@ -173,7 +173,7 @@ test "a clue fits just when the model says that it does" {
       else => :stripe(pair)
     }
 
-    if model_fits(placed, shape.band.edges()) {
+    if model_fits(placed, shape.band.legs()) {
       expect cut(placed, Cover(shape)).placed == placed
       fitting += 1
     } else {

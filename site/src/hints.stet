@@ -9,14 +9,14 @@ type Hint = decoy(Ink) | edge(Segment)
 
 fn hints_for(puzzle: Puzzle) -> List<Hint> {
   decoys = puzzle.clues.filter(clue => clue.is_decoy()).map(clue => Hint.decoy(clue.ink))
-  decoys + puzzle.hidden.sides().map(side => Hint.edge(side))
+  decoys + puzzle.hidden.edges().map(edge => Hint.edge(edge))
 }
 
 pub view Pencilled(puzzle: Puzzle, taken: Int) {
   for index, hint in hints_for(puzzle)[..taken] key index {
     match hint {
       :decoy(ink) => <g class="known-decoy"><Printed ink={ink}/></g>
-      :edge(side) => <path class="known-edge" d={paths.of_segments([side])}/>
+      :edge(edge) => <path class="known-edge" d={paths.of_segments([edge])}/>
     }
   }
 }

@@ -3,7 +3,7 @@
 import ./boundary_proofs { adds_up, is_boundary }
 import ./grid { Point, Segment }
 import ./outline { Outline }
-import ./spots { Spot, blend, edges_of, product_sign, straddle_zero }
+import ./spots { Spot, blend, legs_of, product_sign, straddle_zero }
 
 pub spec data Weights { p: Int, q: Int } where p >= 0 and q >= 0 and p + q > 0
 
@@ -38,14 +38,14 @@ pub proof fn reversing_keeps_crossing(p: Spot, q: Spot, segment: Segment) {
 }
 
 pub proof fn crossings_decide(boundary: [Segment], outline: Outline, p: Spot, q: Spot) {
-  require outline.band.is_closed and is_boundary(boundary, edges_of(outline))
+  require outline.band.is_closed and is_boundary(boundary, legs_of(outline))
   claim (p.is_inside(boundary) == q.is_inside(boundary))
     == (boundary.count(step => way_crosses(p, q, step)) % 2 == 0)
 
   // A closed outline leaves the strip as often as it goes in.
-  edges = edges_of(outline)
-  strip_is_entered_and_left(outline, edges.size, p, q)
-  boundary_proofs.boundary_keeps_parity(boundary, edges, edge => has_one_end_in_strip(p, q, edge))
+  legs = legs_of(outline)
+  strip_is_entered_and_left(outline, legs.size, p, q)
+  boundary_proofs.boundary_keeps_parity(boundary, legs, leg => has_one_end_in_strip(p, q, leg))
 
   parities_add(
     boundary,
@@ -57,10 +57,10 @@ pub proof fn crossings_decide(boundary: [Segment], outline: Outline, p: Spot, q:
 }
 
 proof fn strip_is_entered_and_left(outline: Outline, count: Int, p: Spot, q: Spot) {
-  require 0 < count <= outline.band.edge_count()
-  claim (edges_of(outline)[..count].count(edge => has_one_end_in_strip(p, q, edge)) % 2 == 1)
+  require 0 < count <= outline.band.leg_count()
+  claim (legs_of(outline)[..count].count(leg => has_one_end_in_strip(p, q, leg)) % 2 == 1)
     == (is_in_strip(p, q, outline.band.pins[0])
-      != is_in_strip(p, q, edges_of(outline)[count - 1].to))
+      != is_in_strip(p, q, legs_of(outline)[count - 1].to))
 
   if count > 1 { strip_is_entered_and_left(outline, count - 1, p, q) }
 }
@@ -159,9 +159,9 @@ proof fn signs_agree(
   claim (p_crosses != q_crosses) == (from_is_in != to_is_in)
 }
 
-pub proof fn boundary_keeps_inside(boundary: [Segment], edges: [Segment], spot: Spot) {
-  require is_boundary(boundary, edges)
-  claim spot.is_inside(boundary) == spot.is_inside(edges)
+pub proof fn boundary_keeps_inside(boundary: [Segment], legs: [Segment], spot: Spot) {
+  require is_boundary(boundary, legs)
+  claim spot.is_inside(boundary) == spot.is_inside(legs)
 
   prove every whole: Segment {
     every cut: Point {
@@ -175,7 +175,7 @@ pub proof fn boundary_keeps_inside(boundary: [Segment], edges: [Segment], spot: 
     cutting_keeps_crossing(whole, cut, spot)
   }
 
-  boundary_proofs.boundary_keeps_parity(boundary, edges, edge => spot.ray_crosses(edge))
+  boundary_proofs.boundary_keeps_parity(boundary, legs, leg => spot.ray_crosses(leg))
 }
 
 proof fn cutting_keeps_crossing(whole: Segment, cut: Point, spot: Spot) {

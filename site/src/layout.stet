@@ -14,7 +14,7 @@ pub type Layout {
   pub readonly clues: List<Clue>,
 }
   claim @hidden.band.is_closed
-    and boundary_proofs.is_boundary(@cover.boundary, spots.edges_of(@hidden))
+    and boundary_proofs.is_boundary(@cover.boundary, spots.legs_of(@hidden))
 
 pub fn Layout.new(hidden: Outline, clues: [Clue] = []) -> Layout {
   Layout { hidden, cover: Cover(hidden), clues }
@@ -55,13 +55,13 @@ spec fn has_break(clues: [Clue], point: Point) -> Bool {
 }
 
 pub spec fn every_edge_is_shown(hidden: Outline, clues: [Clue]) -> Bool {
-  every edge in hidden.sides() { is_shown(edge, clues) }
+  every edge in hidden.edges() { is_shown(edge, clues) }
 }
 
 pub spec fn are_the_unshown(edges: [Segment], hidden: Outline, clues: [Clue]) -> Bool {
   opaque
   every edge: Segment {
-    edges.has(edge) == (hidden.sides().has(edge) and not is_shown(edge, clues))
+    edges.has(edge) == (hidden.edges().has(edge) and not is_shown(edge, clues))
   }
 }
 
@@ -86,7 +86,7 @@ pub fn Layout.unshown_edges(self) -> List<Segment> {
     breaks_are_counted(edge, breaks, @clues)
   }
 
-  @hidden.sides().filter(edge => not shows(edge, bites, breaks))
+  @hidden.edges().filter(edge => not shows(edge, bites, breaks))
 }
 
 fn shows(edge: Segment, bites: [Segment], breaks: Set<Point>) -> Bool {

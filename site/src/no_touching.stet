@@ -1,4 +1,4 @@
-// outline.stet proves that a band is accepted just when it passes the tests for clashing edges.
+// outline.stet proves that a band is accepted just when it passes the tests for clashing legs.
 // This file proves that those are the right tests: they fail just when someone who walks along the
 // band stands on the same spot twice, even between grid points. None of this is compiled into the
 // page.
@@ -12,19 +12,19 @@ spec fn same_spot(a: Segment, s: Int, b: Segment, t: Int, n: Int) -> Bool {
     and (n - s) * a.from.y + s * a.to.y == (n - t) * b.from.y + t * b.to.y
 }
 
-// An edge's last spot is left out, since that's the first spot of the next edge. The end of an open
-// band has no next edge, so it's kept.
-spec fn is_place(band: Band, edge: Int, part: Int, whole: Int) -> Bool {
-  is_open_end = not band.is_closed and edge == band.edge_count() - 1 and 0 < part == whole
-  0 <= edge < band.edge_count() and (0 <= part < whole or is_open_end)
+// A leg's last spot is left out, since that's the first spot of the next leg. The end of an open
+// band has no next leg, so it's kept.
+spec fn is_place(band: Band, leg: Int, part: Int, whole: Int) -> Bool {
+  is_open_end = not band.is_closed and leg == band.leg_count() - 1 and 0 < part == whole
+  0 <= leg < band.leg_count() and (0 <= part < whole or is_open_end)
 }
 
-// Whether the walker is on the same spot s/n of the way along edge i, and later t/n along edge j.
+// Whether the walker is on the same spot s/n of the way along leg i, and later t/n along leg j.
 spec fn comes_back(band: Band, i: Int, s: Int, j: Int, t: Int, n: Int) -> Bool {
   is_place(band, i, s, n)
     and is_place(band, j, t, n)
     and (i < j or (i == j and s < t))
-    and same_spot(band.edge(i), s, band.edge(j), t, n)
+    and same_spot(band.leg(i), s, band.leg(j), t, n)
 }
 
 spec data TwoPlaces { i: Int, s: Int, j: Int, t: Int, n: Int }
@@ -44,9 +44,9 @@ pub proof fn is_accepted_unless_it_touches(band: Band) {
       never_touches_itself(accepted, two.i, two.s, two.j, two.t, two.n)
     }
   } else if band.pins.size >= 3 or not band.is_closed {
-    prove every j in 0..band.edge_count() {
+    prove every j in 0..band.leg_count() {
       every i in 0..=j {
-        if band.edges_clash(i, j) { touches_itself(band) }
+        if band.legs_clash(i, j) { touches_itself(band) }
       }
     } by {
       clashing_is_touching(band, i, j)
@@ -58,13 +58,13 @@ pub proof fn never_touches_itself(outline: Outline, i: Int, s: Int, j: Int, t: I
   claim not comes_back(outline.band, i, s, j, t, n)
 
   if comes_back(outline.band, i, s, j, t, n) {
-    (a, b) = (outline.band.edge(i), outline.band.edge(j))
+    (a, b) = (outline.band.leg(i), outline.band.leg(j))
 
-    // Two places on one edge are different spots, since its pins are on different dots.
+    // Two places on one leg are different spots, since its pins are on different dots.
     if i != j {
-      // The far end of an open band is the start of its last edge, walked backward.
-      (edge, part) = if t < n { (b, t) } else { (b.reversed(), 0) }
-      sharing_is_meeting(a, s, edge, part, n)
+      // The far end of an open band is the start of its last leg, walked backward.
+      (leg, part) = if t < n { (b, t) } else { (b.reversed(), 0) }
+      sharing_is_meeting(a, s, leg, part, n)
       if a.to == b.from { sharing_is_doubling_back(a, s, b, t, n) }
       if b.to == a.from and t < n { sharing_is_doubling_back(b, t, a, s, n) }
     }
@@ -72,13 +72,13 @@ pub proof fn never_touches_itself(outline: Outline, i: Int, s: Int, j: Int, t: I
 }
 
 pub proof fn only_neighbors_share_a_point(outline: Outline, i: Int, j: Int, point: Point) {
-  require 0 <= i < j < outline.band.edge_count()
-  require outline.band.edge(i).has(point) and outline.band.edge(j).has(point)
+  require 0 <= i < j < outline.band.leg_count()
+  require outline.band.leg(i).has(point) and outline.band.leg(j).has(point)
   claim point == outline.band.pins[if j == i + 1 { j } else { 0 }]
 
   if point != outline.band.pins[if j == i + 1 { j } else { 0 }] {
-    (s, m) = way_to(outline.band.edge(i), point)
-    (t, n) = way_to(outline.band.edge(j), point)
+    (s, m) = way_to(outline.band.leg(i), point)
+    (t, n) = way_to(outline.band.leg(j), point)
     sharing_is_touching(outline.band, i, s * n, j, t * m, m * n)
     is_accepted_unless_it_touches(outline.band)
   }
@@ -146,13 +146,13 @@ proof fn one_is_shorter(p: Int, p_times: Int, q: Int, q_times: Int) {
   claim if p_times <= q_times { is_between(q, 0, p) } else { is_between(p, 0, q) }
 }
 
-// The rest goes the other way, and finds the spot that two clashing edges share.
+// The rest goes the other way, and finds the spot that two clashing legs share.
 proof fn clashing_is_touching(band: Band, i: Int, j: Int) {
   require band.pins.size >= 3 or not band.is_closed
-  require 0 <= i <= j < band.edge_count() and band.edges_clash(i, j)
+  require 0 <= i <= j < band.leg_count() and band.legs_clash(i, j)
   claim touches_itself(band)
 
-  (a, b) = (band.edge(i), band.edge(j))
+  (a, b) = (band.leg(i), band.leg(j))
   if i == j {
     coming_back_is_touching(band, TwoPlaces { i, s: 0, j, t: 1, n: 2 })
   } else if band.after(i) != j and a.has(b.from) {
@@ -183,21 +183,21 @@ spec fn ways_to_crossing(a: Segment, b: Segment) -> (Int, Int, Int) {
   if n > 0 { (s, t, n) } else { (-s, -t, -n) }
 }
 
-// Here a place may be the end of an edge. The pin between two neighbors doesn't count as shared.
+// Here a place may be the end of a leg. The pin between two neighbors doesn't count as shared.
 proof fn sharing_is_touching(band: Band, i: Int, s: Int, j: Int, t: Int, n: Int) {
-  require 0 <= i < j < band.edge_count() and 0 <= s <= n and 0 <= t <= n and n > 0
-  require same_spot(band.edge(i), s, band.edge(j), t, n)
+  require 0 <= i < j < band.leg_count() and 0 <= s <= n and 0 <= t <= n and n > 0
+  require same_spot(band.leg(i), s, band.leg(j), t, n)
   require not (band.after(i) == j and s == n and t == 0)
   require not (band.after(j) == i and t == n and s == 0)
   claim touches_itself(band)
 
-  (edge, part) = if s == n { (i + 1, 0) } else { (i, s) }
+  (leg, part) = if s == n { (i + 1, 0) } else { (i, s) }
   if is_place(band, j, t, n) {
-    coming_back_is_touching(band, TwoPlaces { i: edge, s: part, j, t, n })
+    coming_back_is_touching(band, TwoPlaces { i: leg, s: part, j, t, n })
   } else if band.after(j) == 0 {
-    coming_back_is_touching(band, TwoPlaces { i: 0, s: 0, j: edge, t: part, n })
+    coming_back_is_touching(band, TwoPlaces { i: 0, s: 0, j: leg, t: part, n })
   } else {
-    coming_back_is_touching(band, TwoPlaces { i: edge, s: part, j: j + 1, t: 0, n })
+    coming_back_is_touching(band, TwoPlaces { i: leg, s: part, j: j + 1, t: 0, n })
   }
 }
 

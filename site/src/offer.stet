@@ -61,7 +61,7 @@ pub fn offer_for(work: Draft, given: Names) -> Offer {
   // With no clues at all, the edge that leaves a corner isn't shown.
   prove if chosen.placements.is_empty()
       and band.is_closed
-      and work.outline.sides().first() is some(edge) {
+      and work.outline.edges().first() is some(edge) {
     not layout.is_shown(edge, inspection.clues_of(chosen.placements, Cover(chosen.shape)))
       and not is_fit_to_send(chosen.shape, chosen.placements)
   }

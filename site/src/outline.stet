@@ -6,7 +6,8 @@ import ./spots
 // Pins with a band stretched from each to the next. Nothing has checked it, so it may be tangled.
 pub data Band { pins: List<Point> = [], is_closed: Bool = false }
 
-pub fn Band.edge_count(self) -> Int {
+// A leg goes from one pin to the next, so an edge with a spare pin on it has two.
+pub fn Band.leg_count(self) -> Int {
   if @is_closed { @pins.size } else { max(@pins.size - 1, 0) }
 }
 
@@ -15,40 +16,40 @@ pub fn Band.after(self, index: Int) -> Int {
   if index + 1 == @pins.size { 0 } else { index + 1 }
 }
 
-pub fn Band.edge(self, index: Int) -> Segment { Segment(@pins[index], @pins[@after(index)]) }
+pub fn Band.leg(self, index: Int) -> Segment { Segment(@pins[index], @pins[@after(index)]) }
 
-pub fn Band.edges(self) -> List<Segment> { List.filled_by(@edge_count(), i => @edge(i)) }
+pub fn Band.legs(self) -> List<Segment> { List.filled_by(@leg_count(), i => @leg(i)) }
 
-// Whether an edge runs back along the one that led to it.
+// Whether a leg runs back along the one that led to it.
 pub fn doubles_back(first: Segment, second: Segment) -> Bool {
   first.has(second.to) or second.has(first.from)
 }
 
-// Neighboring edges may share the pin between them. No others may share anything. An edge clashes
+// Neighboring legs may share the pin between them. No others may share anything. A leg clashes
 // with itself if both of its pins are on one dot.
-pub fn Band.edges_clash(self, earlier: Int, later: Int) -> Bool {
-  if earlier == later { return @edge(later).from == @edge(later).to }
-  if @after(earlier) == later { return doubles_back(@edge(earlier), @edge(later)) }
-  if @after(later) == earlier { return doubles_back(@edge(later), @edge(earlier)) }
-  @edge(earlier).meets(@edge(later))
+pub fn Band.legs_clash(self, earlier: Int, later: Int) -> Bool {
+  if earlier == later { return @leg(later).from == @leg(later).to }
+  if @after(earlier) == later { return doubles_back(@leg(earlier), @leg(later)) }
+  if @after(later) == earlier { return doubles_back(@leg(later), @leg(earlier)) }
+  @leg(earlier).meets(@leg(later))
 }
 
 pub spec fn is_untangled(band: Band) -> Bool {
-  every later in 0..band.edge_count() {
-    every earlier in 0..=later { not band.edges_clash(earlier, later) }
+  every later in 0..band.leg_count() {
+    every earlier in 0..=later { not band.legs_clash(earlier, later) }
   }
 }
 
-// Returns two edges that touch or cross, if there are any.
+// Returns two legs that touch or cross, if there are any.
 pub fn Band.find_tangle(self) -> (Segment, Segment)? {
   claim (result is none) == is_untangled(self)
   claim never panics
 
-  for later in 0..@edge_count() {
+  for later in 0..@leg_count() {
     for earlier in 0..later + 1 {
-      invariant every i in 0..earlier { not @edges_clash(i, later) }
+      invariant every i in 0..earlier { not @legs_clash(i, later) }
 
-      if @edges_clash(earlier, later) { return (@edge(earlier), @edge(later)) }
+      if @legs_clash(earlier, later) { return (@leg(earlier), @leg(later)) }
     }
   }
 
@@ -77,7 +78,7 @@ pub fn Outline.around(pins: [Point]) -> Outline? { Outline.of(Band { pins, is_cl
 pub fn Band.is_corner(self, index: Int) -> Bool {
   last = @pins.size - 1
   if not @is_closed and (index == 0 or index == last) { return true }
-  @edge(if index == 0 { last } else { index - 1 }).side_of(@pins[@after(index)]) != 0
+  @leg(if index == 0 { last } else { index - 1 }).side_of(@pins[@after(index)]) != 0
 }
 
 pub fn Outline.corners(self) -> List<Point> {
@@ -97,18 +98,18 @@ pub fn Outline.corners(self) -> List<Point> {
 }
 
 pub fn Outline.steps(self) -> List<Segment> {
-  claim result == boundary_proofs.steps_along(spots.edges_of(self))
+  claim result == boundary_proofs.steps_along(spots.legs_of(self))
 
-  @band.edges().flat_map(edge => edge.steps())
+  @band.legs().flat_map(leg => leg.steps())
 }
 
-// The edges from corner to corner, which pass through any other pins.
-pub fn Outline.sides(self) -> List<Segment> {
+// An edge goes from corner to corner, through any other pins.
+pub fn Outline.edges(self) -> List<Segment> {
   spec corners = @corners()
   claim if @band.is_closed { result.size == corners.size }
-  claim every i, side in result {
-    side.from == corners[i] and side.to == corners[if i + 1 < corners.size { i + 1 } else { 0 }]
+  claim every i, edge in result {
+    edge.from == corners[i] and edge.to == corners[if i + 1 < corners.size { i + 1 } else { 0 }]
   }
 
-  Band { ..@band, pins: @corners() }.edges()
+  Band { ..@band, pins: @corners() }.legs()
 }

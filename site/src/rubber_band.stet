@@ -34,32 +34,32 @@ pub view RubberBand(editor: Editor, is_aiming: Bool) {
   </g>
 }
 
-// The edge that a press would add to an open band.
+// The leg that a press would add to an open band.
 view Reach(band: Band, to: Point) {
   last = band.pins.last() else return
 
   if stretch.grip_at(band, to) is not (:end | :first) { return }
 
-  edge = Band { pins: [last, to] }
+  leg = Band { pins: [last, to] }
 
-  <SightLines band={edge} through={to}/>
+  <SightLines band={leg} through={to}/>
   <path
     class="reach"
     class.blocked={stretch.pulled(band, :end, to).find_tangle() is not none}
-    d={paths.of_band(edge)}
+    d={paths.of_band(leg)}
   />
 }
 
-// Carries the edges at a point on across the paper, to line them up with distant clues.
+// Carries the legs at a point on across the paper, to line them up with distant clues.
 view SightLines(band: Band, through: Point) {
-  for index, edge in band.edges() key index {
-    if edge.from == through or edge.to == through {
+  for index, leg in band.legs() key index {
+    if leg.from == through or leg.to == through {
       <line
         class="sight-line"
-        x1={edge.from.x - grid.size * edge.dx()}
-        y1={edge.from.y - grid.size * edge.dy()}
-        x2={edge.to.x + grid.size * edge.dx()}
-        y2={edge.to.y + grid.size * edge.dy()}
+        x1={leg.from.x - grid.size * leg.dx()}
+        y1={leg.from.y - grid.size * leg.dy()}
+        x2={leg.to.x + grid.size * leg.dx()}
+        y2={leg.to.y + grid.size * leg.dy()}
       />
     }
   }

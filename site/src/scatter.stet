@@ -94,7 +94,7 @@ fn slice_edges(edit layout: Layout, edit rng: Rng) {
   claim stays_well_laid(old layout, layout)
 
   corners = layout.hidden.corners()
-  for edge in layout.hidden.sides() {
+  for edge in layout.hidden.edges() {
     steps = edge.steps()
     (center, radius) = (steps[steps.size / 2].from, rng.between(12, 15))
     proof boundary_proofs.steps_never_repeat(steps, edge)

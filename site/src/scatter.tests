@@ -17,7 +17,7 @@ fn is_between(point: Point, a: Point, b: Point) -> Bool {
   distance(a, point) + distance(point, b) < distance(a, b) + 1e-9
 }
 
-// Looks at the finished puzzle, and shares nothing with Layout, or with the page's list of sides.
+// Looks at the finished puzzle, and shares nothing with Layout, or with the page's list of edges.
 fn model_shows_every_edge(made: Puzzle) -> Bool {
   var bites = List<Segment>(), breaks = Set<Point>()
   for clue in made.clues.filter(clue => not clue.is_decoy()) {

@@ -23,8 +23,8 @@ pub fn is_sharp_at(band: Band, index: Int) -> Bool {
   require 0 <= index < band.pins.size
   claim result == is_under_ten_degrees(band, index)
 
-  back = band.edge(if index == 0 { band.pins.size - 1 } else { index - 1 }).reversed()
-  onward = band.edge(index)
+  back = band.leg(if index == 0 { band.pins.size - 1 } else { index - 1 }).reversed()
+  onward = band.leg(index)
   is_slight(back.dx() * onward.dx() + back.dy() * onward.dy(), back.side_of(onward.to).abs())
 }
 

@@ -62,23 +62,23 @@ pub spec fn Spot.ray_crosses(self, segment: Segment) -> Bool {
 }
 
 // The even-odd rule.
-pub spec fn Spot.is_inside(self, edges: [Segment]) -> Bool {
-  edges.count(edge => @ray_crosses(edge)) % 2 == 1
+pub spec fn Spot.is_inside(self, legs: [Segment]) -> Bool {
+  legs.count(leg => @ray_crosses(leg)) % 2 == 1
 }
 
 pub type Place = outside | on_edge | inside
 
 // Where a spot lies, for a closed outline.
 pub spec fn Spot.place(self, outline: Outline) -> Place {
-  if @is_on_any(edges_of(outline)) { return :on_edge }
-  if @is_inside(edges_of(outline)) { :inside } else { :outside }
+  if @is_on_any(legs_of(outline)) { return :on_edge }
+  if @is_inside(legs_of(outline)) { :inside } else { :outside }
 }
 
-pub spec fn edges_of(outline: Outline) -> [Segment] {
-  claim result.size == outline.band.edge_count()
-  claim every i, edge in result { edge == outline.band.edge(i) }
+pub spec fn legs_of(outline: Outline) -> [Segment] {
+  claim result.size == outline.band.leg_count()
+  claim every i, leg in result { leg == outline.band.leg(i) }
 
-  range_list(0, outline.band.edge_count()).map(index => outline.band.edge(index))
+  range_list(0, outline.band.leg_count()).map(index => outline.band.leg(index))
 }
 
 // How far along a segment one of its points is, as a part and a whole.

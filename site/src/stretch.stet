@@ -2,14 +2,14 @@
 import ./grid { Point }
 import ./outline { Band }
 
-// What the player has hold of. `start` and `end` draw the band out to a new pin, and `edge` pulls a
-// new pin from the middle of an edge. `first` and `last` are the end pins of a band that can close.
-pub type Grip = start(Point) | end | first | last | pin(index: Int) | edge(index: Int)
+// What the player has hold of. `start` and `end` draw the band out to a new pin, and `leg` pulls a
+// new pin from the middle of a leg. `first` and `last` are the end pins of a band that can close.
+pub type Grip = start(Point) | end | first | last | pin(index: Int) | leg(index: Int)
 
 pub fn grip_at(band: Band, point: Point) -> Grip {
   if band.pins.is_empty() { return :start(point) }
   index = band.pins.find(point) else {
-    return if band.is_closed { :edge(edge_to_pull(band, point)) } else { :end }
+    return if band.is_closed { :leg(leg_to_pull(band, point)) } else { :end }
   }
 
   is_last = not band.is_closed and index == band.pins.size - 1
@@ -20,14 +20,14 @@ pub fn grip_at(band: Band, point: Point) -> Grip {
 
 pub fn can_close(band: Band) -> Bool { not band.is_closed and band.pins.size >= 3 }
 
-// The nearest edge. Beyond a corner two are equally near, and the one that faces the point is
+// The nearest leg. Beyond a corner two are equally near, and the one that faces the point is
 // taken.
-fn edge_to_pull(band: Band, point: Point) -> Int {
-  edges = band.edges()
-  List.filled_by(edges.size, index => index).min_by(index => {
-    edge = edges[index]
-    (edge.distance_to(point), -F64(edge.side_of(point).pow(2)) / F64(edge.length_squared()))
-  }) else panic("a closed band has edges")
+fn leg_to_pull(band: Band, point: Point) -> Int {
+  legs = band.legs()
+  List.filled_by(legs.size, index => index).min_by(index => {
+    leg = legs[index]
+    (leg.distance_to(point), -F64(leg.side_of(point).pow(2)) / F64(leg.length_squared()))
+  }) else panic("a closed band has legs")
 }
 
 fn can_hold(band: Band, grip: Grip) -> Bool {
@@ -35,7 +35,7 @@ fn can_hold(band: Band, grip: Grip) -> Bool {
     :start(_) | :end => true
     :first | :last => can_close(band)
     :pin(index) => 0 <= index < band.pins.size
-    :edge(index) => 0 <= index < band.edge_count()
+    :leg(index) => 0 <= index < band.leg_count()
   }
 }
 
@@ -49,7 +49,7 @@ pub fn pulled(band: Band, grip: Grip, to: Point) -> Band {
     :last if to == band.pins[band.pins.size - 2] => without_pin(band, band.pins.size - 1)
     :end | :first | :last => extended(band, to)
     :pin(index) => with_pin_moved(band, index, to)
-    :edge(index) => with_edge_bent(band, index, to)
+    :leg(index) => with_leg_bent(band, index, to)
   }
 }
 
@@ -62,8 +62,7 @@ fn extended(band: Band, to: Point) -> Band {
 // A pin that's dropped on its neighbor merges with it.
 fn with_pin_moved(take band: Band, index: Int, to: Point) -> Band {
   pin = band.pins[index]
-  if band.edges()
-      .any(edge => (edge.from, edge.to) == (pin, to) or (edge.from, edge.to) == (to, pin)) {
+  if band.legs().any(leg => (leg.from, leg.to) == (pin, to) or (leg.from, leg.to) == (to, pin)) {
     return without_pin(band, index)
   }
 
@@ -71,10 +70,10 @@ fn with_pin_moved(take band: Band, index: Int, to: Point) -> Band {
   band
 }
 
-// So does a new one, which leaves the edge as it was.
-fn with_edge_bent(take band: Band, index: Int, to: Point) -> Band {
-  edge = band.edge(index)
-  if to != edge.from and to != edge.to { band.pins.insert(index + 1, to) }
+// So does a new one, which leaves the leg as it was.
+fn with_leg_bent(take band: Band, index: Int, to: Point) -> Band {
+  leg = band.leg(index)
+  if to != leg.from and to != leg.to { band.pins.insert(index + 1, to) }
   band
 }
 
@@ -91,7 +90,7 @@ pub proof fn dragging_a_pin(band: Band, index: Int, to: Point) {
   spec (before, after) = (band.pins[..index], band.pins[index + 1..])
   spec dragged = pulled(band, grip_at(band, band.pins[index]), to)
 
-  // It moves to a free dot, except that the last pin of an open band draws the next edge.
+  // It moves to a free dot, except that the last pin of an open band draws the next leg.
   claim if not band.pins.has(to) {
     dragged.is_closed == band.is_closed
       and dragged.pins

@@ -5,29 +5,29 @@ import ./grid { Segment, is_step }
 import ./inside_proofs { Weights }
 import ./outline { Outline }
 import ./overlap_proofs { is_midway }
-import ./spots { Spot, blend, edges_of, middle_of, spot_at }
+import ./spots { Spot, blend, legs_of, middle_of, spot_at }
 import ./stripe { Stripe }
 
 pub proof fn cut_means_touched(stripe: Stripe, boundary: [Segment], outline: Outline) {
-  require is_boundary(boundary, edges_of(outline))
+  require is_boundary(boundary, legs_of(outline))
   claim boundary.any(step => stripe.is_cut_by(step))
-    == any spot: Spot { stripe.holds(spot) and spot.is_on_any(edges_of(outline)) }
+    == any spot: Spot { stripe.holds(spot) and spot.is_on_any(legs_of(outline)) }
 
-  boundary_proofs.boundary_is_steps(boundary, edges_of(outline))
+  boundary_proofs.boundary_is_steps(boundary, legs_of(outline))
   if boundary.first_where(step => stripe.is_cut_by(step)) is some(step) {
     if pieces(stripe)
           .first_where(piece => step.crosses(piece) or step == piece or step.reversed() == piece)
         is some(piece) {
       spot = shared_spot(step, piece)
       holds_means_midway(stripe, spot)
-      boundary_proofs.boundary_keeps_spots(boundary, edges_of(outline), spot)
+      boundary_proofs.boundary_keeps_spots(boundary, legs_of(outline), spot)
     }
   } else {
     prove every spot: Spot {
-      if stripe.holds(spot) { not spot.is_on_any(edges_of(outline)) }
+      if stripe.holds(spot) { not spot.is_on_any(legs_of(outline)) }
     } by {
       uncut_is_untouched(stripe, boundary, spot)
-      boundary_proofs.boundary_keeps_spots(boundary, edges_of(outline), spot)
+      boundary_proofs.boundary_keeps_spots(boundary, legs_of(outline), spot)
     }
   }
 }
@@ -86,7 +86,7 @@ pub spec fn suits(outline: Outline, stripe: Stripe, spot: Spot) -> Bool {
 }
 
 pub proof fn explained_means_suited(stripe: Stripe, cover: Cover, outline: Outline) {
-  require outline.band.is_closed and is_boundary(cover.boundary, edges_of(outline))
+  require outline.band.is_closed and is_boundary(cover.boundary, legs_of(outline))
   claim stripe.is_explained_by(cover) == every spot: Spot {
     if stripe.holds(spot) { suits(outline, stripe, spot) }
   }
@@ -108,25 +108,25 @@ pub proof fn explained_means_suited(stripe: Stripe, cover: Cover, outline: Outli
 }
 
 proof fn middle_is_a_fair_sample(stripe: Stripe, cover: Cover, outline: Outline, piece: Segment) {
-  require is_boundary(cover.boundary, edges_of(outline)) and pieces(stripe).has(piece)
+  require is_boundary(cover.boundary, legs_of(outline)) and pieces(stripe).has(piece)
   claim stripe.holds(middle_of(piece)) and middle_of(piece).is_on(piece)
-  claim cover.contains_middle(piece) == middle_of(piece).is_inside(edges_of(outline))
+  claim cover.contains_middle(piece) == middle_of(piece).is_inside(legs_of(outline))
 
   prove is_midway(middle_of(piece), piece)
 
   holds_means_midway(stripe, middle_of(piece))
-  inside_proofs.boundary_keeps_inside(cover.boundary, edges_of(outline), middle_of(piece))
+  inside_proofs.boundary_keeps_inside(cover.boundary, legs_of(outline), middle_of(piece))
 }
 
 proof fn explained_suits(stripe: Stripe, cover: Cover, outline: Outline, spot: Spot) {
-  require outline.band.is_closed and is_boundary(cover.boundary, edges_of(outline))
+  require outline.band.is_closed and is_boundary(cover.boundary, legs_of(outline))
   require stripe.is_explained_by(cover) and stripe.holds(spot)
   claim suits(outline, stripe, spot)
 
-  boundary_proofs.boundary_is_steps(cover.boundary, edges_of(outline))
+  boundary_proofs.boundary_is_steps(cover.boundary, legs_of(outline))
   cut_means_touched(stripe, cover.boundary, outline)
   holds_means_midway(stripe, spot)
-  inside_proofs.boundary_keeps_inside(cover.boundary, edges_of(outline), spot)
+  inside_proofs.boundary_keeps_inside(cover.boundary, legs_of(outline), spot)
   prove every piece in pieces(stripe) {
     if spot.is_on(piece) {
       spot.is_inside(cover.boundary) == cover.contains_middle(piece)
@@ -144,7 +144,7 @@ proof fn middle_speaks_for_piece(
   piece: Segment,
   spot: Spot,
 ) {
-  require outline.band.is_closed and is_boundary(boundary, edges_of(outline))
+  require outline.band.is_closed and is_boundary(boundary, legs_of(outline))
   require every step in boundary { is_step(step) and not stripe.is_cut_by(step) }
   require pieces(stripe).has(piece) and is_midway(spot, piece)
   claim spot.is_inside(boundary) == middle_of(piece).is_inside(boundary)

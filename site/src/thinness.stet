@@ -14,7 +14,7 @@ pub fn thin_discs(shape: Outline, placements: [Placement]) -> List<Placement> {
     result.has(placed) == (placements.has(placed) and is_too_thin(placed, shape))
   }
 
-  edges = shape.sides()
+  edges = shape.edges()
   placements.filter(placed => edges.any(edge => barely_enters(edge, placed)))
 }
 
@@ -29,7 +29,7 @@ fn barely_enters(edge: Segment, placed: Placement) -> Bool {
 // Whether an edge enters a disc or a decoy, but gets no more than two tenths inside its rim.
 pub spec fn is_too_thin(placed: Placement, shape: Outline) -> Bool {
   opaque
-  any edge in shape.sides() { is_shallow(edge, placed) }
+  any edge in shape.edges() { is_shallow(edge, placed) }
 }
 
 pub spec fn is_shallow(edge: Segment, placed: Placement) -> Bool {

@@ -10,30 +10,30 @@ import ./fit_rules { fits_alone }
 import ./grid { Point, Segment, Tenths }
 import ./outline { Outline }
 import ./placement { Placement, Radius }
-import ./spots { edges_of, spot_at }
+import ./spots { legs_of, spot_at }
 import ./thinness { enters, entering_is_coming_within, is_shallow, is_too_thin }
 
 // A real disc is centered on an edge, and holds no corner but one at its center.
 pub spec fn is_squarely_placed(placed: Placement, shape: Outline) -> Bool {
   if placed is :disc(center, radius) {
-    (any edge in shape.sides() { edge.has(center) }) and every corner in shape.corners() {
+    (any edge in shape.edges() { edge.has(center) }) and every corner in shape.corners() {
       corner == center or not corner.is_within(radius, center)
     }
   }
 }
 
 pub proof fn squarely_placed_is_not_thin(placed: Placement, shape: Outline, cover: Cover) {
-  require shape.band.is_closed and boundary_proofs.is_boundary(cover.boundary, edges_of(shape))
+  require shape.band.is_closed and boundary_proofs.is_boundary(cover.boundary, legs_of(shape))
   require fits_alone(placed, cover)
   require is_squarely_placed(placed, shape)
   claim not is_too_thin(placed, shape)
 
   (center, radius) = placed.circle() else return
   boundary = cover.boundary
-  is_backward = boundary != steps_along(edges_of(shape))
-  boundary_proofs.boundary_is_steps(boundary, edges_of(shape))
-  sides_have_ways_in(shape, boundary, is_backward, radius, center)
-  prove every edge in shape.sides() { not is_shallow(edge, placed) } by {
+  is_backward = boundary != steps_along(legs_of(shape))
+  boundary_proofs.boundary_is_steps(boundary, legs_of(shape))
+  edges_have_ways_in(shape, boundary, is_backward, radius, center)
+  prove every edge in shape.edges() { not is_shallow(edge, placed) } by {
     entering_is_coming_within(edge, radius, center)
     distance_proofs.reversing_keeps_distance(edge, radius, center)
     if edge.comes_within(radius, center) {
@@ -69,22 +69,22 @@ spec fn turned(edge: Segment, is_backward: Bool) -> Segment {
   if is_backward { edge.reversed() } else { edge }
 }
 
-proof fn sides_have_ways_in(
+proof fn edges_have_ways_in(
   shape: Outline,
   boundary: [Segment],
   is_backward: Bool,
   radius: Radius,
   center: Point,
 ) {
-  require shape.band.is_closed and boundary_proofs.is_boundary(boundary, edges_of(shape))
-  require is_backward == (boundary != steps_along(edges_of(shape)))
-  claim every edge in shape.sides() {
+  require shape.band.is_closed and boundary_proofs.is_boundary(boundary, legs_of(shape))
+  require is_backward == (boundary != steps_along(legs_of(shape)))
+  claim every edge in shape.edges() {
     has_way_in(turned(edge, is_backward), boundary, radius, center)
   }
 
-  boundary_proofs.boundary_is_steps(boundary, edges_of(shape))
+  boundary_proofs.boundary_is_steps(boundary, legs_of(shape))
   prove every step in boundary { has_way_in(step, boundary, radius, center) }
-  prove every step in steps_along(edges_of(shape)) { boundary.has(turned(step, is_backward)) }
+  prove every step in steps_along(legs_of(shape)) { boundary.has(turned(step, is_backward)) }
   prove every whole: Segment {
     every cut: Point {
       if whole.has(cut)
@@ -97,7 +97,7 @@ proof fn sides_have_ways_in(
     ways_in_join(turned(whole, is_backward), cut, boundary, radius, center)
   }
 
-  edge_proofs.sides_pass_as_steps_do(
+  edge_proofs.edges_pass_as_steps_do(
     shape,
     edge => has_way_in(turned(edge, is_backward), boundary, radius, center),
   )
@@ -151,21 +151,21 @@ proof fn only_edges_through_center_enter(
   edge: Segment,
 ) {
   require shape.band.is_closed and is_squarely_placed(:disc(center, radius), shape)
-  require every side in shape.sides() {
-    has_way_in(turned(side, is_backward), boundary, radius, center)
+  require every other in shape.edges() {
+    has_way_in(turned(other, is_backward), boundary, radius, center)
   }
 
   require every step in boundary { step.from != step.to }
   require boundary.count(step => is_way_in(step, radius, center)) <= 1
-  require shape.sides().has(edge) and edge.comes_within(radius, center)
+  require shape.edges().has(edge) and edge.comes_within(radius, center)
   claim edge.has(center)
 
   if edge.from == center or edge.to == center { return }
   prove not edge.from.is_within(radius, center) and not edge.to.is_within(radius, center)
 
   // Some edge comes in from outside and gets to the center.
-  all = shape.sides()
-  found = all.find_where(side => side.has(center)) else return
+  all = shape.edges()
+  found = all.find_where(other => other.has(center)) else return
   index = if turned(all[found], is_backward).from != center {
     found
   } else if is_backward {

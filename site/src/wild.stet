@@ -56,13 +56,13 @@ fn has_plain_slope(edge: Segment) -> Bool {
 // Every corner has to look like one, and keep its distance from the edges that aren't its own.
 fn is_readable(shape: Outline) -> Bool {
   band = shape.band
-  for index, edge in band.edges() {
-    next = band.edge(band.after(index))
-    if not has_plain_slope(edge) or not grid.is_clear_turn(edge.from, edge.to, next.to) {
+  for index, leg in band.legs() {
+    next = band.leg(band.after(index))
+    if not has_plain_slope(leg) or not grid.is_clear_turn(leg.from, leg.to, next.to) {
       return false
     }
 
-    if band.pins.any(pin => not edge.has(pin) and edge.comes_within(28, pin)) { return false }
+    if band.pins.any(pin => not leg.has(pin) and leg.comes_within(28, pin)) { return false }
   }
 
   true
