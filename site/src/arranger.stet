@@ -40,8 +40,9 @@ pub type Arranger {
   cover: Cover,
 }
 
+// Where the scatter finds no room, the author starts from no clues.
 pub fn Arranger.new(tool: Tool, work: Draft) -> Arranger {
-  Arranger { tool, placements: work.placements(), cover: Cover(work.outline) }
+  Arranger { tool, placements: work.placements() else [], cover: Cover(work.outline) }
 }
 
 pub fn Arranger.press(edit self, at: Point) {

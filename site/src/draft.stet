@@ -16,35 +16,19 @@ pub data Draft {
   edited: List<Placement>? = none,
 }
 
-// The clues that the author sees, and can edit.
-pub fn Draft.placements(self) -> List<Placement> {
+// The clues that the author sees, and can edit. It's none if the scatter finds no room.
+pub fn Draft.placements(self) -> List<Placement>? {
   // Whatever is scattered passes inspection.
-  claim if @edited is none
-      and is_good_shape(@outline)
-      and scatter.around(@outline, @seed) is not none {
-    is_fit_to_send(@outline, result)
+  claim if @edited is none and is_good_shape(@outline) and result is some(scattered) {
+    is_fit_to_send(@outline, scattered)
   }
 
-  listed = in_order(@edited else @scattered())
-  prove if @edited is none
-      and is_good_shape(@outline)
-      and scatter.around(@outline, @seed) is not none {
-    is_fit_to_send(@outline, listed)
-  } by {
-    if @edited is none
-        and is_good_shape(@outline)
-        and scatter.around(@outline, @seed) is some(made) {
-      scatter_proofs.well_laid_is_fit_to_send(@outline, made.clues, listed)
-    }
-  }
-
-  listed
-}
-
-fn Draft.scattered(self) -> List<Placement> {
+  if @edited is some(placements) { return in_order(placements) }
   if inspection.flaw_in_shape(@outline) is not none { return [] }
-  made = scatter.around(@outline, @seed) else return []
-  made.clues.map(clue => clue.placed)
+  made = try scatter.around(@outline, @seed)
+  listed = in_order(made.clues.map(clue => clue.placed))
+  proof scatter_proofs.well_laid_is_fit_to_send(@outline, made.clues, listed)
+  listed
 }
 
 pub fn Draft.scattered_again(self) -> Draft { Draft { outline: @outline, seed: @seed + 1 } }

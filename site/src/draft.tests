@@ -1,7 +1,7 @@
 import random
 import ./helpers { closed, decoy_at, disc_at, line, square, stripe_at }
 
-test "editing starts from the scattered clues, or from none if there are none" {
+test "a good shape's clues are scattered if there's room, and any other shape has no clues" {
   expect Draft { outline: closed(square) }.placements() == [
     disc_at(4, 4, radius: 18),
     disc_at(8, 4, radius: 14),
@@ -11,9 +11,9 @@ test "editing starts from the scattered clues, or from none if there are none" {
     decoy_at(2, 8, line(4, 4, 4, 12)),
     decoy_at(7, 14, line(4, 12, 12, 12), radius: 16),
   ]
-  expect Draft { outline: closed([(0, 0), (16, 0), (16, 16), (0, 16)]) }.placements().is_empty()
-  expect Draft { outline: closed([(2, 8), (14, 8), (14, 10)]) }.placements().is_empty()
-  expect Draft {}.placements().is_empty()
+  expect Draft { outline: closed([(0, 0), (16, 0), (16, 16), (0, 16)]) }.placements() is none
+  expect Draft { outline: closed([(2, 8), (14, 8), (14, 10)]) }.placements() is some([])
+  expect Draft {}.placements() is some([])
 }
 
 fn drawn_backward(placed: Placement) -> Placement {

@@ -6,6 +6,7 @@ import ./handles
 import ./helpers { closed, points, square }
 import ./names { Names }
 import ./offer { offer_for }
+import ./placement { Placement }
 
 fn drag(edit editor: Editor, from: (Int, Int), to: (Int, Int)) {
   editor.point_to(Point(from.0, from.1))
@@ -134,8 +135,10 @@ test "in any order of steps, each change can be undone" (steps: List<Step>) {
   }
 }
 
+fn shown_in(editor: Editor) -> List<Placement> { editor.draft.placements() else [] }
+
 fn act_as_author(edit editor: Editor, edit rng: Rng) {
-  dots = editor.draft.outline.band.pins + editor.draft.placements().flat_map(handles.dots_of)
+  dots = editor.draft.outline.band.pins + shown_in(editor).flat_map(handles.dots_of)
   anywhere = Point(2 * rng.between(1, 7), 2 * rng.between(1, 7))
   editor.point_to(
     if dots.is_empty() or rng.chance(0.5) { anywhere } else { dots[rng.below(dots.size)] }
@@ -166,7 +169,7 @@ test "whatever an author does, Undo takes it back, and any link opens the plate 
     for _ in 0..80 {
       before = copy editor
       act_as_author(edit editor, edit rng)
-      shown = editor.draft.placements()
+      shown = shown_in(editor)
       if editor.clues is some(clues) {
         expect clues.placements == shown
         if clues.selected is some(placed) { expect shown.has(placed) }

@@ -20,8 +20,6 @@ pub type Flaw =
   | too_sharp(corners: List<Point>)
   | misplaced(clues: List<Misplaced>)
   | too_thin(discs: List<Placement>)
-  // This takes the place of `unshown` when the scatter finds no room.
-  | at_border(corners: List<Point>)
   | unshown(edges: List<Segment>)
 
 pub fn flaw_in_shape(shape: Outline) -> Flaw? {
@@ -136,12 +134,6 @@ pub spec fn is_first_flaw(flaw: Flaw, shape: Outline, placements: [Placement]) -
       and every placed: Placement {
         discs.has(placed) == (placements.has(placed) and is_too_thin(placed, shape))
       }
-    :at_border(corners) => is_good_shape(shape)
-      and placements.is_empty()
-      and not corners.is_empty()
-      and every point: Point {
-        corners.has(point) == (shape.corners().has(point) and is_on_border(point))
-      }
     :unshown(edges) => is_good_shape(shape)
       and all_fit(placements, Cover(shape))
       and none_too_thin(placements, shape)
@@ -149,8 +141,6 @@ pub spec fn is_first_flaw(flaw: Flaw, shape: Outline, placements: [Placement]) -
       and are_the_unshown(edges, shape, clues_of(placements, Cover(shape)))
   }
 }
-
-pub spec fn is_on_border(point: Point) -> Bool { not (0 < point.x < 16 and 0 < point.y < 16) }
 
 // Of the first `count` clues, whether just those that don't fit are listed.
 spec fn are_the_misplaced(

@@ -12,7 +12,7 @@ import ./names { Names }
 import ./offer { Offer, offer_for }
 import ./progress
 import ./puzzle { Puzzle }
-import ./sketch { FlawMarks, Sketch }
+import ./sketch { RedMarks, Sketch }
 import ./wording
 
 // This keeps the steps to undo while the tab is on another screen.
@@ -28,11 +28,7 @@ pub view Maker() {
 
   live work = @editor.draft
   live offer = offer_for(@work, Names(progress.title(), progress.phantom()))
-  live placements = if @offer is :link(plate) {
-    plate.puzzle.clues.map(clue => clue.placed)
-  } else {
-    @work.placements()
-  }
+  live placements = @offer.placements()
 
   task keep_steps {
     on_exit(() => @last_editor = @editor)
@@ -51,14 +47,14 @@ pub view Maker() {
     <Board editor={edit @editor}>
       <Dots/>
       <Sketch placements={@placements} shape={@work.outline}/>
-      if @offer is :flawed(flaw) { <FlawMarks flaw={flaw}/> }
+      <RedMarks offer={@offer}/>
       if @editor.clues is some(clues) { <ClueAids clues={clues} cursor={@editor.cursor}/> }
     </Board>
     <section aria-label="Your plate">
-      <Status editor={@editor} text={status(@offer, @work)}/>
+      <Status editor={@editor} text={status(@offer, @work.outline.band.pins.size)}/>
       <ClueTools editor={edit @editor}/>
       <Tools editor={edit @editor}/>
-      if @offer is not :flawed(:still_open | :too_sharp(_)) {
+      if @offer is not :flawed(:still_open | :too_sharp(_), _) {
         <button on.click={@editor.scatter_again()}>
           <Icon name={icons.shuffle}/>"Scatter again"
         </button>
@@ -133,23 +129,23 @@ view NameField(id: Literal, label: Str, text: Str, on.keep: Text) {
   </label>
 }
 
-fn status(offer: Offer, work: Draft) -> Text {
+fn status(offer: Offer, pin_count: Int) -> Text {
   match offer {
-    :flawed(:still_open) => wording.next_step(work.outline.band.pins.size)
-    :flawed(:too_sharp([_])) => "The marked corner is too sharp to see. Widen it."
-    :flawed(:too_sharp(_)) => "The marked corners are too sharp to see. Widen them."
-    :flawed(:misplaced([clue])) => "The marked clue no longer fits: {clue.misfit.reason}"
-    :flawed(:misplaced(_)) => "The marked clues no longer fit. Mend or remove them."
-    :flawed(:too_thin([_])) => "The marked disc’s bite or ink is too thin to see."
-    :flawed(:too_thin(_)) => "Each marked disc’s bite or ink is too thin to see."
-    :flawed(:at_border(_)) =>
+    :no_room(:at_border(_)) =>
       "There’s no room for clues at the border. Pull the marked corners in, or place clues by hand."
-    :flawed(:unshown(_)) if work.edited is none =>
+    :no_room(:cramped(_)) =>
       "Some edge has no room for a clue. Spread the corners, or place clues by hand."
-    :flawed(:unshown([_])) =>
-      "No clue shows the marked edge. Give it a bite, or two breaks in stripes."
-    :flawed(:unshown(_)) =>
-      "No clue shows the marked edges. Give each a bite, or two breaks in stripes."
+    :flawed(flaw, _) => match flaw {
+      :still_open => wording.next_step(pin_count)
+      :too_sharp([_]) => "The marked corner is too sharp to see. Widen it."
+      :too_sharp(_) => "The marked corners are too sharp to see. Widen them."
+      :misplaced([clue]) => "The marked clue no longer fits: {clue.misfit.reason}"
+      :misplaced(_) => "The marked clues no longer fit. Mend or remove them."
+      :too_thin([_]) => "The marked disc’s bite or ink is too thin to see."
+      :too_thin(_) => "Each marked disc’s bite or ink is too thin to see."
+      :unshown([_]) => "No clue shows the marked edge. Give it a bite, or two breaks in stripes."
+      :unshown(_) => "No clue shows the marked edges. Give each a bite, or two breaks in stripes."
+    }
     :link(plate) => summary(plate.puzzle)
   }
 }

@@ -8,7 +8,7 @@ fn scatter_offer(shape: Outline) -> Offer { offer_for(Draft { outline: shape }, 
 test "the grid's nearest angles to 10 degrees fall on either side of the limit" {
   // 9.992
   expect scatter_offer(closed([(0, 0), (16, 13), (13, 15)]))
-    == :flawed(:too_sharp(points([(0, 0)])))
+    == :flawed(:too_sharp(points([(0, 0)])), [])
   expect scatter_offer(closed([(2, 2), (12, 9), (11, 11)])) is :link(_)  // 10.008
 }
 
@@ -30,11 +30,11 @@ test "a shape is turned down for just the corners that measure under 10 degrees"
     }
 
     if sharp.is_empty() {
-      expect scatter_offer(shape) is :flawed(:unshown(_) | :at_border(_)) | :link(_)
+      expect scatter_offer(shape) is :no_room(_) | :link(_)
       expect plate_from(Draft { outline: shape }) == challenge.find(challenge.gift_id(shape, 1))
       other_shapes += 1
     } else {
-      expect scatter_offer(shape) == :flawed(:too_sharp(sharp))
+      expect scatter_offer(shape) == :flawed(:too_sharp(sharp), [])
       sharp_shapes += 1
     }
   }

@@ -4,6 +4,7 @@ import ./figure { Printed }
 import ./fit
 import ./grid { Point, Segment }
 import ./inspection { Flaw }
+import ./offer { Offer }
 import ./outline { Outline }
 import ./paths
 import ./placement { Placement, Radius }
@@ -43,7 +44,23 @@ fn ink_of(placed: Placement, covered: Cover?) -> Ink? {
 // The whole of a disc's rim, or of a stripe's line.
 pub view Trace(placed: Placement, ...path) {<path d={paths.of_placement(placed)} .../>}
 
-pub view FlawMarks(flaw: Flaw) {
+// Marks whatever stands in the way of a link.
+pub view RedMarks(offer: Offer) {
+  match offer {
+    :no_room(:at_border(corners)) => for index, corner in corners key index {
+      <CornerMark
+        corner={corner}
+        class="at-border"
+        aria-label="The corner at {wording.place(corner)} is on the border"
+      />
+    }
+    :no_room(:cramped(edges)) => <EdgeMarks edges={edges}/>
+    :flawed(flaw, _) => <FlawMarks flaw={flaw}/>
+    :link(_) => {}
+  }
+}
+
+view FlawMarks(flaw: Flaw) {
   match flaw {
     :still_open => {}
     :too_sharp(corners) => for index, corner in corners key index {
@@ -69,24 +86,21 @@ pub view FlawMarks(flaw: Flaw) {
         aria-label="{wording.name(disc)} has a bite or ink that’s too thin to see"
       />
     }
-    :at_border(corners) => for index, corner in corners key index {
-      <CornerMark
-        corner={corner}
-        class="at-border"
-        aria-label="The corner at {wording.place(corner)} is on the border"
-      />
-    }
-    :unshown(edges) => for index, edge in edges key index {
-      <path
-        class="unshown"
-        d={paths.of_segments([edge])}
-        role="img"
-        aria-label="No clue shows the edge {wording.span(edge)}"
-      />
-    }
+    :unshown(edges) => <EdgeMarks edges={edges}/>
   }
 }
 
 view CornerMark(corner: Point, ...circle) {
   <circle cx={corner.x} cy={corner.y} r="0.65" role="img" .../>
+}
+
+view EdgeMarks(edges: [Segment]) {
+  for index, edge in edges key index {
+    <path
+      class="unshown"
+      d={paths.of_segments([edge])}
+      role="img"
+      aria-label="No clue shows the edge {wording.span(edge)}"
+    />
+  }
 }
