@@ -11,12 +11,11 @@ import ./placement { Placement, Radius, in_order }
 
 const first_radius: Radius = 15
 
-// What a press on the plate does.
-pub table Tool | label: Str {
-  select       | "Select"
-  disc         | "Disc"
-  stripe       | "Stripe"
-  decoy        | "Decoy"
+pub table ClueTool | label: Str {
+  select           | "Select"
+  disc             | "Disc"
+  stripe           | "Stripe"
+  decoy            | "Decoy"
 }
 
 // A new clue has the dots that have been picked for it so far.
@@ -31,7 +30,7 @@ pub data Attempt {
 }
 
 pub type Arranger {
-  pub readonly tool: Tool,
+  pub readonly tool: ClueTool,
   pub readonly placements: List<Placement>,
   pub readonly gesture: Gesture? = none,
   pub readonly selected: Placement? = none,
@@ -41,7 +40,7 @@ pub type Arranger {
 }
 
 // Where the scatter finds no room, the author starts from no clues.
-pub fn Arranger.new(tool: Tool, work: Draft) -> Arranger {
+pub fn Arranger.new(tool: ClueTool, work: Draft) -> Arranger {
   Arranger { tool, placements: work.placements() else [], cover: Cover(work.outline) }
 }
 
@@ -114,7 +113,7 @@ fn Arranger.shaped(self, at: Point) -> Placement? {
   }
 }
 
-fn new_clue(tool: Tool, dots: [Point]) -> Placement? {
+fn new_clue(tool: ClueTool, dots: [Point]) -> Placement? {
   match (tool, dots) {
     (:disc, [center]) => :disc(center, first_radius)
     (:stripe, [from, to]) => :stripe(Segment(from, to))

@@ -67,7 +67,7 @@ pub view Board(
       class.erased={is_erased}
       viewBox={figure.view_box}
       role="application"
-      aria-label="The plate. The arrow keys move over its grid, and Enter {if @editor.clues is none { "pins a corner" } else { "picks a dot" }}."
+      aria-label="The plate. The arrow keys move over its grid, and Enter {if @editor.mode is :stretching(_) { "pins a corner" } else { "picks a dot" }}."
       tabindex="0"
       on.pointerdown={press(event)}
       on.pointermove={move(event)}

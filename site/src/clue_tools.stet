@@ -1,6 +1,6 @@
 // The controls for arranging clues, and the aids that they draw on the plate.
 import icons { Icon }
-import ./arranger { Arranger, Tool }
+import ./arranger { Arranger, ClueTool }
 import ./editor { Editor }
 import ./grid { Point, Segment }
 import ./paths
@@ -11,20 +11,20 @@ import ./wording
 pub view ClueTools(edit editor: Editor) {
   <div class="clue-tools">
     <div class="segmented" role="group" aria-label="What to edit">
-      <button aria-pressed={@editor.clues is none} on.click={@editor.choose(none)}>
+      <button aria-pressed={@editor.mode.tool() == :outline} on.click={@editor.choose(:outline)}>
         "Outline"
       </button>
-      for tool in Tool.all {
+      for tool in ClueTool.all {
         <button
-          aria-pressed={@editor.clues?.tool == tool}
+          aria-pressed={@editor.mode.tool() == :clues(tool)}
           disabled={not @editor.draft.outline.band.is_closed}
-          on.click={@editor.choose(tool)}
+          on.click={@editor.choose(:clues(tool))}
         >
           {tool.label}
         </button>
       }
     </div>
-    if @editor.clues is some(clues) {
+    if @editor.mode is :arranging(clues) {
       <p id="advice" class="muted" aria-live="polite">{advice(clues)}</p>
       <div class="clue-buttons">
         if clues.selected_radius() is some(radius) {
@@ -84,7 +84,7 @@ fn advice(clues: Arranger) -> Text {
   next_step(clues.tool, if clues.gesture is some(:adding(dots)) { dots.size } else { 0 })
 }
 
-table next_step(tool: Tool, dots_picked: Int) -> Str {
+table next_step(tool: ClueTool, dots_picked: Int) -> Str {
   :select | _ => "Pick a clue, or drag it."
   :disc   | _ => "Pick a dot for a new disc’s center."
   :stripe | 0 => "Pick a dot for one end of a new stripe."

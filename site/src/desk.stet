@@ -2,8 +2,7 @@
 import browser
 import icons { Icon }
 import widgets/shortcuts { Command }
-import ./arranger { Tool }
-import ./editor { Editor }
+import ./editor { Editor, Tool }
 import ./progress
 import ./wording
 
@@ -13,7 +12,7 @@ pub type Shortcut =
   | remove
   | backspace
   | cancel
-  | choose(Tool?)
+  | choose(Tool)
   | grow(tenths: Int)
   | resize_all
 
@@ -27,11 +26,11 @@ pub const commands: List<Command<Shortcut>> = [
 
 // These are only for the maker.
 pub const clue_commands: List<Command<Shortcut>> = [
-  Command { id: :choose(none), label: "Stretch the outline", keys: "1" },
-  Command { id: :choose(:select), label: "Select clues", keys: "2" },
-  Command { id: :choose(:disc), label: "Add discs", keys: "3" },
-  Command { id: :choose(:stripe), label: "Add stripes", keys: "4" },
-  Command { id: :choose(:decoy), label: "Add decoys", keys: "5" },
+  Command { id: :choose(:outline), label: "Stretch the outline", keys: "1" },
+  Command { id: :choose(:clues(:select)), label: "Select clues", keys: "2" },
+  Command { id: :choose(:clues(:disc)), label: "Add discs", keys: "3" },
+  Command { id: :choose(:clues(:stripe)), label: "Add stripes", keys: "4" },
+  Command { id: :choose(:clues(:decoy)), label: "Add decoys", keys: "5" },
   Command { id: :grow(1), label: "Make the selected disc larger", keys: "plus" },
   Command { id: :grow(-1), label: "Make the selected disc smaller", keys: "-" },
   Command { id: :resize_all, label: "Make all the discs this size", keys: "s" },
@@ -112,10 +111,9 @@ pub view Tools(edit editor: Editor) {
       <Icon name={icons.redo_2}/>"Redo"
     </button>
     <button disabled={not @editor.has_selection()} on.click={@editor.remove_selected()}>
-      if @editor.clues is none {
-        <Icon name={icons.pin_off}/>"Unpin"
-      } else {
-        <Icon name={icons.circle_off}/>"Remove"
+      match @editor.mode {
+        :stretching(_) => { <Icon name={icons.pin_off}/>"Unpin" }
+        :arranging(_) => { <Icon name={icons.circle_off}/>"Remove" }
       }
     </button>
     <button disabled={not @editor.can_clear()} on.click={@editor.clear()}>

@@ -6,6 +6,7 @@ import ./handles
 import ./helpers { closed, points, square }
 import ./names { Names }
 import ./offer { offer_for }
+import ./outline { Outline }
 import ./placement { Placement }
 
 fn drag(edit editor: Editor, from: (Int, Int), to: (Int, Int)) {
@@ -84,7 +85,9 @@ test "taking out a pin is refused if the shortcut would cross" {
   var editor = Editor(Draft { outline: closed(notched) })
   drag(edit editor, (8, 0), (8, 0))
   editor.remove_selected()
-  expect editor.draft.outline == closed(notched) and editor.refused is not none
+  expect editor.draft.outline == closed(notched)
+    and editor.mode is :stretching(pins)
+    and pins.refused is not none
 }
 
 test "a triangle that loses a pin falls open" {
@@ -126,7 +129,10 @@ test "in any order of steps, each change can be undone" (steps: List<Step>) {
     before = editor.draft.outline
     take_step(edit editor, step)
     expect (editor.preview().pins.size - editor.draft.outline.band.pins.size).abs() <= 2
-    if editor.selected is some(pin) { expect editor.draft.outline.band.pins.has(pin) }
+    if editor.mode is :stretching(pins) and pins.selected is some(pin) {
+      expect editor.draft.outline.band.pins.has(pin)
+    }
+
     if step != :undo and editor.draft.outline != before {
       var undone = copy editor
       undone.undo()
@@ -144,7 +150,8 @@ fn act_as_author(edit editor: Editor, edit rng: Rng) {
     if dots.is_empty() or rng.chance(0.5) { anywhere } else { dots[rng.below(dots.size)] }
   )
   match rng.below(42) {
-    0..=3 => editor.choose(Tool.all.get(rng.below(5)))
+    0..=3 =>
+      editor.choose(ClueTool.all.get(rng.below(5)).map(tool => Tool.clues(tool)) else :outline)
     4..=6 => editor.grow(rng.between(-7, 7))
     7 => editor.remove_selected()
     8 => editor.undo()
@@ -165,12 +172,12 @@ test "whatever an author does, Undo takes it back, and any link opens the plate 
   var rng = random.new(1), links = Set<Text>()
   for _ in 0..150 {
     var editor = Editor(Draft { outline: closed(square), seed: rng.below(1000) })
-    editor.choose(:select)
+    editor.choose(:clues(:select))
     for _ in 0..80 {
       before = copy editor
       act_as_author(edit editor, edit rng)
       shown = shown_in(editor)
-      if editor.clues is some(clues) {
+      if editor.mode is :arranging(clues) {
         expect clues.placements == shown
         if clues.selected is some(placed) { expect shown.has(placed) }
         if clues.refused is not none { expect editor.draft == before.draft }

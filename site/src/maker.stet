@@ -48,7 +48,7 @@ pub view Maker() {
       <Dots/>
       <Sketch placements={@placements} shape={@work.outline}/>
       <RedMarks offer={@offer}/>
-      if @editor.clues is some(clues) { <ClueAids clues={clues} cursor={@editor.cursor}/> }
+      if @editor.mode is :arranging(clues) { <ClueAids clues={clues} cursor={@editor.cursor}/> }
     </Board>
     <section aria-label="Your plate">
       <Status editor={@editor} text={status(@offer, @work.outline.band.pins.size)}/>

@@ -7,7 +7,7 @@ import ./stretch
 
 pub view RubberBand(editor: Editor, is_aiming: Bool) {
   live band = editor.preview()
-  live is_held = editor.grip is not none
+  live is_held = editor.mode is :stretching(pins) and pins.grip is not none
 
   <g class="rubber-band erasable">
     if @is_held {
@@ -17,11 +17,13 @@ pub view RubberBand(editor: Editor, is_aiming: Bool) {
     }
     <path class="band" d={paths.of_band(@band)}/>
     <Tangle band={@band}/>
-    if editor.refused is some(refused) { <g class="refused"><Tangle band={refused}/></g> }
+    if editor.mode is :stretching(pins) and pins.refused is some(refused) {
+      <g class="refused"><Tangle band={refused}/></g>
+    }
     for index, pin in @band.pins key index {
       <circle
         class="pin"
-        class.selected={editor.selected == pin}
+        class.selected={editor.mode is :stretching(pins) and pins.selected == pin}
         class.closes={index == 0 and stretch.can_close(@band)}
         cx={pin.x}
         cy={pin.y}

@@ -1,31 +1,39 @@
 // The sentences that tell a player where they stand.
-import ./arranger { Attempt }
+import ./arranger { Arranger, Attempt }
 import ./cover { Cover }
 import ./editor { Editor }
 import ./grid { Point, Segment }
 import ./outline { Outline }
 import ./placement { Placement }
 import ./puzzle { Ink, Judgment, Puzzle }
+import ./stretcher { Stretcher }
 
 // Says why the move that's being held, or was just made, isn't allowed.
 pub fn refusal(editor: Editor) -> Text? {
-  if editor.clues is some(clues) {
-    if clues.preview(editor.cursor) is some(held) { return "Not there: {try reason(held)}" }
-    tried = try clues.refused
-    if tried.is_one_of_many and tried.placed.circle() is some((center, _)) {
-      return "Refused for the disc at {place(center)}: {try reason(tried)}"
-    }
-
-    return "Refused: {try reason(tried)}"
+  match editor.mode {
+    :stretching(pins) => outline_refusal(pins, editor.cursor)
+    :arranging(clues) => clue_refusal(clues, editor.cursor)
   }
+}
 
-  if editor.preview().find_tangle() is not none {
+fn outline_refusal(pins: Stretcher, cursor: Point) -> Text? {
+  if pins.preview(cursor).find_tangle() is not none {
     return "Not there: the outline would touch or cross itself."
   }
 
-  refused = try editor.refused
+  refused = try pins.refused
   if refused.pins.size < 3 { return "Refused: an outline needs at least three corners." }
   "Refused: an outline can’t touch or cross itself."
+}
+
+fn clue_refusal(clues: Arranger, cursor: Point) -> Text? {
+  if clues.preview(cursor) is some(held) { return "Not there: {try reason(held)}" }
+  tried = try clues.refused
+  if tried.is_one_of_many and tried.placed.circle() is some((center, _)) {
+    return "Refused for the disc at {place(center)}: {try reason(tried)}"
+  }
+
+  "Refused: {try reason(tried)}"
 }
 
 fn reason(tried: Attempt) -> Text? {
