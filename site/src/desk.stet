@@ -3,7 +3,7 @@ import browser
 import icons { Icon }
 import widgets/shortcuts { Command }
 import ./editor { Editor, Tool }
-import ./progress
+import ./progress { Slot }
 import ./wording
 
 pub type Shortcut =
@@ -16,7 +16,8 @@ pub type Shortcut =
   | grow(tenths: Int)
   | resize_all
 
-pub const commands: List<Command<Shortcut>> = [
+// These work on any board.
+pub const outline_commands: List<Command<Shortcut>> = [
   Command { id: :undo, label: "Undo", keys: "mod+z" },
   Command { id: :redo, label: "Redo", keys: "mod+shift+z" },
   Command { id: :remove, label: "Remove the selected pin or clue", keys: "delete" },
@@ -36,15 +37,22 @@ pub const clue_commands: List<Command<Shortcut>> = [
   Command { id: :resize_all, label: "Make all the discs this size", keys: "s" },
 ]
 
-pub view Desk(edit editor: Editor, draft_id: Str, is_locked: Bool = false, children: view()) {
+// It saves the editor's draft in `slot`, and hears just the shortcuts in `commands`.
+pub view Desk(
+  edit editor: Editor,
+  slot: Slot,
+  commands: [Command<Shortcut>],
+  is_locked: Bool = false,
+  children: view(),
+) {
   var listener = shortcuts.Listener()
 
-  live draft = progress.draft_of(draft_id)
+  live draft = progress.draft_in(slot)
 
   task keep_draft {
     restart on @editor.draft
 
-    progress.keep_draft(draft_id, @editor.draft)
+    progress.keep_draft(slot, @editor.draft)
   }
 
   // Another tab may change the draft, and the next change here has to build on that.
@@ -59,8 +67,7 @@ pub view Desk(edit editor: Editor, draft_id: Str, is_locked: Bool = false, child
 
   fn press_key(event: KeyboardEvent) {
     if is_locked or document.query_selector("dialog[open]") is not none { return }
-    heard = if draft_id == progress.maker_id { commands + clue_commands } else { commands }
-    shortcut = @listener.press(key_of(event), heard) else return
+    shortcut = @listener.press(key_of(event), commands) else return
     event.prevent_default()
     match shortcut {
       :undo => @editor.undo()

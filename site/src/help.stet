@@ -25,7 +25,7 @@ pub view Help(on.close) {
     </ul>
     <h3>"Keys"</h3>
     <p>"On the plate, the arrows move, and Enter or Space lays, lifts and drops a pin."</p>
-    <shortcuts.Sheet commands={desk.commands}/>
+    <shortcuts.Sheet commands={desk.outline_commands}/>
     <h3>"Laying out your own plate"</h3>
     <p>
       "In Make, close your outline, and then choose a tool. Clues are scattered until you edit one, and stay put after that."

@@ -19,7 +19,7 @@ import ./wording
 var last_editor: Editor? = none
 
 fn opening_editor() -> Editor {
-  latest = progress.draft_of(progress.maker_id)
+  latest = progress.draft_in(:maker)
   @last_editor?.reopened(latest) else Editor(latest)
 }
 
@@ -35,7 +35,7 @@ pub view Maker() {
     await until false
   }
 
-  <Desk editor={edit @editor} draft_id={progress.maker_id}>
+  <Desk editor={edit @editor} slot={:maker} commands={desk.outline_commands + desk.clue_commands}>
     <header>
       <title>"Make a plate · The Shape That Isn’t There"</title>
       <p class="series">"Make a plate"</p>

@@ -21,7 +21,7 @@ type Phase = drawing | marked | erased
 const time_to_read_marks = 1400ms
 
 pub view Play(challenge: Challenge) {
-  var editor = Editor(progress.draft_of(challenge.id))
+  var editor = Editor(progress.draft_in(:plate(challenge.id)))
   var phase = Phase.drawing
   var viewing = Viewing.alone
   var hints_taken = 0
@@ -61,7 +61,12 @@ pub view Play(challenge: Challenge) {
     Window.focus("board")
   }
 
-  <Desk editor={edit @editor} draft_id={challenge.id} is_locked={@is_erased}>
+  <Desk
+    editor={edit @editor}
+    slot={:plate(challenge.id)}
+    commands={desk.outline_commands}
+    is_locked={@is_erased}
+  >
     <Caption challenge={challenge} is_found={@is_erased}/>
     <Board editor={edit @editor} is_locked={@phase != :drawing} is_erased={@is_erased}>
       <g class="erasable">

@@ -26,24 +26,42 @@ pub fn record_win(id: Str, corners: Int) {
   @saved.change(it => it.fewest_corners[id] = min(corners, it.fewest_corners.get(id) else corners))
 }
 
-// The maker's outline is kept among the players', under this id.
-pub const maker_id = "maker"
+// Each plate has a draft that's played on it, and the maker has one more.
+pub type Slot = plate(id: Text) | maker
 
-pub fn draft_of(id: Str) -> Draft {
-  drawn = spelling.parse(@saved.value.drafts.get(id) else "") else Outline()
-  if id != maker_id { return Draft { outline: drawn } }
-  edited = if @saved.value.maker_clues is some(words) { spelling.parse_clues(words) } else { none }
-  Draft { outline: drawn, seed: Seed.of(@saved.value.maker_seed) else 1, edited }
+// The maker's outline is kept among the players', under an id that no plate has.
+const maker_id = "maker"
+
+pub fn draft_in(slot: Slot) -> Draft {
+  match slot {
+    :plate(id) => Draft { outline: outline_of(id) }
+    :maker => Draft {
+      outline: outline_of(maker_id),
+      seed: Seed.of(@saved.value.maker_seed) else 1,
+      edited: if @saved.value.maker_clues is some(words) {
+        spelling.parse_clues(words)
+      } else {
+        none
+      },
+    }
+  }
+}
+
+fn outline_of(id: Str) -> Outline {
+  spelling.parse(@saved.value.drafts.get(id) else "") else Outline()
 }
 
 // It's saved in one piece, so that another tab sees one step.
-pub fn keep_draft(id: Str, latest: Draft) {
-  if latest == draft_of(id) { return }
-  @saved.change(it => {
-    it.drafts[id] = spelling.spell(latest.outline)
-    if id != maker_id { return }
-    it.maker_seed = latest.seed
-    it.maker_clues = latest.edited.map(placements => spelling.spell_clues(placements))
+pub fn keep_draft(slot: Slot, latest: Draft) {
+  if latest == draft_in(slot) { return }
+  word = spelling.spell(latest.outline)
+  @saved.change(it => match slot {
+    :plate(id) => it.drafts[id] = word
+    :maker => {
+      it.drafts[maker_id] = word
+      it.maker_seed = latest.seed
+      it.maker_clues = latest.edited.map(placements => spelling.spell_clues(placements))
+    }
   })
 }
 
