@@ -8,20 +8,14 @@ import ./desk { Desk, Status, Tools }
 import ./draft { Draft }
 import ./editor { Editor }
 import ./figure { Dots }
+import ./maker_history { KeepHistory, opening_editor }
+import ./name_fields { NameFields }
 import ./names { Names }
 import ./offer { Offer, offer_for }
 import ./progress
 import ./puzzle { Puzzle }
 import ./sketch { RedMarks, Sketch }
 import ./wording
-
-// This keeps the steps to undo while the tab is on another screen.
-var last_editor: Editor? = none
-
-fn opening_editor() -> Editor {
-  latest = progress.draft_in(:maker)
-  @last_editor?.reopened(latest) else Editor(latest)
-}
 
 pub view Maker() {
   var editor = opening_editor()
@@ -30,11 +24,7 @@ pub view Maker() {
   live offer = offer_for(@work, Names(progress.title(), progress.phantom()))
   live placements = @offer.placements()
 
-  task keep_steps {
-    on_exit(() => @last_editor = @editor)
-    await until false
-  }
-
+  <KeepHistory editor={edit @editor}/>
   <Desk editor={edit @editor} slot={:maker} commands={desk.outline_commands + desk.clue_commands}>
     <header>
       <title>"Make a plate · The Shape That Isn’t There"</title>
@@ -70,63 +60,6 @@ pub view Maker() {
       }
     </section>
   </Desk>
-}
-
-view NameFields() {
-  <div class="names">
-    <NameField
-      id="title"
-      label="Title"
-      text={progress.title()}
-      on.keep={progress.keep_title(value)}
-    />
-    <NameField
-      id="phantom"
-      label="Phantom’s name"
-      text={progress.phantom()}
-      on.keep={progress.keep_phantom(value)}
-    />
-    <small id="naming" class="muted">
-      "Each can be blank, or up to {names.most_characters} characters. The phantom’s name is a secret until the win."
-    </small>
-  </div>
-}
-
-view NameField(id: Literal, label: Str, text: Str, on.keep: Text) {
-  // What's typed or pasted is cut before it goes in, since the browser can't undo a later cut.
-  fn limit(shown: Str, event: TextEvent) {
-    (from, to) = event.selection else return
-    added = names.on_one_line(event.text.replace("\r\n", "\n"))
-    taken = names.part_within_limit(shown[..from], added, shown[to..])
-    if taken == added { return }
-    event.prevent_default()
-    if from < to or not taken.is_empty() { _ = document.exec_command(:insert_text, taken) }
-  }
-
-  // An input method's text, or any that's dropped, can only be cut afterward.
-  fn keep(edited: Str, event: TextEvent) {
-    if names.is_within_limit(edited) { return on.keep(edited) }
-    (before, after) = names.cut_back(text, edited, event.selection?.1 else 0)
-    on.keep(before + after)
-
-    // The field keeps a word that's being composed until it's finished.
-    if not event.is_composing { Window.place_caret(id, before) }
-  }
-
-  <label>
-    {label}
-    <input
-      id={id}
-      dir="auto"
-      autocomplete="off"
-      aria-describedby="naming"
-      value={text}
-      on.beforeinput={if event.input_type == "insertText" { limit(value, event) }}
-      on.paste={limit(value, event)}
-      on.input={keep(value, event)}
-      on.compositionend={keep(value, event)}
-    />
-  </label>
 }
 
 fn status(offer: Offer, pin_count: Int) -> Text {
