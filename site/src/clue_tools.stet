@@ -25,7 +25,7 @@ pub view ClueTools(edit editor: Editor) {
       }
     </div>
     if @editor.mode is :arranging(clues) {
-      <p id="advice" class="muted" aria-live="polite">{advice(clues)}</p>
+      <p id="advice" class="muted" aria-live="polite">{wording.advice(clues)}</p>
       <div class="clue-buttons">
         if clues.selected_radius() is some(radius) {
           <Sizer editor={edit @editor} radius={radius}/>
@@ -72,26 +72,6 @@ view Sizer(edit editor: Editor, radius: Int) {
   >
     <Icon name={icons.plus}/>
   </button>
-}
-
-fn advice(clues: Arranger) -> Text {
-  if clues.selected is some(placed) {
-    name = wording.name(placed)
-    misfit = clues.attempt(placed).misfit else return "{name} is selected."
-    return "{name} is selected, and doesn’t fit: {misfit.reason}"
-  }
-
-  next_step(clues.tool, if clues.gesture is some(:adding(dots)) { dots.size } else { 0 })
-}
-
-table next_step(tool: ClueTool, dots_picked: Int) -> Str {
-  :select | _ => "Pick a clue, or drag it."
-  :disc   | _ => "Pick a dot for a new disc’s center."
-  :stripe | 0 => "Pick a dot for one end of a new stripe."
-  :stripe | _ => "Now pick its other end."
-  :decoy  | 0 => "Pick a dot for a new decoy’s center."
-  :decoy  | 1 => "Now pick the first dot that it faces."
-  :decoy  | _ => "Now pick the second dot that it faces."
 }
 
 // Shows the selected clue, or the one that a gesture is about to make.

@@ -1,4 +1,4 @@
-import random { Rng }
+import random
 import ./helpers { any_dot, any_shape, covering, decoy_at, disc_at, line, square, stripe_at }
 
 fn misfit_of(placed: Placement, others: [Placement] = []) -> Misfit? {

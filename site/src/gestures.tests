@@ -1,5 +1,5 @@
 // What a person does in the page tests, with the mouse, the keys or a finger.
-import test_tabs { BrowserTab, css, open_blank_tab }
+import test_tabs { BrowserTab, css }
 import ./challenge
 
 pub fn board() -> Text { css("#board") }

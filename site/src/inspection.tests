@@ -1,8 +1,7 @@
 import random
 import ./helpers {
-  any_shape, closed, decoy_at, disc_at, line, points, square, stripe_at, two_discs, unclosed,
+  any_shape, closed, decoy_at, disc_at, line, square, stripe_at, two_discs, unclosed,
 }
-import ./outline { Band }
 import ./scatter
 
 fn flaw_of(shape: Outline, placements: [Placement]) -> Flaw? {

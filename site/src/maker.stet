@@ -5,15 +5,12 @@ import widgets/toasts
 import ./board { Board }
 import ./clue_tools { ClueAids, ClueTools }
 import ./desk { Desk, Status, Tools }
-import ./draft { Draft }
-import ./editor { Editor }
 import ./figure { Dots }
 import ./maker_history { KeepHistory, opening_editor }
 import ./name_fields { NameFields }
 import ./names { Names }
-import ./offer { Offer, offer_for }
+import ./offer { offer_for }
 import ./progress
-import ./puzzle { Puzzle }
 import ./sketch { RedMarks, Sketch }
 import ./wording
 
@@ -41,7 +38,7 @@ pub view Maker() {
       if @editor.mode is :arranging(clues) { <ClueAids clues={clues} cursor={@editor.cursor}/> }
     </Board>
     <section aria-label="Your plate">
-      <Status editor={@editor} text={status(@offer, @work.outline.band.pins.size)}/>
+      <Status editor={@editor} text={wording.maker_status(@offer, @work.outline.band.pins.size)}/>
       <ClueTools editor={edit @editor}/>
       <Tools editor={edit @editor}/>
       if @offer is not :flawed(:still_open | :too_sharp(_), _) {
@@ -60,33 +57,6 @@ pub view Maker() {
       }
     </section>
   </Desk>
-}
-
-fn status(offer: Offer, pin_count: Int) -> Text {
-  match offer {
-    :no_room(:at_border(_)) =>
-      "There’s no room for clues at the border. Pull the marked corners in, or place clues by hand."
-    :no_room(:cramped(_)) =>
-      "Some edge has no room for a clue. Spread the corners, or place clues by hand."
-    :flawed(flaw, _) => match flaw {
-      :still_open => wording.next_step(pin_count)
-      :too_sharp([_]) => "The marked corner is too sharp to see. Widen it."
-      :too_sharp(_) => "The marked corners are too sharp to see. Widen them."
-      :misplaced([clue]) => "The marked clue no longer fits: {clue.misfit.reason}"
-      :misplaced(_) => "The marked clues no longer fit. Mend or remove them."
-      :too_thin([_]) => "The marked disc’s bite or ink is too thin to see."
-      :too_thin(_) => "Each marked disc’s bite or ink is too thin to see."
-      :unshown([_]) => "No clue shows the marked edge. Give it a bite, or two breaks in stripes."
-      :unshown(_) => "No clue shows the marked edges. Give each a bite, or two breaks in stripes."
-    }
-    :link(plate) => summary(plate.puzzle)
-  }
-}
-
-fn summary(plate: Puzzle) -> Text {
-  decoys = plate.decoy_count()
-  clues = (plate.clues.size - decoys).with_noun("real clue", "real clues")
-  "It has {plate.par()} corners, {clues} and {decoys.with_noun("decoy", "decoys")}."
 }
 
 action copy_link(id: Text) {

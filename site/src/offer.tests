@@ -1,6 +1,6 @@
 import random
 import ./grid { Point }
-import ./helpers { any_shape, closed, disc_at, distance, points, square, two_discs }
+import ./helpers { any_shape, closed, distance, points, square, two_discs }
 import ./outline { Outline }
 
 fn scatter_offer(shape: Outline) -> Offer { offer_for(Draft { outline: shape }, Names {}) }

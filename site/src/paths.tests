@@ -2,7 +2,6 @@ import random
 import ./cover { Cover }
 import ./fit
 import ./helpers { any_shape, covering, line, points, square, stripe_at }
-import ./outline { Outline }
 
 fn drawn(shape: [(Int, Int)], x: Int, y: Int, radius: Int = 15) -> Text {
   of_disc(Disc.under(covering(shape), Point(x, y), radius))

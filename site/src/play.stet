@@ -97,7 +97,10 @@ pub view Play(challenge: Challenge) {
       </Found>
     } else {
       <section aria-label="Your outline">
-        <Status editor={@editor} text={wording.status(@puzzle, @judgment, @shown.band.pins.size)}/>
+        <Status
+          editor={@editor}
+          text={wording.play_status(@puzzle, @judgment, @shown.band.pins.size)}
+        />
         <Tools editor={edit @editor}/>
         <Tally puzzle={@puzzle} judgment={@judgment}/>
         if @score is not none and @phase == :drawing {

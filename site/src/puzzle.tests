@@ -1,6 +1,6 @@
 import ./fit
 import ./grid { Point }
-import ./helpers { closed, covering, points, square, unclosed }
+import ./helpers { closed, covering, square, unclosed }
 
 fn disc_under(shape: [(Int, Int)], x: Int, y: Int) -> Ink {
   :disc(Disc.under(covering(shape), Point(x, y), 15))

@@ -1,5 +1,5 @@
 import random
-import ./helpers { any_dot, any_shape, closed, disc_at, square }
+import ./helpers { any_dot, any_shape, closed, disc_at }
 
 test "an edge runs from corner to corner, through any other pins" {
   disc = disc_at(9, 3, radius: 15)

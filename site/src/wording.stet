@@ -1,8 +1,11 @@
-// The sentences that tell a player where they stand.
-import ./arranger { Arranger, Attempt }
+// Every sentence of the status and the advice, in play and in the maker. Only the reasons why a
+// clue doesn't fit are elsewhere, beside their cases in misfit.stet.
+import ./arranger { Arranger, Attempt, ClueTool }
 import ./cover { Cover }
 import ./editor { Editor }
 import ./grid { Point, Segment }
+import ./inspection { Flaw }
+import ./offer { Offer }
 import ./outline { Outline }
 import ./placement { Placement }
 import ./puzzle { Ink, Judgment, Puzzle }
@@ -47,15 +50,15 @@ fn reason(tried: Attempt) -> Text? {
   misfit.reason
 }
 
-pub table next_step(pin_count: Int) -> Str {
+table outline_prompt(pin_count: Int) -> Str {
   0      => "Pick a dot to pin your first corner."
   1 or 2 => "Now pick the next corner."
   else   => "Keep going, or pick your first pin to close the outline."
 }
 
-pub fn status(puzzle: Puzzle, judgment: Judgment, pin_count: Int) -> Text {
+pub fn play_status(puzzle: Puzzle, judgment: Judgment, pin_count: Int) -> Text {
   match judgment.outcome {
-    :still_open => next_step(pin_count)
+    :still_open => outline_prompt(pin_count)
     :clues_left => clues_left(judgment.count(:contradicted), puzzle.decoy_count())
     :too_many_corners =>
       "That explains it, but with {judgment.corners} corners. You’re allowed {puzzle.allowance}."
@@ -91,6 +94,58 @@ pub fn score(puzzle: Puzzle, winner: Outline) -> Text {
   is_same = Cover(winner).boundary.all(step => hidden.has(step))
   found = if is_same { "it" } else { "a shape of your own that fits," }
   "You found {found} with {corners.size} corners{standing}"
+}
+
+pub fn maker_status(offered: Offer, pin_count: Int) -> Text {
+  match offered {
+    :no_room(:at_border(_)) =>
+      "There’s no room for clues at the border. Pull the marked corners in, or place clues by hand."
+    :no_room(:cramped(_)) =>
+      "Some edge has no room for a clue. Spread the corners, or place clues by hand."
+    :flawed(flaw, _) => flaw_status(flaw, pin_count)
+    :link(plate) => summary(plate.puzzle)
+  }
+}
+
+fn flaw_status(flaw: Flaw, pin_count: Int) -> Text {
+  match flaw {
+    :still_open => outline_prompt(pin_count)
+    :too_sharp([_]) => "The marked corner is too sharp to see. Widen it."
+    :too_sharp(_) => "The marked corners are too sharp to see. Widen them."
+    :misplaced([clue]) => "The marked clue no longer fits: {clue.misfit.reason}"
+    :misplaced(_) => "The marked clues no longer fit. Mend or remove them."
+    :too_thin([_]) => "The marked disc’s bite or ink is too thin to see."
+    :too_thin(_) => "Each marked disc’s bite or ink is too thin to see."
+    :unshown([_]) => "No clue shows the marked edge. Give it a bite, or two breaks in stripes."
+    :unshown(_) => "No clue shows the marked edges. Give each a bite, or two breaks in stripes."
+  }
+}
+
+fn summary(plate: Puzzle) -> Text {
+  decoys = plate.decoy_count()
+  clues = (plate.clues.size - decoys).with_noun("real clue", "real clues")
+  "It has {plate.par()} corners, {clues} and {decoys.with_noun("decoy", "decoys")}."
+}
+
+// The line under the maker's tools.
+pub fn advice(clues: Arranger) -> Text {
+  if clues.selected is some(placed) {
+    subject = name(placed)
+    misfit = clues.attempt(placed).misfit else return "{subject} is selected."
+    return "{subject} is selected, and doesn’t fit: {misfit.reason}"
+  }
+
+  clue_prompt(clues.tool, if clues.gesture is some(:adding(dots)) { dots.size } else { 0 })
+}
+
+table clue_prompt(tool: ClueTool, dots_picked: Int) -> Str {
+  :select | _ => "Pick a clue, or drag it."
+  :disc   | _ => "Pick a dot for a new disc’s center."
+  :stripe | 0 => "Pick a dot for one end of a new stripe."
+  :stripe | _ => "Now pick its other end."
+  :decoy  | 0 => "Pick a dot for a new decoy’s center."
+  :decoy  | 1 => "Now pick the first dot that it faces."
+  :decoy  | _ => "Now pick the second dot that it faces."
 }
 
 // A clue in words, for someone who can't see it.
